@@ -1,0 +1,49 @@
+// Short ways to write devices and cables in tests.
+import ./wiring { Cable, Device, End, Formats, Name, Ports, Wiring }
+
+pub fn formats(names: Str) -> Formats {
+  var all = Set<Name>()
+  for name in names.words() { all.add(name) }
+  all
+}
+
+// Reads "in1 in2:optical". A port's connector is "hdmi" unless it says otherwise.
+pub fn ports(list: Str) -> Ports {
+  var all = Map<Name, Name>()
+  for entry in list.words() {
+    (name, connector) = entry.cut(':')
+    all[name] = connector else "hdmi"
+  }
+
+  all
+}
+
+fn end(text: Str) -> End {
+  (device, port) = text.cut('.')
+  End { device, port: port else panic("an end is written DEVICE.PORT") }
+}
+
+pub fn cable(from: Str, to: Str, carries: Str = "vista surround") -> Cable {
+  Cable { from: end(from), to: end(to), carries: formats(carries) }
+}
+
+pub fn receiver(inputs: Str, outputs: Str = "out") -> Device {
+  Device {
+    inputs: ports(inputs),
+    outputs: ports(outputs),
+    accepts: formats("surround"),
+    passes: formats("vista"),
+  }
+}
+
+// A player is wired through a receiver to a TV, and a console is waiting to be plugged in.
+pub fn theater() -> Wiring {
+  var wiring = Wiring.empty()
+  source = Device { outputs: ports("out digital:optical"), sends: formats("vista surround") }
+  expect wiring.add_device("player", source) and wiring.add_device("console", source)
+  expect wiring.add_device("amp", receiver("in1 in2 in3:optical"))
+  expect wiring.add_device("tv", Device { inputs: ports("in1 in2"), accepts: formats("vista") })
+  expect wiring.plug("short", cable("player.out", "amp.in1")) is none
+  expect wiring.plug("long", cable("amp.out", "tv.in1")) is none
+  wiring
+}

@@ -1,0 +1,132 @@
+// The accepted devices and cables. Only this module can change them, and it's proved to keep every
+// cable in ports of its own.
+import json { Json }
+import server/store
+
+// People choose the names of devices, ports, cables, connectors, formats and activities.
+pub type Name = Text where not it.is_blank() and it.size <= 64, "must have 1 to 64 bytes"
+
+pub type Model = Text where it.char_count() <= 120
+pub type Formats = Set<Name> where it.size <= 64, "can have at most 64 formats"
+
+// Each port's connector, by the port's name.
+pub type Ports = Map<Name, Name> where it.size <= 64, "can have at most 64 ports"
+
+pub data Conversion is Json { from: Name, to: Name }
+pub type Conversions = Set<Conversion> where it.size <= 64, "can have at most 64 conversions"
+
+pub data Device is Json {
+  model: Model = "",
+  inputs: Ports = Map(),
+  outputs: Ports = Map(),
+  sends: Formats = Set(),    // what it can be the source of
+  accepts: Formats = Set(),  // what it can show or play
+  passes: Formats = Set(),   // what it hands from its selected input to its outputs, unchanged
+  converts: Conversions = Set(),
+}
+
+pub data End is Json { device: Name, port: Name }
+
+// A cable runs from an output to an input. Those are different ports, even if they share a name.
+pub data Cable { from: End, to: End, carries: Formats }
+  where from.device != to.device, "must join two different devices"
+
+pub Cable is Json
+
+pub fn Cable.shares_a_port(self, other: Cable) -> Bool { @from == other.from or @to == other.to }
+
+// Why a cable can't go where it says.
+pub type Obstacle =
+  | no_such_output(End)
+  | no_such_input(End)
+  | different_connectors(Connectors)
+  | port_taken(Rivals)
+
+pub data Connectors { output: Name, input: Name }
+pub data Rivals { cables: List<Name> }
+
+pub type Wiring {
+  pub readonly devices: Map<Name, Device> = Map(),
+  pub readonly cables: Map<Name, Cable> = Map(),
+}
+  // A port never holds two cables.
+  // allow(slow-guard): it's only read from the server's own files, and a plan has a quota.
+  claim every name, cable in @cables {
+    every other_name, other in @cables {
+      name == other_name or (cable.from != other.from and cable.to != other.to)
+    }
+  }
+  // Every cable joins an output and an input that exist, and that have the same connector.
+  claim every _, cable in @cables { fits(@devices, cable) }
+
+pub Wiring is store.Row
+
+pub fn Wiring.empty() -> Wiring { Wiring {} }
+
+fn misfit(devices: Map<Name, Device>, cable: Cable) -> Obstacle? {
+  claim (result is none)
+    == (devices.get(cable.from.device) is some(source)
+      and devices.get(cable.to.device) is some(target)
+      and source.outputs.has(cable.from.port)
+      and source.outputs.get(cable.from.port) == target.inputs.get(cable.to.port))
+
+  source = devices.get(cable.from.device) else return :no_such_output(cable.from)
+  output = source.outputs.get(cable.from.port) else return :no_such_output(cable.from)
+  target = devices.get(cable.to.device) else return :no_such_input(cable.to)
+  input = target.inputs.get(cable.to.port) else return :no_such_input(cable.to)
+  if output == input { none } else { :different_connectors(Connectors { output, input }) }
+}
+
+fn fits(devices: Map<Name, Device>, cable: Cable) -> Bool { misfit(devices, cable) is none }
+
+// Returns false, and changes nothing, if the name is taken.
+pub fn Wiring.add_device(edit self, name: Name, device: Device) -> Bool {
+  claim result == not (old @devices).has(name)
+  claim identical(@cables, old @cables)
+
+  if @devices.has(name) { return false }
+  @devices[name] = device
+  true
+}
+
+// Whether both of the cable's ports exist, suit it and are free of other cables.
+pub spec fn Wiring.has_room_for(self, name: Name, cable: Cable) -> Bool {
+  fits(@devices, cable) and every other_name, other in @cables {
+    other_name == name or (other.from != cable.from and other.to != cable.to)
+  }
+}
+
+// Lays a cable, or moves the one that has this name. If something is in the way, it returns that
+// and changes nothing.
+pub fn Wiring.plug(edit self, name: Name, cable: Cable) -> Obstacle? {
+  claim (result is none) == (old self).has_room_for(name, cable)
+  claim if result is none {
+    identical(@cables.get(name), some(cable))
+  } else {
+    identical(self, old self)
+  }
+
+  claim every other: Name {
+    other == name or identical(@cables.get(other), (old @cables).get(other))
+  }
+
+  claim identical(@devices, old @devices)
+
+  if misfit(@devices, cable) is some(obstacle) { return obstacle }
+  rivals = @cables.filter((other_name, other) => other_name != name and other.shares_a_port(cable))
+  if not rivals.is_empty() { return :port_taken(Rivals { cables: rivals.keys() }) }
+  @cables[name] = cable
+  none
+}
+
+pub fn Wiring.unplug(edit self, name: Name) {
+  claim not @cables.has(name)
+  claim every other: Name {
+    other == name or identical(@cables.get(other), (old @cables).get(other))
+  }
+
+  claim identical(@devices, old @devices)
+
+  // This keeps the others in order, since their order settles ties between routes.
+  @cables.retain((other, _) => other != name)
+}
