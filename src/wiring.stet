@@ -130,3 +130,142 @@ pub fn Wiring.unplug(edit self, name: Name) {
   // This keeps the others in order, since their order settles ties between routes.
   @cables.retain((other, _) => other != name)
 }
+
+// ## Replacing and removing a device
+
+pub fn Cable.touches(self, device: Name) -> Bool { @from.device == device or @to.device == device }
+
+// The same cable, with its end at `device` moved to `port`.
+fn Cable.in_port(self, device: Name, port: Name) -> Cable {
+  if @from.device == device {
+    Cable { ..self, from: End { device, port } }
+  } else {
+    Cable { ..self, to: End { device: @to.device, port } }
+  }
+}
+
+// Its outputs if the cable leaves the device called `name`, and otherwise its inputs.
+fn Device.ports_for(self, name: Name, cable: Cable) -> List<Name> {
+  if cable.from.device == name { @outputs.keys() } else { @inputs.keys() }
+}
+
+// Whether `now` is the cable `was`, with nothing changed but its port at `device`.
+spec fn is_same_but_at(device: Name, was: Cable, now: Cable) -> Bool {
+  identical(now.carries, was.carries)
+    and now.from.device == was.from.device
+    and now.to.device == was.to.device
+    and (was.from.device == device or now.from == was.from)
+    and (was.to.device == device or now.to == was.to)
+}
+
+// Plugs a loose cable into the first port of `device` that's free and suits it, if there is one.
+fn Wiring.reseat(edit self, name: Name, cable: Cable, device: Name, ports: [Name]) -> Bool {
+  require cable.touches(device), not @cables.has(name)
+
+  claim if result {
+    @cables.get(name) is some(now) and is_same_but_at(device, cable, now)
+  } else {
+    identical(self, old self)
+      and every port in ports { not @has_room_for(name, cable.in_port(device, port)) }
+  }
+
+  claim every other: Name {
+    other == name or identical(@cables.get(other), (old @cables).get(other))
+  }
+
+  claim identical(@devices, old @devices)
+
+  // It takes up room, and frees none.
+  claim every other: Name {
+    every wanted: Cable {
+      if @has_room_for(other, wanted) { (old self).has_room_for(other, wanted) }
+    }
+  }
+
+  for port in ports {
+    if @plug(name, cable.in_port(device, port)) is none { return true }
+  }
+
+  false
+}
+
+// Puts `device` in place of the one that has this name, and returns the cables that it has no port
+// for. A cable stays in the port of the same name if that suits it, and the rest share what's left.
+pub fn Wiring.replace_device(edit self, name: Name, device: Device) -> Map<Name, Cable> {
+  claim identical(@devices.get(name), some(device))
+
+  // Every cable is either still plugged in between the same devices, or listed, and never both.
+  claim every cable_name, was in old @cables {
+    if @cables.get(cable_name) is some(now) {
+      is_same_but_at(name, was, now) and not result.has(cable_name)
+    } else {
+      identical(result.get(cable_name), some(was))
+    }
+  }
+
+  // Only its own cables are listed, and no cable appears from nowhere.
+  claim every cable_name, cable in result { (old @cables).has(cable_name) and cable.touches(name) }
+  claim every cable_name, _ in @cables { (old @cables).has(cable_name) }
+
+  // A cable that still fits where it was isn't moved.
+  claim every cable_name, was in old @cables {
+    if fits(@devices, was) { identical(@cables.get(cable_name), some(was)) }
+  }
+
+  // A cable is only listed if the new device is left with no port that it could go in.
+  claim every cable_name, cable in result {
+    every port in device.ports_for(name, cable) {
+      not @has_room_for(cable_name, cable.in_port(name, port))
+    }
+  }
+
+  @devices[name] = device
+  loose = @cables.filter((_, cable) => not fits(@devices, cable))
+  @cables.retain((cable_name, _) => not loose.has(cable_name))
+
+  spec kept = self
+  prove every _, cable in loose { cable.touches(name) }
+  var unmatched = Map<Name, Cable>()
+  for cable_name, cable in loose {
+    invariant identical(@devices, kept.devices)
+    invariant every each: Name {
+      if loose.get(each) is some(was) and not _rest.has(each) {
+        if @cables.get(each) is some(now) {
+          is_same_but_at(name, was, now) and not unmatched.has(each)
+        } else {
+          identical(unmatched.get(each), some(was))
+        }
+      } else {
+        identical(@cables.get(each), kept.cables.get(each)) and not unmatched.has(each)
+      }
+    }
+
+    invariant every each, left in unmatched {
+      every port in device.ports_for(name, left) {
+        not @has_room_for(each, left.in_port(name, port))
+      }
+    }
+
+    ports = device.ports_for(name, cable)
+    if not @reseat(cable_name, cable, name, ports) { unmatched[cable_name] = cable }
+  }
+
+  unmatched
+}
+
+// Returns the cables that were plugged into it.
+pub fn Wiring.remove_device(edit self, name: Name) -> Map<Name, Cable> {
+  claim not @devices.has(name)
+  claim every cable_name, was in old @cables {
+    if was.touches(name) {
+      identical(result.get(cable_name), some(was)) and not @cables.has(cable_name)
+    } else {
+      identical(@cables.get(cable_name), some(was)) and not result.has(cable_name)
+    }
+  }
+
+  unplugged = @cables.filter((_, cable) => cable.touches(name))
+  @cables.retain((_, cable) => not cable.touches(name))
+  @devices.retain((other, _) => other != name)
+  unplugged
+}

@@ -33,3 +33,60 @@ test "an input and an output may share a name" {
   expect wiring.plug("near", cable("console.out", "extender.hdmi")) is none
   expect wiring.plug("far", cable("extender.hdmi", "tv.in2")) is none
 }
+
+test "a replacement takes cables in other ports with the same connector, and lists the rest" {
+  var wiring = theater()
+  expect wiring.plug("fiber", cable("console.digital", "amp.in3")) is none
+  expect wiring.replace_device("amp", receiver("a b", "monitor"))
+    == Map.of_pairs([("fiber", cable("console.digital", "amp.in3"))])
+  expect wiring.cables.values() == [cable("player.out", "amp.a"), cable("amp.monitor", "tv.in1")]
+}
+
+test "a cable keeps the port of the same name, even if an earlier cable is left without one" {
+  var wiring = theater()
+  expect wiring.plug("games", cable("console.out", "amp.in2")) is none
+  expect wiring.replace_device("amp", receiver("in2")).keys() == ["short"]
+  expect wiring.cables["games"] == cable("console.out", "amp.in2")
+}
+
+test "a port of the same name doesn't keep a cable that has another connector" {
+  var wiring = theater()
+  expect wiring.replace_device("amp", receiver("in1:optical in2")).is_empty()
+  expect wiring.cables["short"] == cable("player.out", "amp.in2")
+}
+
+test "removing a device lists its cables" {
+  var wiring = theater()
+  expect wiring.remove_device("tv").keys() == ["long"]
+  expect wiring.cables.keys() == ["short"] and not wiring.devices.has("tv")
+}
+
+type Connector = hdmi | optical | coax
+type FewConnectors = List<Connector> where it.size <= 8
+
+fn numbered_ports(connectors: [Connector]) -> Ports {
+  var ports = Map<Name, Name>()
+  for number, connector in connectors { ports["{number}"] = connector.name }
+  ports
+}
+
+test "a replacement matches as many cables as it has ports for" (
+  was: FewConnectors,
+  now: FewConnectors,
+  at_source: Bool,
+) {
+  var wiring = Wiring.empty()
+  expect wiring.add_device("source", Device { outputs: numbered_ports(was) })
+  expect wiring.add_device("target", Device { inputs: numbered_ports(was) })
+  for number in 0..was.size {
+    expect wiring.plug("{number}", cable("source.{number}", "target.{number}")) is none
+  }
+
+  replacement = Device { inputs: numbered_ports(now), outputs: numbered_ports(now) }
+  unmatched = wiring.replace_device(if at_source { "source" } else { "target" }, replacement)
+  shortfall = Connector.all.sum(kind => {
+    max(was.count(it => it == kind) - now.count(it => it == kind), 0)
+  })
+
+  expect unmatched.size == shortfall
+}
