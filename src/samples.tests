@@ -1,4 +1,6 @@
 // Short ways to write devices and cables in tests.
+import ./edits { Change, Edit, Named, NamedCable, NamedDevice }
+import ./plan { Plan }
 import ./wiring { Cable, Device, End, Formats, Name, Ports, Wiring }
 
 pub fn formats(names: Str) -> Formats {
@@ -46,4 +48,31 @@ pub fn theater() -> Wiring {
   expect wiring.plug("short", cable("player.out", "amp.in1")) is none
   expect wiring.plug("long", cable("amp.out", "tv.in1")) is none
   wiring
+}
+
+pub fn connect(name: Str, from: Str, to: Str, carries: Str = "vista surround") -> Edit {
+  :connect(NamedCable { name, cable: cable(from, to, carries) })
+}
+
+pub fn disconnect(name: Str) -> Edit { :disconnect(Named { name }) }
+pub fn add_device(name: Str, device: Device) -> Edit { :add_device(NamedDevice { name, device }) }
+
+pub fn replace_device(name: Str, device: Device) -> Edit {
+  :replace_device(NamedDevice { name, device })
+}
+
+pub fn remove_device(name: Str) -> Edit { :remove_device(Named { name }) }
+
+// The edits that build `theater()`.
+pub fn theater_edits() -> List<Edit> {
+  wiring = theater()
+  wiring.devices.map((name, device) => add_device(name, device))
+    + wiring.cables.map((name, cable) => Edit.connect(NamedCable { name, cable }))
+}
+
+// A plan that has `theater()` as its revision 1.
+pub fn theater_plan() -> Plan {
+  var plan = Plan.empty()
+  _ = plan.merge(Change { id: "first", base: 0, edits: theater_edits() })
+  plan
 }

@@ -82,6 +82,8 @@ fn fits(devices: Map<Name, Device>, cable: Cable) -> Bool { misfit(devices, cabl
 // Returns false, and changes nothing, if the name is taken.
 pub fn Wiring.add_device(edit self, name: Name, device: Device) -> Bool {
   claim result == not (old @devices).has(name)
+  claim if result { identical(@devices.get(name), some(device)) }
+  claim every other, was in old @devices { identical(@devices.get(other), some(was)) }
   claim identical(@cables, old @cables)
 
   if @devices.has(name) { return false }
@@ -149,6 +151,17 @@ fn Device.ports_for(self, name: Name, cable: Cable) -> List<Name> {
   if cable.from.device == name { @outputs.keys() } else { @inputs.keys() }
 }
 
+fn Device.connector_for(self, name: Name, cable: Cable) -> Name? {
+  if cable.from.device == name { @outputs.get(cable.from.port) } else { @inputs.get(cable.to.port) }
+}
+
+// Whether putting `device` in place of the one called `name` would take this cable out of its port.
+pub fn Wiring.would_loosen(self, name: Name, device: Device, cable: Cable) -> Bool {
+  cable.touches(name)
+    and @devices.get(name) is some(was)
+    and was.connector_for(name, cable) != device.connector_for(name, cable)
+}
+
 // Whether `now` is the cable `was`, with nothing changed but its port at `device`.
 spec fn is_same_but_at(device: Name, was: Cable, now: Cable) -> Bool {
   identical(now.carries, was.carries)
@@ -193,6 +206,9 @@ fn Wiring.reseat(edit self, name: Name, cable: Cable, device: Name, ports: [Name
 // for. A cable stays in the port of the same name if that suits it, and the rest share what's left.
 pub fn Wiring.replace_device(edit self, name: Name, device: Device) -> Map<Name, Cable> {
   claim identical(@devices.get(name), some(device))
+  claim every other: Name {
+    other == name or identical(@devices.get(other), (old @devices).get(other))
+  }
 
   // Every cable is either still plugged in between the same devices, or listed, and never both.
   claim every cable_name, was in old @cables {
@@ -209,7 +225,9 @@ pub fn Wiring.replace_device(edit self, name: Name, device: Device) -> Map<Name,
 
   // A cable that still fits where it was isn't moved.
   claim every cable_name, was in old @cables {
-    if fits(@devices, was) { identical(@cables.get(cable_name), some(was)) }
+    if fits(@devices, was) or not (old self).would_loosen(name, device, was) {
+      identical(@cables.get(cable_name), some(was))
+    }
   }
 
   // A cable is only listed if the new device is left with no port that it could go in.
@@ -256,6 +274,10 @@ pub fn Wiring.replace_device(edit self, name: Name, device: Device) -> Map<Name,
 // Returns the cables that were plugged into it.
 pub fn Wiring.remove_device(edit self, name: Name) -> Map<Name, Cable> {
   claim not @devices.has(name)
+  claim every other: Name {
+    other == name or identical(@devices.get(other), (old @devices).get(other))
+  }
+
   claim every cable_name, was in old @cables {
     if was.touches(name) {
       identical(result.get(cable_name), some(was)) and not @cables.has(cable_name)

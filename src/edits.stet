@@ -1,0 +1,53 @@
+// What people ask of a plan, and what they're told about it.
+import json { Json }
+import ./wiring { Cable, Connectors, Device, End, Name, Obstacle, Rivals }
+
+pub data Named { name: Name }
+pub data NamedDevice { name: Name, device: Device }
+pub data NamedCable { name: Name, cable: Cable }
+
+pub type Edit =
+  | add_device(NamedDevice)
+  | replace_device(NamedDevice)
+  | remove_device(Named)
+  | connect(NamedCable)  // lays a cable, or moves the one that has this name
+  | disconnect(Named)
+
+pub Edit is Json { tag = :member("op") }
+
+pub type Edits = List<Edit> where it.size <= 1000, "can have at most 1000 edits"
+
+// `base` is the revision that its author last saw. They choose `id`, so that a repeat is
+// recognized.
+pub data Change is Json { id: Name, base: Size, edits: Edits = [] }
+
+// Why an edit is an alternative, and not part of the accepted plan.
+pub type Reason =
+  | port_taken(Rivals)
+  | no_such_output(End)
+  | no_such_input(End)
+  | different_connectors(Connectors)
+  | no_such_device
+  | name_taken
+  | changed_since_base
+  | unmatched  // Its device was replaced by one that had no port for it.
+  | device_removed
+
+pub Reason is Json { tag = :member("kind") }
+
+pub fn reason_for(obstacle: Obstacle) -> Reason {
+  match obstacle {
+    :port_taken(rivals) => :port_taken(rivals)
+    :no_such_output(end) => :no_such_output(end)
+    :no_such_input(end) => :no_such_input(end)
+    :different_connectors(connectors) => :different_connectors(connectors)
+  }
+}
+
+pub type Outcome = applied(Applied) | unchanged | held(Held)
+pub Outcome is Json { tag = :member("result") }
+
+// What an edit did to cables that it didn't name.
+pub data Applied { moved: Map<Name, Cable> = Map(), unplugged: List<Unplugged> = [] }
+pub data Unplugged { name: Name, cable: Cable, alternative: Int }
+pub data Held { alternative: Int, reason: Reason }

@@ -1,0 +1,151 @@
+// A plan, and how a change is merged into it.
+import server/store
+import ./edits { Applied, Change, Edit, Held, NamedCable, Outcome, Reason, Unplugged }
+import ./wiring { Cable, Device, Name, Wiring }
+
+// An edit that isn't part of the accepted plan, and the revision that set it aside.
+pub data Alternative { proposal: Edit, reason: Reason, revision: Size }
+
+pub type Subject = device(Name) | cable(Name)
+
+// The revision that last added, changed or removed each thing. Removed things would pile up, so
+// past `max_stamps` they're all forgotten, and everything counts as having changed then. That may
+// hold an edit that could have been merged, but never the reverse.
+data Stamps { revisions: Map<Subject, Size> = Map(), forgotten_at: Size = 0 }
+
+const max_stamps = 5000
+
+fn Stamps.latest(self, subject: Subject) -> Size { @revisions.get(subject) else @forgotten_at }
+
+fn Stamps.note(edit self, subject: Subject, revision: Size) {
+  @revisions[subject] = revision
+  if @revisions.size > max_stamps { self = Stamps { forgotten_at: revision } }
+}
+
+pub type Plan {
+  pub readonly revision: Size = 0,
+  pub readonly wiring: Wiring = Wiring.empty(),
+  pub readonly alternatives: Map<Int, Alternative> = Map(),
+  last_alternative: Int = 0,
+  changed_at: Stamps = Stamps {},
+}
+  // An alternative's id is never used again, so an old decision can't reach a new alternative.
+  claim every id, _ in @alternatives { id <= @last_alternative }
+
+pub Plan is store.Row
+
+pub fn Plan.empty() -> Plan { Plan {} }
+
+// Whether this was changed after `base`, so that an author who worked from there hasn't seen it.
+fn Plan.is_unseen(self, subject: Subject, base: Size) -> Bool { @changed_at.latest(subject) > base }
+
+// Makes each edit in turn, or else keeps it as an alternative, and returns what became of each.
+pub fn Plan.merge(edit self, change: Change) -> List<Outcome> {
+  require change.base <= @revision
+
+  before = copy self
+  @revision += 1
+  var outcomes = List<Outcome>()
+  for proposal in change.edits { outcomes.push(@make_or_hold(proposal, change.base)) }
+
+  // This comes last, so that a change's edits don't conflict with each other.
+  @note_changes_since(before)
+  outcomes
+}
+
+fn Plan.note_changes_since(edit self, before: Plan) {
+  for name in changed_names(before.wiring.devices, @wiring.devices) {
+    @changed_at.note(:device(name), @revision)
+  }
+
+  for name in changed_names(before.wiring.cables, @wiring.cables) {
+    @changed_at.note(:cable(name), @revision)
+  }
+}
+
+fn changed_names<V: Equal + Copy>(before: Map<Name, V>, after: Map<Name, V>) -> List<Name> {
+  before.keys().filter(name => not after.has(name))
+    + after.keys().filter(name => before.get(name) != after.get(name))
+}
+
+fn Plan.make_or_hold(edit self, proposal: Edit, base: Size) -> Outcome {
+  if @already_has(proposal) { return :unchanged }
+  match @make(proposal, base) {
+    :made(applied) => :applied(applied)
+    :refused(reason) => :held(Held { alternative: @hold(proposal, reason), reason })
+  }
+}
+
+fn Plan.already_has(self, proposal: Edit) -> Bool {
+  match proposal {
+    :add_device(it) | :replace_device(it) => @wiring.devices.get(it.name) == it.device
+    :remove_device(it) => not @wiring.devices.has(it.name)
+    :connect(it) => @wiring.cables.get(it.name) == it.cable
+    :disconnect(it) => not @wiring.cables.has(it.name)
+  }
+}
+
+fn Plan.would_disturb_unseen(self, proposal: Edit, base: Size) -> Bool {
+  match proposal {
+    :add_device(it) => @is_unseen(:device(it.name), base)
+    :replace_device(it) => @is_unseen(:device(it.name), base)
+      or @wiring.cables.any((name, cable) => {
+        @wiring.would_loosen(it.name, it.device, cable) and @is_unseen(:cable(name), base)
+      })
+    :remove_device(it) => @is_unseen(:device(it.name), base)
+      or @wiring.cables.any((name, cable) => {
+        cable.touches(it.name) and @is_unseen(:cable(name), base)
+      })
+    :connect(it) => @is_unseen(:cable(it.name), base)
+    :disconnect(it) => @is_unseen(:cable(it.name), base)
+  }
+}
+
+type Attempt = made(Applied) | refused(Reason)
+
+fn Plan.make(edit self, proposal: Edit, base: Size) -> Attempt {
+  if @would_disturb_unseen(proposal, base) { return :refused(:changed_since_base) }
+  match proposal {
+    :add_device(it) => if not @wiring.add_device(it.name, it.device) {
+      return :refused(:name_taken)
+    }
+    :replace_device(it) => {
+      if not @wiring.devices.has(it.name) { return :refused(:no_such_device) }
+      return :made(@replace_device(it.name, it.device))
+    }
+    :remove_device(it) => {
+      cables = @wiring.remove_device(it.name)
+      return :made(Applied { unplugged: @hold_cables(cables, :device_removed) })
+    }
+    :connect(it) => if @wiring.plug(it.name, it.cable) is some(obstacle) {
+      return :refused(edits.reason_for(obstacle))
+    }
+    :disconnect(it) => @wiring.unplug(it.name)
+  }
+
+  :made(Applied {})
+}
+
+fn Plan.replace_device(edit self, name: Name, device: Device) -> Applied {
+  loose = @wiring.cables.filter((_, cable) => @wiring.would_loosen(name, device, cable))
+  unmatched = @wiring.replace_device(name, device)
+  moved = @wiring.cables.filter((cable_name, _) => loose.has(cable_name))
+  Applied { moved, unplugged: @hold_cables(unmatched, :unmatched) }
+}
+
+// Keeps each cable as an alternative, so that it can be put back.
+fn Plan.hold_cables(edit self, cables: Map<Name, Cable>, reason: Reason) -> List<Unplugged> {
+  var unplugged = List<Unplugged>()
+  for name, cable in cables {
+    alternative = @hold(:connect(NamedCable { name, cable }), reason)
+    unplugged.push(Unplugged { name, cable, alternative })
+  }
+
+  unplugged
+}
+
+fn Plan.hold(edit self, proposal: Edit, reason: Reason) -> Int {
+  @last_alternative += 1
+  @alternatives[@last_alternative] = Alternative { proposal, reason, revision: @revision }
+  @last_alternative
+}

@@ -1,0 +1,124 @@
+import ./samples {
+  add_device, cable, connect, disconnect, receiver, remove_device, replace_device, theater_plan,
+}
+import ./wiring { Rivals }
+
+fn Plan.send(edit self, base: Size, proposal: Edit) -> Outcome {
+  @merge(Change { id: "change", base, edits: [proposal] })[0]
+}
+
+fn Outcome.reason(self) -> Reason? {
+  if self is :held(held) { held.reason } else { none }
+}
+
+test "rewiring of different ports from the same base is all accepted" {
+  var plan = theater_plan()
+  expect plan.send(1, connect("games", "console.out", "amp.in2")) is :applied(_)
+  expect plan.send(1, connect("long", "amp.out", "tv.in2")) is :applied(_)
+  expect plan.revision == 3 and plan.wiring.cables.size == 3 and plan.alternatives.is_empty()
+}
+
+test "the first connection to reach a port gets it, and the next is kept as an alternative" {
+  var plan = theater_plan()
+  expect plan.send(1, connect("games", "console.out", "amp.in2")) is :applied(_)
+  rival = connect("short", "player.out", "amp.in2")
+  reason = Reason.port_taken(Rivals { cables: ["games"] })
+  expect plan.send(1, rival) == :held(Held { alternative: 1, reason })
+  expect plan.alternatives[1] == Alternative { proposal: rival, reason, revision: 3 }
+  expect plan.wiring.cables["short"] == cable("player.out", "amp.in1")
+}
+
+test "two people who make the same edit don't conflict" {
+  var plan = theater_plan()
+  for proposal in [
+    connect("games", "console.out", "amp.in2"),
+    disconnect("long"),
+    remove_device("tv"),
+  ] {
+    expect plan.send(1, proposal) is :applied(_) and plan.send(1, proposal) is :unchanged
+  }
+}
+
+test "an edit is held if it would disturb something that its author hadn't seen" {
+  proposal = each(
+    disconnect("short"),
+    connect("short", "console.out", "tv.in2"),
+    remove_device("amp"),
+    replace_device("amp", receiver("in1")),
+    replace_device("console", receiver("in1")),
+    remove_device("console"),
+  )
+
+  var plan = theater_plan()
+  _ = plan.send(1, connect("short", "player.out", "amp.in2"))
+  _ = plan.send(2, replace_device("console", Device { outputs: samples.ports("out") }))
+  expect plan.send(1, proposal).reason() == :changed_since_base
+  expect plan.send(3, proposal) is :applied(_)
+}
+
+test "a replacement is merged with a new cable that it has the same port for" {
+  var plan = theater_plan()
+  _ = plan.send(1, connect("games", "console.out", "amp.in2"))
+  expect plan.send(1, replace_device("amp", receiver("in1 in2"))) == :applied(Applied {})
+}
+
+test "a cable for a port that has gone is kept as an alternative" {
+  var plan = theater_plan()
+  _ = plan.send(1, replace_device("amp", receiver("in1")))
+  expect plan.send(1, connect("games", "console.out", "amp.in2")).reason()
+    is some(:no_such_input(_))
+}
+
+test "a device isn't added twice, or replaced if it isn't there" {
+  var plan = theater_plan()
+  expect plan.send(1, add_device("amp", receiver("a"))).reason() == :name_taken
+  expect plan.send(1, replace_device("vcr", receiver("a"))).reason() == :no_such_device
+}
+
+test "a change can swap two cables, since its edits don't conflict with each other" {
+  var plan = theater_plan()
+  _ = plan.send(1, connect("games", "console.out", "amp.in2"))
+  swap_ports = [
+    disconnect("short"),
+    connect("games", "console.out", "amp.in1"),
+    connect("short", "player.out", "amp.in2"),
+  ]
+
+  expect plan.merge(Change { id: "swap", base: 2, edits: copy swap_ports })
+    .all(it => it is :applied(_))
+}
+
+test "a replacement reports the cables that it moved, and keeps the unmatched as alternatives" {
+  var plan = theater_plan()
+  expect plan.send(1, replace_device("amp", receiver("a", ""))) == :applied(Applied {
+    moved: Map.of_pairs([("short", cable("player.out", "amp.a"))]),
+    unplugged: [Unplugged { name: "long", cable: cable("amp.out", "tv.in1"), alternative: 1 }],
+  })
+
+  expect plan.alternatives[1].proposal == connect("long", "amp.out", "tv.in1")
+}
+
+test "moving a cable doesn't undo its removal by someone else" {
+  var plan = theater_plan()
+  _ = plan.send(1, disconnect("short"))
+  expect plan.send(1, connect("short", "player.out", "amp.in2")).reason() == :changed_since_base
+}
+
+test "a removal still counts once the plan has forgotten its name" {
+  var plan = theater_plan()
+  _ = plan.send(1, disconnect("short"))
+  for round in 0..max_stamps / 500 {
+    names = List.filled_by(500, number => "spare {round} {number}")
+    for batch in [
+      names.map(name => add_device(name, Device {})),
+      names.map(name => remove_device(name)),
+    ] {
+      _ = plan.merge(Change { id: "change", base: plan.revision, edits: batch })
+    }
+  }
+
+  expect plan.changed_at.revisions.size < max_stamps
+  again = connect("short", "player.out", "amp.in2")
+  expect plan.send(1, again).reason() == :changed_since_base
+  expect plan.send(plan.revision, again) is :applied(_)
+}
