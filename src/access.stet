@@ -3,8 +3,38 @@
 part of state
 
 import error
+import json
+import server/http { SignedIn }
+import ./edits { Change }
+import ./receipt
 
 const max_plans_owned = 20
+const max_revisions = 10_000
+const max_history_bytes = 32_000_000
+
+// Someone on a plan's team. Only this module can make one, so a handler can't skip the check.
+pub check Viewer { user_id: Text, plan_id: Text, pub readonly team: Team }
+
+fn State.is_on_team(self, user_id: Str, plan_id: Str) -> Bool {
+  @teams.get(plan_id) is some(team) and team.owner == user_id
+}
+
+// Anyone else gets 404, as if the plan didn't exist.
+fn State.admit(self, user_id: Str, plan_id: Str) -> Viewer {
+  if not @is_on_team(user_id, plan_id) { fail error.not_found() }
+  Viewer { user_id, plan_id, team: @teams.get(plan_id) else panic("is_on_team has just found it") }
+}
+
+pub fn State.reader(self, caller: SignedIn<Text>, plan_id: Str) -> Viewer {
+  @admit(caller.id, plan_id)
+}
+
+// Use this inside a change, since the rules are about whoever `tx` is for.
+pub fn State.writer(self, tx: Tx, plan_id: Str) -> Viewer { @admit(tx.user_id, plan_id) }
+
+pub fn State.plan(self, viewer: Viewer) -> Plan {
+  @plans.get(viewer.plan_id) else panic("a team is saved with its plan")
+}
 
 // Makes a plan for whoever the change is for, and returns its id.
 pub fn State.add_plan(edit self, edit tx: Tx, title: Title) -> Text {
@@ -14,5 +44,48 @@ pub fn State.add_plan(edit self, edit tx: Tx, title: Title) -> Text {
 
   plan_id = tx.new_id()
   @teams.insert(plan_id, Team { title, owner: tx.user_id })
+  @plans.insert(plan_id, Plan.empty())
   plan_id
+}
+
+// Merges a change, and returns its receipt as JSON. A repeat gets the first receipt, however late
+// it comes, since an installer may lose their signal again before the reply.
+pub fn State.submit(edit self, tx: Tx, viewer: Viewer, change: Change) -> Text {
+  if @first_receipt(viewer, change) is some(first) { return first }
+
+  before = @plan(viewer)
+  (after, worked_out) = receipt.work_out(before, change)
+  (sent, reply) = (json.encode(change), json.encode(worked_out))
+  earlier_bytes = @history.get((viewer.plan_id, before.revision))?.history_bytes else 0
+  history_bytes = earlier_bytes + sent.size + reply.size
+  if after.revision > max_revisions or history_bytes > max_history_bytes {
+    fail error.conflict(
+      "This plan's history is full, so copy it to a new plan.",
+      code: "history_full",
+    )
+  }
+
+  entry = Entry {
+    author: tx.user_id,
+    change_id: change.id,
+    at: tx.now,
+    change: sent,
+    receipt: reply,
+    history_bytes,
+  }
+
+  @history.insert((viewer.plan_id, after.revision), entry)
+  @plans.put(viewer.plan_id, after)
+  reply
+}
+
+// The receipt that the viewer was given for this change, if they've sent it before.
+fn State.first_receipt(self, viewer: Viewer, change: Change) -> Text? {
+  (_, entry) = try @history.find(it => it.change, (viewer.plan_id, viewer.user_id, change.id))
+  earlier = json.try_decode<Change>(entry.change) else panic("submit saved it as JSON")
+  if earlier != change {
+    fail error.conflict("You've used that id for a different change.", code: "id_reused")
+  }
+
+  entry.receipt
 }

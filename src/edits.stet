@@ -19,7 +19,8 @@ pub type Edits = List<Edit> where it.size <= 1000, "can have at most 1000 edits"
 
 // `base` is the revision that its author last saw. They choose `id`, so that a repeat is
 // recognized.
-pub data Change is Json { id: Name, base: Size, edits: Edits = [] }
+pub data Change { id: Name, base: Size, edits: Edits = [] }
+pub Change is Json { is_saved = true }
 
 // Why an edit is an alternative, and not part of the accepted plan.
 pub type Reason =

@@ -4,6 +4,7 @@ part access
 
 import server/saved_state { Tx }
 import server/store
+import ./plan { Plan }
 
 pub type Title = Text
   where not it.is_blank() and it.char_count() <= 120, "must have 1 to 120 characters"
@@ -17,7 +18,32 @@ TeamIndexes is store.Indexes<Text, Team> {
   fn add_keys(edit self, _plan_id: Text, team: Team) { @owner.add(team.owner) }
 }
 
-pub type State { teams: store.Table<Text, Team, store.InMemory, TeamIndexes> = store.Table() }
+// One merged change. `change` and `receipt` are JSON, which takes far less memory than its values.
+pub data Entry {
+  author: Text,
+  change_id: Text,
+  at: Moment,
+  change: Text,
+  receipt: Text,
+  history_bytes: Size,  // the size of this entry's JSON and that of all before it
+}
+
+data EntryIndexes { change: store.Index<(Text, Text, Text)> }
+
+// Two people who are offline can't agree on ids, so each author has their own.
+EntryIndexes is store.Indexes<(Text, Int), Entry> {
+  fn add_keys(edit self, key: (Text, Int), entry: Entry) {
+    @change.add_unique((key.0, entry.author, entry.change_id))
+  }
+}
+
+// Each table's key is a plan's id, which in `history` is followed by the revision.
+pub type State {
+  teams: store.Table<Text, Team, store.InMemory, TeamIndexes> = store.Table(),
+  plans: store.Table<Text, Plan> = store.Table(),
+  history: store.Table<(Text, Int), Entry, store.InMemory, EntryIndexes> = store.Table(),
+}
+
 pub State is store.Tables
 
 pub const database = saved_state.Database<State>.new()
@@ -27,16 +53,46 @@ pub State is saved_state.Stored {
 
   fn rules(before: State, after: State, edit tx: Tx) {
     // A new table won't compile until it's listed here.
-    State { teams } = after
+    State { teams, plans, history } = after
 
     only_owner = teams.all_old_rows(before.teams, team => team.owner == tx.user_id)
       and teams.all_new_values(before.teams, team => team.owner, id => id == tx.user_id)
     tx.guard_rule("only its owner can make or delete a plan", only_owner)
+
+    only_team = plans.all_changes(before.plans, (plan_id, was, _) => {
+      if was is none {
+        after.is_on_team(tx.user_id, plan_id)
+      } else {
+        before.is_on_team(tx.user_id, plan_id)
+      }
+    })
+
+    tx.guard_rule("only its team can change a plan", only_team)
+
+    is_recorded = plans.all_changes(before.plans, (plan_id, was, now) => match (was, now) {
+      (some(earlier), some(later)) => later.revision == earlier.revision + 1
+        and history.get((plan_id, later.revision))?.author == tx.user_id
+      else => teams.has(plan_id) == (now is not none)
+    })
+
+    tx.guard_rule("each revision of a plan is in its history", is_recorded)
+
+    is_kept = history.all_changes(before.history, ((plan_id, _), was, _) => {
+      was is none or not teams.has(plan_id)
+    })
+
+    tx.guard_rule("a plan's history is never rewritten", is_kept)
   }
 }
 
 // Deletes the plans of someone who has closed their account. The library calls it as them.
 pub fn State.remove_member(edit self, edit tx: Tx, _member_id: Str) {
-  State { teams: _ } = self  // A new table won't compile until it's listed here.
-  for plan_id in @teams.all_with_key(it => it.owner, tx.user_id).keys() { @teams.remove(plan_id) }
+  State { teams: _, plans: _, history: _ } = self  // A new table won't compile until it's listed.
+  for plan_id in @teams.all_with_key(it => it.owner, tx.user_id).keys() { @erase_plan(plan_id) }
+}
+
+fn State.erase_plan(edit self, plan_id: Str) {
+  @teams.remove(plan_id)
+  @plans.remove(plan_id)
+  _ = @history.remove_range(:under(plan_id))
 }

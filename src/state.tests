@@ -3,10 +3,16 @@
 
 fn tx_for(user_id: Str) -> Tx { saved_state.fake_tx(user_id, Moment.epoch()) }
 
-// Ann owns the plan "den".
+fn State.send(edit self, user_id: Str, id: Str) {
+  _ = @submit(tx_for(user_id), @admit("ann", "den"), Change { id, base: 0 })
+}
+
+// Ann owns the plan "den", and has changed it once.
 fn with_den() -> State {
   var state = State {}
   state.teams.put("den", Team { title: "Den", owner: "ann" })
+  state.plans.put("den", Plan.empty())
+  state.send("ann", "first")
   state
 }
 
@@ -19,8 +25,8 @@ fn is_allowed(user_id: Str, make_edit: fn(edit State)) -> Bool {
 }
 
 test "only its owner can make or delete a plan" {
-  expect is_allowed("ann", state => state.teams.remove("den"))
-  expect not is_allowed("cy", state => state.teams.remove("den"))
+  expect is_allowed("ann", state => state.erase_plan("den"))
+  expect not is_allowed("cy", state => state.erase_plan("den"))
   expect not is_allowed("cy", state => state.teams.put("den", Team { title: "Den", owner: "cy" }))
   expect not is_allowed("cy", state => state.teams.put("new", Team { title: "Den", owner: "ann" }))
 }
@@ -30,4 +36,30 @@ test "closing an account deletes its plans, and nobody else's" {
   state.teams.put("loft", Team { title: "Loft", owner: "cy" })
   state.remove_member(edit tx, "ann")
   expect state.teams.all().keys() == ["loft"]
+  expect state.plans.size() == 0 and state.history.size() == 0
+}
+
+test "only its team can change a plan" {
+  expect is_allowed("ann", state => state.send("ann", "second"))
+  expect not is_allowed("cy", state => state.send("cy", "second"))
+}
+
+test "each revision of a plan is in its history, which is never rewritten" {
+  expect not is_allowed("ann", state => state.plans.put("den", Plan.empty()))
+  expect not is_allowed("ann", state => state.plans.remove("den"))
+  expect not is_allowed("ann", state => state.history.remove(("den", 1)))
+  expect not is_allowed("ann", state => {
+    state.send("ann", "second")
+    state.history.remove(("den", 2))
+  })
+}
+
+test "a plan's history has a quota of revisions and of bytes" {
+  var state = with_den()
+  for revision in 2..=10_000 { state.send("ann", "{revision}") }
+  expect state.send("ann", "one more") fails error.Error { status: 409, .. }
+
+  state = with_den()
+  expect state.history.update(("den", 1), entry => { entry.history_bytes = max_history_bytes })
+  expect state.send("ann", "one more") fails error.Error { status: 409, .. }
 }
