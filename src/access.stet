@@ -5,10 +5,12 @@ part of state
 import error
 import json
 import server/http { SignedIn }
+import server/members
 import ./edits { Change }
 import ./receipt
 
 const max_plans_owned = 20
+const max_installers = 50
 const max_revisions = 10_000
 const max_history_bytes = 32_000_000
 
@@ -16,11 +18,15 @@ const max_history_bytes = 32_000_000
 pub check Viewer { user_id: Text, plan_id: Text, pub readonly team: Team }
 
 fn State.is_on_team(self, user_id: Str, plan_id: Str) -> Bool {
-  @teams.get(plan_id) is some(team) and team.owner == user_id
+  @teams.get(plan_id) is some(team) and (team.owner == user_id or team.installers.has(user_id))
 }
 
 // Anyone else gets 404, as if the plan didn't exist.
 fn State.admit(self, user_id: Str, plan_id: Str) -> Viewer {
+  claim succeeds
+    == (@teams.row(plan_id) is some(team)
+      and (team.owner == user_id or team.installers.has(user_id)))
+
   if not @is_on_team(user_id, plan_id) { fail error.not_found() }
   Viewer { user_id, plan_id, team: @teams.get(plan_id) else panic("is_on_team has just found it") }
 }
@@ -31,6 +37,21 @@ pub fn State.reader(self, caller: SignedIn<Text>, plan_id: Str) -> Viewer {
 
 // Use this inside a change, since the rules are about whoever `tx` is for.
 pub fn State.writer(self, tx: Tx, plan_id: Str) -> Viewer { @admit(tx.user_id, plan_id) }
+
+fn Viewer.check_is_owner(self) {
+  if @team.owner != @user_id {
+    fail error.forbidden("Only the plan's owner can do that.", code: "not_owner")
+  }
+}
+
+// ## Plans
+
+// The teams that the caller is on, by plan id.
+pub fn State.teams_of(self, caller: SignedIn<Text>, cursor: Str) -> store.Page<(Text, Team)> {
+  @teams
+    .all_with_key(it => it.person, caller.id)
+    .page(cursor, 100, (plan_id, team) => (plan_id, team))
+}
 
 pub fn State.plan(self, viewer: Viewer) -> Plan {
   @plans.get(viewer.plan_id) else panic("a team is saved with its plan")
@@ -46,6 +67,47 @@ pub fn State.add_plan(edit self, edit tx: Tx, title: Title) -> Text {
   @teams.insert(plan_id, Team { title, owner: tx.user_id })
   @plans.insert(plan_id, Plan.empty())
   plan_id
+}
+
+pub fn State.delete_plan(edit self, edit tx: Tx, viewer: Viewer) {
+  viewer.check_is_owner()
+  @erase_plan(viewer.plan_id)
+  for user_id in viewer.team.installers { tx.withhold_stored_responses(user_id) }
+}
+
+// ## Installers
+
+// Lets in the member who has this name, and returns them.
+pub fn State.add_installer(edit self, tx: Tx, viewer: Viewer, name: Str) -> members.Member {
+  viewer.check_is_owner()
+  member = tx.members.by_name(name)
+    else fail error.new(422, "Nobody has joined by that name.", code: "no_such_member")
+  if member.id == viewer.team.owner { fail error.conflict("You own this plan.", code: "is_owner") }
+
+  var team = copy viewer.team
+  team.installers.add(member.id)
+  if team.installers.size > max_installers {
+    fail error.conflict("A plan can have at most {max_installers} installers.", code: "team_full")
+  }
+
+  @teams.put(viewer.plan_id, team)
+  member
+}
+
+// The owner may remove any installer, and an installer may leave.
+pub fn State.remove_installer(edit self, edit tx: Tx, viewer: Viewer, user_id: Str) {
+  if user_id != viewer.user_id { viewer.check_is_owner() }
+  if not viewer.team.installers.has(user_id) { fail error.not_found() }
+  @drop_installer(viewer.plan_id, user_id)
+  tx.withhold_stored_responses(user_id)
+}
+
+// ## Changes
+
+// The changes that came after a revision, oldest first, each with the revision that it made.
+pub fn State.history_after(self, viewer: Viewer, revision: Int) -> store.Page<(Int, Entry)> {
+  later = @history.all().under(viewer.plan_id).after((viewer.plan_id, revision))
+  later.page("", 100, ((_, made), entry) => (made, entry))
 }
 
 // Merges a change, and returns its receipt as JSON. A repeat gets the first receipt, however late

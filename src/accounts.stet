@@ -1,4 +1,5 @@
 // Signing up, logging in and leaving.
+import json { Json }
 import server/account
 import server/http { Anyone, NoLimit, Request, Response, SignedIn }
 import server/members
@@ -35,4 +36,11 @@ fn log_out(caller: SignedIn<Text>, request: Request) -> Response {
 fn leave(caller: SignedIn<Text>, request: Request) -> Response {
   password = account.password_if_sent(request)
   members.delete_account(request, caller, password, database, password_grace: 600s)
+}
+
+// Someone as their team sees them. They have no name once they've closed their account.
+pub data Person is Json { id: Text, name: Text? }
+
+pub fn person(everyone: members.Members, id: Str) -> Person {
+  Person { id, name: everyone.get(id)?.name }
 }

@@ -30,6 +30,50 @@ fn new_theater(owner: TestClient) -> Text {
   plan
 }
 
+// Returns the path that removes them again.
+fn let_in(owner: TestClient, plan: Str, name: Str) -> Text {
+  added = owner.post("{plan}/installers", json.object().put("name", name).finish())
+  "{plan}/installers/{added.text_at("id")}"
+}
+
+test "an installer works on a plan from when they're let in until they're removed" with scenarios {
+  with_server(() => {
+    (ann, bo) = (sign_up("ann"), sign_up("bo"))
+    plan = new_theater(ann)
+    expect bo.get(plan).status() == 404 and send(bo, plan, "early", 1, []).status() == 404
+    expect ann.post("{plan}/installers", `{"name":"cy"}`).text_at("error") == "no_such_member"
+
+    bos_place = let_in(ann, plan, "bo")
+    expect "/plans/{bo.get("/plans").text_at("plans.0.id")}" == plan
+    expect bo.get(plan).text_at("installers.0.name") == "bo"
+    expect bo.delete(plan).status() == 403
+    keyed = bo.with_header("idempotency-key", "key")
+    expect send(keyed, plan, "first", 1, []).int_at("revision") == 2  // Ann used this id too.
+
+    expect ann.delete(bos_place).status() == 204
+    expect bo.get(plan).status() == 404 and bo.get("/plans").int_at("plans.size") == 0
+    expect not send(keyed, plan, "first", 1, []).contains("revision")
+    expect ann.delete(plan).status() == 204 and ann.get(plan).status() == 404
+  })
+}
+
+test "the history says who made each change since a revision" with scenarios {
+  with_server(() => {
+    (ann, bo) = (sign_up("ann"), sign_up("bo"))
+    plan = new_theater(ann)
+    _ = let_in(ann, plan, "bo")
+    sent = send(bo, plan, "monday", 1, [connect("games", "console.out", "amp.in2")])
+    history = ann.get("{plan}/changes?after=1")
+    expect history.int_at("changes.size") == 1 and history.text_at("changes.0.by.name") == "bo"
+    expect history.json_at("changes.0.receipt") == sent.body
+
+    // Bo's work outlasts his account, but his name doesn't.
+    expect bo.delete("/me").status() == 204
+    expect scenarios.becomes_true(1m, () => ann.get(plan).int_at("installers.size") == 0)
+    expect ann.get(plan).contains("games") and not ann.get("{plan}/changes").contains(`"bo"`)
+  })
+}
+
 test "a change is merged, and its receipt says what became of each edit" with scenarios {
   with_server(() => {
     ann = sign_up("ann")
@@ -116,14 +160,35 @@ test "an old session needs the password to delete the account" with scenarios {
 
 // The next two tests find each route by themselves, starting from this household.
 fn set_up_customer(name: Str) -> Customer {
-  (owner, spare) = (sign_up(name), log_in(name))
-  _ = new_theater(owner)
-  Customer { people: [owner], leavers: [(spare, spare.new_request("POST", "/logout", ""))] }
+  (owner, installer, spare) = (sign_up(name), sign_up("{name}_fitter"), sign_up("{name}_spare"))
+  plan = new_theater(owner)
+  _ = let_in(owner, plan, installer.name)
+  spares_place = let_in(owner, plan, spare.name)
+  rewiring = [
+    connect("games", "console.out", "amp.in1"),
+    samples.disconnect("long"),
+    samples.replace_device("amp", samples.receiver("a")),
+    samples.remove_device("tv"),
+  ]
+
+  expect send(installer, plan, "visit", 1, rewiring).status() == 200
+  Customer {
+    people: [owner, installer],
+    refused: [
+      (installer, "DELETE /plans/:plan_id"),
+      (installer, "POST /plans/:plan_id/installers"),
+    ],
+    leavers: [(spare, owner.new_request("DELETE", spares_place, ""))],
+  }
 }
 
 test "each route keeps households apart" with scenarios {
   set_time_limit(5m)
-  access_test.run(with_server, set_up_customer)
+
+  // An installer visits many homes, so an owner may let in anyone whose name they know.
+  access_test.run(with_server, set_up_customer, [
+    :shared_input("POST /plans/:plan_id/installers", "name"),
+  ])
 }
 
 test "no sequence of requests breaks a rule" (seed: request_search.Seed) with scenarios {

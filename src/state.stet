@@ -10,12 +10,16 @@ pub type Title = Text
   where not it.is_blank() and it.char_count() <= 120, "must have 1 to 120 characters"
 
 // Who works on a plan, by their account ids.
-pub data Team { title: Title, owner: Text }
+pub data Team { title: Title, owner: Text, installers: Set<Text> = Set() }
 
-data TeamIndexes { owner: store.Index<Text> }
+data TeamIndexes { owner: store.Index<Text>, person: store.Index<Text> }
 
 TeamIndexes is store.Indexes<Text, Team> {
-  fn add_keys(edit self, _plan_id: Text, team: Team) { @owner.add(team.owner) }
+  fn add_keys(edit self, _plan_id: Text, team: Team) {
+    @owner.add(team.owner)
+    @person.add(team.owner)
+    for installer in team.installers { @person.add(installer) }
+  }
 }
 
 // One merged change. `change` and `receipt` are JSON, which takes far less memory than its values.
@@ -55,9 +59,14 @@ pub State is saved_state.Stored {
     // A new table won't compile until it's listed here.
     State { teams, plans, history } = after
 
-    only_owner = teams.all_old_rows(before.teams, team => team.owner == tx.user_id)
-      and teams.all_new_values(before.teams, team => team.owner, id => id == tx.user_id)
-    tx.guard_rule("only its owner can make or delete a plan", only_owner)
+    only_owner = teams.all_changes(before.teams, (_, was, now) => match (was, now) {
+      (some(earlier), some(later)) => later.owner == earlier.owner
+        and (earlier.owner == tx.user_id or is_only_leaving(tx.user_id, earlier, later))
+      (some(team), none) | (none, some(team)) => team.owner == tx.user_id
+      (none, none) => true
+    })
+
+    tx.guard_rule("only its owner can make a plan, delete it or choose its team", only_owner)
 
     only_team = plans.all_changes(before.plans, (plan_id, was, _) => {
       if was is none {
@@ -85,14 +94,31 @@ pub State is saved_state.Stored {
   }
 }
 
-// Deletes the plans of someone who has closed their account. The library calls it as them.
+fn is_only_leaving(user_id: Str, earlier: Team, later: Team) -> Bool {
+  later.title == earlier.title
+    and earlier.installers.all(id => id == user_id or later.installers.has(id))
+    and earlier.installers.has_all(later.installers)
+}
+
+// Deletes the plans of someone who has closed their account, and takes them off the others. The
+// library calls it as them.
 pub fn State.remove_member(edit self, edit tx: Tx, _member_id: Str) {
   State { teams: _, plans: _, history: _ } = self  // A new table won't compile until it's listed.
-  for plan_id in @teams.all_with_key(it => it.owner, tx.user_id).keys() { @erase_plan(plan_id) }
+  for (plan_id, team) in @teams.all_with_key(it => it.person, tx.user_id).to_list() {
+    if team.owner == tx.user_id {
+      @erase_plan(plan_id)
+    } else {
+      @drop_installer(plan_id, tx.user_id)
+    }
+  }
 }
 
 fn State.erase_plan(edit self, plan_id: Str) {
   @teams.remove(plan_id)
   @plans.remove(plan_id)
   _ = @history.remove_range(:under(plan_id))
+}
+
+fn State.drop_installer(edit self, plan_id: Str, user_id: Str) {
+  _ = @teams.update(plan_id, team => { team.installers.swap_remove(user_id) })
 }

@@ -7,10 +7,10 @@ fn State.send(edit self, user_id: Str, id: Str) {
   _ = @submit(tx_for(user_id), @admit("ann", "den"), Change { id, base: 0 })
 }
 
-// Ann owns the plan "den", and has changed it once.
+// Ann owns the plan "den", and has changed it once. Bo and Di are its installers.
 fn with_den() -> State {
   var state = State {}
-  state.teams.put("den", Team { title: "Den", owner: "ann" })
+  state.teams.put("den", Team { title: "Den", owner: "ann", installers: Set.of(["bo", "di"]) })
   state.plans.put("den", Plan.empty())
   state.send("ann", "first")
   state
@@ -26,9 +26,17 @@ fn is_allowed(user_id: Str, make_edit: fn(edit State)) -> Bool {
 
 test "only its owner can make or delete a plan" {
   expect is_allowed("ann", state => state.erase_plan("den"))
-  expect not is_allowed("cy", state => state.erase_plan("den"))
+  expect not is_allowed(each("bo", "cy"), state => state.erase_plan("den"))
   expect not is_allowed("cy", state => state.teams.put("den", Team { title: "Den", owner: "cy" }))
   expect not is_allowed("cy", state => state.teams.put("new", Team { title: "Den", owner: "ann" }))
+}
+
+test "an installer can leave, but can't choose the rest of the team" {
+  expect is_allowed(each("ann", "bo"), state => state.drop_installer("den", "bo"))
+  expect not is_allowed("di", state => state.drop_installer("den", "bo"))
+  expect not is_allowed(each("bo", "cy"), state => {
+    _ = state.teams.update("den", team => { team.installers.add("cy") })
+  })
 }
 
 test "closing an account deletes its plans, and nobody else's" {
@@ -40,7 +48,7 @@ test "closing an account deletes its plans, and nobody else's" {
 }
 
 test "only its team can change a plan" {
-  expect is_allowed("ann", state => state.send("ann", "second"))
+  expect is_allowed("bo", state => state.send("bo", "second"))
   expect not is_allowed("cy", state => state.send("cy", "second"))
 }
 
