@@ -16,10 +16,19 @@ pub type Edit =
 pub Edit is Json { tag = :member("op") }
 
 pub type Edits = List<Edit> where it.size <= 1000, "can have at most 1000 edits"
+pub type Choices = List<Int> where it.size <= 1000, "can have at most 1000 alternatives"
 
 // `base` is the revision that its author last saw. They choose `id`, so that a repeat is
 // recognized.
-pub data Change { id: Name, base: Size, edits: Edits = [] }
+// Alternatives are discarded first, then accepted, and then the edits are made.
+pub data Change {
+  id: Name,
+  base: Size,
+  discard: Choices = [],
+  accept: Choices = [],
+  edits: Edits = [],
+}
+
 pub Change is Json { is_saved = true }
 
 // Why an edit is an alternative, and not part of the accepted plan.
@@ -33,6 +42,7 @@ pub type Reason =
   | changed_since_base
   | unmatched  // Its device was replaced by one that had no port for it.
   | device_removed
+  | displaced  // An alternative was accepted in its place.
 
 pub Reason is Json { tag = :member("kind") }
 
@@ -45,7 +55,7 @@ pub fn reason_for(obstacle: Obstacle) -> Reason {
   }
 }
 
-pub type Outcome = applied(Applied) | unchanged | held(Held)
+pub type Outcome = applied(Applied) | unchanged | held(Held) | no_such_alternative
 pub Outcome is Json { tag = :member("result") }
 
 // What an edit did to cables that it didn't name.

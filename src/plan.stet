@@ -39,18 +39,24 @@ pub fn Plan.empty() -> Plan { Plan {} }
 // Whether this was changed after `base`, so that an author who worked from there hasn't seen it.
 fn Plan.is_unseen(self, subject: Subject, base: Size) -> Bool { @changed_at.latest(subject) > base }
 
-// Makes each edit in turn, or else keeps it as an alternative, and returns what became of each.
-pub fn Plan.merge(edit self, change: Change) -> List<Outcome> {
+// What became of each alternative that a change accepted, and of each of its edits.
+pub data Merged { accepted: List<Outcome>, edits: List<Outcome> }
+
+// Carries out the change's choices. Then it makes each edit, or else keeps it as an alternative.
+pub fn Plan.merge(edit self, change: Change) -> Merged {
   require change.base <= @revision
 
   before = copy self
   @revision += 1
-  var outcomes = List<Outcome>()
+  @alternatives.retain((id, it) => not (it.revision <= change.base and change.discard.has(id)))
+
+  var accepted = List<Outcome>(), outcomes = List<Outcome>()
+  for id in change.accept { accepted.push(@accept(id, change.base)) }
   for proposal in change.edits { outcomes.push(@make_or_hold(proposal, change.base)) }
 
   // This comes last, so that a change's edits don't conflict with each other.
   @note_changes_since(before)
-  outcomes
+  Merged { accepted, edits: outcomes }
 }
 
 fn Plan.note_changes_since(edit self, before: Plan) {
@@ -74,6 +80,24 @@ fn Plan.make_or_hold(edit self, proposal: Edit, base: Size) -> Outcome {
     :made(applied) => :applied(applied)
     :refused(reason) => :held(Held { alternative: @hold(proposal, reason), reason })
   }
+}
+
+// Makes an alternative part of the plan. If that can't be done, it stays an alternative.
+fn Plan.accept(edit self, id: Int, base: Size) -> Outcome {
+  alternative = @alternatives.get(id) else return :no_such_alternative
+  if alternative.revision > base { return :no_such_alternative }
+
+  outcome: Outcome = if @already_has(alternative.proposal) {
+    :unchanged
+  } else {
+    match @make_over_rivals(alternative.proposal, base) {
+      :made(applied) => :applied(applied)
+      :refused(reason) => return :held(Held { alternative: id, reason })
+    }
+  }
+
+  @alternatives.retain((other, _) => other != id)
+  outcome
 }
 
 fn Plan.already_has(self, proposal: Edit) -> Bool {
@@ -124,6 +148,26 @@ fn Plan.make(edit self, proposal: Edit, base: Size) -> Attempt {
   }
 
   :made(Applied {})
+}
+
+// Like `make`, but a connection takes its ports, and a new device its name, from whatever has them.
+fn Plan.make_over_rivals(edit self, proposal: Edit, base: Size) -> Attempt {
+  match proposal {
+    :connect(it) => @displace(it.name, it.cable, base)
+    :add_device(it) if @wiring.devices.has(it.name) => @make(:replace_device(it), base)
+    else => @make(proposal, base)
+  }
+}
+
+fn Plan.displace(edit self, name: Name, cable: Cable, base: Size) -> Attempt {
+  rivals = @wiring.in_the_way(name, cable)
+  if @is_unseen(:cable(name), base) or rivals.any((rival, _) => @is_unseen(:cable(rival), base)) {
+    return :refused(:changed_since_base)
+  }
+
+  if @wiring.misfit(cable) is some(obstacle) { return :refused(edits.reason_for(obstacle)) }
+  @wiring.plug_over(name, cable)
+  :made(Applied { unplugged: @hold_cables(rivals, :displaced) })
 }
 
 fn Plan.replace_device(edit self, name: Name, device: Device) -> Applied {

@@ -4,7 +4,7 @@ import ./samples {
 import ./wiring { Rivals }
 
 fn Plan.send(edit self, base: Size, proposal: Edit) -> Outcome {
-  @merge(Change { id: "change", base, edits: [proposal] })[0]
+  @merge(Change { id: "change", base, edits: [proposal] }).edits[0]
 }
 
 fn Outcome.reason(self) -> Reason? {
@@ -84,7 +84,7 @@ test "a change can swap two cables, since its edits don't conflict with each oth
     connect("short", "player.out", "amp.in2"),
   ]
 
-  expect plan.merge(Change { id: "swap", base: 2, edits: copy swap_ports })
+  expect plan.merge(Change { id: "swap", base: 2, edits: copy swap_ports }).edits
     .all(it => it is :applied(_))
 }
 
@@ -121,4 +121,55 @@ test "a removal still counts once the plan has forgotten its name" {
   again = connect("short", "player.out", "amp.in2")
   expect plan.send(1, again).reason() == :changed_since_base
   expect plan.send(plan.revision, again) is :applied(_)
+}
+
+fn Plan.choose(edit self, base: Size, id: Int) -> Outcome {
+  @merge(Change { id: "choice", base, accept: [id] }).accepted[0]
+}
+
+test "accepting a connection turns its rivals into alternatives, so the choice can be undone" {
+  var plan = theater_plan()
+  _ = plan.send(1, connect("direct", "player.out", "tv.in1"))
+  expect plan.choose(2, 1) is :applied(applied)
+    and applied.unplugged.map(it => (copy it.name, it.alternative)) == [("short", 2), ("long", 3)]
+  expect plan.wiring.cables.keys() == ["direct"] and plan.alternatives.keys() == [2, 3]
+
+  _ = plan.merge(Change { id: "undo", base: 3, accept: [2, 3] })
+  expect plan.wiring == theater_plan().wiring
+  expect plan.alternatives.values().map(it => it.reason) == [:displaced]
+}
+
+test "accepting a cable keeps the other cable that was given its name" {
+  var plan = theater_plan()
+  _ = plan.send(1, connect("new", "console.out", "amp.in2"))
+  _ = plan.send(1, connect("new", "player.digital", "amp.in3"))
+  expect plan.choose(3, 1) is :applied(_)
+  expect plan.alternatives[2].proposal == connect("new", "console.out", "amp.in2")
+}
+
+test "an alternative stays one if it doesn't fit, or would displace a cable that wasn't seen" {
+  var plan = theater_plan()
+  _ = plan.send(1, connect("misfit", "player.out", "amp.in3"))
+  _ = plan.send(1, connect("games", "console.out", "amp.in1"))
+  _ = plan.send(1, connect("late", "console.out", "tv.in2"))
+  cables = copy plan.wiring.cables
+  expect plan.choose(4, 1).reason() is some(:different_connectors(_))
+  expect plan.choose(3, 2).reason() == :changed_since_base
+  expect plan.wiring.cables == cables and plan.alternatives.keys() == [1, 2]
+}
+
+test "accepting a device whose name is taken replaces the one that has it" {
+  var plan = theater_plan()
+  _ = plan.send(1, add_device("amp", receiver("in1", "")))
+  expect plan.choose(2, 1) is :applied(applied) and applied.unplugged.size == 1
+  expect plan.wiring.devices["amp"] == receiver("in1", "")
+}
+
+test "only an alternative that's there, and was seen, can be accepted or discarded" {
+  var plan = theater_plan()
+  _ = plan.send(1, connect("games", "console.out", "amp.in1"))
+  _ = plan.merge(Change { id: "blind", base: 1, discard: [1] })
+  expect plan.choose(1, 1) is :no_such_alternative and plan.alternatives.has(1)
+  _ = plan.merge(Change { id: "tidy", base: 2, discard: [1, 99] })
+  expect plan.alternatives.is_empty() and plan.choose(2, 1) is :no_such_alternative
 }

@@ -31,7 +31,7 @@ pub fn contents_of(plan: Plan) -> Contents {
   }
 }
 
-pub data Receipt is Json { revision: Int, edits: List<Outcome> }
+pub data Receipt is Json { revision: Int, accepted: List<Outcome>, edits: List<Outcome> }
 
 // Returns the plan as it would be after the change, and the receipt for the change's author.
 pub fn work_out(before: Plan, change: Change) -> (Plan, Receipt) {
@@ -40,9 +40,9 @@ pub fn work_out(before: Plan, change: Change) -> (Plan, Receipt) {
   }
 
   var after = copy before
-  outcomes = after.merge(change)
+  merged = after.merge(change)
   check_quotas(after)
-  receipt = Receipt { revision: after.revision, edits: outcomes }
+  receipt = Receipt { revision: after.revision, accepted: merged.accepted, edits: merged.edits }
   (after, receipt)
 }
 

@@ -121,6 +121,28 @@ pub fn Wiring.plug(edit self, name: Name, cable: Cable) -> Obstacle? {
   none
 }
 
+pub fn Wiring.misfit(self, cable: Cable) -> Obstacle? { misfit(@devices, cable) }
+
+// The cables that would have to come out for this one to go in, including any that has its name.
+pub fn Wiring.in_the_way(self, name: Name, cable: Cable) -> Map<Name, Cable> {
+  @cables.filter((other_name, other) => other_name == name or other.shares_a_port(cable))
+}
+
+// Lays a cable in place of those that are in its way.
+pub fn Wiring.plug_over(edit self, name: Name, cable: Cable) {
+  require @misfit(cable) is none
+  claim identical(@cables.get(name), some(cable))
+  claim every other_name, other in old @cables {
+    (old self).in_the_way(name, cable).has(other_name)
+      or identical(@cables.get(other_name), some(other))
+  }
+
+  claim identical(@devices, old @devices)
+
+  @cables.retain((_, other) => not other.shares_a_port(cable))
+  @cables[name] = cable
+}
+
 pub fn Wiring.unplug(edit self, name: Name) {
   claim not @cables.has(name)
   claim every other: Name {
