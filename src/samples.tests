@@ -1,7 +1,8 @@
 // Short ways to write devices and cables in tests.
+import ./activity { Activity, Signal }
 import ./edits { Change, Edit, Named, NamedCable, NamedDevice }
 import ./plan { Plan }
-import ./wiring { Cable, Device, End, Formats, Name, Ports, Wiring }
+import ./wiring { Cable, Conversion, Device, End, Formats, Name, Ports, Wiring }
 
 pub fn formats(names: Str) -> Formats {
   var all = Set<Name>()
@@ -75,4 +76,17 @@ pub fn theater_plan() -> Plan {
   var plan = Plan.empty()
   _ = plan.merge(Change { id: "first", base: 0, edits: theater_edits() })
   plan
+}
+
+pub fn signal(from: Str, to: Str, format: Str) -> Signal {
+  Signal { from, to, format, arrives_as: none }
+}
+
+// A box with the ports "in" and "out", which does nothing but this conversion.
+pub fn converter(from: Str, to: Str) -> Device {
+  Device { inputs: ports("in"), outputs: ports("out"), converts: Set.of([Conversion { from, to }]) }
+}
+
+pub fn movie() -> Activity {
+  Activity { signals: [signal("player", "tv", "vista"), signal("player", "amp", "surround")] }
 }

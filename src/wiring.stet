@@ -12,7 +12,8 @@ pub type Formats = Set<Name> where it.size <= 64, "can have at most 64 formats"
 // Each port's connector, by the port's name.
 pub type Ports = Map<Name, Name> where it.size <= 64, "can have at most 64 ports"
 
-pub data Conversion is Json { from: Name, to: Name }
+pub data Conversion { from: Name, to: Name } where from != to, "must change the format"
+
 pub type Conversions = Set<Conversion> where it.size <= 64, "can have at most 64 conversions"
 
 pub data Device is Json {

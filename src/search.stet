@@ -1,0 +1,192 @@
+// Finds a route for one signal. A search's places are pairs of a device and the format that has
+// reached it, since a device may be worth reaching in one format and not in another.
+import ./activity { Gap, Link, Signal }
+import ./wiring { Cable, Name, Wiring }
+
+// The work that's left for an activity, so that a tangled plan can't hold up the server.
+pub type Budget { pub steps: Int }
+pub data OutOfSteps {}
+
+fn Budget.spend(edit self, steps: Int) {
+  @steps -= steps
+  if @steps < 0 { fail OutOfSteps {} }
+}
+
+// The wiring, with the names of the cables that leave and enter each device.
+pub type Network {
+  pub readonly wiring: read Wiring,
+  leaving: Map<Name, List<Name>>,
+  entering: Map<Name, List<Name>>,
+}
+
+pub fn Network.new(wiring: Wiring) -> Network {
+  var leaving = Map<Name, List<Name>>(), entering = Map<Name, List<Name>>()
+  for name, _ in wiring.devices {
+    leaving[name] = []
+    entering[name] = []
+  }
+
+  for name, cable in wiring.cables {
+    leaving[cable.from.device].push(name)
+    entering[cable.to.device].push(name)
+  }
+
+  Network { wiring, leaving, entering }
+}
+
+// The inputs of a device that have a cable in them.
+pub fn Network.wired_inputs(self, device: Name) -> List<Name> {
+  @entering[device].map(name => @wiring.cables[name].to.port)
+}
+
+type Direction = downstream | upstream
+
+// The devices that cables lead to from `start`, or from which they lead to it, whatever they carry.
+fn Network.reach(self, start: Name, direction: Direction, edit budget: Budget) -> Set<Name> {
+  var reached = Set.of([start]), done = 0
+  while done < reached.size {
+    device = copy reached.key_at(done)
+    done += 1
+    names = if direction is :downstream { @leaving[device] } else { @entering[device] }
+    budget.spend(1 + names.size)
+    for name in names {
+      cable = @wiring.cables[name]
+      reached.add(if direction is :downstream { cable.to.device } else { cable.from.device })
+    }
+  }
+
+  reached
+}
+
+// Returns none if there are cables all the way from the signal's source to its destination.
+pub fn Network.gap(self, signal: Signal, edit budget: Budget) -> Gap? {
+  reached = @reach(signal.from, :downstream, edit budget)
+  if reached.has(signal.to) { return none }
+  Gap { from: reached.keys(), to: @reach(signal.to, :upstream, edit budget).keys() }
+}
+
+// The shortest route that has no faults. It enters each device in `inputs` only by the port that's
+// given there.
+pub fn Network.sound_route(
+  self,
+  signal: Signal,
+  inputs: Map<Name, Name>,
+  edit budget: Budget,
+) -> List<Link>? {
+  @cheapest_route(signal, allows_faults: false, edit budget, cable => {
+    inputs.get(cable.to.device) is not some(port) or port == cable.to.port
+  })
+}
+
+// The route that comes closest to working, to show what's wrong. It's none if there's a gap.
+pub fn Network.nearest_route(self, signal: Signal, edit budget: Budget) -> List<Link>? {
+  useful = @reach(signal.to, :upstream, edit budget)
+  @cheapest_route(signal, allows_faults: true, edit budget, cable => useful.has(cable.to.device))
+}
+
+// Routes are ranked by these, in order. A missing conversion is blamed last, since some conversion
+// could get round almost any fault.
+data Cost is Ordered { faults: Int = 0, missing_conversions: Int = 0, links: Int = 0 }
+
+// The signal's arrival at a device. `via` is the cable and the arrival before, except at the
+// source.
+data Arrival { device: Name, format: Name, cost: Cost, via: (Name, Int)? }
+
+fn is_cheaper(a: Arrival, b: Arrival) -> Bool { a.cost < b.cost }
+
+// This is Dijkstra's algorithm.
+fn Network.cheapest_route(
+  self,
+  signal: Signal,
+  allows_faults: Bool,
+  edit budget: Budget,
+  may_use: fn(Cable) -> Bool,
+) -> List<Link>? {
+  needed = signal.needed()
+  var waiting = Heap<Arrival>(), settled = List<Arrival>(), seen = Map<Name, Set<Name>>()
+  waiting.push(
+    Arrival { device: signal.from, format: signal.format, cost: Cost {}, via: none },
+    is_cheaper,
+  )
+  while waiting.pop(is_cheaper) is some(arrival) {
+    is_first_visit = not seen.has(arrival.device)
+    if not seen.get_or_insert(arrival.device, Set()).add(arrival.format) { continue }
+    if arrival.device == signal.to {
+      if arrival.format == needed { return route_to(arrival, settled) }
+      continue
+    }
+
+    budget.spend(1 + @wiring.devices[arrival.device].converts.size)
+    offers = @offers(arrival, allows_faults)
+    for name in @leaving[arrival.device] {
+      cable = @wiring.cables[name]
+      budget.spend(1 + offers.size)
+      if cable.to.device == signal.from or not may_use(cable) { continue }
+
+      var choices = copy offers
+      if allows_faults and is_first_visit {
+        // Supposing a conversion costs the same from any format, so the cheapest arrival will do.
+        budget.spend(1 + cable.carries.size)
+        for format in cable.carries.keys() + [needed] {
+          choices.push(Offer { format, cost: arrival.cost.with_missing_conversion() })
+        }
+      }
+
+      for choice in take choices {
+        is_carried = cable.carries.has(choice.format)
+        if not is_carried and not allows_faults { continue }
+        cost = if is_carried { choice.cost } else { choice.cost.with_fault() }
+        next = Arrival {
+          device: cable.to.device,
+          format: choice.format,
+          cost: Cost { ..cost, links: cost.links + 1 },
+          via: (name, settled.size),
+        }
+
+        waiting.push(next, is_cheaper)
+      }
+    }
+
+    settled.push(arrival)
+  }
+
+  none
+}
+
+fn Cost.with_fault(self) -> Cost { Cost { ..self, faults: @faults + 1 } }
+
+fn Cost.with_missing_conversion(self) -> Cost {
+  Cost { ..@with_fault(), missing_conversions: @missing_conversions + 1 }
+}
+
+// A format that a device could put on its outputs, and the route's cost if it does.
+data Offer { format: Name, cost: Cost }
+
+fn Network.offers(self, arrival: Arrival, allows_faults: Bool) -> List<Offer> {
+  device = @wiring.devices[arrival.device]
+  var offers = List<Offer>()
+  if arrival.via is none or device.passes.has(arrival.format) {
+    offers.push(Offer { format: arrival.format, cost: arrival.cost })
+  } else if allows_faults {
+    offers.push(Offer { format: arrival.format, cost: arrival.cost.with_fault() })
+  }
+
+  for conversion in device.converts {
+    if conversion.from == arrival.format {
+      offers.push(Offer { format: conversion.to, cost: arrival.cost })
+    }
+  }
+
+  offers
+}
+
+fn route_to(last: Arrival, settled: [Arrival]) -> List<Link> {
+  var route = List<Link>(), arrival = copy last
+  while arrival.via is some((cable, before)) {
+    route.push(Link { cable, format: arrival.format })
+    arrival = settled[before]
+  }
+
+  route.reverse()
+  route
+}

@@ -1,0 +1,149 @@
+// Traces an activity: finds the input settings under which all of its signals arrive together, or
+// what prevents that. The search only proposes settings, and `works` decides.
+import json { Json }
+import ./activity { Activity, Clash, Fault, Link, Signal }
+import ./search { Budget, Network, OutOfSteps }
+import ./wiring { Conversion, Name, Wiring }
+
+pub type Trace =
+  | working(Setup)
+  | blocked(Blocked)
+  | too_complex  // The search ran out of steps, so the activity isn't known to work.
+
+pub Trace is Json { tag = :member("status") }
+
+// The input to select on each device, and a route for each of the activity's signals.
+pub data Setup { inputs: Map<Name, Name>, routes: List<List<Link>> }
+pub data Blocked { faults: List<Fault> }
+
+const steps_per_activity = 20_000
+
+pub fn trace_activity(
+  network: Network,
+  wanted: Activity,
+  steps: Int = steps_per_activity,
+) -> Trace {
+  claim if result is :working(setup) { works(network.wiring, wanted, setup) }
+
+  var budget = Budget { steps }
+  found = propose(network, wanted, edit budget) catch OutOfSteps(_) { return :too_complex }
+  if found is :working(setup) and not works(network.wiring, wanted, setup) {
+    panic("the search proposed settings that don't work")
+  }
+
+  found
+}
+
+// ## What it means to work
+// This shares no code with the search, so that one slip can't fool both.
+
+fn works(wiring: Wiring, wanted: Activity, setup: Setup) -> Bool {
+  setup.routes.size == wanted.signals.size and every index, signal in wanted.signals {
+    arrives(wiring, signal, setup.routes[index], setup.inputs)
+  }
+}
+
+// Follows the signal from its source, one link at a time.
+fn arrives(wiring: Wiring, signal: Signal, route: [Link], inputs: Map<Name, Name>) -> Bool {
+  var at = copy signal.from, format = copy signal.format
+  if wiring.devices.get(at) is not some(source) or not source.sends.has(format) { return false }
+
+  for index, link in route {
+    device = wiring.devices.get(at) else return false
+    cable = wiring.cables.get(link.cable) else return false
+    is_handed_on = if link.format == format {
+      index == 0 or device.passes.has(format)
+    } else {
+      device.converts.has(Conversion { from: format, to: link.format })
+    }
+
+    is_selected = inputs.get(cable.to.device) == cable.to.port
+    if not (cable.from.device == at
+        and is_handed_on
+        and cable.carries.has(link.format)
+        and is_selected) {
+      return false
+    }
+
+    at = cable.to.device
+    format = link.format
+  }
+
+  at == signal.to
+    and format == (signal.arrives_as else signal.format)
+    and wiring.devices.get(at) is some(destination)
+    and destination.accepts.has(format)
+}
+
+// ## The search
+
+fn propose(network: Network, wanted: Activity, edit budget: Budget) -> Trace {
+  var faults = List<Fault>()
+  for signal in wanted.signals {
+    for fault in faults_of(network, signal, edit budget) { faults.push_unique(fault) }
+  }
+
+  if not faults.is_empty() { return :blocked(Blocked { faults }) }
+  match choose_inputs(network, wanted, Map(), edit budget) {
+    :agreed(setup) => :working(setup)
+    :clash(clash) => :blocked(Blocked { faults: [:needs_two_inputs(clash)] })
+    :no_route => panic("a signal with no faults has a route")
+  }
+}
+
+// What would prevent this signal even if it were the only one.
+fn faults_of(network: Network, signal: Signal, edit budget: Budget) -> List<Fault> {
+  at_ends = activity.faults_at_ends(network.wiring, signal)
+  if at_ends.any(fault => fault is :no_such_device(_)) { return at_ends }
+  if network.sound_route(signal, Map(), edit budget) is not none { return at_ends }
+  if network.gap(signal, edit budget) is some(gap) { return at_ends + [:no_cable(gap)] }
+  route = network.nearest_route(signal, edit budget) else panic("there's no gap")
+  at_ends + activity.faults_along(network.wiring, signal, route)
+}
+
+type Choice = agreed(Setup) | clash(Clash) | no_route
+
+// Routes each signal by itself, through the inputs in `chosen`. If the routes want a device on two
+// inputs, this tries each of that device's inputs in turn. So it recurses at most once a device.
+fn choose_inputs(
+  network: Network,
+  wanted: Activity,
+  chosen: Map<Name, Name>,
+  edit budget: Budget,
+) -> Choice {
+  var routes = List<List<Link>>()
+  for signal in wanted.signals {
+    routes.push(network.sound_route(signal, chosen, edit budget) else return :no_route)
+  }
+
+  asked = inputs_asked_by(network.wiring, routes)
+  :clash(clash) = asked else return asked
+
+  // If some choice here only moves the trouble to another device, that's the one to blame.
+  var later: Clash? = none, narrowed = copy chosen
+  for port in network.wired_inputs(clash.device) {
+    narrowed[clash.device] = port
+    match choose_inputs(network, wanted, narrowed, edit budget) {
+      :agreed(setup) => return :agreed(setup)
+      :clash(other) => if later is none { later = other }
+      :no_route => {}
+    }
+  }
+
+  :clash(later else clash)
+}
+
+fn inputs_asked_by(wiring: Wiring, routes: [List<Link>]) -> Choice {
+  var inputs = Map<Name, Name>()
+  for route in routes {
+    for link in route {
+      end = wiring.cables[link.cable].to
+      earlier = inputs.get_or_insert(end.device, end.port)
+      if earlier != end.port {
+        return :clash(Clash { device: end.device, inputs: (earlier, end.port) })
+      }
+    }
+  }
+
+  :agreed(Setup { inputs, routes: copy routes })
+}

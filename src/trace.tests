@@ -1,0 +1,88 @@
+import ./activity { AtDevice, FormatAtDevice }
+import ./samples { cable, converter, formats, movie, ports, receiver, signal, theater }
+import ./wiring { Device }
+
+fn trace_in(wiring: Wiring, wanted: Activity = movie()) -> Trace {
+  trace_activity(Network(wiring), wanted)
+}
+
+fn blocked_by(faults: [Fault]) -> Trace { :blocked(Blocked { faults: copy faults }) }
+fn only(wanted: Signal) -> Activity { Activity { signals: [wanted] } }
+
+test "a working activity has an input for each device on its way" {
+  expect trace_in(theater()) is :working(setup)
+    and setup.inputs == Map.of_pairs([("amp", "in1"), ("tv", "in1")])
+}
+
+test "a source or a destination can be at fault" {
+  expect trace_in(theater(), only(signal("vcr", "tv", "vista")))
+    == blocked_by([:no_such_device(AtDevice { device: "vcr" })])
+  expect trace_in(theater(), only(signal("player", "amp", "vista")))
+    == blocked_by([:not_accepted(FormatAtDevice { device: "amp", format: "vista" })])
+
+  var wiring = theater()
+  _ = wiring.replace_device("player", Device { outputs: ports("out"), sends: formats("vista") })
+  expect trace_in(wiring)
+    == blocked_by([:not_sent(FormatAtDevice { device: "player", format: "surround" })])
+}
+
+test "surround sound that's mixed down isn't surround sound, unless the activity says so" {
+  var wiring = theater()
+  expect wiring.add_device("mixer", converter("surround", "stereo"))
+  expect wiring.add_device("bar", Device {
+    inputs: ports("in"),
+    accepts: formats("surround stereo"),
+  })
+
+  expect wiring.plug("near", cable("console.out", "mixer.in")) is none
+  expect wiring.plug("far", cable("mixer.out", "bar.in", "surround stereo")) is none
+  sound = signal("console", "bar", "surround")
+  expect trace_in(wiring, only(sound))
+    == blocked_by([:not_passed(FormatAtDevice { device: "mixer", format: "surround" })])
+  expect trace_in(wiring, only(Signal { ..sound, arrives_as: "stereo" })) is :working(_)
+}
+
+test "picture and sound can't come in by different inputs of one device" {
+  var wiring = theater()
+  expect wiring.plug("short", cable("player.out", "amp.in1", "vista")) is none
+  expect wiring.plug("fiber", cable("player.digital", "amp.in3", "surround")) is none
+  expect trace_in(wiring)
+    == blocked_by([:needs_two_inputs(Clash { device: "amp", inputs: ("in1", "in3") })])
+}
+
+test "signals share a longer route if their shortest ones clash" {
+  var wiring = theater()
+  expect wiring.add_device("switch", Device { ..receiver("in"), passes: formats("vista surround") })
+  expect wiring.plug("short", cable("player.out", "switch.in")) is none
+  expect wiring.plug("patch", cable("switch.out", "amp.in2")) is none
+  expect wiring.plug("fiber", cable("player.digital", "amp.in3", "surround")) is none
+  expect trace_in(wiring) is :working(setup) and setup.inputs["amp"] == "in2"
+}
+
+test "a device can play its own signal with no cable" {
+  var wiring = Wiring.empty()
+  expect wiring.add_device("tv", Device { sends: formats("vista"), accepts: formats("vista") })
+  expect trace_in(wiring, only(signal("tv", "tv", "vista")))
+    == :working(Setup { inputs: Map(), routes: [[]] })
+}
+
+test "an activity isn't reported working if the search runs out of steps" {
+  expect trace_activity(Network(theater()), movie(), steps: 5) == :too_complex
+}
+
+test "settings that don't work are rejected" {
+  :working(good) = trace_in(theater()) else panic("the sample works")
+  var bad = copy good, wiring = theater()
+  match each(0..8) {
+    0 => bad.inputs["amp"] = "in2"
+    1 => bad.routes[0].truncate(1)
+    2 => bad.routes[0].reverse()
+    3 => bad.routes.truncate(1)
+    4 => bad.routes[1][0].format = "vista"
+    5 => expect wiring.plug("long", cable("amp.out", "tv.in1", "surround")) is none
+    6 => _ = wiring.replace_device("amp", Device { ..receiver("in1"), passes: Set() })
+    else => _ = wiring.replace_device("tv", Device { inputs: ports("in1") })
+  }
+
+  expect works(theater(), movie(), good) and not works(wiring, movie(), bad)
+}
