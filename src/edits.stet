@@ -1,10 +1,12 @@
 // What people ask of a plan, and what they're told about it.
 import json { Json }
+import ./activity { Activity }
 import ./wiring { Cable, Connectors, Device, End, Name, Obstacle, Rivals }
 
 pub data Named { name: Name }
 pub data NamedDevice { name: Name, device: Device }
 pub data NamedCable { name: Name, cable: Cable }
+pub data NamedActivity { name: Name, activity: Activity }
 
 pub type Edit =
   | add_device(NamedDevice)
@@ -12,6 +14,8 @@ pub type Edit =
   | remove_device(Named)
   | connect(NamedCable)  // lays a cable, or moves the one that has this name
   | disconnect(Named)
+  | save_activity(NamedActivity)
+  | remove_activity(Named)
 
 pub Edit is Json { tag = :member("op") }
 

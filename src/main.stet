@@ -10,6 +10,7 @@ import server/http
 import server/members
 import server/saved_state
 import ./accounts
+import ./activity_routes
 import ./change_routes
 import ./plan_routes
 import ./state { database }
@@ -18,6 +19,7 @@ fn add_routes(edit router: http.Router<Text>) {
   accounts.add_routes(edit router)
   plan_routes.add_routes(edit router)
   change_routes.add_routes(edit router)
+  activity_routes.add_routes(edit router)
   router.health("/healthz", () => true)
 }
 

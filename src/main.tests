@@ -4,7 +4,7 @@ import tasks
 import server/access_test { Customer }
 import server/request_search
 import server/scenarios { Reply, TestClient, anonymous, as_user, day, kill, start, wait }
-import ./edits { Change, Edit }
+import ./edits { Change, Edit, Named }
 import ./samples { connect }
 
 fn with_server(scenario: fn()) { scenarios.run(main, scenario) }
@@ -99,6 +99,20 @@ test "a change is merged, and its receipt says what became of each edit" with sc
   })
 }
 
+test "a saved activity is traced through the plan as it now is" with scenarios {
+  with_server(() => {
+    ann = sign_up("ann")
+    plan = new_theater(ann)
+    expect ann.get("{plan}/activities").json_at("activities.movie.inputs")
+      == `{"amp":"in1","tv":"in1"}`
+
+    _ = send(ann, plan, "old cable", 1, [connect("long", "amp.out", "tv.in1", "surround")])
+    expect ann.get("{plan}/activities/movie").json_at("trace")
+      == `{"status":"blocked","faults":[{"kind":"not_carried","cable":"long","format":"vista"}]}`
+    expect ann.get("{plan}/activities/karaoke").status() == 404
+  })
+}
+
 test "a change that's sent again a month later gets its first receipt" with scenarios {
   with_server(() => {
     ann = sign_up("ann")
@@ -169,9 +183,14 @@ fn set_up_customer(name: Str) -> Customer {
     samples.disconnect("long"),
     samples.replace_device("amp", samples.receiver("a")),
     samples.remove_device("tv"),
+    samples.save_activity("matinee", samples.movie()),
+    :remove_activity(Named { name: "matinee" }),
   ]
 
   expect send(installer, plan, "visit", 1, rewiring).status() == 200
+  choices = Change { id: "choices", base: 2, discard: [3, 4], accept: [1, 2] }
+  expect owner.post("{plan}/changes", json.encode(choices)).status() == 200
+  expect installer.get("{plan}/activities/movie").status() == 200
   Customer {
     people: [owner, installer],
     refused: [

@@ -1,12 +1,13 @@
 // A plan, and how a change is merged into it.
 import server/store
+import ./activity { Activity }
 import ./edits { Applied, Change, Edit, Held, NamedCable, Outcome, Reason, Unplugged }
 import ./wiring { Cable, Device, Name, Wiring }
 
 // An edit that isn't part of the accepted plan, and the revision that set it aside.
 pub data Alternative { proposal: Edit, reason: Reason, revision: Size }
 
-pub type Subject = device(Name) | cable(Name)
+pub type Subject = device(Name) | cable(Name) | activity(Name)
 
 // The revision that last added, changed or removed each thing. Removed things would pile up, so
 // past `max_stamps` they're all forgotten, and everything counts as having changed then. That may
@@ -25,6 +26,7 @@ fn Stamps.note(edit self, subject: Subject, revision: Size) {
 pub type Plan {
   pub readonly revision: Size = 0,
   pub readonly wiring: Wiring = Wiring.empty(),
+  pub readonly activities: Map<Name, Activity> = Map(),
   pub readonly alternatives: Map<Int, Alternative> = Map(),
   last_alternative: Int = 0,
   changed_at: Stamps = Stamps {},
@@ -67,6 +69,10 @@ fn Plan.note_changes_since(edit self, before: Plan) {
   for name in changed_names(before.wiring.cables, @wiring.cables) {
     @changed_at.note(:cable(name), @revision)
   }
+
+  for name in changed_names(before.activities, @activities) {
+    @changed_at.note(:activity(name), @revision)
+  }
 }
 
 fn changed_names<V: Equal + Copy>(before: Map<Name, V>, after: Map<Name, V>) -> List<Name> {
@@ -106,6 +112,8 @@ fn Plan.already_has(self, proposal: Edit) -> Bool {
     :remove_device(it) => not @wiring.devices.has(it.name)
     :connect(it) => @wiring.cables.get(it.name) == it.cable
     :disconnect(it) => not @wiring.cables.has(it.name)
+    :save_activity(it) => @activities.get(it.name) == it.activity
+    :remove_activity(it) => not @activities.has(it.name)
   }
 }
 
@@ -122,6 +130,8 @@ fn Plan.would_disturb_unseen(self, proposal: Edit, base: Size) -> Bool {
       })
     :connect(it) => @is_unseen(:cable(it.name), base)
     :disconnect(it) => @is_unseen(:cable(it.name), base)
+    :save_activity(it) => @is_unseen(:activity(it.name), base)
+    :remove_activity(it) => @is_unseen(:activity(it.name), base)
   }
 }
 
@@ -145,6 +155,8 @@ fn Plan.make(edit self, proposal: Edit, base: Size) -> Attempt {
       return :refused(edits.reason_for(obstacle))
     }
     :disconnect(it) => @wiring.unplug(it.name)
+    :save_activity(it) => @activities[it.name] = it.activity
+    :remove_activity(it) => @activities.retain((name, _) => name != it.name)
   }
 
   :made(Applied {})

@@ -173,3 +173,16 @@ test "only an alternative that's there, and was seen, can be accepted or discard
   _ = plan.merge(Change { id: "tidy", base: 2, discard: [1, 99] })
   expect plan.alternatives.is_empty() and plan.choose(2, 1) is :no_such_alternative
 }
+
+test "an activity that someone else has changed isn't overwritten or removed unseen" {
+  var plan = theater_plan()
+  silent = Activity { signals: [samples.signal("player", "tv", "vista")] }
+  expect plan.send(1, samples.save_activity("movie", silent)) is :applied(_)
+  proposal = each(
+    samples.save_activity("movie", samples.movie()),
+    Edit.remove_activity(edits.Named { name: "movie" }),
+  )
+  expect plan.send(1, proposal).reason() == :changed_since_base
+    and plan.activities["movie"] == silent
+  expect plan.choose(3, 1) is :applied(_) and plan.activities.get("movie") != silent
+}

@@ -1,12 +1,14 @@
 // Works out what a change would do to a plan, without saving anything.
 import error
 import json { Json }
+import ./activity { Activity }
 import ./edits { Change, Edit, Outcome, Reason }
 import ./plan { Plan }
 import ./wiring { Cable, Device, Name }
 
 const max_devices = 100
 const max_cables = 500
+const max_activities = 50
 const max_alternatives = 1000
 const max_plan_bytes = 1_000_000
 
@@ -15,6 +17,7 @@ pub data Contents is Json {
   revision: Int,
   devices: Map<Name, Device>,
   cables: Map<Name, Cable>,
+  activities: Map<Name, Activity>,
   alternatives: List<ShownAlternative>,
 }
 
@@ -25,6 +28,7 @@ pub fn contents_of(plan: Plan) -> Contents {
     revision: plan.revision,
     devices: plan.wiring.devices,
     cables: plan.wiring.cables,
+    activities: plan.activities,
     alternatives: plan.alternatives.map((id, it) => {
       ShownAlternative { id, proposal: it.proposal, reason: it.reason, revision: it.revision }
     }),
@@ -49,6 +53,7 @@ pub fn work_out(before: Plan, change: Change) -> (Plan, Receipt) {
 fn check_quotas(plan: Plan) {
   check_quota(plan.wiring.devices.size, max_devices, "devices")
   check_quota(plan.wiring.cables.size, max_cables, "cables")
+  check_quota(plan.activities.size, max_activities, "activities")
   check_quota(plan.alternatives.size, max_alternatives, "alternatives")
   check_quota(json.encode(contents_of(plan)).size, max_plan_bytes, "bytes")
 }

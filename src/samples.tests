@@ -1,6 +1,6 @@
 // Short ways to write devices and cables in tests.
 import ./activity { Activity, Signal }
-import ./edits { Change, Edit, Named, NamedCable, NamedDevice }
+import ./edits { Change, Edit, Named, NamedActivity, NamedCable, NamedDevice }
 import ./plan { Plan }
 import ./wiring { Cable, Conversion, Device, End, Formats, Name, Ports, Wiring }
 
@@ -64,11 +64,16 @@ pub fn replace_device(name: Str, device: Device) -> Edit {
 
 pub fn remove_device(name: Str) -> Edit { :remove_device(Named { name }) }
 
-// The edits that build `theater()`.
+pub fn save_activity(name: Str, activity: Activity) -> Edit {
+  :save_activity(NamedActivity { name, activity })
+}
+
+// The edits that build `theater()`, and save `movie()`.
 pub fn theater_edits() -> List<Edit> {
   wiring = theater()
   wiring.devices.map((name, device) => add_device(name, device))
     + wiring.cables.map((name, cable) => Edit.connect(NamedCable { name, cable }))
+    + [save_activity("movie", movie())]
 }
 
 // A plan that has `theater()` as its revision 1.

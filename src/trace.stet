@@ -2,6 +2,7 @@
 // what prevents that. The search only proposes settings, and `works` decides.
 import json { Json }
 import ./activity { Activity, Clash, Fault, Link, Signal }
+import ./plan { Plan }
 import ./search { Budget, Network, OutOfSteps }
 import ./wiring { Conversion, Name, Wiring }
 
@@ -17,6 +18,21 @@ pub data Setup { inputs: Map<Name, Name>, routes: List<List<Link>> }
 pub data Blocked { faults: List<Fault> }
 
 const steps_per_activity = 20_000
+
+// Traces each of a plan's activities.
+pub fn trace_plan(plan: Plan) -> Map<Name, Trace> {
+  claim every name: Name { result.has(name) == plan.activities.has(name) }
+  claim every name, found in result {
+    if found is :working(setup) {
+      plan.activities.get(name) is some(wanted) and works(plan.wiring, wanted, setup)
+    }
+  }
+
+  network = Network(plan.wiring)
+  var traces = Map<Name, Trace>()
+  for name, wanted in plan.activities { traces[name] = trace_activity(network, wanted) }
+  traces
+}
 
 pub fn trace_activity(
   network: Network,

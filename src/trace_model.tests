@@ -108,19 +108,26 @@ fn is_true(wiring: Wiring, fault: Fault) -> Bool {
   }
 }
 
+fn check_against_model(wiring: Wiring, wanted: Activity, settings: [Map<Name, Name>]) {
+  match trace.trace_activity(Network(wiring), wanted) {
+    :working(setup) => expect wanted.signals.all(signal => flows(wiring, signal, setup.inputs))
+    :blocked(blocked) => {
+      expect not settings.any(inputs => wanted.signals.all(signal => flows(wiring, signal, inputs)))
+      expect not blocked.faults.is_empty() and blocked.faults.all(fault => is_true(wiring, fault))
+    }
+    :too_complex => panic("a plan this small is never too complex")
+  }
+}
+
 test "an activity works exactly when some setting of the inputs delivers all of its signals" (
   seed: u64,
 ) {
   var rng = random.new(seed)
-  wiring = random_wiring(edit rng)
-  wanted = Activity { signals: List.filled_by(1 + rng.below(3), _ => random_signal(edit rng)) }
-  match trace.trace_activity(Network(wiring), wanted) {
-    :working(setup) => expect wanted.signals.all(signal => flows(wiring, signal, setup.inputs))
-    :blocked(blocked) => {
-      expect not every_setting()
-        .any(inputs => wanted.signals.all(signal => flows(wiring, signal, inputs)))
-      expect not blocked.faults.is_empty() and blocked.faults.all(fault => is_true(wiring, fault))
-    }
-    :too_complex => panic("a plan this small is never too complex")
+  (wiring, settings) = (random_wiring(edit rng), every_setting())
+
+  // Only about one activity in fifty has a clash of inputs, so each plan is given several.
+  for _ in 0..10 {
+    signals = List.filled_by(1 + rng.below(3), _ => random_signal(edit rng))
+    check_against_model(wiring, Activity { signals }, settings)
   }
 }
