@@ -113,6 +113,23 @@ test "a saved activity is traced through the plan as it now is" with scenarios {
   })
 }
 
+test "a preview changes nothing, and is the receipt that the change then gets" with scenarios {
+  with_server(() => {
+    ann = sign_up("ann")
+    plan = new_theater(ann)
+    shown = ann.get(plan).body
+    downgrade = [samples.replace_device("amp", samples.receiver("a", "out:optical"))]
+    change = json.encode(Change { id: "downgrade", base: 1, edits: copy downgrade })
+    preview = ann.post("{plan}/preview", change)
+    expect preview.text_at("edits.0.unplugged.0.name") == "long"
+    expect preview.json_at("breaks") == `["movie"]`
+    expect preview.json_at("traces.movie.faults")
+      == `[{"kind":"no_cable","from":["player","amp"],"to":["tv"]}]`
+    expect ann.get(plan).body == shown
+    expect ann.post("{plan}/changes", change).body == preview.body
+  })
+}
+
 test "a change that's sent again a month later gets its first receipt" with scenarios {
   with_server(() => {
     ann = sign_up("ann")
@@ -187,9 +204,16 @@ fn set_up_customer(name: Str) -> Customer {
     :remove_activity(Named { name: "matinee" }),
   ]
 
-  expect send(installer, plan, "visit", 1, rewiring).status() == 200
+  visit = json.encode(Change { id: "visit", base: 1, edits: copy rewiring })
+  for route in ["preview", "changes"] {
+    expect installer.post("{plan}/{route}", visit).status() == 200
+  }
+
   choices = Change { id: "choices", base: 2, discard: [3, 4], accept: [1, 2] }
-  expect owner.post("{plan}/changes", json.encode(choices)).status() == 200
+  for route in ["preview", "changes"] {
+    expect owner.post("{plan}/{route}", json.encode(choices)).status() == 200
+  }
+
   expect installer.get("{plan}/activities/movie").status() == 200
   Customer {
     people: [owner, installer],

@@ -1,9 +1,11 @@
 // Works out what a change would do to a plan, without saving anything.
 import error
+import format
 import json { Json }
 import ./activity { Activity }
 import ./edits { Change, Edit, Outcome, Reason }
 import ./plan { Plan }
+import ./trace { Trace }
 import ./wiring { Cable, Device, Name }
 
 const max_devices = 100
@@ -35,7 +37,36 @@ pub fn contents_of(plan: Plan) -> Contents {
   }
 }
 
-pub data Receipt is Json { revision: Int, accepted: List<Outcome>, edits: List<Outcome> }
+pub data Receipt is Json {
+  revision: Int,
+  accepted: List<Outcome>,
+  edits: List<Outcome>,
+  effects: format.Flat<Effects>,
+}
+
+// `traces` has each activity that's new or that now traces differently, even if it still works,
+// since someone then has to select other inputs.
+pub data Effects { breaks: List<Name>, fixes: List<Name>, traces: Map<Name, Trace> }
+
+fn effects_between(before: Map<Name, Trace>, after: Map<Name, Trace>) -> Effects {
+  // An activity that stops working is always reported, along with what prevents it.
+  claim every name: Name {
+    result.breaks.has(name)
+      == (before.get(name) is some(:working(_))
+        and after.get(name) is some(now)
+        and now is not :working(_))
+  }
+
+  claim every name in result.breaks { identical(result.traces.get(name), after.get(name)) }
+
+  traces = after.filter((name, now) => before.get(name) != now)
+  kept = after.keys().filter(name => before.has(name))
+  Effects {
+    breaks: kept.filter(name => before[name] is :working(_) and after[name] is not :working(_)),
+    fixes: kept.filter(name => before[name] is not :working(_) and after[name] is :working(_)),
+    traces,
+  }
+}
 
 // Returns the plan as it would be after the change, and the receipt for the change's author.
 pub fn work_out(before: Plan, change: Change) -> (Plan, Receipt) {
@@ -46,7 +77,14 @@ pub fn work_out(before: Plan, change: Change) -> (Plan, Receipt) {
   var after = copy before
   merged = after.merge(change)
   check_quotas(after)
-  receipt = Receipt { revision: after.revision, accepted: merged.accepted, edits: merged.edits }
+  effects = effects_between(trace.trace_plan(before), trace.trace_plan(after))
+  receipt = Receipt {
+    revision: after.revision,
+    accepted: merged.accepted,
+    edits: merged.edits,
+    effects: format.Flat(effects),
+  }
+
   (after, receipt)
 }
 

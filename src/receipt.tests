@@ -17,3 +17,31 @@ test "a change that would overfill a plan is refused" {
   (full, _) = work_out(Plan.empty(), change_of(0, strays))
   expect work_out(full, change_of(1, strays[..1])) fails e and e.code == "plan_full"
 }
+
+fn effects_of(plan: Plan, proposals: [Edit]) -> Effects {
+  work_out(plan, change_of(plan.revision, proposals)).1.effects.value
+}
+
+test "a receipt names the activities that a change breaks or fixes" {
+  (broken, receipt) = work_out(theater_plan(), change_of(1, [samples.disconnect("long")]))
+  expect receipt.effects.value.breaks == ["movie"] and receipt.effects.value.fixes.is_empty()
+  mended = effects_of(broken, [connect("long", "amp.out", "tv.in2")])
+  expect mended.fixes == ["movie"] and mended.breaks.is_empty()
+}
+
+test "a receipt has the new settings of an activity that still works, and leaves out the others" {
+  moved = effects_of(theater_plan(), [connect("long", "amp.out", "tv.in2")])
+  expect moved.breaks.is_empty()
+    and moved.traces["movie"] is :working(setup)
+    and setup.inputs["tv"] == "in2"
+  expect effects_of(theater_plan(), [connect("games", "console.out", "amp.in2")]).traces.is_empty()
+}
+
+test "an activity that's added or removed isn't broken or fixed" {
+  games = Activity { signals: [samples.signal("console", "tv", "vista")] }
+  swapped = [samples.save_activity("games", games), :remove_activity(edits.Named { name: "movie" })]
+  effects = effects_of(theater_plan(), swapped)
+  expect effects.breaks.is_empty()
+    and effects.fixes.is_empty()
+    and effects.traces.keys() == ["games"]
+}
