@@ -41,20 +41,76 @@ pub fn Plan.empty() -> Plan { Plan {} }
 // Whether this was changed after `base`, so that an author who worked from there hasn't seen it.
 fn Plan.is_unseen(self, subject: Subject, base: Size) -> Bool { @changed_at.latest(subject) > base }
 
+// Whether all that was changed after `base` is still exactly as it was in `was`.
+spec fn keeps_unseen(was: Plan, now: Plan, base: Size) -> Bool {
+  (every name: Name {
+    if was.is_unseen(:device(name), base) {
+      identical(now.wiring.devices.get(name), was.wiring.devices.get(name))
+    }
+  })
+    and (every name: Name {
+      if was.is_unseen(:cable(name), base) {
+        identical(now.wiring.cables.get(name), was.wiring.cables.get(name))
+      }
+    })
+    and (every name: Name {
+      if was.is_unseen(:activity(name), base) {
+        identical(now.activities.get(name), was.activities.get(name))
+      }
+    })
+}
+
+spec fn keeps_alternatives(was: Plan, now: Plan) -> Bool {
+  every id, alternative in was.alternatives {
+    identical(now.alternatives.get(id), some(alternative))
+  }
+}
+
+// Whether the revision and the stamps are the same, as they are between the steps of a merge.
+spec fn is_same_merge(was: Plan, now: Plan) -> Bool {
+  now.revision == was.revision and identical(now.changed_at, was.changed_at)
+}
+
+spec fn Plan.holds(self, id: Int, proposal: Edit) -> Bool {
+  @alternatives.get(id) is some(alternative) and identical(alternative.proposal, proposal)
+}
+
 // What became of each alternative that a change accepted, and of each of its edits.
 pub data Merged { accepted: List<Outcome>, edits: List<Outcome> }
 
 // Carries out the change's choices. Then it makes each edit, or else keeps it as an alternative.
 pub fn Plan.merge(edit self, change: Change) -> Merged {
   require change.base <= @revision
+  claim @revision == old @revision + 1
+  claim keeps_unseen(old self, self, change.base)
+
+  // Each edit gets an outcome, and one that's held can be found among the alternatives.
+  claim result.edits.size == change.edits.size
+  claim every index, outcome in result.edits {
+    if outcome is :held(held) { @holds(held.alternative, change.edits[index]) }
+  }
 
   before = copy self
   @revision += 1
   @alternatives.retain((id, it) => not (it.revision <= change.base and change.discard.has(id)))
 
   var accepted = List<Outcome>(), outcomes = List<Outcome>()
-  for id in change.accept { accepted.push(@accept(id, change.base)) }
-  for proposal in change.edits { outcomes.push(@make_or_hold(proposal, change.base)) }
+  spec begun = self
+  for id in change.accept {
+    invariant is_same_merge(begun, self) and keeps_unseen(begun, self, change.base)
+
+    accepted.push(@accept(id, change.base))
+  }
+
+  for done, proposal in change.edits {
+    invariant is_same_merge(begun, self) and keeps_unseen(begun, self, change.base)
+    invariant outcomes.size == done
+    invariant every index, outcome in outcomes {
+      if outcome is :held(held) { @holds(held.alternative, change.edits[index]) }
+    }
+
+    outcomes.push(@make_or_hold(proposal, change.base))
+  }
 
   // This comes last, so that a change's edits don't conflict with each other.
   @note_changes_since(before)
@@ -62,6 +118,8 @@ pub fn Plan.merge(edit self, change: Change) -> Merged {
 }
 
 fn Plan.note_changes_since(edit self, before: Plan) {
+  claim identical(self, Plan { ..old self, changed_at: @changed_at })
+
   for name in changed_names(before.wiring.devices, @wiring.devices) {
     @changed_at.note(:device(name), @revision)
   }
@@ -81,6 +139,10 @@ fn changed_names<V: Equal + Copy>(before: Map<Name, V>, after: Map<Name, V>) -> 
 }
 
 fn Plan.make_or_hold(edit self, proposal: Edit, base: Size) -> Outcome {
+  claim is_same_merge(old self, self) and keeps_unseen(old self, self, base)
+  claim keeps_alternatives(old self, self)
+  claim if result is :held(held) { @holds(held.alternative, proposal) }
+
   if @already_has(proposal) { return :unchanged }
   match @make(proposal, base) {
     :made(applied) => :applied(applied)
@@ -90,6 +152,8 @@ fn Plan.make_or_hold(edit self, proposal: Edit, base: Size) -> Outcome {
 
 // Makes an alternative part of the plan. If that can't be done, it stays an alternative.
 fn Plan.accept(edit self, id: Int, base: Size) -> Outcome {
+  claim is_same_merge(old self, self) and keeps_unseen(old self, self, base)
+
   alternative = @alternatives.get(id) else return :no_such_alternative
   if alternative.revision > base { return :no_such_alternative }
 
@@ -138,6 +202,9 @@ fn Plan.would_disturb_unseen(self, proposal: Edit, base: Size) -> Bool {
 type Attempt = made(Applied) | refused(Reason)
 
 fn Plan.make(edit self, proposal: Edit, base: Size) -> Attempt {
+  claim is_same_merge(old self, self) and keeps_unseen(old self, self, base)
+  claim keeps_alternatives(old self, self)
+
   if @would_disturb_unseen(proposal, base) { return :refused(:changed_since_base) }
   match proposal {
     :add_device(it) => if not @wiring.add_device(it.name, it.device) {
@@ -164,6 +231,8 @@ fn Plan.make(edit self, proposal: Edit, base: Size) -> Attempt {
 
 // Like `make`, but a connection takes its ports, and a new device its name, from whatever has them.
 fn Plan.make_over_rivals(edit self, proposal: Edit, base: Size) -> Attempt {
+  claim is_same_merge(old self, self) and keeps_unseen(old self, self, base)
+
   match proposal {
     :connect(it) => @displace(it.name, it.cable, base)
     :add_device(it) if @wiring.devices.has(it.name) => @make(:replace_device(it), base)
@@ -172,6 +241,8 @@ fn Plan.make_over_rivals(edit self, proposal: Edit, base: Size) -> Attempt {
 }
 
 fn Plan.displace(edit self, name: Name, cable: Cable, base: Size) -> Attempt {
+  claim is_same_merge(old self, self) and keeps_unseen(old self, self, base)
+
   rivals = @wiring.in_the_way(name, cable)
   if @is_unseen(:cable(name), base) or rivals.any((rival, _) => @is_unseen(:cable(rival), base)) {
     return :refused(:changed_since_base)
@@ -183,6 +254,13 @@ fn Plan.displace(edit self, name: Name, cable: Cable, base: Size) -> Attempt {
 }
 
 fn Plan.replace_device(edit self, name: Name, device: Device) -> Applied {
+  // Every cable is still plugged in, or else is in the list that goes on the receipt.
+  claim every cable_name, cable in old @wiring.cables {
+    @wiring.cables.has(cable_name) or any listed in result.unplugged {
+      listed.name == cable_name and identical(listed.cable, cable)
+    }
+  }
+
   loose = @wiring.cables.filter((_, cable) => @wiring.would_loosen(name, device, cable))
   unmatched = @wiring.replace_device(name, device)
   moved = @wiring.cables.filter((cable_name, _) => loose.has(cable_name))
@@ -191,6 +269,12 @@ fn Plan.replace_device(edit self, name: Name, device: Device) -> Applied {
 
 // Keeps each cable as an alternative, so that it can be put back.
 fn Plan.hold_cables(edit self, cables: Map<Name, Cable>, reason: Reason) -> List<Unplugged> {
+  claim is_same_merge(old self, self) and keeps_alternatives(old self, self)
+  claim identical(@wiring, old @wiring) and identical(@activities, old @activities)
+  claim every name, cable in cables {
+    any listed in result { listed.name == name and identical(listed.cable, cable) }
+  }
+
   var unplugged = List<Unplugged>()
   for name, cable in cables {
     alternative = @hold(:connect(NamedCable { name, cable }), reason)

@@ -55,6 +55,7 @@ pub const database = saved_state.Database<State>.new()
 pub State is saved_state.Stored {
   keeps_members = true
 
+  // These are proved for every route, including any that's added later.
   fn rules(before: State, after: State, edit tx: Tx) {
     // A new table won't compile until it's listed here.
     State { teams, plans, history } = after
@@ -66,7 +67,9 @@ pub State is saved_state.Stored {
       (none, none) => true
     })
 
-    tx.guard_rule("only its owner can make a plan, delete it or choose its team", only_owner)
+    kept_only_owner =
+      tx.keeps_rule("only its owner can make a plan, delete it or choose its team", only_owner)
+    proved require kept_only_owner
 
     only_team = plans.all_changes(before.plans, (plan_id, was, _) => {
       if was is none {
@@ -76,7 +79,8 @@ pub State is saved_state.Stored {
       }
     })
 
-    tx.guard_rule("only its team can change a plan", only_team)
+    kept_only_team = tx.keeps_rule("only its team can change a plan", only_team)
+    proved require kept_only_team
 
     is_recorded = plans.all_changes(before.plans, (plan_id, was, now) => match (was, now) {
       (some(earlier), some(later)) => later.revision == earlier.revision + 1
@@ -84,13 +88,15 @@ pub State is saved_state.Stored {
       else => teams.has(plan_id) == (now is not none)
     })
 
-    tx.guard_rule("each revision of a plan is in its history", is_recorded)
+    kept_recorded = tx.keeps_rule("each revision of a plan is in its history", is_recorded)
+    proved require kept_recorded
 
-    is_kept = history.all_changes(before.history, ((plan_id, _), was, _) => {
+    append_only = history.all_changes(before.history, ((plan_id, _), was, _) => {
       was is none or not teams.has(plan_id)
     })
 
-    tx.guard_rule("a plan's history is never rewritten", is_kept)
+    kept_append_only = tx.keeps_rule("a plan's history is never rewritten", append_only)
+    proved require kept_append_only
   }
 }
 

@@ -120,7 +120,8 @@ fn faults_of(network: Network, signal: Signal, edit budget: Budget) -> List<Faul
 type Choice = agreed(Setup) | clash(Clash) | no_route
 
 // Routes each signal by itself, through the inputs in `chosen`. If the routes want a device on two
-// inputs, this tries each of that device's inputs in turn. So it recurses at most once a device.
+// inputs, this tries each of that device's inputs in turn.
+// allow(may-not-terminate): each level chooses for one more device, and spends some of the budget.
 fn choose_inputs(
   network: Network,
   wanted: Activity,
