@@ -17,6 +17,8 @@ pub Trace is Json { tag = :member("status") }
 pub data Setup { inputs: Map<Name, Name>, routes: List<List<Link>> }
 pub data Blocked { faults: List<Fault> }
 
+// A change traces 50 activities twice at most, while other writers wait. With this many steps each,
+// that takes about a fifth of the second that a change is allowed.
 const steps_per_activity = 20_000
 
 // Traces each of a plan's activities.
@@ -96,7 +98,13 @@ fn arrives(wiring: Wiring, signal: Signal, route: [Link], inputs: Map<Name, Name
 fn propose(network: Network, wanted: Activity, edit budget: Budget) -> Trace {
   var faults = List<Fault>()
   for signal in wanted.signals {
-    for fault in faults_of(network, signal, edit budget) { faults.push_unique(fault) }
+    more = faults_of(network, signal, edit budget) catch OutOfSteps(spent) {
+      // The faults that were found in time are still worth reporting.
+      if faults.is_empty() { fail spent }
+      break
+    }
+
+    for fault in more { faults.push_unique(fault) }
   }
 
   if not faults.is_empty() { return :blocked(Blocked { faults }) }

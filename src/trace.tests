@@ -70,6 +70,12 @@ test "an activity isn't reported working if the search runs out of steps" {
   expect trace_activity(Network(theater()), movie(), steps: 5) == :too_complex
 }
 
+test "the faults that were found before the steps ran out are reported" {
+  wanted = Activity { signals: [signal("vcr", "tv", "vista"), signal("player", "tv", "vista")] }
+  expect trace_activity(Network(theater()), wanted, steps: 1)
+    == blocked_by([:no_such_device(AtDevice { device: "vcr" })])
+}
+
 test "settings that don't work are rejected" {
   :working(good) = trace_in(theater()) else panic("the sample works")
   var bad = copy good, wiring = theater()
