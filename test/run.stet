@@ -1,13 +1,21 @@
-// Runs the built server, for what a simulation can't show: real sockets and files, and speed.
+// Runs the built server on the largest plan that its quotas allow, for what a simulation can't
+// show: real sockets and files, and that tracing fits in the CPU time that a change is given.
 import exec
 import json { Json }
 import settings
 import unix
 import web
+import /src/activity { Activity, Signal }
+import /src/edits { Change, Edit, NamedActivity, NamedCable, NamedDevice }
+import /src/wiring { Cable, Device, End, Formats, Name }
 
 data Login is Json { name: Text, password: Text }
 data Joined is Json { token: Text }
 data Created is Json { id: Text }
+data Receipt is Json { revision: Int, breaks: List<Text>, traces: Map<Text, Trace> }
+data Traces is Json { revision: Int, activities: Map<Text, Trace> }
+data Trace is Json { status: Text, faults: List<Fault> = [] }
+data Fault is Json { device: Text }
 
 // Starts the server, and waits until it says that it's ready.
 fn start() -> exec.Child {
@@ -18,13 +26,76 @@ fn start() -> exec.Child {
   server
 }
 
+fn longest_name(number: Int) -> Name { number.zero_pad(64) }
+fn eight_formats() -> Formats { Set.of(List.filled_by(8, number => longest_name(number))) }
+
+fn relay() -> Device {
+  ports = Map.of_pairs(List.filled_by(10, number => (longest_name(number), Name("plug"))))
+  formats = eight_formats()
+  Device { inputs: ports, outputs: ports, sends: formats, accepts: formats, passes: formats }
+}
+
+// A row of 100 devices and 500 cables, and 50 activities that each send 8 signals from end to end.
+fn largest_plan() -> List<Edit> {
+  var all = List<Edit>()
+  for number in 0..100 {
+    all.push(:add_device(NamedDevice { name: longest_name(number), device: relay() }))
+  }
+
+  for number in 0..500 {
+    (device, port) = (number % 99, longest_name(number / 99))
+    from = End { device: longest_name(device), port }
+    to = End { device: longest_name(device + 1), port }
+    cable = Cable { from, to, carries: eight_formats() }
+    all.push(:connect(NamedCable { name: longest_name(number), cable }))
+  }
+
+  signals = eight_formats()
+    .map(format => Signal { from: longest_name(0), to: longest_name(99), format, arrives_as: none })
+  for number in 0..50 {
+    all.push(:save_activity(NamedActivity {
+      name: longest_name(number),
+      activity: Activity { signals },
+    }))
+  }
+
+  all
+}
+
 fn main() {
   url = settings.url("URL") else panic("URL isn't set")
   var api = web.Client { site: web.site(url) }, server = start()
   login = Login { name: "ann", password: "a long password" }
   token = api.post_json<Joined>("/join", json.encode(login)).token
   api.auth = web.bearer_from_secret(copy token, url)
-  _ = api.post_json<Created>("/plans", `{"title":"Basement"}`)
+  plan = api.post_json<Created>("/plans", `{"title":"Basement"}`).id
+
+  first = json.encode(Change { id: "first", base: 0, edits: largest_plan() })
+  built = api.post_json<Receipt>("/plans/{plan}/changes", first)
+  if built.traces.count((_, it) => it.status == "working") != 50 {
+    panic("an activity doesn't work")
+  }
+
+  // One device in the middle stops passing anything along.
+  middle = NamedDevice { name: longest_name(50), device: Device { ..relay(), passes: Set() } }
+  downgrade = json.encode(Change { id: "downgrade", base: 1, edits: [:replace_device(middle)] })
+  preview = api.post_json<Receipt>("/plans/{plan}/preview", downgrade)
+  receipt = api.post_json<Receipt>("/plans/{plan}/changes", downgrade)
+  if receipt != preview or receipt.breaks.size != 50 { panic("the receipt is wrong") }
+  if not receipt.traces.all((_, it) => it.faults.first()?.device == longest_name(50)) {
+    panic("the device isn't blamed")
+  }
+
+  // The plan and the receipt are really on the disk.
+  _ = exec.stop(server, :kill, 0s)
+  server = start()
+  if api.get_json<Traces>("/plans/{plan}/activities").activities != receipt.traces {
+    panic("the plan is lost")
+  }
+
+  if api.post_json<Receipt>("/plans/{plan}/changes", downgrade) != receipt {
+    panic("the receipt is lost")
+  }
 
   // On Windows, :term is a kill.
   stopped = exec.stop(server, :term, 10s)
