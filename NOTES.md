@@ -19,3 +19,45 @@
 5. Sending my change again doesn't make it twice.
 6. A preview tells me what the change would break, and changes nothing.
 7. Only the owner and the installers that they let in can see or change a plan.
+
+## Other rules
+Merging:
+- The first connection to reach the server gets a port. Clocks play no part.
+- An edit is held if what it names was added, changed or removed after its base, unless the plan is
+  already as it asks. So is a replacement or removal that would pull out a cable laid after its base.
+- That includes your own other changes, so two changes from one base can conflict.
+- Edits are merged one by one, and one that's held doesn't hold the rest. A cable goes by the names of
+  its devices and ports as they are when it's merged, even if someone has since replaced the device.
+- An edit that names a missing device or port is held too. A malformed change gets 400 as a whole.
+- An alternative stays until it's accepted or discarded. Its `reason` is why it was set aside then.
+- An alternative that's newer than a change's base can't be accepted or discarded by it.
+- Accepting an `add_device` whose name is taken replaces that device. Cables that an acceptance
+  displaces become alternatives, but a device or an activity that it overwrites is only in the history.
+- A change's id is its author's own, and lasts as long as the plan. Using it for a different change
+  gets 409. Every new change makes a revision, even if all of it is held.
+- After 5,000 different names, a plan forgets when each was changed. Edits from before that are held.
+
+Wiring and tracing:
+- Names are compared exactly, so "HDMI" isn't "hdmi".
+- A cable runs one way, between two different devices, and has the same connector at both ends. An
+  adapter is a device.
+- A replacement keeps the device's name. A cable stays in the port of the same name if its connector
+  suits, and otherwise takes the first free port that has its connector.
+- The cables that a replacement or a removal unplugs become alternatives.
+- A device hands its selected input to all of its outputs. A source needs no input for its own signal,
+  and may convert it. A destination has to accept the format as it comes off the cable.
+- A working signal takes its shortest route that agrees with the others. A blocked one is blamed on
+  the route that comes closest to working.
+- An activity gets 20,000 steps of search. One that goes from working to `too_complex` counts as broken.
+
+People:
+- Anyone can join, and an owner can let in any member without asking them. Others get 404 for a plan.
+- Closing an account deletes the plans that it owns. Its changes to other plans stay, without its name.
+
+Quotas, past which the whole request is refused:
+- An account owns 20 plans. A plan has 50 installers, 100 devices, 500 cables, 50 activities, 1,000
+  alternatives and 1 MB of JSON. Its history has 10,000 changes and 32 MB.
+- A change has 1,000 edits, 1,000 choices of each kind and 1 MB, and gets 422 if merging it takes more
+  than about a second. An activity has 8 signals.
+- A name has 64 bytes, a title or a model 120 characters, and each list of ports, formats or
+  conversions 64 entries.
