@@ -101,8 +101,9 @@ NOTES.md has the finer rules and the quotas.
 Proved for every input:
 - A port never holds two cables, and every cable joins an output and an input that exist and have the
   same connector. A cable is refused by the wiring only if it would break one of those.
-- Replacing a device leaves each cable either plugged in between the same devices, or in the receipt's
-  list. A cable that still fits isn't moved, and one is left unmatched only if no port is left for it.
+- Replacing a device leaves each cable either plugged in between the same devices, or listed in that
+  edit's outcome. A cable that still fits isn't moved, and one is unmatched only if no port is left for
+  it. Putting the outcomes on the receipt is only tested.
 - Every edit gets an outcome, and one that's held is among the alternatives. A merge leaves alone each
   device, cable and activity that's marked as changed since its base. The marking is only tested.
 - An activity that traced as working before a change, and doesn't after it, is in `breaks`.

@@ -75,6 +75,14 @@ spec fn Plan.holds(self, id: Int, proposal: Edit) -> Bool {
   @alternatives.get(id) is some(alternative) and identical(alternative.proposal, proposal)
 }
 
+// Whether each cable of `was` is still plugged in, or else is listed as unplugged.
+spec fn accounts_for_cables(was: Plan, now: Plan, applied: Applied) -> Bool {
+  every name, cable in was.wiring.cables {
+    now.wiring.cables.has(name)
+      or any listed in applied.unplugged { listed.name == name and identical(listed.cable, cable) }
+  }
+}
+
 // What became of each alternative that a change accepted, and of each of its edits.
 pub data Merged { accepted: List<Outcome>, edits: List<Outcome> }
 
@@ -143,6 +151,13 @@ fn Plan.make_or_hold(edit self, proposal: Edit, base: Size) -> Outcome {
   claim keeps_alternatives(old self, self)
   claim if result is :held(held) { @holds(held.alternative, proposal) }
 
+  // Only a `disconnect` takes a cable out without listing it.
+  claim if result is :applied(applied) {
+    proposal is :disconnect(_) or accounts_for_cables(old self, self, applied)
+  } else {
+    identical(@wiring, old @wiring)
+  }
+
   if @already_has(proposal) { return :unchanged }
   match @make(proposal, base) {
     :made(applied) => :applied(applied)
@@ -204,6 +219,11 @@ type Attempt = made(Applied) | refused(Reason)
 fn Plan.make(edit self, proposal: Edit, base: Size) -> Attempt {
   claim is_same_merge(old self, self) and keeps_unseen(old self, self, base)
   claim keeps_alternatives(old self, self)
+  claim if result is :made(applied) {
+    proposal is :disconnect(_) or accounts_for_cables(old self, self, applied)
+  } else {
+    identical(@wiring, old @wiring)
+  }
 
   if @would_disturb_unseen(proposal, base) { return :refused(:changed_since_base) }
   match proposal {
@@ -254,12 +274,7 @@ fn Plan.displace(edit self, name: Name, cable: Cable, base: Size) -> Attempt {
 }
 
 fn Plan.replace_device(edit self, name: Name, device: Device) -> Applied {
-  // Every cable is still plugged in, or else is in the list that goes on the receipt.
-  claim every cable_name, cable in old @wiring.cables {
-    @wiring.cables.has(cable_name) or any listed in result.unplugged {
-      listed.name == cable_name and identical(listed.cable, cable)
-    }
-  }
+  claim accounts_for_cables(old self, self, result)
 
   loose = @wiring.cables.filter((_, cable) => @wiring.would_loosen(name, device, cable))
   unmatched = @wiring.replace_device(name, device)

@@ -70,6 +70,14 @@ fn effects_between(before: Map<Name, Trace>, after: Map<Name, Trace>) -> Effects
 
 // Returns the plan as it would be after the change, and the receipt for the change's author.
 pub fn work_out(before: Plan, change: Change) -> (Plan, Receipt) {
+  claim if succeeds {
+    every name, now in trace.trace_plan(result.0) {
+      if trace.trace_plan(before).get(name) is some(:working(_)) and now is not :working(_) {
+        result.1.effects.value.breaks.has(name)
+      }
+    }
+  }
+
   if change.base > before.revision {
     fail error.conflict("The plan is only at revision {before.revision}.", code: "unknown_base")
   }
