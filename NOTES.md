@@ -46,8 +46,9 @@ Wiring and tracing:
 - The cables that a replacement or a removal unplugs become alternatives.
 - A device hands its selected input to all of its outputs. A source needs no input for its own signal,
   and may convert it. A destination has to accept the format as it comes off the cable.
-- A working signal takes its shortest route that agrees with the others. A blocked one is blamed on
-  the route that comes closest to working.
+- A working signal takes its shortest route that agrees with the others, as far as the search got
+  within its steps. A route never comes back through its source.
+- A blocked signal is blamed on the route that comes closest to working.
 - An activity gets 20,000 steps of search. One that goes from working to `too_complex` counts as broken.
 
 People:

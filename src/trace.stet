@@ -108,11 +108,17 @@ fn propose(network: Network, wanted: Activity, edit budget: Budget) -> Trace {
   }
 
   if not faults.is_empty() { return :blocked(Blocked { faults }) }
-  match choose_inputs(network, wanted, Map(), edit budget) {
-    :agreed(setup) => :working(setup)
-    :clash(clash) => :blocked(Blocked { faults: [:needs_two_inputs(clash)] })
-    :no_route => panic("a signal with no faults has a route")
+
+  var best: Setup? = none
+  clash = choose_inputs(network, wanted, Map(), edit best, edit budget) catch OutOfSteps(spent) {
+    // Settings that were found in time work, even if others would have been shorter.
+    return :working(best else fail spent)
   }
+
+  if best is some(setup) { return :working(setup) }
+  :blocked(Blocked {
+    faults: [:needs_two_inputs(clash else panic("a signal with no faults has a route"))],
+  })
 }
 
 // What would prevent this signal even if it were the only one.
@@ -125,38 +131,49 @@ fn faults_of(network: Network, signal: Signal, edit budget: Budget) -> List<Faul
   at_ends + activity.faults_along(network.wiring, signal, route)
 }
 
-type Choice = agreed(Setup) | clash(Clash) | no_route
-
 // Routes each signal by itself, through the inputs in `chosen`. If the routes want a device on two
-// inputs, this tries each of that device's inputs in turn.
+// inputs, this tries each of that device's inputs in turn. It leaves in `best` the settings that
+// take the fewest links, and returns the clash to blame if there turn out to be none.
 // allow(may-not-terminate): each level chooses for one more device, and spends some of the budget.
 fn choose_inputs(
   network: Network,
   wanted: Activity,
   chosen: Map<Name, Name>,
+  edit best: Setup?,
   edit budget: Budget,
-) -> Choice {
+) -> Clash? {
   var routes = List<List<Link>>()
   for signal in wanted.signals {
-    routes.push(network.sound_route(signal, chosen, edit budget) else return :no_route)
+    routes.push(try network.sound_route(signal, chosen, edit budget))
   }
 
-  asked = inputs_asked_by(network.wiring, routes)
-  :clash(clash) = asked else return asked
+  // Choosing more inputs can only make these routes longer.
+  if not is_shorter(routes, best) { return none }
+  clash = match inputs_asked_by(network.wiring, routes) {
+    :clash(found) => found
+    :agreed(setup) => {
+      best = setup
+      return none
+    }
+  }
 
   // If some choice here only moves the trouble to another device, that's the one to blame.
   var later: Clash? = none, narrowed = copy chosen
   for port in network.wired_inputs(clash.device) {
     narrowed[clash.device] = port
-    match choose_inputs(network, wanted, narrowed, edit budget) {
-      :agreed(setup) => return :agreed(setup)
-      :clash(other) => if later is none { later = other }
-      :no_route => {}
-    }
+    other = choose_inputs(network, wanted, narrowed, edit best, edit budget)
+    if not is_shorter(routes, best) { return none }
+    if later is none { later = other }
   }
 
-  :clash(later else clash)
+  later else clash
 }
+
+fn is_shorter(routes: [List<Link>], best: Setup?) -> Bool {
+  best is not some(setup) or routes.sum(it => it.size) < setup.routes.sum(it => it.size)
+}
+
+type Choice = agreed(Setup) | clash(Clash)
 
 fn inputs_asked_by(wiring: Wiring, routes: [List<Link>]) -> Choice {
   var inputs = Map<Name, Name>()

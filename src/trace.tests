@@ -59,6 +59,53 @@ test "signals share a longer route if their shortest ones clash" {
   expect trace_in(wiring) is :working(setup) and setup.inputs["amp"] == "in2"
 }
 
+// Picture and sound each have a short way through the switch, by different inputs, and a long way
+// round it. The switch's first cable is of no use to either.
+fn switch_with_a_way_round() -> Wiring {
+  var wiring = Wiring.empty()
+  both = formats("vista surround")
+  box = Device { ..receiver("1 2 3", "1 2 3"), sends: both, accepts: both, passes: both }
+  for name in "player console switch near far tv bar".words() {
+    expect wiring.add_device(name, box)
+  }
+
+  for number, laid in [
+    cable("console.1", "switch.3"),
+    cable("player.1", "switch.1", "vista"),
+    cable("player.2", "switch.2", "surround"),
+    cable("switch.1", "tv.1"),
+    cable("switch.2", "bar.1"),
+    cable("player.3", "near.1"),
+    cable("near.1", "far.1"),
+    cable("far.1", "tv.2"),
+    cable("far.2", "bar.2"),
+  ] {
+    expect wiring.plug("{number}", laid) is none
+  }
+
+  wiring
+}
+
+fn concert() -> Activity {
+  Activity { signals: [signal("player", "tv", "vista"), signal("player", "bar", "surround")] }
+}
+
+test "if two signals clash at a switch, only one of them goes the long way round" {
+  expect trace_in(switch_with_a_way_round(), concert()) is :working(setup)
+    and setup.routes.map(route => route.size) == [2, 3]
+}
+
+test "longer routes are reported if the steps run out before the shortest are found" {
+  wiring = switch_with_a_way_round()
+  var lengths = List.filled_by(200, steps => {
+    found = trace_activity(Network(wiring), concert(), steps)
+    if found is :working(setup) { setup.routes.map(route => route.size) } else { [] }
+  })
+
+  lengths.dedup()
+  expect lengths == [[], [3, 3], [2, 3]]
+}
+
 test "a device can play its own signal with no cable" {
   var wiring = Wiring.empty()
   expect wiring.add_device("tv", Device { sends: formats("vista"), accepts: formats("vista") })

@@ -3,7 +3,7 @@
 import random
 import ./activity { Activity, Fault, Signal }
 import ./search { Network }
-import ./trace
+import ./trace { Setup }
 import ./wiring { Cable, Conversion, Device, End, Formats, Name, Wiring }
 
 const device_names: List<Name> = ["a", "b", "c", "d", "e"]
@@ -108,9 +108,38 @@ fn is_true(wiring: Wiring, fault: Fault) -> Bool {
   }
 }
 
+// Counts the cables from the source, by walking back through the selected inputs.
+fn length_under(wiring: Wiring, signal: Signal, inputs: Map<Name, Name>) -> Int {
+  var at = copy signal.to, length = 0
+  while at != signal.from {
+    selected = End { device: at, port: inputs[at] }
+    cable = wiring.cables.values().first_where(it => it.to == selected) else panic("it flows")
+    at = cable.from.device
+    length += 1
+  }
+
+  length
+}
+
+// No setting that leaves the other signals' routes alone gives a signal a shorter one.
+fn check_shortest(wiring: Wiring, wanted: Activity, setup: Setup, settings: [Map<Name, Name>]) {
+  for index, signal in wanted.signals {
+    others = setup.routes[..index].join([]) + setup.routes[index + 1..].join([])
+    taken = others.map(link => wiring.cables[link.cable].to)
+    for inputs in settings {
+      if taken.all(end => inputs[end.device] == end.port) and flows(wiring, signal, inputs) {
+        expect setup.routes[index].size <= length_under(wiring, signal, inputs)
+      }
+    }
+  }
+}
+
 fn check_against_model(wiring: Wiring, wanted: Activity, settings: [Map<Name, Name>]) {
   match trace.trace_activity(Network(wiring), wanted) {
-    :working(setup) => expect wanted.signals.all(signal => flows(wiring, signal, setup.inputs))
+    :working(setup) => {
+      expect wanted.signals.all(signal => flows(wiring, signal, setup.inputs))
+      check_shortest(wiring, wanted, setup, settings)
+    }
     :blocked(blocked) => {
       expect not settings.any(inputs => wanted.signals.all(signal => flows(wiring, signal, inputs)))
       expect not blocked.faults.is_empty() and blocked.faults.all(fault => is_true(wiring, fault))
