@@ -48,7 +48,8 @@ Wiring and tracing:
   and may convert it. A destination has to accept the format as it comes off the cable.
 - A working signal takes its shortest route that agrees with the others, as far as the search got
   within its steps. A route never comes back through its source.
-- A blocked signal is blamed on the route that comes closest to working.
+- A blocked signal is blamed on the route that comes closest to working: the one with the fewest
+  faults, then the fewest missing conversions, then the fewest cables. Inputs play no part in that.
 - An activity gets 20,000 steps of search. One that goes from working to `too_complex` counts as broken.
 
 People:

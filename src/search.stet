@@ -126,8 +126,17 @@ fn Network.cheapest_route(
       var choices = copy offers
       if allows_faults and is_first_visit {
         // Supposing a conversion costs the same from any format, so the cheapest arrival will do.
-        budget.spend(1 + cable.carries.size)
-        for format in cable.carries.keys() + [needed] {
+        var supposed = cable.carries.keys() + [needed]
+
+        // If this device is at fault whatever it does, one more fault in the cable may spare the
+        // next device.
+        if offers.all(offer => offer.cost != arrival.cost) {
+          target = @wiring.devices[cable.to.device]
+          supposed += target.passes.keys() + target.converts.map(conversion => conversion.from)
+        }
+
+        budget.spend(supposed.size)
+        for format in take supposed {
           choices.push(Offer { format, cost: arrival.cost.with_missing_conversion() })
         }
       }

@@ -63,6 +63,17 @@ test "the nearest route blames the one cable or device that's at fault" {
   expect picture_faults(wiring) == [:not_passed(FormatAtDevice { device: "amp", format: "vista" })]
 }
 
+test "a device that would work isn't blamed for the faults that come before it" {
+  var wiring = extended_theater()
+  _ = wiring.replace_device("near", converter("surround", "packets"))
+  expect wiring.plug("long", cable("amp.out", "near.in", "vista")) is none
+  expect wiring.plug("wall", cable("near.out", "far.in", each("", "stereo"))) is none
+  expect picture_faults(wiring) == [
+    :not_converted(ConversionAtDevice { device: "near", from: "vista", to: "packets" }),
+    :not_carried(link("wall", "packets")),
+  ]
+}
+
 test "a gap lists the devices on each side of it" {
   var wiring = extended_theater(), budget = Budget { steps: 1000 }
   wiring.unplug("wall")

@@ -1,7 +1,7 @@
 // Compares the tracer with a slow model on small, tangled plans. The model tries every setting of
 // every device, and lets the formats flow forward from the source.
 import random
-import ./activity { Activity, Fault, Signal }
+import ./activity { Activity, ConversionAtDevice, Fault, FormatAtDevice, Link, Signal }
 import ./search { Network }
 import ./trace { Setup }
 import ./wiring { Cable, Conversion, Device, End, Formats, Name, Wiring }
@@ -16,7 +16,8 @@ fn some_formats(edit rng: random.Rng, percent: Int) -> Formats {
   Set.of(format_names.filter(_ => rng.below(100) < percent))
 }
 
-fn random_wiring(edit rng: random.Rng) -> Wiring {
+// `percent` is about the chance that a cable carries a format, or that a device passes it.
+fn random_wiring(edit rng: random.Rng, percent: Int = 65) -> Wiring {
   var wiring = Wiring.empty()
   ports = Map.of(port_names, name => (copy name, Name("plug")))
   for name in device_names {
@@ -26,7 +27,7 @@ fn random_wiring(edit rng: random.Rng) -> Wiring {
       outputs: ports,
       sends: some_formats(edit rng, 95),
       accepts: some_formats(edit rng, 95),
-      passes: some_formats(edit rng, 70),
+      passes: some_formats(edit rng, percent + 5),
       converts: if from == to { Set() } else { Set.of([Conversion { from, to }]) },
     }
 
@@ -37,7 +38,7 @@ fn random_wiring(edit rng: random.Rng) -> Wiring {
     from = End { device: any_of(edit rng, device_names), port: any_of(edit rng, port_names) }
     to = End { device: any_of(edit rng, device_names), port: any_of(edit rng, port_names) }
     if from.device == to.device { continue }
-    _ = wiring.plug("{number}", Cable { from, to, carries: some_formats(edit rng, 65) })
+    _ = wiring.plug("{number}", Cable { from, to, carries: some_formats(edit rng, percent) })
   }
 
   wiring
@@ -158,5 +159,108 @@ test "an activity works exactly when some setting of the inputs delivers all of 
   for _ in 0..10 {
     signals = List.filled_by(1 + rng.below(3), _ => random_signal(edit rng))
     check_against_model(wiring, Activity { signals }, settings)
+  }
+}
+
+// ## The route that's blamed
+
+// A device, and the format that has reached it.
+type Spot = (Name, Name)
+
+// One way down one cable, and what's wrong with it.
+data Hop { from: Spot, to: Spot, faults: List<Fault> }
+
+// Every hop that the signal could be asked to make, in any format.
+fn hops_of(wiring: Wiring, signal: Signal) -> List<Hop> {
+  var hops = List<Hop>()
+  for name, cable in wiring.cables {
+    at = cable.from.device
+    if at == signal.to or cable.to.device == signal.from { continue }
+    for had in format_names {
+      for format in format_names {
+        at_device: Fault = if had == format {
+          :not_passed(FormatAtDevice { device: at, format })
+        } else {
+          :not_converted(ConversionAtDevice { device: at, from: had, to: format })
+        }
+
+        var suspects: List<Fault> = [:not_carried(Link { cable: name, format })]
+        if at != signal.from or had != format { suspects.push(at_device) }
+        faults = suspects.filter(fault => is_true(wiring, fault))
+        hops.push(Hop { from: (at, had), to: (cable.to.device, format), faults })
+      }
+    }
+  }
+
+  hops
+}
+
+// The faults, missing conversions and links of the best route that these hops make.
+fn best_score(hops: [Hop], signal: Signal) -> (Int, Int, Int)? {
+  var scores = Map<Spot, (Int, Int, Int)>(), has_improved = true
+  scores[(signal.from, signal.format)] = (0, 0, 0)
+  while has_improved {
+    has_improved = false
+    for hop in hops {
+      (faults, missing, links) = scores.get(hop.from) else continue
+      conversions = hop.faults.count(fault => fault is :not_converted(_))
+      score = (faults + hop.faults.size, missing + conversions, links + 1)
+      if scores.get(hop.to) is some(known) and known <= score { continue }
+      scores[hop.to] = score
+      has_improved = true
+    }
+  }
+
+  scores.get((signal.to, signal.arrives_as else signal.format))
+}
+
+// What's reported of these signals, apart from any clash of inputs.
+fn faults_in(wiring: Wiring, signals: [Signal]) -> List<Fault> {
+  found = trace.trace_activity(Network(wiring), Activity { signals: copy signals })
+  :blocked(blocked) = found else return []
+  blocked.faults.filter(fault => fault is not :needs_two_inputs(_))
+}
+
+fn check_blame(wiring: Wiring, signal: Signal) {
+  at_ends = [
+    Fault.not_sent(FormatAtDevice { device: signal.from, format: signal.format }),
+    :not_accepted(FormatAtDevice {
+      device: signal.to,
+      format: signal.arrives_as else signal.format,
+    }),
+  ].filter(fault => is_true(wiring, fault))
+  faults = faults_in(wiring, [signal])
+  expect faults.first_items(at_ends.size) == at_ends
+
+  (on_the_way, hops) = (faults[at_ends.size..], hops_of(wiring, signal))
+  best = best_score(hops, signal) else {
+    expect on_the_way is [:no_cable(gap)]
+      and gap.from.has(signal.from)
+      and gap.to.has(signal.to)
+      and is_true(wiring, on_the_way[0])
+    return
+  }
+
+  // There's a route as good as the best that has these faults, and no others.
+  blamed = hops.filter(hop => hop.faults.all(fault => on_the_way.has(fault)))
+  expect on_the_way.size == best.0 and best_score(blamed, signal) == best
+}
+
+test "each blocked signal is blamed on the route that comes closest to working" (seed: u64) {
+  var rng = random.new(seed)
+  for percent in [15, 30, 45, 60] {
+    var wiring = random_wiring(edit rng, percent)
+
+    // With fewer cables to choose from, routes are longer, and some have gaps.
+    for name in wiring.cables.keys() {
+      if rng.below(3) == 0 { wiring.unplug(name) }
+    }
+
+    signals = List.filled_by(4, _ => random_signal(edit rng))
+    for signal in signals { check_blame(wiring, signal) }
+
+    var each_once = List<Fault>()
+    for fault in signals.flat_map(it => faults_in(wiring, [it])) { each_once.push_unique(fault) }
+    expect faults_in(wiring, signals) == each_once
   }
 }
