@@ -1,7 +1,7 @@
 // Compares the tracer with a slow model on small, tangled plans. The model tries every setting of
 // every device, and lets the formats flow forward from the source.
 import random
-import ./activity { Activity, ConversionAtDevice, Fault, FormatAtDevice, Link, Signal }
+import ./activity { Activity, Clash, ConversionAtDevice, Fault, FormatAtDevice, Link, Signal }
 import ./search { Network }
 import ./trace { Setup }
 import ./wiring { Cable, Conversion, Device, End, Formats, Name, Wiring }
@@ -80,10 +80,10 @@ fn flows(wiring: Wiring, signal: Signal, inputs: Map<Name, Name>) -> Bool {
     and present.has((signal.to, needed))
 }
 
-fn every_setting() -> List<Map<Name, Name>> {
+fn every_setting(choices: [Name] = port_names) -> List<Map<Name, Name>> {
   var settings: List<Map<Name, Name>> = [Map()]
   for device in device_names {
-    settings = settings.flat_map(setting => port_names.map(port => {
+    settings = settings.flat_map(setting => choices.map(port => {
       var longer = copy setting
       longer[device] = port
       longer
@@ -93,6 +93,7 @@ fn every_setting() -> List<Map<Name, Name>> {
   settings
 }
 
+// A clash also depends on the activity, so `check_clash` tests the rest of that.
 fn is_true(wiring: Wiring, fault: Fault) -> Bool {
   match fault {
     :no_such_device(it) => not wiring.devices.has(it.device)
@@ -144,6 +145,9 @@ fn check_against_model(wiring: Wiring, wanted: Activity, settings: [Map<Name, Na
     :blocked(blocked) => {
       expect not settings.any(inputs => wanted.signals.all(signal => flows(wiring, signal, inputs)))
       expect not blocked.faults.is_empty() and blocked.faults.all(fault => is_true(wiring, fault))
+      for fault in blocked.faults {
+        if fault is :needs_two_inputs(clash) { check_clash(wiring, wanted, clash) }
+      }
     }
     :too_complex => panic("a plan this small is never too complex")
   }
@@ -167,8 +171,11 @@ test "an activity works exactly when some setting of the inputs delivers all of 
 // A device, and the format that has reached it.
 type Spot = (Name, Name)
 
+fn start_of(signal: Signal) -> Spot { (signal.from, signal.format) }
+fn goal_of(signal: Signal) -> Spot { (signal.to, signal.arrives_as else signal.format) }
+
 // One way down one cable, and what's wrong with it.
-data Hop { from: Spot, to: Spot, faults: List<Fault> }
+data Hop { from: Spot, to: Spot, input: End, faults: List<Fault> }
 
 // Every hop that the signal could be asked to make, in any format.
 fn hops_of(wiring: Wiring, signal: Signal) -> List<Hop> {
@@ -187,7 +194,7 @@ fn hops_of(wiring: Wiring, signal: Signal) -> List<Hop> {
         var suspects: List<Fault> = [:not_carried(Link { cable: name, format })]
         if at != signal.from or had != format { suspects.push(at_device) }
         faults = suspects.filter(fault => is_true(wiring, fault))
-        hops.push(Hop { from: (at, had), to: (cable.to.device, format), faults })
+        hops.push(Hop { from: (at, had), to: (cable.to.device, format), input: cable.to, faults })
       }
     }
   }
@@ -196,9 +203,9 @@ fn hops_of(wiring: Wiring, signal: Signal) -> List<Hop> {
 }
 
 // The faults, missing conversions and links of the best route that these hops make.
-fn best_score(hops: [Hop], signal: Signal) -> (Int, Int, Int)? {
+fn best_score(hops: [Hop], from: Spot, to: Spot) -> (Int, Int, Int)? {
   var scores = Map<Spot, (Int, Int, Int)>(), has_improved = true
-  scores[(signal.from, signal.format)] = (0, 0, 0)
+  scores[from] = (0, 0, 0)
   while has_improved {
     has_improved = false
     for hop in hops {
@@ -211,7 +218,7 @@ fn best_score(hops: [Hop], signal: Signal) -> (Int, Int, Int)? {
     }
   }
 
-  scores.get((signal.to, signal.arrives_as else signal.format))
+  scores.get(to)
 }
 
 // What's reported of these signals, apart from any clash of inputs.
@@ -233,7 +240,7 @@ fn check_blame(wiring: Wiring, signal: Signal) {
   expect faults.first_items(at_ends.size) == at_ends
 
   (on_the_way, hops) = (faults[at_ends.size..], hops_of(wiring, signal))
-  best = best_score(hops, signal) else {
+  best = best_score(hops, start_of(signal), goal_of(signal)) else {
     expect on_the_way is [:no_cable(gap)]
       and gap.from.has(signal.from)
       and gap.to.has(signal.to)
@@ -243,7 +250,7 @@ fn check_blame(wiring: Wiring, signal: Signal) {
 
   // There's a route as good as the best that has these faults, and no others.
   blamed = hops.filter(hop => hop.faults.all(fault => on_the_way.has(fault)))
-  expect on_the_way.size == best.0 and best_score(blamed, signal) == best
+  expect on_the_way.size == best.0 and best_score(blamed, start_of(signal), goal_of(signal)) == best
 }
 
 test "each blocked signal is blamed on the route that comes closest to working" (seed: u64) {
@@ -262,5 +269,65 @@ test "each blocked signal is blamed on the route that comes closest to working" 
     var each_once = List<Fault>()
     for fault in signals.flat_map(it => faults_in(wiring, [it])) { each_once.push_unique(fault) }
     expect faults_in(wiring, signals) == each_once
+  }
+}
+
+// ## Clashes of inputs
+
+// A device that's set to this takes all of its inputs at once.
+const all_inputs: Name = "all"
+
+fn open_hops(hops: [Hop], inputs: Map<Name, Name>) -> List<Hop> {
+  hops.filter(hop => {
+    selected = inputs[hop.input.device]
+    hop.faults.is_empty() and (selected == all_inputs or selected == hop.input.port)
+  })
+}
+
+fn leads(hops: [Hop], from: Spot, to: Spot) -> Bool { best_score(hops, from, to) is not none }
+
+fn all_arrive(signals: [(Signal, List<Hop>)], inputs: Map<Name, Name>) -> Bool {
+  signals.all(((signal, hops)) => leads(open_hops(hops, inputs), start_of(signal), goal_of(signal)))
+}
+
+fn any_arrives_by(signals: [(Signal, List<Hop>)], inputs: Map<Name, Name>, input: End) -> Bool {
+  signals.any(((signal, hops)) => {
+    open = open_hops(hops, inputs)
+    open.any(hop => {
+      hop.input == input
+        and leads(open, start_of(signal), hop.from)
+        and leads(open, hop.to, goal_of(signal))
+    })
+  })
+}
+
+// There's a way to set the other devices that leaves just this one in the way: the signals arrive
+// if it takes all of its inputs, and not if it takes any one. Both named inputs are on their
+// routes.
+fn check_clash(wiring: Wiring, wanted: Activity, clash: Clash) {
+  signals = wanted.signals.map(signal => (copy signal, hops_of(wiring, signal)))
+  expect every_setting([all_inputs] + port_names).any(inputs => {
+    inputs[clash.device] == all_inputs
+      and all_arrive(signals, inputs)
+      and [clash.inputs.0, clash.inputs.1].all(port => any_arrives_by(signals, inputs, End {
+        device: clash.device,
+        port,
+      }))
+      and port_names.all(port => {
+        var narrowed = copy inputs
+        narrowed[clash.device] = port
+        not all_arrive(signals, narrowed)
+      })
+  })
+}
+
+test "signals that each work alone either agree on short routes, or have a real clash" (seed: u64) {
+  var rng = random.new(seed)
+  (wiring, settings) = (random_wiring(edit rng), every_setting())
+  sound = List
+    .filled_by(20, _ => random_signal(edit rng))
+    .filter(signal => faults_in(wiring, [signal]).is_empty())
+  for signals in sound.chunks(4) {
+    check_against_model(wiring, Activity { signals: copy signals }, settings)
   }
 }
