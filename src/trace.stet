@@ -116,9 +116,9 @@ fn propose(network: Network, wanted: Activity, edit budget: Budget) -> Trace {
   }
 
   if best is some(setup) { return :working(setup) }
-  :blocked(Blocked {
-    faults: [:needs_two_inputs(clash else panic("a signal with no faults has a route"))],
-  })
+  first = clash else panic("a signal with no faults has a route")
+  sole = sole_clash(network, wanted, Map(), none, edit budget) catch OutOfSteps(_) { none }
+  :blocked(Blocked { faults: [:needs_two_inputs(sole else first)] })
 }
 
 // What would prevent this signal even if it were the only one.
@@ -142,10 +142,7 @@ fn choose_inputs(
   edit best: Setup?,
   edit budget: Budget,
 ) -> Clash? {
-  var routes = List<List<Link>>()
-  for signal in wanted.signals {
-    routes.push(try network.sound_route(signal, chosen, edit budget))
-  }
+  routes = try route_each(network, wanted, chosen, edit budget)
 
   // Choosing more inputs can only make these routes longer.
   if not is_shorter(routes, best) { return none }
@@ -173,15 +170,57 @@ fn is_shorter(routes: [List<Link>], best: Setup?) -> Bool {
   best is not some(setup) or routes.sum(it => it.size) < setup.routes.sum(it => it.size)
 }
 
+// Looks for a clash that's all that prevents the activity. It searches as `choose_inputs` does, but
+// may leave one device, `spared`, on as many inputs as the routes want.
+// allow(may-not-terminate): each level chooses for one more device, and spends some of the budget.
+fn sole_clash(
+  network: Network,
+  wanted: Activity,
+  chosen: Map<Name, Name>,
+  spared: Name?,
+  edit budget: Budget,
+) -> Clash? {
+  routes = try route_each(network, wanted, chosen, edit budget)
+  :clash(clash) = inputs_asked_by(network.wiring, routes, spared) else {
+    return if inputs_asked_by(network.wiring, routes) is :clash(sole) { sole } else { none }
+  }
+
+  var narrowed = copy chosen
+  for port in network.wired_inputs(clash.device) {
+    narrowed[clash.device] = port
+    if sole_clash(network, wanted, narrowed, spared, edit budget) is some(sole) { return sole }
+  }
+
+  if spared is none {
+    sole_clash(network, wanted, chosen, clash.device, edit budget)
+  } else {
+    none
+  }
+}
+
+fn route_each(
+  network: Network,
+  wanted: Activity,
+  chosen: Map<Name, Name>,
+  edit budget: Budget,
+) -> List<List<Link>>? {
+  var routes = List<List<Link>>()
+  for signal in wanted.signals {
+    routes.push(try network.sound_route(signal, chosen, edit budget))
+  }
+
+  routes
+}
+
 type Choice = agreed(Setup) | clash(Clash)
 
-fn inputs_asked_by(wiring: Wiring, routes: [List<Link>]) -> Choice {
+fn inputs_asked_by(wiring: Wiring, routes: [List<Link>], spared: Name? = none) -> Choice {
   var inputs = Map<Name, Name>()
   for route in routes {
     for link in route {
       end = wiring.cables[link.cable].to
       earlier = inputs.get_or_insert(end.device, end.port)
-      if earlier != end.port {
+      if earlier != end.port and spared != end.device {
         return :clash(Clash { device: end.device, inputs: (earlier, end.port) })
       }
     }

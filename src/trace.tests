@@ -1,6 +1,6 @@
 import ./activity { AtDevice, FormatAtDevice }
 import ./samples { cable, converter, formats, movie, ports, receiver, signal, theater }
-import ./wiring { Device }
+import ./wiring { Cable, Device }
 
 fn trace_in(wiring: Wiring, wanted: Activity = movie()) -> Trace {
   trace_activity(Network(wiring), wanted)
@@ -59,17 +59,23 @@ test "signals share a longer route if their shortest ones clash" {
   expect trace_in(wiring) is :working(setup) and setup.inputs["amp"] == "in2"
 }
 
+// Devices that send, pass and accept picture and sound, with these cables between them.
+fn boxes_joined_by(cables: [Cable]) -> Wiring {
+  var joined = Wiring.empty()
+  both = formats("vista surround")
+  box = Device { ..receiver("1 2 3", "1 2 3 4"), sends: both, accepts: both, passes: both }
+  for number, laid in cables {
+    for end in [laid.from, laid.to] { _ = joined.add_device(end.device, box) }
+    expect joined.plug("{number}", laid) is none
+  }
+
+  joined
+}
+
 // Picture and sound each have a short way through the switch, by different inputs, and a long way
 // round it. The switch's first cable is of no use to either.
 fn switch_with_a_way_round() -> Wiring {
-  var wiring = Wiring.empty()
-  both = formats("vista surround")
-  box = Device { ..receiver("1 2 3", "1 2 3"), sends: both, accepts: both, passes: both }
-  for name in "player console switch near far tv bar".words() {
-    expect wiring.add_device(name, box)
-  }
-
-  for number, laid in [
+  boxes_joined_by([
     cable("console.1", "switch.3"),
     cable("player.1", "switch.1", "vista"),
     cable("player.2", "switch.2", "surround"),
@@ -79,11 +85,7 @@ fn switch_with_a_way_round() -> Wiring {
     cable("near.1", "far.1"),
     cable("far.1", "tv.2"),
     cable("far.2", "bar.2"),
-  ] {
-    expect wiring.plug("{number}", laid) is none
-  }
-
-  wiring
+  ])
 }
 
 fn concert() -> Activity {
@@ -104,6 +106,25 @@ test "longer routes are reported if the steps run out before the shortest are fo
 
   lengths.dedup()
   expect lengths == [[], [3, 3], [2, 3]]
+}
+
+test "a clash that can be avoided isn't blamed in place of one that can't" {
+  // The switch's third input keeps the sound away from the scaler, but nothing can spare the amp.
+  wiring = boxes_joined_by([
+    cable("player.1", "switch.1", "vista"),
+    cable("player.2", "switch.2", "surround"),
+    cable("player.3", "near.1"),
+    cable("near.1", "switch.3"),
+    cable("near.2", "scaler.2", "surround"),
+    cable("switch.1", "scaler.1", "vista"),
+    cable("switch.2", "amp.2", "surround"),
+    cable("scaler.1", "amp.1", "vista"),
+    cable("scaler.2", "amp.3", "surround"),
+  ])
+
+  wanted = Activity { signals: ["vista", "surround"].map(it => signal("player", "amp", it)) }
+  expect trace_in(wiring, wanted)
+    == blocked_by([:needs_two_inputs(Clash { device: "amp", inputs: ("1", "2") })])
 }
 
 test "a device can play its own signal with no cable" {

@@ -146,7 +146,9 @@ fn check_against_model(wiring: Wiring, wanted: Activity, settings: [Map<Name, Na
       expect not settings.any(inputs => wanted.signals.all(signal => flows(wiring, signal, inputs)))
       expect not blocked.faults.is_empty() and blocked.faults.all(fault => is_true(wiring, fault))
       for fault in blocked.faults {
-        if fault is :needs_two_inputs(clash) { check_clash(wiring, wanted, clash) }
+        :needs_two_inputs(clash) = fault else continue
+        check_clash(wiring, wanted, clash)
+        check_culprit(wiring, wanted, clash)
       }
     }
     :too_complex => panic("a plan this small is never too complex")
@@ -319,6 +321,18 @@ fn check_clash(wiring: Wiring, wanted: Activity, clash: Clash) {
         not all_arrive(signals, narrowed)
       })
   })
+}
+
+// If one device alone prevents the activity, the blame doesn't go to another.
+fn check_culprit(wiring: Wiring, wanted: Activity, clash: Clash) {
+  signals = wanted.signals.map(signal => (copy signal, hops_of(wiring, signal)))
+  culprits = device_names.filter(device => every_setting().any(inputs => {
+    var widened = copy inputs
+    widened[device] = all_inputs
+    all_arrive(signals, widened)
+  }))
+
+  expect culprits.is_empty() or culprits.has(clash.device)
 }
 
 test "signals that each work alone either agree on short routes, or have a real clash" (seed: u64) {
