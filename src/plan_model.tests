@@ -2,31 +2,11 @@
 // snapshots of the plan. It knows nothing of the stamps by which the plan tells what was seen.
 import random
 import ./activity { Activity }
-import ./edits { Change, Edit, Named, NamedCable, Outcome }
+import ./edits { Change, Edit, NamedCable, Outcome }
 import ./plan { Plan }
+import ./random_edits
 import ./samples
 import ./wiring { Cable, Device, Name }
-
-fn any_of(edit rng: random.Rng, names: [Name]) -> Name { names[rng.below(names.size)] }
-
-fn random_edit(edit rng: random.Rng) -> Edit {
-  (device, other) = (any_of(edit rng, ["a", "b"]), any_of(edit rng, ["c", "d"]))
-  either = any_of(edit rng, [device, other])
-  ports = any_of(edit rng, ["1 2", "1 2", "2 3", "1", "1:optical 2"])
-  (from, to) = (any_of(edit rng, ["1", "2"]), any_of(edit rng, ["1", "2"]))
-  cable = any_of(edit rng, ["red", "green", "blue", "white"])
-  match rng.below(12) {
-    0 => samples.add_device(either, samples.receiver(ports, ports))
-    1 | 2 => samples.replace_device(either, samples.receiver(ports, ports))
-    3 => samples.remove_device(either)
-    4 => samples.disconnect(cable)
-    5 => samples.save_activity("movie", Activity {
-      signals: [samples.signal(device, other, "vista")],
-    })
-    6 => :remove_activity(Named { name: "movie" })
-    else => samples.connect(cable, "{device}.{from}", "{other}.{to}")
-  }
-}
 
 // Whether `part` of the plan was the same in every revision that the author missed.
 fn was_seen<T: Equal>(missed: [Plan], part: fn(Plan) -> T) -> Bool {
@@ -56,7 +36,7 @@ fn check_merge(missed: [Plan], after: Plan, proposal: Edit, outcome: Outcome) {
   }
 
   // Nothing that the author hadn't seen has changed.
-  for name in ["a", "b", "c", "d", "red", "green", "blue", "white", "movie"] {
+  for name in random_edits.names {
     expect was_seen(missed, plan => parts_named(plan, name))
       or parts_named(after, name) == parts_named(before, name)
   }
@@ -76,9 +56,7 @@ fn parts_named(plan: Plan, name: Name) -> (Device?, Cable?, Activity?) {
 
 test "no merge loses an edit, or overwrites what its author hadn't seen" (seed: u64) {
   var rng = random.new(seed), plan = Plan.empty()
-  devices =
-    ["a", "b", "c", "d"].map(name => samples.add_device(name, samples.receiver("1 2", "1 2")))
-  _ = plan.merge(Change { id: "first", base: 0, edits: devices })
+  _ = plan.merge(Change { id: "first", base: 0, edits: random_edits.four_devices() })
 
   var snapshots: List<Plan> = [Plan.empty(), copy plan]
   for _ in 0..40 {
@@ -89,7 +67,7 @@ test "no merge loses an edit, or overwrites what its author hadn't seen" (seed: 
       merged = plan.merge(Change { id: "choice", base, accept: [id] })
       check_merge(snapshots[base..], plan, proposal, merged.accepted[0])
     } else {
-      proposal = random_edit(edit rng)
+      proposal = random_edits.draw(edit rng)
       merged = plan.merge(Change { id: "edit", base, edits: [proposal] })
       check_merge(snapshots[base..], plan, proposal, merged.edits[0])
     }

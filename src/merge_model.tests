@@ -1,0 +1,187 @@
+// Compares whole changes, with their discards, acceptances and edits, with a slow model of the
+// rules in NOTES.md. The model keeps every revision, tries each edit on a copy, and then looks at
+// whether anything that the author hadn't seen is different.
+import random
+import ./activity { Activity }
+import ./edits { Applied, Change, Edit, NamedCable, NamedDevice, Outcome, Unplugged }
+import ./plan { Plan }
+import ./random_edits
+import ./wiring { Cable, Device, End, Name }
+
+data Model {
+  devices: Map<Name, Device> = Map(),
+  cables: Map<Name, Cable> = Map(),
+  activities: Map<Name, Activity> = Map(),
+  alternatives: Map<Int, Edit> = Map(),
+  last_id: Int = 0,
+}
+
+// An outcome, without the reason for holding an edit.
+type Verdict = applied(Applied) | unchanged | held(Int) | no_such_alternative
+
+fn verdict_of(outcome: Outcome) -> Verdict {
+  match outcome {
+    :applied(applied) => :applied(applied)
+    :unchanged => :unchanged
+    :held(held) => :held(held.alternative)
+    :no_such_alternative => :no_such_alternative
+  }
+}
+
+// The random edits never give one name to things of two kinds.
+fn Model.part(self, name: Name) -> (Device?, Cable?, Activity?) {
+  (@devices.get(name), @cables.get(name), @activities.get(name))
+}
+
+// The name that an edit is about, and what it asks to find there.
+fn wish_of(proposal: Edit) -> (Name, (Device?, Cable?, Activity?)) {
+  match proposal {
+    :add_device(it) | :replace_device(it) => (it.name, (it.device, none, none))
+    :connect(it) => (it.name, (none, it.cable, none))
+    :save_activity(it) => (it.name, (none, none, it.activity))
+    :remove_device(it) | :disconnect(it) | :remove_activity(it) => (it.name, (none, none, none))
+  }
+}
+
+fn Model.suits(self, cable: Cable) -> Bool {
+  @devices.get(cable.from.device)?.outputs.get(cable.from.port) is some(connector)
+    and @devices.get(cable.to.device)?.inputs.get(cable.to.port) == connector
+}
+
+fn competes(a: Cable, b: Cable) -> Bool { a.from == b.from or a.to == b.to }
+
+fn Model.set_aside(edit self, proposal: Edit) -> Int {
+  @last_id += 1
+  @alternatives[@last_id] = proposal
+  @last_id
+}
+
+fn Model.list(edit self, edit applied: Applied, name: Name, cable: Cable) {
+  alternative = @set_aside(:connect(NamedCable { name, cable }))
+  applied.unplugged.push(Unplugged { name, cable, alternative })
+}
+
+// After a device has changed or gone, moves or lists each cable that has lost its port.
+fn Model.refit(edit self, edit applied: Applied, name: Name) {
+  loose = @cables.filter((_, cable) => not @suits(cable))
+  @cables.retain((cable_name, _) => not loose.has(cable_name))
+  device = @devices.get(name) else Device {}
+  for cable_name, cable in loose {
+    tries = if cable.from.device == name {
+      device.outputs.keys().map(port => Cable { ..cable, from: End { device: name, port } })
+    } else {
+      device.inputs.keys().map(port => Cable { ..cable, to: End { device: name, port } })
+    }
+
+    free = tries.filter(it => @suits(it) and not @cables.any((_, other) => competes(it, other)))
+    if free.first() is some(moved) {
+      @cables[cable_name] = moved
+      applied.moved[cable_name] = moved
+    } else {
+      @list(edit applied, cable_name, cable)
+    }
+  }
+}
+
+// Makes an edit without regard to who has seen what, or returns none if it can't be made.
+fn Model.force(edit self, proposal: Edit, is_accepted: Bool) -> Applied? {
+  var applied = Applied {}
+  match proposal {
+    :add_device(it) | :replace_device(it) => {
+      is_new = not @devices.has(it.name)
+      may = if proposal is :add_device(_) { is_new or is_accepted } else { not is_new }
+      if not may { return none }
+      @devices[it.name] = it.device
+      @refit(edit applied, it.name)
+    }
+    :remove_device(it) => {
+      @devices.retain((name, _) => name != it.name)
+      @refit(edit applied, it.name)
+    }
+    :connect(it) => {
+      if not @suits(it.cable) { return none }
+      if is_accepted {
+        for name, cable in copy @cables {
+          if name == it.name or competes(cable, it.cable) { @list(edit applied, name, cable) }
+        }
+
+        @cables.retain((_, cable) => not competes(cable, it.cable))
+      }
+
+      if @cables.any((name, cable) => name != it.name and competes(cable, it.cable)) { return none }
+      @cables[it.name] = it.cable
+    }
+    :disconnect(it) => @cables.retain((name, _) => name != it.name)
+    :save_activity(it) => @activities[it.name] = it.activity
+    :remove_activity(it) => @activities.retain((name, _) => name != it.name)
+  }
+
+  applied
+}
+
+// Returns none if the edit has to be held.
+fn Model.attempt(edit self, proposal: Edit, unseen: [Name], is_accepted: Bool) -> Verdict? {
+  (name, wish) = wish_of(proposal)
+  if @part(name) == wish { return :unchanged }
+  var tried = copy self
+  applied = try tried.force(proposal, is_accepted)
+  if unseen.any(it => tried.part(it) != @part(it)) { return none }
+  self = tried
+  :applied(applied)
+}
+
+// `missed` runs from the change's base to the latest revision.
+fn merged(missed: [Model], change: Change) -> (Model, List<Verdict>) {
+  seen = missed[0]
+  unseen = random_edits.names.filter(name => missed.any(it => it.part(name) != seen.part(name)))
+  var model = copy missed[missed.size - 1], verdicts = List<Verdict>()
+  model.alternatives.retain((id, _) => not (seen.alternatives.has(id) and change.discard.has(id)))
+  for id in change.accept {
+    if not (seen.alternatives.has(id) and model.alternatives.has(id)) {
+      verdicts.push(:no_such_alternative)
+      continue
+    }
+
+    verdict = model.attempt(seen.alternatives[id], unseen, is_accepted: true)
+    if verdict is not none { model.alternatives.retain((other, _) => other != id) }
+    verdicts.push(verdict else :held(id))
+  }
+
+  for proposal in change.edits {
+    verdict = model.attempt(proposal, unseen, is_accepted: false)
+    verdicts.push(verdict else :held(model.set_aside(proposal)))
+  }
+
+  (model, verdicts)
+}
+
+// Up to three ids, which may be repeated, gone, or not yet given out.
+fn some_ids(edit rng: random.Rng, model: Model) -> List<Int> {
+  ids = model.alternatives.keys().last_items(6) + [model.last_id + 1, rng.below(model.last_id + 1)]
+  List.filled_by(rng.below(4), _ => ids[rng.below(ids.size)])
+}
+
+test "a whole change is merged as the model says" (seed: u64) {
+  var rng = random.new(seed), plan = Plan.empty(), revisions: List<Model> = [Model {}]
+  var change = Change { id: "first", base: 0, edits: random_edits.four_devices() }
+  for _ in 0..30 {
+    outcomes = plan.merge(change)
+    (model, verdicts) = merged(revisions[change.base..], change)
+    expect outcomes.accepted.map(verdict_of) == verdicts[..change.accept.size]
+    expect outcomes.edits.map(verdict_of) == verdicts[change.accept.size..]
+    expect plan.wiring.devices == model.devices and plan.wiring.cables == model.cables
+    expect plan.activities == model.activities
+    expect Map.of_pairs(plan.alternatives.map((id, it) => (id, copy it.proposal)))
+      == model.alternatives
+
+    change = Change {
+      id: "next",
+      base: max(plan.revision - rng.below(4), 0),
+      discard: if rng.below(3) == 0 { some_ids(edit rng, model) } else { [] },
+      accept: some_ids(edit rng, model),
+      edits: List.filled_by(rng.below(6), _ => random_edits.draw(edit rng)),
+    }
+
+    revisions.push(model)
+  }
+}

@@ -1,0 +1,34 @@
+// Edits over so few names and ports that they often conflict.
+import random
+import ./activity { Activity }
+import ./edits { Edit, Named }
+import ./samples
+import ./wiring { Name }
+
+// Every device, cable and activity that `draw` names.
+pub const names: List<Name> = ["a", "b", "c", "d", "red", "green", "blue", "white", "movie"]
+
+pub fn four_devices() -> List<Edit> {
+  ["a", "b", "c", "d"].map(name => samples.add_device(name, samples.receiver("1 2", "1 2")))
+}
+
+fn any_of(edit rng: random.Rng, pool: [Name]) -> Name { pool[rng.below(pool.size)] }
+
+pub fn draw(edit rng: random.Rng) -> Edit {
+  (device, other) = (any_of(edit rng, ["a", "b"]), any_of(edit rng, ["c", "d"]))
+  either = any_of(edit rng, [device, other])
+  ports = any_of(edit rng, ["1 2", "1 2", "2 3", "1", "1:optical 2"])
+  (from, to) = (any_of(edit rng, ["1", "2"]), any_of(edit rng, ["1", "2"]))
+  cable = any_of(edit rng, ["red", "green", "blue", "white"])
+  match rng.below(12) {
+    0 => samples.add_device(either, samples.receiver(ports, ports))
+    1 | 2 => samples.replace_device(either, samples.receiver(ports, ports))
+    3 => samples.remove_device(either)
+    4 => samples.disconnect(cable)
+    5 => samples.save_activity("movie", Activity {
+      signals: [samples.signal(device, other, "vista")],
+    })
+    6 => :remove_activity(Named { name: "movie" })
+    else => samples.connect(cable, "{device}.{from}", "{other}.{to}")
+  }
+}
