@@ -4,6 +4,7 @@ import tasks
 import server/access_test { Customer }
 import server/request_search
 import server/scenarios { Reply, TestClient, anonymous, as_user, day, kill, start, wait }
+import ./activity { Activity, Signal }
 import ./edits { Change, Edit, Named }
 import ./samples { connect }
 
@@ -26,7 +27,8 @@ fn send(client: TestClient, plan: Str, id: Str, base: Size, proposals: [Edit]) -
 fn new_theater(owner: TestClient) -> Text {
   title = json.object().put("title", "{owner.name}'s den").finish()
   plan = "/plans/{owner.post("/plans", title).text_at("id")}"
-  expect send(owner, plan, "first", 0, samples.theater_edits()).int_at("revision") == 1
+  first = send(owner, plan, "{owner.name}'s first", 0, samples.theater_edits())
+  expect first.int_at("revision") == 1
   plan
 }
 
@@ -48,11 +50,11 @@ test "an installer works on a plan from when they're let in until they're remove
     expect bo.get(plan).text_at("installers.0.name") == "bo"
     expect bo.delete(plan).status() == 403
     keyed = bo.with_header("idempotency-key", "key")
-    expect send(keyed, plan, "first", 1, []).int_at("revision") == 2  // Ann used this id too.
+    expect send(keyed, plan, "ann's first", 1, []).int_at("revision") == 2  // Ann used this id too.
 
     expect ann.delete(bos_place).status() == 204
     expect bo.get(plan).status() == 404 and bo.get("/plans").int_at("plans.size") == 0
-    expect not send(keyed, plan, "first", 1, []).contains("revision")
+    expect not send(keyed, plan, "ann's first", 1, []).contains("revision")
     expect ann.delete(plan).status() == 204 and ann.get(plan).status() == 404
   })
 }
@@ -189,27 +191,30 @@ test "an old session needs the password to delete the account" with scenarios {
   })
 }
 
-// The next two tests find each route by themselves, starting from this household.
+// The next two tests find each route by themselves, starting from this household. A change's id
+// has the household's name in it, so that they make up new ids, and aren't refused for reusing one.
 fn set_up_customer(name: Str) -> Customer {
   (owner, installer, spare) = (sign_up(name), sign_up("{name}_fitter"), sign_up("{name}_spare"))
   plan = new_theater(owner)
   _ = let_in(owner, plan, installer.name)
   spares_place = let_in(owner, plan, spare.name)
+  mixed_down = Signal { from: "player", to: "amp", format: "surround", arrives_as: "stereo" }
   rewiring = [
     connect("games", "console.out", "amp.in1"),
     samples.disconnect("long"),
     samples.replace_device("amp", samples.receiver("a")),
     samples.remove_device("tv"),
-    samples.save_activity("matinee", samples.movie()),
+    samples.add_device("{name}'s switch", samples.receiver("a b", "c d")),
+    samples.save_activity("matinee", Activity { signals: [mixed_down] }),
     :remove_activity(Named { name: "matinee" }),
   ]
 
-  visit = json.encode(Change { id: "visit", base: 1, edits: copy rewiring })
+  visit = json.encode(Change { id: "{name}'s visit", base: 1, edits: copy rewiring })
   for route in ["preview", "changes"] {
     expect installer.post("{plan}/{route}", visit).status() == 200
   }
 
-  choices = Change { id: "choices", base: 2, discard: [3, 4], accept: [1, 2] }
+  choices = Change { id: "{name}'s choices", base: 2, discard: [3, 4], accept: [1, 2] }
   for route in ["preview", "changes"] {
     expect owner.post("{plan}/{route}", json.encode(choices)).status() == 200
   }
