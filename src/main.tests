@@ -191,6 +191,19 @@ test "an old session needs the password to delete the account" with scenarios {
   })
 }
 
+test "a receipt isn't sent again once its plan has gone with its owner's account" with scenarios {
+  with_server(() => {
+    (ann, bo) = (sign_up("ann"), sign_up("bo"))
+    plan = new_theater(ann)
+    _ = let_in(ann, plan, "bo")
+    keyed = bo.with_header("idempotency-key", "key")
+    expect send(keyed, plan, "monday", 1, []).contains("revision")
+    expect ann.delete("/me").status() == 204
+    expect scenarios.becomes_true(1m, () => bo.get(plan).status() == 404)
+    expect not send(keyed, plan, "monday", 1, []).contains("revision")
+  })
+}
+
 // The next two tests find each route by themselves, starting from this household. A change's id
 // has the household's name in it, so that they make up new ids, and aren't refused for reusing one.
 fn set_up_customer(name: Str) -> Customer {

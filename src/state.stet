@@ -113,6 +113,7 @@ pub fn State.remove_member(edit self, edit tx: Tx, _member_id: Str) {
   for (plan_id, team) in @teams.all_with_key(it => it.person, tx.user_id).to_list() {
     if team.owner == tx.user_id {
       @erase_plan(plan_id)
+      for installer in team.installers { tx.withhold_stored_responses(installer) }
     } else {
       @drop_installer(plan_id, tx.user_id)
     }
