@@ -1,19 +1,18 @@
-// The routes that change a plan, preview a change and show its history.
+// The routes that change a plan and show its history.
 import json { Json, RawJson }
 import server/http { Request, Response, SignedIn }
 import server/verbs { Verbs }
 import ./accounts { Person }
 import ./edits { Change }
-import ./receipt { Receipt }
 import ./state { database }
+
+// A day's work in a basement arrives as one change.
+pub const max_change_bytes = 1_000_000
 
 pub fn add_routes(edit router: http.Router<Text>) {
   router.read("GET /plans/:plan_id/changes", list)
-
-  // A day's work in a basement arrives as one change.
-  router.with(http.Options { max_body: 1_000_000 }, group => {
+  router.with(http.Options { max_body: max_change_bytes }, group => {
     group.write("POST /plans/:plan_id/changes", submit)
-    group.read("POST /plans/:plan_id/preview", preview)
   })
 }
 
@@ -21,14 +20,6 @@ fn submit(caller: SignedIn<Text>, request: Request, plan_id: Str, change: Change
   database.write(request, caller, (state, tx) => {
     http.json(200, state.submit(tx, state.writer(tx, plan_id), change))
   })
-}
-
-// Returns the receipt that a new change would get now.
-fn preview(caller: SignedIn<Text>, request: Request, plan_id: Str, change: Change) -> Receipt {
-  database.read(
-    request,
-    state => receipt.work_out(state.plan(state.reader(caller, plan_id)), change).1,
-  )
 }
 
 data Since is http.Query { after: Size = 0 }

@@ -13,12 +13,14 @@ import ./accounts
 import ./activity_routes
 import ./change_routes
 import ./plan_routes
+import ./preview_routes
 import ./state { database }
 
 fn add_routes(edit router: http.Router<Text>) {
   accounts.add_routes(edit router)
   plan_routes.add_routes(edit router)
   change_routes.add_routes(edit router)
+  preview_routes.add_routes(edit router)
   activity_routes.add_routes(edit router)
   router.health("/healthz", () => true)
 }

@@ -3,40 +3,13 @@ import json
 import tasks
 import server/access_test { Customer }
 import server/request_search
-import server/scenarios { Reply, TestClient, anonymous, as_user, day, kill, start, wait }
+import server/scenarios { Reply, TestClient, day, kill, start, wait }
 import ./activity { Activity, Signal }
+import ./clients { let_in, log_in, new_theater, send, sign_up }
 import ./edits { Change, Edit, Named }
 import ./samples { connect }
 
 fn with_server(scenario: fn()) { scenarios.run(main, scenario) }
-
-fn sign_up(name: Str) -> TestClient {
-  as_user(name).with_login(anonymous().post("/join", "name={name}&password={name}+password", :form))
-}
-
-fn log_in(name: Str) -> TestClient {
-  as_user(name)
-    .with_login(anonymous().post("/login", "name={name}&password={name}+password", :form))
-}
-
-fn send(client: TestClient, plan: Str, id: Str, base: Size, proposals: [Edit]) -> Reply {
-  client.post("{plan}/changes", json.encode(Change { id, base, edits: copy proposals }))
-}
-
-// Makes a plan whose revision 1 is the sample theater, and returns its path.
-fn new_theater(owner: TestClient) -> Text {
-  title = json.object().put("title", "{owner.name}'s den").finish()
-  plan = "/plans/{owner.post("/plans", title).text_at("id")}"
-  first = send(owner, plan, "{owner.name}'s first", 0, samples.theater_edits())
-  expect first.int_at("revision") == 1
-  plan
-}
-
-// Returns the path that removes them again.
-fn let_in(owner: TestClient, plan: Str, name: Str) -> Text {
-  added = owner.post("{plan}/installers", json.object().put("name", name).finish())
-  "{plan}/installers/{added.text_at("id")}"
-}
 
 test "an installer works on a plan from when they're let in until they're removed" with scenarios {
   with_server(() => {
@@ -201,6 +174,15 @@ test "a receipt isn't sent again once its plan has gone with its owner's account
     expect ann.delete("/me").status() == 204
     expect scenarios.becomes_true(1m, () => bo.get(plan).status() == 404)
     expect not send(keyed, plan, "monday", 1, []).contains("revision")
+  })
+}
+
+test "a stranger's preview is refused just as it is for a plan that doesn't exist" with scenarios {
+  with_server(() => {
+    (plan, bo) = (new_theater(sign_up("ann")), sign_up("bo"))
+    change = json.encode(Change { id: "ann's first", base: each(0..3) })
+    (real, made_up) = (bo.post("{plan}/preview", change), bo.post("/plans/none/preview", change))
+    expect real.status() == 404 and real.body == made_up.body
   })
 }
 
