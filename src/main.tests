@@ -155,6 +155,42 @@ test "someone can own 20 plans, which outlast a crash" with scenarios {
   })
 }
 
+test "a plan can have 50 installers" with scenarios {
+  with_server(() => {
+    ann = sign_up("ann")
+    plan = new_theater(ann)
+    for number in 1..=51 {
+      wait(10m)  // Joining has a rate limit.
+      name = json.object().put("name", sign_up("fitter{number}").name).finish()
+      expect ann.post("{plan}/installers", name).status() == if number <= 50 { 200 } else { 409 }
+    }
+
+    expect ann.get(plan).int_at("installers.size") == 50
+  })
+}
+
+test "a change with one malformed edit is refused as a whole" with scenarios {
+  with_server(() => {
+    ann = sign_up("ann")
+    plan = new_theater(ann)
+    malformed = each(
+      `{"op": "disconnect", "name": " "}`,
+      `{"op": "save_activity", "name": "silence", "activity": {"signals": []}}`,
+      `
+        {"op": "save_activity", "name": "in place", "activity": {"signals":
+          [{"from": "tv", "to": "tv", "format": "vista", "arrives_as": "surround"}]}}
+        `,
+      `
+        {"op": "connect", "name": "loop", "cable": {"carries": [],
+          "from": {"device": "amp", "port": "out"}, "to": {"device": "amp", "port": "in2"}}}
+        `,
+    )
+    start_of_change = `{"id": "monday", "base": 1, "edits": [{"op": "disconnect", "name": "long"}`
+    expect ann.post("{plan}/changes", "{start_of_change}, {malformed}]\}").status() == 400
+    expect ann.post("{plan}/changes", "{start_of_change}]\}").int_at("revision") == 2
+  })
+}
+
 test "an old session needs the password to delete the account" with scenarios {
   with_server(() => {
     ann = sign_up("ann")

@@ -18,6 +18,26 @@ test "a change that would overfill a plan is refused" {
   expect work_out(full, change_of(1, strays[..1])) fails e and e.code == "plan_full"
 }
 
+test "a plan has a quota of cables, of activities and of bytes" {
+  ports = samples.ports(List.filled_by(64, number => "{number}").join(" "))
+  rack =
+    List.filled_by(9, number => add_device("{number}", Device { inputs: ports, outputs: ports }))
+  cables = List.filled_by(501, it => {
+    connect("{it}", "{it / 64}.{it % 64}", "{it / 64 + 1}.{it % 64}")
+  })
+
+  activities = List.filled_by(51, number => samples.save_activity("{number}", samples.movie()))
+
+  // Each of these devices is about 13 KB of JSON.
+  long = samples.formats(List.filled_by(64, number => number.zero_pad(64)).join(" "))
+  bulky = Device { sends: long, accepts: long, passes: long }
+  devices = List.filled_by(78, number => add_device("{number}", bulky))
+
+  one_too_many = each(rack + cables, activities, devices)
+  expect work_out(Plan.empty(), change_of(0, one_too_many[..one_too_many.size - 1])) succeeds
+  expect work_out(Plan.empty(), change_of(0, one_too_many)) fails e and e.code == "plan_full"
+}
+
 fn effects_of(plan: Plan, proposals: [Edit]) -> Effects {
   work_out(plan, change_of(plan.revision, proposals)).1.effects.value
 }
