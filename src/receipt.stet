@@ -57,7 +57,17 @@ fn effects_between(before: Map<Name, Trace>, after: Map<Name, Trace>) -> Effects
         and now is not :working(_))
   }
 
+  claim every name: Name {
+    result.fixes.has(name)
+      == (after.get(name) is some(:working(_))
+        and before.get(name) is some(was)
+        and was is not :working(_))
+  }
+
+  claim every name, now in result.traces { identical(after.get(name), some(now)) }
+  claim every name, now in after { result.traces.has(name) or before.get(name) == now }
   claim every name in result.breaks { identical(result.traces.get(name), after.get(name)) }
+  claim every name in result.fixes { identical(result.traces.get(name), after.get(name)) }
 
   traces = after.filter((name, now) => before.get(name) != now)
   kept = after.keys().filter(name => before.has(name))
@@ -68,13 +78,27 @@ fn effects_between(before: Map<Name, Trace>, after: Map<Name, Trace>) -> Effects
   }
 }
 
+// Whether each activity that's said to work does so in `plan`, with the settings that are given.
+// One that's fixed comes with its settings, and one that's broken with a trace that isn't working.
+pub spec fn is_traced_truly(plan: Plan, effects: Effects) -> Bool {
+  (every name, found in effects.traces { trace.is_true_of(plan, name, found) })
+    and (every name in effects.fixes { effects.traces.get(name) is some(:working(_)) })
+    and (every name in effects.breaks {
+      effects.traces.get(name) is some(found) and found is not :working(_)
+    })
+}
+
 // Returns the plan as it would be after the change, and the receipt for the change's author.
 pub fn work_out(before: Plan, change: Change) -> (Plan, Receipt) {
+  claim if succeeds { is_traced_truly(result.0, result.1.effects.value) }
+
+  // An activity is in `breaks` just if it traced as working, is still there, and no longer does.
   claim if succeeds {
-    every name, now in trace.trace_plan(result.0) {
-      if trace.trace_plan(before).get(name) is some(:working(_)) and now is not :working(_) {
-        result.1.effects.value.breaks.has(name)
-      }
+    every name: Name {
+      result.1.effects.value.breaks.has(name)
+        == (trace.trace_plan(before).get(name) is some(:working(_))
+          and trace.trace_plan(result.0).get(name) is some(now)
+          and now is not :working(_))
     }
   }
 

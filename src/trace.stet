@@ -24,11 +24,7 @@ const steps_per_activity = 20_000
 // Traces each of a plan's activities.
 pub fn trace_plan(plan: Plan) -> Map<Name, Trace> {
   claim every name: Name { result.has(name) == plan.activities.has(name) }
-  claim every name, found in result {
-    if found is :working(setup) {
-      plan.activities.get(name) is some(wanted) and works(plan.wiring, wanted, setup)
-    }
-  }
+  claim every name, found in result { is_true_of(plan, name, found) }
 
   network = Network(plan.wiring)
   var traces = Map<Name, Trace>()
@@ -41,7 +37,7 @@ pub fn trace_activity(
   wanted: Activity,
   steps: Int = steps_per_activity,
 ) -> Trace {
-  claim if result is :working(setup) { works(network.wiring, wanted, setup) }
+  claim if result is :working(setup) { is_working(network.wiring, wanted, setup) }
 
   var budget = Budget { steps }
   found = propose(network, wanted, edit budget) catch OutOfSteps(_) { return :too_complex }
@@ -53,9 +49,74 @@ pub fn trace_activity(
 }
 
 // ## What it means to work
+
+// Whether the activity of this name works in the plan, if the trace says so.
+pub spec fn is_true_of(plan: Plan, name: Name, found: Trace) -> Bool {
+  if found is :working(setup) {
+    plan.activities.get(name) is some(wanted) and is_working(plan.wiring, wanted, setup)
+  }
+}
+
+pub spec fn is_working(wiring: Wiring, wanted: Activity, setup: Setup) -> Bool {
+  setup.routes.size == wanted.signals.size and every index, signal in wanted.signals {
+    is_delivered(wiring, signal, setup.routes[index], setup.inputs)
+  }
+}
+
+spec fn is_delivered(
+  wiring: Wiring,
+  signal: Signal,
+  route: [Link],
+  inputs: Map<Name, Name>,
+) -> Bool {
+  needed = signal.arrives_as else signal.format
+  wiring.devices.get(signal.from) is some(source)
+    and source.sends.has(signal.format)
+    and (every index in 0..route.size { is_sound_link(wiring, signal, route, index, inputs) })
+    and device_after(wiring, signal, route, route.size) == signal.to
+    and format_after(signal, route, route.size) == needed
+    and wiring.devices.get(signal.to) is some(destination)
+    and destination.accepts.has(needed)
+}
+
+// The link's cable starts where the signal has got to, and ends at a selected input. The device
+// before it can put the link's format on it, and it carries that.
+spec fn is_sound_link(
+  wiring: Wiring,
+  signal: Signal,
+  route: [Link],
+  index: Int,
+  inputs: Map<Name, Name>,
+) -> Bool {
+  had = format_after(signal, route, index)
+  route.get(index) is some(link)
+    and wiring.cables.get(link.cable) is some(cable)
+    and device_after(wiring, signal, route, index) == cable.from.device
+    and inputs.get(cable.to.device) == cable.to.port
+    and cable.carries.has(link.format)
+    and wiring.devices.get(cable.from.device) is some(device)
+    and if link.format == had {
+      index == 0 or device.passes.has(had)
+    } else {
+      device.converts.has(Conversion { from: had, to: link.format })
+    }
+}
+
+spec fn device_after(wiring: Wiring, signal: Signal, route: [Link], links: Int) -> Name? {
+  last = route.get(links - 1) else return signal.from
+  wiring.cables.get(last.cable)?.to.device
+}
+
+spec fn format_after(signal: Signal, route: [Link], links: Int) -> Name {
+  route.get(links - 1)?.format else signal.format
+}
+
+// ## Checking a setup
 // This shares no code with the search, so that one slip can't fool both.
 
 fn works(wiring: Wiring, wanted: Activity, setup: Setup) -> Bool {
+  claim result == is_working(wiring, wanted, setup)
+
   setup.routes.size == wanted.signals.size and every index, signal in wanted.signals {
     arrives(wiring, signal, setup.routes[index], setup.inputs)
   }
@@ -63,10 +124,20 @@ fn works(wiring: Wiring, wanted: Activity, setup: Setup) -> Bool {
 
 // Follows the signal from its source, one link at a time.
 fn arrives(wiring: Wiring, signal: Signal, route: [Link], inputs: Map<Name, Name>) -> Bool {
+  claim result == is_delivered(wiring, signal, route, inputs)
+
   var at = copy signal.from, format = copy signal.format
   if wiring.devices.get(at) is not some(source) or not source.sends.has(format) { return false }
 
   for index, link in route {
+    invariant device_after(wiring, signal, route, index) == at
+    invariant format_after(signal, route, index) == format
+    invariant every done in 0..index { is_sound_link(wiring, signal, route, done, inputs) }
+
+    prove if is_delivered(wiring, signal, route, inputs) {
+      is_sound_link(wiring, signal, route, index, inputs)
+    }
+
     device = wiring.devices.get(at) else return false
     cable = wiring.cables.get(link.cable) else return false
     is_handed_on = if link.format == format {
