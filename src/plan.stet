@@ -1,4 +1,6 @@
 // A plan, and how a change is merged into it.
+part plan_rules
+
 import server/store
 import ./activity { Activity }
 import ./edits { Applied, Change, Edit, Held, NamedCable, Outcome, Reason, Unplugged }
@@ -19,8 +21,22 @@ const max_stamps = 5000
 fn Stamps.latest(self, subject: Subject) -> Size { @revisions.get(subject) else @forgotten_at }
 
 fn Stamps.note(edit self, subject: Subject, revision: Size) {
+  claim @latest(subject) == revision
+  claim every other: Subject {
+    @latest(other) == revision or @latest(other) == (old self).latest(other)
+  }
+
   @revisions[subject] = revision
   if @revisions.size > max_stamps { self = Stamps { forgotten_at: revision } }
+}
+
+fn Stamps.note_all(edit self, subjects: [Subject], revision: Size) {
+  claim every subject in subjects { @latest(subject) == revision }
+  claim every other: Subject {
+    @latest(other) == revision or @latest(other) == (old self).latest(other)
+  }
+
+  for subject in subjects { @note(subject, revision) }
 }
 
 pub type Plan {
@@ -41,48 +57,6 @@ pub fn Plan.empty() -> Plan { Plan {} }
 // Whether this was changed after `base`, so that an author who worked from there hasn't seen it.
 fn Plan.is_unseen(self, subject: Subject, base: Size) -> Bool { @changed_at.latest(subject) > base }
 
-// Whether all that was changed after `base` is still exactly as it was in `was`.
-spec fn keeps_unseen(was: Plan, now: Plan, base: Size) -> Bool {
-  (every name: Name {
-    if was.is_unseen(:device(name), base) {
-      identical(now.wiring.devices.get(name), was.wiring.devices.get(name))
-    }
-  })
-    and (every name: Name {
-      if was.is_unseen(:cable(name), base) {
-        identical(now.wiring.cables.get(name), was.wiring.cables.get(name))
-      }
-    })
-    and (every name: Name {
-      if was.is_unseen(:activity(name), base) {
-        identical(now.activities.get(name), was.activities.get(name))
-      }
-    })
-}
-
-spec fn keeps_alternatives(was: Plan, now: Plan) -> Bool {
-  every id, alternative in was.alternatives {
-    identical(now.alternatives.get(id), some(alternative))
-  }
-}
-
-// Whether the revision and the stamps are the same, as they are between the steps of a merge.
-spec fn is_same_merge(was: Plan, now: Plan) -> Bool {
-  now.revision == was.revision and identical(now.changed_at, was.changed_at)
-}
-
-spec fn Plan.holds(self, id: Int, proposal: Edit) -> Bool {
-  @alternatives.get(id) is some(alternative) and identical(alternative.proposal, proposal)
-}
-
-// Whether each cable of `was` is still plugged in, or else is listed as unplugged.
-spec fn accounts_for_cables(was: Plan, now: Plan, applied: Applied) -> Bool {
-  every name, cable in was.wiring.cables {
-    now.wiring.cables.has(name)
-      or any listed in applied.unplugged { listed.name == name and identical(listed.cable, cable) }
-  }
-}
-
 // What became of each alternative that a change accepted, and of each of its edits.
 pub data Merged { accepted: List<Outcome>, edits: List<Outcome> }
 
@@ -91,6 +65,7 @@ pub fn Plan.merge(edit self, change: Change) -> Merged {
   require change.base <= @revision
   claim @revision == old @revision + 1
   claim keeps_unseen(old self, self, change.base)
+  claim marks_changes(old self, self)
 
   // Each edit gets an outcome, and one that's held can be found among the alternatives.
   claim result.edits.size == change.edits.size
@@ -127,21 +102,17 @@ pub fn Plan.merge(edit self, change: Change) -> Merged {
 
 fn Plan.note_changes_since(edit self, before: Plan) {
   claim identical(self, Plan { ..old self, changed_at: @changed_at })
+  claim if identical(old @changed_at, before.changed_at) { marks_changes(before, self) }
 
-  for name in changed_names(before.wiring.devices, @wiring.devices) {
-    @changed_at.note(:device(name), @revision)
-  }
-
-  for name in changed_names(before.wiring.cables, @wiring.cables) {
-    @changed_at.note(:cable(name), @revision)
-  }
-
-  for name in changed_names(before.activities, @activities) {
-    @changed_at.note(:activity(name), @revision)
-  }
+  devices = changed_names(before.wiring.devices, @wiring.devices).map(it => Subject.device(it))
+  cables = changed_names(before.wiring.cables, @wiring.cables).map(it => Subject.cable(it))
+  activities = changed_names(before.activities, @activities).map(it => Subject.activity(it))
+  @changed_at.note_all(devices + cables + activities, @revision)
 }
 
 fn changed_names<V: Equal + Copy>(before: Map<Name, V>, after: Map<Name, V>) -> List<Name> {
+  claim every name: Name { result.has(name) == (before.get(name) != after.get(name)) }
+
   before.keys().filter(name => not after.has(name))
     + after.keys().filter(name => before.get(name) != after.get(name))
 }
