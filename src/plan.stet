@@ -68,10 +68,12 @@ pub fn Plan.merge(edit self, change: Change) -> Merged {
   claim marks_changes(old self, self)
 
   // Each edit gets an outcome, and one that's held can be found among the alternatives.
-  claim result.edits.size == change.edits.size
+  claim result.accepted.size == change.accept.size and result.edits.size == change.edits.size
   claim every index, outcome in result.edits {
     if outcome is :held(held) { @holds(held.alternative, change.edits[index]) }
   }
+
+  claim settles_only_chosen(old self, self, change, result.accepted)
 
   before = copy self
   @revision += 1
@@ -79,15 +81,18 @@ pub fn Plan.merge(edit self, change: Change) -> Merged {
 
   var accepted = List<Outcome>(), outcomes = List<Outcome>()
   spec begun = self
-  for id in change.accept {
+  for done, id in change.accept {
     invariant is_same_merge(begun, self) and keeps_unseen(begun, self, change.base)
+    invariant accepted.size == done and adds_only_new_ids(before, self)
+    invariant settles_only_chosen(before, self, change, accepted)
 
     accepted.push(@accept(id, change.base))
   }
 
   for done, proposal in change.edits {
     invariant is_same_merge(begun, self) and keeps_unseen(begun, self, change.base)
-    invariant outcomes.size == done
+    invariant outcomes.size == done and adds_only_new_ids(before, self)
+    invariant settles_only_chosen(before, self, change, accepted)
     invariant every index, outcome in outcomes {
       if outcome is :held(held) { @holds(held.alternative, change.edits[index]) }
     }
@@ -139,6 +144,18 @@ fn Plan.make_or_hold(edit self, proposal: Edit, base: Size) -> Outcome {
 // Makes an alternative part of the plan. If that can't be done, it stays an alternative.
 fn Plan.accept(edit self, id: Int, base: Size) -> Outcome {
   claim is_same_merge(old self, self) and keeps_unseen(old self, self, base)
+  claim adds_only_new_ids(old self, self)
+  claim if is_made(result) {
+    (old @alternatives).get(id) is some(it) and it.revision <= base
+  }
+
+  claim every other, was in old @alternatives {
+    if other == id and is_made(result) {
+      not @alternatives.has(other)
+    } else {
+      identical(@alternatives.get(other), some(was))
+    }
+  }
 
   alternative = @alternatives.get(id) else return :no_such_alternative
   if alternative.revision > base { return :no_such_alternative }
@@ -223,6 +240,7 @@ fn Plan.make(edit self, proposal: Edit, base: Size) -> Attempt {
 // Like `make`, but a connection takes its ports, and a new device its name, from whatever has them.
 fn Plan.make_over_rivals(edit self, proposal: Edit, base: Size) -> Attempt {
   claim is_same_merge(old self, self) and keeps_unseen(old self, self, base)
+  claim keeps_alternatives(old self, self)
 
   match proposal {
     :connect(it) => @displace(it.name, it.cable, base)
@@ -233,6 +251,7 @@ fn Plan.make_over_rivals(edit self, proposal: Edit, base: Size) -> Attempt {
 
 fn Plan.displace(edit self, name: Name, cable: Cable, base: Size) -> Attempt {
   claim is_same_merge(old self, self) and keeps_unseen(old self, self, base)
+  claim keeps_alternatives(old self, self)
 
   rivals = @wiring.in_the_way(name, cable)
   if @is_unseen(:cable(name), base) or rivals.any((rival, _) => @is_unseen(:cable(rival), base)) {

@@ -70,20 +70,52 @@ spec fn keeps_unseen(was: Plan, now: Plan, base: Size) -> Bool {
     })
 }
 
-spec fn keeps_alternatives(was: Plan, now: Plan) -> Bool {
-  every id, alternative in was.alternatives {
-    identical(now.alternatives.get(id), some(alternative))
-  }
-}
-
 // Whether the revision and the stamps are the same, as they are between the steps of a merge.
 spec fn is_same_merge(was: Plan, now: Plan) -> Bool {
   now.revision == was.revision and identical(now.changed_at, was.changed_at)
 }
 
+// ## Alternatives
+
+// Whether the outcome says that the plan is now as the edit asked.
+spec fn is_made(outcome: Outcome) -> Bool { outcome is :applied(_) | :unchanged }
+
+// Whether each alternative that the change saw, and discarded or had accepted, is gone, and every
+// other is as it was.
+pub spec fn settles_only_chosen(was: Plan, now: Plan, change: Change, accepted: [Outcome]) -> Bool {
+  every id, alternative in was.alternatives {
+    if alternative.revision <= change.base
+        and (change.discard.has(id) or was_accepted(change, accepted, id)) {
+      not now.alternatives.has(id)
+    } else {
+      identical(now.alternatives.get(id), some(alternative))
+    }
+  }
+}
+
+spec fn was_accepted(change: Change, accepted: [Outcome], id: Int) -> Bool {
+  any index, outcome in accepted { change.accept.get(index) == id and is_made(outcome) }
+}
+
+spec fn keeps_alternatives(was: Plan, now: Plan) -> Bool {
+  adds_only_new_ids(was, now) and every id, alternative in was.alternatives {
+    identical(now.alternatives.get(id), some(alternative))
+  }
+}
+
+// Whether any alternative that wasn't there before has a new id, and the latest revision.
+spec fn adds_only_new_ids(was: Plan, now: Plan) -> Bool {
+  now.last_alternative >= was.last_alternative and every id, alternative in now.alternatives {
+    identical(was.alternatives.get(id), some(alternative))
+      or (id > was.last_alternative and alternative.revision == now.revision)
+  }
+}
+
 spec fn Plan.holds(self, id: Int, proposal: Edit) -> Bool {
   @alternatives.get(id) is some(alternative) and identical(alternative.proposal, proposal)
 }
+
+// ## Cables
 
 // Whether each cable of `was` is still plugged in, or else is listed as unplugged.
 spec fn accounts_for_cables(was: Plan, now: Plan, applied: Applied) -> Bool {
