@@ -67,13 +67,11 @@ pub fn Plan.merge(edit self, change: Change) -> Merged {
   claim keeps_unseen(old self, self, change.base)
   claim marks_changes(old self, self)
 
-  // Each edit gets an outcome, and one that's held can be found among the alternatives.
   claim result.accepted.size == change.accept.size and result.edits.size == change.edits.size
-  claim every index, outcome in result.edits {
-    if outcome is :held(held) { @holds(held.alternative, change.edits[index]) }
-  }
+  claim holds_the_rest(self, change, result.edits)
 
   claim settles_only_chosen(old self, self, change, result.accepted)
+  claim makes_what_it_reports(old self, self, change, result.accepted + result.edits)
 
   before = copy self
   @revision += 1
@@ -85,19 +83,25 @@ pub fn Plan.merge(edit self, change: Change) -> Merged {
     invariant is_same_merge(begun, self) and keeps_unseen(begun, self, change.base)
     invariant accepted.size == done and adds_only_new_ids(before, self)
     invariant settles_only_chosen(before, self, change, accepted)
+    invariant makes_what_it_reports(before, self, change, accepted)
 
-    accepted.push(@accept(id, change.base))
+    spec then = self
+    outcome = @accept(id, change.base)
+    proof one_more_step(before, then, self, change, accepted, outcome)
+    accepted.push(outcome)
   }
 
   for done, proposal in change.edits {
     invariant is_same_merge(begun, self) and keeps_unseen(begun, self, change.base)
     invariant outcomes.size == done and adds_only_new_ids(before, self)
     invariant settles_only_chosen(before, self, change, accepted)
-    invariant every index, outcome in outcomes {
-      if outcome is :held(held) { @holds(held.alternative, change.edits[index]) }
-    }
+    invariant holds_the_rest(self, change, outcomes)
+    invariant makes_what_it_reports(before, self, change, accepted + outcomes)
 
-    outcomes.push(@make_or_hold(proposal, change.base))
+    spec then = self
+    outcome = @make_or_hold(proposal, change.base)
+    proof one_more_step(before, then, self, change, accepted + outcomes, outcome)
+    outcomes.push(outcome)
   }
 
   // This comes last, so that a change's edits don't conflict with each other.
@@ -125,7 +129,8 @@ fn changed_names<V: Equal + Copy>(before: Map<Name, V>, after: Map<Name, V>) -> 
 fn Plan.make_or_hold(edit self, proposal: Edit, base: Size) -> Outcome {
   claim is_same_merge(old self, self) and keeps_unseen(old self, self, base)
   claim keeps_alternatives(old self, self)
-  claim if result is :held(held) { @holds(held.alternative, proposal) }
+  claim is_made(result) or (result is :held(held) and @holds(held.alternative, proposal))
+  claim is_true_outcome(old self, self, proposal, result)
 
   // Only a `disconnect` takes a cable out without listing it.
   claim if result is :applied(applied) {
@@ -144,6 +149,7 @@ fn Plan.make_or_hold(edit self, proposal: Edit, base: Size) -> Outcome {
 // Makes an alternative part of the plan. If that can't be done, it stays an alternative.
 fn Plan.accept(edit self, id: Int, base: Size) -> Outcome {
   claim is_same_merge(old self, self) and keeps_unseen(old self, self, base)
+  claim is_true_outcome(old self, self, (old @alternatives).get(id)?.proposal, result)
   claim adds_only_new_ids(old self, self)
   claim if is_made(result) {
     (old @alternatives).get(id) is some(it) and it.revision <= base
@@ -207,6 +213,12 @@ type Attempt = made(Applied) | refused(Reason)
 fn Plan.make(edit self, proposal: Edit, base: Size) -> Attempt {
   claim is_same_merge(old self, self) and keeps_unseen(old self, self, base)
   claim keeps_alternatives(old self, self)
+  claim if result is :made(_) {
+    applies(old self, self, proposal)
+  } else {
+    has_same_contents(old self, self)
+  }
+
   claim if result is :made(applied) {
     proposal is :disconnect(_) or accounts_for_cables(old self, self, applied)
   } else {
@@ -241,6 +253,11 @@ fn Plan.make(edit self, proposal: Edit, base: Size) -> Attempt {
 fn Plan.make_over_rivals(edit self, proposal: Edit, base: Size) -> Attempt {
   claim is_same_merge(old self, self) and keeps_unseen(old self, self, base)
   claim keeps_alternatives(old self, self)
+  claim if result is :made(_) {
+    applies(old self, self, proposal)
+  } else {
+    has_same_contents(old self, self)
+  }
 
   match proposal {
     :connect(it) => @displace(it.name, it.cable, base)
@@ -252,6 +269,11 @@ fn Plan.make_over_rivals(edit self, proposal: Edit, base: Size) -> Attempt {
 fn Plan.displace(edit self, name: Name, cable: Cable, base: Size) -> Attempt {
   claim is_same_merge(old self, self) and keeps_unseen(old self, self, base)
   claim keeps_alternatives(old self, self)
+  claim if result is :made(_) {
+    applies(old self, self, :connect(NamedCable { name, cable }))
+  } else {
+    has_same_contents(old self, self)
+  }
 
   rivals = @wiring.in_the_way(name, cable)
   if @is_unseen(:cable(name), base) or rivals.any((rival, _) => @is_unseen(:cable(rival), base)) {

@@ -111,8 +111,131 @@ spec fn adds_only_new_ids(was: Plan, now: Plan) -> Bool {
   }
 }
 
+// Whether each edit that wasn't made is held, and can be found among the alternatives.
+pub spec fn holds_the_rest(now: Plan, change: Change, outcomes: [Outcome]) -> Bool {
+  every index, outcome in outcomes {
+    is_made(outcome)
+      or (outcome is :held(held)
+        and change.edits.get(index) is some(proposal)
+        and now.holds(held.alternative, proposal))
+  }
+}
+
 spec fn Plan.holds(self, id: Int, proposal: Edit) -> Bool {
   @alternatives.get(id) is some(alternative) and identical(alternative.proposal, proposal)
+}
+
+// ## Edits that were made
+// A change's steps are its acceptances and then its edits. `outcomes` has one for each step so far.
+
+// The edit that a step asks for. `was` is the plan before the change.
+spec fn asked_at(was: Plan, change: Change, step: Int) -> Edit? {
+  id = change.accept.get(step) else return change.edits.get(step - change.accept.size)
+  was.alternatives.get(id)?.proposal
+}
+
+spec fn subject_of(proposal: Edit) -> Subject {
+  match proposal {
+    :add_device(it) | :replace_device(it) => :device(it.name)
+    :remove_device(it) => :device(it.name)
+    :connect(it) => :cable(it.name)
+    :disconnect(it) => :cable(it.name)
+    :save_activity(it) => :activity(it.name)
+    :remove_activity(it) => :activity(it.name)
+  }
+}
+
+// Whether the plan is as the edit asks. It's apart from `already_has`, which it checks.
+spec fn Plan.meets(self, wish: Edit) -> Bool {
+  match wish {
+    :add_device(it) | :replace_device(it) =>
+      @wiring.devices.get(it.name) is some(device) and device == it.device
+    :connect(it) => @wiring.cables.get(it.name) is some(cable) and cable == it.cable
+    :save_activity(it) => @activities.get(it.name) is some(saved) and saved == it.activity
+    :remove_device(it) => @wiring.devices.get(it.name) is none
+    :disconnect(it) => @wiring.cables.get(it.name) is none
+    :remove_activity(it) => @activities.get(it.name) is none
+  }
+}
+
+// Whether `later` is about the same thing as `wish`, or about a device or a port of its cable.
+spec fn may_undo(later: Edit, wish: Edit) -> Bool {
+  subject_of(later) == subject_of(wish)
+    or (wish is :connect(laid) and match later {
+      :add_device(it) | :replace_device(it) => laid.cable.touches(it.name)
+      :remove_device(it) => laid.cable.touches(it.name)
+      :connect(it) => it.cable.from == laid.cable.from or it.cable.to == laid.cable.to
+      else => false
+    })
+}
+
+// Whether the plan now meets the edit, and still meets all else that the edit has no bearing on.
+spec fn applies(was: Plan, now: Plan, proposal: Edit) -> Bool {
+  now.meets(proposal) and every wish: Edit {
+    if was.meets(wish) and not may_undo(proposal, wish) { now.meets(wish) }
+  }
+}
+
+spec fn has_same_contents(was: Plan, now: Plan) -> Bool {
+  identical(now.wiring, was.wiring) and identical(now.activities, was.activities)
+}
+
+// Whether one step did what its outcome says.
+spec fn is_true_outcome(was: Plan, now: Plan, asked: Edit?, outcome: Outcome) -> Bool {
+  match outcome {
+    :applied(_) => asked is some(proposal) and applies(was, now, proposal)
+    :unchanged => asked is some(proposal) and now.meets(proposal) and has_same_contents(was, now)
+    :held(_) | :no_such_alternative => has_same_contents(was, now)
+  }
+}
+
+// Whether the plan meets `wish`, unless a step from `first` on was applied that bears on it.
+spec fn lasts(
+  was: Plan,
+  now: Plan,
+  change: Change,
+  outcomes: [Outcome],
+  first: Int,
+  wish: Edit,
+) -> Bool {
+  now.meets(wish) or any step, outcome in outcomes {
+    step >= first
+      and outcome is :applied(_)
+      and asked_at(was, change, step) is some(later)
+      and may_undo(later, wish)
+  }
+}
+
+// Whether each step that's reported as made is in the plan, and so is all that was there before,
+// apart from what a later step of the same change has dealt with.
+pub spec fn makes_what_it_reports(
+  was: Plan,
+  now: Plan,
+  change: Change,
+  outcomes: [Outcome],
+) -> Bool {
+  (every step, outcome in outcomes {
+    if is_made(outcome) {
+      asked_at(was, change, step) is some(wish)
+        and lasts(was, now, change, outcomes, step + 1, wish)
+    }
+  })
+    and (every wish: Edit {
+      if was.meets(wish) { lasts(was, now, change, outcomes, 0, wish) }
+    })
+}
+
+proof fn one_more_step(
+  was: Plan,
+  then: Plan,
+  now: Plan,
+  change: Change,
+  outcomes: [Outcome],
+  outcome: Outcome,
+) {
+  require is_true_outcome(then, now, asked_at(was, change, outcomes.size), outcome)
+  require makes_what_it_reports(was, then, change, outcomes)
+  claim makes_what_it_reports(was, now, change, outcomes + [outcome])
 }
 
 // ## Cables
