@@ -72,6 +72,8 @@ pub fn Plan.merge(edit self, change: Change) -> Merged {
 
   claim settles_only_chosen(old self, self, change, result.accepted)
   claim makes_what_it_reports(old self, self, change, result.accepted + result.edits)
+  claim loses_no_cable(old self, self, change, result.accepted + result.edits)
+  claim holds_listed_cables(self, result.accepted + result.edits)
 
   before = copy self
   @revision += 1
@@ -84,10 +86,13 @@ pub fn Plan.merge(edit self, change: Change) -> Merged {
     invariant accepted.size == done and adds_only_new_ids(before, self)
     invariant settles_only_chosen(before, self, change, accepted)
     invariant makes_what_it_reports(before, self, change, accepted)
+    invariant loses_no_cable(before, self, change, accepted)
+    invariant holds_listed_cables(self, accepted)
 
     spec then = self
     outcome = @accept(id, change.base)
     proof one_more_step(before, then, self, change, accepted, outcome)
+    proof one_more_listing(before, then, self, change, accepted, outcome)
     accepted.push(outcome)
   }
 
@@ -97,10 +102,13 @@ pub fn Plan.merge(edit self, change: Change) -> Merged {
     invariant settles_only_chosen(before, self, change, accepted)
     invariant holds_the_rest(self, change, outcomes)
     invariant makes_what_it_reports(before, self, change, accepted + outcomes)
+    invariant loses_no_cable(before, self, change, accepted + outcomes)
+    invariant holds_listed_cables(self, accepted + outcomes)
 
     spec then = self
     outcome = @make_or_hold(proposal, change.base)
     proof one_more_step(before, then, self, change, accepted + outcomes, outcome)
+    proof one_more_listing(before, then, self, change, accepted + outcomes, outcome)
     outcomes.push(outcome)
   }
 
@@ -131,13 +139,7 @@ fn Plan.make_or_hold(edit self, proposal: Edit, base: Size) -> Outcome {
   claim keeps_alternatives(old self, self)
   claim is_made(result) or (result is :held(held) and @holds(held.alternative, proposal))
   claim is_true_outcome(old self, self, proposal, result)
-
-  // Only a `disconnect` takes a cable out without listing it.
-  claim if result is :applied(applied) {
-    proposal is :disconnect(_) or accounts_for_cables(old self, self, applied)
-  } else {
-    identical(@wiring, old @wiring)
-  }
+  claim lists_own_cables(old self, self, proposal, result)
 
   if @already_has(proposal) { return :unchanged }
   match @make(proposal, base) {
@@ -148,8 +150,10 @@ fn Plan.make_or_hold(edit self, proposal: Edit, base: Size) -> Outcome {
 
 // Makes an alternative part of the plan. If that can't be done, it stays an alternative.
 fn Plan.accept(edit self, id: Int, base: Size) -> Outcome {
+  proved require base < @revision
   claim is_same_merge(old self, self) and keeps_unseen(old self, self, base)
   claim is_true_outcome(old self, self, (old @alternatives).get(id)?.proposal, result)
+  claim lists_own_cables(old self, self, (old @alternatives).get(id)?.proposal, result)
   claim adds_only_new_ids(old self, self)
   claim if is_made(result) {
     (old @alternatives).get(id) is some(it) and it.revision <= base
@@ -175,7 +179,16 @@ fn Plan.accept(edit self, id: Int, base: Size) -> Outcome {
     }
   }
 
+  prove if outcome is :applied(applied) {
+    every listed in applied.unplugged { listed.alternative != id }
+  }
+
+  spec made = self
   @alternatives.retain((other, _) => other != id)
+  prove every other: Int {
+    other == id or identical(@alternatives.get(other), made.alternatives.get(other))
+  }
+
   outcome
 }
 
@@ -210,20 +223,18 @@ fn Plan.would_disturb_unseen(self, proposal: Edit, base: Size) -> Bool {
 
 type Attempt = made(Applied) | refused(Reason)
 
+spec fn is_true_attempt(was: Plan, now: Plan, proposal: Edit, attempt: Attempt) -> Bool {
+  if attempt is :made(applied) {
+    applies(was, now, proposal) and lists_own_cables(was, now, proposal, :applied(applied))
+  } else {
+    has_same_contents(was, now)
+  }
+}
+
 fn Plan.make(edit self, proposal: Edit, base: Size) -> Attempt {
   claim is_same_merge(old self, self) and keeps_unseen(old self, self, base)
   claim keeps_alternatives(old self, self)
-  claim if result is :made(_) {
-    applies(old self, self, proposal)
-  } else {
-    has_same_contents(old self, self)
-  }
-
-  claim if result is :made(applied) {
-    proposal is :disconnect(_) or accounts_for_cables(old self, self, applied)
-  } else {
-    identical(@wiring, old @wiring)
-  }
+  claim is_true_attempt(old self, self, proposal, result)
 
   if @would_disturb_unseen(proposal, base) { return :refused(:changed_since_base) }
   match proposal {
@@ -253,11 +264,7 @@ fn Plan.make(edit self, proposal: Edit, base: Size) -> Attempt {
 fn Plan.make_over_rivals(edit self, proposal: Edit, base: Size) -> Attempt {
   claim is_same_merge(old self, self) and keeps_unseen(old self, self, base)
   claim keeps_alternatives(old self, self)
-  claim if result is :made(_) {
-    applies(old self, self, proposal)
-  } else {
-    has_same_contents(old self, self)
-  }
+  claim is_true_attempt(old self, self, proposal, result)
 
   match proposal {
     :connect(it) => @displace(it.name, it.cable, base)
@@ -269,11 +276,7 @@ fn Plan.make_over_rivals(edit self, proposal: Edit, base: Size) -> Attempt {
 fn Plan.displace(edit self, name: Name, cable: Cable, base: Size) -> Attempt {
   claim is_same_merge(old self, self) and keeps_unseen(old self, self, base)
   claim keeps_alternatives(old self, self)
-  claim if result is :made(_) {
-    applies(old self, self, :connect(NamedCable { name, cable }))
-  } else {
-    has_same_contents(old self, self)
-  }
+  claim is_true_attempt(old self, self, :connect(NamedCable { name, cable }), result)
 
   rivals = @wiring.in_the_way(name, cable)
   if @is_unseen(:cable(name), base) or rivals.any((rival, _) => @is_unseen(:cable(rival), base)) {
@@ -286,7 +289,8 @@ fn Plan.displace(edit self, name: Name, cable: Cable, base: Size) -> Attempt {
 }
 
 fn Plan.replace_device(edit self, name: Name, device: Device) -> Applied {
-  claim accounts_for_cables(old self, self, result)
+  claim accounts_for_cables(old self, self, :device(name), result)
+  claim @holds_cables(result.unplugged)
 
   loose = @wiring.cables.filter((_, cable) => @wiring.would_loosen(name, device, cable))
   unmatched = @wiring.replace_device(name, device)
@@ -301,6 +305,8 @@ fn Plan.hold_cables(edit self, cables: Map<Name, Cable>, reason: Reason) -> List
   claim every name, cable in cables {
     any listed in result { listed.name == name and identical(listed.cable, cable) }
   }
+
+  claim @holds_cables(result)
 
   var unplugged = List<Unplugged>()
   for name, cable in cables {

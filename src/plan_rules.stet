@@ -240,10 +240,97 @@ proof fn one_more_step(
 
 // ## Cables
 
-// Whether each cable of `was` is still plugged in, or else is listed as unplugged.
-spec fn accounts_for_cables(was: Plan, now: Plan, applied: Applied) -> Bool {
+// Whether this is the same cable between the same devices, though it may be in other ports.
+spec fn is_same_run(was: Cable, now: Cable) -> Bool {
+  now.from.device == was.from.device
+    and now.to.device == was.to.device
+    and identical(now.carries, was.carries)
+}
+
+spec fn Plan.still_has(self, name: Name, cable: Cable) -> Bool {
+  @wiring.cables.get(name) is some(now) and is_same_run(cable, now)
+}
+
+// Whether each cable of `was` is still plugged in, or else is listed as unplugged, unless the edit
+// is about that very cable.
+spec fn accounts_for_cables(was: Plan, now: Plan, subject: Subject, applied: Applied) -> Bool {
   every name, cable in was.wiring.cables {
-    now.wiring.cables.has(name)
+    subject == :cable(name)
+      or now.still_has(name, cable)
       or any listed in applied.unplugged { listed.name == name and identical(listed.cable, cable) }
   }
+}
+
+// Whether each listed cable is an alternative of this revision, so that it can be put back.
+spec fn Plan.holds_cables(self, unplugged: [Unplugged]) -> Bool {
+  every listed in unplugged {
+    @alternatives.get(listed.alternative) is some(alternative)
+      and alternative.revision == @revision
+      and alternative.proposal is :connect(kept)
+      and kept.name == listed.name
+      and identical(kept.cable, listed.cable)
+  }
+}
+
+pub spec fn holds_listed_cables(now: Plan, outcomes: [Outcome]) -> Bool {
+  every outcome in outcomes {
+    if outcome is :applied(applied) { now.holds_cables(applied.unplugged) }
+  }
+}
+
+// Whether one step lists each cable that it takes out, and keeps it as an alternative.
+spec fn lists_own_cables(was: Plan, now: Plan, asked: Edit?, outcome: Outcome) -> Bool {
+  if outcome is :applied(applied) {
+    asked is some(proposal)
+      and accounts_for_cables(was, now, subject_of(proposal), applied)
+      and now.holds_cables(applied.unplugged)
+      and if proposal is :connect(laid) { now.still_has(laid.name, laid.cable) }
+  } else {
+    identical(now.wiring, was.wiring)
+  }
+}
+
+// Whether the cable is still plugged in, or a step from `first` on named it or lists it.
+spec fn is_accounted_for(
+  was: Plan,
+  now: Plan,
+  change: Change,
+  outcomes: [Outcome],
+  first: Int,
+  name: Name,
+  cable: Cable,
+) -> Bool {
+  now.still_has(name, cable) or any step, outcome in outcomes {
+    step >= first
+      and outcome is :applied(applied)
+      and asked_at(was, change, step) is some(later)
+      and (subject_of(later) == :cable(name) or any listed in applied.unplugged {
+        listed.name == name and is_same_run(cable, listed.cable)
+      })
+  }
+}
+
+// Whether that's so of every cable that was in the plan, and of every one that the change laid.
+pub spec fn loses_no_cable(was: Plan, now: Plan, change: Change, outcomes: [Outcome]) -> Bool {
+  (every name, cable in was.wiring.cables {
+    is_accounted_for(was, now, change, outcomes, 0, name, cable)
+  })
+    and (every step, outcome in outcomes {
+      if outcome is :applied(_) and asked_at(was, change, step) is some(:connect(laid)) {
+        is_accounted_for(was, now, change, outcomes, step + 1, laid.name, laid.cable)
+      }
+    })
+}
+
+proof fn one_more_listing(
+  was: Plan,
+  then: Plan,
+  now: Plan,
+  change: Change,
+  outcomes: [Outcome],
+  outcome: Outcome,
+) {
+  require lists_own_cables(then, now, asked_at(was, change, outcomes.size), outcome)
+  require loses_no_cable(was, then, change, outcomes)
+  claim loses_no_cable(was, now, change, outcomes + [outcome])
 }
