@@ -110,10 +110,40 @@ pub fn State.history_after(self, viewer: Viewer, revision: Int) -> store.Page<(I
   later.page("", 100, ((_, made), entry) => (made, entry))
 }
 
+// The entry for a revision, if it was this author's change of this id that made it.
+spec fn State.entry_of(self, plan_id: Text, revision: Int, author: Str, change_id: Str) -> Entry? {
+  entry = try @history.row((plan_id, revision))
+  if entry.author == author and entry.change_id == change_id { entry } else { none }
+}
+
+spec fn State.has_merged(self, plan_id: Text, author: Str, change_id: Str) -> Bool {
+  any revision: Int { @entry_of(plan_id, revision, author, change_id) is not none }
+}
+
 // Merges a change, and returns its receipt as JSON. A repeat gets the first receipt, however late
 // it comes, since an installer may lose their signal again before the reply.
 pub fn State.submit(edit self, tx: Tx, viewer: Viewer, change: Change) -> Text {
-  if @first_receipt(viewer, change) is some(first) { return first }
+  // A new change gets the receipt that `work_out` gives, as a preview does, and saves its plan.
+  claim if succeeds and not (old self).has_merged(viewer.plan_id, tx.user_id, change.id) {
+    (old @plans).row(viewer.plan_id) is some(before)
+      and receipt.work_out(before, change) returns worked_out
+      and receipt.is_true_receipt(before, worked_out.0, change, worked_out.1)
+      and identical(@plans.row(viewer.plan_id), some(worked_out.0))
+      and result == json.encode(worked_out.1)
+  }
+
+  // From then on, sending it again changes nothing, and gets a receipt that's in the history.
+  claim if succeeds {
+    any revision: Int {
+      @entry_of(viewer.plan_id, revision, tx.user_id, change.id)?.receipt == result
+    }
+  }
+
+  claim if fails or (old self).has_merged(viewer.plan_id, tx.user_id, change.id) {
+    identical(self, old self)
+  }
+
+  if @first_receipt(tx, viewer, change) is some(first) { return first }
 
   before = @plan(viewer)
   (after, worked_out) = receipt.work_out(before, change)
@@ -142,8 +172,8 @@ pub fn State.submit(edit self, tx: Tx, viewer: Viewer, change: Change) -> Text {
 }
 
 // The receipt that the viewer was given for this change, if they've sent it before.
-fn State.first_receipt(self, viewer: Viewer, change: Change) -> Text? {
-  (_, entry) = try @history.find(it => it.change, (viewer.plan_id, viewer.user_id, change.id))
+fn State.first_receipt(self, tx: Tx, viewer: Viewer, change: Change) -> Text? {
+  (_, entry) = try @history.find(it => it.change, (viewer.plan_id, tx.user_id, change.id))
   earlier = json.try_decode<Change>(entry.change) else panic("submit saved it as JSON")
   if earlier != change {
     fail error.conflict("You've used that id for a different change.", code: "id_reused")

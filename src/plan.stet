@@ -63,17 +63,7 @@ pub data Merged { accepted: List<Outcome>, edits: List<Outcome> }
 // Carries out the change's choices. Then it makes each edit, or else keeps it as an alternative.
 pub fn Plan.merge(edit self, change: Change) -> Merged {
   require change.base <= @revision
-  claim @revision == old @revision + 1
-  claim keeps_unseen(old self, self, change.base)
-  claim marks_changes(old self, self)
-
-  claim result.accepted.size == change.accept.size and result.edits.size == change.edits.size
-  claim holds_the_rest(self, change, result.edits)
-
-  claim settles_only_chosen(old self, self, change, result.accepted)
-  claim makes_what_it_reports(old self, self, change, result.accepted + result.edits)
-  claim loses_no_cable(old self, self, change, result.accepted + result.edits)
-  claim holds_listed_cables(self, result.accepted + result.edits)
+  claim is_faithful_merge(old self, self, change, result.accepted, result.edits)
 
   before = copy self
   @revision += 1

@@ -1,6 +1,26 @@
 // The terms in which a merge's claims are stated. None of this runs.
 part of plan
 
+// All that's claimed of a merge and its outcomes. The sections below define each part.
+pub spec fn is_faithful_merge(
+  was: Plan,
+  now: Plan,
+  change: Change,
+  accepted: [Outcome],
+  edited: [Outcome],
+) -> Bool {
+  now.revision == was.revision + 1
+    and accepted.size == change.accept.size
+    and edited.size == change.edits.size
+    and keeps_unseen(was, now, change.base)
+    and marks_changes(was, now)
+    and holds_the_rest(now, change, edited)
+    and settles_only_chosen(was, now, change, accepted)
+    and makes_what_it_reports(was, now, change, accepted + edited)
+    and loses_no_cable(was, now, change, accepted + edited)
+    and holds_listed_cables(now, accepted + edited)
+}
+
 // ## Work that an author hasn't seen
 
 // Whether a thing was added, changed or removed between the two plans.
@@ -82,7 +102,7 @@ spec fn is_made(outcome: Outcome) -> Bool { outcome is :applied(_) | :unchanged 
 
 // Whether each alternative that the change saw, and discarded or had accepted, is gone, and every
 // other is as it was.
-pub spec fn settles_only_chosen(was: Plan, now: Plan, change: Change, accepted: [Outcome]) -> Bool {
+spec fn settles_only_chosen(was: Plan, now: Plan, change: Change, accepted: [Outcome]) -> Bool {
   every id, alternative in was.alternatives {
     if alternative.revision <= change.base
         and (change.discard.has(id) or was_accepted(change, accepted, id)) {
@@ -112,7 +132,7 @@ spec fn adds_only_new_ids(was: Plan, now: Plan) -> Bool {
 }
 
 // Whether each edit that wasn't made is held, and can be found among the alternatives.
-pub spec fn holds_the_rest(now: Plan, change: Change, outcomes: [Outcome]) -> Bool {
+spec fn holds_the_rest(now: Plan, change: Change, outcomes: [Outcome]) -> Bool {
   every index, outcome in outcomes {
     is_made(outcome)
       or (outcome is :held(held)
@@ -208,12 +228,7 @@ spec fn lasts(
 
 // Whether each step that's reported as made is in the plan, and so is all that was there before,
 // apart from what a later step of the same change has dealt with.
-pub spec fn makes_what_it_reports(
-  was: Plan,
-  now: Plan,
-  change: Change,
-  outcomes: [Outcome],
-) -> Bool {
+spec fn makes_what_it_reports(was: Plan, now: Plan, change: Change, outcomes: [Outcome]) -> Bool {
   (every step, outcome in outcomes {
     if is_made(outcome) {
       asked_at(was, change, step) is some(wish)
@@ -272,7 +287,7 @@ spec fn Plan.holds_cables(self, unplugged: [Unplugged]) -> Bool {
   }
 }
 
-pub spec fn holds_listed_cables(now: Plan, outcomes: [Outcome]) -> Bool {
+spec fn holds_listed_cables(now: Plan, outcomes: [Outcome]) -> Bool {
   every outcome in outcomes {
     if outcome is :applied(applied) { now.holds_cables(applied.unplugged) }
   }
@@ -311,7 +326,7 @@ spec fn is_accounted_for(
 }
 
 // Whether that's so of every cable that was in the plan, and of every one that the change laid.
-pub spec fn loses_no_cable(was: Plan, now: Plan, change: Change, outcomes: [Outcome]) -> Bool {
+spec fn loses_no_cable(was: Plan, now: Plan, change: Change, outcomes: [Outcome]) -> Bool {
   (every name, cable in was.wiring.cables {
     is_accounted_for(was, now, change, outcomes, 0, name, cable)
   })

@@ -80,7 +80,7 @@ fn effects_between(before: Map<Name, Trace>, after: Map<Name, Trace>) -> Effects
 
 // Whether each activity that's said to work does so in `plan`, with the settings that are given.
 // One that's fixed comes with its settings, and one that's broken with a trace that isn't working.
-pub spec fn is_traced_truly(plan: Plan, effects: Effects) -> Bool {
+spec fn is_traced_truly(plan: Plan, effects: Effects) -> Bool {
   (every name, found in effects.traces { trace.is_true_of(plan, name, found) })
     and (every name in effects.fixes { effects.traces.get(name) is some(:working(_)) })
     and (every name in effects.breaks {
@@ -88,9 +88,15 @@ pub spec fn is_traced_truly(plan: Plan, effects: Effects) -> Bool {
     })
 }
 
+pub spec fn is_true_receipt(before: Plan, after: Plan, change: Change, receipt: Receipt) -> Bool {
+  receipt.revision == after.revision
+    and plan.is_faithful_merge(before, after, change, receipt.accepted, receipt.edits)
+    and is_traced_truly(after, receipt.effects.value)
+}
+
 // Returns the plan as it would be after the change, and the receipt for the change's author.
 pub fn work_out(before: Plan, change: Change) -> (Plan, Receipt) {
-  claim if succeeds { is_traced_truly(result.0, result.1.effects.value) }
+  claim if succeeds { is_true_receipt(before, result.0, change, result.1) }
 
   // An activity is in `breaks` just if it traced as working, is still there, and no longer does.
   claim if succeeds {
