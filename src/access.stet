@@ -26,6 +26,7 @@ fn State.admit(self, user_id: Str, plan_id: Str) -> Viewer {
   claim succeeds
     == (@teams.row(plan_id) is some(team)
       and (team.owner == user_id or team.installers.has(user_id)))
+  claim if succeeds { result.plan_id == plan_id and result.user_id == user_id }
 
   if not @is_on_team(user_id, plan_id) { fail error.not_found() }
   Viewer { user_id, plan_id, team: @teams.get(plan_id) else panic("is_on_team has just found it") }
@@ -48,6 +49,13 @@ fn Viewer.check_is_owner(self) {
 
 // The teams that the caller is on, by plan id.
 pub fn State.teams_of(self, caller: SignedIn<Text>, cursor: Str) -> store.Page<(Text, Team)> {
+  claim if succeeds {
+    every item in result.items {
+      identical(@teams.row(item.0), some(item.1))
+        and (item.1.owner == caller.id or item.1.installers.has(caller.id))
+    }
+  }
+
   @teams
     .all_with_key(it => it.person, caller.id)
     .page(cursor, 100, (plan_id, team) => (plan_id, team))
@@ -106,6 +114,12 @@ pub fn State.remove_installer(edit self, edit tx: Tx, viewer: Viewer, user_id: S
 
 // The changes that came after a revision, oldest first, each with the revision that it made.
 pub fn State.history_after(self, viewer: Viewer, revision: Int) -> store.Page<(Int, Entry)> {
+  claim if succeeds {
+    every item in result.items {
+      identical(@history.row((viewer.plan_id, item.0)), some(item.1))
+    }
+  }
+
   later = @history.all().under(viewer.plan_id).after((viewer.plan_id, revision))
   later.page("", 100, ((_, made), entry) => (made, entry))
 }

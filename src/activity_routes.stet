@@ -4,7 +4,7 @@ import json { Json }
 import server/http { Request, SignedIn }
 import server/verbs { Verbs }
 import ./search { Network }
-import ./state { database }
+import ./state { database, State }
 import ./trace { Trace }
 import ./wiring { Name }
 
@@ -13,16 +13,24 @@ pub fn add_routes(edit router: http.Router<Text>) {
   router.read("GET /plans/:plan_id/activities/:name*", trace_one)
 }
 
-data AllTraces is Json { revision: Int, activities: Map<Name, Trace> }
+pub data AllTraces is Json { revision: Int, activities: Map<Name, Trace> }
 
 fn trace_all(caller: SignedIn<Text>, request: Request, plan_id: Str) -> AllTraces {
-  database.read(request, state => {
-    plan = state.plan(state.reader(caller, plan_id))
-    AllTraces { revision: plan.revision, activities: trace.trace_plan(plan) }
-  })
+  database.read(request, state => all_traces(state, caller, plan_id))
 }
 
-data OneTrace is Json { revision: Int, trace: Trace }
+pub fn all_traces(state: State, caller: SignedIn<Text>, plan_id: Str) -> AllTraces {
+  claim if succeeds {
+    every name, found in result.activities {
+      trace.is_true_of(state.plan(state.reader(caller, plan_id)), name, found)
+    }
+  }
+
+  plan = state.plan(state.reader(caller, plan_id))
+  AllTraces { revision: plan.revision, activities: trace.trace_plan(plan) }
+}
+
+pub data OneTrace is Json { revision: Int, trace: Trace }
 
 fn trace_one(
   caller: SignedIn<Text>,
@@ -30,9 +38,16 @@ fn trace_one(
   plan_id: Str,
   name: http.WithSlashes,
 ) -> OneTrace {
-  database.read(request, state => {
-    plan = state.plan(state.reader(caller, plan_id))
-    wanted = error.found(plan.activities.get(error.found(Name.of(name.text))))
-    OneTrace { revision: plan.revision, trace: trace.trace_activity(Network(plan.wiring), wanted) }
-  })
+  database.read(request, state => one_trace(state, caller, plan_id, name.text))
+}
+
+pub fn one_trace(state: State, caller: SignedIn<Text>, plan_id: Str, name: Str) -> OneTrace {
+  claim if succeeds {
+    Name.of(name) is some(valid)
+      and trace.is_true_of(state.plan(state.reader(caller, plan_id)), valid, result.trace)
+  }
+
+  plan = state.plan(state.reader(caller, plan_id))
+  wanted = error.found(plan.activities.get(error.found(Name.of(name))))
+  OneTrace { revision: plan.revision, trace: trace.trace_activity(Network(plan.wiring), wanted) }
 }

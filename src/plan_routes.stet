@@ -2,10 +2,11 @@
 import format
 import json { Json }
 import server/http { Created, Reply, Request, Response, SignedIn }
+import server/members { Members }
 import server/verbs { Verbs }
 import ./accounts { Person }
 import ./receipt { Contents }
-import ./state { database, Title }
+import ./state { database, State, Title }
 
 pub fn add_routes(edit router: http.Router<Text>) {
   router.write("POST /plans", create)
@@ -38,7 +39,7 @@ fn list(caller: SignedIn<Text>, request: Request, wanted: WantedPage) -> ListedP
   })
 }
 
-data ShownPlan is Json {
+pub data ShownPlan is Json {
   title: Text,
   owner: Person,
   installers: List<Person>,
@@ -47,15 +48,22 @@ data ShownPlan is Json {
 
 fn show(caller: SignedIn<Text>, request: Request, plan_id: Str) -> ShownPlan {
   everyone = database.members()
-  database.read(request, state => {
-    viewer = state.reader(caller, plan_id)
-    ShownPlan {
-      title: viewer.team.title,
-      owner: accounts.person(everyone, viewer.team.owner),
-      installers: viewer.team.installers.map(id => accounts.person(everyone, id)),
-      contents: format.Flat(receipt.contents_of(state.plan(viewer))),
-    }
-  })
+  database.read(request, state => shown_plan(state, everyone, caller, plan_id))
+}
+
+pub fn shown_plan(
+  state: State,
+  everyone: Members,
+  caller: SignedIn<Text>,
+  plan_id: Str,
+) -> ShownPlan {
+  viewer = state.reader(caller, plan_id)
+  ShownPlan {
+    title: viewer.team.title,
+    owner: accounts.person(everyone, viewer.team.owner),
+    installers: viewer.team.installers.map(id => accounts.person(everyone, id)),
+    contents: format.Flat(receipt.contents_of(state.plan(viewer))),
+  }
 }
 
 fn delete(caller: SignedIn<Text>, request: Request, plan_id: Str) -> Response {

@@ -1,6 +1,6 @@
 // The stored data, and the rules that every change to it has to follow. The tables are private, so
 // handlers reach them only through access.stet.
-part access
+part access, privacy
 
 import server/saved_state { Tx }
 import server/store
@@ -16,6 +16,10 @@ data TeamIndexes { owner: store.Index<Text>, person: store.Index<Text> }
 
 TeamIndexes is store.Indexes<Text, Team> {
   fn add_keys(edit self, _plan_id: Text, team: Team) {
+    claim every id: Text {
+      @person.has(id) == ((old @person).has(id) or id == team.owner or team.installers.has(id))
+    }
+
     @owner.add(team.owner)
     @person.add(team.owner)
     for installer in team.installers { @person.add(installer) }
