@@ -75,6 +75,13 @@ pub State is saved_state.Stored {
       tx.keeps_rule("only its owner can make a plan, delete it or choose its team", only_owner)
     proved require kept_only_owner
 
+    has_plan = teams.all_changes(before.teams, (plan_id, was, now) => {
+      (was is none) == (now is none) or plans.has(plan_id) == (now is not none)
+    })
+
+    kept_has_plan = tx.keeps_rule("a team comes and goes with its plan", has_plan)
+    proved require kept_has_plan
+
     only_team = plans.all_changes(before.plans, (plan_id, was, _) => {
       if was is none {
         after.is_on_team(tx.user_id, plan_id)
@@ -94,6 +101,17 @@ pub State is saved_state.Stored {
 
     kept_recorded = tx.keeps_rule("each revision of a plan is in its history", is_recorded)
     proved require kept_recorded
+
+    // With the rule on who changes a plan, this keeps a stranger from forging its history.
+    only_revisions = history.all_changes(before.history, ((plan_id, revision), was, _) => {
+      was is not none
+        or (before.plans.get(plan_id) is some(earlier)
+          and earlier.revision < revision
+          and plans.get(plan_id)?.revision == revision)
+    })
+
+    kept_only_revisions = tx.keeps_rule("only a new revision adds to a history", only_revisions)
+    proved require kept_only_revisions
 
     append_only = history.all_changes(before.history, ((plan_id, _), was, _) => {
       was is none or not teams.has(plan_id)

@@ -29,6 +29,10 @@ test "only its owner can make or delete a plan" {
   expect not is_allowed(each("bo", "cy"), state => state.erase_plan("den"))
   expect not is_allowed("cy", state => state.teams.put("den", Team { title: "Den", owner: "cy" }))
   expect not is_allowed("cy", state => state.teams.put("new", Team { title: "Den", owner: "ann" }))
+  expect not is_allowed("cy", state => {
+    state.teams.put("new", Team { title: "Den", owner: "ann", installers: Set.of(["cy"]) })
+    state.plans.put("new", Plan.empty())
+  })
 }
 
 test "an installer can leave, but can't choose the rest of the team" {
@@ -60,6 +64,21 @@ test "each revision of a plan is in its history, which is never rewritten" {
     state.send("ann", "second")
     state.history.remove(("den", 2))
   })
+}
+
+test "nobody can add to a history without making that revision" {
+  expect not is_allowed(each("ann", "cy"), state => {
+    first = state.history.get(("den", 1)) else panic("with_den made it")
+    state.history.put(each(("den", 0), ("den", 2), ("loft", 1)), Entry {
+      ..first,
+      change_id: "forged",
+    })
+  })
+}
+
+test "a team comes and goes with its plan" {
+  expect not is_allowed("ann", state => state.teams.remove("den"))
+  expect not is_allowed("ann", state => state.teams.put("new", Team { title: "Den", owner: "ann" }))
 }
 
 test "a plan's history has a quota of revisions and of bytes" {
