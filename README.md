@@ -98,25 +98,65 @@ of a gap. If a plan is so tangled that the search runs out of steps, it's `too_c
 NOTES.md has the finer rules and the quotas.
 
 ## What's proved, and what's tested
-Proved for every input:
-- A port never holds two cables, and every cable joins an output and an input that exist and have the
-  same connector. A cable is refused by the wiring only if it would break one of those.
-- Replacing a device leaves each cable either plugged in between the same devices, or listed in that
-  edit's outcome. A cable that still fits isn't moved, and one is unmatched only if no port is left for
-  it. Putting the outcomes on the receipt is only tested.
-- Every edit gets an outcome, and one that's held is among the alternatives. A merge leaves alone each
-  device, cable and activity that's marked as changed since its base. The marking is only tested.
-- An activity that traced as working before a change, and doesn't after it, is in `breaks`.
-- No route lets someone outside a plan's team change it, or an installer delete it or change anyone's
-  place on the team but their own. Each new revision is added to the history, which is never rewritten.
+The numbers are those of the rules in NOTES.md. The proofs take the store's word for its tables, and
+cover calls that return. They stop at the functions that the routes call, so signing in, reading a
+request and writing a value as JSON are only tested.
 
-Checked on every call: before an activity is reported working, separate code follows each signal and
-confirms every cable, device and input setting on its way.
+**1. One cable to a port.**
+- Proved: a port never holds two cables, and every cable joins an output and an input that exist and
+  have the same connector. A cable is refused by the wiring only if it would break one of those.
 
-Only tested:
-- That working settings are found whenever there are any, and that the faults named are real. Small
-  random plans are compared with a model that tries every setting.
-- That an applied edit is in the plan, and that accepting an alternative keeps what it displaces.
-- That a repeated change is made once, through crashes, disk faults and racing requests.
-- That a preview equals the receipt, that strangers can't read a plan, and the quotas.
-- That the largest plan is handled by the built server, and survives a kill.
+**2. Working means working.**
+- Checked on every call: before an activity is reported working, separate code follows each signal. If
+  it disagrees with the search, the request fails. That code is proved to accept just the routes on
+  which every device and cable handles the format, and every input is the selected one.
+- Proved: each `working` trace has passed that check against the right plan. For a receipt, that's the
+  plan that the change saves, and for the activity routes it's the one that's stored. Each activity in
+  `fixes` comes with such a trace.
+- Only tested, against slow models on small random plans: that settings are found whenever there are
+  any, that routes are the shortest that agree, that the faults are exactly those of the closest route,
+  and that a clash is real and names a device that alone prevents the activity, if there is one.
+
+**3. Replacing lists what's unmatched.**
+- Proved: after a change, each cable that the plan had or the change laid is still plugged in between
+  the same devices, or is listed as `unplugged` on the receipt, unless a later step connected or
+  disconnected that very cable. That holds for acceptances as well as edits, and each listed cable is
+  kept as the alternative that the receipt names.
+- Proved of the wiring, but only tested up to the receipt: a cable that still fits isn't moved, and one
+  is unmatched only if no port is left for it.
+- Only tested: the list of `moved` cables, and that accepting a cable lists another of the same name.
+
+**4. Offline work.**
+- Proved: whatever devices, cables and activities others have left different since my base, my change
+  leaves as they are, however many changes came between.
+- Proved: each edit is reported as made, or is held and is among the alternatives. An edit or an
+  acceptance that's reported as made is in the saved plan, and all else is as it was, except where a
+  later step of the same change applies to that thing, or to a cable's device or port.
+- Proved: an alternative goes if a change that saw it discards it or has it accepted, and otherwise
+  stays exactly as it is.
+- Only tested: that an edit is held only when it has to be, for which whole random changes are compared
+  with a slow model. The `reason` that's given is tested by examples.
+
+**5. Repeats.**
+- Proved: a merged change is in the history under its author and id, and while it is, sending that id
+  again changes nothing and gets that entry's receipt or a refusal. Each new revision is added to the
+  history, nothing else is, and no entry is changed or removed while its plan lasts.
+- Only tested: that an exact repeat isn't refused, and all of this through crashes, disk faults and
+  racing requests.
+
+**6. Previews.**
+- Proved: a preview and a new change work out their receipts by the same function of the stored plan.
+  An activity is in `breaks` just if it traced as working, is still there, and no longer does. The
+  compiler checks that a preview saves nothing. A preview doesn't look at the history's quota.
+
+**7. Who may see and change a plan.**
+- Proved for every route: nobody outside a plan's team changes it or its history, and an installer
+  can't delete it or change anyone's place on the team but their own.
+- Proved: someone else's plan, and whether it exists, makes no difference to what you get by showing,
+  tracing or previewing a plan, even in a refusal. Your list of plans has only those whose team you're
+  on, and a page of history has only that plan's entries.
+- Only tested: that the paging of those two lists, and the replies to writes, give nothing away, and
+  that each route passes on the real caller. Timing isn't covered.
+
+The quotas on plans, teams and histories are only tested, as is that the built server handles the
+largest plan and survives a kill.
