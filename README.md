@@ -130,8 +130,8 @@ request and writing a value as JSON are only tested.
 - Proved: whatever devices, cables and activities others have left different since my base, my change
   leaves as they are, however many changes came between.
 - Proved: each edit is reported as made, or is held and is among the alternatives. An edit or an
-  acceptance that's reported as made is in the saved plan, and all else is as it was, except where a
-  later step of the same change applies to that thing, or to a cable's device or port.
+  acceptance that's reported as made is in the saved plan, unless a later step of the change was applied
+  to that thing, or to a cable's device or port. What no step was applied to in that way is as it was.
 - Proved: an alternative goes if a change that saw it discards it or has it accepted, and otherwise
   stays exactly as it is.
 - Only tested: that an edit is held only when it has to be, for which whole random changes are compared
