@@ -39,6 +39,7 @@ fn with_server(scenario: fn()) { scenarios.run(main, scenario) }
 
 test "neither a stranger nor a former installer can tell that a plan has changed" with scenarios {
   set_time_limit(5m)
+  run_as_written()  // The scenes in main.tests try these routes with damaged input.
   two_worlds.run(with_server, worlds => {
     (ann, bo, cy) = (sign_up("ann"), sign_up("bo"), sign_up("cy"))
     (plan, _) = (new_theater(ann), new_theater(cy))
@@ -57,6 +58,7 @@ test "neither a stranger nor a former installer can tell that a plan has changed
 
 test "a stranger can't tell that a plan exists" with scenarios {
   set_time_limit(5m)
+  run_as_written()  // The scenes in main.tests try these routes with damaged input.
   two_worlds.run(with_server, worlds => {
     (ann, bo) = (sign_up("ann"), sign_up("bo"))
     _ = new_theater(bo)
