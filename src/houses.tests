@@ -1,0 +1,64 @@
+// Traces whole houses, which have far more devices and formats than the plans in trace_model.tests.
+// There's only one run of cables to each room, so the right answer is known without a search.
+import ./activity { Activity, Signal }
+import ./samples { cable, ports, signal }
+import ./search { Network }
+import ./trace { Trace }
+import ./wiring { Conversion, Device, Name, Wiring }
+
+// The formats of picture and of sound, from the worst to the best.
+fn formats_of(kind: Str, grades: Int) -> List<Name> {
+  List.filled_by(grades, grade => Name("{kind}{grade}"))
+}
+
+// A player feeds an amp, which can lower any format to any worse one. A splitter then feeds each
+// room's TV, by way of a pair of extenders that put each format into packets and take it out again.
+fn house(grades: Int, rooms: Int) -> Wiring {
+  plain = formats_of("picture", grades) + formats_of("sound", grades)
+  var lowerings = Set<Conversion>()
+  for kind in ["picture", "sound"] {
+    names = formats_of(kind, grades)
+    for grade, from in names {
+      for to in names[..grade] { lowerings.add(Conversion { from, to }) }
+    }
+  }
+
+  all = Set.of(plain)
+  box = Device { inputs: ports("in"), outputs: ports("out") }
+  outputs = ports(List.filled_by(rooms, room => "{room}").join(" "))
+  var wiring = Wiring.empty()
+  expect wiring.add_device("player", Device { ..box, sends: all })
+  expect wiring.add_device("amp", Device { ..box, passes: all, converts: lowerings })
+  expect wiring.add_device("splitter", Device { ..box, outputs, passes: all })
+  expect wiring.plug("short", cable("player.out", "amp.in", plain.join(" "))) is none
+  expect wiring.plug("trunk", cable("amp.out", "splitter.in", plain.join(" "))) is none
+
+  packing = Set.of(plain.map(format => Conversion { from: format, to: "packed_{format}" }))
+  unpacking = Set.of(packing.map(it => Conversion { from: it.to, to: it.from }))
+  packed = packing.map(it => copy it.to)
+  for room in 0..rooms {
+    expect wiring.add_device("near{room}", Device { ..box, converts: packing })
+    expect wiring.add_device("far{room}", Device { ..box, converts: unpacking })
+    expect wiring.add_device("tv{room}", Device { ..box, accepts: all })
+    for name, laid in Map.of_pairs([
+      ("patch", cable("splitter.{room}", "near{room}.in", plain.join(" "))),
+      ("wall", cable("near{room}.out", "far{room}.in", packed.join(" "))),
+      ("last", cable("far{room}.out", "tv{room}.in", plain.join(" "))),
+    ]) {
+      expect wiring.plug("{name}{room}", laid) is none
+    }
+  }
+
+  wiring
+}
+
+fn trace_in(wiring: Wiring, signals: [Signal]) -> Trace {
+  trace.trace_activity(Network(wiring), Activity { signals: copy signals })
+}
+
+test "the best picture and sound can be sent to all four rooms of a house" {
+  party = List
+    .filled_by(4, room => ["picture7", "sound7"].map(it => signal("player", "tv{room}", it)))
+    .join([])
+  expect trace_in(house(grades: 8, rooms: 4), party) is :working(_)
+}
