@@ -1,9 +1,10 @@
 // Traces whole houses, which have far more devices and formats than the plans in trace_model.tests.
 // There's only one run of cables to each room, so the right answer is known without a search.
+import random
 import ./activity { Activity, Signal }
 import ./samples { cable, ports, signal }
 import ./search { Network }
-import ./trace { Trace }
+import ./trace { Blocked, Trace }
 import ./wiring { Conversion, Device, Name, Wiring }
 
 // The formats of picture and of sound, from the worst to the best.
@@ -61,4 +62,34 @@ test "the best picture and sound can be sent to all four rooms of a house" {
     .filled_by(4, room => ["picture7", "sound7"].map(it => signal("player", "tv{room}", it)))
     .join([])
   expect trace_in(house(grades: 8, rooms: 4), party) is :working(_)
+}
+
+// From one to eight signals, to any of the rooms.
+fn some_signals(edit rng: random.Rng, grades: Int, rooms: Int) -> List<Signal> {
+  formats = formats_of("picture", grades) + formats_of("sound", grades)
+  List.filled_by(1 + rng.below(8), _ => {
+    signal("player", "tv{rng.below(rooms)}", formats[rng.below(formats.size)])
+  })
+}
+
+// 32 rooms take 99 of the 100 devices that a plan may have.
+test "an activity works however many rooms the house has" (seed: u64) {
+  var rng = random.new(seed)
+  (grades, rooms) = (1 + rng.below(8), 1 + rng.below(32))
+  signals = some_signals(edit rng, grades, rooms)
+  expect trace_in(house(grades, rooms), signals) is :working(_)
+}
+
+test "a cable that drops a format is named however many rooms the house has" (seed: u64) {
+  var rng = random.new(seed)
+  (grades, rooms) = (1 + rng.below(8), 1 + rng.below(32))
+  signals = some_signals(edit rng, grades, rooms)
+  var wiring = house(grades, rooms)
+  :working(setup) = trace_in(wiring, signals) else panic("the house works")
+  route = setup.routes[rng.below(signals.size)]
+  link = route[rng.below(route.size)]
+  var older = copy wiring.cables[link.cable]
+  older.carries = Set.of(older.carries.keys().filter(format => format != link.format))
+  expect wiring.plug(link.cable, older) is none
+  expect trace_in(wiring, signals) == :blocked(Blocked { faults: [:not_carried(link)] })
 }
