@@ -12,11 +12,16 @@ fn Budget.spend(edit self, steps: Int) {
   if @steps < 0 { fail OutOfSteps {} }
 }
 
-// The wiring, with the names of the cables that leave and enter each device.
+// The wiring, with what every search needs to know about each device.
 pub type Network {
   pub readonly wiring: read Wiring,
-  leaving: Map<Name, List<Name>>,
-  entering: Map<Name, List<Name>>,
+  leaving: Map<Name, List<Name>>,   // the names of the cables that leave it
+  entering: Map<Name, List<Name>>,  // and of those that enter it
+
+  // The devices that cables lead to from it, and from which they lead to it, whatever they carry.
+  // Both include the device itself.
+  downstream: Map<Name, Set<Name>>,
+  upstream: Map<Name, Set<Name>>,
 }
 
 pub fn Network.new(wiring: Wiring) -> Network {
@@ -31,7 +36,26 @@ pub fn Network.new(wiring: Wiring) -> Network {
     entering[cable.to.device].push(name)
   }
 
-  Network { wiring, leaving, entering }
+  downstream = reach(leaving, name => wiring.cables[name].to.device)
+  upstream = reach(entering, name => wiring.cables[name].from.device)
+  Network { wiring, leaving, entering, downstream, upstream }
+}
+
+// For each device, those that can be reached from it by following `cables` to their far ends.
+fn reach(cables: Map<Name, List<Name>>, far_end: fn(Name) -> Name) -> Map<Name, Set<Name>> {
+  neighbors = Map.of_pairs(cables.map((device, names) => (device, Set.of(names.map(far_end)))))
+  var all = Map<Name, Set<Name>>()
+  for start, _ in neighbors {
+    var reached = Set.of([start]), done = 0
+    while done < reached.size {
+      reached.add_all(neighbors[reached.key_at(done)])
+      done += 1
+    }
+
+    all[start] = reached
+  }
+
+  all
 }
 
 // The inputs of a device that have a cable in them.
@@ -39,30 +63,10 @@ pub fn Network.wired_inputs(self, device: Name) -> List<Name> {
   @entering[device].map(name => @wiring.cables[name].to.port)
 }
 
-type Direction = downstream | upstream
-
-// The devices that cables lead to from `start`, or from which they lead to it, whatever they carry.
-fn Network.reach(self, start: Name, direction: Direction, edit budget: Budget) -> Set<Name> {
-  var reached = Set.of([start]), done = 0
-  while done < reached.size {
-    device = copy reached.key_at(done)
-    done += 1
-    names = if direction is :downstream { @leaving[device] } else { @entering[device] }
-    budget.spend(1 + names.size)
-    for name in names {
-      cable = @wiring.cables[name]
-      reached.add(if direction is :downstream { cable.to.device } else { cable.from.device })
-    }
-  }
-
-  reached
-}
-
 // Returns none if there are cables all the way from the signal's source to its destination.
-pub fn Network.gap(self, signal: Signal, edit budget: Budget) -> Gap? {
-  reached = @reach(signal.from, :downstream, edit budget)
-  if reached.has(signal.to) { return none }
-  Gap { from: reached.keys(), to: @reach(signal.to, :upstream, edit budget).keys() }
+pub fn Network.gap(self, signal: Signal) -> Gap? {
+  if @downstream[signal.from].has(signal.to) { return none }
+  Gap { from: @downstream[signal.from].keys(), to: @upstream[signal.to].keys() }
 }
 
 // The shortest route that has no faults. It enters each device in `inputs` only by the port that's
@@ -80,8 +84,7 @@ pub fn Network.sound_route(
 
 // The route that comes closest to working, to show what's wrong. It's none if there's a gap.
 pub fn Network.nearest_route(self, signal: Signal, edit budget: Budget) -> List<Link>? {
-  useful = @reach(signal.to, :upstream, edit budget)
-  @cheapest_route(signal, allows_faults: true, edit budget, cable => useful.has(cable.to.device))
+  @cheapest_route(signal, allows_faults: true, edit budget, _ => true)
 }
 
 // Routes are ranked by these, in order. A missing conversion is blamed last, since some conversion
@@ -94,7 +97,8 @@ data Arrival { device: Name, format: Name, cost: Cost, via: (Name, Int)? }
 
 fn is_cheaper(a: Arrival, b: Arrival) -> Bool { a.cost < b.cost }
 
-// This is Dijkstra's algorithm.
+// This is Dijkstra's algorithm. It keeps to the devices that lead to the destination, or the rest
+// of the house would use up its steps.
 fn Network.cheapest_route(
   self,
   signal: Signal,
@@ -102,7 +106,7 @@ fn Network.cheapest_route(
   edit budget: Budget,
   may_use: fn(Cable) -> Bool,
 ) -> List<Link>? {
-  needed = signal.needed()
+  (needed, useful) = (signal.needed(), @upstream[signal.to])
   var waiting = Heap<Arrival>(), settled = List<Arrival>(), seen = Map<Name, Set<Name>>()
   waiting.push(
     Arrival { device: signal.from, format: signal.format, cost: Cost {}, via: none },
@@ -120,9 +124,11 @@ fn Network.cheapest_route(
     offers = @offers(arrival, allows_faults)
     for name in @leaving[arrival.device] {
       cable = @wiring.cables[name]
-      budget.spend(1 + offers.size)
-      if cable.to.device == signal.from or not may_use(cable) { continue }
+      budget.spend(1)
+      if cable.to.device == signal.from or not useful.has(cable.to.device) { continue }
+      if not may_use(cable) { continue }
 
+      budget.spend(offers.size)
       var choices = copy offers
       if allows_faults and is_first_visit {
         // Supposing a conversion costs the same from any format, so the cheapest arrival will do.

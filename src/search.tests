@@ -75,9 +75,9 @@ test "a device that would work isn't blamed for the faults that come before it" 
 }
 
 test "a gap lists the devices on each side of it" {
-  var wiring = extended_theater(), budget = Budget { steps: 1000 }
+  var wiring = extended_theater()
   wiring.unplug("wall")
-  expect Network(wiring).gap(signal("player", "tv", "vista"), edit budget)
+  expect Network(wiring).gap(signal("player", "tv", "vista"))
     == Gap { from: ["player", "amp", "near"], to: ["tv", "far"] }
 }
 

@@ -197,7 +197,7 @@ fn faults_of(network: Network, signal: Signal, edit budget: Budget) -> List<Faul
   at_ends = activity.faults_at_ends(network.wiring, signal)
   if at_ends.any(fault => fault is :no_such_device(_)) { return at_ends }
   if network.sound_route(signal, Map(), edit budget) is not none { return at_ends }
-  if network.gap(signal, edit budget) is some(gap) { return at_ends + [:no_cable(gap)] }
+  if network.gap(signal) is some(gap) { return at_ends + [:no_cable(gap)] }
   route = network.nearest_route(signal, edit budget) else panic("there's no gap")
   at_ends + activity.faults_along(network.wiring, signal, route)
 }
