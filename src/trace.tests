@@ -160,3 +160,14 @@ test "settings that don't work are rejected" {
 
   expect works(theater(), movie(), good) and not works(wiring, movie(), bad)
 }
+
+test "a missing device is named even if the steps run out on an earlier signal" {
+  wanted = Activity { signals: [signal("player", "tv", "vista"), signal("vcr", "tv", "vista")] }
+  expect trace_activity(Network(theater()), wanted, steps: 1)
+    == blocked_by([:no_such_device(AtDevice { device: "vcr" })])
+}
+
+test "a source that doesn't send the format is named even if the steps run out on its signal" {
+  expect trace_activity(Network(theater()), only(signal("amp", "tv", "vista")), steps: 1)
+    == blocked_by([:not_sent(FormatAtDevice { device: "amp", format: "vista" })])
+}
