@@ -224,8 +224,8 @@ fn best_score(hops: [Hop], from: Spot, to: Spot) -> (Int, Int, Int)? {
 }
 
 // What's reported of these signals, apart from any clash of inputs.
-fn faults_in(wiring: Wiring, signals: [Signal]) -> List<Fault> {
-  found = trace.trace_activity(Network(wiring), Activity { signals: copy signals })
+fn faults_in(wiring: Wiring, signals: [Signal], steps: Int = 20_000) -> List<Fault> {
+  found = trace.trace_activity(Network(wiring), Activity { signals: copy signals }, steps)
   :blocked(blocked) = found else return []
   blocked.faults.filter(fault => fault is not :needs_two_inputs(_))
 }
@@ -271,6 +271,27 @@ test "each blocked signal is blamed on the route that comes closest to working" 
     var each_once = List<Fault>()
     for fault in signals.flat_map(it => faults_in(wiring, [it])) { each_once.push_unique(fault) }
     expect faults_in(wiring, signals) == each_once
+  }
+}
+
+// Whether the fault is with a signal's own devices, or is a gap between them.
+fn needs_no_route(fault: Fault) -> Bool {
+  fault is :no_such_device(_) | :not_sent(_) | :not_accepted(_) | :no_cable(_)
+}
+
+test "running out of steps only hides the faults that take a search to find" (seed: u64) {
+  var rng = random.new(seed), wiring = random_wiring(edit rng, 45)
+  for name in wiring.cables.keys() {
+    if rng.below(3) == 0 { wiring.unplug(name) }
+  }
+
+  if rng.below(2) == 0 { _ = wiring.remove_device(any_of(edit rng, device_names)) }
+  signals = List.filled_by(4, _ => random_signal(edit rng))
+  all = faults_in(wiring, signals)
+  for steps in 0..300 by 10 {
+    found = faults_in(wiring, signals, steps)
+    expect found.all(fault => all.has(fault))
+    expect found.filter(needs_no_route) == all.filter(needs_no_route)
   }
 }
 
