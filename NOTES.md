@@ -53,6 +53,8 @@ Wiring and tracing:
 - One clash of inputs is reported at a time. If some device's clash is all that prevents the activity,
   such a device is the one named, unless the steps run out first.
 - An activity gets 20,000 steps of search. One that goes from working to `too_complex` counts as broken.
+- If the steps run out, a blocked activity may have more faults along its routes than it lists. Those
+  of its signals' own devices, and gaps, are always listed.
 
 People:
 - Anyone can join, and an owner can let in any member without asking them. Others get 404 for a plan.

@@ -7,9 +7,11 @@ import ./wiring { Cable, Name, Wiring }
 pub type Budget { pub steps: Int }
 pub data OutOfSteps {}
 
+pub fn Budget.is_spent(self) -> Bool { @steps < 0 }
+
 fn Budget.spend(edit self, steps: Int) {
   @steps -= steps
-  if @steps < 0 { fail OutOfSteps {} }
+  if @is_spent() { fail OutOfSteps {} }
 }
 
 // The wiring, with what every search needs to know about each device.

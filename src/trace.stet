@@ -169,16 +169,11 @@ fn arrives(wiring: Wiring, signal: Signal, route: [Link], inputs: Map<Name, Name
 fn propose(network: Network, wanted: Activity, edit budget: Budget) -> Trace {
   var faults = List<Fault>()
   for signal in wanted.signals {
-    more = faults_of(network, signal, edit budget) catch OutOfSteps(spent) {
-      // The faults that were found in time are still worth reporting.
-      if faults.is_empty() { fail spent }
-      break
-    }
-
-    for fault in more { faults.push_unique(fault) }
+    for fault in faults_of(network, signal, edit budget) { faults.push_unique(fault) }
   }
 
   if not faults.is_empty() { return :blocked(Blocked { faults }) }
+  if budget.is_spent() { return :too_complex }
 
   var best: Setup? = none
   clash = choose_inputs(network, wanted, Map(), edit best, edit budget) catch OutOfSteps(spent) {
@@ -192,14 +187,23 @@ fn propose(network: Network, wanted: Activity, edit budget: Budget) -> Trace {
   :blocked(Blocked { faults: [:needs_two_inputs(sole else first)] })
 }
 
-// What would prevent this signal even if it were the only one.
+// What would prevent this signal even if it were the only one. If the steps run out, that's just
+// the faults that take no search to find.
 fn faults_of(network: Network, signal: Signal, edit budget: Budget) -> List<Fault> {
   at_ends = activity.faults_at_ends(network.wiring, signal)
   if at_ends.any(fault => fault is :no_such_device(_)) { return at_ends }
-  if network.sound_route(signal, Map(), edit budget) is not none { return at_ends }
   if network.gap(signal) is some(gap) { return at_ends + [:no_cable(gap)] }
+  on_the_way = faults_on_the_way(network, signal, edit budget) catch OutOfSteps(_) {
+    return at_ends
+  }
+
+  at_ends + on_the_way
+}
+
+fn faults_on_the_way(network: Network, signal: Signal, edit budget: Budget) -> List<Fault> {
+  if network.sound_route(signal, Map(), edit budget) is not none { return [] }
   route = network.nearest_route(signal, edit budget) else panic("there's no gap")
-  at_ends + activity.faults_along(network.wiring, signal, route)
+  activity.faults_along(network.wiring, signal, route)
 }
 
 // Routes each signal by itself, through the inputs in `chosen`. If the routes want a device on two
