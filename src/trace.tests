@@ -127,6 +127,18 @@ test "a clash that can be avoided isn't blamed in place of one that can't" {
     == blocked_by([:needs_two_inputs(Clash { device: "amp", inputs: ("1", "2") })])
 }
 
+test "three cables that don't carry the picture are blamed, and not the devices around them" {
+  wiring = boxes_joined_by([
+    cable("player.1", "switch.1", "surround"),
+    cable("switch.1", "amp.1", "surround"),
+    cable("amp.1", "splitter.1", "surround"),
+    cable("splitter.1", "tv.1"),
+  ])
+
+  expect trace_in(wiring, only(signal("player", "tv", "vista")))
+    == blocked_by(["0", "1", "2"].map(it => Fault.not_carried(Link { cable: it, format: "vista" })))
+}
+
 test "a device can play its own signal with no cable" {
   var wiring = Wiring.empty()
   expect wiring.add_device("tv", Device { sends: formats("vista"), accepts: formats("vista") })
