@@ -1,8 +1,8 @@
-// Traces whole houses, which have far more devices and formats than the plans in trace_model.tests.
+// Traces plans that are wired as houses are, and are far larger than those in trace_model.tests.
 // There's only one run of cables to each room, so the right answer is known without a search.
 import random
-import ./activity { Activity, Signal }
-import ./samples { cable, ports, signal }
+import ./activity { Activity, Fault, FormatAtDevice, Link, Signal }
+import ./samples { cable, converter, formats, ports, signal }
 import ./search { Network }
 import ./trace { Blocked, Trace }
 import ./wiring { Conversion, Device, Name, Wiring }
@@ -66,9 +66,9 @@ test "the best picture and sound can be sent to all four rooms of a house" {
 
 // From one to eight signals, to any of the rooms.
 fn some_signals(edit rng: random.Rng, grades: Int, rooms: Int) -> List<Signal> {
-  formats = formats_of("picture", grades) + formats_of("sound", grades)
+  pool = formats_of("picture", grades) + formats_of("sound", grades)
   List.filled_by(1 + rng.below(8), _ => {
-    signal("player", "tv{rng.below(rooms)}", formats[rng.below(formats.size)])
+    signal("player", "tv{rng.below(rooms)}", pool[rng.below(pool.size)])
   })
 }
 
@@ -92,4 +92,62 @@ test "a cable that drops a format is named however many rooms the house has" (se
   older.carries = Set.of(older.carries.keys().filter(format => format != link.format))
   expect wiring.plug(link.cable, older) is none
   expect trace_in(wiring, signals) == :blocked(Blocked { faults: [:not_carried(link)] })
+}
+
+// ## A row of devices, some of them too old for the picture
+
+// A device that scales "fine" down to "coarse", or up, can also leave it alone.
+fn scaler(from: Str, to: Str) -> Device {
+  Device { ..converter(from, to), passes: formats("fine coarse") }
+}
+
+// Each device, and the format that it puts out when it's handed a "fine" picture.
+fn some_devices(edit rng: random.Rng) -> List<(Device, Name)> {
+  relay = Device { inputs: ports("in"), outputs: ports("out"), passes: formats("fine coarse") }
+
+  // If there were scalers of both kinds, they could really get round what's between them.
+  scaling = if rng.below(2) == 0 { scaler("fine", "coarse") } else { scaler("coarse", "fine") }
+  source = if rng.below(2) == 0 { relay } else { scaling }
+  var row: List<(Device, Name)> = [(Device { ..source, sends: formats("fine") }, "fine")]
+  for _ in 0..rng.below(8) {
+    match rng.below(5) {
+      0 => row.push((scaling, "fine"))
+      1 => row.push((Device { ..relay, passes: formats("coarse") }, "fine"))
+      2 => row += [
+        (converter("fine", "packets"), "packets"),
+        (converter("packets", "fine"), "fine"),
+      ]
+      else => row.push((relay, "fine"))
+    }
+  }
+
+  row
+}
+
+test "the cables and devices that are too old are blamed, and nothing else is" (seed: u64) {
+  var rng = random.new(seed), wiring = Wiring.empty(), too_old = List<Fault>()
+  row = some_devices(edit rng)
+  for number, (device, _) in row { expect wiring.add_device("{number}", device) }
+  tv = Device { inputs: ports("in"), accepts: formats("fine coarse") }
+  expect wiring.add_device("{row.size}", tv)
+
+  for number, (device, format) in row {
+    if device.passes == formats("coarse") {
+      too_old.push(:not_passed(FormatAtDevice { device: "{number}", format }))
+    }
+
+    is_old = rng.below(2) == 0
+    carries = if is_old { "coarse" } else { "coarse {format}" }
+    expect wiring.plug("{number}", cable("{number}.out", "{number + 1}.in", carries)) is none
+    if is_old {
+      too_old.push(:not_carried(Link { cable: "{number}", format }))
+    }
+  }
+
+  found = trace_in(wiring, [signal("0", "{row.size}", "fine")])
+  if too_old.is_empty() {
+    expect found is :working(_)
+  } else {
+    expect found == :blocked(Blocked { faults: too_old })
+  }
 }
