@@ -50,6 +50,9 @@ Wiring and tracing:
   within its steps. A route never comes back through its source.
 - A blocked signal is blamed on the route that comes closest to working: the one with the fewest
   faults, then the fewest missing conversions, then the fewest cables. Inputs play no part in that.
+- A missing conversion is blamed last. If that route's cables could do without one, the faults that
+  prevent that are listed, however many there are. A converter isn't asked to pass along a format
+  that it converts or makes, so if one of a pair of extenders is wrong, that one is blamed.
 - One clash of inputs is reported at a time. If some device's clash is all that prevents the activity,
   such a device is the one named, unless the steps run out first.
 - An activity gets 20,000 steps of search. One that goes from working to `too_complex` counts as broken.

@@ -1,7 +1,7 @@
 // Finds a route for one signal. A search's places are pairs of a device and the format that has
 // reached it, since a device may be worth reaching in one format and not in another.
 import ./activity { Gap, Link, Signal }
-import ./wiring { Cable, Name, Wiring }
+import ./wiring { Cable, Device, Name, Wiring }
 
 // The work that's left for an activity, so that a tangled plan can't hold up the server.
 pub type Budget { pub steps: Int }
@@ -79,18 +79,44 @@ pub fn Network.sound_route(
   inputs: Map<Name, Name>,
   edit budget: Budget,
 ) -> List<Link>? {
-  @cheapest_route(signal, allows_faults: false, edit budget, cable => {
+  @cheapest_route(signal, :no_faults, edit budget, cable => {
     inputs.get(cable.to.device) is not some(port) or port == cable.to.port
   })
 }
 
 // The route that comes closest to working, to show what's wrong. It's none if there's a gap.
 pub fn Network.nearest_route(self, signal: Signal, edit budget: Budget) -> List<Link>? {
-  @cheapest_route(signal, allows_faults: true, edit budget, _ => true)
+  @cheapest_route(signal, :any_fault, edit budget, _ => true)
 }
 
-// Routes are ranked by these, in order. A missing conversion is blamed last, since some conversion
-// could get round almost any fault.
+// The way along the same cables that comes closest to working with the conversions that there are.
+// Two missing conversions could get round any number of bad cables, so the nearest route may blame
+// devices that would work. It's none if no conversion gives the format that's needed, or if a
+// converter has lost the other half of its pair, and then a conversion really is missing.
+pub fn Network.without_new_conversions(
+  self,
+  signal: Signal,
+  route: [Link],
+  edit budget: Budget,
+) -> List<Link>? {
+  inputs = Set.of(route.map(link => @wiring.cables[link.cable].to))
+  @cheapest_route(signal, :no_new_conversions, edit budget, cable => inputs.has(cable.to))
+}
+
+// The faults that a route may have.
+type Leeway = no_faults | no_new_conversions | any_fault
+
+// Whether a route may ask a device to pass along a format that it doesn't. To ask that of a device
+// that converts the format, or makes it, is to take away a conversion that the plan was built on.
+fn Leeway.may_ask_to_pass(self, device: Device, format: Name) -> Bool {
+  match self {
+    :no_faults => false
+    :no_new_conversions => not device.converts.any(it => it.from == format or it.to == format)
+    :any_fault => true
+  }
+}
+
+// Routes are ranked by these, in order.
 data Cost is Ordered { faults: Int = 0, missing_conversions: Int = 0, links: Int = 0 }
 
 // The signal's arrival at a device. `via` is the cable and the arrival before, except at the
@@ -104,7 +130,7 @@ fn is_cheaper(a: Arrival, b: Arrival) -> Bool { a.cost < b.cost }
 fn Network.cheapest_route(
   self,
   signal: Signal,
-  allows_faults: Bool,
+  leeway: Leeway,
   edit budget: Budget,
   may_use: fn(Cable) -> Bool,
 ) -> List<Link>? {
@@ -123,7 +149,7 @@ fn Network.cheapest_route(
     }
 
     budget.spend(1 + @wiring.devices[arrival.device].converts.size)
-    offers = @offers(arrival, allows_faults)
+    offers = @offers(arrival, leeway)
     for name in @leaving[arrival.device] {
       cable = @wiring.cables[name]
       budget.spend(1)
@@ -132,7 +158,7 @@ fn Network.cheapest_route(
 
       budget.spend(offers.size)
       var choices = copy offers
-      if allows_faults and is_first_visit {
+      if leeway is :any_fault and is_first_visit {
         // Supposing a conversion costs the same from any format, so the cheapest arrival will do.
         var supposed = cable.carries.keys() + [needed]
 
@@ -151,7 +177,7 @@ fn Network.cheapest_route(
 
       for choice in take choices {
         is_carried = cable.carries.has(choice.format)
-        if not is_carried and not allows_faults { continue }
+        if not is_carried and leeway is :no_faults { continue }
         cost = if is_carried { choice.cost } else { choice.cost.with_fault() }
         next = Arrival {
           device: cable.to.device,
@@ -179,12 +205,12 @@ fn Cost.with_missing_conversion(self) -> Cost {
 // A format that a device could put on its outputs, and the route's cost if it does.
 data Offer { format: Name, cost: Cost }
 
-fn Network.offers(self, arrival: Arrival, allows_faults: Bool) -> List<Offer> {
+fn Network.offers(self, arrival: Arrival, leeway: Leeway) -> List<Offer> {
   device = @wiring.devices[arrival.device]
   var offers = List<Offer>()
   if arrival.via is none or device.passes.has(arrival.format) {
     offers.push(Offer { format: arrival.format, cost: arrival.cost })
-  } else if allows_faults {
+  } else if leeway.may_ask_to_pass(device, arrival.format) {
     offers.push(Offer { format: arrival.format, cost: arrival.cost.with_fault() })
   }
 

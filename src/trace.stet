@@ -202,8 +202,11 @@ fn faults_of(network: Network, signal: Signal, edit budget: Budget) -> List<Faul
 
 fn faults_on_the_way(network: Network, signal: Signal, edit budget: Budget) -> List<Fault> {
   if network.sound_route(signal, Map(), edit budget) is not none { return [] }
-  route = network.nearest_route(signal, edit budget) else panic("there's no gap")
-  activity.faults_along(network.wiring, signal, route)
+  nearest = network.nearest_route(signal, edit budget) else panic("there's no gap")
+  faults = activity.faults_along(network.wiring, signal, nearest)
+  if not faults.any(fault => fault is :not_converted(_)) { return faults }
+  plainer = network.without_new_conversions(signal, nearest, edit budget) else return faults
+  activity.faults_along(network.wiring, signal, plainer)
 }
 
 // Routes each signal by itself, through the inputs in `chosen`. If the routes want a device on two

@@ -2,7 +2,7 @@
 // every device, and lets the formats flow forward from the source.
 import random
 import ./activity { Activity, Clash, ConversionAtDevice, Fault, FormatAtDevice, Link, Signal }
-import ./search { Network }
+import ./search { Budget, Network }
 import ./trace { Setup }
 import ./wiring { Cable, Conversion, Device, End, Formats, Name, Wiring }
 
@@ -250,9 +250,32 @@ fn check_blame(wiring: Wiring, signal: Signal) {
     return
   }
 
-  // There's a route as good as the best that has these faults, and no others.
-  blamed = hops.filter(hop => hop.faults.all(fault => on_the_way.has(fault)))
-  expect on_the_way.size == best.0 and best_score(blamed, start_of(signal), goal_of(signal)) == best
+  // Several routes may tie, so this asks which the search took, and checks that it's one of them.
+  var budget = Budget { steps: 20_000 }
+  nearest = Network(wiring).nearest_route(signal, edit budget) else panic("there's no gap")
+  inputs = nearest.map(link => wiring.cables[link.cable].to)
+  along = hops.filter(hop => inputs.has(hop.input))
+  expect best_score(along, start_of(signal), goal_of(signal)) == best
+
+  plain = along.filter(hop => not hop.faults.any(fault => changes_a_conversion(wiring, fault)))
+  if best.1 > 0 and best_score(plain, start_of(signal), goal_of(signal)) is not none {
+    check_is_best(plain, signal, on_the_way)
+  } else {
+    check_is_best(along, signal, on_the_way)
+  }
+}
+
+// Whether mending the fault would add a conversion, or have a converter skip one.
+fn changes_a_conversion(wiring: Wiring, fault: Fault) -> Bool {
+  :not_passed(it) = fault else return fault is :not_converted(_)
+  wiring.devices[it.device].converts.any(c => [c.from, c.to].has(it.format))
+}
+
+// These hops make a route as good as their best that has these faults, and no others.
+fn check_is_best(hops: [Hop], signal: Signal, faults: [Fault]) {
+  best = best_score(hops, start_of(signal), goal_of(signal)) else panic("they make a route")
+  blamed = hops.filter(hop => hop.faults.all(fault => faults.has(fault)))
+  expect faults.size == best.0 and best_score(blamed, start_of(signal), goal_of(signal)) == best
 }
 
 test "each blocked signal is blamed on the route that comes closest to working" (seed: u64) {
