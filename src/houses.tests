@@ -1,7 +1,7 @@
 // Traces plans that are wired as houses are, and are far larger than those in trace_model.tests.
 // There's only one run of cables to each room, so the right answer is known without a search.
 import random
-import ./activity { Activity, Fault, FormatAtDevice, Link, Signal }
+import ./activity { Activity, ConversionAtDevice, Fault, FormatAtDevice, Link, Signal }
 import ./samples { cable, converter, formats, ports, signal }
 import ./search { Network }
 import ./trace { Blocked, Trace }
@@ -62,6 +62,14 @@ test "the best picture and sound can be sent to all four rooms of a house" {
     .filled_by(4, room => ["picture7", "sound7"].map(it => signal("player", "tv{room}", it)))
     .join([])
   expect trace_in(house(grades: 8, rooms: 4), party) is :working(_)
+}
+
+test "an extender that's replaced is blamed for the conversion that it used to make" {
+  var wiring = house(grades: 8, rooms: 1)
+  _ = wiring.replace_device("far0", Device { inputs: ports("in"), outputs: ports("out") })
+  lost = ConversionAtDevice { device: "far0", from: "packed_picture7", to: "picture7" }
+  expect trace_in(wiring, [signal("player", "tv0", "picture7")])
+    == :blocked(Blocked { faults: [:not_converted(lost)] })
 }
 
 // From one to eight signals, to any of the rooms.
