@@ -204,16 +204,18 @@ fn hops_of(wiring: Wiring, signal: Signal) -> List<Hop> {
   hops
 }
 
-// The faults, missing conversions and links of the best route that these hops make.
-fn best_score(hops: [Hop], from: Spot, to: Spot) -> (Int, Int, Int)? {
-  var scores = Map<Spot, (Int, Int, Int)>(), has_improved = true
-  scores[from] = (0, 0, 0)
+// The faults, missing conversions, links and changes of format of the best route that these hops
+// make.
+fn best_score(hops: [Hop], from: Spot, to: Spot) -> (Int, Int, Int, Int)? {
+  var scores = Map<Spot, (Int, Int, Int, Int)>(), has_improved = true
+  scores[from] = (0, 0, 0, 0)
   while has_improved {
     has_improved = false
     for hop in hops {
-      (faults, missing, links) = scores.get(hop.from) else continue
+      (faults, missing, links, changes) = scores.get(hop.from) else continue
       conversions = hop.faults.count(fault => fault is :not_converted(_))
-      score = (faults + hop.faults.size, missing + conversions, links + 1)
+      change = if hop.from.1 == hop.to.1 { 0 } else { 1 }
+      score = (faults + hop.faults.size, missing + conversions, links + 1, changes + change)
       if scores.get(hop.to) is some(known) and known <= score { continue }
       scores[hop.to] = score
       has_improved = true
@@ -294,6 +296,19 @@ test "each blocked signal is blamed on the route that comes closest to working" 
     var each_once = List<Fault>()
     for fault in signals.flat_map(it => faults_in(wiring, [it])) { each_once.push_unique(fault) }
     expect faults_in(wiring, signals) == each_once
+  }
+}
+
+test "a working signal is converted no more often than its shortest routes need" (seed: u64) {
+  var rng = random.new(seed)
+  wiring = random_wiring(edit rng, 80)
+  for signal in List.filled_by(10, _ => random_signal(edit rng)) {
+    found = trace.trace_activity(Network(wiring), Activity { signals: [signal] })
+    :working(setup) = found else continue
+    var formats = [copy signal.format] + setup.routes[0].map(link => copy link.format)
+    formats.dedup()
+    expect best_score(hops_of(wiring, signal), start_of(signal), goal_of(signal))
+      == (0, 0, setup.routes[0].size, formats.size - 1)
   }
 }
 
