@@ -50,6 +50,7 @@ Wiring and tracing:
   within its steps. A route never comes back through its source.
 - A blocked signal is blamed on the route that comes closest to working: the one with the fewest
   faults, then the fewest missing conversions, then the fewest cables. Inputs play no part in that.
+- Where routes tie, working or blocked, a signal takes one that converts it least often.
 - A missing conversion is blamed last. If that route's cables could do without one, the faults that
   prevent that are listed, however many there are. A converter isn't asked to pass along a format
   that it converts or makes, so if one of a pair of extenders is wrong, that one is blamed.

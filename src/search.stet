@@ -117,7 +117,12 @@ fn Leeway.may_ask_to_pass(self, device: Device, format: Name) -> Bool {
 }
 
 // Routes are ranked by these, in order.
-data Cost is Ordered { faults: Int = 0, missing_conversions: Int = 0, links: Int = 0 }
+data Cost is Ordered {
+  faults: Int = 0,
+  missing_conversions: Int = 0,
+  links: Int = 0,
+  conversions: Int = 0,  // including the missing ones
+}
 
 // The signal's arrival at a device. `via` is the cable and the arrival before, except at the
 // source.
@@ -162,8 +167,8 @@ fn Network.cheapest_route(
         // Supposing a conversion costs the same from any format, so the cheapest arrival will do.
         var supposed = cable.carries.keys() + [needed]
 
-        // If this device is at fault whatever it does, one more fault in the cable may spare the
-        // next device.
+        // If this device can't hand the signal on as it is, one more fault in the cable may spare
+        // the next device.
         if offers.all(offer => offer.cost != arrival.cost) {
           target = @wiring.devices[cable.to.device]
           supposed += target.passes.keys() + target.converts.map(conversion => conversion.from)
@@ -198,8 +203,10 @@ fn Network.cheapest_route(
 
 fn Cost.with_fault(self) -> Cost { Cost { ..self, faults: @faults + 1 } }
 
+fn Cost.with_conversion(self) -> Cost { Cost { ..self, conversions: @conversions + 1 } }
+
 fn Cost.with_missing_conversion(self) -> Cost {
-  Cost { ..@with_fault(), missing_conversions: @missing_conversions + 1 }
+  Cost { ..@with_fault().with_conversion(), missing_conversions: @missing_conversions + 1 }
 }
 
 // A format that a device could put on its outputs, and the route's cost if it does.
@@ -216,7 +223,7 @@ fn Network.offers(self, arrival: Arrival, leeway: Leeway) -> List<Offer> {
 
   for conversion in device.converts {
     if conversion.from == arrival.format {
-      offers.push(Offer { format: conversion.to, cost: arrival.cost })
+      offers.push(Offer { format: conversion.to, cost: arrival.cost.with_conversion() })
     }
   }
 
