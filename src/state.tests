@@ -90,3 +90,16 @@ test "a plan's history has a quota of revisions and of bytes" {
   expect state.history.update(("den", 1), entry => { entry.history_bytes = max_history_bytes })
   expect state.send("ann", "one more") fails error.Error { status: 409, .. }
 }
+
+test "paging through a history gives each later revision once, in order" {
+  var state = with_den(), seen = List<Int>()
+  for revision in 2..=250 { state.send("ann", "{revision}") }
+  since = each(0, 49, 50, 249, 250)
+  loop {
+    page = state.history_after(state.admit("bo", "den"), seen.last() else since)
+    seen += page.items.map(item => item.0)
+    if page.next is none { break }
+  }
+
+  expect seen == List.filled_by(250 - since, index => since + 1 + index)
+}
