@@ -8,6 +8,24 @@
 - **Can a device take picture from one input and sound from another?** No. A device is on one input
   at a time, so an activity that needs two is reported as blocked. A receiver that can do both has
   to be entered as two devices.
+- **Should a full history end a plan?** It does: nobody can change it again, and it has to be copied
+  to a new one. Receipts count, so an installer can all but fill one with three requests, and the
+  largest plan fills it in five changes that reroute everything. A preview doesn't warn of it. The
+  alternative is to forget old receipts, and then a very late repeat couldn't get its own.
+- **Should anyone be able to join?** They can, and histories are kept in memory. One account can take
+  about 700 MB of it with 13 MB of requests, so a few could leave no room for anyone's changes. The
+  alternatives are invitations, or a quota of bytes for each account.
+- **If my device is held, should my cables to it be held too?** They aren't. If two people add
+  different boxes as "switch", the second's cables go into the first's box, and activities are traced
+  through that one. The receipt only says that the device is held.
+- **Should a device or an activity that an acceptance overwrites become an alternative?** It doesn't,
+  though a cable does. It can be copied out of the history.
+- **Can one socket be both an input and an output?** No. An input and an output that share a name are
+  two ports, and each can hold a cable. So a cable that also carries sound back is entered as two.
+- **Can a device send its own signal while it passes along another's?** Yes, even down one cable in
+  one format, so an activity that needs both is reported working.
+- **Should a missing cable be blamed ahead of an unlikely route?** It isn't. If the picture's cable is
+  pulled, and sound cables also join those devices, they're blamed for not carrying the picture.
 
 ## Rules that must always hold
 1. A port never holds two cables in the accepted plan.
@@ -28,6 +46,7 @@ Merging:
 - That includes your own other changes, so two changes from one base can conflict.
 - Edits are merged one by one, and one that's held doesn't hold the rest. A cable goes by the names of
   its devices and ports as they are when it's merged, even if someone has since replaced the device.
+- A replacement moves its cables at once, so one may take a port that a later edit of the change wants.
 - An edit that names a missing device or port is held too. A malformed change gets 400 as a whole.
 - An alternative stays until it's accepted or discarded. Its `reason` is why it was set aside then.
 - An alternative that's newer than a change's base can't be accepted or discarded by it.
@@ -39,6 +58,8 @@ Merging:
 
 Wiring and tracing:
 - Names are compared exactly, so "HDMI" isn't "hdmi".
+- A path can't hold a control character, or "." or ".." between slashes. An activity with such a name
+  is only traced along with all the others.
 - A cable runs one way, between two different devices, and has the same connector at both ends. An
   adapter is a device.
 - A replacement keeps the device's name. A cable stays in the port of the same name if its connector

@@ -114,8 +114,10 @@ request and writing a value as JSON are only tested.
   plan that the change saves, and for the activity routes it's the one that's stored. Each activity in
   `fixes` comes with such a trace.
 - Only tested, against slow models on small random plans: that settings are found whenever there are
-  any, that routes are the shortest that agree, that the faults are exactly those of the closest route,
-  and that a clash is real and names a device that alone prevents the activity, if there is one.
+  any, that routes are the shortest that agree, that the faults are those that NOTES.md describes, and
+  that a clash is real and names a device that alone prevents the activity, if there is one.
+- Only tested, on random houses of up to 32 rooms and on rows of devices: that the search doesn't run
+  out of steps, and that cables and devices that are too old for a format are the ones blamed.
 
 **3. Replacing lists what's unmatched.**
 - Proved: after a change, each cable that the plan had or the change laid is still plugged in between
@@ -134,20 +136,23 @@ request and writing a value as JSON are only tested.
   to that thing, or to a cable's device or port. What no step was applied to in that way is as it was.
 - Proved: an alternative goes if a change that saw it discards it or has it accepted, and otherwise
   stays exactly as it is.
-- Only tested: that an edit is held only when it has to be, for which whole random changes are compared
-  with a slow model. The `reason` that's given is tested by examples.
+- Only tested: that an edit or an acceptance is held only when it has to be, for which whole random
+  changes are compared with a slow model. The `reason` that's given is tested by examples.
 
 **5. Repeats.**
 - Proved: a merged change is in the history under its author and id, and while it is, sending that id
   again changes nothing and gets that entry's receipt or a refusal. Each new revision is added to the
   history, nothing else is, and no entry is changed or removed while its plan lasts.
-- Only tested: that an exact repeat isn't refused, and all of this through crashes, disk faults and
-  racing requests.
+- Only tested: that an exact repeat isn't refused, that paging through a history leaves nothing out,
+  and all of this through crashes, disk faults and racing requests.
 
 **6. Previews.**
 - Proved: a preview and a new change work out their receipts by the same function of the stored plan.
   An activity is in `breaks` just if it traced as working, is still there, and no longer does. The
-  compiler checks that a preview saves nothing. A preview doesn't look at the history's quota.
+  compiler checks that a preview saves nothing.
+- An activity that was already `too_complex` is never in `breaks`, even if it really worked.
+- A preview treats every change as new. It may succeed where the change is refused for a used id, a
+  full history or taking too long, and it doesn't give a repeat its first receipt.
 
 **7. Who may see and change a plan.**
 - Proved for every route: nobody outside a plan's team changes it or its history, and an installer
