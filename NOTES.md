@@ -1,13 +1,6 @@
 # Notes
 
 ## Open questions
-- **Does a server hold one plan, or many?** It holds many. Whoever makes a plan owns it, and lets
-  installers in by name.
-- **May an installer choose between alternatives?** Yes. Only letting people in, removing others and
-  deleting the plan are kept for the owner.
-- **Can a device take picture from one input and sound from another?** No. A device is on one input
-  at a time, so an activity that needs two is reported as blocked. A receiver that can do both has
-  to be entered as two devices.
 - **Should a full history end a plan?** It does: nobody can change it again, and it has to be copied
   to a new one. Receipts count, so an installer can all but fill one with three requests, and the
   largest plan fills it in five changes that reroute everything. A preview doesn't warn of it. The
@@ -20,12 +13,6 @@
   through that one. The receipt only says that the device is held.
 - **Should a device or an activity that an acceptance overwrites become an alternative?** It doesn't,
   though a cable does. It can be copied out of the history.
-- **Can one socket be both an input and an output?** No. An input and an output that share a name are
-  two ports, and each can hold a cable. So a cable that also carries sound back is entered as two.
-- **Can a device send its own signal while it passes along another's?** Yes, even down one cable in
-  one format, so an activity that needs both is reported working.
-- **Should a missing cable be blamed ahead of an unlikely route?** It isn't. If the picture's cable is
-  pulled, and sound cables also join those devices, they're blamed for not carrying the picture.
 
 ## Rules that must always hold
 1. A port never holds two cables in the accepted plan.
@@ -62,9 +49,14 @@ Wiring and tracing:
   is only traced along with all the others.
 - A cable runs one way, between two different devices, and has the same connector at both ends. An
   adapter is a device.
+- An input and an output that share a name are two ports, and each can hold a cable. So a cable that
+  also carries sound back is entered as two.
 - A replacement keeps the device's name. A cable stays in the port of the same name if its connector
   suits, and otherwise takes the first free port that has its connector.
 - The cables that a replacement or a removal unplugs become alternatives.
+- A device is on one input at a time, so an activity that needs two is blocked. A receiver that can
+  take picture from one input and sound from another is entered as two devices.
+- A device may send its own signal beside one that it passes, even down one cable in one format.
 - A device hands its selected input to all of its outputs. A source needs no input for its own signal,
   and may convert it. A destination has to accept the format as it comes off the cable.
 - A working signal takes its shortest route that agrees with the others, as far as the search got
@@ -82,6 +74,9 @@ Wiring and tracing:
   of its signals' own devices, and gaps, are always listed.
 
 People:
+- A server holds many plans. Whoever makes one owns it, and lets installers in by name.
+- Installers may choose between alternatives. Only letting people in, removing others and deleting the
+  plan are kept for the owner.
 - Anyone can join, and an owner can let in any member without asking them. Others get 404 for a plan.
 - Closing an account deletes the plans that it owns. Its changes to other plans stay, without its name.
 

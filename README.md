@@ -95,6 +95,9 @@ activities that the change `breaks` and `fixes`, and has the `traces` that are n
 `needs_two_inputs` and `no_such_device` name a device, and `no_cable` names the devices on each side
 of a gap. If a plan is so tangled that the search runs out of steps, it's `too_complex`.
 
+A plan can't tell a sound cable from a picture cable that's too old. So a pulled cable may be blamed on
+another that joins the same devices, as `not_carried`, where you'd expect `no_cable`.
+
 NOTES.md has the finer rules and the quotas.
 
 ## What's proved, and what's tested
