@@ -17,6 +17,10 @@ pub fn send(client: TestClient, plan: Str, id: Str, base: Size, proposals: [Edit
   client.post("{plan}/changes", json.encode(Change { id, base, edits: copy proposals }))
 }
 
+pub fn choose(client: TestClient, plan: Str, base: Size, ids: [Int]) -> Reply {
+  client.post("{plan}/changes", json.encode(Change { id: "at {base}", base, accept: copy ids }))
+}
+
 // Makes a plan whose revision 1 is the sample theater, and returns its path.
 pub fn new_theater(owner: TestClient) -> Text {
   title = json.object().put("title", "{owner.name}'s den").finish()

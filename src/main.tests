@@ -5,9 +5,10 @@ import server/access_test { Customer }
 import server/request_search
 import server/scenarios { Reply, TestClient, day, kill, start, wait }
 import ./activity { Activity, Signal }
-import ./clients { let_in, log_in, new_theater, send, sign_up }
+import ./clients { choose, let_in, log_in, new_theater, send, sign_up }
 import ./edits { Change, Edit, Named }
-import ./samples { connect }
+import ./samples { add_device, connect, ports, replace_device, switch }
+import ./wiring { Device }
 
 fn with_server(scenario: fn()) { scenarios.run(main, scenario) }
 
@@ -219,6 +220,84 @@ test "a stranger's preview is refused just as it is for a plan that doesn't exis
     change = json.encode(Change { id: "ann's first", base: each(0..3) })
     (real, made_up) = (bo.post("{plan}/preview", change), bo.post("/plans/none/preview", change))
     expect real.status() == 404 and real.body == made_up.body
+  })
+}
+
+// Ann owns a plan that Bob installs. Revision 1 has a player, a TV and a movie, but no cables. In
+// revision 2 she adds a switch that passes the picture.
+fn with_anns_switch(scene: fn(TestClient, TestClient, Str)) {
+  with_server(() => {
+    (ann, bob) = (sign_up("ann"), sign_up("bob"))
+    plan = "/plans/{ann.post("/plans", `{"title":"Den"}`).text_at("id")}"
+    _ = let_in(ann, plan, "bob")
+    room = [
+      add_device("player", Device { outputs: ports("out"), sends: samples.formats("vista") }),
+      add_device("tv", Device { inputs: ports("in"), accepts: samples.formats("vista") }),
+      save_movie("tv", "vista"),
+    ]
+
+    expect send(ann, plan, "room", 0, room).status() == 200
+    expect send(ann, plan, "switch", 1, [add_device("switch", switch("vista"))]).status() == 200
+    scene(ann, bob, plan)
+  })
+}
+
+fn save_movie(to: Str, format: Str) -> Edit {
+  samples.save_activity("movie", Activity { signals: [samples.signal("player", to, format)] })
+}
+
+fn cable_a() -> Edit { connect("a", "player.out", "switch.in", "vista") }
+fn cable_b() -> Edit { connect("b", "switch.out", "tv.in", "vista") }
+
+// Bob hasn't seen Ann's switch, and wires in one that passes nothing.
+fn send_other_switch(bob: TestClient, plan: Str) -> Reply {
+  send(bob, plan, "other switch", 1, [add_device("switch", switch("")), cable_a(), cable_b()])
+}
+
+const switch_is_held = `{"kind":"device_held","device":"switch"}`
+
+test "my cables are held with my box, and don't go into another of its name" with scenarios {
+  with_anns_switch((ann, bob, plan) => {
+    reply = send_other_switch(bob, plan)
+    for index, reason in [`{"kind":"changed_since_base"}`, switch_is_held, switch_is_held] {
+      expect reply.json_at("edits.{index}")
+        == "\{\"result\":\"held\",\"alternative\":{index + 1},\"reason\":{reason}\}"
+    }
+
+    expect reply.json_at("fixes") == "[]" and ann.get(plan).json_at("cables") == "\{\}"
+  })
+}
+
+test "accepted cables stay alternatives if the box that's accepted with them does" with scenarios {
+  with_anns_switch((ann, bob, plan) => {
+    _ = send_other_switch(bob, plan)
+    alternatives = ann.get(plan).json_at("alternatives")
+    newer = Device { ..switch("vista"), model: "mark 2" }
+    _ = send(ann, plan, "newer", 3, [replace_device("switch", newer)])
+    reply = choose(bob, plan, 3, [1, 2, 3])
+    expect reply.text_at("accepted.0.reason.kind") == "changed_since_base"
+    for index in 1..=2 {
+      expect reply.json_at("accepted.{index}.reason") == switch_is_held
+    }
+
+    expect ann.get(plan).json_at("alternatives") == alternatives
+  })
+}
+
+test "cables are laid again once a later edit has put my box in" with scenarios {
+  with_anns_switch((_, bob, plan) => {
+    reply = send(bob, plan, "twice", 2, [
+      add_device("switch", switch("")),
+      cable_a(),
+      replace_device("switch", switch("")),
+      cable_b(),
+    ])
+
+    expect reply.text_at("edits.0.reason.kind") == "name_taken"
+    expect reply.json_at("edits.1.reason") == switch_is_held
+    for index in 2..=3 {
+      expect reply.json_at("edits.{index}") == `{"result":"applied","moved":{},"unplugged":[]}`
+    }
   })
 }
 

@@ -95,3 +95,8 @@ pub fn converter(from: Str, to: Str) -> Device {
 pub fn movie() -> Activity {
   Activity { signals: [signal("player", "tv", "vista"), signal("player", "amp", "surround")] }
 }
+
+// A box with the ports "in" and "out", which passes these formats.
+pub fn switch(passes: Str) -> Device {
+  Device { inputs: ports("in"), outputs: ports("out"), passes: formats(passes) }
+}
