@@ -119,10 +119,34 @@ fn Model.force(edit self, proposal: Edit, is_accepted: Bool) -> Applied? {
   applied
 }
 
+// An earlier step of the change that's being merged.
+data Step { proposal: Edit, is_held: Bool }
+
+// The first end of a connection whose device the change last tried in vain to add or replace.
+fn held_end(earlier: [Step], proposal: Edit) -> Name? {
+  :connect(laid) = proposal else return none
+  for name in [laid.cable.from.device, laid.cable.to.device] {
+    latest = earlier.last_where(step => {
+      step.proposal is :add_device(it) | :replace_device(it) and it.name == name
+    })
+
+    if latest?.is_held == true { return name }
+  }
+
+  none
+}
+
 // Returns none if the edit has to be held.
-fn Model.attempt(edit self, proposal: Edit, unseen: [Name], is_accepted: Bool) -> Verdict? {
+fn Model.attempt(
+  edit self,
+  proposal: Edit,
+  unseen: [Name],
+  earlier: [Step],
+  is_accepted: Bool,
+) -> Verdict? {
   (name, wish) = wish_of(proposal)
   if @part(name) == wish { return :unchanged }
+  if held_end(earlier, proposal) is not none { return none }
   var tried = copy self
   applied = try tried.force(proposal, is_accepted)
   if unseen.any(it => tried.part(it) != @part(it)) { return none }
@@ -134,7 +158,7 @@ fn Model.attempt(edit self, proposal: Edit, unseen: [Name], is_accepted: Bool) -
 fn merged(missed: [Model], change: Change) -> (Model, List<Verdict>) {
   seen = missed[0]
   unseen = random_edits.names.filter(name => missed.any(it => it.part(name) != seen.part(name)))
-  var model = copy missed[missed.size - 1], verdicts = List<Verdict>()
+  var model = copy missed[missed.size - 1], verdicts = List<Verdict>(), steps = List<Step>()
   model.alternatives.retain((id, _) => not (seen.alternatives.has(id) and change.discard.has(id)))
   for id in change.accept {
     if not (seen.alternatives.has(id) and model.alternatives.has(id)) {
@@ -142,14 +166,17 @@ fn merged(missed: [Model], change: Change) -> (Model, List<Verdict>) {
       continue
     }
 
-    verdict = model.attempt(seen.alternatives[id], unseen, is_accepted: true)
+    proposal = seen.alternatives[id]
+    verdict = model.attempt(proposal, unseen, steps, is_accepted: true)
     if verdict is not none { model.alternatives.retain((other, _) => other != id) }
     verdicts.push(verdict else :held(id))
+    steps.push(Step { proposal, is_held: verdict is none })
   }
 
   for proposal in change.edits {
-    verdict = model.attempt(proposal, unseen, is_accepted: false)
+    verdict = model.attempt(proposal, unseen, steps, is_accepted: false)
     verdicts.push(verdict else :held(model.set_aside(proposal)))
+    steps.push(Step { proposal, is_held: verdict is none })
   }
 
   (model, verdicts)

@@ -19,6 +19,7 @@ pub spec fn is_faithful_merge(
     and makes_what_it_reports(was, now, change, accepted + edited)
     and loses_no_cable(was, now, change, accepted + edited)
     and holds_listed_cables(now, accepted + edited)
+    and lays_none_to_held_devices(was, change, accepted + edited)
 }
 
 // ## Work that an author hasn't seen
@@ -348,4 +349,64 @@ proof fn one_more_listing(
   require lists_own_cables(then, now, asked_at(was, change, outcomes.size), outcome)
   require loses_no_cable(was, then, change, outcomes)
   claim loses_no_cable(was, now, change, outcomes + [outcome])
+}
+
+// ## Cables to a device that's held
+
+// The name under which a step asks to add or replace a device.
+spec fn device_asked_at(was: Plan, change: Change, step: Int) -> Name? {
+  match try asked_at(was, change, step) {
+    :add_device(it) | :replace_device(it) => it.name
+    else => none
+  }
+}
+
+// Whether a step before `end` was held for this device, and none was made for it in between.
+spec fn stands_held(was: Plan, change: Change, outcomes: [Outcome], end: Int, name: Name) -> Bool {
+  any step, outcome in outcomes {
+    step < end
+      and outcome is :held(_)
+      and device_asked_at(was, change, step) == name
+      and every later, other in outcomes {
+        if step < later < end and is_made(other) { device_asked_at(was, change, later) != name }
+      }
+  }
+}
+
+spec fn lays_none_to_held_devices(was: Plan, change: Change, outcomes: [Outcome]) -> Bool {
+  every step, outcome in outcomes {
+    if outcome is :applied(_) and asked_at(was, change, step) is some(:connect(laid)) {
+      not stands_held(was, change, outcomes, step, laid.cable.from.device)
+        and not stands_held(was, change, outcomes, step, laid.cable.to.device)
+    }
+  }
+}
+
+// One step of my change asks for a box, and a later one plugs a cable into it. Then the box that
+// has that name in the merged plan is mine, unless my change went on to ask for something else.
+pub fn my_cable_goes_into_my_box(
+  was: Plan,
+  mine: Change,
+  box_step: Int,
+  cable_step: Int,
+) -> ProofOnly<Bool> {
+  require mine.base <= was.revision
+  claim result
+
+  var now = copy was
+  merged = now.merge(mine)
+  spec outcomes = merged.accepted + merged.edits
+  proof_only(
+    if 0 <= box_step < cable_step < outcomes.size
+        and asked_at(was, mine, box_step) is some(:add_device(box) | :replace_device(box))
+        and asked_at(was, mine, cable_step) is some(:connect(laid))
+        and laid.cable.touches(box.name)
+        and outcomes[box_step] is not :no_such_alternative
+        and outcomes[cable_step] is :applied(_)
+        and (every step in box_step + 1..outcomes.size {
+          if asked_at(was, mine, step) is some(later) { subject_of(later) != :device(box.name) }
+        }) {
+      now.wiring.devices.get(box.name) == box.device
+    }
+  )
 }
