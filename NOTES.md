@@ -8,9 +8,6 @@
 - **Should anyone be able to join?** They can, and histories are kept in memory. One account can take
   about 700 MB of it with 13 MB of requests, so a few could leave no room for anyone's changes. The
   alternatives are invitations, or a quota of bytes for each account.
-- **If my device is held, should my cables to it be held too?** They aren't. If two people add
-  different boxes as "switch", the second's cables go into the first's box, and activities are traced
-  through that one. The receipt only says that the device is held.
 - **Should a device or an activity that an acceptance overwrites become an alternative?** It doesn't,
   though a cable does. It can be copied out of the history.
 
@@ -24,6 +21,7 @@
 5. Sending my change again doesn't make it twice.
 6. A preview tells me what the change would break, and changes nothing.
 7. Only the owner and the installers that they let in can see or change a plan.
+8. A cable that I laid to my own box never goes into someone else's unless someone chooses that.
 
 ## Other rules
 Merging:
@@ -31,8 +29,13 @@ Merging:
 - An edit is held if what it names was added, changed or removed after its base, unless the plan is
   already as it asks. So is a replacement or removal that would pull out a cable laid after its base.
 - That includes your own other changes, so two changes from one base can conflict.
-- Edits are merged one by one, and one that's held doesn't hold the rest. A cable goes by the names of
-  its devices and ports as they are when it's merged, even if someone has since replaced the device.
+- Edits are merged one by one. A cable goes by the names of its devices and ports as they are when it's
+  merged, even if someone has since replaced the device.
+- While a change's latest attempt to add or replace a device, by edit or acceptance, stands held, so is
+  each later connection of that change, laid or accepted, with an end on that device. Its reason is
+  `device_held`, ahead of any other, and names the `from` device if both are held. A cable that's
+  already as asked is `unchanged`. No other held step holds the rest, and other changes are unaffected.
+- Accepting an id that gets `no_such_alternative` isn't such an attempt.
 - A replacement moves its cables at once, so one may take a port that a later edit of the change wants.
 - An edit that names a missing device or port is held too. A malformed change gets 400 as a whole.
 - An alternative stays until it's accepted or discarded. Its `reason` is why it was set aside then.

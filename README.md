@@ -166,5 +166,12 @@ request and writing a value as JSON are only tested.
 - Only tested: that the paging of those two lists, and the replies to writes, give nothing away, and
   that each route passes on the real caller. Timing isn't covered.
 
+**8. My cables, my box.**
+- Proved: a change lays no cable to a device while its own latest attempt to add or replace that device
+  stands held. So if it asks for a box, then has a cable to it applied, and asks nothing more of that
+  device, the box of that name in the saved plan is the one that it asked for.
+- Only tested: that no other cable is held for this, and the `reason`.
+- This is about one change. A cable that's sent in another goes to whichever box then has the name.
+
 The quotas on plans, teams and histories are only tested, as is that the built server handles the
 largest plan and survives a kill.

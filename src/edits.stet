@@ -1,6 +1,6 @@
 // What people ask of a plan, and what they're told about it.
 import json { Json }
-import ./activity { Activity }
+import ./activity { Activity, AtDevice }
 import ./wiring { Cable, Connectors, Device, End, Name, Obstacle, Rivals }
 
 pub data Named { name: Name }
@@ -46,7 +46,8 @@ pub type Reason =
   | changed_since_base
   | unmatched  // Its device was replaced by one that had no port for it.
   | device_removed
-  | displaced  // An alternative was accepted in its place.
+  | displaced              // An alternative was accepted in its place.
+  | device_held(AtDevice)  // Its change had just failed to add or replace a device at one end.
 
 pub Reason is Json { tag = :member("kind") }
 

@@ -2,7 +2,7 @@
 part plan_rules
 
 import server/store
-import ./activity { Activity }
+import ./activity { Activity, AtDevice }
 import ./edits { Applied, Change, Edit, Held, NamedCable, Outcome, Reason, Unplugged }
 import ./wiring { Cable, Device, Name, Wiring }
 
@@ -57,6 +57,30 @@ pub fn Plan.empty() -> Plan { Plan {} }
 // Whether this was changed after `base`, so that an author who worked from there hasn't seen it.
 fn Plan.is_unseen(self, subject: Subject, base: Size) -> Bool { @changed_at.latest(subject) > base }
 
+// The devices that a change has so far last tried in vain to add or replace. Whatever has such a
+// name isn't the box that its author means, so their cables mustn't go into it.
+data HeldDevices { names: Set<Name> = Set() }
+
+fn HeldDevices.note(edit self, proposal: Edit, outcome: Outcome) {
+  claim notes_attempt(old self, self, proposal, outcome)
+
+  :add_device(it) | :replace_device(it) = proposal else return
+  match outcome {
+    :held(_) => @names.add(it.name)
+    :applied(_) | :unchanged => @names.swap_remove(it.name)
+    :no_such_alternative => {}
+  }
+}
+
+fn HeldDevices.reason_to_hold(self, proposal: Edit) -> Reason? {
+  :connect(it) = proposal else return none
+  for device in [it.cable.from.device, it.cable.to.device] {
+    if @names.has(device) { return :device_held(AtDevice { device }) }
+  }
+
+  none
+}
+
 // What became of each alternative that a change accepted, and of each of its edits.
 pub data Merged { accepted: List<Outcome>, edits: List<Outcome> }
 
@@ -69,7 +93,7 @@ pub fn Plan.merge(edit self, change: Change) -> Merged {
   @revision += 1
   @alternatives.retain((id, it) => not (it.revision <= change.base and change.discard.has(id)))
 
-  var accepted = List<Outcome>(), outcomes = List<Outcome>()
+  var accepted = List<Outcome>(), outcomes = List<Outcome>(), held_devices = HeldDevices {}
   spec begun = self
   for done, id in change.accept {
     invariant is_same_merge(begun, self) and keeps_unseen(begun, self, change.base)
@@ -78,11 +102,15 @@ pub fn Plan.merge(edit self, change: Change) -> Merged {
     invariant makes_what_it_reports(before, self, change, accepted)
     invariant loses_no_cable(before, self, change, accepted)
     invariant holds_listed_cables(self, accepted)
+    invariant heeds_held_devices(before, change, accepted, held_devices)
 
     spec then = self
-    outcome = @accept(id, change.base)
+    spec held_then = held_devices
+    outcome = @accept(id, change.base, held_devices)
+    if before.alternatives.get(id) is some(it) { held_devices.note(it.proposal, outcome) }
     proof one_more_step(before, then, self, change, accepted, outcome)
     proof one_more_listing(before, then, self, change, accepted, outcome)
+    proof one_more_attempt(before, change, accepted, outcome, held_then, held_devices)
     accepted.push(outcome)
   }
 
@@ -94,11 +122,15 @@ pub fn Plan.merge(edit self, change: Change) -> Merged {
     invariant makes_what_it_reports(before, self, change, accepted + outcomes)
     invariant loses_no_cable(before, self, change, accepted + outcomes)
     invariant holds_listed_cables(self, accepted + outcomes)
+    invariant heeds_held_devices(before, change, accepted + outcomes, held_devices)
 
     spec then = self
-    outcome = @make_or_hold(proposal, change.base)
+    spec held_then = held_devices
+    outcome = @make_or_hold(proposal, change.base, held_devices)
+    held_devices.note(proposal, outcome)
     proof one_more_step(before, then, self, change, accepted + outcomes, outcome)
     proof one_more_listing(before, then, self, change, accepted + outcomes, outcome)
+    proof one_more_attempt(before, change, accepted + outcomes, outcome, held_then, held_devices)
     outcomes.push(outcome)
   }
 
@@ -124,14 +156,19 @@ fn changed_names<V: Equal + Copy>(before: Map<Name, V>, after: Map<Name, V>) -> 
     + after.keys().filter(name => before.get(name) != after.get(name))
 }
 
-fn Plan.make_or_hold(edit self, proposal: Edit, base: Size) -> Outcome {
+fn Plan.make_or_hold(edit self, proposal: Edit, base: Size, held_devices: HeldDevices) -> Outcome {
   claim is_same_merge(old self, self) and keeps_unseen(old self, self, base)
   claim keeps_alternatives(old self, self)
   claim is_made(result) or (result is :held(held) and @holds(held.alternative, proposal))
   claim is_true_outcome(old self, self, proposal, result)
   claim lists_own_cables(old self, self, proposal, result)
+  claim avoids(held_devices, proposal, result)
 
   if @already_has(proposal) { return :unchanged }
+  if held_devices.reason_to_hold(proposal) is some(reason) {
+    return :held(Held { alternative: @hold(proposal, reason), reason })
+  }
+
   match @make(proposal, base) {
     :made(applied) => :applied(applied)
     :refused(reason) => :held(Held { alternative: @hold(proposal, reason), reason })
@@ -139,11 +176,12 @@ fn Plan.make_or_hold(edit self, proposal: Edit, base: Size) -> Outcome {
 }
 
 // Makes an alternative part of the plan. If that can't be done, it stays an alternative.
-fn Plan.accept(edit self, id: Int, base: Size) -> Outcome {
+fn Plan.accept(edit self, id: Int, base: Size, held_devices: HeldDevices) -> Outcome {
   proved require base < @revision
   claim is_same_merge(old self, self) and keeps_unseen(old self, self, base)
   claim is_true_outcome(old self, self, (old @alternatives).get(id)?.proposal, result)
   claim lists_own_cables(old self, self, (old @alternatives).get(id)?.proposal, result)
+  claim avoids(held_devices, (old @alternatives).get(id)?.proposal, result)
   claim adds_only_new_ids(old self, self)
   claim if is_made(result) {
     (old @alternatives).get(id) is some(it) and it.revision <= base
@@ -162,6 +200,8 @@ fn Plan.accept(edit self, id: Int, base: Size) -> Outcome {
 
   outcome: Outcome = if @already_has(alternative.proposal) {
     :unchanged
+  } else if held_devices.reason_to_hold(alternative.proposal) is some(reason) {
+    return :held(Held { alternative: id, reason })
   } else {
     match @make_over_rivals(alternative.proposal, base) {
       :made(applied) => :applied(applied)

@@ -186,3 +186,48 @@ test "an activity that someone else has changed isn't overwritten or removed uns
     and plan.activities["movie"] == silent
   expect plan.choose(3, 1) is :applied(_) and plan.activities.get("movie") != silent
 }
+
+fn Plan.send_all(edit self, base: Size, proposals: [Edit]) -> List<Outcome> {
+  @merge(Change { id: "change", base, edits: copy proposals }).edits
+}
+
+fn held_for(device: Name) -> Reason { :device_held(AtDevice { device }) }
+
+test "a held device is a cable's first reason, and the one that it leaves is named" {
+  var plan = theater_plan()
+  _ = plan.send(1, disconnect("long"))
+  outcomes = plan.send_all(1, [
+    add_device("tv", receiver("in1")),
+    add_device("amp", receiver("in1")),
+    replace_device("vcr", receiver("in1")),
+    connect("long", "amp.out", "tv.in1"),        // It has changed since the base.
+    connect("games", "console.out", "amp.in1"),  // Its port is taken.
+    connect("tape", "vcr.out", "console.in"),    // Its ports don't exist.
+  ])
+
+  expect outcomes[3..].map(it => it.reason()) == [held_for("amp"), held_for("amp"), held_for("vcr")]
+}
+
+test "a held device holds only the later cables of its own change that aren't laid already" {
+  var plan = theater_plan()
+  outcomes = plan.send_all(1, [
+    connect("games", "console.out", "amp.in2"),
+    add_device("amp", receiver("in1")),
+    connect("short", "player.out", "amp.in1"),
+    disconnect("long"),
+    connect("games", "console.out", "tv.in2"),
+  ])
+
+  expect outcomes is [:applied(_), :held(_), :unchanged, :applied(_), :applied(_)]
+  expect plan.send(2, connect("long", "amp.out", "tv.in1")) is :applied(_)
+}
+
+test "a device that isn't accepted holds its change's edits, until it's asked for as it is" {
+  var plan = theater_plan()
+  _ = plan.send(1, add_device("amp", receiver("in1")))
+  _ = plan.send(2, replace_device("amp", receiver("in1 in2")))
+  games = connect("games", "console.out", "amp.in2")
+  proposals = [games, add_device("amp", receiver("in1 in2")), games]
+  outcomes = plan.merge(Change { id: "change", base: 2, accept: [1], edits: copy proposals }).edits
+  expect outcomes[0].reason() == held_for("amp") and outcomes[1..] is [:unchanged, :applied(_)]
+}

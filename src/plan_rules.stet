@@ -353,12 +353,13 @@ proof fn one_more_listing(
 
 // ## Cables to a device that's held
 
-// The name under which a step asks to add or replace a device.
+// The name under which an edit asks to add or replace a device.
+spec fn device_asked_by(asked: Edit?) -> Name? {
+  if asked is some(:add_device(it) | :replace_device(it)) { it.name } else { none }
+}
+
 spec fn device_asked_at(was: Plan, change: Change, step: Int) -> Name? {
-  match try asked_at(was, change, step) {
-    :add_device(it) | :replace_device(it) => it.name
-    else => none
-  }
+  device_asked_by(asked_at(was, change, step))
 }
 
 // Whether a step before `end` was held for this device, and none was made for it in between.
@@ -380,6 +381,48 @@ spec fn lays_none_to_held_devices(was: Plan, change: Change, outcomes: [Outcome]
         and not stands_held(was, change, outcomes, step, laid.cable.to.device)
     }
   }
+}
+
+// Whether that's so of the steps so far, and `held` has each device that now stands held.
+spec fn heeds_held_devices(
+  was: Plan,
+  change: Change,
+  outcomes: [Outcome],
+  held: HeldDevices,
+) -> Bool {
+  lays_none_to_held_devices(was, change, outcomes) and every name: Name {
+    if stands_held(was, change, outcomes, outcomes.size, name) { held.names.has(name) }
+  }
+}
+
+spec fn avoids(held: HeldDevices, asked: Edit?, outcome: Outcome) -> Bool {
+  if outcome is :applied(_) and asked is some(:connect(laid)) {
+    not held.names.has(laid.cable.from.device) and not held.names.has(laid.cable.to.device)
+  }
+}
+
+spec fn notes_attempt(then: HeldDevices, now: HeldDevices, asked: Edit?, outcome: Outcome) -> Bool {
+  every name: Name {
+    if device_asked_by(asked) == name and outcome is not :no_such_alternative {
+      now.names.has(name) == (outcome is :held(_))
+    } else {
+      now.names.has(name) == then.names.has(name)
+    }
+  }
+}
+
+proof fn one_more_attempt(
+  was: Plan,
+  change: Change,
+  outcomes: [Outcome],
+  outcome: Outcome,
+  then: HeldDevices,
+  now: HeldDevices,
+) {
+  require avoids(then, asked_at(was, change, outcomes.size), outcome)
+  require notes_attempt(then, now, asked_at(was, change, outcomes.size), outcome)
+  require heeds_held_devices(was, change, outcomes, then)
+  claim heeds_held_devices(was, change, outcomes + [outcome], now)
 }
 
 // One step of my change asks for a box, and a later one plugs a cable into it. Then the box that
