@@ -254,6 +254,7 @@ fn send_other_switch(bob: TestClient, plan: Str) -> Reply {
   send(bob, plan, "other switch", 1, [add_device("switch", switch("")), cable_a(), cable_b()])
 }
 
+const simply_applied = `{"result":"applied","moved":{},"unplugged":[]}`
 const switch_is_held = `{"kind":"device_held","device":"switch"}`
 
 test "my cables are held with my box, and don't go into another of its name" with scenarios {
@@ -295,9 +296,53 @@ test "cables are laid again once a later edit has put my box in" with scenarios 
 
     expect reply.text_at("edits.0.reason.kind") == "name_taken"
     expect reply.json_at("edits.1.reason") == switch_is_held
-    for index in 2..=3 {
-      expect reply.json_at("edits.{index}") == `{"result":"applied","moved":{},"unplugged":[]}`
+    for index in 2..=3 { expect reply.json_at("edits.{index}") == simply_applied }
+  })
+}
+
+fn expect_displaced(shown: Reply, id: Int, was: Edit) {
+  expect shown.int_at("alternatives.size") == 1 and shown.int_at("alternatives.0.id") == id
+  expect shown.json_at("alternatives.0.proposal") == json.encode(was)
+  expect shown.json_at("alternatives.0.reason") == `{"kind":"displaced"}`
+}
+
+test "a box that an acceptance overwrites or removes is kept, and can be put back" with scenarios {
+  with_anns_switch((ann, bob, plan) => {
+    _ = send_other_switch(bob, plan)
+    bobs = choose(ann, plan, 3, [1, 2, 3])
+    expect bobs.text_at("accepted.0.result") == "applied"
+    expect bobs.int_at("accepted.0.displaced") == 4
+    for index in 1..=2 { expect bobs.json_at("accepted.{index}") == simply_applied }
+    expect_displaced(ann.get(plan), 4, add_device("switch", switch("vista")))
+    expect ann.get("{plan}/activities/movie").json_at("trace.faults")
+      == `[{"kind":"not_passed","device":"switch","format":"vista"}]`
+
+    anns = choose(ann, plan, 4, [4])
+    expect anns.int_at("accepted.0.displaced") == 5 and anns.json_at("fixes") == `["movie"]`
+
+    expect send(bob, plan, "out", 1, [samples.remove_device("switch")])
+        .int_at("edits.0.alternative")
+      == 6
+    removal = choose(ann, plan, 6, [6])
+    expect removal.int_at("accepted.0.displaced") == 7
+    for index, name in ["a", "b"] {
+      expect removal.text_at("accepted.0.unplugged.{index}.name") == name
+      expect removal.int_at("accepted.0.unplugged.{index}.alternative") == 8 + index
     }
+
+    undoing = choose(ann, plan, 7, [7, 8, 9])
+    for index in 0..3 { expect undoing.json_at("accepted.{index}") == simply_applied }
+    expect ann.get("{plan}/activities/movie").text_at("trace.status") == "working"
+  })
+}
+
+test "an activity that an acceptance overwrites is kept" with scenarios {
+  with_anns_switch((ann, bob, plan) => {
+    anns = save_movie("switch", "vista")
+    expect send(ann, plan, "to the switch", 2, [anns]).json_at("edits.0") == simply_applied
+    expect send(bob, plan, "flat", 1, [save_movie("tv", "flat")]).int_at("edits.0.alternative") == 1
+    expect choose(ann, plan, 4, [1]).int_at("accepted.0.displaced") == 2
+    expect_displaced(ann.get(plan), 2, anns)
   })
 }
 
