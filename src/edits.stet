@@ -63,7 +63,13 @@ pub fn reason_for(obstacle: Obstacle) -> Reason {
 pub type Outcome = applied(Applied) | unchanged | held(Held) | no_such_alternative
 pub Outcome is Json { tag = :member("result") }
 
-// What an edit did to cables that it didn't name.
-pub data Applied { moved: Map<Name, Cable> = Map(), unplugged: List<Unplugged> = [] }
+// What an edit did to cables that it didn't name. `displaced` is the alternative that keeps the
+// device or the activity that an acceptance overwrote or removed.
+pub data Applied {
+  moved: Map<Name, Cable> = Map(),
+  unplugged: List<Unplugged> = [],
+  displaced: Int? = none,
+}
+
 pub data Unplugged { name: Name, cable: Cable, alternative: Int }
 pub data Held { alternative: Int, reason: Reason }

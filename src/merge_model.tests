@@ -6,6 +6,7 @@ import ./activity { Activity }
 import ./edits { Applied, Change, Edit, NamedCable, NamedDevice, Outcome, Unplugged }
 import ./plan { Plan }
 import ./random_edits
+import ./samples
 import ./wiring { Cable, Device, End, Name }
 
 data Model {
@@ -86,6 +87,15 @@ fn Model.refit(edit self, edit applied: Applied, name: Name) {
 // Makes an edit without regard to who has seen what, or returns none if it can't be made.
 fn Model.force(edit self, proposal: Edit, is_accepted: Bool) -> Applied? {
   var applied = Applied {}
+  (named, _) = wish_of(proposal)
+  if is_accepted and @devices.get(named) is some(device) {
+    applied.displaced = @set_aside(samples.add_device(named, device))
+  }
+
+  if is_accepted and @activities.get(named) is some(activity) {
+    applied.displaced = @set_aside(samples.save_activity(named, activity))
+  }
+
   match proposal {
     :add_device(it) | :replace_device(it) => {
       is_new = not @devices.has(it.name)

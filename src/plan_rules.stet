@@ -20,6 +20,7 @@ pub spec fn is_faithful_merge(
     and loses_no_cable(was, now, change, accepted + edited)
     and holds_listed_cables(now, accepted + edited)
     and lays_none_to_held_devices(was, change, accepted + edited)
+    and loses_no_rival(was, now, change, accepted + edited)
 }
 
 // ## Work that an author hasn't seen
@@ -452,4 +453,51 @@ pub fn my_cable_goes_into_my_box(
       now.wiring.devices.get(box.name) == box.device
     }
   )
+}
+
+// ## Devices and activities that an acceptance displaces
+// A `wish` stands for the device or the activity that it asks for.
+
+spec fn is_device_or_activity(wish: Edit) -> Bool {
+  wish is :add_device(_) | :replace_device(_) | :save_activity(_)
+}
+
+spec fn puts_back(kept: Edit, wish: Edit) -> Bool {
+  match wish {
+    :add_device(it) | :replace_device(it) => kept is :add_device(same) and same == it
+    :save_activity(it) => kept is :save_activity(same) and same == it
+    else => false
+  }
+}
+
+// Whether the outcome names an alternative of this revision that would put it back.
+spec fn Plan.holds_displaced(self, outcome: Outcome, wish: Edit) -> Bool {
+  outcome is :applied(applied)
+    and applied.displaced is some(id)
+    and @alternatives.get(id) is some(kept)
+    and kept.revision == @revision
+    and kept.reason is :displaced
+    and puts_back(kept.proposal, wish)
+}
+
+// Whether it's in the plan or is kept as displaced, unless an ordinary edit was applied to it.
+spec fn survives(was: Plan, now: Plan, change: Change, outcomes: [Outcome], wish: Edit) -> Bool {
+  lasts(was, now, change, outcomes, change.accept.size, wish)
+    or any outcome in outcomes { now.holds_displaced(outcome, wish) }
+}
+
+// Whether that's so of every device and activity that was in the plan, or that a step put there.
+spec fn loses_no_rival(was: Plan, now: Plan, change: Change, outcomes: [Outcome]) -> Bool {
+  (every wish: Edit {
+    if is_device_or_activity(wish) and was.meets(wish) {
+      survives(was, now, change, outcomes, wish)
+    }
+  })
+    and (every step, outcome in outcomes {
+      if is_made(outcome)
+          and asked_at(was, change, step) is some(wish)
+          and is_device_or_activity(wish) {
+        survives(was, now, change, outcomes, wish)
+      }
+    })
 }
