@@ -8,8 +8,8 @@
 - **Should anyone be able to join?** They can, and histories are kept in memory. One account can take
   about 700 MB of it with 13 MB of requests, so a few could leave no room for anyone's changes. The
   alternatives are invitations, or a quota of bytes for each account.
-- **Should a device or an activity that an acceptance overwrites become an alternative?** It doesn't,
-  though a cable does. It can be copied out of the history.
+- **Should an accepted `disconnect` keep the cable that it pulls out?** It doesn't, since it puts
+  nothing in that cable's place, and only devices and activities were asked to be kept when removed.
 
 ## Rules that must always hold
 1. A port never holds two cables in the accepted plan.
@@ -22,6 +22,7 @@
 6. A preview tells me what the change would break, and changes nothing.
 7. Only the owner and the installers that they let in can see or change a plan.
 8. A cable that I laid to my own box never goes into someone else's unless someone chooses that.
+9. Accepting an alternative never loses what it replaces.
 
 ## Other rules
 Merging:
@@ -40,8 +41,11 @@ Merging:
 - An edit that names a missing device or port is held too. A malformed change gets 400 as a whole.
 - An alternative stays until it's accepted or discarded. Its `reason` is why it was set aside then.
 - An alternative that's newer than a change's base can't be accepted or discarded by it.
-- Accepting an `add_device` whose name is taken replaces that device. Cables that an acceptance
-  displaces become alternatives, but a device or an activity that it overwrites is only in the history.
+- Accepting an `add_device` whose name is taken replaces that device.
+- What an acceptance displaces becomes an alternative, with the reason `displaced`: the cables in a
+  connection's way, or the device or activity that it overwrites or removes. That one is kept as an
+  `add_device` or a `save_activity`, and is numbered before any cables that are unplugged with it.
+  Ordinary edits keep no such alternative.
 - A change's id is its author's own, and lasts as long as the plan. Using it for a different change
   gets 409. Every new change makes a revision, even if all of it is held.
 - After 5,000 different names, a plan forgets when each was changed. Edits from before that are held.

@@ -87,8 +87,10 @@ collect your edits in one change, and send it until you get a reply. It can `dis
 | `remove_device`, `disconnect`, `remove_activity` | |
 
 **A receipt** says whether each edit was `applied` (with any other cables that it `moved` or
-`unplugged`), left the plan `unchanged`, or is `held` as an alternative, and why. It names the
-activities that the change `breaks` and `fixes`, and has the `traces` that are new or different.
+`unplugged`), left the plan `unchanged`, or is `held` as an alternative, and why. An acceptance that
+overwrites or removes a device or an activity keeps it as an alternative, whose id is `displaced`. The
+receipt names the activities that the change `breaks` and `fixes`, and has the `traces` that are new or
+different.
 
 **A trace** is `working`, with the `inputs` to select and each signal's route, or `blocked`, with
 `faults`: `not_carried` names a cable, `not_sent`, `not_passed`, `not_converted`, `not_accepted`,
@@ -172,6 +174,12 @@ request and writing a value as JSON are only tested.
   device, the box of that name in the saved plan is the one that it asked for.
 - Only tested: that no other cable is held for this, and the `reason`.
 - This is about one change. A cable that's sent in another goes to whichever box then has the name.
+
+**9. Accepting loses nothing.**
+- Proved: after a change, each device and activity that the plan had or the change put there is still in
+  the plan, or is kept in an alternative that the receipt names as `displaced`, unless one of the
+  change's ordinary edits was applied to it. Cables are under rule 3.
+- Only tested: how those alternatives are numbered, and that nothing else is kept as `displaced`.
 
 The quotas on plans, teams and histories are only tested, as is that the built server handles the
 largest plan and survives a kill.

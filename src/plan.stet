@@ -3,7 +3,10 @@ part plan_rules
 
 import server/store
 import ./activity { Activity, AtDevice }
-import ./edits { Applied, Change, Edit, Held, NamedCable, Outcome, Reason, Unplugged }
+import ./edits {
+  Applied, Change, Edit, Held, Named, NamedActivity, NamedCable, NamedDevice, Outcome, Reason,
+  Unplugged,
+}
 import ./wiring { Cable, Device, Name, Wiring }
 
 // An edit that isn't part of the accepted plan, and the revision that set it aside.
@@ -103,6 +106,7 @@ pub fn Plan.merge(edit self, change: Change) -> Merged {
     invariant loses_no_cable(before, self, change, accepted)
     invariant holds_listed_cables(self, accepted)
     invariant heeds_held_devices(before, change, accepted, held_devices)
+    invariant loses_no_rival(before, self, change, accepted)
 
     spec then = self
     spec held_then = held_devices
@@ -111,6 +115,7 @@ pub fn Plan.merge(edit self, change: Change) -> Merged {
     proof one_more_step(before, then, self, change, accepted, outcome)
     proof one_more_listing(before, then, self, change, accepted, outcome)
     proof one_more_attempt(before, change, accepted, outcome, held_then, held_devices)
+    proof one_more_rival(before, then, self, change, accepted, outcome)
     accepted.push(outcome)
   }
 
@@ -123,6 +128,7 @@ pub fn Plan.merge(edit self, change: Change) -> Merged {
     invariant loses_no_cable(before, self, change, accepted + outcomes)
     invariant holds_listed_cables(self, accepted + outcomes)
     invariant heeds_held_devices(before, change, accepted + outcomes, held_devices)
+    invariant loses_no_rival(before, self, change, accepted + outcomes)
 
     spec then = self
     spec held_then = held_devices
@@ -131,6 +137,7 @@ pub fn Plan.merge(edit self, change: Change) -> Merged {
     proof one_more_step(before, then, self, change, accepted + outcomes, outcome)
     proof one_more_listing(before, then, self, change, accepted + outcomes, outcome)
     proof one_more_attempt(before, change, accepted + outcomes, outcome, held_then, held_devices)
+    proof one_more_rival(before, then, self, change, accepted + outcomes, outcome)
     outcomes.push(outcome)
   }
 
@@ -182,6 +189,7 @@ fn Plan.accept(edit self, id: Int, base: Size, held_devices: HeldDevices) -> Out
   claim is_true_outcome(old self, self, (old @alternatives).get(id)?.proposal, result)
   claim lists_own_cables(old self, self, (old @alternatives).get(id)?.proposal, result)
   claim avoids(held_devices, (old @alternatives).get(id)?.proposal, result)
+  claim keeps_rival(old self, self, result)
   claim adds_only_new_ids(old self, self)
   claim if is_made(result) {
     (old @alternatives).get(id) is some(it) and it.revision <= base
@@ -291,15 +299,42 @@ fn Plan.make(edit self, proposal: Edit, base: Size) -> Attempt {
 }
 
 // Like `make`, but a connection takes its ports, and a new device its name, from whatever has them.
+// What loses its place is kept as an alternative.
 fn Plan.make_over_rivals(edit self, proposal: Edit, base: Size) -> Attempt {
   claim is_same_merge(old self, self) and keeps_unseen(old self, self, base)
   claim keeps_alternatives(old self, self)
   claim is_true_attempt(old self, self, proposal, result)
+  claim if result is :made(applied) { keeps_rival(old self, self, :applied(applied)) }
 
   match proposal {
     :connect(it) => @displace(it.name, it.cable, base)
-    :add_device(it) if @wiring.devices.has(it.name) => @make(:replace_device(it), base)
-    else => @make(proposal, base)
+    :add_device(it) if @wiring.devices.has(it.name) => @overwrite(:replace_device(it), base)
+    else => @overwrite(proposal, base)
+  }
+}
+
+// Like `make`, but first keeps the device or the activity that would be lost.
+fn Plan.overwrite(edit self, proposal: Edit, base: Size) -> Attempt {
+  claim is_same_merge(old self, self) and keeps_unseen(old self, self, base)
+  claim keeps_alternatives(old self, self)
+  claim is_true_attempt(old self, self, proposal, result)
+  claim if result is :made(applied) { keeps_rival(old self, self, :applied(applied)) }
+
+  rival = @overwritten_by(proposal) else return @make(proposal, base)
+  if @would_disturb_unseen(proposal, base) { return :refused(:changed_since_base) }
+  displaced = @hold(rival, :displaced)
+  :made(applied) = @make(proposal, base) else panic("it's there, and its author has seen it")
+  :made(Applied { ..applied, displaced })
+}
+
+// The device or the activity that an edit would replace or remove, as an edit that puts it back.
+fn Plan.overwritten_by(self, proposal: Edit) -> Edit? {
+  match proposal {
+    :replace_device(NamedDevice { name, .. }) | :remove_device(Named { name }) =>
+      :add_device(NamedDevice { name, device: try @wiring.devices.get(name) })
+    :save_activity(NamedActivity { name, .. }) | :remove_activity(Named { name }) =>
+      :save_activity(NamedActivity { name, activity: try @activities.get(name) })
+    :add_device(_) | :connect(_) | :disconnect(_) => none
   }
 }
 

@@ -231,3 +231,13 @@ test "a device that isn't accepted holds its change's edits, until it's asked fo
   outcomes = plan.merge(Change { id: "change", base: 2, accept: [1], edits: copy proposals }).edits
   expect outcomes[0].reason() == held_for("amp") and outcomes[1..] is [:unchanged, :applied(_)]
 }
+
+test "of two boxes that one change accepts under a name, the first is kept as well" {
+  var plan = theater_plan()
+  boxes = [add_device("amp", receiver("in1")), add_device("amp", receiver("in1 in2"))]
+  _ = plan.send_all(1, boxes)
+  _ = plan.merge(Change { id: "both", base: 2, accept: [1, 2] })
+  expect plan.wiring.devices["amp"] == receiver("in1 in2")
+  expect plan.alternatives.values().map(it => it.proposal)
+    == [add_device("amp", samples.theater().devices["amp"]), boxes[0]]
+}

@@ -501,3 +501,30 @@ spec fn loses_no_rival(was: Plan, now: Plan, change: Change, outcomes: [Outcome]
       }
     })
 }
+
+// Whether one step leaves each device and activity in the plan, or keeps it as displaced.
+spec fn keeps_rival(was: Plan, now: Plan, outcome: Outcome) -> Bool {
+  every wish: Edit {
+    if is_device_or_activity(wish) and was.meets(wish) {
+      now.meets(wish) or now.holds_displaced(outcome, wish)
+    }
+  }
+}
+
+proof fn one_more_rival(
+  was: Plan,
+  then: Plan,
+  now: Plan,
+  change: Change,
+  outcomes: [Outcome],
+  outcome: Outcome,
+) {
+  require is_true_outcome(then, now, asked_at(was, change, outcomes.size), outcome)
+  require outcomes.size >= change.accept.size or keeps_rival(then, now, outcome)
+  require now.revision == then.revision and every id, kept in then.alternatives {
+    if kept.revision == then.revision { identical(now.alternatives.get(id), some(kept)) }
+  }
+
+  require loses_no_rival(was, then, change, outcomes)
+  claim loses_no_rival(was, now, change, outcomes + [outcome])
+}
