@@ -2,29 +2,16 @@
 // show: real sockets and files, and that tracing fits in the CPU time that a change is given.
 import exec
 import json { Json }
-import settings
 import unix
-import web
 import /src/activity { Activity, Signal }
 import /src/edits { Change, Edit, NamedActivity, NamedCable, NamedDevice }
 import /src/wiring { Cable, Device, End, Formats, Name }
+import ./built_server
 
-data Login is Json { name: Text, password: Text }
-data Joined is Json { token: Text }
-data Created is Json { id: Text }
 data Receipt is Json { revision: Int, breaks: List<Text>, traces: Map<Text, Trace> }
 data Traces is Json { revision: Int, activities: Map<Text, Trace> }
 data Trace is Json { status: Text, faults: List<Fault> = [] }
 data Fault is Json { device: Text }
-
-// Starts the server, and waits until it says that it's ready.
-fn start() -> exec.Child {
-  program = settings.program("PROGRAM") else panic("PROGRAM isn't set")
-  options = exec.Start { output: :pipe, error: :inherit, overrides: exec.any_environment() }
-  :started(server) = exec.start(program, options) else panic("the server didn't start")
-  if Exec.stream(server, :output)?.next() is none { panic("the server didn't start") }
-  server
-}
 
 fn longest_name(number: Int) -> Name { number.zero_pad(64) }
 fn eight_formats() -> Formats { Set.of(List.filled_by(8, number => longest_name(number))) }
@@ -63,12 +50,8 @@ fn largest_plan() -> List<Edit> {
 }
 
 fn main() {
-  url = settings.url("URL") else panic("URL isn't set")
-  var api = web.Client { site: web.site(url) }, server = start()
-  login = Login { name: "ann", password: "a long password" }
-  token = api.post_json<Joined>("/join", json.encode(login)).token
-  api.auth = web.bearer_from_secret(copy token, url)
-  plan = api.post_json<Created>("/plans", `{"title":"Basement"}`).id
+  var server = built_server.start()
+  (api, plan) = built_server.new_plan()
 
   first = json.encode(Change { id: "first", base: 0, edits: largest_plan() })
   built = api.post_json<Receipt>("/plans/{plan}/changes", first)
@@ -88,7 +71,7 @@ fn main() {
 
   // The plan and the receipt are really on the disk.
   _ = exec.stop(server, :kill, 0s)
-  server = start()
+  server = built_server.start()
   if api.get_json<Traces>("/plans/{plan}/activities").activities != receipt.traces {
     panic("the plan is lost")
   }
