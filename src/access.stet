@@ -157,6 +157,14 @@ pub fn State.submit(edit self, tx: Tx, viewer: Viewer, change: Change) -> Text {
     identical(self, old self)
   }
 
+  // However large the history is, a new change that can be merged is taken, up to the 10,000th.
+  claim if not (old self).has_merged(viewer.plan_id, tx.user_id, change.id)
+      and (old @plans).row(viewer.plan_id) is some(before)
+      and before.revision < 10_000
+      and receipt.work_out(before, change) returns _ {
+    succeeds
+  }
+
   if @first_receipt(tx, viewer, change) is some(first) { return first }
 
   before = @plan(viewer)
@@ -188,7 +196,8 @@ pub fn State.submit(edit self, tx: Tx, viewer: Viewer, change: Change) -> Text {
 // The receipt that the viewer was given for this change, if they've sent it before.
 fn State.first_receipt(self, tx: Tx, viewer: Viewer, change: Change) -> Text? {
   (_, entry) = try @history.find(it => it.change, (viewer.plan_id, tx.user_id, change.id))
-  earlier = json.try_decode<Change>(entry.change) else panic("submit saved it as JSON")
+  sent = entry.change else panic("no entry is trimmed yet")
+  earlier = json.try_decode<Change>(sent) else panic("submit saved it as JSON")
   if earlier != change {
     fail error.conflict("You've used that id for a different change.", code: "id_reused")
   }

@@ -42,6 +42,7 @@ fn list(caller: SignedIn<Text>, request: Request, plan_id: Str, since: Since) ->
   })
 }
 
-fn saved_json(text: Str) -> RawJson {
-  RawJson.read_json(text) else panic("submit saved it as JSON")
+// What has been trimmed is shown as null.
+fn saved_json(text: Str?) -> RawJson {
+  RawJson.read_json(text else "null") else panic("submit saved it as JSON")
 }

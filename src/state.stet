@@ -27,13 +27,14 @@ TeamIndexes is store.Indexes<Text, Team> {
 }
 
 // One merged change. `change` and `receipt` are JSON, which takes far less memory than its values.
+// Both are none once the entry has been trimmed.
 pub data Entry {
   author: Text,
   change_id: Text,
   at: Moment,
-  change: Text,
-  receipt: Text,
-  history_bytes: Size,  // the size of this entry's JSON and that of all before it
+  change: Text?,
+  receipt: Text?,
+  history_bytes: Size,  // the size of this entry's JSON and that of all before it, trimmed or not
 }
 
 data EntryIndexes { change: store.Index<(Text, Text, Text)> }

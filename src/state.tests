@@ -1,5 +1,6 @@
 // These tests break each rule in `State.rules` on purpose. The routes never do, so nothing else
 // would notice if a rule were weakened or removed.
+import random
 
 fn tx_for(user_id: Str) -> Tx { saved_state.fake_tx(user_id, Moment.epoch()) }
 
@@ -81,13 +82,9 @@ test "a team comes and goes with its plan" {
   expect not is_allowed("ann", state => state.teams.put("new", Team { title: "Den", owner: "ann" }))
 }
 
-test "a plan's history has a quota of revisions and of bytes" {
+test "a plan's history has a quota of revisions" {
   var state = with_den()
   for revision in 2..=10_000 { state.send("ann", "{revision}") }
-  expect state.send("ann", "one more") fails error.Error { status: 409, .. }
-
-  state = with_den()
-  expect state.history.update(("den", 1), entry => { entry.history_bytes = max_history_bytes })
   expect state.send("ann", "one more") fails error.Error { status: 409, .. }
 }
 
@@ -102,4 +99,57 @@ test "paging through a history gives each later revision once, in order" {
   }
 
   expect seen == List.filled_by(250 - since, index => since + 1 + index)
+}
+
+fn Entry.bytes(self) -> Int { (@change?.size else 0) + (@receipt?.size else 0) }
+
+// Ann's plan after this many changes, one of whose receipts brings the history to `bytes` in all.
+fn with_full_history(revisions: Int, padded: Int, bytes: Int) -> State {
+  var state = with_den()
+  for revision in 2..=revisions { state.send("ann", "{revision}") }
+  padding = bytes - state.history.all().values().sum(entry => entry.bytes())
+  for revision in padded..=revisions {
+    _ = state.history.update(("den", revision), entry => {
+      if revision == padded {
+        entry.receipt = "{entry.receipt else ""}{" ".repeat(padding)}"
+      }
+
+      entry.history_bytes += padding
+    })
+  }
+
+  state
+}
+
+// What's left of these entries, by the ticket's words.
+fn as_trimmed(whole: [Entry]) -> List<Entry> {
+  var left = copy whole
+  for index in 0..left.size - 1 {
+    if left.sum(entry => entry.bytes()) <= 32_000_000 { break }
+    left[index].change = none
+    left[index].receipt = none
+  }
+
+  left
+}
+
+test "a full history takes each change, and trims as few of the oldest as will do" (seed: u64) {
+  var rng = random.new(seed), tx = tx_for("bo")
+  revisions = 1 + rng.below(6)
+  var state = with_full_history(revisions, 1 + rng.below(revisions), 32_000_000 - rng.below(400))
+  var expected = state.history.all().values()
+  for revision in revisions + 1..=revisions + 8 {
+    before = copy state
+    state.send("bo", "{revision}{"!".repeat(rng.below(60))}")
+    saved_state.run_rules(before, state, edit tx)
+    expect tx.broken_rule is none
+
+    newest = state.history.get(("den", revision)) else panic("it was just sent")
+    expect newest.change is not none and newest.receipt is not none
+    expected = as_trimmed(expected + [newest])
+
+    // This is named so that a failure doesn't print 32 MB.
+    is_as_expected = state.history.all().values() == expected
+    expect is_as_expected
+  }
 }
