@@ -1,10 +1,6 @@
 # Notes
 
 ## Open questions
-- **Should a full history end a plan?** It does: nobody can change it again, and it has to be copied
-  to a new one. Receipts count, so an installer can all but fill one with three requests, and the
-  largest plan fills it in five changes that reroute everything. A preview doesn't warn of it. The
-  alternative is to forget old receipts, and then a very late repeat couldn't get its own.
 - **Should anyone be able to join?** They can, and histories are kept in memory. One account can take
   about 700 MB of it with 13 MB of requests, so a few could leave no room for anyone's changes. The
   alternatives are invitations, or a quota of bytes for each account.
@@ -18,7 +14,7 @@
 3. Replacing a device lists every cable that couldn't be matched to a new port.
 4. Work that I did with no signal is never lost, and never overwrites work that I hadn't seen. What
    can't be merged is kept as an alternative.
-5. Sending my change again doesn't make it twice.
+5. Sending my change again never makes it twice, however old it is.
 6. A preview tells me what the change would break, and changes nothing.
 7. Only the owner and the installers that they let in can see or change a plan.
 8. A cable that I laid to my own box never goes into someone else's unless someone chooses that.
@@ -49,6 +45,13 @@ Merging:
 - A change's id is its author's own, and lasts as long as the plan. Using it for a different change
   gets 409. Every new change makes a revision, even if all of it is held.
 - After 5,000 different names, a plan forgets when each was changed. Edits from before that are held.
+
+History:
+- A change is never refused for the history's size. Past 32 MB of JSON, the oldest entries lose their
+  `change` and `receipt`, which are then shown as null. As few are trimmed as will do, never the newest.
+- A trimmed entry keeps its revision, author and time. Nothing else ever rewrites an entry.
+- When its author sends its id again, whatever the edits, they get 409 `already_merged`, with the
+  revision in the message. Trimming has no effect on how an old base is merged.
 
 Wiring and tracing:
 - Names are compared exactly, so "HDMI" isn't "hdmi".
@@ -89,7 +92,7 @@ People:
 
 Quotas, past which the whole request is refused:
 - An account owns 20 plans. A plan has 50 installers, 100 devices, 500 cables, 50 activities, 1,000
-  alternatives and 1 MB of JSON. Its history has 10,000 changes and 32 MB.
+  alternatives and 1 MB of JSON. Its history has 10,000 changes.
 - A change has 1,000 edits, 1,000 choices of each kind and 1 MB, and gets 422 if merging it takes more
   than about a second. An activity has 8 signals.
 - A name has 64 bytes, a title or a model 120 characters, and each list of ports, formats or

@@ -72,12 +72,13 @@ api $PLAN/changes --json '{"id": "choose", "base": 2, "accept": [1]}'
 | `DELETE /plans/:id/installers/:user_id` | The owner removes an installer, or an installer leaves |
 | `POST /plans/:id/changes` | Merges a change, and returns its receipt |
 | `POST /plans/:id/preview` | Returns the receipt that a new change would get now |
-| `GET /plans/:id/changes?after=REVISION` | Who changed what since then. Ask again while `has_more` |
+| `GET /plans/:id/changes?after=REVISION` | Who changed what since then. Ask again while `has_more`. Past 32 MB, the oldest have a null `change` and `receipt` |
 | `GET /plans/:id/activities`, `…/activities/:name` | Traces all activities, or one |
 
 **A change** has an `id` that you choose, and `base`, the revision that you last saw. With no signal,
-collect your edits in one change, and send it until you get a reply. It can `discard` and then
-`accept` alternatives by their ids, and then makes its `edits` in order. Each has an `op` and a `name`:
+collect your edits in one change, and send it until you get a reply. A repeat gets the first
+receipt, or 409 `already_merged` once that has been trimmed from the history. A change can `discard` and
+then `accept` alternatives by their ids, and then makes its `edits` in order. Each has an `op` and a `name`:
 
 | `op` | Its other field |
 |-|-|
@@ -147,9 +148,13 @@ request and writing a value as JSON are only tested.
 **5. Repeats.**
 - Proved: a merged change is in the history under its author and id, and while it is, sending that id
   again changes nothing and gets that entry's receipt or a refusal. Each new revision is added to the
-  history, nothing else is, and no entry is changed or removed while its plan lasts.
-- Only tested: that an exact repeat isn't refused, that paging through a history leaves nothing out,
-  and all of this through crashes, disk faults and racing requests.
+  history whole, nothing else is, and no entry is removed while its plan lasts.
+- Proved: an entry is only ever changed by trimming it, when a later revision takes the history's
+  running count of bytes, from that entry on, past 32 MB. A new change that can be merged is never
+  refused before the 10,001st, whatever the history's size.
+- Only tested: that the count is right and enough is trimmed, that an exact repeat is refused only once
+  it's trimmed, that paging through a history leaves nothing out, and repeats through crashes, disk
+  faults and racing requests.
 
 **6. Previews.**
 - Proved: a preview and a new change work out their receipts by the same function of the stored plan.
@@ -182,4 +187,4 @@ request and writing a value as JSON are only tested.
 - Only tested: how those alternatives are numbered, and that nothing else is kept as `displaced`.
 
 The quotas on plans, teams and histories are only tested, as is that the built server handles the
-largest plan and survives a kill.
+largest plan, trims its history and survives a kill.

@@ -134,8 +134,8 @@ spec fn State.has_merged(self, plan_id: Text, author: Str, change_id: Str) -> Bo
   any revision: Int { @entry_of(plan_id, revision, author, change_id) is not none }
 }
 
-// Merges a change, and returns its receipt as JSON. A repeat gets the first receipt, however late
-// it comes, since an installer may lose their signal again before the reply.
+// Merges a change, and returns its receipt as JSON. A repeat gets the first receipt for as long as
+// that's kept, since an installer may lose their signal again before the reply.
 pub fn State.submit(edit self, tx: Tx, viewer: Viewer, change: Change) -> Text {
   // A new change gets the receipt that `work_out` gives, as a preview does, and saves its plan.
   claim if succeeds and not (old self).has_merged(viewer.plan_id, tx.user_id, change.id) {
@@ -169,16 +169,16 @@ pub fn State.submit(edit self, tx: Tx, viewer: Viewer, change: Change) -> Text {
 
   before = @plan(viewer)
   (after, worked_out) = receipt.work_out(before, change)
-  (sent, reply) = (json.encode(change), json.encode(worked_out))
-  earlier_bytes = @history.get((viewer.plan_id, before.revision))?.history_bytes else 0
-  history_bytes = earlier_bytes + sent.size + reply.size
-  if after.revision > max_revisions or history_bytes > max_history_bytes {
+  if after.revision > max_revisions {
     fail error.conflict(
       "This plan's history is full, so copy it to a new plan.",
       code: "history_full",
     )
   }
 
+  (sent, reply) = (json.encode(change), json.encode(worked_out))
+  history_bytes = @bytes_through(viewer.plan_id, before.revision) + sent.size + reply.size
+  oldest_whole = @trim_history(viewer.plan_id, after.revision, history_bytes)
   entry = Entry {
     author: tx.user_id,
     change_id: change.id,
@@ -186,6 +186,7 @@ pub fn State.submit(edit self, tx: Tx, viewer: Viewer, change: Change) -> Text {
     change: sent,
     receipt: reply,
     history_bytes,
+    oldest_whole,
   }
 
   @history.insert((viewer.plan_id, after.revision), entry)
@@ -193,14 +194,47 @@ pub fn State.submit(edit self, tx: Tx, viewer: Viewer, change: Change) -> Text {
   reply
 }
 
+// Makes room for revision `next`, whose entry will bring the history to `history_bytes` in all.
+// Returns the oldest revision that's left whole.
+fn State.trim_history(edit self, plan_id: Str, next: Int, history_bytes: Size) -> Int {
+  claim identical(self, State { ..old self, history: @history })
+  claim trims_only_excess(old self, self, plan_id, next, history_bytes)
+
+  var oldest = @history.read((plan_id, next - 1), it => it.oldest_whole) else 1
+  while oldest < next and history_bytes - @bytes_through(plan_id, oldest - 1) > max_history_bytes {
+    invariant trims_only_excess(old self, self, plan_id, next, history_bytes)
+
+    _ = @history.update((plan_id, oldest), entry => { entry = entry.trimmed() })
+    oldest += 1
+  }
+
+  oldest
+}
+
+// Whether each entry is as it was, or is one of this plan's that didn't fit, and has been trimmed.
+spec fn trims_only_excess(was: State, now: State, plan_id: Text, next: Int, bytes: Size) -> Bool {
+  every key: (Text, Int) {
+    identical(now.history.row(key), was.history.row(key))
+      or (key.0 == plan_id
+        and key.1 < next
+        and was.history.row(key) is some(entry)
+        and identical(now.history.row(key), some(entry.trimmed()))
+        and bytes - (was.history.row((plan_id, key.1 - 1))?.history_bytes else 0)
+          > max_history_bytes)
+  }
+}
+
 // The receipt that the viewer was given for this change, if they've sent it before.
 fn State.first_receipt(self, tx: Tx, viewer: Viewer, change: Change) -> Text? {
-  (_, entry) = try @history.find(it => it.change, (viewer.plan_id, tx.user_id, change.id))
-  sent = entry.change else panic("no entry is trimmed yet")
+  ((_, revision), entry) =
+    try @history.find(it => it.change, (viewer.plan_id, tx.user_id, change.id))
+  (some(sent), some(first)) = (entry.change, entry.receipt)
+    else fail error.conflict("That id was merged as revision {revision}.", code: "already_merged")
+
   earlier = json.try_decode<Change>(sent) else panic("submit saved it as JSON")
   if earlier != change {
     fail error.conflict("You've used that id for a different change.", code: "id_reused")
   }
 
-  entry.receipt
+  first
 }

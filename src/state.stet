@@ -34,8 +34,11 @@ pub data Entry {
   at: Moment,
   change: Text?,
   receipt: Text?,
-  history_bytes: Size,  // the size of this entry's JSON and that of all before it, trimmed or not
+  history_bytes: Size,    // the size of this entry's JSON and that of all before it, trimmed or not
+  oldest_whole: Int = 1,  // the oldest revision that adding this one left untrimmed
 }
+
+fn Entry.trimmed(self) -> Entry { Entry { ..self, change: none, receipt: none } }
 
 data EntryIndexes { change: store.Index<(Text, Text, Text)> }
 
@@ -114,13 +117,30 @@ pub State is saved_state.Stored {
     kept_only_revisions = tx.keeps_rule("only a new revision adds to a history", only_revisions)
     proved require kept_only_revisions
 
-    append_only = history.all_changes(before.history, ((plan_id, _), was, _) => {
-      was is none or not teams.has(plan_id)
+    only_trimmed = history.all_changes(before.history, ((plan_id, revision), was, now) => {
+      earlier = was else return now?.change is not none and now?.receipt is not none
+      not teams.has(plan_id)
+        or (now == earlier.trimmed() and may_trim(before, after, plan_id, revision))
     })
 
-    kept_append_only = tx.keeps_rule("a plan's history is never rewritten", append_only)
-    proved require kept_append_only
+    kept_only_trimmed =
+      tx.keeps_rule("a plan's history is only rewritten to trim what doesn't fit", only_trimmed)
+    proved require kept_only_trimmed
   }
+}
+
+// Whether this change made a later revision, which left no room for this one's entry.
+fn may_trim(before: State, after: State, plan_id: Str, revision: Int) -> Bool {
+  newest = after.plans.read(plan_id, it => it.revision) else return false
+  revision < newest
+    and not before.history.has((plan_id, newest))
+    and after.history.has((plan_id, newest))
+    and after.bytes_through(plan_id, newest) - after.bytes_through(plan_id, revision - 1)
+      > max_history_bytes
+}
+
+fn State.bytes_through(self, plan_id: Str, revision: Int) -> Size {
+  @history.read((plan_id, revision), it => it.history_bytes) else 0
 }
 
 fn is_only_leaving(user_id: Str, earlier: Team, later: Team) -> Bool {

@@ -1,6 +1,8 @@
 // These tests break each rule in `State.rules` on purpose. The routes never do, so nothing else
 // would notice if a rule were weakened or removed.
 import random
+import ./samples
+import ./wiring { Device }
 
 fn tx_for(user_id: Str) -> Tx { saved_state.fake_tx(user_id, Moment.epoch()) }
 
@@ -57,7 +59,7 @@ test "only its team can change a plan" {
   expect not is_allowed("cy", state => state.send("cy", "second"))
 }
 
-test "each revision of a plan is in its history, which is never rewritten" {
+test "each revision of a plan is in its history, and stays there" {
   expect not is_allowed("ann", state => state.plans.put("den", Plan.empty()))
   expect not is_allowed("ann", state => state.plans.remove("den"))
   expect not is_allowed("ann", state => state.history.remove(("den", 1)))
@@ -152,4 +154,59 @@ test "a full history takes each change, and trims as few of the oldest as will d
     is_as_expected = state.history.all().values() == expected
     expect is_as_expected
   }
+}
+
+test "an entry is only rewritten to trim it, by a change that leaves it no room" {
+  // Bo's change leaves no room for the first entry, and enough for the second.
+  before = with_full_history(2, 1, 32_000_000)
+  var after = copy before, tx = tx_for("bo")
+  abuse = each("no change", "more than needed", "newest", "another author", "half", "removed")
+  if abuse != "no change" { after.send("bo", "third") }
+  revision = if abuse == "more than needed" { 2 } else if abuse == "newest" { 3 } else { 1 }
+  expect after.history.update(("den", revision), entry => {
+    entry = entry.trimmed()
+    if abuse == "another author" { entry.author = "bo" }
+    if abuse == "half" { entry.change = "null" }
+  })
+
+  if abuse == "removed" { after.history.remove(("den", 1)) }
+  saved_state.run_rules(before, after, edit tx)
+  expect tx.broken_rule is not none
+}
+
+test "a change that's too large by itself has all the others trimmed" {
+  var state = with_den()
+  state.send("ann", "second")
+  expect state.trim_history("den", 3, 99_000_000) == 3
+  expect state.history.all().values().map(entry => entry.bytes()) == [0, 0]
+}
+
+test "a trimmed change's id is refused to its author, whatever the edits, and free for others" {
+  var state = with_full_history(2, 2, 32_000_000)
+  state.send("ann", "third")
+  state.send("ann", "fourth")
+  again = Change { id: "2", base: each(0, 4, 99) }
+  expect state.submit(tx_for("ann"), state.admit("ann", "den"), again) fails e
+    and e.code == "already_merged"
+    and "{e}".contains("revision 2")
+  expect state.history.size() == 4
+  state.send("bo", "2")
+  expect state.history.size() == 5
+}
+
+test "a change from a trimmed base is merged as it would have been" {
+  var full = with_full_history(2, 2, 32_000_000), roomy = with_full_history(2, 2, 1000)
+  (viewer, tx) = (full.admit("bo", "den"), tx_for("bo"))
+  for change in [
+    Change { id: "build", base: 2, edits: samples.theater_edits() },
+    Change {
+      id: "late",
+      base: 1,
+      edits: [samples.remove_device("tv"), samples.add_device("vcr", Device {})],
+    },
+  ] {
+    expect full.submit(tx, viewer, change) == roomy.submit(tx, viewer, change)
+  }
+
+  expect full.history.get(("den", 2))?.bytes() == 0 and full.plan(viewer) == roomy.plan(viewer)
 }
