@@ -346,6 +346,20 @@ test "an activity that an acceptance overwrites is kept" with scenarios {
   })
 }
 
+test "a preview of a repeat gets the first receipt, and one of a used id is refused"
+    with scenarios {
+  with_anns_switch((ann, bob, plan) => {
+    _ = send(ann, plan, "to the switch", 2, [save_movie("switch", "vista")])
+    _ = send(bob, plan, "flat", 1, [save_movie("tv", "flat")])
+    choice = Change { id: "choice", base: 4, accept: [1] }
+    receipt = ann.post("{plan}/changes", json.encode(choice))
+    expect ann.post("{plan}/preview", json.encode(choice)).body == receipt.body
+
+    other = ann.post("{plan}/preview", json.encode(Change { ..choice, edits: [cable_a()] }))
+    expect other.status() == 409 and other.text_at("error") == "id_reused"
+  })
+}
+
 // The next two tests find each route by themselves, starting from this household. A change's id
 // has the household's name in it, so that they make up new ids, and aren't refused for reusing one.
 fn set_up_customer(name: Str) -> Customer {

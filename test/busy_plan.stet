@@ -87,10 +87,12 @@ fn check_plan(api: web.Client, plan: Str, receipts: [Text]) {
     if not is_right { panic("the wrong entries are trimmed") }
   }
 
-  (status, refusal) = post(api, plan, "changes", change_for(1))
-  if status != 409 or not refusal.contains("already_merged") { panic("it isn't already merged") }
-  if post(api, plan, "changes", change_for(41)) != (200, receipts[40]) {
-    panic("the newest receipt is lost")
+  for route in ["preview", "changes"] {
+    (status, refusal) = post(api, plan, route, change_for(1))
+    if status != 409 or not refusal.contains("already_merged") { panic("it isn't already merged") }
+    if post(api, plan, route, change_for(41)) != (200, receipts[40]) {
+      panic("the newest receipt is lost")
+    }
   }
 
   if api.get_json<Shown>("/plans/{plan}").revision != 41 { panic("a repeat was merged") }
