@@ -1,5 +1,6 @@
 // These tests run the real server on a simulated network, disk and clock.
 import json
+import random
 import tasks
 import server/access_test { Customer }
 import server/request_search
@@ -357,6 +358,26 @@ test "a preview of a repeat gets the first receipt, and one of a used id is refu
 
     other = ann.post("{plan}/preview", json.encode(Change { ..choice, edits: [cable_a()] }))
     expect other.status() == 409 and other.text_at("error") == "id_reused"
+  })
+}
+
+test "whatever is sent, its preview got the same answer" (seed: u64) with scenarios {
+  with_server(() => {
+    (ann, bo) = (sign_up("ann"), sign_up("bo"))
+    plan = new_theater(ann)
+    _ = let_in(ann, plan, "bo")
+
+    // With so few ids and bases, there are repeats, used ids and bases that don't exist yet.
+    var rng = random.new(seed)
+    for _ in 0..12 {
+      client = if rng.below(2) == 0 { ann } else { bo }
+      proposals = List.filled(rng.below(2), connect("games", "console.out", "amp.in1"))
+      change =
+        json.encode(Change { id: "{rng.below(3)}", base: 3 * rng.below(2), edits: proposals })
+      (shown, given) =
+        (client.post("{plan}/preview", change), client.post("{plan}/changes", change))
+      expect shown.status() == given.status() and shown.body == given.body
+    }
   })
 }
 

@@ -1,5 +1,8 @@
 // The route that previews a change. It's a `read`, so the compiler checks that it saves nothing.
+import error
+import json
 import server/http { Request, SignedIn }
+import server/saved_state { Tx }
 import server/verbs { Verbs }
 import ./change_routes { max_change_bytes }
 import ./edits { Change }
@@ -23,4 +26,29 @@ pub fn previewed(state: State, caller: SignedIn<Text>, plan_id: Str, change: Cha
   }
 
   receipt.work_out(state.plan(state.reader(caller, plan_id)), change).1
+}
+
+type Answer = receipt(Text) | refused(error.Error)
+
+// Whatever is stored, a preview gets the receipt or the refusal that sending would. Nothing calls
+// this.
+pub fn preview_gets_what_sending_gets(
+  edit state: State,
+  caller: SignedIn<Text>,
+  tx: Tx,
+  plan_id: Str,
+  change: Change,
+) -> ProofOnly<Bool> fails nothing {
+  require tx.user_id == caller.id
+  claim result
+
+  shown = Answer.receipt(json.encode(previewed(state, caller, plan_id, change))) catch refusal {
+    :refused(refusal)
+  }
+
+  given = Answer.receipt(state.submit(tx, state.writer(tx, plan_id), change)) catch refusal {
+    :refused(refusal)
+  }
+
+  proof_only(identical(shown, given))
 }
