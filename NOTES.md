@@ -6,6 +6,9 @@
   alternatives are invitations, or a quota of bytes for each account.
 - **Should an accepted `disconnect` keep the cable that it pulls out?** It doesn't, since it puts
   nothing in that cable's place, and only devices and activities were asked to be kept when removed.
+- **Should a receipt have a limit on its size?** It has none, so one of more than about 50 MB can be
+  previewed, but sending it runs out of the request's memory and gets 413. That took 70 replacements in
+  one change, each of which moved 35 cables that carry 64 very long formats.
 
 ## Rules that must always hold
 1. A port never holds two cables in the accepted plan.
@@ -52,6 +55,8 @@ History:
 - A trimmed entry keeps its revision, author and time. Nothing else ever rewrites an entry.
 - When its author sends its id again, whatever the edits, they get 409 `already_merged`, with the
   revision in the message. Trimming has no effect on how an old base is merged.
+- A preview gets the answer that sending would get: the first receipt for a repeat, and the same 409 for
+  a used id or at 10,000 changes. Only running out of time may differ.
 
 Wiring and tracing:
 - Names are compared exactly, so "HDMI" isn't "hdmi".

@@ -71,7 +71,7 @@ api $PLAN/changes --json '{"id": "choose", "base": 2, "accept": [1]}'
 | `POST /plans/:id/installers` | Lets in `{"name": …}`. Only for the owner |
 | `DELETE /plans/:id/installers/:user_id` | The owner removes an installer, or an installer leaves |
 | `POST /plans/:id/changes` | Merges a change, and returns its receipt |
-| `POST /plans/:id/preview` | Returns the receipt that a new change would get now |
+| `POST /plans/:id/preview` | Returns the receipt or the refusal that sending the change would get now |
 | `GET /plans/:id/changes?after=REVISION` | Who changed what since then. Ask again while `has_more`. Past 32 MB, the oldest have a null `change` and `receipt` |
 | `GET /plans/:id/activities`, `…/activities/:name` | Traces all activities, or one |
 
@@ -157,12 +157,12 @@ request and writing a value as JSON are only tested.
   faults and racing requests.
 
 **6. Previews.**
-- Proved: a preview and a new change work out their receipts by the same function of the stored plan.
-  An activity is in `breaks` just if it traced as working, is still there, and no longer does. The
-  compiler checks that a preview saves nothing.
+- Proved: a preview gets the very receipt or refusal that sending the change would, including for a
+  repeat, a used id and the 10,001st change. An activity is in `breaks` just if it traced as working, is
+  still there, and no longer does. The compiler checks that a preview saves nothing.
 - An activity that was already `too_complex` is never in `breaks`, even if it really worked.
-- A preview treats every change as new. It may succeed where the change is refused for a used id, a
-  full history or taking too long, and it doesn't give a repeat its first receipt.
+- The server's own limits aren't covered. A preview may succeed where sending runs out of time, memory
+  or disk.
 
 **7. Who may see and change a plan.**
 - Proved for every route: nobody outside a plan's team changes it or its history, and an installer

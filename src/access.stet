@@ -165,19 +165,10 @@ pub fn State.submit(edit self, tx: Tx, viewer: Viewer, change: Change) -> Text {
     succeeds
   }
 
-  if @first_receipt(tx, viewer, change) is some(first) { return first }
-
-  before = @plan(viewer)
-  (after, worked_out) = receipt.work_out(before, change)
-  if after.revision > max_revisions {
-    fail error.conflict(
-      "This plan's history is full, so copy it to a new plan.",
-      code: "history_full",
-    )
-  }
-
-  (sent, reply) = (json.encode(change), json.encode(worked_out))
-  history_bytes = @bytes_through(viewer.plan_id, before.revision) + sent.size + reply.size
+  (reply, merged) = @decide(viewer, tx.user_id, change)
+  after = merged else return reply
+  sent = json.encode(change)
+  history_bytes = @bytes_through(viewer.plan_id, after.revision - 1) + sent.size + reply.size
   oldest_whole = @trim_history(viewer.plan_id, after.revision, history_bytes)
   entry = Entry {
     author: tx.user_id,
@@ -192,6 +183,27 @@ pub fn State.submit(edit self, tx: Tx, viewer: Viewer, change: Change) -> Text {
   @history.insert((viewer.plan_id, after.revision), entry)
   @plans.put(viewer.plan_id, after)
   reply
+}
+
+// The receipt or the refusal that the viewer would get by sending this change now.
+pub fn State.preview(self, viewer: Viewer, change: Change) -> Text {
+  @decide(viewer, viewer.user_id, change).0
+}
+
+// Returns a change's receipt as JSON, and the plan to save unless it's a repeat. Every refusal
+// belongs here, so that a preview gets it too.
+fn State.decide(self, viewer: Viewer, author: Str, change: Change) -> (Text, Plan?) {
+  if @first_receipt(viewer, author, change) is some(first) { return (first, none) }
+
+  (after, worked_out) = receipt.work_out(@plan(viewer), change)
+  if after.revision > max_revisions {
+    fail error.conflict(
+      "This plan's history is full, so copy it to a new plan.",
+      code: "history_full",
+    )
+  }
+
+  (json.encode(worked_out), after)
 }
 
 // Makes room for revision `next`, whose entry will bring the history to `history_bytes` in all.
@@ -224,10 +236,11 @@ spec fn trims_only_excess(was: State, now: State, plan_id: Text, next: Int, byte
   }
 }
 
-// The receipt that the viewer was given for this change, if they've sent it before.
-fn State.first_receipt(self, tx: Tx, viewer: Viewer, change: Change) -> Text? {
-  ((_, revision), entry) =
-    try @history.find(it => it.change, (viewer.plan_id, tx.user_id, change.id))
+// The receipt that its author was given for this change, if they've sent it before.
+fn State.first_receipt(self, viewer: Viewer, author: Str, change: Change) -> Text? {
+  claim @has_merged(viewer.plan_id, author, change.id) == (fails or result is not none)
+
+  ((_, revision), entry) = try @history.find(it => it.change, (viewer.plan_id, author, change.id))
   (some(sent), some(first)) = (entry.change, entry.receipt)
     else fail error.conflict("That id was merged as revision {revision}.", code: "already_merged")
 

@@ -1,12 +1,10 @@
 // The route that previews a change. It's a `read`, so the compiler checks that it saves nothing.
 import error
-import json
-import server/http { Request, SignedIn }
+import server/http { Request, Response, SignedIn }
 import server/saved_state { Tx }
 import server/verbs { Verbs }
 import ./change_routes { max_change_bytes }
 import ./edits { Change }
-import ./receipt { Receipt }
 import ./state { database, State }
 
 pub fn add_routes(edit router: http.Router<Text>) {
@@ -15,17 +13,12 @@ pub fn add_routes(edit router: http.Router<Text>) {
   })
 }
 
-fn preview(caller: SignedIn<Text>, request: Request, plan_id: Str, change: Change) -> Receipt {
-  database.read(request, state => previewed(state, caller, plan_id, change))
+fn preview(caller: SignedIn<Text>, request: Request, plan_id: Str, change: Change) -> Response {
+  http.json(200, database.read(request, state => previewed(state, caller, plan_id, change)))
 }
 
-// The receipt that a new change would get now.
-pub fn previewed(state: State, caller: SignedIn<Text>, plan_id: Str, change: Change) -> Receipt {
-  claim if succeeds {
-    identical(result, receipt.work_out(state.plan(state.reader(caller, plan_id)), change).1)
-  }
-
-  receipt.work_out(state.plan(state.reader(caller, plan_id)), change).1
+pub fn previewed(state: State, caller: SignedIn<Text>, plan_id: Str, change: Change) -> Text {
+  state.preview(state.reader(caller, plan_id), change)
 }
 
 type Answer = receipt(Text) | refused(error.Error)
@@ -42,7 +35,7 @@ pub fn preview_gets_what_sending_gets(
   require tx.user_id == caller.id
   claim result
 
-  shown = Answer.receipt(json.encode(previewed(state, caller, plan_id, change))) catch refusal {
+  shown = Answer.receipt(previewed(state, caller, plan_id, change)) catch refusal {
     :refused(refusal)
   }
 

@@ -5,7 +5,6 @@ part of state
 import ./activity_routes { AllTraces, OneTrace }
 import ./plan_routes { ShownPlan }
 import ./preview_routes
-import ./receipt { Receipt }
 
 // Each route that reads one plan's contents. Add a case for each new one.
 pub type Read = show | trace_all | trace_one(Text) | preview(Change)
@@ -14,7 +13,7 @@ type Answer =
   | shown(ShownPlan)
   | all_traces(AllTraces)
   | one_trace(OneTrace)
-  | previewed(Receipt)
+  | previewed(Text)
   | refused(error.Error)
 
 fn State.answer(
@@ -41,8 +40,9 @@ fn is_outsider(team: Team?, user_id: Str) -> Bool {
   team is not some(it) or (it.owner != user_id and not it.installers.has(user_id))
 }
 
-// Making, changing or deleting someone else's plan makes no difference to any answer, even to a
-// refusal, and even if that's the plan that the caller asks for.
+// Making, changing or deleting someone else's plan, or any entry of its history, makes no
+// difference to any answer, even to a refusal, and even if that's the plan that the caller asks
+// for.
 pub fn hidden_plan_changes_no_answer(
   edit state: State,
   everyone: members.Members,
@@ -51,6 +51,8 @@ pub fn hidden_plan_changes_no_answer(
   asked: Read,
   hidden_id: Text,
   other: (Team, Plan)?,
+  revision: Int,
+  entry: Entry?,
 ) -> ProofOnly<Bool> fails nothing {
   claim result
 
@@ -65,6 +67,12 @@ pub fn hidden_plan_changes_no_answer(
   } else {
     state.teams.remove(hidden_id)
     state.plans.remove(hidden_id)
+  }
+
+  if entry is some(it) {
+    state.history.put((hidden_id, revision), it)
+  } else {
+    state.history.remove((hidden_id, revision))
   }
 
   after = state.answer(everyone, caller, asked_id, asked)

@@ -88,6 +88,10 @@ test "a plan's history has a quota of revisions" {
   var state = with_den()
   for revision in 2..=10_000 { state.send("ann", "{revision}") }
   expect state.send("ann", "one more") fails error.Error { status: 409, .. }
+  viewer = state.admit("ann", "den")
+  expect state.preview(viewer, Change { id: "one more", base: 0 }) fails e
+    and e.code == "history_full"
+  expect state.preview(viewer, Change { id: "10000", base: 0 }) succeeds
 }
 
 test "paging through a history gives each later revision once, in order" {
