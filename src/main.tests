@@ -370,7 +370,8 @@ test "whatever is sent, its preview got the same answer" (seed: u64) with scenar
     // With so few ids and bases, there are repeats, used ids and bases that don't exist yet.
     var rng = random.new(seed)
     for _ in 0..12 {
-      client = if rng.below(2) == 0 { ann } else { bo }
+      var client = if rng.below(2) == 0 { ann } else { bo }
+      if rng.below(2) == 0 { client = client.with_header("idempotency-key", "key") }
       proposals = List.filled(rng.below(2), connect("games", "console.out", "amp.in1"))
       change =
         json.encode(Change { id: "{rng.below(3)}", base: 3 * rng.below(2), edits: proposals })

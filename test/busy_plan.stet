@@ -54,9 +54,11 @@ fn change_for(revision: Int) -> Text {
   json.encode(Change { id: "{revision}", base: revision - 1, edits: proposals })
 }
 
-// Returns the reply's status and its body.
-fn post(api: web.Client, plan: Str, route: Str, change: Str) -> (Int, Text) {
-  request = web.Request { method: "POST", body: :bytes("application/json", change.bytes) }
+// Sends a revision's change as a client that retries would, and returns the status and the body.
+fn post(api: web.Client, plan: Str, route: Str, revision: Int) -> (Int, Text) {
+  (change, key) = (change_for(revision), "key-{revision}")
+  headers = [("idempotency-key", key[..])]
+  request = web.Request { method: "POST", headers, body: :bytes("application/json", change.bytes) }
   :response(reply) = api.send("/plans/{plan}/{route}", request) else panic("there's no reply")
   (reply.status, reply.body.utf8_lossy())
 }
@@ -88,11 +90,9 @@ fn check_plan(api: web.Client, plan: Str, receipts: [Text]) {
   }
 
   for route in ["preview", "changes"] {
-    (status, refusal) = post(api, plan, route, change_for(1))
+    (status, refusal) = post(api, plan, route, 1)
     if status != 409 or not refusal.contains("already_merged") { panic("it isn't already merged") }
-    if post(api, plan, route, change_for(41)) != (200, receipts[40]) {
-      panic("the newest receipt is lost")
-    }
+    if post(api, plan, route, 41) != (200, receipts[40]) { panic("the newest receipt is lost") }
   }
 
   if api.get_json<Shown>("/plans/{plan}").revision != 41 { panic("a repeat was merged") }
@@ -102,7 +102,7 @@ fn main() {
   var server = built_server.start(), receipts = List<Text>()
   (api, plan) = built_server.new_plan()
   for revision in 1..=41 {
-    (status, receipt) = post(api, plan, "changes", change_for(revision))
+    (status, receipt) = post(api, plan, "changes", revision)
     if status != 200 { panic("a change is refused") }
     receipts.push(receipt)
   }
