@@ -47,6 +47,7 @@ Merging:
   Ordinary edits keep no such alternative.
 - A change's id is its author's own, and lasts as long as the plan. Using it for a different change
   gets 409. Every new change makes a revision, even if all of it is held.
+- Only its id marks a change as a repeat. An `idempotency-key` header on it is ignored.
 - After 5,000 different names, a plan forgets when each was changed. Edits from before that are held.
 
 History:

@@ -1,6 +1,7 @@
 // The routes that change a plan and show its history.
 import json { Json, RawJson }
 import server/http { Request, Response, SignedIn }
+import server/rules
 import server/verbs { Verbs }
 import ./accounts { Person }
 import ./edits { Change }
@@ -16,8 +17,9 @@ pub fn add_routes(edit router: http.Router<Text>) {
   })
 }
 
+// A change's own id settles what a repeat gets, so the library mustn't keep or replay the reply.
 fn submit(caller: SignedIn<Text>, request: Request, plan_id: Str, change: Change) -> Response {
-  database.write(request, caller, (state, tx) => {
+  database.write(request, rules.caller(caller).ignore_idempotency_key(), (state, tx) => {
     http.json(200, state.submit(tx, state.writer(tx, plan_id), change))
   })
 }
