@@ -1,9 +1,9 @@
 # Notes
 
 ## Open questions
-- **Should anyone be able to join?** They can, and histories are kept in memory. One account can take
-  about 700 MB of it with 13 MB of requests, so a few could leave no room for anyone's changes. The
-  alternatives are invitations, or a quota of bytes for each account.
+- **Should wrong join codes be slowed down?** They aren't, since no limit was asked for, so a short code
+  can be guessed. Nor is there a quota of bytes for an account: whoever has the code can still fill 20
+  plans' histories, which is about 700 MB of memory.
 - **Should an accepted `disconnect` keep the cable that it pulls out?** It doesn't, since it puts
   nothing in that cable's place, and only devices and activities were asked to be kept when removed.
 - **Should a receipt have a limit on its size?** It has none, so one of more than about 50 MB can be
@@ -93,7 +93,10 @@ People:
 - A server holds many plans. Whoever makes one owns it, and lets installers in by name.
 - Installers may choose between alternatives. Only letting people in, removing others and deleting the
   plan are kept for the owner.
-- Anyone can join, and an owner can let in any member without asking them. Others get 404 for a plan.
+- If `JOIN_CODE` is set, joining needs exactly that text as `code`. Any other body gets 403 `wrong_code`,
+  whether or not the name is taken, and no account is made. Logging in needs no code.
+- An empty `JOIN_CODE` stops the server from starting. Without the setting, anyone can join.
+- An owner can let in any member without asking them. Others get 404 for a plan.
 - Closing an account deletes the plans that it owns. Its changes to other plans stay, without its name.
 
 Quotas, past which the whole request is refused:

@@ -9,6 +9,10 @@ activities to the inputs that make them work, or to the cable or device that pre
 
 `HOST`, `PORT` and `DATA` change those, and `HOSTS` lists the names that it answers to.
 
+**Set `JOIN_CODE` on any server that strangers can reach.** Joining then needs the same text as `"code"`
+in its body. Without it anyone can join, and one account can take about 700 MB of memory. Choose a long
+code, since wrong guesses aren't slowed down.
+
 ## A first plan
 This uses curl and python3. Join, and make a plan:
 
@@ -186,5 +190,5 @@ request and writing a value as JSON are only tested.
   change's ordinary edits was applied to it. Cables are under rule 3.
 - Only tested: how those alternatives are numbered, and that nothing else is kept as `displaced`.
 
-The quotas on plans, teams and histories are only tested, as is that the built server handles the
-largest plan, trims its history and survives a kill.
+The join code and the quotas on plans, teams and histories are only tested, as is that the built server
+handles the largest plan, trims its history and survives a kill.

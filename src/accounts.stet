@@ -1,5 +1,8 @@
 // Signing up, logging in and leaving.
+import error
 import json { Json }
+import settings
+import sha256
 import server/account
 import server/http { Anyone, NoLimit, Request, Response, SignedIn }
 import server/members
@@ -19,8 +22,32 @@ pub fn add_routes(edit router: http.Router<Text>) {
   members.on_removed(edit router, database, State.remove_member)
 }
 
-// server/members limits the rate of these two itself.
+// What someone has to know in order to join. It's kept as a hash, so that comparing it doesn't give
+// away its length. There's none if anyone may join.
+pub type JoinCode { hash: [u8; 32]? = none }
+
+pub fn JoinCode.from_settings() -> JoinCode {
+  // `settings.secret` would take an empty value for none, and so let anyone join.
+  code = Env.get("JOIN_CODE") else return JoinCode {}
+  if code.is_empty() { fail settings.invalid("JOIN_CODE", "can't be empty") }
+  JoinCode { hash: sha256.sha256(code) }
+}
+
+fn JoinCode.admits(self, request: Request) -> Bool {
+  hash = @hash else return true
+
+  // A body whose "code" is missing or can't be read doesn't have the right one.
+  sent = account.text_in(request, "code") catch _ { return false }
+  sha256.constant_time_eq(sha256.sha256(sent), hash)
+}
+
+// server/members limits the rate of sign-ups and logins itself.
 fn join(_: Anyone<NoLimit>, request: Request) -> Response {
+  // This comes first, or a stranger could tell which names are taken.
+  if not settings.Given<JoinCode>.get().admits(request) {
+    fail error.forbidden("You need this server's code to join.", code: "wrong_code")
+  }
+
   members.sign_up_by_name(request, database)
 }
 

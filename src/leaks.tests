@@ -1,4 +1,5 @@
 // Plays a scene with a secret and without it, and compares all that outsiders are sent.
+import settings
 import server/http
 import server/members
 import server/saved_state
@@ -22,7 +23,8 @@ fn add_routes(edit router: http.Router<Text>) {
 }
 
 fn main() {
-  with saved_state.Store = database.open() {
+  join_code = accounts.JoinCode.from_settings()
+  with settings.Given = settings.give(join_code), saved_state.Store = database.open() {
     http.serve(
       "127.0.0.1",
       8090,

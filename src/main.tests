@@ -4,7 +4,7 @@ import random
 import tasks
 import server/access_test { Customer }
 import server/request_search
-import server/scenarios { Reply, TestClient, day, kill, start, wait }
+import server/scenarios { Reply, TestClient, anonymous, day, kill, start, wait }
 import ./activity { Activity, Signal }
 import ./clients { choose, let_in, log_in, new_theater, send, sign_up }
 import ./edits { Change, Edit, Named }
@@ -379,6 +379,46 @@ test "whatever is sent, its preview got the same answer" (seed: u64) with scenar
         (client.post("{plan}/preview", change), client.post("{plan}/changes", change))
       expect shown.status() == given.status() and shown.body == given.body
     }
+  })
+}
+
+// `rest` is any further members of the body.
+fn join(name: Str, rest: Str) -> Reply {
+  anonymous().post("/join", "\{\"name\":\"{name}\",\"password\":\"{name} password\"{rest}\}")
+}
+
+test "once there's a code, joining needs it, and logging in doesn't" with scenarios {
+  with_server(() => {
+    expect join("ann", `,"code":"none is needed"`).status() == 200
+    start(["JOIN_CODE=open the basement"])
+    for wrong in [
+      "",
+      `,"code":"Open the basement"`,
+      `,"code":"open the basement "`,
+      `,"code":"open"`,
+      `,"code":""`,
+      `,"code":null`,
+      `,"code":7`,
+      `,"code":"open the basement\u0000"`,
+    ] {
+      (free, taken) = (join("cat", wrong), join("ann", wrong))
+      expect free.status() == 403 and taken.status() == 403 and free.body == taken.body
+    }
+
+    right = `,"code":"open the basement"`
+    cat = scenarios.as_user("cat").with_login(join("cat", right))
+    expect cat.get("/plans").status() == 200 and log_in("ann").get("/plans").status() == 200
+    expect join("ann", right).status() == 409
+
+    form = "name=dan&password=dan+password&code=open+the+basement"
+    expect anonymous().post("/join", form, :form).status() == 200
+  })
+}
+
+test "an empty code stops the server from starting" with scenarios {
+  scenarios.run(main, autostart: false, () => {
+    ended = scenarios.run_command("JOIN_CODE=")
+    expect ended.exit_code == 2 and ended.stderr.contains("JOIN_CODE")
   })
 }
 
