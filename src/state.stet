@@ -117,10 +117,17 @@ pub State is saved_state.Stored {
     kept_only_revisions = tx.keeps_rule("only a new revision adds to a history", only_revisions)
     proved require kept_only_revisions
 
+    is_kept = history.all_changes(before.history, ((plan_id, _), was, now) => {
+      was is none or now is not none or not teams.has(plan_id)
+    })
+
+    kept_is_kept = tx.keeps_rule("an entry lasts as long as its plan", is_kept)
+    proved require kept_is_kept
+
     only_trimmed = history.all_changes(before.history, ((plan_id, revision), was, now) => {
-      earlier = was else return now?.change is not none and now?.receipt is not none
-      not teams.has(plan_id)
-        or (now == earlier.trimmed() and may_trim(before, after, plan_id, revision))
+      later = now else return true
+      earlier = was else return later.change is not none and later.receipt is not none
+      later == earlier.trimmed() and may_trim(before, after, plan_id, revision)
     })
 
     kept_only_trimmed =
