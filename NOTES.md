@@ -1,6 +1,10 @@
 # Notes
 
 ## Open questions
+- **Should cables be held if the box that's accepted with them is no longer an alternative?** They aren't.
+  If I accept a box and its cables, and someone has meanwhile discarded the box, it gets
+  `no_such_alternative` and isn't held. The plan no longer knows what it was, so the cables that I chose
+  go into whichever box has the name.
 - **Should wrong join codes be slowed down?** They aren't, since no limit was asked for, so a short code
   can be guessed. Nor is there a quota of bytes for an account: whoever has the code can still fill 20
   plans' histories, which is about 700 MB of memory.
@@ -35,7 +39,6 @@ Merging:
   each later connection of that change, laid or accepted, with an end on that device. Its reason is
   `device_held`, ahead of any other, and names the `from` device if both are held. A cable that's
   already as asked is `unchanged`. No other held step holds the rest, and other changes are unaffected.
-- Accepting an id that gets `no_such_alternative` isn't such an attempt.
 - A replacement moves its cables at once, so one may take a port that a later edit of the change wants.
 - An edit that names a missing device or port is held too. A malformed change gets 400 as a whole.
 - An alternative stays until it's accepted or discarded. Its `reason` is why it was set aside then.

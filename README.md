@@ -182,7 +182,8 @@ request and writing a value as JSON are only tested.
   stands held. So if it asks for a box, then has a cable to it applied, and asks nothing more of that
   device, the box of that name in the saved plan is the one that it asked for.
 - Only tested: that no other cable is held for this, and the `reason`.
-- This is about one change. A cable that's sent in another goes to whichever box then has the name.
+- This is about one change. A cable that's sent in another goes to whichever box then has the name, and
+  so does one that follows an acceptance that got `no_such_alternative`.
 
 **9. Accepting loses nothing.**
 - Proved: after a change, each device and activity that the plan had or the change put there is still in
