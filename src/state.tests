@@ -140,6 +140,7 @@ fn as_trimmed(whole: [Entry]) -> List<Entry> {
 }
 
 test "a full history takes each change, and trims as few of the oldest as will do" (seed: u64) {
+  set_time_limit(5m)
   var rng = random.new(seed), tx = tx_for("bo")
   revisions = 1 + rng.below(6)
   var state = with_full_history(revisions, 1 + rng.below(revisions), 32_000_000 - rng.below(400))
