@@ -1,6 +1,9 @@
 // Compares the tracer with a slow model on small, tangled plans. The model tries every setting of
 // every device, and lets the formats flow forward from the source.
+import codec
+import json
 import random
+import sha256
 import ./activity { Activity, Clash, ConversionAtDevice, Fault, FormatAtDevice, Link, Signal }
 import ./search { Budget, Network }
 import ./trace { Setup }
@@ -403,4 +406,30 @@ test "signals that each work alone either agree on short routes, or have a real 
   for signals in sound.chunks(4) {
     check_against_model(wiring, Activity { signals: copy signals }, settings)
   }
+}
+
+// ## Plans with no zones
+
+// The models allow any of the routes that tie, and don't count steps. This pins both, by a hash of
+// what the last build without zones answered.
+test "plans with no zones are traced exactly as they were before there were any" {
+  var rng = random.new(1), answers = ""
+  for number in 0..200 {
+    wiring = random_wiring(edit rng, 20 + number % 5 * 15)
+    signals = List.filled_by(24, _ => random_signal(edit rng))
+    sound = signals.filter(signal => faults_in(wiring, [signal]).is_empty())
+    for chunk in signals[..6].chunks(2).list() + sound.chunks(4).list() {
+      for steps in [20_000, rng.below(100), rng.below(1000)] {
+        found = trace.trace_activity(Network(wiring), Activity { signals: copy chunk }, steps)
+        answers.add(json.encode(found))
+      }
+    }
+  }
+
+  for kind in ["working", "not_converted", "needs_two_inputs", "too_complex"] {
+    expect answers.count(kind) > 100
+  }
+
+  expect codec.hex(sha256.sha256(answers))
+    == "cffd04eea1c6f1f3cace03c20799aa4dd0d48d9b43d446897c9497c5dc98a46b"
 }

@@ -17,13 +17,19 @@ pub fn start() -> exec.Child {
   server
 }
 
-// Joins as Ann, and returns her client and the id of a new plan.
-pub fn new_plan() -> (web.Client, Text) {
+// Joins or logs in as Ann, and returns her client.
+pub fn as_ann(route: Str) -> web.Client {
   url = settings.url("URL") else panic("URL isn't set")
   var api = web.Client { site: web.site(url) }
   login = Login { name: "ann", password: "a long password" }
-  token = api.post_json<Joined>("/join", json.encode(login)).token
+  token = api.post_json<Joined>("/{route}", json.encode(login)).token
   api.auth = web.bearer_from_secret(copy token, url)
+  api
+}
+
+// Joins as Ann, and returns her client and the id of a new plan.
+pub fn new_plan() -> (web.Client, Text) {
+  api = as_ann("join")
   plan = api.post_json<Created>("/plans", `{"title":"Basement"}`).id
   (api, plan)
 }

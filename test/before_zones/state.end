@@ -1,0 +1,2 @@
+
+3730475271 10178 9 2 4673
