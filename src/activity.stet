@@ -10,7 +10,7 @@ pub data Signal { from: Name, to: Name, format: Name, arrives_as: Name? }
 
 pub fn Signal.needed(self) -> Name { @arrives_as else @format }
 
-pub type Signals = List<Signal> where 1 <= it.size <= 8, "must have 1 to 8 signals"
+pub type Signals = List<Signal> where 1 <= it.size <= 16, "must have 1 to 16 signals"
 pub data Activity is Json { signals: Signals }
 
 // One cable of a route, and the format that the signal has there.

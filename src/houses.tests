@@ -72,10 +72,10 @@ test "an extender that's replaced is blamed for the conversion that it used to m
     == :blocked(Blocked { faults: [:not_converted(lost)] })
 }
 
-// From one to eight signals, to any of the rooms.
+// From one to 16 signals, to any of the rooms.
 fn some_signals(edit rng: random.Rng, grades: Int, rooms: Int) -> List<Signal> {
   pool = formats_of("picture", grades) + formats_of("sound", grades)
-  List.filled_by(1 + rng.below(8), _ => {
+  List.filled_by(1 + rng.below(16), _ => {
     signal("player", "tv{rng.below(rooms)}", pool[rng.below(pool.size)])
   })
 }

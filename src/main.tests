@@ -193,6 +193,22 @@ test "a change with one malformed edit is refused as a whole" with scenarios {
   })
 }
 
+test "an activity can have 16 signals, and no more" with scenarios {
+  with_server(() => {
+    ann = sign_up("ann")
+    plan = new_theater(ann)
+    count = each(16, 17)
+    signals = List.filled(count, `{"from":"player","to":"tv","format":"vista"}`).join(",")
+    save = `{"op":"save_activity","name":"party","activity":{"signals":[` + signals + "]}}"
+    reply = ann.post("{plan}/changes", `{"id":"party","base":1,"edits":[` + save + "]}")
+    if count == 16 {
+      expect reply.int_at("traces.party.routes.size") == 16
+    } else {
+      expect reply.status() == 400 and ann.get(plan).int_at("revision") == 1
+    }
+  })
+}
+
 test "an old session needs the password to delete the account" with scenarios {
   with_server(() => {
     ann = sign_up("ann")
