@@ -438,6 +438,75 @@ test "an empty code stops the server from starting" with scenarios {
   })
 }
 
+// Ann owns a plan that Bob installs, whose revision 1 has the sample's three rooms.
+fn with_three_rooms(scene: fn(TestClient, TestClient, Str)) {
+  with_server(() => {
+    (ann, bob) = (sign_up("ann"), sign_up("bob"))
+    plan = "/plans/{ann.post("/plans", `{"title":"House"}`).text_at("id")}"
+    _ = let_in(ann, plan, "bob")
+    expect send(ann, plan, "rooms", 0, samples.three_rooms_edits()).int_at("revision") == 1
+    scene(ann, bob, plan)
+  })
+}
+
+// Replaces the matrix with the same device but for `zones`, which is JSON and needn't be valid.
+fn send_zones(client: TestClient, plan: Str, base: Size, zones: Str) -> Reply {
+  plain = Change { id: "zones {base}", base, edits: [replace_device("mx", samples.matrix())] }
+  client.post(
+    "{plan}/changes",
+    json.encode(plain).replace(`"model"`, `"zones":` + zones + `,"model"`),
+  )
+}
+
+test "a device is shown with its zones, if it has any, after a restart too" with scenarios {
+  with_three_rooms((ann, _, plan) => {
+    zones = `{"patio":{"outputs":["o2","o1"],"inputs":["i2"]},"yard":{"outputs":["o3"]}}`
+    expect send_zones(ann, plan, 1, zones).json_at("edits.0") == simply_applied
+    kill()
+    start([])
+    expect ann.get(plan).json_at("devices.mx.zones") == zones
+
+    expect send_zones(ann, plan, 2, "\{\}").json_at("edits.0") == simply_applied
+    expect not ann.get(plan).body.contains("zones")
+    plain = send(ann, plan, "plain", 3, [replace_device("mx", samples.matrix())])
+    expect plain.text_at("edits.0.result") == "unchanged"
+  })
+}
+
+test "a change with a malformed zone is refused" with scenarios {
+  with_three_rooms((ann, _, plan) => {
+    for zones in [
+      `{"A":{"outputs":[]}}`,
+      `{"A":{"inputs":["i1"]}}`,
+      `{"A":{"outputs":["o1"],"inputs":[]}}`,
+      `{"A":{"outputs":["i1"]}}`,
+      `{"A":{"outputs":["o1"],"inputs":["o1"]}}`,
+      `{"A":{"outputs":["o1"]},"B":{"outputs":["o2","o1"]}}`,
+      `{"A":{"outputs":["o1","o1"]}}`,
+      `{"A":{"outputs":["o1"],"input":["i1"]}}`,
+      `{" ":{"outputs":["o1"]}}`,
+      `{},"zone":{}`,
+    ] {
+      expect send_zones(ann, plan, 1, zones).status() == 400
+    }
+
+    expect ann.get(plan).int_at("revision") == 1
+  })
+}
+
+test "the order of zones and of their ports means nothing" with scenarios {
+  with_three_rooms((ann, _, plan) => {
+    same = send_zones(ann, plan, 1, `{"B":{"outputs":["o2"]},"A":{"outputs":["o1"]}}`)
+    expect same.text_at("edits.0.result") == "unchanged"
+
+    forward = `{"A":{"outputs":["o1","o2"],"inputs":["i1","i2"]}}`
+    backward = `{"A":{"outputs":["o2","o1"],"inputs":["i2","i1"]}}`
+    first = send_zones(ann, plan, 2, forward)
+    expect send_zones(ann, plan, 2, backward).body == first.body
+    expect send_zones(ann, plan, 3, backward).text_at("edits.0.result") == "unchanged"
+  })
+}
+
 // The next two tests find each route by themselves, starting from this household. A change's id
 // has the household's name in it, so that they make up new ids, and aren't refused for reusing one.
 fn set_up_customer(name: Str) -> Customer {
@@ -452,6 +521,9 @@ fn set_up_customer(name: Str) -> Customer {
     samples.replace_device("amp", samples.receiver("a")),
     samples.remove_device("tv"),
     samples.add_device("{name}'s switch", samples.receiver("a b", "c d")),
+    samples.add_device("matrix", samples.zoned(samples.matrix(), [
+      ("A", samples.zone("o1", "i1")),
+    ])),
     samples.save_activity("matinee", Activity { signals: [mixed_down] }),
     :remove_activity(Named { name: "matinee" }),
   ]

@@ -1,8 +1,9 @@
 // Short ways to write devices and cables in tests.
+import format
 import ./activity { Activity, Signal }
 import ./edits { Change, Edit, Named, NamedActivity, NamedCable, NamedDevice }
 import ./plan { Plan }
-import ./wiring { Cable, Conversion, Device, End, Formats, Name, Ports, Wiring }
+import ./wiring { Cable, Conversion, Device, End, Formats, Name, Ports, Wiring, Zone, Zoning }
 
 pub fn formats(names: Str) -> Formats {
   var all = Set<Name>()
@@ -99,4 +100,45 @@ pub fn movie() -> Activity {
 // A box with the ports "in" and "out", which passes these formats.
 pub fn switch(passes: Str) -> Device {
   Device { inputs: ports("in"), outputs: ports("out"), passes: formats(passes) }
+}
+
+// A zone can select any input unless some are listed.
+pub fn zone(outputs: Str, inputs: Str? = none) -> Zone {
+  Zone { outputs: formats(outputs), inputs: inputs.map(it => formats(it)) }
+}
+
+pub fn zoned(device: Device, zones: [(Name, Zone)]) -> Device {
+  Device { ..device, zoning: format.Flat(Zoning { zones: Map.of_pairs(copy zones) }) }
+}
+
+// A box that passes and accepts both kinds of picture, and has no zones yet.
+pub fn matrix(inputs: Str = "i1 i2", outputs: Str = "o1 o2 o3") -> Device {
+  both = formats("vista flat")
+  Device { inputs: ports(inputs), outputs: ports(outputs), passes: both, accepts: both }
+}
+
+pub fn zoned_matrix() -> Device { zoned(matrix(), [("A", zone("o1")), ("B", zone("o2"))]) }
+
+pub fn watching(from: Str, to: Str) -> Activity {
+  Activity { signals: [signal(from, to, "vista")] }
+}
+
+// Two sources feed a matrix, which has a zone each for the den and the bedroom, and none for the
+// hall.
+pub fn three_rooms_edits() -> List<Edit> {
+  source = Device { outputs: ports("out"), sends: formats("vista") }
+  screen = Device { inputs: ports("in"), accepts: formats("vista flat") }
+  ["disc", "box"].map(name => add_device(name, source))
+    + ["den", "bed", "hall"].map(name => add_device(name, screen))
+    + [
+      add_device("mx", zoned_matrix()),
+      connect("c1", "disc.out", "mx.i1", "vista flat"),
+      connect("c2", "box.out", "mx.i2", "vista flat"),
+      connect("c3", "mx.o1", "den.in", "vista flat"),
+      connect("c4", "mx.o2", "bed.in", "vista flat"),
+      connect("c5", "mx.o3", "hall.in", "vista flat"),
+      save_activity("movie", watching("disc", "den")),
+      save_activity("news", watching("box", "bed")),
+      save_activity("sport", watching("box", "den")),
+    ]
 }

@@ -1,5 +1,6 @@
 // The accepted devices and cables. Only this module can change them, and it's proved to keep every
 // cable in ports of its own.
+import format
 import json { Json }
 import server/store
 
@@ -16,15 +17,42 @@ pub data Conversion { from: Name, to: Name } where from != to, "must change the 
 
 pub type Conversions = Set<Conversion> where it.size <= 64, "can have at most 64 conversions"
 
+pub type PortNames = Set<Name> where not it.is_empty(), "must name a port"
+
+// A zone selects one of its `inputs`, or any if that's none, and hands it to its outputs alone.
+pub data Zone { outputs: PortNames, inputs: PortNames? }
+
+// This is a record of its own so that a device's JSON can leave out `zones`, and no other default.
+pub data Zoning { zones: Map<Name, Zone> = Map() }
+pub Zoning is Json { omits_defaults = true }
+
+// Its main selection feeds the outputs that are in no zone, and what it shows or plays itself.
 pub data Device is Json {
   model: Model = "",
   inputs: Ports = Map(),
   outputs: Ports = Map(),
   sends: Formats = Set(),    // what it can be the source of
   accepts: Formats = Set(),  // what it can show or play
-  passes: Formats = Set(),   // what it hands from its selected input to its outputs, unchanged
+  passes: Formats = Set(),   // what it hands from a selected input to its outputs, unchanged
   converts: Conversions = Set(),
+  zoning: format.Flat<Zoning> = format.Flat(Zoning {}),
 }
+  where are_own_ports(inputs, outputs, zoning.value.zones),
+    "can only have its own ports in a zone, and each output in one zone"
+
+fn are_own_ports(inputs: Ports, outputs: Ports, zones: Map<Name, Zone>) -> Bool {
+  var taken = Set<Name>()
+  for _, zone in zones {
+    if zone.inputs is some(ports) and not ports.all(port => inputs.has(port)) { return false }
+    for port in zone.outputs {
+      if not outputs.has(port) or not taken.add(port) { return false }
+    }
+  }
+
+  true
+}
+
+pub fn Device.zones(self) -> read Map<Name, Zone> { @zoning.value.zones }
 
 pub data End is Json { device: Name, port: Name }
 
