@@ -8,8 +8,8 @@ import server/scenarios { Reply, TestClient, anonymous, day, kill, start, wait }
 import ./activity { Activity, Signal }
 import ./clients { choose, let_in, log_in, new_theater, send, sign_up }
 import ./edits { Change, Edit, Named }
-import ./samples { add_device, connect, ports, replace_device, switch }
-import ./wiring { Device }
+import ./samples { add_device, connect, ports, replace_device, switch, zone, zoned }
+import ./wiring { Device, Name }
 
 fn with_server(scenario: fn()) { scenarios.run(main, scenario) }
 
@@ -507,6 +507,21 @@ test "the order of zones and of their ports means nothing" with scenarios {
   })
 }
 
+test "a replacement moves each cable within its zone, or else lists it" with scenarios {
+  with_three_rooms((ann, _, plan) => {
+    zones = [(Name("C"), zone("p1")), (Name("A"), zone("p3 p2"))]
+    bigger = zoned(samples.matrix(outputs: "p1 p2 p3 p4"), zones)
+    reply = send(ann, plan, "bigger", 1, [replace_device("mx", bigger)])
+    expect reply.text_at("edits.0.moved.c3.from.port") == "p2"
+    expect reply.text_at("edits.0.moved.c5.from.port") == "p4"
+    expect reply.int_at("edits.0.unplugged.size") == 1 and reply.json_at("breaks") == `["news"]`
+
+    shown = ann.get(plan)
+    expect shown.text_at("alternatives.0.proposal.name") == "c4"
+    expect shown.text_at("alternatives.0.reason.kind") == "unmatched"
+  })
+}
+
 // The next two tests find each route by themselves, starting from this household. A change's id
 // has the household's name in it, so that they make up new ids, and aren't refused for reusing one.
 fn set_up_customer(name: Str) -> Customer {
@@ -521,9 +536,7 @@ fn set_up_customer(name: Str) -> Customer {
     samples.replace_device("amp", samples.receiver("a")),
     samples.remove_device("tv"),
     samples.add_device("{name}'s switch", samples.receiver("a b", "c d")),
-    samples.add_device("matrix", samples.zoned(samples.matrix(), [
-      ("A", samples.zone("o1", "i1")),
-    ])),
+    add_device("matrix", zoned(samples.matrix(), [("A", zone("o1", "i1"))])),
     samples.save_activity("matinee", Activity { signals: [mixed_down] }),
     :remove_activity(Named { name: "matinee" }),
   ]

@@ -62,14 +62,20 @@ fn Model.list(edit self, edit applied: Applied, name: Name, cable: Cable) {
   applied.unplugged.push(Unplugged { name, cable, alternative })
 }
 
-// After a device has changed or gone, moves or lists each cable that has lost its port.
-fn Model.refit(edit self, edit applied: Applied, name: Name) {
+fn zones_with(device: Device, output: Name) -> List<Name> {
+  device.zones().filter((_, zone) => zone.outputs.has(output)).keys()
+}
+
+// After the device `was` has changed or gone, moves or lists each cable that has lost its port.
+fn Model.refit(edit self, edit applied: Applied, name: Name, was: Device) {
   loose = @cables.filter((_, cable) => not @suits(cable))
   @cables.retain((cable_name, _) => not loose.has(cable_name))
   device = @devices.get(name) else Device {}
   for cable_name, cable in loose {
     tries = if cable.from.device == name {
-      device.outputs.keys().map(port => Cable { ..cable, from: End { device: name, port } })
+      device.outputs.keys()
+        .filter(port => zones_with(device, port) == zones_with(was, cable.from.port))
+        .map(port => Cable { ..cable, from: End { device: name, port } })
     } else {
       device.inputs.keys().map(port => Cable { ..cable, to: End { device: name, port } })
     }
@@ -88,6 +94,7 @@ fn Model.refit(edit self, edit applied: Applied, name: Name) {
 fn Model.force(edit self, proposal: Edit, is_accepted: Bool) -> Applied? {
   var applied = Applied {}
   (named, _) = wish_of(proposal)
+  was = @devices.get(named) else Device {}
   if is_accepted and @devices.get(named) is some(device) {
     applied.displaced = @set_aside(samples.add_device(named, device))
   }
@@ -102,11 +109,11 @@ fn Model.force(edit self, proposal: Edit, is_accepted: Bool) -> Applied? {
       may = if proposal is :add_device(_) { is_new or is_accepted } else { not is_new }
       if not may { return none }
       @devices[it.name] = it.device
-      @refit(edit applied, it.name)
+      @refit(edit applied, it.name, was)
     }
     :remove_device(it) => {
       @devices.retain((name, _) => name != it.name)
-      @refit(edit applied, it.name)
+      @refit(edit applied, it.name, was)
     }
     :connect(it) => {
       if not @suits(it.cable) { return none }

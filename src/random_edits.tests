@@ -3,7 +3,7 @@ import random
 import ./activity { Activity }
 import ./edits { Edit, Named }
 import ./samples
-import ./wiring { Name }
+import ./wiring { Device, Name }
 
 // Every device, cable and activity that `draw` names.
 pub const names: List<Name> = ["a", "b", "c", "d", "red", "green", "blue", "white", "movie"]
@@ -14,15 +14,23 @@ pub fn four_devices() -> List<Edit> {
 
 fn any_of(edit rng: random.Rng, pool: [Name]) -> Name { pool[rng.below(pool.size)] }
 
+// A receiver with these ports, each of whose outputs is in one of two zones, or in none.
+fn any_receiver(edit rng: random.Rng, ports: Str) -> Device {
+  plain = samples.receiver(ports, ports)
+  groups = plain.outputs.keys().group_by(_ => any_of(edit rng, ["none", "none", "A", "B"]))
+  zones = groups.filter((name, _) => name != "none")
+  samples.zoned(plain, zones.map((name, outputs) => (name, samples.zone(outputs.join(" ")))))
+}
+
 pub fn draw(edit rng: random.Rng) -> Edit {
   (device, other) = (any_of(edit rng, ["a", "b"]), any_of(edit rng, ["c", "d"]))
   either = any_of(edit rng, [device, other])
-  ports = any_of(edit rng, ["1 2", "1 2", "2 3", "1", "1:optical 2"])
+  ports = any_of(edit rng, ["1 2", "1 2", "2 3", "1", "1:optical 2", "4 3 5"])
   (from, to) = (any_of(edit rng, ["1", "2"]), any_of(edit rng, ["1", "2"]))
   cable = any_of(edit rng, ["red", "green", "blue", "white"])
   match rng.below(12) {
-    0 => samples.add_device(either, samples.receiver(ports, ports))
-    1 | 2 => samples.replace_device(either, samples.receiver(ports, ports))
+    0 => samples.add_device(either, any_receiver(edit rng, ports))
+    1 | 2 => samples.replace_device(either, any_receiver(edit rng, ports))
     3 => samples.remove_device(either)
     4 => samples.disconnect(cable)
     5 => samples.save_activity("movie", Activity {

@@ -54,6 +54,21 @@ fn are_own_ports(inputs: Ports, outputs: Ports, zones: Map<Name, Zone>) -> Bool 
 
 pub fn Device.zones(self) -> read Map<Name, Zone> { @zoning.value.zones }
 
+// The zone that has this output. It's none if the main selection feeds it.
+pub fn Device.zone_of(self, output: Name) -> Name? {
+  claim if result is some(name) {
+    @zones().get(name) is some(zone) and zone.outputs.has(output)
+  } else {
+    every _, zone in @zones() { not zone.outputs.has(output) }
+  }
+
+  for name, zone in @zones() {
+    if zone.outputs.has(output) { return name }
+  }
+
+  none
+}
+
 pub data End is Json { device: Name, port: Name }
 
 // A cable runs from an output to an input. Those are different ports, even if they share a name.
@@ -197,9 +212,21 @@ fn Cable.in_port(self, device: Name, port: Name) -> Cable {
   }
 }
 
-// Its outputs if the cable leaves the device called `name`, and otherwise its inputs.
-fn Device.ports_for(self, name: Name, cable: Cable) -> List<Name> {
-  if cable.from.device == name { @outputs.keys() } else { @inputs.keys() }
+// The ports that a cable may move to when this device replaces `earlier`, which is called `name`:
+// any input, or any output in the zone that the cable is in.
+fn Device.ports_for(self, earlier: Device, name: Name, cable: Cable) -> List<Name> {
+  claim every port: Name {
+    result.has(port)
+      == if cable.from.device == name {
+        @outputs.has(port) and @zone_of(port) == earlier.zone_of(cable.from.port)
+      } else {
+        @inputs.has(port)
+      }
+  }
+
+  if cable.from.device != name { return @inputs.keys() }
+  zone = earlier.zone_of(cable.from.port)
+  @outputs.keys().filter(port => @zone_of(port) == zone)
 }
 
 fn Device.connector_for(self, name: Name, cable: Cable) -> Name? {
@@ -227,7 +254,9 @@ fn Wiring.reseat(edit self, name: Name, cable: Cable, device: Name, ports: [Name
   require cable.touches(device), not @cables.has(name)
 
   claim if result {
-    @cables.get(name) is some(now) and is_same_but_at(device, cable, now)
+    @cables.get(name) is some(now)
+      and is_same_but_at(device, cable, now)
+      and (cable.from.device != device or ports.has(now.from.port))
   } else {
     identical(self, old self)
       and every port in ports { not @has_room_for(name, cable.in_port(device, port)) }
@@ -254,8 +283,10 @@ fn Wiring.reseat(edit self, name: Name, cable: Cable, device: Name, ports: [Name
 }
 
 // Puts `device` in place of the one that has this name, and returns the cables that it has no port
-// for. A cable stays in the port of the same name if that suits it, and the rest share what's left.
+// for. A cable stays in the port of the same name if that suits it, and the rest share what's left
+// without changing zones.
 pub fn Wiring.replace_device(edit self, name: Name, device: Device) -> Map<Name, Cable> {
+  require @devices.has(name)
   claim identical(@devices.get(name), some(device))
   claim every other: Name {
     other == name or identical(@devices.get(other), (old @devices).get(other))
@@ -281,14 +312,21 @@ pub fn Wiring.replace_device(edit self, name: Name, device: Device) -> Map<Name,
     }
   }
 
+  // A cable that's moved to another output stays in its zone.
+  claim every cable_name, was in old @cables {
+    if @cables.get(cable_name) is some(now) and now.from != was.from {
+      device.zone_of(now.from.port) == (old @devices)[name].zone_of(was.from.port)
+    }
+  }
+
   // A cable is only listed if the new device is left with no port that it could go in.
   claim every cable_name, cable in result {
-    every port in device.ports_for(name, cable) {
+    every port in device.ports_for((old @devices)[name], name, cable) {
       not @has_room_for(cable_name, cable.in_port(name, port))
     }
   }
 
-  @devices[name] = device
+  earlier = replace(edit @devices[name], device)
   loose = @cables.filter((_, cable) => not fits(@devices, cable))
   @cables.retain((cable_name, _) => not loose.has(cable_name))
 
@@ -300,7 +338,10 @@ pub fn Wiring.replace_device(edit self, name: Name, device: Device) -> Map<Name,
     invariant every each: Name {
       if loose.get(each) is some(was) and not _rest.has(each) {
         if @cables.get(each) is some(now) {
-          is_same_but_at(name, was, now) and not unmatched.has(each)
+          is_same_but_at(name, was, now)
+            and not unmatched.has(each)
+            and (was.from.device != name
+              or device.zone_of(now.from.port) == earlier.zone_of(was.from.port))
         } else {
           identical(unmatched.get(each), some(was))
         }
@@ -310,12 +351,12 @@ pub fn Wiring.replace_device(edit self, name: Name, device: Device) -> Map<Name,
     }
 
     invariant every each, left in unmatched {
-      every port in device.ports_for(name, left) {
+      every port in device.ports_for(earlier, name, left) {
         not @has_room_for(each, left.in_port(name, port))
       }
     }
 
-    ports = device.ports_for(name, cable)
+    ports = device.ports_for(earlier, name, cable)
     if not @reseat(cable_name, cable, name, ports) { unmatched[cable_name] = cable }
   }
 

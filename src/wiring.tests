@@ -1,4 +1,4 @@
-import ./samples { cable, receiver, theater }
+import ./samples { cable, receiver, theater, zone, zoned }
 
 test "a cable that wants a taken port is refused, with the cables that are in its way" {
   var wiring = theater()
@@ -53,6 +53,29 @@ test "a port of the same name doesn't keep a cable that has another connector" {
   var wiring = theater()
   expect wiring.replace_device("amp", receiver("in1:optical in2")).is_empty()
   expect wiring.cables["short"] == cable("player.out", "amp.in2")
+}
+
+test "a cable keeps the output of the same name, whatever zone that's now in" {
+  var wiring = theater()
+  plain = receiver("in1", "z2 out")
+  rezoned = zoned(plain, [("A", zone("z2")), ("B", zone("out"))])
+  for amp in [zoned(plain, [("A", zone("out"))]), rezoned, plain] {
+    expect wiring.replace_device("amp", amp).is_empty() and wiring.cables == theater().cables
+  }
+}
+
+test "a cable that was in no zone isn't moved to a zone's output" {
+  var wiring = theater()
+  patio = [(Name("patio"), zone("z2"))]
+  expect wiring.replace_device("amp", zoned(receiver("in1", "z2 sub"), patio)).is_empty()
+  expect wiring.cables["long"].from.port == "sub"
+  expect wiring.replace_device("amp", zoned(receiver("in1", "z2"), patio)).keys() == ["long"]
+}
+
+test "a cable moves to an input whichever zones can select that" {
+  var wiring = theater()
+  expect wiring.replace_device("amp", zoned(receiver("a b"), [("A", zone("out", "b"))])).is_empty()
+  expect wiring.cables["short"].to.port == "a"
 }
 
 test "removing a device lists its cables" {
