@@ -1,6 +1,6 @@
 // What an activity needs of the wiring, and the faults that can prevent it.
 import json { Json }
-import ./wiring { Conversion, Device, Name, Wiring }
+import ./wiring { Conversion, Device, Name, Selection, Wiring }
 
 // A picture or a sound, which one device sends in `format` and another has to show or play. It has
 // to arrive in that same format, unless `arrives_as` names another.
@@ -19,6 +19,7 @@ pub data Link { cable: Name, format: Name }
 pub type Fault =
   | no_such_device(AtDevice)
   | not_sent(FormatAtDevice)
+  | not_selectable(InputAtZone)
   | not_passed(FormatAtDevice)
   | not_converted(ConversionAtDevice)
   | not_accepted(FormatAtDevice)
@@ -30,14 +31,17 @@ pub Fault is Json { tag = :member("kind") }
 
 pub data AtDevice { device: Name }
 pub data FormatAtDevice { device: Name, format: Name }
+pub data InputAtZone { device: Name, zone: Name, input: Name }
 pub data ConversionAtDevice { device: Name, from: Name, to: Name }
 
 // The devices that cables lead to from the source, and those that cables lead from to the
 // destination. No cable joins the two groups.
 pub data Gap { from: List<Name>, to: List<Name> }
 
-// A device that would have to be on both of these inputs at once.
-pub data Clash { device: Name, inputs: (Name, Name) }
+// A selection that would have to be on both of these inputs at once.
+pub data Clash { device: Name, zone: Name? = none, inputs: (Name, Name) }
+
+pub fn Clash.selection(self) -> Selection { Selection { device: @device, zone: @zone } }
 
 // The faults of a signal's source and destination, which no choice of route can avoid.
 pub fn faults_at_ends(wiring: Wiring, signal: Signal) -> List<Fault> {
@@ -64,6 +68,13 @@ pub fn faults_along(wiring: Wiring, signal: Signal, route: [Link]) -> List<Fault
     cable = wiring.cables[link.cable]
     name = cable.from.device
     device = wiring.devices[name]
+    if index > 0 and device.zone_of(cable.from.port) is some(zone) {
+      input = wiring.cables[route[index - 1].cable].to.port
+      if not device.can_select(zone, input) {
+        faults.push(:not_selectable(InputAtZone { device: name, zone, input }))
+      }
+    }
+
     had = if index == 0 { signal.format } else { route[index - 1].format }
     if had != link.format {
       if not device.converts.has(Conversion { from: had, to: link.format }) {

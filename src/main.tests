@@ -522,6 +522,39 @@ test "a replacement moves each cable within its zone, or else lists it" with sce
   })
 }
 
+test "a trace gives the zones that it uses, after a restart too" with scenarios {
+  with_three_rooms((ann, _, plan) => {
+    traces = ann.get("{plan}/activities")
+    expect traces.json_at("activities.movie.inputs") == `{"den":"in"}`
+    expect traces.json_at("activities.movie.zones") == `{"mx":{"A":"i1"}}`
+    kill()
+    start([])
+    expect ann.get("{plan}/activities").body == traces.body
+  })
+}
+
+test "zones are merged as part of their device" with scenarios {
+  with_three_rooms((ann, bob, plan) => {
+    picky = zoned(samples.matrix(), [("A", zone("o1")), ("B", zone("o2", "i1"))])
+    anns = send(ann, plan, "picky", 1, [replace_device("mx", picky)])
+    expect anns.json_at("edits.0") == simply_applied and anns.json_at("breaks") == `["news"]`
+    expect anns.json_at("traces.news.faults")
+      == `[{"kind":"not_selectable","device":"mx","zone":"B","input":"i2"}]`
+
+    bobs = send(bob, plan, "plain", 1, [replace_device("mx", samples.matrix())])
+    expect bobs.text_at("edits.0.reason.kind") == "changed_since_base"
+    choice = choose(ann, plan, 3, [1])
+    expect choice.json_at("accepted.0")
+      == `{"result":"applied","moved":{},"unplugged":[],"displaced":2}`
+    expect choice.json_at("fixes") == `["news"]`
+
+    (shown, movie) = (ann.get(plan), ann.get("{plan}/activities/movie"))
+    expect_displaced(shown, 2, add_device("mx", picky))
+    expect not shown.json_at("devices.mx").contains("zones") and not movie.body.contains("zones")
+    expect movie.json_at("trace.inputs") == `{"mx":"i1","den":"in"}`
+  })
+}
+
 // The next two tests find each route by themselves, starting from this household. A change's id
 // has the household's name in it, so that they make up new ids, and aren't refused for reusing one.
 fn set_up_customer(name: Str) -> Customer {

@@ -1,7 +1,7 @@
-// Finds a route for one signal. A search's places are pairs of a device and the format that has
-// reached it, since a device may be worth reaching in one format and not in another.
-import ./activity { Gap, Link, Signal }
-import ./wiring { Cable, Device, Name, Wiring }
+// Finds a route for one signal. A search's places are pairs of a selection and the format that has
+// reached it, since a selection may be worth reaching in one format and not in another.
+import ./activity { Clash, Gap, Link, Signal }
+import ./wiring { Cable, Device, Name, Selection, Wiring }
 
 // The work that's left for an activity, so that a tangled plan can't hold up the server.
 pub type Budget { pub steps: Int }
@@ -20,6 +20,9 @@ pub type Network {
   leaving: Map<Name, List<Name>>,   // the names of the cables that leave it
   entering: Map<Name, List<Name>>,  // and of those that enter it
 
+  feeders: Map<Name, Selection>,      // the selection that feeds each cable
+  feeds: Map<Selection, List<Name>>,  // and the cables that each selection feeds, if there are any
+
   // The devices that cables lead to from it, and from which they lead to it, whatever they carry.
   // Both include the device itself.
   downstream: Map<Name, Set<Name>>,
@@ -33,14 +36,18 @@ pub fn Network.new(wiring: Wiring) -> Network {
     entering[name] = []
   }
 
+  var feeders = Map<Name, Selection>(), feeds = Map<Selection, List<Name>>()
   for name, cable in wiring.cables {
     leaving[cable.from.device].push(name)
     entering[cable.to.device].push(name)
+    zone = wiring.devices[cable.from.device].zone_of(cable.from.port)
+    feeders[name] = Selection { device: cable.from.device, zone }
+    feeds.get_or_insert(feeders[name], []).push(name)
   }
 
   downstream = reach(leaving, name => wiring.cables[name].to.device)
   upstream = reach(entering, name => wiring.cables[name].from.device)
-  Network { wiring, leaving, entering, downstream, upstream }
+  Network { wiring, leaving, entering, feeders, feeds, downstream, upstream }
 }
 
 // For each device, those that can be reached from it by following `cables` to their far ends.
@@ -60,9 +67,18 @@ fn reach(cables: Map<Name, List<Name>>, far_end: fn(Name) -> Name) -> Map<Name, 
   all
 }
 
-// The inputs of a device that have a cable in them.
-pub fn Network.wired_inputs(self, device: Name) -> List<Name> {
-  @entering[device].map(name => @wiring.cables[name].to.port)
+// The selection that has to be on the input where a route's link ends.
+pub fn Network.selection_after(self, route: [Link], index: Int) -> Selection {
+  next = route.get(index + 1)
+    else return Selection { device: @wiring.cables[route[index].cable].to.device }
+  @feeders[next.cable]
+}
+
+// The inputs that have a cable in them, and that the selection with this clash can take.
+pub fn Network.inputs_to_try(self, clash: Clash) -> List<Name> {
+  @entering[clash.device]
+    .map(name => @wiring.cables[name].to.port)
+    .filter(port => @wiring.devices[clash.device].can_select(clash.zone, port))
 }
 
 // Returns none if there are cables all the way from the signal's source to its destination.
@@ -71,22 +87,22 @@ pub fn Network.gap(self, signal: Signal) -> Gap? {
   Gap { from: @downstream[signal.from].keys(), to: @upstream[signal.to].keys() }
 }
 
-// The shortest route that has no faults. It enters each device in `inputs` only by the port that's
-// given there.
+// The shortest route that has no faults. It enters each selection in `inputs` only by the port
+// that's given there.
 pub fn Network.sound_route(
   self,
   signal: Signal,
-  inputs: Map<Name, Name>,
+  inputs: Map<Selection, Name>,
   edit budget: Budget,
 ) -> List<Link>? {
-  @cheapest_route(signal, :no_faults, edit budget, cable => {
-    inputs.get(cable.to.device) is not some(port) or port == cable.to.port
+  @cheapest_route(signal, :no_faults, edit budget, (cable, selection) => {
+    inputs.get(selection) is not some(port) or port == cable.to.port
   })
 }
 
 // The route that comes closest to working, to show what's wrong. It's none if there's a gap.
 pub fn Network.nearest_route(self, signal: Signal, edit budget: Budget) -> List<Link>? {
-  @cheapest_route(signal, :any_fault, edit budget, _ => true)
+  @cheapest_route(signal, :any_fault, edit budget, (_, _) => true)
 }
 
 // The way along the same cables that comes closest to working with the conversions that there are.
@@ -100,7 +116,7 @@ pub fn Network.without_new_conversions(
   edit budget: Budget,
 ) -> List<Link>? {
   inputs = Set.of(route.map(link => @wiring.cables[link.cable].to))
-  @cheapest_route(signal, :no_new_conversions, edit budget, cable => inputs.has(cable.to))
+  @cheapest_route(signal, :no_new_conversions, edit budget, (cable, _) => inputs.has(cable.to))
 }
 
 // The faults that a route may have.
@@ -124,74 +140,70 @@ data Cost is Ordered {
   conversions: Int = 0,  // including the missing ones
 }
 
-// The signal's arrival at a device. `via` is the cable and the arrival before, except at the
+// The signal's arrival at a selection. `via` is the cable and the arrival before, except at the
 // source.
-data Arrival { device: Name, format: Name, cost: Cost, via: (Name, Int)? }
+data Arrival { at: Selection, format: Name, cost: Cost, via: (Name, Int)? }
 
 fn is_cheaper(a: Arrival, b: Arrival) -> Bool { a.cost < b.cost }
 
-// This is Dijkstra's algorithm. It keeps to the devices that lead to the destination, or the rest
-// of the house would use up its steps.
+// This is Dijkstra's algorithm. It keeps to the devices and zones that lead to the destination, or
+// the rest of the house would use up its steps.
 fn Network.cheapest_route(
   self,
   signal: Signal,
   leeway: Leeway,
   edit budget: Budget,
-  may_use: fn(Cable) -> Bool,
+  may_use: fn(Cable, Selection) -> Bool,
 ) -> List<Link>? {
   (needed, useful) = (signal.needed(), @upstream[signal.to])
-  var waiting = Heap<Arrival>(), settled = List<Arrival>(), seen = Map<Name, Set<Name>>()
-  waiting.push(
-    Arrival { device: signal.from, format: signal.format, cost: Cost {}, via: none },
-    is_cheaper,
-  )
+  var waiting = Heap<Arrival>(), settled = List<Arrival>(), seen = Map<Selection, Set<Name>>()
+  var ways_on = Map<Name, List<Selection>>()
+  source = Selection { device: signal.from }
+  waiting.push(Arrival { at: source, format: signal.format, cost: Cost {}, via: none }, is_cheaper)
   while waiting.pop(is_cheaper) is some(arrival) {
-    is_first_visit = not seen.has(arrival.device)
-    if not seen.get_or_insert(arrival.device, Set()).add(arrival.format) { continue }
-    if arrival.device == signal.to {
+    is_first_visit = not seen.has(arrival.at)
+    if not seen.get_or_insert(arrival.at, Set()).add(arrival.format) { continue }
+    if arrival.at.device == signal.to {
       if arrival.format == needed { return route_to(arrival, settled) }
       continue
     }
 
-    budget.spend(1 + @wiring.devices[arrival.device].converts.size)
+    budget.spend(1 + @wiring.devices[arrival.at.device].converts.size)
     offers = @offers(arrival, leeway)
-    for name in @leaving[arrival.device] {
+
+    // A source's own signal leaves by any output.
+    cables = if arrival.via is none { @leaving[signal.from][..] } else { @feeds[arrival.at][..] }
+    for name in cables {
       cable = @wiring.cables[name]
       budget.spend(1)
       if cable.to.device == signal.from or not useful.has(cable.to.device) { continue }
-      if not may_use(cable) { continue }
 
-      budget.spend(offers.size)
-      var choices = copy offers
-      if leeway is :any_fault and is_first_visit {
-        // Supposing a conversion costs the same from any format, so the cheapest arrival will do.
-        var supposed = cable.carries.keys() + [needed]
+      selections = ways_on.get_or_insert_by(cable.to.device, () => {
+        @selections_toward(cable.to.device, signal.to, edit budget)
+      })
 
-        // If this device can't hand the signal on as it is, one more fault in the cable may spare
-        // the next device.
-        if offers.all(offer => offer.cost != arrival.cost) {
-          target = @wiring.devices[cable.to.device]
-          supposed += target.passes.keys() + target.converts.map(conversion => conversion.from)
+      budget.spend(selections.size - 1)  // The cable's own step covers the first.
+      for selection in selections {
+        if not may_use(cable, selection) { continue }
+        is_selectable = @wiring.devices[selection.device].can_select(selection.zone, cable.to.port)
+        if not is_selectable and leeway is :no_faults { continue }
+
+        var choices = copy offers
+        if leeway is :any_fault and is_first_visit {
+          // Supposing a conversion costs the same from any format, so the cheapest arrival will do.
+          choices += @supposed_offers(arrival, offers, cable, needed)
         }
 
-        budget.spend(supposed.size)
-        for format in take supposed {
-          choices.push(Offer { format, cost: arrival.cost.with_missing_conversion() })
+        budget.spend(choices.size)
+        for choice in take choices {
+          is_carried = cable.carries.has(choice.format)
+          if not is_carried and leeway is :no_faults { continue }
+          var cost = Cost { ..choice.cost, links: choice.cost.links + 1 }
+          if not is_carried { cost = cost.with_fault() }
+          if not is_selectable { cost = cost.with_fault() }
+          next = Arrival { at: selection, format: choice.format, cost, via: (name, settled.size) }
+          waiting.push(next, is_cheaper)
         }
-      }
-
-      for choice in take choices {
-        is_carried = cable.carries.has(choice.format)
-        if not is_carried and leeway is :no_faults { continue }
-        cost = if is_carried { choice.cost } else { choice.cost.with_fault() }
-        next = Arrival {
-          device: cable.to.device,
-          format: choice.format,
-          cost: Cost { ..cost, links: cost.links + 1 },
-          via: (name, settled.size),
-        }
-
-        waiting.push(next, is_cheaper)
       }
     }
 
@@ -199,6 +211,24 @@ fn Network.cheapest_route(
   }
 
   none
+}
+
+// The selections of a device that may take a signal on to its destination, which the device has
+// cables to, or is. What a device shows or plays comes from its main selection.
+fn Network.selections_toward(
+  self,
+  device: Name,
+  destination: Name,
+  edit budget: Budget,
+) -> List<Selection> {
+  if device == destination or @wiring.devices[device].zones().is_empty() {
+    return [Selection { device }]
+  }
+
+  budget.spend(@leaving[device].size)
+  useful = @upstream[destination]
+  cables = @leaving[device].filter(name => useful.has(@wiring.cables[name].to.device))
+  Set.of(cables.map(name => @feeders[name])).keys()
 }
 
 fn Cost.with_fault(self) -> Cost { Cost { ..self, faults: @faults + 1 } }
@@ -213,7 +243,7 @@ fn Cost.with_missing_conversion(self) -> Cost {
 data Offer { format: Name, cost: Cost }
 
 fn Network.offers(self, arrival: Arrival, leeway: Leeway) -> List<Offer> {
-  device = @wiring.devices[arrival.device]
+  device = @wiring.devices[arrival.at.device]
   var offers = List<Offer>()
   if arrival.via is none or device.passes.has(arrival.format) {
     offers.push(Offer { format: arrival.format, cost: arrival.cost })
@@ -228,6 +258,26 @@ fn Network.offers(self, arrival: Arrival, leeway: Leeway) -> List<Offer> {
   }
 
   offers
+}
+
+// What else the device could put on this cable, if it had a conversion that it lacks.
+fn Network.supposed_offers(
+  self,
+  arrival: Arrival,
+  offers: [Offer],
+  cable: Cable,
+  needed: Name,
+) -> List<Offer> {
+  var formats = cable.carries.keys() + [needed]
+
+  // If this device can't hand the signal on as it is, one more fault in the cable may spare the
+  // next device.
+  if offers.all(offer => offer.cost != arrival.cost) {
+    target = @wiring.devices[cable.to.device]
+    formats += target.passes.keys() + target.converts.map(conversion => conversion.from)
+  }
+
+  formats.map(format => Offer { format, cost: arrival.cost.with_missing_conversion() })
 }
 
 fn route_to(last: Arrival, settled: [Arrival]) -> List<Link> {

@@ -4,7 +4,7 @@ import json { Json }
 import ./activity { Activity, Clash, Fault, Link, Signal }
 import ./plan { Plan }
 import ./search { Budget, Network, OutOfSteps }
-import ./wiring { Conversion, Name, Wiring }
+import ./wiring { Conversion, Device, End, Name, Selection, Wiring }
 
 pub type Trace =
   | working(Setup)
@@ -13,8 +13,16 @@ pub type Trace =
 
 pub Trace is Json { tag = :member("status") }
 
-// The input to select on each device, and a route for each of the activity's signals.
-pub data Setup { inputs: Map<Name, Name>, routes: List<List<Link>> }
+// The input for each device's main selection and for each of its zones, as far as they're used, and
+// a route for each of the activity's signals.
+pub data Setup {
+  inputs: Map<Name, Name>,
+  zones: Map<Name, Map<Name, Name>> = Map(),
+  routes: List<List<Link>>,
+}
+
+pub Setup is Json { omits_defaults = true }
+
 pub data Blocked { faults: List<Fault> }
 
 // A change traces 50 activities twice at most, while other writers wait. With this many steps each,
@@ -58,48 +66,76 @@ pub spec fn is_true_of(plan: Plan, name: Name, found: Trace) -> Bool {
 }
 
 pub spec fn is_working(wiring: Wiring, wanted: Activity, setup: Setup) -> Bool {
-  setup.routes.size == wanted.signals.size and every index, signal in wanted.signals {
-    is_delivered(wiring, signal, setup.routes[index], setup.inputs)
+  is_selectable(wiring, setup)
+    and setup.routes.size == wanted.signals.size
+    and every index, signal in wanted.signals {
+      is_delivered(wiring, signal, setup.routes[index], setup)
+    }
+}
+
+// Whether each zone that's listed exists, and is on an input that it can select.
+spec fn is_selectable(wiring: Wiring, setup: Setup) -> Bool {
+  every name, settings in setup.zones {
+    every zone_name, input in settings {
+      wiring.devices.get(name) is some(device)
+        and device.zones().get(zone_name) is some(zone)
+        and device.inputs.has(input)
+        and if zone.inputs is some(allowed) { allowed.has(input) }
+    }
   }
 }
 
-spec fn is_delivered(
-  wiring: Wiring,
-  signal: Signal,
-  route: [Link],
-  inputs: Map<Name, Name>,
-) -> Bool {
+spec fn is_delivered(wiring: Wiring, signal: Signal, route: [Link], setup: Setup) -> Bool {
   needed = signal.arrives_as else signal.format
   wiring.devices.get(signal.from) is some(source)
     and source.sends.has(signal.format)
-    and (every index in 0..route.size { is_sound_link(wiring, signal, route, index, inputs) })
+    and (every index in 0..route.size { is_sound_link(wiring, signal, route, index, setup) })
     and device_after(wiring, signal, route, route.size) == signal.to
+    and (route.size == 0 or setup.inputs.get(signal.to) == input_after(wiring, route, route.size))
     and format_after(signal, route, route.size) == needed
     and wiring.devices.get(signal.to) is some(destination)
     and destination.accepts.has(needed)
 }
 
-// The link's cable starts where the signal has got to, and ends at a selected input. The device
-// before it can put the link's format on it, and it carries that.
+// The link's cable starts where the signal has got to, at an output that's fed from the input that
+// it came in by. The device there can put the link's format on the cable, and it carries that.
 spec fn is_sound_link(
   wiring: Wiring,
   signal: Signal,
   route: [Link],
   index: Int,
-  inputs: Map<Name, Name>,
+  setup: Setup,
 ) -> Bool {
   had = format_after(signal, route, index)
   route.get(index) is some(link)
     and wiring.cables.get(link.cable) is some(cable)
     and device_after(wiring, signal, route, index) == cable.from.device
-    and inputs.get(cable.to.device) == cable.to.port
+    and cable.from.device != signal.to
+    and cable.to.device != signal.from
     and cable.carries.has(link.format)
     and wiring.devices.get(cable.from.device) is some(device)
+    and (index == 0
+      or (input_after(wiring, route, index) is some(input)
+        and is_fed_from(device, cable.from, input, setup)))
     and if link.format == had {
       index == 0 or device.passes.has(had)
     } else {
       device.converts.has(Conversion { from: had, to: link.format })
     }
+}
+
+// Whether the output's zone is on this input, or the main selection is if it's in no zone.
+spec fn is_fed_from(device: Device, output: End, input: Name, setup: Setup) -> Bool {
+  (every name, zone in device.zones() {
+    if zone.outputs.has(output.port) { setup.zones.get(output.device)?.get(name) == input }
+  })
+    and (setup.inputs.get(output.device) == input
+      or any _, zone in device.zones() { zone.outputs.has(output.port) })
+}
+
+spec fn input_after(wiring: Wiring, route: [Link], links: Int) -> Name? {
+  last = try route.get(links - 1)
+  wiring.cables.get(last.cable)?.to.port
 }
 
 spec fn device_after(wiring: Wiring, signal: Signal, route: [Link], links: Int) -> Name? {
@@ -117,25 +153,38 @@ spec fn format_after(signal: Signal, route: [Link], links: Int) -> Name {
 fn works(wiring: Wiring, wanted: Activity, setup: Setup) -> Bool {
   claim result == is_working(wiring, wanted, setup)
 
-  setup.routes.size == wanted.signals.size and every index, signal in wanted.signals {
-    arrives(wiring, signal, setup.routes[index], setup.inputs)
-  }
+  can_set_zones(wiring, setup)
+    and setup.routes.size == wanted.signals.size
+    and every index, signal in wanted.signals {
+      arrives(wiring, signal, setup.routes[index], setup)
+    }
+}
+
+fn can_set_zones(wiring: Wiring, setup: Setup) -> Bool {
+  claim result == is_selectable(wiring, setup)
+
+  setup.zones.all((name, settings) => settings.all((zone_name, input) => {
+    device = wiring.devices.get(name) else return false
+    zone = device.zones().get(zone_name) else return false
+    device.inputs.has(input) and zone.inputs?.has(input) != false
+  }))
 }
 
 // Follows the signal from its source, one link at a time.
-fn arrives(wiring: Wiring, signal: Signal, route: [Link], inputs: Map<Name, Name>) -> Bool {
-  claim result == is_delivered(wiring, signal, route, inputs)
+fn arrives(wiring: Wiring, signal: Signal, route: [Link], setup: Setup) -> Bool {
+  claim result == is_delivered(wiring, signal, route, setup)
 
-  var at = copy signal.from, format = copy signal.format
+  var at = copy signal.from, format = copy signal.format, came_by: Name? = none
   if wiring.devices.get(at) is not some(source) or not source.sends.has(format) { return false }
 
   for index, link in route {
     invariant device_after(wiring, signal, route, index) == at
     invariant format_after(signal, route, index) == format
-    invariant every done in 0..index { is_sound_link(wiring, signal, route, done, inputs) }
+    invariant input_after(wiring, route, index) == came_by and (came_by is none) == (index == 0)
+    invariant every done in 0..index { is_sound_link(wiring, signal, route, done, setup) }
 
-    prove if is_delivered(wiring, signal, route, inputs) {
-      is_sound_link(wiring, signal, route, index, inputs)
+    prove if is_delivered(wiring, signal, route, setup) {
+      is_sound_link(wiring, signal, route, index, setup)
     }
 
     device = wiring.devices.get(at) else return false
@@ -146,8 +195,10 @@ fn arrives(wiring: Wiring, signal: Signal, route: [Link], inputs: Map<Name, Name
       device.converts.has(Conversion { from: format, to: link.format })
     }
 
-    is_selected = inputs.get(cable.to.device) == cable.to.port
+    is_selected = came_by is not some(input) or feeds(device, cable.from, input, setup)
     if not (cable.from.device == at
+        and at != signal.to
+        and cable.to.device != signal.from
         and is_handed_on
         and cable.carries.has(link.format)
         and is_selected) {
@@ -156,12 +207,27 @@ fn arrives(wiring: Wiring, signal: Signal, route: [Link], inputs: Map<Name, Name
 
     at = cable.to.device
     format = link.format
+    came_by = cable.to.port
   }
 
   at == signal.to
+    and (came_by is none or setup.inputs.get(at) == came_by)
     and format == (signal.arrives_as else signal.format)
     and wiring.devices.get(at) is some(destination)
     and destination.accepts.has(format)
+}
+
+fn feeds(device: Device, output: End, input: Name, setup: Setup) -> Bool {
+  claim result == is_fed_from(device, output, input, setup)
+
+  var is_in_a_zone = false
+  for name, zone in device.zones() {
+    if not zone.outputs.has(output.port) { continue }
+    if setup.zones.get(output.device)?.get(name) != input { return false }
+    is_in_a_zone = true
+  }
+
+  is_in_a_zone or setup.inputs.get(output.device) == input
 }
 
 // ## The search
@@ -209,14 +275,14 @@ fn faults_on_the_way(network: Network, signal: Signal, edit budget: Budget) -> L
   activity.faults_along(network.wiring, signal, plainer)
 }
 
-// Routes each signal by itself, through the inputs in `chosen`. If the routes want a device on two
-// inputs, this tries each of that device's inputs in turn. It leaves in `best` the settings that
+// Routes each signal by itself, through the inputs in `chosen`. If the routes want a selection on
+// two inputs, this tries each of its inputs in turn. It leaves in `best` the settings that
 // take the fewest links, and returns the clash to blame if there turn out to be none.
-// allow(may-not-terminate): each level chooses for one more device, and spends some of the budget.
+// allow(may-not-terminate): each level sets one more selection, and spends some of the budget.
 fn choose_inputs(
   network: Network,
   wanted: Activity,
-  chosen: Map<Name, Name>,
+  chosen: Map<Selection, Name>,
   edit best: Setup?,
   edit budget: Budget,
 ) -> Clash? {
@@ -224,7 +290,7 @@ fn choose_inputs(
 
   // Choosing more inputs can only make these routes longer.
   if not is_shorter(routes, best) { return none }
-  clash = match inputs_asked_by(network.wiring, routes) {
+  clash = match inputs_asked_by(network, routes) {
     :clash(found) => found
     :agreed(setup) => {
       best = setup
@@ -232,10 +298,10 @@ fn choose_inputs(
     }
   }
 
-  // If some choice here only moves the trouble to another device, that's the one to blame.
+  // If some choice here only moves the trouble to another selection, that's the one to blame.
   var later: Clash? = none, narrowed = copy chosen
-  for port in network.wired_inputs(clash.device) {
-    narrowed[clash.device] = port
+  for port in network.inputs_to_try(clash) {
+    narrowed[clash.selection()] = port
     other = choose_inputs(network, wanted, narrowed, edit best, edit budget)
     if not is_shorter(routes, best) { return none }
     if later is none { later = other }
@@ -249,28 +315,28 @@ fn is_shorter(routes: [List<Link>], best: Setup?) -> Bool {
 }
 
 // Looks for a clash that's all that prevents the activity. It searches as `choose_inputs` does, but
-// may leave one device, `spared`, on as many inputs as the routes want.
-// allow(may-not-terminate): each level chooses for one more device, and spends some of the budget.
+// may leave one selection, `spared`, on as many inputs as the routes want.
+// allow(may-not-terminate): each level sets one more selection, and spends some of the budget.
 fn sole_clash(
   network: Network,
   wanted: Activity,
-  chosen: Map<Name, Name>,
-  spared: Name?,
+  chosen: Map<Selection, Name>,
+  spared: Selection?,
   edit budget: Budget,
 ) -> Clash? {
   routes = try route_each(network, wanted, chosen, edit budget)
-  :clash(clash) = inputs_asked_by(network.wiring, routes, spared) else {
-    return if inputs_asked_by(network.wiring, routes) is :clash(sole) { sole } else { none }
+  :clash(clash) = inputs_asked_by(network, routes, spared) else {
+    return if inputs_asked_by(network, routes) is :clash(sole) { sole } else { none }
   }
 
   var narrowed = copy chosen
-  for port in network.wired_inputs(clash.device) {
-    narrowed[clash.device] = port
+  for port in network.inputs_to_try(clash) {
+    narrowed[clash.selection()] = port
     if sole_clash(network, wanted, narrowed, spared, edit budget) is some(sole) { return sole }
   }
 
   if spared is none {
-    sole_clash(network, wanted, chosen, clash.device, edit budget)
+    sole_clash(network, wanted, chosen, clash.selection(), edit budget)
   } else {
     none
   }
@@ -279,7 +345,7 @@ fn sole_clash(
 fn route_each(
   network: Network,
   wanted: Activity,
-  chosen: Map<Name, Name>,
+  chosen: Map<Selection, Name>,
   edit budget: Budget,
 ) -> List<List<Link>>? {
   var routes = List<List<Link>>()
@@ -292,17 +358,28 @@ fn route_each(
 
 type Choice = agreed(Setup) | clash(Clash)
 
-fn inputs_asked_by(wiring: Wiring, routes: [List<Link>], spared: Name? = none) -> Choice {
-  var inputs = Map<Name, Name>()
+fn inputs_asked_by(network: Network, routes: [List<Link>], spared: Selection? = none) -> Choice {
+  var asked = Map<Selection, Name>()
   for route in routes {
-    for link in route {
-      end = wiring.cables[link.cable].to
-      earlier = inputs.get_or_insert(end.device, end.port)
-      if earlier != end.port and spared != end.device {
-        return :clash(Clash { device: end.device, inputs: (earlier, end.port) })
+    for index, link in route {
+      selection = network.selection_after(route, index)
+      port = network.wiring.cables[link.cable].to.port
+      earlier = asked.get_or_insert(selection, port)
+      if earlier != port and spared != selection {
+        Selection { device, zone } = selection
+        return :clash(Clash { device, zone, inputs: (earlier, port) })
       }
     }
   }
 
-  :agreed(Setup { inputs, routes: copy routes })
+  var setup = Setup { inputs: Map(), routes: copy routes }
+  for selection, port in asked {
+    if selection.zone is some(zone) {
+      setup.zones.get_or_insert(selection.device, Map()).put(zone, port)
+    } else {
+      setup.inputs[selection.device] = port
+    }
+  }
+
+  :agreed(setup)
 }

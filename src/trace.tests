@@ -1,6 +1,9 @@
-import ./activity { AtDevice, FormatAtDevice }
-import ./samples { cable, converter, formats, movie, ports, receiver, signal, theater }
-import ./wiring { Cable, Device }
+import ./activity { AtDevice, FormatAtDevice, InputAtZone }
+import ./edits { Change }
+import ./samples {
+  cable, converter, formats, matrix, movie, ports, receiver, signal, theater, watching, zone, zoned,
+}
+import ./wiring { Cable }
 
 fn trace_in(wiring: Wiring, wanted: Activity = movie()) -> Trace {
   trace_activity(Network(wiring), wanted)
@@ -182,4 +185,102 @@ test "a missing device is named even if the steps run out on an earlier signal" 
 test "a source that doesn't send the format is named even if the steps run out on its signal" {
   expect trace_activity(Network(theater()), only(signal("amp", "tv", "vista")), steps: 1)
     == blocked_by([:not_sent(FormatAtDevice { device: "amp", format: "vista" })])
+}
+
+// ## Zones
+
+fn three_rooms() -> Wiring {
+  var plan = Plan.empty()
+  _ = plan.merge(Change { id: "first", base: 0, edits: samples.three_rooms_edits() })
+  copy plan.wiring
+}
+
+// The disc goes to one device, and the box to another.
+fn disc_and_box(disc_to: Str, box_to: Str) -> Activity {
+  Activity { signals: [signal("disc", disc_to, "vista"), signal("box", box_to, "vista")] }
+}
+
+fn settings_in(wiring: Wiring, wanted: Activity) -> Text {
+  json.encode(trace_in(wiring, wanted)).cut_text(`,"routes"`).0
+}
+
+test "a device shows what its main selection is on, whatever its zones are on" {
+  expect settings_in(three_rooms(), disc_and_box("mx", "den"))
+    == `{"status":"working","inputs":{"mx":"i1","den":"in"},"zones":{"mx":{"A":"i2"}}`
+  expect json.encode(trace_in(three_rooms(), disc_and_box("mx", "hall")))
+    == `{"status":"blocked","faults":[{"kind":"needs_two_inputs","device":"mx","inputs":["i1","i2"]}]}`
+}
+
+test "several selections can be on one input, and one can't be on two" {
+  everywhere = Activity { signals: ["den", "bed", "hall"].map(it => signal("box", it, "vista")) }
+  expect trace_in(three_rooms(), everywhere) is :working(setup)
+    and setup.inputs["mx"] == "i2"
+    and setup.zones["mx"].values() == ["i2", "i2"]
+  expect trace_in(three_rooms(), disc_and_box("bed", "bed"))
+    == blocked_by([:needs_two_inputs(Clash { device: "mx", zone: "B", inputs: ("i1", "i2") })])
+}
+
+test "a source's own signal leaves by a zone's output with no selection" {
+  var wiring = three_rooms()
+  _ = wiring.replace_device("mx", Device { ..samples.zoned_matrix(), sends: formats("vista") })
+  expect settings_in(wiring, watching("mx", "den")) == `{"status":"working","inputs":{"den":"in"}`
+}
+
+// The zone S feeds a scaler, which comes back to the matrix.
+fn rooms_with_scaler() -> Wiring {
+  var wiring = three_rooms()
+  zones = [(Name("A"), zone("o1")), (Name("B"), zone("o2")), (Name("S"), zone("o4"))]
+  _ = wiring.replace_device("mx", zoned(matrix("i1 i2 i3", "o1 o2 o3 o4"), zones))
+  expect wiring.add_device("scaler", converter("vista", "flat"))
+  expect wiring.plug("c6", cable("mx.o4", "scaler.in", "vista flat")) is none
+  expect wiring.plug("c7", cable("scaler.out", "mx.i3", "vista flat")) is none
+  wiring
+}
+
+fn flattened(from: Str, to: Str) -> Activity {
+  only(Signal { from, to, format: "vista", arrives_as: "flat" })
+}
+
+test "a route can go through a device again by another selection" {
+  expect trace_in(rooms_with_scaler(), flattened("disc", "bed")) is :working(setup)
+    and setup.routes[0].map(link => link.cable) == ["c1", "c6", "c7", "c4"]
+    and json.encode(setup.inputs) == `{"scaler":"in","bed":"in"}`
+    and json.encode(setup.zones) == `{"mx":{"S":"i1","B":"i3"}}`
+}
+
+test "a route never goes through its own source or destination" {
+  var wiring = rooms_with_scaler()
+  _ = wiring.replace_device("mx", Device { ..wiring.devices["mx"], sends: formats("vista") })
+  expect trace_in(wiring, each(flattened("mx", "bed"), flattened("disc", "mx"))) is :blocked(it)
+    and it.faults is [:not_converted(_)]
+}
+
+test "an input that a zone can't select is listed before the other faults of that pass" {
+  var wiring = three_rooms()
+  picky = zoned(matrix(), [("B", zone("o2", "i1"))])
+  _ = wiring.replace_device("mx", Device { ..picky, passes: Set() })
+  expect wiring.plug("c2", cable("box.out", "mx.i2", "")) is none
+  expect wiring.plug("c4", cable("mx.o2", "bed.in", "")) is none
+  expect trace_in(wiring, watching("box", "bed")) == blocked_by([
+    :not_carried(Link { cable: "c2", format: "vista" }),
+    :not_selectable(InputAtZone { device: "mx", zone: "B", input: "i2" }),
+    :not_passed(FormatAtDevice { device: "mx", format: "vista" }),
+    :not_carried(Link { cable: "c4", format: "vista" }),
+  ])
+}
+
+test "settings of zones that don't work are rejected" {
+  wanted = disc_and_box("den", "bed")
+  :working(good) = trace_in(three_rooms(), wanted) else panic("the sample works")
+  var bad = copy good, wiring = three_rooms()
+  match each(0..5) {
+    0 => bad.zones["mx"]["B"] = "i1"
+    1 => bad.zones["mx"]["C"] = "i1"
+    2 => bad.inputs["mx"] = bad.zones["mx"].swap_remove("B") else panic("it's used")
+    3 => _ = wiring.replace_device("mx", zoned(matrix(), [("A", zone("o1")), ("B", zone("o3"))]))
+    else =>
+      _ = wiring.replace_device("mx", zoned(matrix(), [("A", zone("o1")), ("B", zone("o2", "i1"))]))
+  }
+
+  expect works(three_rooms(), wanted, good) and not works(wiring, wanted, bad)
 }

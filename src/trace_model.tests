@@ -101,6 +101,8 @@ fn is_true(wiring: Wiring, fault: Fault) -> Bool {
   match fault {
     :no_such_device(it) => not wiring.devices.has(it.device)
     :not_sent(it) => not wiring.devices[it.device].sends.has(it.format)
+    :not_selectable(it) =>
+      wiring.devices[it.device].zones()[it.zone].inputs is some(ports) and not ports.has(it.input)
     :not_passed(it) => not wiring.devices[it.device].passes.has(it.format)
     :not_accepted(it) => not wiring.devices[it.device].accepts.has(it.format)
     :not_converted(it) =>

@@ -69,6 +69,14 @@ pub fn Device.zone_of(self, output: Name) -> Name? {
   none
 }
 
+// The main selection, whose zone is none, can take any input.
+pub fn Device.can_select(self, zone: Name?, input: Name) -> Bool {
+  zone is not some(name) or @zones()[name].inputs is not some(ports) or ports.has(input)
+}
+
+// One of a device's zones, or else its main selection.
+pub data Selection { device: Name, zone: Name? = none }
+
 pub data End is Json { device: Name, port: Name }
 
 // A cable runs from an output to an input. Those are different ports, even if they share a name.
