@@ -269,6 +269,26 @@ test "an input that a zone can't select is listed before the other faults of tha
   ])
 }
 
+test "a zone whose clash alone prevents the activity is named, and not the rooms after it" {
+  // Sending the sound the long way round would only make both rooms clash.
+  var wiring = boxes_joined_by([
+    cable("player.1", "switch.1", "vista"),
+    cable("player.2", "switch.2", "surround"),
+    cable("switch.1", "tv.1"),
+    cable("switch.2", "bar.1"),
+    cable("player.3", "near.1", "surround"),
+    cable("near.1", "far.1"),
+    cable("far.1", "tv.2"),
+    cable("far.2", "bar.2"),
+  ])
+
+  _ = wiring.replace_device("switch", zoned(wiring.devices["switch"], [("A", zone("1 2"))]))
+  signals =
+    ["tv", "bar"].flat_map(room => ["vista", "surround"].map(it => signal("player", room, it)))
+  expect trace_in(wiring, Activity { signals })
+    == blocked_by([:needs_two_inputs(Clash { device: "switch", zone: "A", inputs: ("1", "2") })])
+}
+
 test "settings of zones that don't work are rejected" {
   wanted = disc_and_box("den", "bed")
   :working(good) = trace_in(three_rooms(), wanted) else panic("the sample works")

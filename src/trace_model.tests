@@ -1,13 +1,16 @@
 // Compares the tracer with a slow model on small, tangled plans. The model tries every setting of
-// every device, and lets the formats flow forward from the source.
+// every selection, and lets the formats flow forward from the source.
 import codec
 import json
 import random
 import sha256
-import ./activity { Activity, Clash, ConversionAtDevice, Fault, FormatAtDevice, Link, Signal }
+import ./activity {
+  Activity, Clash, ConversionAtDevice, Fault, FormatAtDevice, InputAtZone, Link, Signal,
+}
+import ./samples
 import ./search { Budget, Network }
 import ./trace { Setup }
-import ./wiring { Cable, Conversion, Device, End, Formats, Name, Wiring }
+import ./wiring { Cable, Conversion, Device, End, Formats, Name, Selection, Wiring }
 
 const device_names: List<Name> = ["a", "b", "c", "d", "e"]
 const port_names: List<Name> = ["1", "2", "3"]
@@ -20,7 +23,7 @@ fn some_formats(edit rng: random.Rng, percent: Int) -> Formats {
 }
 
 // `percent` is about the chance that a cable carries a format, or that a device passes it.
-fn random_wiring(edit rng: random.Rng, percent: Int = 65) -> Wiring {
+fn wiring_with_no_zones(edit rng: random.Rng, percent: Int) -> Wiring {
   var wiring = Wiring.empty()
   ports = Map.of(port_names, name => (copy name, Name("plug")))
   for name in device_names {
@@ -47,6 +50,25 @@ fn random_wiring(edit rng: random.Rng, percent: Int = 65) -> Wiring {
   wiring
 }
 
+// It has up to `max_zones` zones, often on the same device. Each triples the settings to try.
+fn random_wiring(edit rng: random.Rng, percent: Int = 65, max_zones: Int = 2) -> Wiring {
+  var wiring = wiring_with_no_zones(edit rng, percent), name = any_of(edit rng, device_names)
+  for number in 0..rng.below(max_zones + 1) {
+    if rng.below(2) == 0 { name = any_of(edit rng, device_names) }
+    device = wiring.devices[name]
+    var free =
+      port_names.filter(port => selection_of(wiring, End { device: name, port }).zone is none)
+    if free.is_empty() { continue }
+    rng.shuffle(edit free)
+    inputs: Str? = ["1", "2 3", "3 1"].get(rng.below(5))
+    added = samples.zone(free.first_items(1 + rng.below(2)).join(" "), inputs)
+    zones = device.zones().map((it, zone) => (it, zone)) + [(Name("{number}"), added)]
+    expect wiring.replace_device(name, samples.zoned(device, zones)).is_empty()
+  }
+
+  wiring
+}
+
 fn random_signal(edit rng: random.Rng) -> Signal {
   Signal {
     from: any_of(edit rng, ["a", "a", "b"]),
@@ -56,20 +78,47 @@ fn random_signal(edit rng: random.Rng) -> Signal {
   }
 }
 
-fn flows(wiring: Wiring, signal: Signal, inputs: Map<Name, Name>) -> Bool {
-  var present = Set.of([(copy signal.from, copy signal.format)])
+// The input that each selection is on.
+type Setting = Map<Selection, Name>
+
+fn selections_of(wiring: Wiring, device: Name) -> List<Selection> {
+  [Selection { device }]
+    + wiring.devices[device].zones().map((zone, _) => Selection { device, zone })
+}
+
+fn selection_of(wiring: Wiring, output: End) -> Selection {
+  zones = wiring.devices[output.device].zones().filter((_, zone) => zone.outputs.has(output.port))
+  Selection { device: output.device, zone: zones.keys().first() }
+}
+
+fn is_barred(wiring: Wiring, selection: Selection, input: Name) -> Bool {
+  selection.zone is some(zone)
+    and wiring.devices[selection.device].zones()[zone].inputs is some(ports)
+    and not ports.has(input)
+}
+
+fn flows(wiring: Wiring, signal: Signal, inputs: Setting) -> Bool {
+  var present = Set<(End, Name)>()  // each input, with each format that has reached it
   loop {
     known = present.size
     for _, cable in wiring.cables {
-      if inputs.get(cable.to.device) != cable.to.port or cable.to.device == signal.from { continue }
-      device = wiring.devices[cable.from.device]
-      for (at, had) in present.keys() {
+      at = cable.from.device
+      if at == signal.to or cable.to.device == signal.from { continue }
+      (device, selection) = (wiring.devices[at], selection_of(wiring, cable.from))
+      for had in format_names {
+        is_there = if at == signal.from {
+          had == signal.format
+        } else {
+          inputs.get(selection) is some(port)
+            and present.has((End { device: at, port }, had))
+            and not is_barred(wiring, selection, port)
+        }
+
+        if not is_there { continue }
         for format in cable.carries {
           is_plain = had == format and (at == signal.from or device.passes.has(had))
           is_converted = device.converts.any(it => it.from == had and it.to == format)
-          if at == cable.from.device and (is_plain or is_converted) {
-            present.add((cable.to.device, format))
-          }
+          if is_plain or is_converted { present.add((cable.to, format)) }
         }
       }
     }
@@ -80,20 +129,49 @@ fn flows(wiring: Wiring, signal: Signal, inputs: Map<Name, Name>) -> Bool {
   needed = signal.arrives_as else signal.format
   wiring.devices[signal.from].sends.has(signal.format)
     and wiring.devices[signal.to].accepts.has(needed)
-    and present.has((signal.to, needed))
+    and inputs.get(Selection { device: signal.to }) is some(shown)
+    and present.has((End { device: signal.to, port: shown }, needed))
 }
 
-fn every_setting(choices: [Name] = port_names) -> List<Map<Name, Name>> {
-  var settings: List<Map<Name, Name>> = [Map()]
-  for device in device_names {
+fn all_selections(wiring: Wiring) -> List<Selection> {
+  device_names.flat_map(device => selections_of(wiring, device))
+}
+
+fn every_setting(wiring: Wiring, choices: [Name] = port_names) -> List<Setting> {
+  var settings: List<Setting> = [Map()]
+  for selection in all_selections(wiring) {
     settings = settings.flat_map(setting => choices.map(port => {
       var longer = copy setting
-      longer[device] = port
+      longer[selection] = port
       longer
     }))
   }
 
   settings
+}
+
+fn setting_in(setup: Setup) -> Setting {
+  var setting = Map.of_pairs(setup.inputs.map((device, port) => (Selection { device }, port)))
+  for device, zones in setup.zones {
+    for zone, port in zones { setting[Selection { device, zone }] = port }
+  }
+
+  setting
+}
+
+// The selections that these routes use, and the inputs that they need them on.
+fn setting_for(wiring: Wiring, routes: [List<Link>]) -> Setting {
+  var setting = Setting()
+  for route in routes {
+    cables = route.map(link => wiring.cables[link.cable])
+    for index in 1..cables.size {
+      setting[selection_of(wiring, cables[index].from)] = cables[index - 1].to.port
+    }
+
+    if cables.last() is some(last) { setting[Selection { device: last.to.device }] = last.to.port }
+  }
+
+  setting
 }
 
 // A clash also depends on the activity, so `check_clash` tests the rest of that.
@@ -102,7 +180,7 @@ fn is_true(wiring: Wiring, fault: Fault) -> Bool {
     :no_such_device(it) => not wiring.devices.has(it.device)
     :not_sent(it) => not wiring.devices[it.device].sends.has(it.format)
     :not_selectable(it) =>
-      wiring.devices[it.device].zones()[it.zone].inputs is some(ports) and not ports.has(it.input)
+      is_barred(wiring, Selection { device: it.device, zone: it.zone }, it.input)
     :not_passed(it) => not wiring.devices[it.device].passes.has(it.format)
     :not_accepted(it) => not wiring.devices[it.device].accepts.has(it.format)
     :not_converted(it) =>
@@ -116,12 +194,12 @@ fn is_true(wiring: Wiring, fault: Fault) -> Bool {
 }
 
 // Counts the cables from the source, by walking back through the selected inputs.
-fn length_under(wiring: Wiring, signal: Signal, inputs: Map<Name, Name>) -> Int {
-  var at = copy signal.to, length = 0
-  while at != signal.from {
-    selected = End { device: at, port: inputs[at] }
+fn length_under(wiring: Wiring, signal: Signal, inputs: Setting) -> Int {
+  var at = Selection { device: signal.to }, length = 0
+  while at.device != signal.from {
+    selected = End { device: at.device, port: inputs[at] }
     cable = wiring.cables.values().first_where(it => it.to == selected) else panic("it flows")
-    at = cable.from.device
+    at = selection_of(wiring, cable.from)
     length += 1
   }
 
@@ -129,22 +207,23 @@ fn length_under(wiring: Wiring, signal: Signal, inputs: Map<Name, Name>) -> Int 
 }
 
 // No setting that leaves the other signals' routes alone gives a signal a shorter one.
-fn check_shortest(wiring: Wiring, wanted: Activity, setup: Setup, settings: [Map<Name, Name>]) {
+fn check_shortest(wiring: Wiring, wanted: Activity, setup: Setup, settings: [Setting]) {
   for index, signal in wanted.signals {
-    others = setup.routes[..index].join([]) + setup.routes[index + 1..].join([])
-    taken = others.map(link => wiring.cables[link.cable].to)
+    taken = setting_for(wiring, setup.routes[..index] + setup.routes[index + 1..])
     for inputs in settings {
-      if taken.all(end => inputs[end.device] == end.port) and flows(wiring, signal, inputs) {
+      if taken.all((selection, port) => inputs[selection] == port)
+          and flows(wiring, signal, inputs) {
         expect setup.routes[index].size <= length_under(wiring, signal, inputs)
       }
     }
   }
 }
 
-fn check_against_model(wiring: Wiring, wanted: Activity, settings: [Map<Name, Name>]) {
+fn check_against_model(wiring: Wiring, wanted: Activity, settings: [Setting]) {
   match trace.trace_activity(Network(wiring), wanted) {
     :working(setup) => {
-      expect wanted.signals.all(signal => flows(wiring, signal, setup.inputs))
+      expect wanted.signals.all(signal => flows(wiring, signal, setting_in(setup)))
+      expect setting_in(setup) == setting_for(wiring, setup.routes)
       check_shortest(wiring, wanted, setup, settings)
     }
     :blocked(blocked) => {
@@ -164,7 +243,8 @@ test "an activity works exactly when some setting of the inputs delivers all of 
   seed: u64,
 ) {
   var rng = random.new(seed)
-  (wiring, settings) = (random_wiring(edit rng), every_setting())
+  wiring = random_wiring(edit rng)
+  settings = every_setting(wiring)
 
   // Only about one activity in fifty has a clash of inputs, so each plan is given several.
   for _ in 0..10 {
@@ -175,11 +255,14 @@ test "an activity works exactly when some setting of the inputs delivers all of 
 
 // ## The route that's blamed
 
-// A device, and the format that has reached it.
-type Spot = (Name, Name)
+// A selection, and the format that has reached it. A source's own signal starts at its main one.
+type Spot = (Selection, Name)
 
-fn start_of(signal: Signal) -> Spot { (signal.from, signal.format) }
-fn goal_of(signal: Signal) -> Spot { (signal.to, signal.arrives_as else signal.format) }
+fn start_of(signal: Signal) -> Spot { (Selection { device: signal.from }, signal.format) }
+
+fn goal_of(signal: Signal) -> Spot {
+  (Selection { device: signal.to }, signal.arrives_as else signal.format)
+}
 
 // One way down one cable, and what's wrong with it.
 data Hop { from: Spot, to: Spot, input: End, faults: List<Fault> }
@@ -190,6 +273,12 @@ fn hops_of(wiring: Wiring, signal: Signal) -> List<Hop> {
   for name, cable in wiring.cables {
     at = cable.from.device
     if at == signal.to or cable.to.device == signal.from { continue }
+    start = if at == signal.from {
+      Selection { device: at }
+    } else {
+      selection_of(wiring, cable.from)
+    }
+
     for had in format_names {
       for format in format_names {
         at_device: Fault = if had == format {
@@ -200,8 +289,18 @@ fn hops_of(wiring: Wiring, signal: Signal) -> List<Hop> {
 
         var suspects: List<Fault> = [:not_carried(Link { cable: name, format })]
         if at != signal.from or had != format { suspects.push(at_device) }
-        faults = suspects.filter(fault => is_true(wiring, fault))
-        hops.push(Hop { from: (at, had), to: (cable.to.device, format), input: cable.to, faults })
+        for end in selections_of(wiring, cable.to.device) {
+          var faults = suspects.filter(fault => is_true(wiring, fault))
+          if end.zone is some(zone) and is_barred(wiring, end, cable.to.port) {
+            faults.push(:not_selectable(InputAtZone {
+              device: end.device,
+              zone,
+              input: cable.to.port,
+            }))
+          }
+
+          hops.push(Hop { from: (start, had), to: (end, format), input: cable.to, faults })
+        }
       }
     }
   }
@@ -288,7 +387,7 @@ fn check_is_best(hops: [Hop], signal: Signal, faults: [Fault]) {
 test "each blocked signal is blamed on the route that comes closest to working" (seed: u64) {
   var rng = random.new(seed)
   for percent in [15, 30, 45, 60] {
-    var wiring = random_wiring(edit rng, percent)
+    var wiring = random_wiring(edit rng, percent, max_zones: 12)
 
     // With fewer cables to choose from, routes are longer, and some have gaps.
     for name in wiring.cables.keys() {
@@ -306,7 +405,7 @@ test "each blocked signal is blamed on the route that comes closest to working" 
 
 test "a working signal is converted no more often than its shortest routes need" (seed: u64) {
   var rng = random.new(seed)
-  wiring = random_wiring(edit rng, 80)
+  wiring = random_wiring(edit rng, 80, max_zones: 12)
   for signal in List.filled_by(10, _ => random_signal(edit rng)) {
     found = trace.trace_activity(Network(wiring), Activity { signals: [signal] })
     :working(setup) = found else continue
@@ -323,7 +422,7 @@ fn needs_no_route(fault: Fault) -> Bool {
 }
 
 test "running out of steps only hides the faults that take a search to find" (seed: u64) {
-  var rng = random.new(seed), wiring = random_wiring(edit rng, 45)
+  var rng = random.new(seed), wiring = random_wiring(edit rng, 45, max_zones: 12)
   for name in wiring.cables.keys() {
     if rng.below(3) == 0 { wiring.unplug(name) }
   }
@@ -340,68 +439,74 @@ test "running out of steps only hides the faults that take a search to find" (se
 
 // ## Clashes of inputs
 
-// A device that's set to this takes all of its inputs at once.
+// A selection that's set to this takes all the inputs that it can at once.
 const all_inputs: Name = "all"
 
-fn open_hops(hops: [Hop], inputs: Map<Name, Name>) -> List<Hop> {
+fn open_hops(hops: [Hop], inputs: Setting) -> List<Hop> {
   hops.filter(hop => {
-    selected = inputs[hop.input.device]
+    selected = inputs[hop.to.0]
     hop.faults.is_empty() and (selected == all_inputs or selected == hop.input.port)
   })
 }
 
 fn leads(hops: [Hop], from: Spot, to: Spot) -> Bool { best_score(hops, from, to) is not none }
 
-fn all_arrive(signals: [(Signal, List<Hop>)], inputs: Map<Name, Name>) -> Bool {
+fn all_arrive(signals: [(Signal, List<Hop>)], inputs: Setting) -> Bool {
   signals.all(((signal, hops)) => leads(open_hops(hops, inputs), start_of(signal), goal_of(signal)))
 }
 
-fn any_arrives_by(signals: [(Signal, List<Hop>)], inputs: Map<Name, Name>, input: End) -> Bool {
+fn any_arrives_by(
+  signals: [(Signal, List<Hop>)],
+  inputs: Setting,
+  selection: Selection,
+  port: Name,
+) -> Bool {
   signals.any(((signal, hops)) => {
     open = open_hops(hops, inputs)
     open.any(hop => {
-      hop.input == input
+      hop.to.0 == selection
+        and hop.input.port == port
         and leads(open, start_of(signal), hop.from)
         and leads(open, hop.to, goal_of(signal))
     })
   })
 }
 
-// There's a way to set the other devices that leaves just this one in the way: the signals arrive
-// if it takes all of its inputs, and not if it takes any one. Both named inputs are on their
+// There's a way to set the other selections that leaves just this one in the way: the signals
+// arrive if it takes all of its inputs, and not if it takes any one. Both named inputs are on their
 // routes.
 fn check_clash(wiring: Wiring, wanted: Activity, clash: Clash) {
   signals = wanted.signals.map(signal => (copy signal, hops_of(wiring, signal)))
-  expect every_setting([all_inputs] + port_names).any(inputs => {
-    inputs[clash.device] == all_inputs
+  named = Selection { device: clash.device, zone: clash.zone }
+  expect every_setting(wiring, [all_inputs] + port_names).any(inputs => {
+    inputs[named] == all_inputs
       and all_arrive(signals, inputs)
-      and [clash.inputs.0, clash.inputs.1].all(port => any_arrives_by(signals, inputs, End {
-        device: clash.device,
-        port,
-      }))
+      and [clash.inputs.0, clash.inputs.1].all(port => any_arrives_by(signals, inputs, named, port))
       and port_names.all(port => {
         var narrowed = copy inputs
-        narrowed[clash.device] = port
+        narrowed[named] = port
         not all_arrive(signals, narrowed)
       })
   })
 }
 
-// If one device alone prevents the activity, the blame doesn't go to another.
+// If one selection alone prevents the activity, the blame doesn't go to another.
 fn check_culprit(wiring: Wiring, wanted: Activity, clash: Clash) {
   signals = wanted.signals.map(signal => (copy signal, hops_of(wiring, signal)))
-  culprits = device_names.filter(device => every_setting().any(inputs => {
+  settings = every_setting(wiring)
+  culprits = all_selections(wiring).filter(selection => settings.any(inputs => {
     var widened = copy inputs
-    widened[device] = all_inputs
+    widened[selection] = all_inputs
     all_arrive(signals, widened)
   }))
 
-  expect culprits.is_empty() or culprits.has(clash.device)
+  expect culprits.is_empty() or culprits.has(Selection { device: clash.device, zone: clash.zone })
 }
 
 test "signals that each work alone either agree on short routes, or have a real clash" (seed: u64) {
   var rng = random.new(seed)
-  (wiring, settings) = (random_wiring(edit rng), every_setting())
+  wiring = random_wiring(edit rng)
+  settings = every_setting(wiring)
   sound = List
     .filled_by(20, _ => random_signal(edit rng))
     .filter(signal => faults_in(wiring, [signal]).is_empty())
@@ -417,7 +522,7 @@ test "signals that each work alone either agree on short routes, or have a real 
 test "plans with no zones are traced exactly as they were before there were any" {
   var rng = random.new(1), answers = ""
   for number in 0..200 {
-    wiring = random_wiring(edit rng, 20 + number % 5 * 15)
+    wiring = wiring_with_no_zones(edit rng, 20 + number % 5 * 15)
     signals = List.filled_by(24, _ => random_signal(edit rng))
     sound = signals.filter(signal => faults_in(wiring, [signal]).is_empty())
     for chunk in signals[..6].chunks(2).list() + sound.chunks(4).list() {
