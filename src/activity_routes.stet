@@ -11,6 +11,7 @@ import ./wiring { Name }
 pub fn add_routes(edit router: http.Router<Text>) {
   router.read("GET /plans/:plan_id/activities", trace_all)
   router.read("GET /plans/:plan_id/activities/:name*", trace_one)
+  router.read("POST /plans/:plan_id/together", trace_together)
 }
 
 pub data AllTraces is Json { revision: Int, activities: Map<Name, Trace> }
@@ -50,4 +51,31 @@ pub fn one_trace(state: State, caller: SignedIn<Text>, plan_id: Str, name: Str) 
   plan = state.plan(state.reader(caller, plan_id))
   wanted = error.found(plan.activities.get(error.found(Name.of(name))))
   OneTrace { revision: plan.revision, trace: trace.trace_activity(Network(plan.wiring), wanted) }
+}
+
+pub type Names = List<Name>
+  where 1 <= it.size <= 50 and Set.of(it).size == it.size, "must have 1 to 50 different names"
+
+data Together is Json { activities: Names }
+
+fn trace_together(
+  caller: SignedIn<Text>,
+  request: Request,
+  plan_id: Str,
+  asked: Together,
+) -> OneTrace {
+  database.read(request, state => joint_trace(state, caller, plan_id, asked.activities))
+}
+
+pub fn joint_trace(state: State, caller: SignedIn<Text>, plan_id: Str, names: Names) -> OneTrace {
+  claim if succeeds and result.trace is :working(setup) {
+    every name in names {
+      state.plan(state.reader(caller, plan_id)).activities.get(name) is some(wanted)
+        and trace.all_work(state.plan(state.reader(caller, plan_id)).wiring, [wanted], setup)
+    }
+  }
+
+  plan = state.plan(state.reader(caller, plan_id))
+  all = names.map(name => error.found(plan.activities.get(name)))
+  OneTrace { revision: plan.revision, trace: trace.trace_together(Network(plan.wiring), all) }
 }

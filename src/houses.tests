@@ -1,8 +1,8 @@
 // Traces plans that are wired as houses are, and are far larger than those in trace_model.tests.
 // There's only one run of cables to each room, so the right answer is known without a search.
 import random
-import ./activity { Activity, ConversionAtDevice, Fault, FormatAtDevice, Link, Signal }
-import ./samples { cable, converter, formats, ports, signal }
+import ./activity { Activity, Clash, ConversionAtDevice, Fault, FormatAtDevice, Link, Signal }
+import ./samples { cable, converter, formats, ports, signal, zone, zoned }
 import ./search { Network }
 import ./trace { Blocked, Trace }
 import ./wiring { Conversion, Device, Name, Wiring }
@@ -158,4 +158,70 @@ test "the cables and devices that are too old are blamed, and nothing else is" (
   } else {
     expect found == :blocked(Blocked { faults: too_old })
   }
+}
+
+// ## Rooms at once
+
+// A matrix with the ports "0", "1" and so on, and a zone of the same name for each output.
+fn zoned_matrix(size: Int) -> Device {
+  names = List.filled_by(size, number => Name("{number}"))
+  all = ports(names.join(" "))
+  plain = Device { inputs: all, outputs: all, passes: formats("vista surround") }
+  zoned(plain, names.map(name => (name, zone(name))))
+}
+
+// Eight sources feed a row of matrices, each joined to the next by eight cables. Each output of the
+// last feeds a room's receiver, which feeds a TV and eight speakers.
+fn eight_rooms(matrices: Int) -> Wiring {
+  var wiring = Wiring.empty()
+  both = formats("vista surround")
+  source = Device { outputs: ports("out"), sends: both }
+  receiver = Device { inputs: ports("in"), outputs: ports("0 1 2 3 4 5 6 7 8"), passes: both }
+  for number in 0..matrices { expect wiring.add_device("mx{number}", zoned_matrix(8)) }
+  for room in 0..8 {
+    expect wiring.add_device("source{room}", source) and wiring.add_device("amp{room}", receiver)
+    var from = "source{room}.out"
+    for number in 0..matrices {
+      expect wiring.plug("tie{number}{room}", cable(from, "mx{number}.{room}")) is none
+      from = "mx{number}.{room}"
+    }
+
+    expect wiring.plug("wall{room}", cable(from, "amp{room}.in")) is none
+    for number, wanted in party_in(room).signals {
+      expect wiring.add_device(wanted.to, Device {
+        inputs: ports("in"),
+        accepts: formats(wanted.format),
+      })
+
+      expect wiring.plug(wanted.to, cable("amp{room}.{number}", "{wanted.to}.in")) is none
+    }
+  }
+
+  wiring
+}
+
+fn party_in(room: Int) -> Activity {
+  sound = List.filled_by(8, it => signal("source{room}", "speaker{room}{it}", "surround"))
+  Activity { signals: [signal("source{room}", "tv{room}", "vista")] + sound }
+}
+
+test "eight rooms can each play a source of their own, but one room can't play two" {
+  (wiring, parties) = (eight_rooms(matrices: 1), List.filled_by(8, party_in))
+  expect trace.trace_together(Network(wiring), parties) is :working(setup)
+    and setup.routes.size == 72
+    and setup.zones["mx0"].size == 8
+    and setup.zones["mx0"].all((room, input) => room == input)
+
+  clash = Clash { device: "mx0", zone: "1", inputs: ("1", "0") }
+  expect trace.trace_together(Network(wiring), parties + [samples.watching("source0", "tv1")])
+    == :blocked(Blocked { faults: [:needs_two_inputs(clash)] })
+}
+
+test "activities that are traced together each bring their own steps" {
+  wiring = house(grades: 8, rooms: 32)
+  all = List.filled_by(50, number => {
+    Activity { signals: List.filled(8, signal("player", "tv{number % 32}", "picture7")) }
+  })
+
+  expect trace.trace_together(Network(wiring), all) is :working(setup) and setup.routes.size == 400
 }

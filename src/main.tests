@@ -555,6 +555,52 @@ test "zones are merged as part of their device" with scenarios {
   })
 }
 
+fn together(client: TestClient, plan: Str, names: [Text]) -> Reply {
+  client.post("{plan}/together", json.object().put("activities", copy names).finish())
+}
+
+test "activities can run together unless they clash, and asking saves nothing" with scenarios {
+  with_three_rooms((ann, bob, plan) => {
+    both = together(bob, plan, ["movie", "news"])
+    expect both.int_at("revision") == 1 and both.text_at("trace.status") == "working"
+    expect both.json_at("trace.inputs") == `{"den":"in","bed":"in"}`
+    expect both.json_at("trace.zones") == `{"mx":{"A":"i1","B":"i2"}}`
+    for place, cable in Map.of_pairs([("0.0", "c1"), ("0.1", "c3"), ("1.0", "c2"), ("1.1", "c4")]) {
+      expect both.text_at("trace.routes.{place}.cable") == cable
+    }
+
+    expect together(ann, plan, ["news", "movie"]).text_at("trace.routes.0.0.cable") == "c2"
+    expect together(ann, plan, ["movie"]).body == ann.get("{plan}/activities/movie").body
+    expect together(ann, plan, ["movie", "sport"]).json_at("trace.faults")
+      == `[{"kind":"needs_two_inputs","device":"mx","zone":"A","inputs":["i1","i2"]}]`
+    expect ann.get(plan).int_at("revision") == 1
+  })
+}
+
+test "asking for activities together takes 1 to 50 different names of them" with scenarios {
+  with_three_rooms((ann, _, plan) => {
+    numbers = List.filled_by(47, number => Text("{number}"))
+    more = numbers.map(name => samples.save_activity(name, samples.watching("disc", "hall")))
+    _ = send(ann, plan, "more", 1, more)
+    fifty = numbers + ["movie", "news", "sport"]
+    expect together(ann, plan, fifty).status() == 200
+    expect together(ann, plan, ["movie", "nap"]).status() == 404
+    bad_lists: List<List<Text>> = [[], ["movie", "movie"], ["nap", "nap"], [" "], fifty + ["nap"]]
+    for names in bad_lists { expect together(ann, plan, names).status() == 400 }
+    for body in ["\{\}", `{"activities":"movie"}`, `{"activities":[1]}`, `{"activities":null}`] {
+      expect ann.post("{plan}/together", body).status() == 400
+    }
+  })
+}
+
+test "a stranger who asks for activities together can't tell that the plan exists" with scenarios {
+  with_three_rooms((_, _, plan) => {
+    (cy, names) = (sign_up("cy"), [Text(each("movie", "nap"))])
+    (real, made_up) = (together(cy, plan, names), together(cy, "/plans/none", names))
+    expect real.status() == 404 and real.body == made_up.body
+  })
+}
+
 // The next two tests find each route by themselves, starting from this household. A change's id
 // has the household's name in it, so that they make up new ids, and aren't refused for reusing one.
 fn set_up_customer(name: Str) -> Customer {
@@ -572,6 +618,7 @@ fn set_up_customer(name: Str) -> Customer {
     add_device("matrix", zoned(samples.matrix(), [("A", zone("o1", "i1"))])),
     samples.save_activity("matinee", Activity { signals: [mixed_down] }),
     :remove_activity(Named { name: "matinee" }),
+    samples.save_activity("encore", samples.movie()),
   ]
 
   visit = json.encode(Change { id: "{name}'s visit", base: 1, edits: copy rewiring })
@@ -585,6 +632,7 @@ fn set_up_customer(name: Str) -> Customer {
   }
 
   expect installer.get("{plan}/activities/movie").status() == 200
+  expect together(installer, plan, ["movie", "encore"]).status() == 200
   Customer {
     people: [owner, installer],
     refused: [

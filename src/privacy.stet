@@ -2,12 +2,12 @@
 // Nothing calls this code.
 part of state
 
-import ./activity_routes { AllTraces, OneTrace }
+import ./activity_routes { AllTraces, Names, OneTrace }
 import ./plan_routes { ShownPlan }
 import ./preview_routes
 
 // Each route that reads one plan's contents. Add a case for each new one.
-pub type Read = show | trace_all | trace_one(Text) | preview(Change)
+pub type Read = show | trace_all | trace_one(Text) | together(Names) | preview(Change)
 
 type Answer =
   | shown(ShownPlan)
@@ -28,6 +28,7 @@ fn State.answer(
       :show => Answer.shown(plan_routes.shown_plan(self, everyone, caller, plan_id))
       :trace_all => :all_traces(activity_routes.all_traces(self, caller, plan_id))
       :trace_one(name) => :one_trace(activity_routes.one_trace(self, caller, plan_id, name))
+      :together(names) => :one_trace(activity_routes.joint_trace(self, caller, plan_id, names))
       :preview(change) => :previewed(preview_routes.previewed(self, caller, plan_id, change))
     }
   } catch refusal {

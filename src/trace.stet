@@ -45,11 +45,24 @@ pub fn trace_activity(
   wanted: Activity,
   steps: Int = steps_per_activity,
 ) -> Trace {
-  claim if result is :working(setup) { is_working(network.wiring, wanted, setup) }
+  claim if result is :working(setup) { is_working(network.wiring, wanted.signals, setup) }
+
+  trace_signals(network, wanted.signals, steps)
+}
+
+// Traces activities as one that has all of their signals.
+pub fn trace_together(network: Network, all: [Activity]) -> Trace {
+  claim if result is :working(setup) { all_work(network.wiring, all, setup) }
+
+  trace_signals(network, all.flat_map(it => copy it.signals), steps_per_activity * all.size)
+}
+
+fn trace_signals(network: Network, signals: [Signal], steps: Int) -> Trace {
+  claim if result is :working(setup) { is_working(network.wiring, signals, setup) }
 
   var budget = Budget { steps }
-  found = propose(network, wanted, edit budget) catch OutOfSteps(_) { return :too_complex }
-  if found is :working(setup) and not works(network.wiring, wanted, setup) {
+  found = propose(network, signals, edit budget) catch OutOfSteps(_) { return :too_complex }
+  if found is :working(setup) and not works(network.wiring, signals, setup) {
     panic("the search proposed settings that don't work")
   }
 
@@ -61,16 +74,23 @@ pub fn trace_activity(
 // Whether the activity of this name works in the plan, if the trace says so.
 pub spec fn is_true_of(plan: Plan, name: Name, found: Trace) -> Bool {
   if found is :working(setup) {
-    plan.activities.get(name) is some(wanted) and is_working(plan.wiring, wanted, setup)
+    plan.activities.get(name) is some(wanted) and is_working(plan.wiring, wanted.signals, setup)
   }
 }
 
-pub spec fn is_working(wiring: Wiring, wanted: Activity, setup: Setup) -> Bool {
-  is_selectable(wiring, setup)
-    and setup.routes.size == wanted.signals.size
-    and every index, signal in wanted.signals {
-      is_delivered(wiring, signal, setup.routes[index], setup)
+// Whether the one set of settings delivers every signal of each of these activities.
+pub spec fn all_work(wiring: Wiring, all: [Activity], setup: Setup) -> Bool {
+  is_selectable(wiring, setup) and every wanted in all {
+    every signal in wanted.signals {
+      any route in setup.routes { is_delivered(wiring, signal, route, setup) }
     }
+  }
+}
+
+pub spec fn is_working(wiring: Wiring, signals: [Signal], setup: Setup) -> Bool {
+  is_selectable(wiring, setup)
+    and setup.routes.size == signals.size
+    and every index, signal in signals { is_delivered(wiring, signal, setup.routes[index], setup) }
 }
 
 // Whether each zone that's listed exists, and is on an input that it can select.
@@ -150,14 +170,12 @@ spec fn format_after(signal: Signal, route: [Link], links: Int) -> Name {
 // ## Checking a setup
 // This shares no code with the search, so that one slip can't fool both.
 
-fn works(wiring: Wiring, wanted: Activity, setup: Setup) -> Bool {
-  claim result == is_working(wiring, wanted, setup)
+fn works(wiring: Wiring, signals: [Signal], setup: Setup) -> Bool {
+  claim result == is_working(wiring, signals, setup)
 
   can_set_zones(wiring, setup)
-    and setup.routes.size == wanted.signals.size
-    and every index, signal in wanted.signals {
-      arrives(wiring, signal, setup.routes[index], setup)
-    }
+    and setup.routes.size == signals.size
+    and every index, signal in signals { arrives(wiring, signal, setup.routes[index], setup) }
 }
 
 fn can_set_zones(wiring: Wiring, setup: Setup) -> Bool {
@@ -232,24 +250,21 @@ fn feeds(device: Device, output: End, input: Name, setup: Setup) -> Bool {
 
 // ## The search
 
-fn propose(network: Network, wanted: Activity, edit budget: Budget) -> Trace {
-  var faults = List<Fault>()
-  for signal in wanted.signals {
-    for fault in faults_of(network, signal, edit budget) { faults.push_unique(fault) }
-  }
-
-  if not faults.is_empty() { return :blocked(Blocked { faults }) }
+fn propose(network: Network, signals: [Signal], edit budget: Budget) -> Trace {
+  var faults = Set<Fault>()
+  for signal in signals { faults.extend(faults_of(network, signal, edit budget)) }
+  if not faults.is_empty() { return :blocked(Blocked { faults: faults.keys() }) }
   if budget.is_spent() { return :too_complex }
 
   var best: Setup? = none
-  clash = choose_inputs(network, wanted, Map(), edit best, edit budget) catch OutOfSteps(spent) {
+  clash = choose_inputs(network, signals, Map(), edit best, edit budget) catch OutOfSteps(spent) {
     // Settings that were found in time work, even if others would have been shorter.
     return :working(best else fail spent)
   }
 
   if best is some(setup) { return :working(setup) }
   first = clash else panic("a signal with no faults has a route")
-  sole = sole_clash(network, wanted, Map(), none, edit budget) catch OutOfSteps(_) { none }
+  sole = sole_clash(network, signals, Map(), none, edit budget) catch OutOfSteps(_) { none }
   :blocked(Blocked { faults: [:needs_two_inputs(sole else first)] })
 }
 
@@ -281,12 +296,12 @@ fn faults_on_the_way(network: Network, signal: Signal, edit budget: Budget) -> L
 // allow(may-not-terminate): each level sets one more selection, and spends some of the budget.
 fn choose_inputs(
   network: Network,
-  wanted: Activity,
+  signals: [Signal],
   chosen: Map<Selection, Name>,
   edit best: Setup?,
   edit budget: Budget,
 ) -> Clash? {
-  routes = try route_each(network, wanted, chosen, edit budget)
+  routes = try route_each(network, signals, chosen, edit budget)
 
   // Choosing more inputs can only make these routes longer.
   if not is_shorter(routes, best) { return none }
@@ -302,7 +317,7 @@ fn choose_inputs(
   var later: Clash? = none, narrowed = copy chosen
   for port in network.inputs_to_try(clash) {
     narrowed[clash.selection()] = port
-    other = choose_inputs(network, wanted, narrowed, edit best, edit budget)
+    other = choose_inputs(network, signals, narrowed, edit best, edit budget)
     if not is_shorter(routes, best) { return none }
     if later is none { later = other }
   }
@@ -319,12 +334,12 @@ fn is_shorter(routes: [List<Link>], best: Setup?) -> Bool {
 // allow(may-not-terminate): each level sets one more selection, and spends some of the budget.
 fn sole_clash(
   network: Network,
-  wanted: Activity,
+  signals: [Signal],
   chosen: Map<Selection, Name>,
   spared: Selection?,
   edit budget: Budget,
 ) -> Clash? {
-  routes = try route_each(network, wanted, chosen, edit budget)
+  routes = try route_each(network, signals, chosen, edit budget)
   :clash(clash) = inputs_asked_by(network, routes, spared) else {
     return if inputs_asked_by(network, routes) is :clash(sole) { sole } else { none }
   }
@@ -332,11 +347,11 @@ fn sole_clash(
   var narrowed = copy chosen
   for port in network.inputs_to_try(clash) {
     narrowed[clash.selection()] = port
-    if sole_clash(network, wanted, narrowed, spared, edit budget) is some(sole) { return sole }
+    if sole_clash(network, signals, narrowed, spared, edit budget) is some(sole) { return sole }
   }
 
   if spared is none {
-    sole_clash(network, wanted, chosen, clash.selection(), edit budget)
+    sole_clash(network, signals, chosen, clash.selection(), edit budget)
   } else {
     none
   }
@@ -344,12 +359,12 @@ fn sole_clash(
 
 fn route_each(
   network: Network,
-  wanted: Activity,
+  signals: [Signal],
   chosen: Map<Selection, Name>,
   edit budget: Budget,
 ) -> List<List<Link>>? {
   var routes = List<List<Link>>()
-  for signal in wanted.signals {
+  for signal in signals {
     routes.push(try network.sound_route(signal, chosen, edit budget))
   }
 

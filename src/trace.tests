@@ -173,7 +173,7 @@ test "settings that don't work are rejected" {
     else => _ = wiring.replace_device("tv", Device { inputs: ports("in1") })
   }
 
-  expect works(theater(), movie(), good) and not works(wiring, movie(), bad)
+  expect works(theater(), movie().signals, good) and not works(wiring, movie().signals, bad)
 }
 
 test "a missing device is named even if the steps run out on an earlier signal" {
@@ -302,5 +302,5 @@ test "settings of zones that don't work are rejected" {
       _ = wiring.replace_device("mx", zoned(matrix(), [("A", zone("o1")), ("B", zone("o2", "i1"))]))
   }
 
-  expect works(three_rooms(), wanted, good) and not works(wiring, wanted, bad)
+  expect works(three_rooms(), wanted.signals, good) and not works(wiring, wanted.signals, bad)
 }
