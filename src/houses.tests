@@ -225,3 +225,27 @@ test "activities that are traced together each bring their own steps" {
 
   expect trace.trace_together(Network(wiring), all) is :working(setup) and setup.routes.size == 400
 }
+
+test "rooms share out the cables between two matrices" (seed: u64) {
+  var rng = random.new(seed), parties = List.filled_by(8, party_in)
+  rng.shuffle(edit parties)
+  asked = parties.first_items(1 + rng.below(8))
+  expect trace.trace_together(Network(eight_rooms(matrices: 2)), asked) is :working(_)
+}
+
+test "a clash at a large matrix is found without trying each of its inputs" {
+  var wiring = Wiring.empty(), all = List<Activity>()
+  vista = formats("vista")
+  expect wiring.add_device("mx", zoned_matrix(49))
+  for room in 0..49 {
+    expect wiring.add_device("source{room}", Device { outputs: ports("out"), sends: vista })
+    expect wiring.add_device("tv{room}", Device { inputs: ports("in"), accepts: vista })
+    expect wiring.plug("patch{room}", cable("source{room}.out", "mx.{room}")) is none
+    expect wiring.plug("wall{room}", cable("mx.{room}", "tv{room}.in")) is none
+    all.push(Activity { signals: List.filled(16, signal("source{room}", "tv{room}", "vista")) })
+  }
+
+  clash = Clash { device: "mx", zone: "48", inputs: ("48", "0") }
+  expect trace.trace_together(Network(wiring), all + [samples.watching("source0", "tv48")])
+    == :blocked(Blocked { faults: [:needs_two_inputs(clash)] })
+}

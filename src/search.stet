@@ -74,11 +74,36 @@ pub fn Network.selection_after(self, route: [Link], index: Int) -> Selection {
   @feeders[next.cable]
 }
 
-// The inputs that have a cable in them, and that the selection with this clash can take.
-pub fn Network.inputs_to_try(self, clash: Clash) -> List<Name> {
-  @entering[clash.device]
-    .map(name => @wiring.cables[name].to.port)
-    .filter(port => @wiring.devices[clash.device].can_select(clash.zone, port))
+// The inputs that are left to a selection. One that isn't in `Limits` has all that it can select.
+pub type Limit = only(Name) | any_but(List<Name>)
+pub type Limits = Map<Selection, Limit>
+
+fn Limit.allows(self, input: Name) -> Bool {
+  match self {
+    :only(port) => input == port
+    :any_but(ports) => not ports.has(input)
+  }
+}
+
+// Narrower limits on the selection that has this clash. Each rules the clash out, and between them
+// they allow every wired input that it has left.
+pub fn Network.ways_to_settle(self, clash: Clash, limits: Limits) -> List<Limit> {
+  device = @wiring.devices[clash.device]
+  wired = @entering[clash.device].map(name => @wiring.cables[name].to.port)
+
+  // This order settles ties, and has to stay as it was before there were zones.
+  if device.zones().is_empty() { return wired.map(port => Limit.only(port)) }
+
+  // A matrix has many inputs, and one zone often does as well as the next. Trying each input on
+  // each zone would use up the steps, so those that had no part in the clash are tried as one.
+  var tried: List<Name> = [clash.inputs.0, clash.inputs.1]
+  var ways = tried.map(port => Limit.only(port))
+  if limits.get(clash.selection()) is some(:any_but(earlier)) { tried += earlier }
+  if wired.any(port => not tried.has(port) and device.can_select(clash.zone, port)) {
+    ways.push(:any_but(tried))
+  }
+
+  ways
 }
 
 // Returns none if there are cables all the way from the signal's source to its destination.
@@ -87,16 +112,15 @@ pub fn Network.gap(self, signal: Signal) -> Gap? {
   Gap { from: @downstream[signal.from].keys(), to: @upstream[signal.to].keys() }
 }
 
-// The shortest route that has no faults. It enters each selection in `inputs` only by the port
-// that's given there.
+// The shortest route that has no faults. It keeps each selection within its limit.
 pub fn Network.sound_route(
   self,
   signal: Signal,
-  inputs: Map<Selection, Name>,
+  limits: Limits,
   edit budget: Budget,
 ) -> List<Link>? {
   @cheapest_route(signal, :no_faults, edit budget, (cable, selection) => {
-    inputs.get(selection) is not some(port) or port == cable.to.port
+    limits.get(selection) is not some(limit) or limit.allows(cable.to.port)
   })
 }
 

@@ -4,7 +4,7 @@ import ./wiring { Device }
 
 fn link(name: Str, format: Str) -> Link { Link { cable: name, format } }
 
-fn route_in(wiring: Wiring, wanted: Signal, inputs: Map<Selection, Name> = Map()) -> List<Link>? {
+fn route_in(wiring: Wiring, wanted: Signal, inputs: Limits = Map()) -> List<Link>? {
   var budget = Budget { steps: 1000 }
   Network(wiring).sound_route(wanted, inputs, edit budget)
 }
@@ -41,8 +41,9 @@ test "a route keeps to the inputs that have been chosen" {
   expect wiring.plug("fiber", cable("player.digital", "amp.in3")) is none
   sound = signal("player", "amp", "surround")
   amp = Selection { device: "amp" }
-  expect route_in(wiring, sound, Map.of_pairs([(amp, "in3")])) == [link("fiber", "surround")]
-  expect route_in(wiring, sound, Map.of_pairs([(amp, "in2")])) is none
+  expect route_in(wiring, sound, Map.of_pairs([(amp, Limit.only("in3"))]))
+    == [link("fiber", "surround")]
+  expect route_in(wiring, sound, Map.of_pairs([(amp, Limit.only("in2"))])) is none
 }
 
 test "a device that only accepts a format doesn't hand it on" {

@@ -3,7 +3,7 @@
 import json { Json }
 import ./activity { Activity, Clash, Fault, Link, Signal }
 import ./plan { Plan }
-import ./search { Budget, Network, OutOfSteps }
+import ./search { Budget, Limits, Network, OutOfSteps }
 import ./wiring { Conversion, Device, End, Name, Selection, Wiring }
 
 pub type Trace =
@@ -291,13 +291,13 @@ fn faults_on_the_way(network: Network, signal: Signal, edit budget: Budget) -> L
 }
 
 // Routes each signal by itself, through the inputs in `chosen`. If the routes want a selection on
-// two inputs, this tries each of its inputs in turn. It leaves in `best` the settings that
+// two inputs, this tries each way to settle that in turn. It leaves in `best` the settings that
 // take the fewest links, and returns the clash to blame if there turn out to be none.
-// allow(may-not-terminate): each level sets one more selection, and spends some of the budget.
+// allow(may-not-terminate): each level narrows a selection's limit, and spends some of the budget.
 fn choose_inputs(
   network: Network,
   signals: [Signal],
-  chosen: Map<Selection, Name>,
+  chosen: Limits,
   edit best: Setup?,
   edit budget: Budget,
 ) -> Clash? {
@@ -315,8 +315,8 @@ fn choose_inputs(
 
   // If some choice here only moves the trouble to another selection, that's the one to blame.
   var later: Clash? = none, narrowed = copy chosen
-  for port in network.inputs_to_try(clash) {
-    narrowed[clash.selection()] = port
+  for limit in network.ways_to_settle(clash, chosen) {
+    narrowed[clash.selection()] = limit
     other = choose_inputs(network, signals, narrowed, edit best, edit budget)
     if not is_shorter(routes, best) { return none }
     if later is none { later = other }
@@ -331,11 +331,11 @@ fn is_shorter(routes: [List<Link>], best: Setup?) -> Bool {
 
 // Looks for a clash that's all that prevents the activity. It searches as `choose_inputs` does, but
 // may leave one selection, `spared`, on as many inputs as the routes want.
-// allow(may-not-terminate): each level sets one more selection, and spends some of the budget.
+// allow(may-not-terminate): each level narrows a selection's limit, and spends some of the budget.
 fn sole_clash(
   network: Network,
   signals: [Signal],
-  chosen: Map<Selection, Name>,
+  chosen: Limits,
   spared: Selection?,
   edit budget: Budget,
 ) -> Clash? {
@@ -345,8 +345,8 @@ fn sole_clash(
   }
 
   var narrowed = copy chosen
-  for port in network.inputs_to_try(clash) {
-    narrowed[clash.selection()] = port
+  for limit in network.ways_to_settle(clash, chosen) {
+    narrowed[clash.selection()] = limit
     if sole_clash(network, signals, narrowed, spared, edit budget) is some(sole) { return sole }
   }
 
@@ -360,7 +360,7 @@ fn sole_clash(
 fn route_each(
   network: Network,
   signals: [Signal],
-  chosen: Map<Selection, Name>,
+  chosen: Limits,
   edit budget: Budget,
 ) -> List<List<Link>>? {
   var routes = List<List<Link>>()

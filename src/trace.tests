@@ -289,6 +289,25 @@ test "a zone whose clash alone prevents the activity is named, and not the rooms
     == blocked_by([:needs_two_inputs(Clash { device: "switch", zone: "A", inputs: ("1", "2") })])
 }
 
+test "a zone takes the one input that suits both signals, after those that suit only one" {
+  var wiring = boxes_joined_by([cable("player.1", "near.1"), cable("switch.1", "tv.1")])
+  switch = Device { ..wiring.devices["switch"], inputs: ports("1 2 3 4 5") }
+  _ = wiring.replace_device("switch", zoned(switch, [("A", zone("1"))]))
+  expect wiring.plug("both", cable("near.1", "switch.5")) is none
+  _ = wiring.replace_device("player", Device {
+    ..wiring.devices["player"],
+    outputs: ports("1 2 3 4 5"),
+  })
+
+  for number, format in ["vista", "surround", "vista", "surround"] {
+    direct = cable("player.{number + 2}", "switch.{number + 1}", format)
+    expect wiring.plug("direct {number}", direct) is none
+  }
+
+  wanted = Activity { signals: ["vista", "surround"].map(it => signal("player", "tv", it)) }
+  expect trace_in(wiring, wanted) is :working(setup) and setup.zones["switch"]["A"] == "5"
+}
+
 test "settings of zones that don't work are rejected" {
   wanted = disc_and_box("den", "bed")
   :working(good) = trace_in(three_rooms(), wanted) else panic("the sample works")
