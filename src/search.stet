@@ -165,8 +165,9 @@ data Cost is Ordered {
 }
 
 // The signal's arrival at a selection. `via` is the cable and the arrival before, except at the
-// source.
-data Arrival { at: Selection, format: Name, cost: Cost, via: (Name, Int)? }
+// source. It shares what it can, since 50 activities together may leave a million waiting.
+data Arrival { at: Frozen<Selection>, format: Name, cost: Cost, via: Via? }
+data Via { cable: read Name, before: Int }
 
 fn is_cheaper(a: Arrival, b: Arrival) -> Bool { a.cost < b.cost }
 
@@ -181,8 +182,8 @@ fn Network.cheapest_route(
 ) -> List<Link>? {
   (needed, useful) = (signal.needed(), @upstream[signal.to])
   var waiting = Heap<Arrival>(), settled = List<Arrival>(), seen = Map<Selection, Set<Name>>()
-  var ways_on = Map<Name, List<Selection>>()
-  source = Selection { device: signal.from }
+  var ways_on = Map<Name, List<Frozen<Selection>>>()
+  source = Frozen.of(Selection { device: signal.from })
   waiting.push(Arrival { at: source, format: signal.format, cost: Cost {}, via: none }, is_cheaper)
   while waiting.pop(is_cheaper) is some(arrival) {
     is_first_visit = not seen.has(arrival.at)
@@ -209,7 +210,8 @@ fn Network.cheapest_route(
       budget.spend(selections.size - 1)  // The cable's own step covers the first.
       for selection in selections {
         if not may_use(cable, selection) { continue }
-        is_selectable = @wiring.devices[selection.device].can_select(selection.zone, cable.to.port)
+        is_selectable = selection.zone is none
+          or @wiring.devices[selection.device].can_select(selection.zone, cable.to.port)
         if not is_selectable and leeway is :no_faults { continue }
 
         var choices = copy offers
@@ -225,7 +227,13 @@ fn Network.cheapest_route(
           var cost = Cost { ..choice.cost, links: choice.cost.links + 1 }
           if not is_carried { cost = cost.with_fault() }
           if not is_selectable { cost = cost.with_fault() }
-          next = Arrival { at: selection, format: choice.format, cost, via: (name, settled.size) }
+          next = Arrival {
+            at: selection,
+            format: choice.format,
+            cost,
+            via: Via { cable: name, before: settled.size },
+          }
+
           waiting.push(next, is_cheaper)
         }
       }
@@ -244,15 +252,15 @@ fn Network.selections_toward(
   device: Name,
   destination: Name,
   edit budget: Budget,
-) -> List<Selection> {
+) -> List<Frozen<Selection>> {
   if device == destination or @wiring.devices[device].zones().is_empty() {
-    return [Selection { device }]
+    return [Frozen.of(Selection { device })]
   }
 
   budget.spend(@leaving[device].size)
   useful = @upstream[destination]
   cables = @leaving[device].filter(name => useful.has(@wiring.cables[name].to.device))
-  Set.of(cables.map(name => @feeders[name])).keys()
+  Set.of(cables.map(name => @feeders[name])).map(selection => Frozen.of(selection))
 }
 
 fn Cost.with_fault(self) -> Cost { Cost { ..self, faults: @faults + 1 } }
@@ -306,7 +314,7 @@ fn Network.supposed_offers(
 
 fn route_to(last: Arrival, settled: [Arrival]) -> List<Link> {
   var route = List<Link>(), arrival = copy last
-  while arrival.via is some((cable, before)) {
+  while arrival.via is some(Via { cable, before }) {
     route.push(Link { cable, format: arrival.format })
     arrival = settled[before]
   }
