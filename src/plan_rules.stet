@@ -34,6 +34,11 @@ spec fn differs(was: Plan, now: Plan, subject: Subject) -> Bool {
   }
 }
 
+// `==` ignores the order of a device's ports and zones, so the prover has to be shown this.
+proof fn equal_devices_chain(a: Device?, b: Device?, c: Device?) {
+  claim if a == b and b == c { a == c }
+}
+
 // Whether all that differs has the new revision's stamp, and the rest has that or its old one.
 spec fn marks_changes(was: Plan, now: Plan) -> Bool {
   every subject: Subject {
@@ -61,7 +66,19 @@ pub fn offline_change_overwrites_nothing(
       if differs(seen, latest, subject) { latest.is_unseen(subject, seen.revision) }
     }
 
+    spec then = latest
     if change.base <= latest.revision { _ = latest.merge(change) }
+    prove every name: Name {
+      if differs(seen, latest, :device(name)) {
+        differs(seen, then, :device(name)) or differs(then, latest, :device(name))
+      }
+    } by {
+      equal_devices_chain(
+        seen.wiring.devices.get(name),
+        then.wiring.devices.get(name),
+        latest.wiring.devices.get(name),
+      )
+    }
   }
 
   var merged = copy latest
@@ -440,6 +457,17 @@ pub fn my_cable_goes_into_my_box(
   var now = copy was
   merged = now.merge(mine)
   spec outcomes = merged.accepted + merged.edits
+
+  // If the box's step was made, the plan still has that box.
+  prove if outcomes.get(box_step) is some(outcome)
+      and is_made(outcome)
+      and asked_at(was, mine, box_step) is some(wish)
+      and (every step in box_step + 1..outcomes.size {
+        if asked_at(was, mine, step) is some(later) { not may_undo(later, wish) }
+      }) {
+    now.meets(wish)
+  }
+
   proof_only(
     if 0 <= box_step < cable_step < outcomes.size
         and asked_at(was, mine, box_step) is some(:add_device(box) | :replace_device(box))
