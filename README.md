@@ -65,6 +65,28 @@ api $PLAN/changes --json '{"id": "direct", "base": 1, "edits": [
 api $PLAN/changes --json '{"id": "choose", "base": 2, "accept": [1]}'
 ```
 
+Give the amp a second zone, put its two cables back, and ask whether records can play on the patio
+during the movie:
+
+```sh
+api $PLAN/changes --json '{"id": "patio", "base": 3, "edits": [
+  {"op": "replace_device", "name": "amp",
+   "device": {"inputs": {"disc": "hdmi", "phono": "rca"}, "outputs": {"out": "hdmi", "z2": "rca"},
+              "accepts": ["surround"], "passes": ["vista", "stereo"],
+              "zones": {"patio": {"outputs": ["z2"], "inputs": ["phono"]}}}},
+  {"op": "add_device", "name": "deck", "device": {"outputs": {"out": "rca"}, "sends": ["stereo"]}},
+  {"op": "add_device", "name": "horn", "device": {"inputs": {"in": "rca"}, "accepts": ["stereo"]}},
+  {"op": "connect", "name": "needle", "cable": {"carries": ["stereo"],
+   "from": {"device": "deck", "port": "out"}, "to": {"device": "amp", "port": "phono"}}},
+  {"op": "connect", "name": "garden", "cable": {"carries": ["stereo"],
+   "from": {"device": "amp", "port": "z2"}, "to": {"device": "horn", "port": "in"}}},
+  {"op": "save_activity", "name": "records", "activity": {"signals": [
+    {"from": "deck", "to": "horn", "format": "stereo"}]}}]}'
+
+api $PLAN/changes --json '{"id": "back to the amp", "base": 4, "accept": [2, 3]}'
+api $PLAN/together --json '{"activities": ["movie", "records"]}'    # "zones":{"amp":{"patio":"phono"}}
+```
+
 ## Routes
 | Route | What it does |
 |-|-|
@@ -78,6 +100,7 @@ api $PLAN/changes --json '{"id": "choose", "base": 2, "accept": [1]}'
 | `POST /plans/:id/preview` | Returns the receipt or the refusal that sending the change would get now |
 | `GET /plans/:id/changes?after=REVISION` | Who changed what since then. Ask again while `has_more`. Past 32 MB, the oldest have a null `change` and `receipt` |
 | `GET /plans/:id/activities`, `…/activities/:name` | Traces all activities, or one |
+| `POST /plans/:id/together` | Traces `{"activities": [NAME, …]}` as one activity, to tell whether they can run at the same time. Saves nothing |
 
 **A change** has an `id` that you choose, and `base`, the revision that you last saw. With no signal,
 collect your edits in one change, and send it until you get a reply. A repeat gets the first
@@ -86,7 +109,7 @@ then `accept` alternatives by their ids, and then makes its `edits` in order. Ea
 
 | `op` | Its other field |
 |-|-|
-| `add_device`, `replace_device` | `device`: any of `model`, `inputs` and `outputs` (each port's connector, by name), `sends`, `accepts`, `passes` and `converts` (`[{"from": …, "to": …}]`) |
+| `add_device`, `replace_device` | `device`: any of `model`, `inputs` and `outputs` (each port's connector, by name), `sends`, `accepts`, `passes`, `converts` (`[{"from": …, "to": …}]`) and `zones` (each zone's `outputs` and, if it can't select them all, its `inputs`, by name) |
 | `connect`, which lays a cable or moves it | `cable`: `from` an output, `to` an input, and what it `carries` |
 | `save_activity` | `activity`: its `signals`. Each has to arrive in its `format`, unless it has `arrives_as` |
 | `remove_device`, `disconnect`, `remove_activity` | |
@@ -97,10 +120,14 @@ overwrites or removes a device or an activity keeps it as an alternative, whose 
 receipt names the activities that the change `breaks` and `fixes`, and has the `traces` that are new or
 different.
 
-**A trace** is `working`, with the `inputs` to select and each signal's route, or `blocked`, with
-`faults`: `not_carried` names a cable, `not_sent`, `not_passed`, `not_converted`, `not_accepted`,
-`needs_two_inputs` and `no_such_device` name a device, and `no_cable` names the devices on each side
-of a gap. If a plan is so tangled that the search runs out of steps, it's `too_complex`.
+**A trace** is `working`, with each signal's route, the `inputs` for the devices' main selections and,
+if it uses any, the inputs for their `zones`. Or it's `blocked`, with `faults`: `not_carried` names a
+cable, `not_sent`, `not_passed`, `not_converted`, `not_accepted` and `no_such_device` name a device,
+`not_selectable` names a zone and an input, `needs_two_inputs` names a device and any `zone`, and
+`no_cable` names the devices on each side of a gap.
+
+If a plan is so tangled that the search runs out of steps, the trace is `too_complex`. That can happen in
+place of `blocked` when activities clash beyond two matrices that many cables join.
 
 A plan can't tell a sound cable from a picture cable that's too old. So a pulled cable may be blamed on
 another that joins the same devices, as `not_carried`, where you'd expect `no_cable`.
@@ -119,15 +146,21 @@ request and writing a value as JSON are only tested.
 **2. Working means working.**
 - Checked on every call: before an activity is reported working, separate code follows each signal. If
   it disagrees with the search, the request fails. That code is proved to accept just the routes on
-  which every device and cable handles the format, and every input is the selected one.
+  which every device and cable handles the format, each output's zone or main selection is on the input
+  that the signal came in by, and so is the destination's main selection. It accepts no route through its
+  own source or destination, and no zone on an input that it can't select.
 - Proved: each `working` trace has passed that check against the right plan. For a receipt, that's the
   plan that the change saves, and for the activity routes it's the one that's stored. Each activity in
-  `fixes` comes with such a trace.
+  `fixes` comes with such a trace. If activities work together, one set of settings delivers every signal
+  of each one that was named.
 - Only tested, against slow models on small random plans: that settings are found whenever there are
-  any, that routes are the shortest that agree, that the faults are those that NOTES.md describes, and
-  that a clash is real and names a device that alone prevents the activity, if there is one.
+  any, that only those in use are listed, that routes are the shortest that agree, that the faults are
+  those that NOTES.md describes, and that a clash is real and names a selection that alone prevents the
+  activity, if there is one.
 - Only tested, on random houses of up to 32 rooms and on rows of devices: that the search doesn't run
   out of steps, and that cables and devices that are too old for a format are the ones blamed.
+- Only tested, by examples: the order and the steps of activities that are traced together, and that
+  large matrices fit in those.
 
 **3. Replacing lists what's unmatched.**
 - Proved: after a change, each cable that the plan had or the change laid is still plugged in between
@@ -135,7 +168,7 @@ request and writing a value as JSON are only tested.
   disconnected that very cable. That holds for acceptances as well as edits, and each listed cable is
   kept as the alternative that the receipt names.
 - Proved of the wiring, but only tested up to the receipt: a cable that still fits isn't moved, and one
-  is unmatched only if no port is left for it.
+  is unmatched only if no port is left for it, counting just the outputs of its own zone.
 - Only tested: the list of `moved` cables, and that accepting a cable lists another of the same name.
 
 **4. Offline work.**
@@ -172,8 +205,8 @@ request and writing a value as JSON are only tested.
 - Proved for every route: nobody outside a plan's team changes it or its history, and an installer
   can't delete it or change anyone's place on the team but their own.
 - Proved: someone else's plan, and whether it exists, makes no difference to what you get by showing,
-  tracing or previewing a plan, even in a refusal. Your list of plans has only those whose team you're
-  on, and a page of history has only that plan's entries.
+  tracing or previewing a plan, or asking for activities together, even in a refusal. Your list of plans
+  has only those whose team you're on, and a page of history has only that plan's entries.
 - Only tested: that the paging of those two lists, and the replies to writes, give nothing away, and
   that each route passes on the real caller. Timing isn't covered.
 
@@ -191,5 +224,16 @@ request and writing a value as JSON are only tested.
   change's ordinary edits was applied to it. Cables are under rule 3.
 - Only tested: how those alternatives are numbered, and that nothing else is kept as `displaced`.
 
-The join code and the quotas on plans, teams and histories are only tested, as is that the built server
-handles the largest plan, trims its history and survives a kill.
+**10. A moved cable stays in its zone.**
+- Proved of the wiring: if a replacement moves a cable to another output, that's in the zone of the same
+  name, or in none if the cable was in none.
+- Only tested, against the slow model of merging: that it's the first such output, and that the saved
+  plan and the receipt have it there.
+
+**11. Plans with no zones.**
+- Only tested: that 200 random plans trace exactly as they did in the last build without zones, ties and
+  running out of steps included, and that a plan which that build saved gets the same answers.
+
+Refusing malformed zones, the join code and the quotas on plans, teams and histories are only tested, as
+is that the built server handles the largest plan and 800 signals together, trims its history and
+survives a kill.

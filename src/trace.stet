@@ -26,7 +26,8 @@ pub Setup is Json { omits_defaults = true }
 pub data Blocked { faults: List<Fault> }
 
 // A change traces 50 activities twice at most, while other writers wait. With this many steps each,
-// that takes about a fifth of the second that a change is allowed.
+// that takes about a fifth of the second that a change is allowed, or just over half of it if every
+// device has 64 zones.
 const steps_per_activity = 20_000
 
 // Traces each of a plan's activities.
