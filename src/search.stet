@@ -180,7 +180,7 @@ fn Network.cheapest_route(
   edit budget: Budget,
   may_use: fn(Cable, Selection) -> Bool,
 ) -> List<Link>? {
-  (needed, useful) = (signal.needed(), @upstream[signal.to])
+  needed = signal.needed()
   var waiting = Heap<Arrival>(), settled = List<Arrival>(), seen = Map<Selection, Set<Name>>()
   var ways_on = Map<Name, List<Frozen<Selection>>>()
   source = Frozen.of(Selection { device: signal.from })
@@ -201,27 +201,26 @@ fn Network.cheapest_route(
     for name in cables {
       cable = @wiring.cables[name]
       budget.spend(1)
-      if cable.to.device == signal.from or not useful.has(cable.to.device) { continue }
-
       selections = ways_on.get_or_insert_by(cable.to.device, () => {
-        @selections_toward(cable.to.device, signal.to, edit budget)
+        @selections_toward(cable.to.device, signal, edit budget)
       })
 
-      budget.spend(selections.size - 1)  // The cable's own step covers the first.
-      for selection in selections {
+      for index, selection in selections {
+        if index > 0 { budget.spend(1) }  // The cable's own step covers the first.
         if not may_use(cable, selection) { continue }
         is_selectable = selection.zone is none
           or @wiring.devices[selection.device].can_select(selection.zone, cable.to.port)
         if not is_selectable and leeway is :no_faults { continue }
 
-        var choices = copy offers
+        // Supposing a conversion costs the same from any format, so the cheapest arrival will do.
+        var widened = List<Offer>()
         if leeway is :any_fault and is_first_visit {
-          // Supposing a conversion costs the same from any format, so the cheapest arrival will do.
-          choices += @supposed_offers(arrival, offers, cable, needed)
+          widened = offers + @supposed_offers(arrival, offers, cable, needed)
         }
 
+        choices = if widened.is_empty() { offers[..] } else { widened[..] }
         budget.spend(choices.size)
-        for choice in take choices {
+        for choice in choices {
           is_carried = cable.carries.has(choice.format)
           if not is_carried and leeway is :no_faults { continue }
           var cost = Cost { ..choice.cost, links: choice.cost.links + 1 }
@@ -245,20 +244,21 @@ fn Network.cheapest_route(
   none
 }
 
-// The selections of a device that may take a signal on to its destination, which the device has
-// cables to, or is. What a device shows or plays comes from its main selection.
+// The selections of a device that may take a signal on to its destination. A route never comes back
+// to its source, and what a destination shows or plays comes from its main selection.
 fn Network.selections_toward(
   self,
   device: Name,
-  destination: Name,
+  signal: Signal,
   edit budget: Budget,
 ) -> List<Frozen<Selection>> {
-  if device == destination or @wiring.devices[device].zones().is_empty() {
+  useful = @upstream[signal.to]
+  if device == signal.from or not useful.has(device) { return [] }
+  if device == signal.to or @wiring.devices[device].zones().is_empty() {
     return [Frozen.of(Selection { device })]
   }
 
   budget.spend(@leaving[device].size)
-  useful = @upstream[destination]
   cables = @leaving[device].filter(name => useful.has(@wiring.cables[name].to.device))
   Set.of(cables.map(name => @feeders[name])).map(selection => Frozen.of(selection))
 }
