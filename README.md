@@ -127,7 +127,8 @@ cable, `not_sent`, `not_passed`, `not_converted`, `not_accepted` and `no_such_de
 `no_cable` names the devices on each side of a gap.
 
 If a plan is so tangled that the search runs out of steps, the trace is `too_complex`. That can happen in
-place of `blocked` when activities clash beyond two matrices that many cables join.
+place of `blocked` if activities clash in a room that's fed through two matrices, with many cables
+between them.
 
 A plan can't tell a sound cable from a picture cable that's too old. So a pulled cable may be blamed on
 another that joins the same devices, as `not_carried`, where you'd expect `no_cable`.
