@@ -1,8 +1,8 @@
 # Notes
 
 ## Open questions
-- **Should an activity of more than 8 signals get more steps?** It doesn't, since only the limit on
-  signals was raised. So on a very large plan, 16 signals can be `too_complex` where each 8 of them work.
+- **Should `ports` be able to move a cable to an output in another zone?** It can't, since rule 10 has no
+  exception for it. The cable is unmatched, and a `connect` can then put it there, even in the same change.
 
 ## Rules that must always hold
 1. A port never holds two cables in the accepted plan.
@@ -18,12 +18,16 @@
 9. Accepting an alternative never loses what it replaces.
 10. A cable that a replacement moves to another output stays in its zone.
 11. Apart from the limit on signals, a plan with no zones gets the same answers as before there were any.
+12. When my replacement is made, a cable in a port that I listed is in the port that I named for it, or is
+    listed as unmatched.
+13. A replacement without `ports` gets the same answers as before there were any.
 
 ## Other rules
 Merging:
 - The first connection to reach the server gets a port. Clocks play no part.
 - An edit is held if what it names was added, changed or removed after its base, unless the plan is
-  already as it asks. So is a replacement or removal that would pull out a cable laid after its base.
+  already as it asks. So is a replacement or removal that would move or pull out a cable that was laid
+  or moved after its base, whether or not `ports` lists that cable.
 - That includes your own other changes, so two changes from one base can conflict.
 - Edits are merged one by one. A cable goes by the names of its devices and ports as they are when it's
   merged, even if someone has since replaced the device.
@@ -70,6 +74,22 @@ Zones:
 - Zones are merged as part of their device. The order of zones and of their ports means nothing, and
   `"zones": {}` is the same as none. A device is shown with `zones` only if it has some.
 
+A replacement's `ports`:
+- A cable in a listed port goes to the one that's named for it, even if the new device has a port of the
+  old name. It's unmatched if the connector differs, or if that's another output in another zone.
+- Listed cables are placed first, in the plan's order, so their alternatives are numbered first too. The
+  others follow the rules below, among the ports that are left.
+- An entry whose old port holds no cable, or doesn't exist, does nothing. Its new port is left for the
+  others, as is one whose listed cable is unmatched.
+- Entries go by where the cables are when the replacement is made, which for a held one is when it's
+  accepted.
+- Replacing a device with itself is `unchanged` only if no cable would move or come out. Otherwise it's
+  like any replacement, so accepting it keeps the device as `displaced`.
+- A change gets 400 if a new port isn't on that side of the new device or is given twice on one side, if
+  an old port is given twice or is blank or too long for a name, or if another edit has `ports`.
+- The order of entries means nothing, and listing none is the same as leaving `ports` out. An edit is
+  shown with `ports`, and `ports` with a side, only if it lists some.
+
 Wiring and tracing:
 - Names are compared exactly, so "HDMI" isn't "hdmi".
 - A path can't hold a control character, or "." or ".." between slashes. An activity with such a name
@@ -102,7 +122,8 @@ Wiring and tracing:
   that it converts or makes, so if one of a pair of extenders is wrong, that one is blamed.
 - One clash of inputs is reported at a time. If some selection's clash is all that prevents the activity,
   such a selection is the one named, unless the steps run out first.
-- An activity gets 20,000 steps of search. One that goes from working to `too_complex` counts as broken.
+- An activity gets 20,000 steps of search, however many signals it has. One that goes from working to
+  `too_complex` counts as broken.
 - If the steps run out, a blocked activity may have more faults along its routes than it lists. Those
   of its signals' own devices, and gaps, are always listed.
 - Activities that are asked for together are traced as one that has all their signals, however many, in
