@@ -1,11 +1,15 @@
 // Compares whole changes, with their discards, acceptances and edits, with a slow model of the
 // rules in NOTES.md. The model keeps every revision, tries each edit on a copy, and then looks at
 // whether anything that the author hadn't seen is different.
+import codec
+import json
 import random
+import sha256
 import ./activity { Activity }
 import ./edits { Applied, Change, Edit, NamedCable, NamedDevice, Outcome, Unplugged }
 import ./plan { Plan }
 import ./random_edits
+import ./receipt
 import ./samples
 import ./wiring { Cable, Device, End, Name }
 
@@ -228,4 +232,35 @@ test "a whole change is merged as the model says" (seed: u64) {
 
     revisions.push(model)
   }
+}
+
+// The model ignores reasons and the order of cables, and changes along with the rules. This pins
+// whole receipts and plans, by a hash of what the last build without `ports` answered.
+test "replacements that list no ports are answered exactly as they were before they could" {
+  var rng = random.new(1), answers = ""
+  for _ in 0..100 {
+    var plan = Plan.empty()
+    _ = plan.merge(Change { id: "first", base: 0, edits: random_edits.four_devices() })
+    for _ in 0..12 {
+      change = Change {
+        id: "next",
+        base: max(plan.revision - rng.below(2), 1),
+        accept: plan.alternatives.keys().filter(_ => rng.below(4) == 0),
+        edits: List.filled_by(rng.below(6), _ => random_edits.draw(edit rng)),
+      }
+
+      (after, given) = receipt.work_out(plan, change)
+      answers.add(json.encode(change) + json.encode(given))
+      plan = after
+    }
+
+    answers.add(json.encode(receipt.contents_of(plan)))
+  }
+
+  for kind in [`"moved":{"`, "unmatched", "unchanged", "changed_since_base", "displaced"] {
+    expect answers.count(kind) > 20
+  }
+
+  expect codec.hex(sha256.sha256(answers))
+    == "543f1ecc2602f9a8d3719bb3d1293e5aaf3ae88b337182c7f2cdb5d49c5da78e"
 }
