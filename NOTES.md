@@ -77,8 +77,8 @@ Zones:
 A replacement's `ports`:
 - A cable in a listed port goes to the one that's named for it, even if the new device has a port of the
   old name. It's unmatched if the connector differs, or if that's another output in another zone.
-- Listed cables are placed first, in the plan's order, so their alternatives are numbered first too. The
-  others follow the rules below, among the ports that are left.
+- Listed cables are placed first. The others follow the rules below, among the ports that are left.
+  Unmatched cables are numbered in the plan's order, listed or not.
 - An entry whose old port holds no cable, or doesn't exist, does nothing. Its new port is left for the
   others, as is one whose listed cable is unmatched.
 - Entries go by where the cables are when the replacement is made, which for a held one is when it's

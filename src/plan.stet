@@ -7,7 +7,7 @@ import ./edits {
   Applied, Change, Edit, Held, Named, NamedActivity, NamedCable, NamedDevice, Outcome, Reason,
   Unplugged,
 }
-import ./wiring { Cable, Device, Name, Wiring }
+import ./wiring { Cable, Device, ListedPorts, Name, Wiring }
 
 // An edit that isn't part of the accepted plan, and the revision that set it aside.
 pub data Alternative { proposal: Edit, reason: Reason, revision: Size }
@@ -245,9 +245,8 @@ fn Plan.would_disturb_unseen(self, proposal: Edit, base: Size) -> Bool {
   match proposal {
     :add_device(it) => @is_unseen(:device(it.name), base)
     :replace_device(it) => @is_unseen(:device(it.name), base)
-      or @wiring.cables.any((name, cable) => {
-        @wiring.would_loosen(it.name, it.device, cable) and @is_unseen(:cable(name), base)
-      })
+      or @wiring.loosened_by(it.name, it.device, ListedPorts {})
+        .any(name => @is_unseen(:cable(name), base))
     :remove_device(it) => @is_unseen(:device(it.name), base)
       or @wiring.cables.any((name, cable) => {
         cable.touches(it.name) and @is_unseen(:cable(name), base)
@@ -357,7 +356,7 @@ fn Plan.replace_device(edit self, name: Name, device: Device) -> Applied {
   claim accounts_for_cables(old self, self, :device(name), result)
   claim @holds_cables(result.unplugged)
 
-  loose = @wiring.cables.filter((_, cable) => @wiring.would_loosen(name, device, cable))
+  loose = @wiring.loosened_by(name, device, ListedPorts {})
   unmatched = @wiring.replace_device(name, device)
   moved = @wiring.cables.filter((cable_name, _) => loose.has(cable_name))
   Applied { moved, unplugged: @hold_cables(unmatched, :unmatched) }

@@ -3,7 +3,9 @@ import format
 import ./activity { Activity, Signal }
 import ./edits { Change, Edit, Named, NamedActivity, NamedCable, NamedDevice }
 import ./plan { Plan }
-import ./wiring { Cable, Conversion, Device, End, Formats, Name, Ports, Wiring, Zone, Zoning }
+import ./wiring {
+  Cable, Conversion, Device, End, Formats, ListedPorts, Name, Ports, Wiring, Zone, Zoning,
+}
 
 pub fn formats(names: Str) -> Formats {
   var all = Set<Name>()
@@ -20,6 +22,11 @@ pub fn ports(list: Str) -> Ports {
   }
 
   all
+}
+
+// Reads each side from entries such as "old:new".
+pub fn listed(inputs: Str = "", outputs: Str = "") -> ListedPorts {
+  ListedPorts { inputs: ports(inputs), outputs: ports(outputs) }
 }
 
 fn end(text: Str) -> End {

@@ -211,6 +211,25 @@ pub fn Wiring.unplug(edit self, name: Name) {
 
 pub fn Cable.touches(self, device: Name) -> Bool { @from.device == device or @to.device == device }
 
+fn Cable.port_at(self, device: Name) -> Name {
+  if @from.device == device { @from.port } else { @to.port }
+}
+
+// The port of a new device that stands for each port of the old one, on one side. No device has
+// more than 64 to give.
+pub type NewPorts = Map<Name, Name>
+  where it.size <= 64 and it.all((a, for_a) => it.all((b, for_b) => a == b or for_a != for_b)),
+    "can only give each of the new device's ports once"
+
+pub data ListedPorts { inputs: NewPorts = Map(), outputs: NewPorts = Map() }
+pub ListedPorts is Json { omits_defaults = true }
+
+// The new port that's named for a cable, if it's in a listed port of `device`.
+fn ListedPorts.port_for(self, device: Name, cable: Cable) -> Name? {
+  if cable.from.device == device { return @outputs.get(cable.from.port) }
+  if cable.to.device == device { @inputs.get(cable.to.port) } else { none }
+}
+
 // The same cable, with its end at `device` moved to `port`.
 fn Cable.in_port(self, device: Name, port: Name) -> Cable {
   if @from.device == device {
@@ -241,11 +260,35 @@ fn Device.connector_for(self, name: Name, cable: Cable) -> Name? {
   if cable.from.device == name { @outputs.get(cable.from.port) } else { @inputs.get(cable.to.port) }
 }
 
-// Whether putting `device` in place of the one called `name` would take this cable out of its port.
-pub fn Wiring.would_loosen(self, name: Name, device: Device, cable: Cable) -> Bool {
-  cable.touches(name)
-    and @devices.get(name) is some(was)
-    and was.connector_for(name, cable) != device.connector_for(name, cable)
+// Whether a cable of `earlier` could move to this port, if that were free.
+fn Device.can_take(self, earlier: Device, name: Name, cable: Cable, port: Name) -> Bool {
+  @connector_for(name, cable.in_port(name, port)) == earlier.connector_for(name, cable)
+    and (cable.from.device != name or @zone_of(port) == earlier.zone_of(cable.from.port))
+}
+
+// The cables that would leave their ports if `device` took the place of the one called `name`.
+pub fn Wiring.loosened_by(self, name: Name, device: Device, listed: ListedPorts) -> Set<Name> {
+  earlier = @devices.get(name) else return Set()
+  placed = @cables.filter_map((_, cable) => {
+    port = try listed.port_for(name, cable)
+    if device.can_take(earlier, name, cable, port) { cable.in_port(name, port) } else { none }
+  })
+
+  var loose = Set<Name>()
+  for cable_name, cable in @cables {
+    if not cable.touches(name) { continue }
+    must_leave = if listed.port_for(name, cable) is some(port) {
+      port != cable.port_at(name)
+    } else {
+      placed.any(other => other.shares_a_port(cable))
+    }
+
+    if must_leave or earlier.connector_for(name, cable) != device.connector_for(name, cable) {
+      loose.add(cable_name)
+    }
+  }
+
+  loose
 }
 
 // Whether `now` is the cable `was`, with nothing changed but its port at `device`.
@@ -291,16 +334,22 @@ fn Wiring.reseat(edit self, name: Name, cable: Cable, device: Name, ports: [Name
 }
 
 // Puts `device` in place of the one that has this name, and returns the cables that it has no port
-// for. A cable stays in the port of the same name if that suits it, and the rest share what's left
-// without changing zones.
-pub fn Wiring.replace_device(edit self, name: Name, device: Device) -> Map<Name, Cable> {
+// for. A listed cable goes to the port that's named for it, or nowhere. Any other stays in the port
+// of the same name if that's left and suits it, and the rest share what's left then. None moves to
+// another zone.
+pub fn Wiring.replace_device(
+  edit self,
+  name: Name,
+  device: Device,
+  listed: ListedPorts = ListedPorts {},
+) -> Map<Name, Cable> {
   require @devices.has(name)
   claim identical(@devices.get(name), some(device))
   claim every other: Name {
     other == name or identical(@devices.get(other), (old @devices).get(other))
   }
 
-  // Every cable is either still plugged in between the same devices, or listed, and never both.
+  // Every cable is either still plugged in between the same devices, or returned, and never both.
   claim every cable_name, was in old @cables {
     if @cables.get(cable_name) is some(now) {
       is_same_but_at(name, was, now) and not result.has(cable_name)
@@ -309,15 +358,32 @@ pub fn Wiring.replace_device(edit self, name: Name, device: Device) -> Map<Name,
     }
   }
 
-  // Only its own cables are listed, and no cable appears from nowhere.
+  // Only its own cables are returned, and no cable appears from nowhere.
   claim every cable_name, cable in result { (old @cables).has(cable_name) and cable.touches(name) }
   claim every cable_name, _ in @cables { (old @cables).has(cable_name) }
 
-  // A cable that still fits where it was isn't moved.
+  // A cable in a listed port is in the port that's named for it, or in none.
   claim every cable_name, was in old @cables {
-    if fits(@devices, was) or not (old self).would_loosen(name, device, was) {
-      identical(@cables.get(cable_name), some(was))
+    if listed.port_for(name, was) is some(port) and @cables.get(cable_name) is some(now) {
+      now.port_at(name) == port
     }
+  }
+
+  // Any other that still fits where it was isn't moved, unless one of those is now in its port.
+  claim every cable_name, was in old @cables {
+    if fits(@devices, was) and listed.port_for(name, was) is none {
+      identical(@cables.get(cable_name), some(was)) or any other_name, other in old @cables {
+        listed.port_for(name, other) is not none
+          and @cables.get(other_name) is some(now)
+          and now.shares_a_port(was)
+      }
+    }
+  }
+
+  // A caller can tell beforehand which cables it will disturb.
+  claim every cable_name, was in old @cables {
+    (old self).loosened_by(name, device, listed).has(cable_name)
+      or identical(@cables.get(cable_name), some(was))
   }
 
   // A cable that's moved to another output stays in its zone.
@@ -327,48 +393,33 @@ pub fn Wiring.replace_device(edit self, name: Name, device: Device) -> Map<Name,
     }
   }
 
-  // A cable is only listed if the new device is left with no port that it could go in.
+  // A cable is only returned if the new device is left with no port that it may go in.
   claim every cable_name, cable in result {
     every port in device.ports_for((old @devices)[name], name, cable) {
-      not @has_room_for(cable_name, cable.in_port(name, port))
+      (listed.port_for(name, cable) is some(named) and named != port)
+        or not @has_room_for(cable_name, cable.in_port(name, port))
     }
   }
 
+  loosened = @loosened_by(name, device, listed)
+  loose = @cables.filter((cable_name, _) => loosened.has(cable_name))
+  @cables.retain((cable_name, _) => not loosened.has(cable_name))
   earlier = replace(edit @devices[name], device)
-  loose = @cables.filter((_, cable) => not fits(@devices, cable))
-  @cables.retain((cable_name, _) => not loose.has(cable_name))
 
-  spec kept = self
-  prove every _, cable in loose { cable.touches(name) }
-  var unmatched = Map<Name, Cable>()
   for cable_name, cable in loose {
-    invariant identical(@devices, kept.devices)
-    invariant every each: Name {
-      if loose.get(each) is some(was) and not _rest.has(each) {
-        if @cables.get(each) is some(now) {
-          is_same_but_at(name, was, now)
-            and not unmatched.has(each)
-            and (was.from.device != name
-              or device.zone_of(now.from.port) == earlier.zone_of(was.from.port))
-        } else {
-          identical(unmatched.get(each), some(was))
-        }
-      } else {
-        identical(@cables.get(each), kept.cables.get(each)) and not unmatched.has(each)
-      }
+    port = listed.port_for(name, cable) else continue
+    if device.can_take(earlier, name, cable, port) {
+      _ = @plug(cable_name, cable.in_port(name, port))
     }
-
-    invariant every each, left in unmatched {
-      every port in device.ports_for(earlier, name, left) {
-        not @has_room_for(each, left.in_port(name, port))
-      }
-    }
-
-    ports = device.ports_for(earlier, name, cable)
-    if not @reseat(cable_name, cable, name, ports) { unmatched[cable_name] = cable }
   }
 
-  unmatched
+  for cable_name, cable in loose {
+    if listed.port_for(name, cable) is none {
+      _ = @reseat(cable_name, cable, name, device.ports_for(earlier, name, cable))
+    }
+  }
+
+  loose.filter((cable_name, _) => not @cables.has(cable_name))
 }
 
 // Returns the cables that were plugged into it.

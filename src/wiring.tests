@@ -1,4 +1,4 @@
-import ./samples { cable, receiver, theater, zone, zoned }
+import ./samples { cable, listed, receiver, theater, zone, zoned }
 
 test "a cable that wants a taken port is refused, with the cables that are in its way" {
   var wiring = theater()
@@ -76,6 +76,53 @@ test "a cable moves to an input whichever zones can select that" {
   var wiring = theater()
   expect wiring.replace_device("amp", zoned(receiver("a b"), [("A", zone("out", "b"))])).is_empty()
   expect wiring.cables["short"].to.port == "a"
+}
+
+// The amp has `short` in "in1" and `games` in "in2".
+fn theater_with_games() -> Wiring {
+  var wiring = theater()
+  expect wiring.plug("games", cable("console.out", "amp.in2")) is none
+  wiring
+}
+
+test "a listed cable takes its port even from the cable that's in it, which takes what's left" {
+  var wiring = theater_with_games()
+  expect wiring.replace_device("amp", receiver("a in1 in2"), listed("in2:in1")).is_empty()
+  expect wiring.cables["games"].to.port == "in1" and wiring.cables["short"].to.port == "a"
+  expect wiring.replace_device("amp", receiver("a"), listed("in1:a")).keys() == ["short"]
+}
+
+test "a listed cable that can't go to its port is unmatched, and disturbs no other" {
+  var wiring = theater()
+  expect wiring.plug("fiber", cable("console.digital", "amp.in3")) is none
+  amp = receiver("a in1 in3:optical")
+  expect wiring.replace_device("amp", amp, listed("in3:in1")).keys() == ["fiber"]
+  expect wiring.cables.entry_list() == theater().cables.entry_list()
+}
+
+test "an entry is only about its own side of the device that's replaced" {
+  var wiring = theater()
+  amp = receiver("in1 in2 out", "out in1 in2")
+
+  // `long` is in the TV's "in1", and `short` in the player's "out".
+  expect wiring.replace_device("amp", amp, listed("in1:in2 out:in1", "in1:in2")).is_empty()
+  expect wiring.cables.values() == [cable("amp.out", "tv.in1"), cable("player.out", "amp.in2")]
+}
+
+test "a cable that's listed for its own port stays, whatever zone that's now in" {
+  var wiring = theater_with_games()
+  amp = zoned(receiver("in1 in2"), [("A", zone("out"))])
+  expect wiring.replace_device("amp", amp, listed("in1:in1", "out:out")).is_empty()
+  expect wiring.cables.entry_list() == theater_with_games().cables.entry_list()
+}
+
+test "a cable that's listed for an output in another zone is unmatched" {
+  var wiring = theater()
+  amp = zoned(receiver("in1", "out a2 b main"), [("A", zone("out a2")), ("B", zone("b"))])
+  expect wiring.replace_device("amp", amp).is_empty()
+  expect wiring.replace_device("amp", amp, listed(outputs: "out:a2")).is_empty()
+  expect wiring.replace_device("amp", amp, listed(outputs: each("a2:b", "a2:main")))
+    == Map.of_pairs([("long", cable("amp.a2", "tv.in1"))])
 }
 
 test "removing a device lists its cables" {
