@@ -18,7 +18,8 @@ pub fn add_routes(edit router: http.Router<Text>) {
 }
 
 // A change's own id settles what a repeat gets, so the library mustn't keep or replay the reply.
-fn submit(caller: SignedIn<Text>, request: Request, plan_id: Str, change: Change) -> Response {
+fn submit(caller: SignedIn<Text>, request: Request, plan_id: Str, take sent: Change) -> Response {
+  change = sent.without_empty_ports()
   database.write(request, rules.caller(caller).ignore_idempotency_key(), (state, tx) => {
     http.json(200, state.submit(tx, state.writer(tx, plan_id), change))
   })

@@ -1,16 +1,24 @@
 // What people ask of a plan, and what they're told about it.
 import json { Json }
 import ./activity { Activity, AtDevice }
-import ./wiring { Cable, Connectors, Device, End, Name, Obstacle, Rivals }
+import ./wiring { Cable, Connectors, Device, End, ListedPorts, Name, Obstacle, Rivals }
 
 pub data Named { name: Name }
 pub data NamedDevice { name: Name, device: Device }
 pub data NamedCable { name: Name, cable: Cable }
 pub data NamedActivity { name: Name, activity: Activity }
 
+pub data Replacement { name: Name, device: Device, ports: ListedPorts? = none }
+  where ports is not some(listed)
+      or (listed.inputs.all((_, port) => device.inputs.has(port))
+        and listed.outputs.all((_, port) => device.outputs.has(port))),
+    "can only give ports that the new device has on that side"
+
+pub fn Replacement.listed(self) -> ListedPorts { @ports else ListedPorts {} }
+
 pub type Edit =
   | add_device(NamedDevice)
-  | replace_device(NamedDevice)
+  | replace_device(Replacement)
   | remove_device(Named)
   | connect(NamedCable)  // lays a cable, or moves the one that has this name
   | disconnect(Named)
@@ -34,6 +42,16 @@ pub data Change {
 }
 
 pub Change is Json { is_saved = true }
+
+// Listing no ports is the same as leaving them out. A route calls this on the change that it reads,
+// so that both are shown, and recognized as repeats, alike.
+pub fn Change.without_empty_ports(take self) -> Change {
+  for edit proposal in @edits {
+    if edit proposal is :replace_device(it) and it.ports == some(ListedPorts {}) { it.ports = none }
+  }
+
+  self
+}
 
 // Why an edit is an alternative, and not part of the accepted plan.
 pub type Reason =

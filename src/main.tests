@@ -8,8 +8,10 @@ import server/scenarios { Reply, TestClient, anonymous, day, kill, start, wait }
 import ./activity { Activity, Signal }
 import ./clients { choose, let_in, log_in, new_theater, send, sign_up }
 import ./edits { Change, Edit, Named }
-import ./samples { add_device, connect, ports, replace_device, switch, zone, zoned }
-import ./wiring { Device, Name }
+import ./samples {
+  add_device, connect, formats, listed, ports, replace_device, switch, zone, zoned,
+}
+import ./wiring { Cable, Device, Name }
 
 fn with_server(scenario: fn()) { scenarios.run(main, scenario) }
 
@@ -438,15 +440,19 @@ test "an empty code stops the server from starting" with scenarios {
   })
 }
 
-// Ann owns a plan that Bob installs, whose revision 1 has the sample's three rooms.
-fn with_three_rooms(scene: fn(TestClient, TestClient, Str)) {
+// Ann owns a plan that Bob installs, whose revision 1 is made by these edits.
+fn with_house(first: [Edit], scene: fn(TestClient, TestClient, Str)) {
   with_server(() => {
     (ann, bob) = (sign_up("ann"), sign_up("bob"))
     plan = "/plans/{ann.post("/plans", `{"title":"House"}`).text_at("id")}"
     _ = let_in(ann, plan, "bob")
-    expect send(ann, plan, "rooms", 0, samples.three_rooms_edits()).int_at("revision") == 1
+    expect send(ann, plan, "rooms", 0, first).int_at("revision") == 1
     scene(ann, bob, plan)
   })
+}
+
+fn with_three_rooms(scene: fn(TestClient, TestClient, Str)) {
+  with_house(samples.three_rooms_edits(), scene)
 }
 
 // Replaces the matrix with the same device but for `zones`, which is JSON and needn't be valid.
@@ -601,6 +607,159 @@ test "a stranger who asks for activities together can't tell that the plan exist
   })
 }
 
+fn old_avr() -> Device {
+  Device {
+    inputs: ports("phono:rca cd:rca"),
+    outputs: ports("fl:spk fr:spk"),
+    passes: formats("stereo"),
+  }
+}
+
+fn new_avr() -> Device {
+  Device {
+    ..old_avr(),
+    inputs: ports("CD:rca PHONO:rca AUX:rca OPT:optical"),
+    outputs: ports("R:spk L:spk"),
+  }
+}
+
+// A deck and a player feed two speakers through `old_avr()`.
+fn with_stereo(scene: fn(TestClient, TestClient, Str)) {
+  source = Device { outputs: ports("out:rca"), sends: formats("stereo") }
+  speaker = Device { inputs: ports("in:spk"), accepts: formats("stereo") }
+  signals = ["left", "right"].map(name => samples.signal("deck", name, "stereo"))
+  stereo = ["deck", "player"].map(name => add_device(name, source))
+    + ["left", "right"].map(name => add_device(name, speaker))
+    + [
+      add_device("avr", old_avr()),
+      connect("c1", "deck.out", "avr.phono", "stereo"),
+      connect("c2", "player.out", "avr.cd", "stereo"),
+      connect("c3", "avr.fl", "left.in", "stereo"),
+      connect("c4", "avr.fr", "right.in", "stereo"),
+      samples.save_activity("records", Activity { signals }),
+    ]
+
+  with_house(stereo, scene)
+}
+
+// The cables at a path of a reply, with the receiver's ports that they're in, as in "c1:CD c3:L".
+fn at_avr(reply: Reply, path: Str) -> Text {
+  cables = json.try_decode<Map<Name, Cable>>(reply.json_at(path)) else panic("those aren't cables")
+  places = cables.map((name, cable) => {
+    "{name}:{if cable.from.device == "avr" { cable.from.port } else { cable.to.port }}"
+  })
+
+  places.sorted().join(" ")
+}
+
+fn fully_listed() -> Edit {
+  replace_device("avr", new_avr(), listed("phono:PHONO cd:CD", "fl:L fr:R"))
+}
+
+// Sends an edit of a device from base 1 with `entries` as its `ports`, which is JSON and needn't be
+// valid.
+fn send_ports(client: TestClient, plan: Str, proposal: Edit, entries: Str) -> Reply {
+  plain = json.encode(Change { id: "new", base: 1, edits: [proposal] })
+  client.post("{plan}/changes", plain.replace(`"name"`, `"ports":` + entries + `,"name"`))
+}
+
+test "a replacement puts each listed cable in the port that's named for it" with scenarios {
+  with_stereo((ann, _, plan) => {
+    change = json.encode(Change { id: "new", base: 1, edits: [fully_listed()] })
+    preview = ann.post("{plan}/preview", change)
+    reply = ann.post("{plan}/changes", change)
+    expect at_avr(reply, "edits.0.moved") == "c1:PHONO c2:CD c3:L c4:R"
+    expect reply.json_at("edits.0.unplugged") == "[]" and reply.json_at("breaks") == "[]"
+    expect reply.body == preview.body
+    expect at_avr(ann.get(plan), "cables") == "c1:PHONO c2:CD c3:L c4:R"
+  })
+}
+
+test "listing no ports is the same as leaving them out" with scenarios {
+  with_stereo((ann, _, plan) => {
+    plain = replace_device("avr", new_avr())
+    reply = match each("", `{}`, `{"inputs":{},"outputs":{}}`) {
+      "" => send(ann, plan, "new", 1, [plain])
+      entries => send_ports(ann, plan, plain, entries)
+    }
+
+    expect at_avr(reply, "edits.0.moved") == "c1:CD c2:PHONO c3:R c4:L"
+    expect not ann.get("{plan}/changes").body.contains(`"ports"`)
+    for again in [plain, replace_device("avr", new_avr(), listed())] {
+      change = json.encode(Change { id: "new", base: 1, edits: [again] })
+      for route in ["preview", "changes"] {
+        expect ann.post("{plan}/{route}", change).body == reply.body
+      }
+    }
+  })
+}
+
+test "listed cables are placed first, and an entry with no cable does nothing" with scenarios {
+  with_stereo((ann, _, plan) => {
+    partly = replace_device("avr", new_avr(), listed("cd:CD tape:PHONO", "fr:R"))
+    expect at_avr(send(ann, plan, "new", 1, [partly]), "edits.0.moved")
+      == "c1:PHONO c2:CD c3:L c4:R"
+  })
+}
+
+test "a listed cable that doesn't suit its port is unmatched, though others are free"
+    with scenarios {
+  with_stereo((ann, _, plan) => {
+    reply = send(ann, plan, "new", 1, [replace_device("avr", new_avr(), listed("phono:OPT"))])
+    expect at_avr(reply, "edits.0.moved") == "c2:CD c3:R c4:L"
+    expect reply.int_at("edits.0.unplugged.size") == 1 and reply.json_at("breaks") == `["records"]`
+    expect reply.text_at("edits.0.unplugged.0.name") == "c1"
+
+    shown = ann.get(plan)
+    expect at_avr(shown, "cables") == "c2:CD c3:R c4:L"
+    expect shown.text_at("alternatives.0.proposal.name") == "c1"
+    expect shown.text_at("alternatives.0.reason.kind") == "unmatched"
+  })
+}
+
+test "replacing a device with itself can swap two cables" with scenarios {
+  with_stereo((ann, _, plan) => {
+    crossed = replace_device("avr", old_avr(), listed(outputs: each("fl:fr fr:fl", "fl:fr")))
+    reply = send(ann, plan, "swap", 1, [crossed])
+    expect reply.text_at("edits.0.result") == "applied"
+    expect at_avr(reply, "edits.0.moved") == "c3:fr c4:fl"
+    expect at_avr(ann.get(plan), "cables") == "c1:phono c2:cd c3:fr c4:fl"
+  })
+}
+
+test "replacing a device with itself is unchanged if no cable would move" with scenarios {
+  with_stereo((ann, _, plan) => {
+    same = replace_device("avr", old_avr(), listed(outputs: each("fl:fl", "center:fl")))
+    expect send(ann, plan, "same", 1, [same]).text_at("edits.0.result") == "unchanged"
+  })
+}
+
+test "a change with malformed ports is refused" with scenarios {
+  with_stereo((ann, _, plan) => {
+    for entries in [
+      `{"inputs":{"phono":"TAPE"}}`,
+      `{"inputs":{"phono":"L"}}`,
+      `{"inputs":{"phono":"CD","cd":"CD"}}`,
+      `{"inputs":{"tape":"TAPE"}}`,
+      `{"inputs":{"phono":"CD","phono":"AUX"}}`,
+      `{"inputs":{" ":"CD"}}`,
+      `{"outputs":{"fl":"CD"}}`,
+      `{"outputs":{"fl":"L","center":"L"}}`,
+      `{"phono":"PHONO"}`,
+    ] {
+      expect send_ports(ann, plan, replace_device("avr", new_avr()), entries).status() == 400
+    }
+
+    for other in [add_device("spare", new_avr()), samples.remove_device("avr")] {
+      for entries in [`{"inputs":{"phono":"PHONO"}}`, `{}`] {
+        expect send_ports(ann, plan, other, entries).status() == 400
+      }
+    }
+
+    expect ann.get(plan).int_at("revision") == 1
+  })
+}
+
 // The next two tests find each route by themselves, starting from this household. A change's id
 // has the household's name in it, so that they make up new ids, and aren't refused for reusing one.
 fn set_up_customer(name: Str) -> Customer {
@@ -612,7 +771,7 @@ fn set_up_customer(name: Str) -> Customer {
   rewiring = [
     connect("games", "console.out", "amp.in1"),
     samples.disconnect("long"),
-    samples.replace_device("amp", samples.receiver("a")),
+    samples.replace_device("amp", samples.receiver("a"), listed("in1:a", "out:out")),
     samples.remove_device("tv"),
     samples.add_device("{name}'s switch", samples.receiver("a b", "c d")),
     add_device("matrix", zoned(samples.matrix(), [("A", zone("o1", "i1"))])),

@@ -11,7 +11,7 @@ import ./plan { Plan }
 import ./random_edits
 import ./receipt
 import ./samples
-import ./wiring { Cable, Device, End, Name }
+import ./wiring { Cable, Device, End, ListedPorts, Name }
 
 data Model {
   devices: Map<Name, Device> = Map(),
@@ -41,7 +41,8 @@ fn Model.part(self, name: Name) -> (Device?, Cable?, Activity?) {
 // The name that an edit is about, and what it asks to find there.
 fn wish_of(proposal: Edit) -> (Name, (Device?, Cable?, Activity?)) {
   match proposal {
-    :add_device(it) | :replace_device(it) => (it.name, (it.device, none, none))
+    :add_device(it) => (it.name, (it.device, none, none))
+    :replace_device(it) => (it.name, (it.device, none, none))
     :connect(it) => (it.name, (none, it.cable, none))
     :save_activity(it) => (it.name, (none, none, it.activity))
     :remove_device(it) | :disconnect(it) | :remove_activity(it) => (it.name, (none, none, none))
@@ -70,27 +71,56 @@ fn zones_with(device: Device, output: Name) -> List<Name> {
   device.zones().filter((_, zone) => zone.outputs.has(output)).keys()
 }
 
-// After the device `was` has changed or gone, moves or lists each cable that has lost its port.
-fn Model.refit(edit self, edit applied: Applied, name: Name, was: Device) {
-  loose = @cables.filter((_, cable) => not @suits(cable))
-  @cables.retain((cable_name, _) => not loose.has(cable_name))
-  device = @devices.get(name) else Device {}
-  for cable_name, cable in loose {
-    tries = if cable.from.device == name {
-      device.outputs.keys()
-        .filter(port => zones_with(device, port) == zones_with(was, cable.from.port))
-        .map(port => Cable { ..cable, from: End { device: name, port } })
-    } else {
-      device.inputs.keys().map(port => Cable { ..cable, to: End { device: name, port } })
-    }
+// The cable as it would be in a port of the device `name`.
+fn moved_to(cable: Cable, name: Name, port: Name) -> Cable {
+  end = End { device: name, port }
+  if cable.from.device == name { Cable { ..cable, from: end } } else { Cable { ..cable, to: end } }
+}
 
-    free = tries.filter(it => @suits(it) and not @cables.any((_, other) => competes(it, other)))
-    if free.first() is some(moved) {
-      @cables[cable_name] = moved
-      applied.moved[cable_name] = moved
-    } else {
-      @list(edit applied, cable_name, cable)
+// Cables take their ports in these rounds.
+type Round = listed | same_name | first_free
+
+// After the device `was` has changed or gone, finds each of its cables a port, or else lists it.
+fn Model.refit(
+  edit self,
+  edit applied: Applied,
+  name: Name,
+  was: Device,
+  ports: ListedPorts = ListedPorts {},
+) {
+  own = @cables.filter((_, cable) => cable.from.device == name or cable.to.device == name)
+  device = @devices.get(name) else Device {}
+  var placed = Map<Name, Cable>()
+  for round in Round.all {
+    for cable_name, cable in own.filter((it, _) => not placed.has(it)) {
+      (side, named) = if cable.from.device == name {
+        (device.outputs.keys(), ports.outputs.get(cable.from.port))
+      } else {
+        (device.inputs.keys(), ports.inputs.get(cable.to.port))
+      }
+
+      tries: List<Cable> = match (round, named) {
+        (:listed, some(port)) => [moved_to(cable, name, port)]
+        (:same_name, none) => [cable]
+        (:first_free, none) => side.map(port => moved_to(cable, name, port))
+        else => []
+      }
+
+      free = tries
+        .filter(it => @suits(it) and not placed.any((_, other) => competes(it, other)))
+        .filter(
+          it => it.from == cable.from
+            or zones_with(device, it.from.port) == zones_with(was, cable.from.port)
+        )
+      if free.first() is some(first) { placed[cable_name] = first }
     }
+  }
+
+  applied.moved = placed.filter((cable_name, cable) => cable != own[cable_name])
+  @cables.retain((cable_name, cable) => not own.has(cable_name) or placed.get(cable_name) == cable)
+  for cable_name, cable in applied.moved { @cables[cable_name] = cable }
+  for cable_name, cable in own {
+    if not placed.has(cable_name) { @list(edit applied, cable_name, cable) }
   }
 }
 
@@ -108,12 +138,15 @@ fn Model.force(edit self, proposal: Edit, is_accepted: Bool) -> Applied? {
   }
 
   match proposal {
-    :add_device(it) | :replace_device(it) => {
-      is_new = not @devices.has(it.name)
-      may = if proposal is :add_device(_) { is_new or is_accepted } else { not is_new }
-      if not may { return none }
+    :add_device(it) => {
+      if @devices.has(it.name) and not is_accepted { return none }
       @devices[it.name] = it.device
       @refit(edit applied, it.name, was)
+    }
+    :replace_device(it) => {
+      if not @devices.has(it.name) { return none }
+      @devices[it.name] = it.device
+      @refit(edit applied, it.name, was, it.ports else ListedPorts {})
     }
     :remove_device(it) => {
       @devices.retain((name, _) => name != it.name)
@@ -148,7 +181,7 @@ fn held_end(earlier: [Step], proposal: Edit) -> Name? {
   :connect(laid) = proposal else return none
   for name in [laid.cable.from.device, laid.cable.to.device] {
     latest = earlier.last_where(step => {
-      step.proposal is :add_device(it) | :replace_device(it) and it.name == name
+      step.proposal is :add_device(_) | :replace_device(_) and wish_of(step.proposal).0 == name
     })
 
     if latest?.is_held == true { return name }
@@ -166,10 +199,11 @@ fn Model.attempt(
   is_accepted: Bool,
 ) -> Verdict? {
   (name, wish) = wish_of(proposal)
-  if @part(name) == wish { return :unchanged }
-  if held_end(earlier, proposal) is not none { return none }
   var tried = copy self
-  applied = try tried.force(proposal, is_accepted)
+  forced = tried.force(proposal, is_accepted)
+  if @part(name) == wish and tried.cables == @cables { return :unchanged }
+  if held_end(earlier, proposal) is not none { return none }
+  applied = try forced
   if unseen.any(it => tried.part(it) != @part(it)) { return none }
   self = tried
   :applied(applied)
@@ -246,7 +280,7 @@ test "replacements that list no ports are answered exactly as they were before t
         id: "next",
         base: max(plan.revision - rng.below(2), 1),
         accept: plan.alternatives.keys().filter(_ => rng.below(4) == 0),
-        edits: List.filled_by(rng.below(6), _ => random_edits.draw(edit rng)),
+        edits: List.filled_by(rng.below(6), _ => random_edits.draw_without_ports(edit rng)),
       }
 
       (after, given) = receipt.work_out(plan, change)

@@ -5,7 +5,7 @@ import server/store
 import ./activity { Activity, AtDevice }
 import ./edits {
   Applied, Change, Edit, Held, Named, NamedActivity, NamedCable, NamedDevice, Outcome, Reason,
-  Unplugged,
+  Replacement, Unplugged,
 }
 import ./wiring { Cable, Device, ListedPorts, Name, Wiring }
 
@@ -67,10 +67,11 @@ data HeldDevices { names: Set<Name> = Set() }
 fn HeldDevices.note(edit self, proposal: Edit, outcome: Outcome) {
   claim notes_attempt(old self, self, proposal, outcome)
 
-  :add_device(it) | :replace_device(it) = proposal else return
+  :add_device(NamedDevice { name, .. }) | :replace_device(Replacement { name, .. }) =
+    proposal else return
   match outcome {
-    :held(_) => @names.add(it.name)
-    :applied(_) | :unchanged => @names.swap_remove(it.name)
+    :held(_) => @names.add(name)
+    :applied(_) | :unchanged => @names.swap_remove(name)
     :no_such_alternative => {}
   }
 }
@@ -232,7 +233,9 @@ fn Plan.accept(edit self, id: Int, base: Size, held_devices: HeldDevices) -> Out
 
 fn Plan.already_has(self, proposal: Edit) -> Bool {
   match proposal {
-    :add_device(it) | :replace_device(it) => @wiring.devices.get(it.name) == it.device
+    :add_device(it) => @wiring.devices.get(it.name) == it.device
+    :replace_device(it) => @wiring.devices.get(it.name) == it.device
+      and @wiring.loosened_by(it.name, it.device, it.listed()).is_empty()
     :remove_device(it) => not @wiring.devices.has(it.name)
     :connect(it) => @wiring.cables.get(it.name) == it.cable
     :disconnect(it) => not @wiring.cables.has(it.name)
@@ -245,7 +248,7 @@ fn Plan.would_disturb_unseen(self, proposal: Edit, base: Size) -> Bool {
   match proposal {
     :add_device(it) => @is_unseen(:device(it.name), base)
     :replace_device(it) => @is_unseen(:device(it.name), base)
-      or @wiring.loosened_by(it.name, it.device, ListedPorts {})
+      or @wiring.loosened_by(it.name, it.device, it.listed())
         .any(name => @is_unseen(:cable(name), base))
     :remove_device(it) => @is_unseen(:device(it.name), base)
       or @wiring.cables.any((name, cable) => {
@@ -280,7 +283,7 @@ fn Plan.make(edit self, proposal: Edit, base: Size) -> Attempt {
     }
     :replace_device(it) => {
       if not @wiring.devices.has(it.name) { return :refused(:no_such_device) }
-      return :made(@replace_device(it.name, it.device))
+      return :made(@replace_device(it.name, it.device, it.listed()))
     }
     :remove_device(it) => {
       cables = @wiring.remove_device(it.name)
@@ -307,7 +310,8 @@ fn Plan.make_over_rivals(edit self, proposal: Edit, base: Size) -> Attempt {
 
   match proposal {
     :connect(it) => @displace(it.name, it.cable, base)
-    :add_device(it) if @wiring.devices.has(it.name) => @overwrite(:replace_device(it), base)
+    :add_device(it) if @wiring.devices.has(it.name) =>
+      @overwrite(:replace_device(Replacement { name: it.name, device: it.device }), base)
     else => @overwrite(proposal, base)
   }
 }
@@ -329,7 +333,7 @@ fn Plan.overwrite(edit self, proposal: Edit, base: Size) -> Attempt {
 // The device or the activity that an edit would replace or remove, as an edit that puts it back.
 fn Plan.overwritten_by(self, proposal: Edit) -> Edit? {
   match proposal {
-    :replace_device(NamedDevice { name, .. }) | :remove_device(Named { name }) =>
+    :replace_device(Replacement { name, .. }) | :remove_device(Named { name }) =>
       :add_device(NamedDevice { name, device: try @wiring.devices.get(name) })
     :save_activity(NamedActivity { name, .. }) | :remove_activity(Named { name }) =>
       :save_activity(NamedActivity { name, activity: try @activities.get(name) })
@@ -352,12 +356,12 @@ fn Plan.displace(edit self, name: Name, cable: Cable, base: Size) -> Attempt {
   :made(Applied { unplugged: @hold_cables(rivals, :displaced) })
 }
 
-fn Plan.replace_device(edit self, name: Name, device: Device) -> Applied {
+fn Plan.replace_device(edit self, name: Name, device: Device, listed: ListedPorts) -> Applied {
   claim accounts_for_cables(old self, self, :device(name), result)
   claim @holds_cables(result.unplugged)
 
-  loose = @wiring.loosened_by(name, device, ListedPorts {})
-  unmatched = @wiring.replace_device(name, device)
+  loose = @wiring.loosened_by(name, device, listed)
+  unmatched = @wiring.replace_device(name, device, listed)
   moved = @wiring.cables.filter((cable_name, _) => loose.has(cable_name))
   Applied { moved, unplugged: @hold_cables(unmatched, :unmatched) }
 }

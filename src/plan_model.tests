@@ -15,7 +15,8 @@ fn was_seen<T: Equal>(missed: [Plan], part: fn(Plan) -> T) -> Bool {
 
 fn is_in_plan(plan: Plan, proposal: Edit) -> Bool {
   match proposal {
-    :add_device(it) | :replace_device(it) => plan.wiring.devices.get(it.name) == it.device
+    :add_device(it) => plan.wiring.devices.get(it.name) == it.device
+    :replace_device(it) => plan.wiring.devices.get(it.name) == it.device
     :remove_device(it) => not plan.wiring.devices.has(it.name)
     :connect(it) => plan.wiring.cables.get(it.name) == it.cable
     :disconnect(it) => not plan.wiring.cables.has(it.name)

@@ -175,7 +175,8 @@ spec fn asked_at(was: Plan, change: Change, step: Int) -> Edit? {
 
 spec fn subject_of(proposal: Edit) -> Subject {
   match proposal {
-    :add_device(it) | :replace_device(it) => :device(it.name)
+    :add_device(it) => :device(it.name)
+    :replace_device(it) => :device(it.name)
     :remove_device(it) => :device(it.name)
     :connect(it) => :cable(it.name)
     :disconnect(it) => :cable(it.name)
@@ -187,8 +188,8 @@ spec fn subject_of(proposal: Edit) -> Subject {
 // Whether the plan is as the edit asks. It's apart from `already_has`, which it checks.
 spec fn Plan.meets(self, wish: Edit) -> Bool {
   match wish {
-    :add_device(it) | :replace_device(it) =>
-      @wiring.devices.get(it.name) is some(device) and device == it.device
+    :add_device(NamedDevice { name, device }) | :replace_device(Replacement { name, device, .. }) =>
+      @wiring.devices.get(name) is some(saved) and saved == device
     :connect(it) => @wiring.cables.get(it.name) is some(cable) and cable == it.cable
     :save_activity(it) => @activities.get(it.name) is some(saved) and saved == it.activity
     :remove_device(it) => @wiring.devices.get(it.name) is none
@@ -201,7 +202,8 @@ spec fn Plan.meets(self, wish: Edit) -> Bool {
 spec fn may_undo(later: Edit, wish: Edit) -> Bool {
   subject_of(later) == subject_of(wish)
     or (wish is :connect(laid) and match later {
-      :add_device(it) | :replace_device(it) => laid.cable.touches(it.name)
+      :add_device(it) => laid.cable.touches(it.name)
+      :replace_device(it) => laid.cable.touches(it.name)
       :remove_device(it) => laid.cable.touches(it.name)
       :connect(it) => it.cable.from == laid.cable.from or it.cable.to == laid.cable.to
       else => false
@@ -373,7 +375,11 @@ proof fn one_more_listing(
 
 // The name under which an edit asks to add or replace a device.
 spec fn device_asked_by(asked: Edit?) -> Name? {
-  if asked is some(:add_device(it) | :replace_device(it)) { it.name } else { none }
+  match asked {
+    some(:add_device(it)) => it.name
+    some(:replace_device(it)) => it.name
+    else => none
+  }
 }
 
 spec fn device_asked_at(was: Plan, change: Change, step: Int) -> Name? {
@@ -470,15 +476,18 @@ pub fn my_cable_goes_into_my_box(
 
   proof_only(
     if 0 <= box_step < cable_step < outcomes.size
-        and asked_at(was, mine, box_step) is some(:add_device(box) | :replace_device(box))
+        and asked_at(was, mine, box_step) is some(
+          :add_device(NamedDevice { name, device })
+            | :replace_device(Replacement { name, device, .. })
+        )
         and asked_at(was, mine, cable_step) is some(:connect(laid))
-        and laid.cable.touches(box.name)
+        and laid.cable.touches(name)
         and outcomes[box_step] is not :no_such_alternative
         and outcomes[cable_step] is :applied(_)
         and (every step in box_step + 1..outcomes.size {
-          if asked_at(was, mine, step) is some(later) { subject_of(later) != :device(box.name) }
+          if asked_at(was, mine, step) is some(later) { subject_of(later) != :device(name) }
         }) {
-      now.wiring.devices.get(box.name) == box.device
+      now.wiring.devices.get(name) == device
     }
   )
 }
@@ -492,7 +501,8 @@ spec fn is_device_or_activity(wish: Edit) -> Bool {
 
 spec fn puts_back(kept: Edit, wish: Edit) -> Bool {
   match wish {
-    :add_device(it) | :replace_device(it) => kept is :add_device(same) and same == it
+    :add_device(NamedDevice { name, device }) | :replace_device(Replacement { name, device, .. }) =>
+      kept is :add_device(same) and same.name == name and same.device == device
     :save_activity(it) => kept is :save_activity(same) and same == it
     else => false
   }

@@ -13,7 +13,8 @@ pub fn add_routes(edit router: http.Router<Text>) {
   })
 }
 
-fn preview(caller: SignedIn<Text>, request: Request, plan_id: Str, change: Change) -> Response {
+fn preview(caller: SignedIn<Text>, request: Request, plan_id: Str, take sent: Change) -> Response {
+  change = sent.without_empty_ports()
   http.json(200, database.read(request, state => previewed(state, caller, plan_id, change)))
 }
 

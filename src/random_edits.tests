@@ -3,7 +3,7 @@ import random
 import ./activity { Activity }
 import ./edits { Edit, Named }
 import ./samples
-import ./wiring { Device, Name }
+import ./wiring { Device, ListedPorts, Name, NewPorts, Ports }
 
 // Every device, cable and activity that `draw` names.
 pub const names: List<Name> = ["a", "b", "c", "d", "red", "green", "blue", "white", "movie"]
@@ -22,7 +22,8 @@ fn any_receiver(edit rng: random.Rng, ports: Str) -> Device {
   samples.zoned(plain, zones.map((name, outputs) => (name, samples.zone(outputs.join(" ")))))
 }
 
-pub fn draw(edit rng: random.Rng) -> Edit {
+// A test pins a hash of the answers to these, so add any new kind of edit to `draw`.
+pub fn draw_without_ports(edit rng: random.Rng) -> Edit {
   (device, other) = (any_of(edit rng, ["a", "b"]), any_of(edit rng, ["c", "d"]))
   either = any_of(edit rng, [device, other])
   ports = any_of(edit rng, ["1 2", "1 2", "2 3", "1", "1:optical 2", "4 3 5"])
@@ -39,4 +40,27 @@ pub fn draw(edit rng: random.Rng) -> Edit {
     6 => :remove_activity(Named { name: "movie" })
     else => samples.connect(cable, "{device}.{from}", "{other}.{to}")
   }
+}
+
+// Gives some of these ports for old ones, which may not exist.
+fn any_entries(edit rng: random.Rng, side: Ports) -> NewPorts {
+  var entries = Map<Name, Name>()
+  for port, _ in side {
+    if rng.below(3) > 0 {
+      entries[any_of(edit rng, ["1", "1", "2", "2", "3", "4", "5"])] = port
+    }
+  }
+
+  entries
+}
+
+pub fn draw(edit rng: random.Rng) -> Edit {
+  proposal = draw_without_ports(edit rng)
+  :replace_device(it) = proposal else return proposal
+  if rng.below(3) == 0 { return proposal }
+
+  // Each device starts as this receiver, so that's often a replacement with itself.
+  device = if rng.below(2) == 0 { samples.receiver("1 2", "1 2") } else { copy it.device }
+  (inputs, outputs) = (any_entries(edit rng, device.inputs), any_entries(edit rng, device.outputs))
+  samples.replace_device(it.name, device, ListedPorts { inputs, outputs })
 }

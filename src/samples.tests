@@ -1,7 +1,7 @@
 // Short ways to write devices and cables in tests.
 import format
 import ./activity { Activity, Signal }
-import ./edits { Change, Edit, Named, NamedActivity, NamedCable, NamedDevice }
+import ./edits { Change, Edit, Named, NamedActivity, NamedCable, NamedDevice, Replacement }
 import ./plan { Plan }
 import ./wiring {
   Cable, Conversion, Device, End, Formats, ListedPorts, Name, Ports, Wiring, Zone, Zoning,
@@ -66,8 +66,8 @@ pub fn connect(name: Str, from: Str, to: Str, carries: Str = "vista surround") -
 pub fn disconnect(name: Str) -> Edit { :disconnect(Named { name }) }
 pub fn add_device(name: Str, device: Device) -> Edit { :add_device(NamedDevice { name, device }) }
 
-pub fn replace_device(name: Str, device: Device) -> Edit {
-  :replace_device(NamedDevice { name, device })
+pub fn replace_device(name: Str, device: Device, entries: ListedPorts? = none) -> Edit {
+  :replace_device(Replacement { name, device, ports: entries })
 }
 
 pub fn remove_device(name: Str) -> Edit { :remove_device(Named { name }) }

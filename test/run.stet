@@ -4,7 +4,7 @@ import exec
 import json { Json }
 import unix
 import /src/activity { Activity, Signal }
-import /src/edits { Change, Edit, NamedActivity, NamedCable, NamedDevice }
+import /src/edits { Change, Edit, NamedActivity, NamedCable, NamedDevice, Replacement }
 import /src/wiring { Cable, Device, End, Formats, Name }
 import ./built_server
 
@@ -60,7 +60,7 @@ fn main() {
   }
 
   // One device in the middle stops passing anything along.
-  middle = NamedDevice { name: longest_name(50), device: Device { ..relay(), passes: Set() } }
+  middle = Replacement { name: longest_name(50), device: Device { ..relay(), passes: Set() } }
   downgrade = json.encode(Change { id: "downgrade", base: 1, edits: [:replace_device(middle)] })
   preview = api.post_json<Receipt>("/plans/{plan}/preview", downgrade)
   receipt = api.post_json<Receipt>("/plans/{plan}/changes", downgrade)
