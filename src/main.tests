@@ -760,6 +760,42 @@ test "a change with malformed ports is refused" with scenarios {
   })
 }
 
+test "a held replacement keeps its ports, and accepting it uses them" with scenarios {
+  with_stereo((ann, bob, plan) => {
+    anns = Device { ..old_avr(), model: "Mark II" }
+    _ = send(ann, plan, "model", 1, [replace_device("avr", anns)])
+    bobs = send(bob, plan, "new", 1, [fully_listed()])
+    expect bobs.text_at("edits.0.reason.kind") == "changed_since_base"
+
+    entries = `{"inputs":{"phono":"PHONO","cd":"CD"},"outputs":{"fl":"L","fr":"R"}}`
+    for _ in 0..2 {
+      expect ann.get(plan).json_at("alternatives.0.proposal.ports") == entries
+      expect ann.get("{plan}/changes").json_at("changes.2.change.edits.0.ports") == entries
+      kill()
+      start([])
+    }
+
+    expect choose(ann, plan, 3, [1]).int_at("accepted.0.displaced") == 2
+    shown = ann.get(plan)
+    expect at_avr(shown, "cables") == "c1:PHONO c2:CD c3:L c4:R"
+    expect_displaced(shown, 2, add_device("avr", anns))
+  })
+}
+
+test "a repeat has the same ports, in any order" with scenarios {
+  with_stereo((ann, _, plan) => {
+    first = send(ann, plan, "new", 1, [fully_listed()])
+    reordered = replace_device("avr", new_avr(), listed("cd:CD phono:PHONO", "fl:L fr:R"))
+    expect send(ann, plan, "new", 1, [reordered]).body == first.body
+
+    other = replace_device("avr", new_avr(), listed("phono:AUX cd:CD", "fl:L fr:R"))
+    for proposal in [other, replace_device("avr", new_avr())] {
+      refusal = send(ann, plan, "new", 1, [proposal])
+      expect refusal.status() == 409 and refusal.text_at("error") == "id_reused"
+    }
+  })
+}
+
 // The next two tests find each route by themselves, starting from this household. A change's id
 // has the household's name in it, so that they make up new ids, and aren't refused for reusing one.
 fn set_up_customer(name: Str) -> Customer {

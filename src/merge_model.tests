@@ -11,7 +11,7 @@ import ./plan { Plan }
 import ./random_edits
 import ./receipt
 import ./samples
-import ./wiring { Cable, Device, End, ListedPorts, Name }
+import ./wiring { Cable, Device, End, ListedPorts, Name, NewPorts, Ports }
 
 data Model {
   devices: Map<Name, Device> = Map(),
@@ -266,6 +266,56 @@ test "a whole change is merged as the model says" (seed: u64) {
 
     revisions.push(model)
   }
+}
+
+// Up to six of eight names in any order, of which a few are optical.
+fn crowded_ports(edit rng: random.Rng) -> Ports {
+  var names = List.filled_by(8, number => Name("{number}"))
+  rng.shuffle(edit names)
+  var ports = Map<Name, Name>()
+  for name in names[..4 + rng.below(3)] {
+    ports[name] = if rng.below(5) == 0 { "optical" } else { "hdmi" }
+  }
+
+  ports
+}
+
+fn crowded_device(edit rng: random.Rng) -> Device {
+  plain = Device { inputs: crowded_ports(edit rng), outputs: crowded_ports(edit rng) }
+  random_edits.with_any_zones(edit rng, plain)
+}
+
+fn reversed(entries: NewPorts) -> NewPorts {
+  Map.of_pairs(entries.map((from, to) => (from, to)).reversed())
+}
+
+// The random edits seldom fill a device, which is when its cables get in each other's way.
+test "a full device is replaced as the model says, whatever the order of entries" (seed: u64) {
+  var rng = random.new(seed)
+  was = crowded_device(edit rng)
+  far = Device { inputs: was.outputs, outputs: was.inputs }
+  wired = [samples.add_device("a", was), samples.add_device("b", far)]
+    + was.inputs.map((port, _) => samples.connect("in {port}", "b.{port}", "a.{port}"))
+    + was.outputs.map((port, _) => samples.connect("out {port}", "a.{port}", "b.{port}"))
+  first = Change { id: "first", base: 0, edits: wired }
+  (before, _) = receipt.work_out(Plan.empty(), first)
+
+  now = if rng.below(3) == 0 { copy was } else { crowded_device(edit rng) }
+  inputs = random_edits.any_entries(edit rng, now.inputs)
+  outputs = random_edits.any_entries(edit rng, now.outputs)
+  var answers = Set<Text>()
+  for listed in [
+    ListedPorts { inputs, outputs },
+    ListedPorts { inputs: reversed(inputs), outputs: reversed(outputs) },
+  ] {
+    change = Change { id: "next", base: 1, edits: [samples.replace_device("a", now, listed)] }
+    (after, given) = receipt.work_out(before, change)
+    (model, verdicts) = merged([merged([Model {}], first).0], change)
+    expect given.edits.map(verdict_of) == verdicts and after.wiring.cables == model.cables
+    answers.add(json.encode(given) + json.encode(receipt.contents_of(after)))
+  }
+
+  expect answers.size == 1
 }
 
 // The model ignores reasons and the order of cables, and changes along with the rules. This pins

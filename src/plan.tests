@@ -1,5 +1,6 @@
 import ./samples {
-  add_device, cable, connect, disconnect, receiver, remove_device, replace_device, theater_plan,
+  add_device, cable, connect, disconnect, listed, receiver, remove_device, replace_device,
+  theater_plan,
 }
 import ./wiring { Rivals }
 
@@ -96,6 +97,49 @@ test "a replacement reports the cables that it moved, and keeps the unmatched as
   })
 
   expect plan.alternatives[1].proposal == connect("long", "amp.out", "tv.in1")
+}
+
+test "ports can't move a cable that their author hadn't seen, or take its port" {
+  var plan = theater_plan()
+  _ = plan.send(1, connect("games", "console.out", "amp.in2"))
+  amp = plan.wiring.devices["amp"]
+  proposal = replace_device("amp", amp, listed(each("in2:in1", "in2:in3", "in1:in2")))
+  expect plan.send(1, proposal).reason() == :changed_since_base
+  expect plan.send(2, proposal) is :applied(_)
+}
+
+test "ports that leave an unseen cable where it is are merged" {
+  var plan = theater_plan()
+  _ = plan.send(1, connect("fiber", "console.digital", "amp.in3"))
+  entries = listed(each("in3:in3", "in2:in3", "in1:in3"))
+  expect plan.send(1, replace_device("amp", receiver("a in3:optical"), entries)) is :applied(_)
+  expect plan.wiring.cables["fiber"] == cable("console.digital", "amp.in3")
+}
+
+test "two people who swap the same cables don't swap them back, unless someone chooses that" {
+  var plan = theater_plan()
+  _ = plan.send(1, connect("games", "console.out", "amp.in2"))
+  crossed = replace_device("amp", plan.wiring.devices["amp"], listed("in1:in2 in2:in1"))
+  expect plan.send(2, crossed) is :applied(_)
+  expect plan.send(2, crossed).reason() == :changed_since_base
+  expect plan.wiring.cables["games"].to.port == "in1"
+
+  choice = plan.merge(Change { id: "choice", base: 4, accept: [1] })
+  expect choice.accepted[0] is :applied(applied) and applied.displaced == 2
+  expect plan.wiring.cables["games"].to.port == "in2"
+}
+
+test "ports don't move a cable to another zone, but a connection in the same change can" {
+  var plan = theater_plan()
+  amp = samples.zoned(receiver("in1", "main z2"), [("patio", samples.zone("z2"))])
+  rewiring = [
+    replace_device("amp", amp, listed(outputs: "out:z2")),
+    connect("long", "amp.z2", "tv.in1"),
+  ]
+  merged = plan.merge(Change { id: "patio", base: 1, edits: copy rewiring })
+  expect merged.edits[0] is :applied(applied) and applied.unplugged.map(it => it.name) == ["long"]
+  expect plan.alternatives[1].reason == :unmatched
+  expect plan.wiring.cables["long"] == cable("amp.z2", "tv.in1")
 }
 
 test "moving a cable doesn't undo its removal by someone else" {

@@ -14,9 +14,12 @@ pub fn four_devices() -> List<Edit> {
 
 fn any_of(edit rng: random.Rng, pool: [Name]) -> Name { pool[rng.below(pool.size)] }
 
-// A receiver with these ports, each of whose outputs is in one of two zones, or in none.
 fn any_receiver(edit rng: random.Rng, ports: Str) -> Device {
-  plain = samples.receiver(ports, ports)
+  with_any_zones(edit rng, samples.receiver(ports, ports))
+}
+
+// Puts each output in one of two zones, or in none.
+pub fn with_any_zones(edit rng: random.Rng, plain: Device) -> Device {
   groups = plain.outputs.keys().group_by(_ => any_of(edit rng, ["none", "none", "A", "B"]))
   zones = groups.filter((name, _) => name != "none")
   samples.zoned(plain, zones.map((name, outputs) => (name, samples.zone(outputs.join(" ")))))
@@ -43,7 +46,7 @@ pub fn draw_without_ports(edit rng: random.Rng) -> Edit {
 }
 
 // Gives some of these ports for old ones, which may not exist.
-fn any_entries(edit rng: random.Rng, side: Ports) -> NewPorts {
+pub fn any_entries(edit rng: random.Rng, side: Ports) -> NewPorts {
   var entries = Map<Name, Name>()
   for port, _ in side {
     if rng.below(3) > 0 {
