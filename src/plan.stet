@@ -235,7 +235,7 @@ fn Plan.already_has(self, proposal: Edit) -> Bool {
   match proposal {
     :add_device(it) => @wiring.devices.get(it.name) == it.device
     :replace_device(it) => @wiring.devices.get(it.name) == it.device
-      and @wiring.loosened_by(it.name, it.device, it.listed()).is_empty()
+      and (it.ports is none or @wiring.loosened_by(it.name, it.device, it.listed()).is_empty())
     :remove_device(it) => not @wiring.devices.has(it.name)
     :connect(it) => @wiring.cables.get(it.name) == it.cable
     :disconnect(it) => not @wiring.cables.has(it.name)

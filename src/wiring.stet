@@ -260,27 +260,122 @@ fn Device.connector_for(self, name: Name, cable: Cable) -> Name? {
   if cable.from.device == name { @outputs.get(cable.from.port) } else { @inputs.get(cable.to.port) }
 }
 
-// Whether a cable of `earlier` could move to this port, if that were free.
-fn Device.can_take(self, earlier: Device, name: Name, cable: Cable, port: Name) -> Bool {
-  @connector_for(name, cable.in_port(name, port)) == earlier.connector_for(name, cable)
-    and (cable.from.device != name or @zone_of(port) == earlier.zone_of(cable.from.port))
+// A listed cable of `earlier` in the port that's named for it, unless it can't move there.
+fn Device.listed_place(
+  self,
+  earlier: Device,
+  name: Name,
+  listed: ListedPorts,
+  cable: Cable,
+) -> Cable? {
+  port = try listed.port_for(name, cable)
+  if cable.from.device == name and @zone_of(port) != earlier.zone_of(cable.from.port) {
+    return none
+  }
+
+  moved = cable.in_port(name, port)
+  if @connector_for(name, moved) == earlier.connector_for(name, cable) { moved } else { none }
 }
 
-// The cables that would leave their ports if `device` took the place of the one called `name`.
-pub fn Wiring.loosened_by(self, name: Name, device: Device, listed: ListedPorts) -> Set<Name> {
-  earlier = @devices.get(name) else return Set()
-  placed = @cables.filter_map((_, cable) => {
-    port = try listed.port_for(name, cable)
-    if device.can_take(earlier, name, cable, port) { cable.in_port(name, port) } else { none }
-  })
+// A listed cable that has no place doesn't fit the port that's named, if that's in its zone.
+proof fn unplaced_cable_misfits(
+  was: Map<Name, Device>,
+  now: Map<Name, Device>,
+  name: Name,
+  listed: ListedPorts,
+  cable: Cable,
+) {
+  require was.has(name), now.has(name), fits(was, cable)
+  require every other: Name { other == name or identical(now.get(other), was.get(other)) }
+  claim if now[name].listed_place(was[name], name, listed, cable) is none
+      and listed.port_for(name, cable) is some(port)
+      and (cable.from.device != name
+        or now[name].zone_of(port) == was[name].zone_of(cable.from.port)) {
+    not fits(now, cable.in_port(name, port))
+  }
+}
 
+spec fn share_no_port(cables: Map<Name, Cable>) -> Bool {
+  every name, cable in cables {
+    every other_name, other in cables { name == other_name or not cable.shares_a_port(other) }
+  }
+}
+
+// Where the listed cables would go if `device` took the place of the one called `name`.
+fn Wiring.listed_places(self, name: Name, device: Device, listed: ListedPorts) -> Map<Name, Cable> {
+  require @devices.has(name)
+  claim every each: Name {
+    if @cables.get(each) is some(cable) {
+      identical(result.get(each), device.listed_place(@devices[name], name, listed, cable))
+    } else {
+      not result.has(each)
+    }
+  }
+
+  claim every each, place in result {
+    @cables.get(each) is some(was)
+      and was.touches(name)
+      and is_same_but_at(name, was, place)
+      and listed.port_for(name, was) == place.port_at(name)
+      and device.connector_for(name, place) == @devices[name].connector_for(name, was)
+  }
+
+  claim share_no_port(result)
+
+  earlier = @devices[name]
+  var places = Map<Name, Cable>()
+  for cable_name, cable in @cables {
+    if device.listed_place(earlier, name, listed, cable) is some(moved) {
+      places[cable_name] = moved
+    }
+  }
+
+  places
+}
+
+// The cables that would leave their ports in that replacement.
+pub fn Wiring.loosened_by(self, name: Name, device: Device, listed: ListedPorts) -> Set<Name> {
+  claim every each: Name {
+    result.has(each)
+      == (@devices.get(name) is some(was)
+        and @cables.get(each) is some(cable)
+        and cable.touches(name)
+        and (was.connector_for(name, cable) != device.connector_for(name, cable)
+          or if listed.port_for(name, cable) is some(port) {
+            port != cable.port_at(name)
+          } else {
+            any _, other in @cables {
+              device.listed_place(was, name, listed, other) is some(place)
+                and place.shares_a_port(cable)
+            }
+          }))
+  }
+
+  // So no cable that stays is in a listed one's way.
+  claim if @devices.get(name) is some(was) {
+    every each, cable in @cables {
+      result.has(each) or every other_name, other in @cables {
+        if device.listed_place(was, name, listed, other) is some(place) {
+          other_name == each or not place.shares_a_port(cable)
+        }
+      }
+    }
+  }
+
+  earlier = @devices.get(name) else return Set()
+  places = @listed_places(name, device, listed)
   var loose = Set<Name>()
   for cable_name, cable in @cables {
     if not cable.touches(name) { continue }
     must_leave = if listed.port_for(name, cable) is some(port) {
       port != cable.port_at(name)
     } else {
-      placed.any(other => other.shares_a_port(cable))
+      places.any((_, other) => other.shares_a_port(cable))
+    }
+
+    prove places.any((_, other) => other.shares_a_port(cable)) == any _, other in @cables {
+      device.listed_place(earlier, name, listed, other) is some(place)
+        and place.shares_a_port(cable)
     }
 
     if must_leave or earlier.connector_for(name, cable) != device.connector_for(name, cable) {
@@ -333,6 +428,113 @@ fn Wiring.reseat(edit self, name: Name, cable: Cable, device: Name, ports: [Name
   false
 }
 
+// Reseats each loose cable in turn, now that `device` has replaced `earlier`.
+fn Wiring.reseat_all(
+  edit self,
+  loose: Map<Name, Cable>,
+  name: Name,
+  earlier: Device,
+  device: Device,
+) {
+  proved require every each, cable in loose { cable.touches(name) and not @cables.has(each) }
+  claim identical(@devices, old @devices)
+  claim every each: Name {
+    if loose.get(each) is some(was) {
+      if @cables.get(each) is some(now) {
+        is_same_but_at(name, was, now)
+          and (was.from.device != name
+            or device.zone_of(now.from.port) == earlier.zone_of(was.from.port))
+      } else {
+        every port in device.ports_for(earlier, name, was) {
+          not @has_room_for(each, was.in_port(name, port))
+        }
+      }
+    } else {
+      identical(@cables.get(each), (old @cables).get(each))
+    }
+  }
+
+  for cable_name, cable in loose {
+    invariant identical(@devices, old @devices)
+    invariant every each: Name {
+      if loose.get(each) is some(was) and not _rest.has(each) {
+        if @cables.get(each) is some(now) {
+          is_same_but_at(name, was, now)
+            and (was.from.device != name
+              or device.zone_of(now.from.port) == earlier.zone_of(was.from.port))
+        } else {
+          every port in device.ports_for(earlier, name, was) {
+            not @has_room_for(each, was.in_port(name, port))
+          }
+        }
+      } else {
+        identical(@cables.get(each), (old @cables).get(each))
+      }
+    }
+
+    _ = @reseat(cable_name, cable, name, device.ports_for(earlier, name, cable))
+  }
+}
+
+fn Wiring.plug_all(edit self, cables: Map<Name, Cable>) {
+  proved require every name, cable in cables { @has_room_for(name, cable) }
+  proved require share_no_port(cables)
+  claim identical(@devices, old @devices)
+  claim every name: Name {
+    identical(
+      @cables.get(name),
+      if cables.has(name) { cables.get(name) } else { (old @cables).get(name) },
+    )
+  }
+
+  for name, cable in cables {
+    invariant every each: Name {
+      identical(
+        @cables.get(each),
+        if cables.has(each) and not _rest.has(each) {
+          cables.get(each)
+        } else {
+          (old @cables).get(each)
+        },
+      )
+    }
+
+    @cables[name] = cable
+  }
+}
+
+// Pulls out the loosened cables, and changes the device. Returns the old one, and those cables.
+fn Wiring.swap_device(
+  edit self,
+  name: Name,
+  device: Device,
+  loosened: Set<Name>,
+) -> (Device, Map<Name, Cable>) {
+  proved require @devices.get(name) is some(was) and every each, cable in @cables {
+    if cable.touches(name) and not loosened.has(each) {
+      device.connector_for(name, cable) == was.connector_for(name, cable)
+    }
+  }
+
+  claim identical(some(result.0), (old @devices).get(name))
+  claim identical(@devices.get(name), some(device))
+  claim every other: Name {
+    other == name or identical(@devices.get(other), (old @devices).get(other))
+  }
+
+  claim every each: Name {
+    if loosened.has(each) {
+      not @cables.has(each) and identical(result.1.get(each), (old @cables).get(each))
+    } else {
+      not result.1.has(each) and identical(@cables.get(each), (old @cables).get(each))
+    }
+  }
+
+  loose = @cables.filter((cable_name, _) => loosened.has(cable_name))
+  @cables.retain((cable_name, _) => not loosened.has(cable_name))
+  (replace(edit @devices[name], device), loose)
+}
+
 // Puts `device` in place of the one that has this name, and returns the cables that it has no port
 // for. A listed cable goes to the port that's named for it, or nowhere. Any other stays in the port
 // of the same name if that's left and suits it, and the rest share what's left then. None moves to
@@ -369,6 +571,13 @@ pub fn Wiring.replace_device(
     }
   }
 
+  // It's there if the connector and the zone allow, whatever other cable wanted that port.
+  claim every cable_name, was in old @cables {
+    if device.listed_place((old @devices)[name], name, listed, was) is some(place) {
+      identical(@cables.get(cable_name), some(place))
+    }
+  }
+
   // Any other that still fits where it was isn't moved, unless one of those is now in its port.
   claim every cable_name, was in old @cables {
     if fits(@devices, was) and listed.port_for(name, was) is none {
@@ -401,22 +610,58 @@ pub fn Wiring.replace_device(
     }
   }
 
+  places = @listed_places(name, device, listed)
   loosened = @loosened_by(name, device, listed)
-  loose = @cables.filter((cable_name, _) => loosened.has(cable_name))
-  @cables.retain((cable_name, _) => not loosened.has(cable_name))
-  earlier = replace(edit @devices[name], device)
+  (earlier, loose) = @swap_device(name, device, loosened)
+  prove every _, place in places { fits(@devices, place) }
+  prove every each, cable in @cables {
+    not loosened.has(each) and identical((old @cables).get(each), some(cable))
+  }
 
-  for cable_name, cable in loose {
-    port = listed.port_for(name, cable) else continue
-    if device.can_take(earlier, name, cable, port) {
-      _ = @plug(cable_name, cable.in_port(name, port))
+  prove every each, place in places {
+    (old @cables).get(each) is some(was)
+      and identical(device.listed_place(earlier, name, listed, was), some(place))
+  }
+
+  prove every each, cable in @cables {
+    every other, place in places { other == each or not place.shares_a_port(cable) }
+  }
+
+  @plug_all(places)
+  unlisted = loose.filter((_, cable) => listed.port_for(name, cable) is none)
+  @reseat_all(unlisted, name, earlier, device)
+  prove every each: Name {
+    if (old @cables).get(each) is some(was) {
+      if listed.port_for(name, was) is none and loosened.has(each) {
+        identical(unlisted.get(each), some(was))
+      } else {
+        not unlisted.has(each)
+      }
+    } else {
+      not unlisted.has(each) and not places.has(each) and not loose.has(each)
     }
   }
 
-  for cable_name, cable in loose {
-    if listed.port_for(name, cable) is none {
-      _ = @reseat(cable_name, cable, name, device.ports_for(earlier, name, cable))
+  prove every each: Name {
+    if not unlisted.has(each) {
+      if places.has(each) {
+        identical(@cables.get(each), places.get(each))
+      } else if loosened.has(each) {
+        not @cables.has(each)
+      } else {
+        identical(@cables.get(each), (old @cables).get(each))
+      }
     }
+  }
+
+  prove every _, cable in old @cables {
+    if device.listed_place(earlier, name, listed, cable) is none
+        and listed.port_for(name, cable) is some(port)
+        and device.ports_for(earlier, name, cable).has(port) {
+      not fits(@devices, cable.in_port(name, port))
+    }
+  } by {
+    unplaced_cable_misfits(old @devices, @devices, name, listed, cable)
   }
 
   loose.filter((cable_name, _) => not @cables.has(cable_name))
