@@ -7,7 +7,7 @@ import ./edits {
   Applied, Change, Edit, Held, Named, NamedActivity, NamedCable, NamedDevice, Outcome, Reason,
   Replacement, Unplugged,
 }
-import ./wiring { Cable, Device, ListedPorts, Name, Wiring }
+import ./wiring { Cable, Device, End, ListedPorts, Name, Wiring }
 
 // An edit that isn't part of the accepted plan, and the revision that set it aside.
 pub data Alternative { proposal: Edit, reason: Reason, revision: Size }
@@ -106,6 +106,7 @@ pub fn Plan.merge(edit self, change: Change) -> Merged {
     invariant makes_what_it_reports(before, self, change, accepted)
     invariant loses_no_cable(before, self, change, accepted)
     invariant holds_listed_cables(self, accepted)
+    invariant heeds_listed_ports(before, self, change, accepted)
     invariant heeds_held_devices(before, change, accepted, held_devices)
     invariant loses_no_rival(before, self, change, accepted)
 
@@ -115,6 +116,7 @@ pub fn Plan.merge(edit self, change: Change) -> Merged {
     if before.alternatives.get(id) is some(it) { held_devices.note(it.proposal, outcome) }
     proof one_more_step(before, then, self, change, accepted, outcome)
     proof one_more_listing(before, then, self, change, accepted, outcome)
+    proof one_more_placing(before, then, self, change, accepted, outcome)
     proof one_more_attempt(before, change, accepted, outcome, held_then, held_devices)
     proof one_more_rival(before, then, self, change, accepted, outcome)
     accepted.push(outcome)
@@ -128,6 +130,7 @@ pub fn Plan.merge(edit self, change: Change) -> Merged {
     invariant makes_what_it_reports(before, self, change, accepted + outcomes)
     invariant loses_no_cable(before, self, change, accepted + outcomes)
     invariant holds_listed_cables(self, accepted + outcomes)
+    invariant heeds_listed_ports(before, self, change, accepted + outcomes)
     invariant heeds_held_devices(before, change, accepted + outcomes, held_devices)
     invariant loses_no_rival(before, self, change, accepted + outcomes)
 
@@ -137,6 +140,7 @@ pub fn Plan.merge(edit self, change: Change) -> Merged {
     held_devices.note(proposal, outcome)
     proof one_more_step(before, then, self, change, accepted + outcomes, outcome)
     proof one_more_listing(before, then, self, change, accepted + outcomes, outcome)
+    proof one_more_placing(before, then, self, change, accepted + outcomes, outcome)
     proof one_more_attempt(before, change, accepted + outcomes, outcome, held_then, held_devices)
     proof one_more_rival(before, then, self, change, accepted + outcomes, outcome)
     outcomes.push(outcome)
@@ -170,6 +174,7 @@ fn Plan.make_or_hold(edit self, proposal: Edit, base: Size, held_devices: HeldDe
   claim is_made(result) or (result is :held(held) and @holds(held.alternative, proposal))
   claim is_true_outcome(old self, self, proposal, result)
   claim lists_own_cables(old self, self, proposal, result)
+  claim follows_ports(old self, self, proposal, result)
   claim avoids(held_devices, proposal, result)
 
   if @already_has(proposal) { return :unchanged }
@@ -189,6 +194,7 @@ fn Plan.accept(edit self, id: Int, base: Size, held_devices: HeldDevices) -> Out
   claim is_same_merge(old self, self) and keeps_unseen(old self, self, base)
   claim is_true_outcome(old self, self, (old @alternatives).get(id)?.proposal, result)
   claim lists_own_cables(old self, self, (old @alternatives).get(id)?.proposal, result)
+  claim follows_ports(old self, self, (old @alternatives).get(id)?.proposal, result)
   claim avoids(held_devices, (old @alternatives).get(id)?.proposal, result)
   claim keeps_rival(old self, self, result)
   claim adds_only_new_ids(old self, self)
@@ -275,6 +281,7 @@ fn Plan.make(edit self, proposal: Edit, base: Size) -> Attempt {
   claim is_same_merge(old self, self) and keeps_unseen(old self, self, base)
   claim keeps_alternatives(old self, self)
   claim is_true_attempt(old self, self, proposal, result)
+  claim if result is :made(applied) { follows_ports(old self, self, proposal, :applied(applied)) }
 
   if @would_disturb_unseen(proposal, base) { return :refused(:changed_since_base) }
   match proposal {
@@ -283,7 +290,7 @@ fn Plan.make(edit self, proposal: Edit, base: Size) -> Attempt {
     }
     :replace_device(it) => {
       if not @wiring.devices.has(it.name) { return :refused(:no_such_device) }
-      return :made(@replace_device(it.name, it.device, it.listed()))
+      return :made(@replace_device(it))
     }
     :remove_device(it) => {
       cables = @wiring.remove_device(it.name)
@@ -306,6 +313,7 @@ fn Plan.make_over_rivals(edit self, proposal: Edit, base: Size) -> Attempt {
   claim is_same_merge(old self, self) and keeps_unseen(old self, self, base)
   claim keeps_alternatives(old self, self)
   claim is_true_attempt(old self, self, proposal, result)
+  claim if result is :made(applied) { follows_ports(old self, self, proposal, :applied(applied)) }
   claim if result is :made(applied) { keeps_rival(old self, self, :applied(applied)) }
 
   match proposal {
@@ -321,6 +329,7 @@ fn Plan.overwrite(edit self, proposal: Edit, base: Size) -> Attempt {
   claim is_same_merge(old self, self) and keeps_unseen(old self, self, base)
   claim keeps_alternatives(old self, self)
   claim is_true_attempt(old self, self, proposal, result)
+  claim if result is :made(applied) { follows_ports(old self, self, proposal, :applied(applied)) }
   claim if result is :made(applied) { keeps_rival(old self, self, :applied(applied)) }
 
   rival = @overwritten_by(proposal) else return @make(proposal, base)
@@ -356,10 +365,13 @@ fn Plan.displace(edit self, name: Name, cable: Cable, base: Size) -> Attempt {
   :made(Applied { unplugged: @hold_cables(rivals, :displaced) })
 }
 
-fn Plan.replace_device(edit self, name: Name, device: Device, listed: ListedPorts) -> Applied {
-  claim accounts_for_cables(old self, self, :device(name), result)
+fn Plan.replace_device(edit self, replacement: Replacement) -> Applied {
+  claim accounts_for_cables(old self, self, :device(replacement.name), result)
   claim @holds_cables(result.unplugged)
+  claim follows_ports(old self, self, Edit.replace_device(replacement), :applied(result))
 
+  Replacement { name, device, .. } = replacement
+  listed = replacement.listed()
   loose = @wiring.loosened_by(name, device, listed)
   unmatched = @wiring.replace_device(name, device, listed)
   moved = @wiring.cables.filter((cable_name, _) => loose.has(cable_name))

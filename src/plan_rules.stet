@@ -19,6 +19,7 @@ pub spec fn is_faithful_merge(
     and makes_what_it_reports(was, now, change, accepted + edited)
     and loses_no_cable(was, now, change, accepted + edited)
     and holds_listed_cables(now, accepted + edited)
+    and heeds_listed_ports(was, now, change, accepted + edited)
     and lays_none_to_held_devices(was, change, accepted + edited)
     and loses_no_rival(was, now, change, accepted + edited)
 }
@@ -369,6 +370,122 @@ proof fn one_more_listing(
   require lists_own_cables(then, now, asked_at(was, change, outcomes.size), outcome)
   require loses_no_cable(was, then, change, outcomes)
   claim loses_no_cable(was, now, change, outcomes + [outcome])
+}
+
+// ## A replacement's ports
+
+// The cable in the port that's named for it, if the replacement lists the one that it's in. This is
+// apart from the wiring's own lookup, which it checks.
+spec fn named_place(replacement: Replacement, cable: Cable) -> Cable? {
+  ports = try replacement.ports
+  if cable.from.device == replacement.name {
+    Cable { ..cable, from: End { ..cable.from, port: try ports.outputs.get(cable.from.port) } }
+  } else if cable.to.device == replacement.name {
+    Cable { ..cable, to: End { ..cable.to, port: try ports.inputs.get(cable.to.port) } }
+  } else {
+    none
+  }
+}
+
+spec fn unplugs(outcome: Outcome, name: Name) -> Bool {
+  outcome is :applied(applied) and any listed in applied.unplugged { listed.name == name }
+}
+
+// Whether one step leaves each cable of a listed port in the one that's named, or else takes it out
+// and lists it.
+spec fn follows_ports(was: Plan, now: Plan, asked: Edit?, outcome: Outcome) -> Bool {
+  if is_made(outcome) and asked is some(:replace_device(replacement)) {
+    every name, cable in was.wiring.cables {
+      if named_place(replacement, cable) is some(place) {
+        if now.wiring.cables.get(name) is some(found) {
+          identical(found, place)
+        } else {
+          unplugs(outcome, name)
+        }
+      }
+    }
+  }
+}
+
+// Whether a step other than `own` was applied that bears on the cable, as it was or in its `place`.
+spec fn is_rewired(
+  was: Plan,
+  change: Change,
+  outcomes: [Outcome],
+  own: Int,
+  name: Name,
+  cable: Cable,
+  place: Cable,
+) -> Bool {
+  any step, outcome in outcomes {
+    step != own
+      and outcome is :applied(_)
+      and asked_at(was, change, step) is some(other)
+      and may_undo(other, :connect(NamedCable {
+        name,
+        cable: if step < own { cable } else { place },
+      }))
+  }
+}
+
+// Whether the plan still has each such cable there, unless another step has dealt with it.
+spec fn heeds_listed_ports(was: Plan, now: Plan, change: Change, outcomes: [Outcome]) -> Bool {
+  every step, outcome in outcomes {
+    if is_made(outcome) and asked_at(was, change, step) is some(:replace_device(replacement)) {
+      every name, cable in was.wiring.cables {
+        if named_place(replacement, cable) is some(place) {
+          now.meets(:connect(NamedCable { name, cable: place }))
+            or unplugs(outcome, name)
+            or is_rewired(was, change, outcomes, step, name, cable, place)
+        }
+      }
+    }
+  }
+}
+
+proof fn one_more_placing(
+  was: Plan,
+  then: Plan,
+  now: Plan,
+  change: Change,
+  outcomes: [Outcome],
+  outcome: Outcome,
+) {
+  require is_true_outcome(then, now, asked_at(was, change, outcomes.size), outcome)
+  require follows_ports(then, now, asked_at(was, change, outcomes.size), outcome)
+  require makes_what_it_reports(was, then, change, outcomes)
+  require heeds_listed_ports(was, then, change, outcomes)
+  claim heeds_listed_ports(was, now, change, outcomes + [outcome])
+
+  prove every step, earlier in outcomes {
+    if is_made(earlier) and asked_at(was, change, step) is some(:replace_device(replacement)) {
+      every name, cable in was.wiring.cables {
+        if named_place(replacement, cable) is some(place) {
+          now.meets(:connect(NamedCable { name, cable: place }))
+            or unplugs(earlier, name)
+            or is_rewired(was, change, outcomes + [outcome], step, name, cable, place)
+        }
+      }
+    }
+  }
+
+  prove every name, cable in was.wiring.cables {
+    was.meets(:connect(NamedCable { name, cable }))
+      and lasts(was, then, change, outcomes, 0, :connect(NamedCable { name, cable }))
+  }
+
+  prove if is_made(outcome)
+      and asked_at(was, change, outcomes.size) is some(:replace_device(replacement)) {
+    every name, cable in was.wiring.cables {
+      if named_place(replacement, cable) is some(place) {
+        if then.meets(:connect(NamedCable { name, cable })) {
+          now.meets(:connect(NamedCable { name, cable: place })) or unplugs(outcome, name)
+        } else {
+          is_rewired(was, change, outcomes + [outcome], outcomes.size, name, cable, place)
+        }
+      }
+    }
+  }
 }
 
 // ## Cables to a device that's held
