@@ -455,7 +455,6 @@ fn Wiring.reseat_all(
   }
 
   for cable_name, cable in loose {
-    invariant identical(@devices, old @devices)
     invariant every each: Name {
       if loose.get(each) is some(was) and not _rest.has(each) {
         if @cables.get(each) is some(now) {
