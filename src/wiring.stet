@@ -268,6 +268,15 @@ fn Device.listed_place(
   listed: ListedPorts,
   cable: Cable,
 ) -> Cable? {
+  claim (result is not none)
+    == (listed.port_for(name, cable) is some(named)
+      and if cable.from.device == name {
+        @outputs.get(named) == earlier.outputs.get(cable.from.port)
+          and @zone_of(named) == earlier.zone_of(cable.from.port)
+      } else {
+        @inputs.get(named) == earlier.inputs.get(cable.to.port)
+      })
+
   port = try listed.port_for(name, cable)
   if cable.from.device == name and @zone_of(port) != earlier.zone_of(cable.from.port) {
     return none
