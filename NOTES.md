@@ -87,8 +87,8 @@ A replacement's `ports`:
   like any replacement, so accepting it keeps the device as `displaced`.
 - A change gets 400 if a new port isn't on that side of the new device or is given twice on one side, if
   an old port is given twice or is blank or too long for a name, or if another edit has `ports`.
-- The order of entries means nothing, and listing none is the same as leaving `ports` out. An edit is
-  shown with `ports`, and `ports` with a side, only if it lists some.
+- The order of entries means nothing, and listing none, or null, is the same as leaving `ports` out. An
+  edit is shown with `ports`, and `ports` with a side, only if it lists some.
 
 Wiring and tracing:
 - Names are compared exactly, so "HDMI" isn't "hdmi".

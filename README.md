@@ -54,6 +54,16 @@ api $PLAN/preview --json '{"id": "new amp", "base": 1, "edits": [
    "device": {"inputs": {"aux": "hdmi"}, "accepts": ["surround"]}}]}'    # "breaks":["movie"]
 ```
 
+Left to itself, a cable takes the first free port that suits it. Use `ports` to say which new port stands
+for which old one:
+
+```sh
+api $PLAN/preview --json '{"id": "other amp", "base": 1, "edits": [
+  {"op": "replace_device", "name": "amp", "ports": {"inputs": {"disc": "BD"}},
+   "device": {"inputs": {"GAME": "hdmi", "BD": "hdmi"}, "outputs": {"out": "hdmi"},
+              "accepts": ["surround"], "passes": ["vista"]}}]}'    # `short` is moved to "BD"
+```
+
 A cable that wants taken ports is kept as an alternative. Accepting it turns its rivals into
 alternatives:
 
@@ -114,6 +124,11 @@ then `accept` alternatives by their ids, and then makes its `edits` in order. Ea
 | `save_activity` | `activity`: its `signals`. Each has to arrive in its `format`, unless it has `arrives_as` |
 | `remove_device`, `disconnect`, `remove_activity` | |
 
+**A replacement** can also have `"ports": {"inputs": {OLD: NEW}, "outputs": {OLD: NEW}}`, or just one side.
+A cable in an OLD port goes to its NEW one, before any other is placed. If the connector differs, or NEW is
+another output in another zone, it's unplugged and kept as `unmatched`. To swap two cables, replace a
+device with itself. To move one to another zone, use `connect`.
+
 **A receipt** says whether each edit was `applied` (with any other cables that it `moved` or
 `unplugged`), left the plan `unchanged`, or is `held` as an alternative, and why. An acceptance that
 overwrites or removes a device or an activity keeps it as an alternative, whose id is `displaced`. The
@@ -168,8 +183,9 @@ request and writing a value as JSON are only tested.
   the same devices, or is listed as `unplugged` on the receipt, unless a later step connected or
   disconnected that very cable. That holds for acceptances as well as edits, and each listed cable is
   kept as the alternative that the receipt names.
-- Proved of the wiring, but only tested up to the receipt: a cable that still fits isn't moved, and one
-  is unmatched only if no port is left for it, counting just the outputs of its own zone.
+- Proved of the wiring, but only tested up to the receipt: a cable that `ports` doesn't list isn't moved
+  if it still fits, unless a listed one takes its port. It's unmatched only if no port is left for it,
+  counting just the outputs of its own zone.
 - Only tested: the list of `moved` cables, and that accepting a cable lists another of the same name.
 
 **4. Offline work.**
@@ -227,14 +243,28 @@ request and writing a value as JSON are only tested.
 
 **10. A moved cable stays in its zone.**
 - Proved of the wiring: if a replacement moves a cable to another output, that's in the zone of the same
-  name, or in none if the cable was in none.
-- Only tested, against the slow model of merging: that it's the first such output, and that the saved
-  plan and the receipt have it there.
+  name, or in none if the cable was in none. That holds whatever `ports` lists.
+- Only tested, against the slow model of merging: that an unlisted cable takes the first such output, and
+  that the saved plan and the receipt have it there.
 
 **11. Plans with no zones.**
 - Only tested: that 200 random plans trace exactly as they did in the last build without zones, ties and
   running out of steps included, and that a plan which that build saved gets the same answers.
 
-Refusing malformed zones, the join code and the quotas on plans, teams and histories are only tested, as
-is that the built server handles the largest plan and 800 signals together, trims its history and
-survives a kill.
+**12. Listed ports.**
+- Proved: right after a replacement is applied or found `unchanged`, by edit or acceptance, each cable that
+  was in a listed port is in the one that's named for it, or is out and listed as `unplugged`. If the plan
+  had the cable before the change, and it wasn't unplugged, it's in that port of the saved plan, unless
+  another step of the change was applied to it, or to its device or port.
+- Proved of the wiring, but only tested up to the receipt: a listed cable gets its port whenever the
+  connector and the zone allow, whatever other cable wanted it.
+- Only tested: that the reason is `unmatched`, that a device's replacement with itself is `unchanged` if
+  it moves nothing, how `ports` is shown, and that the order of entries, or listing none, means nothing.
+
+**13. Replacements without `ports`.**
+- Only tested: that 1,200 random changes get exactly the receipts that they did in the last build without
+  `ports`, and that a plan which that build saved with a held replacement gets the same answers.
+
+Refusing malformed zones and `ports`, the join code and the quotas on plans, teams and histories are only
+tested, as is that the built server handles the largest plan, 1 MB of listed ports and 800 signals
+together, trims its history and survives a kill.
