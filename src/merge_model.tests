@@ -1,6 +1,6 @@
 // Compares whole changes, with their discards, acceptances and edits, with a slow model of the
 // rules in NOTES.md. The model keeps every revision, tries each edit on a copy, and then looks at
-// whether anything that the author hadn't seen is different.
+// whether anything that the author hadn't seen is named or is different.
 import codec
 import json
 import random
@@ -204,7 +204,7 @@ fn Model.attempt(
   if @part(name) == wish and tried.cables == @cables { return :unchanged }
   if held_end(earlier, proposal) is not none { return none }
   applied = try forced
-  if unseen.any(it => tried.part(it) != @part(it)) { return none }
+  if unseen.any(it => it == name or tried.part(it) != @part(it)) { return none }
   self = tried
   :applied(applied)
 }

@@ -116,6 +116,15 @@ test "ports that leave an unseen cable where it is are merged" {
   expect plan.wiring.cables["fiber"] == cable("console.digital", "amp.in3")
 }
 
+test "ports that would move a cable are held if someone has since put in the very same device" {
+  var plan = theater_plan()
+  _ = plan.send(1, replace_device("amp", receiver("in1 a")))
+  proposal = replace_device("amp", receiver("in1 a"), listed("in1:a"))
+  expect plan.send(1, proposal).reason() == :changed_since_base
+  expect plan.send(2, proposal) is :applied(_)
+  expect plan.send(1, proposal) is :unchanged
+}
+
 test "two people who swap the same cables don't swap them back, unless someone chooses that" {
   var plan = theater_plan()
   _ = plan.send(1, connect("games", "console.out", "amp.in2"))
