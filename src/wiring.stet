@@ -392,6 +392,13 @@ pub fn Wiring.loosened_by(self, name: Name, device: Device, listed: ListedPorts)
     }
   }
 
+  // A cable that's listed for its own port is in no other's way, since no port is given twice.
+  prove every each, cable in @cables {
+    if listed.port_for(name, cable) == cable.port_at(name) {
+      every other_name, place in places { other_name == each or not place.shares_a_port(cable) }
+    }
+  }
+
   loose
 }
 
