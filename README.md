@@ -155,6 +155,9 @@ The numbers are those of the rules in NOTES.md. The proofs take the store's word
 cover calls that return. They stop at the functions that the routes call, so signing in, reading a
 request and writing a value as JSON are only tested.
 
+What's proved of a change is about one that's taken. A change is refused whole if it's malformed, has a
+base that the plan hasn't reached, or passes a quota. That merging refuses no other is only tested.
+
 **1. One cable to a port.**
 - Proved: a port never holds two cables, and every cable joins an output and an input that exist and
   have the same connector. A cable is refused by the wiring only if it would break one of those.
@@ -191,24 +194,25 @@ request and writing a value as JSON are only tested.
 **4. Offline work.**
 - Proved: whatever devices, cables and activities others have left different since my base, my change
   leaves as they are, however many changes came between.
-- Proved: each edit is reported as made, or is held and is among the alternatives. An edit or an
-  acceptance that's reported as made is in the saved plan, unless a later step of the change was applied
-  to that thing, or to a cable's device or port. What no step was applied to in that way is as it was.
+- Proved: each edit is reported as made (`applied` or `unchanged`), or is held and is among the
+  alternatives. What's reported as made is in the saved plan, and the rest is as it was, unless another step
+  (an edit or an acceptance of the same change) altered that thing, or a cable's device or port.
+- For a replacement, that covers just the device. Its `ports` can be lost, as rule 12 explains.
 - Proved: an alternative goes if a change that saw it discards it or has it accepted, and otherwise
   stays exactly as it is.
 - Only tested: that an edit or an acceptance is held only when it has to be, for which whole random
   changes are compared with a slow model. The `reason` that's given is tested by examples.
 
 **5. Repeats.**
-- Proved: a merged change is in the history under its author and id, and while it is, sending that id
-  again changes nothing and gets that entry's receipt or a refusal. Each new revision is added to the
-  history whole, nothing else is, and no entry is removed while its plan lasts.
-- Proved: an entry is only ever changed by trimming it, when a later revision takes the history's
-  running count of bytes, from that entry on, past 32 MB. A new change that can be merged is never
-  refused before the 10,001st, whatever the history's size.
-- Only tested: that the count is right and enough is trimmed, that an exact repeat is refused only once
-  it's trimmed, that paging through a history leaves nothing out, and repeats through crashes, disk
-  faults and racing requests.
+- Proved: a merged change gets an entry in the history, with its author, id and receipt. Sending that id
+  again changes nothing, and gets that receipt or a refusal. Only a new revision adds an entry, and none
+  is removed while its plan lasts.
+- Proved: an entry is only ever changed by trimming it, once it and the later ones are counted as over
+  32 MB. Up to the 10,000th, no change is refused for the history's size.
+- Only tested: that an entry has the edits that were sent, that other edits under a used id get 409, and
+  that an exact repeat is refused only once it's trimmed.
+- Only tested: that the count of bytes is right and enough is trimmed, that paging through a history
+  leaves nothing out, and repeats through crashes, disk faults and racing requests.
 
 **6. Previews.**
 - Proved: a preview gets the very receipt or refusal that sending the change would, including for a
@@ -238,7 +242,9 @@ request and writing a value as JSON are only tested.
 **9. Accepting loses nothing.**
 - Proved: after a change, each device and activity that the plan had or the change put there is still in
   the plan, or is kept in an alternative that the receipt names as `displaced`, unless one of the
-  change's ordinary edits was applied to it. Cables are under rule 3.
+  change's ordinary edits was applied to it.
+- Cables are under rule 3, which promises less. An accepted `disconnect` keeps no alternative. Nor does a
+  `displaced` device remember which ports its cables were in, so accepting it may put them in others.
 - Only tested: how those alternatives are numbered, and that nothing else is kept as `displaced`.
 
 **10. A moved cable stays in its zone.**
@@ -252,10 +258,12 @@ request and writing a value as JSON are only tested.
   running out of steps included, and that a plan which that build saved gets the same answers.
 
 **12. Listed ports.**
-- Proved: right after a replacement is applied or found `unchanged`, by edit or acceptance, each cable that
-  was in a listed port is in the one that's named for it, or is out and listed as `unplugged`. If the plan
-  had the cable before the change, and it wasn't unplugged, it's in that port of the saved plan, unless
-  another step of the change was applied to it, or to its device or port.
+- Proved: when a replacement is made, by edit or acceptance, each cable that's then in a listed port ends up
+  in the one that's named for it, or is listed as `unplugged`. A cable from before the change that gets its
+  port is still there in the saved plan, unless another step altered it, or its device or port.
+- That goes by where the cables are when the replacement is made, not where you last saw them. If someone
+  has moved them since, your `ports` may move other cables, or none. If they've already put in the same
+  device, you can be told `unchanged` while the cables aren't in the ports that you named.
 - Proved of the wiring, but only tested up to the receipt: a listed cable gets its port whenever the
   connector and the zone allow, whatever other cable wanted it.
 - Only tested: that the reason is `unmatched`, that a device's replacement with itself is `unchanged` if
