@@ -56,3 +56,68 @@ NOTES.md or README.md allows each of these, but each could hurt a user.
   refused to start. Once, after a kill, it logged the damage and started from the part that was left.
 - 100 devices with 64 zones each, 500 cables and 800 signals, a trimmed history, and 1,000 alternatives.
   Nothing that was timed took over half a second.
+
+## 2027-01-07, at bba854b
+A second review of the same code, which looked at blame, ties, long histories and old data. One more bug,
+and five more questions for the owner. All were seen on the built server. Each example starts from an empty
+plan, and all its ports have the same connector.
+
+### Bug: a picture is converted down and up again, though another input needs no conversion
+**Input.**
+- `player` has the outputs `o1` and `o2`, sends `vista` and `surround`, and converts `vista` to `flat`.
+- `avr` has the inputs `i1` and `i2` and the output `out`. It accepts `surround`, passes `vista`, and
+  converts `flat` to `vista`. `tv` has the input `in`, and accepts `vista`.
+- The cables are laid in this order. `old` runs from `o1` to `i1`, and carries `flat` and `surround`. `new`
+  runs from `o2` to `i2`, and carries `vista` and `surround`. `screen` carries `vista` from `avr` to `tv`.
+- `movie` sends `vista` from `player` to `tv`, and `surround` from `player` to `avr`.
+
+**Right answer.** `working` with `"avr": "i2"`, and both signals on `new`. Each route is as long by either
+input, and by `i2` nothing is converted. NOTES.md says, "Where routes tie, working or blocked, a signal takes
+one that converts it least often."
+
+**What it did.** `working` with `"avr": "i1"`. The picture goes down `old` as `flat`, and `avr` converts it
+back. The picture alone gets `i2`, and so does `movie` if `new` is laid first. Asking for the two signals as
+activities `together` also gets `i1`.
+
+A build from before zones also answers `i1`, so rule 11 and the rule on ties disagree about this plan. It
+happens with zones too: give `avr` a spare output in a zone, and list the sound before the picture.
+
+### For the owner to decide
+NOTES.md or README.md allows each of these, but each could hurt a user. The numbers go on from those above.
+
+7. **Should a working device be blamed for an old receiver that can convert?** A player sends `vista`
+   through `avr` and a splitter to a TV. `avr` passes only `flat`, and its cable to the splitter carries only
+   `flat`. The splitter, the TV and the other cables handle both. `avr` and that cable are rightly blamed.
+   But if `avr` also converts `vista` to `flat`, the only fault is `not_converted` at the splitter, so neither
+   old part is named. That follows the rule that NOTES.md has for pairs of extenders.
+8. **Can the radio and a record play on one speaker at once?** `avr` sends `stereo` from its tuner, and
+   passes it from `deck`. `radio` and `records` each send it to the same speaker, by the same cable.
+   `together` says that they're `working`. The rule that allows it was settled before there was `together`.
+9. **Should someone else's work get my whole offline change refused?** With 49 activities, Ann saves one
+   more. From the base before that, Bob sends a device, a cable and an activity. He gets 409 `plan_full`,
+   and none of the three is made or kept as an alternative, though they fitted the plan that he saw.
+10. **Is `too_complex` acceptable with only five cables between two matrices?** Each output is a zone. Six
+    activities together each send a source of their own across to a TV of their own, so they're one cable
+    short. That's `too_complex`, which doesn't tell the installer to lay another. So are five, if two want
+    the same TV. README.md says that this takes "many cables". With four cables and one activity fewer,
+    both are `blocked`.
+11. **Should a pulled cable be blamed on a zone?** A power amp has a zone for each of `l` and `r`, which
+    can select only its own input. With no cable from the preamp to `r`, the right speaker's only fault is
+    `not_selectable`, for the zone `r` and the input `l`. README.md warns only of `not_carried` here.
+
+### What else was tried, with nothing found
+- 30,000 signals on random plans of up to 12 devices and 7 formats, with zones, against a model of blame
+  written for this review. Five were `too_complex`. Where blame avoided a missing conversion, as it did for
+  291, the model checked only that mending the listed faults would give a route.
+- 3,890 working activities of two or three signals, against each signal's other routes. None showed the
+  bug above, which was found by reading the code.
+- 12,000 activities on plans of up to 80 devices with no zones, against a build of d76f25a. Every answer was
+  the same. A history that that build had filled opened, repeated its receipts, took changes and was trimmed.
+- The 10,001st change, paging through 10,000, and closing an account that owns 20 such plans. They were gone
+  within two seconds. Old bases just before and after a plan forgets its 5,000 names, with restarts.
+- Repeats of 1 MB changes, and of 40 MB receipts after a kill. One of 62 MB gets 413, as NOTES.md says.
+- Filling the memory until writes got 507, then a kill. Nothing was lost, and deleting a plan made room.
+- Paging through 120 plans across leaving one and a restart, a stranger with that cursor, idempotency keys
+  on making a plan and letting someone in, and README.md's walk-through.
+- Twelve callers who each sent or previewed 600 replacements of a device with 128 cables. Sending got 422,
+  previews took up to 13 seconds, and another user's writes waited under 1.5 seconds.
