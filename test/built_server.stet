@@ -17,11 +17,11 @@ pub fn start() -> exec.Child {
   server
 }
 
-// Joins or logs in as Ann, and returns her client.
-pub fn as_ann(route: Str) -> web.Client {
+// Joins or logs in under this name, and returns that member's client.
+pub fn as_member(name: Str, route: Str) -> web.Client {
   url = settings.url("URL") else panic("URL isn't set")
   var api = web.Client { site: web.site(url) }
-  login = Login { name: "ann", password: "a long password" }
+  login = Login { name, password: "a long password" }
   token = api.post_json<Joined>("/{route}", json.encode(login)).token
   api.auth = web.bearer_from_secret(copy token, url)
   api
@@ -29,7 +29,7 @@ pub fn as_ann(route: Str) -> web.Client {
 
 // Joins as Ann, and returns her client and the id of a new plan.
 pub fn new_plan() -> (web.Client, Text) {
-  api = as_ann("join")
+  api = as_member("ann", "join")
   plan = api.post_json<Created>("/plans", `{"title":"Basement"}`).id
   (api, plan)
 }

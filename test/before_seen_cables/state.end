@@ -1,0 +1,2 @@
+
+2936013985 14914 13 2 4808
