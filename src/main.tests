@@ -782,6 +782,59 @@ test "a held replacement keeps its ports, and accepting it uses them" with scena
   })
 }
 
+test "my ports aren't dropped if someone has entered the receiver before me" with scenarios {
+  with_stereo((ann, bob, plan) => {
+    anns = Device { ..new_avr(), model: each("", "Mark II") }
+    _ = send(ann, plan, "new", 1, [replace_device("avr", anns)])
+    bobs = send(bob, plan, "new", 1, [fully_listed()])
+    expect bobs.text_at("edits.0.result") == "held"
+    expect bobs.text_at("edits.0.reason.kind") == "changed_since_base"
+    expect ann.get(plan).json_at("alternatives.0.proposal") == json.encode(fully_listed())
+
+    kill()
+    start([])
+    expect at_avr(choose(ann, plan, 3, [1]), "accepted.0.moved") == "c1:PHONO c2:CD c3:L c4:R"
+  })
+}
+
+test "the same receiver with the same ports is unchanged" with scenarios {
+  with_stereo((ann, bob, plan) => {
+    _ = send(ann, plan, "new", 1, [fully_listed()])
+    expect send(bob, plan, "new", 1, [fully_listed()]).text_at("edits.0.result") == "unchanged"
+  })
+}
+
+fn speakers_swapped() -> Edit {
+  replace_device("avr", old_avr(), listed(outputs: "fl:fr fr:fl"))
+}
+
+test "a swap that two people record is made once" with scenarios {
+  with_stereo((ann, bob, plan) => {
+    _ = send(ann, plan, "swap", 1, [speakers_swapped()])
+    expect send(bob, plan, "swap", 1, [speakers_swapped()]).text_at("edits.0.result") == "unchanged"
+    shown = ann.get(plan)
+    expect at_avr(shown, "cables") == "c1:phono c2:cd c3:fr c4:fl"
+    expect shown.json_at("alternatives") == "[]"
+  })
+}
+
+test "ports go by where my change's earlier steps left the cables" with scenarios {
+  with_stereo((ann, _, plan) => {
+    _ = send(ann, plan, "both", 1, [speakers_swapped(), fully_listed()])
+    expect at_avr(ann.get(plan), "cables") == "c1:PHONO c2:CD c3:R c4:L"
+  })
+}
+
+test "an entry whose cable has left means the one that's now in its port" with scenarios {
+  with_stereo((ann, bob, plan) => {
+    relaid = [samples.disconnect("c1"), connect("c5", "deck.out", "avr.phono", "stereo")]
+    _ = send(ann, plan, "relaid", 1, relaid)
+    bobs = send(bob, plan, "new", 1, [replace_device("avr", new_avr(), listed("phono:AUX"))])
+    expect bobs.text_at("edits.0.result") == "held"
+    expect at_avr(choose(ann, plan, 3, [1]), "accepted.0.moved") == "c2:CD c3:R c4:L c5:AUX"
+  })
+}
+
 test "a repeat has the same ports, in any order" with scenarios {
   with_stereo((ann, _, plan) => {
     first = send(ann, plan, "new", 1, [fully_listed()])
