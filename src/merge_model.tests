@@ -13,11 +13,14 @@ import ./receipt
 import ./samples
 import ./wiring { Cable, Device, End, ListedPorts, Name, NewPorts, Ports }
 
+type Cables = Map<Name, Cable>
+
 data Model {
   devices: Map<Name, Device> = Map(),
-  cables: Map<Name, Cable> = Map(),
+  cables: Cables = Map(),
   activities: Map<Name, Activity> = Map(),
   alternatives: Map<Int, Edit> = Map(),
+  cables_seen: Map<Int, Cables> = Map(),  // by the author of each edit that was held
   last_id: Int = 0,
 }
 
@@ -77,29 +80,51 @@ fn moved_to(cable: Cable, name: Name, port: Name) -> Cable {
   if cable.from.device == name { Cable { ..cable, from: end } } else { Cable { ..cable, to: end } }
 }
 
+// The port that's named for each cable on one side of a device. `end_of` picks that side's end.
+fn meant_on_side(
+  device: Name,
+  entries: NewPorts,
+  seen: Cables,
+  now: Cables,
+  end_of: fn(Cable) -> End,
+) -> List<(Name, Name)> {
+  var meant = Map<Name, Name>()
+  for cables in [seen, now] {
+    for name, cable in now {
+      found = end_of(cables.get(name) else continue)
+      port = entries.get(found.port) else continue
+      is_spoken_for = meant.has(name) or meant.values().has(port)
+      if found.device == device and end_of(cable).device == device and not is_spoken_for {
+        meant[name] = port
+      }
+    }
+  }
+
+  meant.into_list()
+}
+
+// The port that an edit names for each cable, if its author saw the cables `seen`.
+fn Model.meant_by(self, proposal: Edit, seen: Cables) -> Map<Name, Name> {
+  :replace_device(it) = proposal else return Map()
+  ports = it.ports else return Map()
+  Map.of_pairs(
+    meant_on_side(it.name, ports.inputs, seen, @cables, cable => cable.to)
+      + meant_on_side(it.name, ports.outputs, seen, @cables, cable => cable.from)
+  )
+}
+
 // Cables take their ports in these rounds.
 type Round = listed | same_name | first_free
 
 // After the device `was` has changed or gone, finds each of its cables a port, or else lists it.
-fn Model.refit(
-  edit self,
-  edit applied: Applied,
-  name: Name,
-  was: Device,
-  ports: ListedPorts = ListedPorts {},
-) {
+fn Model.refit(edit self, edit applied: Applied, name: Name, was: Device, meant: Map<Name, Name>) {
   own = @cables.filter((_, cable) => cable.from.device == name or cable.to.device == name)
   device = @devices.get(name) else Device {}
   var placed = Map<Name, Cable>()
   for round in Round.all {
     for cable_name, cable in own.filter((it, _) => not placed.has(it)) {
-      (side, named) = if cable.from.device == name {
-        (device.outputs.keys(), ports.outputs.get(cable.from.port))
-      } else {
-        (device.inputs.keys(), ports.inputs.get(cable.to.port))
-      }
-
-      tries: List<Cable> = match (round, named) {
+      side = if cable.from.device == name { device.outputs.keys() } else { device.inputs.keys() }
+      tries: List<Cable> = match (round, meant.get(cable_name)) {
         (:listed, some(port)) => [moved_to(cable, name, port)]
         (:same_name, none) => [cable]
         (:first_free, none) => side.map(port => moved_to(cable, name, port))
@@ -125,10 +150,11 @@ fn Model.refit(
 }
 
 // Makes an edit without regard to who has seen what, or returns none if it can't be made.
-fn Model.force(edit self, proposal: Edit, is_accepted: Bool) -> Applied? {
+fn Model.force(edit self, proposal: Edit, seen: Cables, is_accepted: Bool) -> Applied? {
   var applied = Applied {}
   (named, _) = wish_of(proposal)
   was = @devices.get(named) else Device {}
+  meant = @meant_by(proposal, seen)
   if is_accepted and @devices.get(named) is some(device) {
     applied.displaced = @set_aside(samples.add_device(named, device))
   }
@@ -141,16 +167,16 @@ fn Model.force(edit self, proposal: Edit, is_accepted: Bool) -> Applied? {
     :add_device(it) => {
       if @devices.has(it.name) and not is_accepted { return none }
       @devices[it.name] = it.device
-      @refit(edit applied, it.name, was)
+      @refit(edit applied, it.name, was, meant)
     }
     :replace_device(it) => {
       if not @devices.has(it.name) { return none }
       @devices[it.name] = it.device
-      @refit(edit applied, it.name, was, it.ports else ListedPorts {})
+      @refit(edit applied, it.name, was, meant)
     }
     :remove_device(it) => {
       @devices.retain((name, _) => name != it.name)
-      @refit(edit applied, it.name, was)
+      @refit(edit applied, it.name, was, meant)
     }
     :connect(it) => {
       if not @suits(it.cable) { return none }
@@ -171,6 +197,17 @@ fn Model.force(edit self, proposal: Edit, is_accepted: Bool) -> Applied? {
   }
 
   applied
+}
+
+// What an author sees once a step of theirs has been made, whatever they'd seen in its way.
+fn Model.witness(edit self, proposal: Edit, seen: Cables) {
+  if @force(proposal, seen, is_accepted: true) is not none { return }
+  match proposal {
+    :replace_device(it) => @devices[it.name] = it.device
+    :connect(it) =>
+      @cables.retain((name, cable) => name != it.name and not competes(cable, it.cable))
+    else => panic("no other edit can fail")
+  }
 }
 
 // An earlier step of the change that's being merged.
@@ -194,13 +231,14 @@ fn held_end(earlier: [Step], proposal: Edit) -> Name? {
 fn Model.attempt(
   edit self,
   proposal: Edit,
+  seen: Cables,
   unseen: [Name],
   earlier: [Step],
   is_accepted: Bool,
 ) -> Verdict? {
   (name, wish) = wish_of(proposal)
   var tried = copy self
-  forced = tried.force(proposal, is_accepted)
+  forced = tried.force(proposal, seen, is_accepted)
   if @part(name) == wish and tried.cables == @cables { return :unchanged }
   if held_end(earlier, proposal) is not none { return none }
   applied = try forced
@@ -214,6 +252,7 @@ fn merged(missed: [Model], change: Change) -> (Model, List<Verdict>) {
   seen = missed[0]
   unseen = random_edits.names.filter(name => missed.any(it => it.part(name) != seen.part(name)))
   var model = copy missed[missed.size - 1], verdicts = List<Verdict>(), steps = List<Step>()
+  var view = copy seen
   model.alternatives.retain((id, _) => not (seen.alternatives.has(id) and change.discard.has(id)))
   for id in change.accept {
     if not (seen.alternatives.has(id) and model.alternatives.has(id)) {
@@ -222,15 +261,26 @@ fn merged(missed: [Model], change: Change) -> (Model, List<Verdict>) {
     }
 
     proposal = seen.alternatives[id]
-    verdict = model.attempt(proposal, unseen, steps, is_accepted: true)
-    if verdict is not none { model.alternatives.retain((other, _) => other != id) }
+    cables = seen.cables_seen.get(id) else Cables()
+    verdict = model.attempt(proposal, cables, unseen, steps, is_accepted: true)
+    if verdict is not none {
+      model.alternatives.retain((other, _) => other != id)
+      view.witness(proposal, cables)
+    }
+
     verdicts.push(verdict else :held(id))
     steps.push(Step { proposal, is_held: verdict is none })
   }
 
   for proposal in change.edits {
-    verdict = model.attempt(proposal, unseen, steps, is_accepted: false)
+    verdict = model.attempt(proposal, view.cables, unseen, steps, is_accepted: false)
     verdicts.push(verdict else :held(model.set_aside(proposal)))
+    if verdict is none {
+      model.cables_seen[model.last_id] = view.cables
+    } else {
+      view.witness(proposal, view.cables)
+    }
+
     steps.push(Step { proposal, is_held: verdict is none })
   }
 
@@ -243,9 +293,10 @@ fn some_ids(edit rng: random.Rng, model: Model) -> List<Int> {
   List.filled_by(rng.below(4), _ => ids[rng.below(ids.size)])
 }
 
-test "a whole change is merged as the model says" (seed: u64) {
+// Merges the edits `first`, and then 29 changes whose edits come from `draw`.
+fn check_merges(seed: u64, first: [Edit], draw: fn(edit random.Rng) -> Edit) {
   var rng = random.new(seed), plan = Plan.empty(), revisions: List<Model> = [Model {}]
-  var change = Change { id: "first", base: 0, edits: random_edits.four_devices() }
+  var change = Change { id: "first", base: 0, edits: copy first }
   for _ in 0..30 {
     outcomes = plan.merge(change)
     (model, verdicts) = merged(revisions[change.base..], change)
@@ -261,11 +312,19 @@ test "a whole change is merged as the model says" (seed: u64) {
       base: max(plan.revision - rng.below(4), 0),
       discard: if rng.below(3) == 0 { some_ids(edit rng, model) } else { [] },
       accept: some_ids(edit rng, model),
-      edits: List.filled_by(rng.below(6), _ => random_edits.draw(edit rng)),
+      edits: List.filled_by(rng.below(6), _ => draw(edit rng)),
     }
 
     revisions.push(model)
   }
+}
+
+test "a whole change is merged as the model says" (seed: u64) {
+  check_merges(seed, random_edits.four_devices(), random_edits.draw)
+}
+
+test "people who all rewire one receiver are merged as the model says" (seed: u64) {
+  check_merges(seed, random_edits.wired_receiver(), random_edits.draw_rewiring)
 }
 
 // Up to six of eight names in any order, of which a few are optical.
