@@ -7,6 +7,7 @@ import ./edits {
   Applied, Change, Edit, Held, Named, NamedActivity, NamedCable, NamedDevice, Outcome, Reason,
   Replacement, Unplugged,
 }
+import ./past { Past }
 import ./wiring { Cable, Device, End, ListedPorts, Name, Wiring }
 
 // An edit that isn't part of the accepted plan, and the revision that set it aside.
@@ -49,6 +50,7 @@ pub type Plan {
   pub readonly alternatives: Map<Int, Alternative> = Map(),
   last_alternative: Int = 0,
   changed_at: Stamps = Stamps {},
+  past: Past = Past.empty(),
 }
   // An alternative's id is never used again, so an old decision can't reach a new alternative.
   claim every id, _ in @alternatives { id <= @last_alternative }
@@ -148,6 +150,7 @@ pub fn Plan.merge(edit self, change: Change) -> Merged {
 
   // This comes last, so that a change's edits don't conflict with each other.
   @note_changes_since(before)
+  @past.note(before.revision, before.wiring, @wiring)
   Merged { accepted, edits: outcomes }
 }
 
