@@ -1,8 +1,7 @@
 # Notes
 
 ## Open questions
-- **Should `ports` be able to move a cable to an output in another zone?** It can't, since rule 10 has no
-  exception for it. The cable is unmatched, and a `connect` can then put it there, even in the same change.
+None.
 
 ## Rules that must always hold
 1. A port never holds two cables in the accepted plan.
@@ -18,8 +17,8 @@
 9. Accepting an alternative never loses what it replaces.
 10. A cable that a replacement moves to another output stays in its zone.
 11. Apart from the limit on signals, a plan with no zones gets the same answers as before there were any.
-12. When my replacement is made, a cable in a port that I listed is in the port that I named for it, or is
-    listed as unmatched.
+12. When my replacement is made or `unchanged`, a cable that I saw in a listed port, and that was still on
+    that side of the device, is in the port that I named or is listed as unmatched.
 13. A replacement without `ports` gets the same answers as before there were any.
 
 ## Other rules
@@ -75,14 +74,21 @@ Zones:
   `"zones": {}` is the same as none. A device is shown with `zones` only if it has some.
 
 A replacement's `ports`:
-- A cable in a listed port goes to the one that's named for it, even if the new device has a port of the
-  old name. It's unmatched if the connector differs, or if that's another output in another zone.
+- An entry means the cable that its author saw in the old port, wherever that now is on that side of the
+  device. If they saw none there, or it has left, the entry means the cable that's now in that port, unless
+  another entry means that one. A cable is known by its name.
+- What they saw is the wiring at their base, after their change's earlier steps that were `applied` or
+  `unchanged`, as those would have gone there. A held replacement keeps that meaning until it's accepted.
+- If the plan can't tell what they saw (README.md says when), the replacement is held with
+  `changed_since_base`, even if nothing would move. Accepting it goes by where the cables then are, and so
+  does accepting one that was saved without a record of its cables.
+- A listed cable, which is one that an entry means, goes to the port that's named for it, even if the new
+  device has a port of the old name. It's unmatched if the connector differs, or if that's another output in
+  another zone. A `connect` can then put it there, even in the same change.
 - Listed cables are placed first. The others follow the rules below, among the ports that are left.
   Unmatched cables are numbered in the plan's order, listed or not.
-- An entry whose old port holds no cable, or doesn't exist, does nothing. Its new port is left for the
+- An entry that means no cable does nothing, even if its old port doesn't exist. Its new port is left for the
   others, as is one whose listed cable is unmatched.
-- Entries go by where the cables are when the replacement is made, which for a held one is when it's
-  accepted.
 - Replacing a device with itself is `unchanged` only if no cable would move or come out. Otherwise it's
   like any replacement, so accepting it keeps the device as `displaced`.
 - A change gets 400 if a new port isn't on that side of the new device or is given twice on one side, if

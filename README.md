@@ -125,9 +125,17 @@ then `accept` alternatives by their ids, and then makes its `edits` in order. Ea
 | `remove_device`, `disconnect`, `remove_activity` | |
 
 **A replacement** can also have `"ports": {"inputs": {OLD: NEW}, "outputs": {OLD: NEW}}`, or just one side.
-A cable in an OLD port goes to its NEW one, before any other is placed. If the connector differs, or NEW is
-another output in another zone, it's unplugged and kept as `unmatched`. To swap two cables, replace a
-device with itself. To move one to another zone, use `connect`.
+The cable that you saw in an OLD port goes to its NEW one, before any other is placed, even if someone has
+since moved it to another port on that side. If the connector differs, or NEW is another output in another
+zone, it's unplugged and kept as `unmatched`. To swap two cables, replace a device with itself. To move one to
+another zone, use `connect`.
+
+To tell what you saw, a plan remembers **the last 250 KB of devices and cables that were changed**, as JSON.
+That's about 1,500 moves of a cable with short names, and always includes the latest rewiring. It has no record
+of changes that were merged by a build without this memory. From an older base, a replacement with `ports` is
+held with `changed_since_base` if a cable that's now in the device was laid or changed after that base. It's
+also held if any cable was, and your change has already replaced a device at either end of one of this one's
+cables. Accepting it then goes by where the cables are.
 
 **A receipt** says whether each edit was `applied` (with any other cables that it `moved` or
 `unplugged`), left the plan `unchanged`, or is `held` as an alternative, and why. An acceptance that

@@ -200,12 +200,16 @@ fn Model.force(edit self, proposal: Edit, seen: Cables, is_accepted: Bool) -> Ap
 }
 
 // What an author sees once a step of theirs has been made, whatever they'd seen in its way.
-fn Model.witness(edit self, proposal: Edit, seen: Cables) {
-  if @force(proposal, seen, is_accepted: true) is not none { return }
+fn Model.witness(edit self, proposal: Edit, seen: Cables, is_accepted: Bool) {
+  if proposal is :connect(it) {
+    @cables.retain((name, cable) => name == it.name or not competes(cable, it.cable))
+  }
+
+  if @attempt(proposal, seen, [], [], is_accepted) is not none { return }
   match proposal {
+    :add_device(_) => _ = @force(proposal, seen, is_accepted: true)
     :replace_device(it) => @devices[it.name] = it.device
-    :connect(it) =>
-      @cables.retain((name, cable) => name != it.name and not competes(cable, it.cable))
+    :connect(it) => @cables.retain((name, _) => name != it.name)
     else => panic("no other edit can fail")
   }
 }
@@ -265,7 +269,7 @@ fn merged(missed: [Model], change: Change) -> (Model, List<Verdict>) {
     verdict = model.attempt(proposal, cables, unseen, steps, is_accepted: true)
     if verdict is not none {
       model.alternatives.retain((other, _) => other != id)
-      view.witness(proposal, cables)
+      view.witness(proposal, cables, is_accepted: true)
     }
 
     verdicts.push(verdict else :held(id))
@@ -278,7 +282,7 @@ fn merged(missed: [Model], change: Change) -> (Model, List<Verdict>) {
     if verdict is none {
       model.cables_seen[model.last_id] = view.cables
     } else {
-      view.witness(proposal, view.cables)
+      view.witness(proposal, view.cables, is_accepted: false)
     }
 
     steps.push(Step { proposal, is_held: verdict is none })
@@ -325,6 +329,10 @@ test "a whole change is merged as the model says" (seed: u64) {
 
 test "people who all rewire one receiver are merged as the model says" (seed: u64) {
   check_merges(seed, random_edits.wired_receiver(), random_edits.draw_rewiring)
+}
+
+test "a cable that's laid again as it is keeps its turn for a free port" {
+  check_merges(16018842054385583291, random_edits.wired_receiver(), random_edits.draw_rewiring)
 }
 
 // Up to six of eight names in any order, of which a few are optical.

@@ -8,10 +8,12 @@ import ./edits {
   Replacement, Unplugged,
 }
 import ./past { Past }
+import ./sight { Places, Sight }
 import ./wiring { Cable, Device, End, ListedPorts, Name, Wiring }
 
-// An edit that isn't part of the accepted plan, and the revision that set it aside.
-pub data Alternative { proposal: Edit, reason: Reason, revision: Size }
+// An edit that isn't part of the accepted plan, and the revision that set it aside. `places` has
+// the cables that its `ports` meant to its author, and isn't shown.
+pub data Alternative { proposal: Edit, reason: Reason, revision: Size, places: Places = Places {} }
 
 pub type Subject = device(Name) | cable(Name) | activity(Name)
 
@@ -23,6 +25,11 @@ data Stamps { revisions: Map<Subject, Size> = Map(), forgotten_at: Size = 0 }
 const max_stamps = 5000
 
 fn Stamps.latest(self, subject: Subject) -> Size { @revisions.get(subject) else @forgotten_at }
+
+fn Stamps.has_cable_after(self, base: Size) -> Bool {
+  @forgotten_at > base
+    or @revisions.any((subject, revision) => subject is :cable(_) and revision > base)
+}
 
 fn Stamps.note(edit self, subject: Subject, revision: Size) {
   claim @latest(subject) == revision
@@ -62,6 +69,16 @@ pub fn Plan.empty() -> Plan { Plan {} }
 // Whether this was changed after `base`, so that an author who worked from there hasn't seen it.
 fn Plan.is_unseen(self, subject: Subject, base: Size) -> Bool { @changed_at.latest(subject) > base }
 
+// What a change's author sees before its first step.
+fn Plan.sight_for(self, change: Change) -> Sight {
+  // Only `ports` depend on it, so other changes are spared the work.
+  has_ports = change.edits.any(it => it is :replace_device(Replacement { ports: some(_), .. }))
+  if change.base == @revision or not has_ports { return :latest }
+  if @past.wiring_at(change.base, @wiring) is some(seen) { return :earlier(seen) }
+  if not @changed_at.has_cable_after(change.base) { return :latest }
+  :forgotten(Set.of(@wiring.cables.keys().filter(name => @is_unseen(:cable(name), change.base))))
+}
+
 // The devices that a change has so far last tried in vain to add or replace. Whatever has such a
 // name isn't the box that its author means, so their cables mustn't go into it.
 data HeldDevices { names: Set<Name> = Set() }
@@ -96,6 +113,7 @@ pub fn Plan.merge(edit self, change: Change) -> Merged {
   claim is_faithful_merge(old self, self, change, result.accepted, result.edits)
 
   before = copy self
+  var seen = @sight_for(change)
   @revision += 1
   @alternatives.retain((id, it) => not (it.revision <= change.base and change.discard.has(id)))
 
@@ -115,7 +133,13 @@ pub fn Plan.merge(edit self, change: Change) -> Merged {
     spec then = self
     spec held_then = held_devices
     outcome = @accept(id, change.base, held_devices)
-    if before.alternatives.get(id) is some(it) { held_devices.note(it.proposal, outcome) }
+    if before.alternatives.get(id) is some(it) {
+      held_devices.note(it.proposal, outcome)
+      if outcome is :applied(_) | :unchanged {
+        seen.follow(it.proposal, it.places, @wiring, is_accepted: true)
+      }
+    }
+
     proof one_more_step(before, then, self, change, accepted, outcome)
     proof one_more_listing(before, then, self, change, accepted, outcome)
     proof one_more_placing(before, then, self, change, accepted, outcome)
@@ -138,7 +162,7 @@ pub fn Plan.merge(edit self, change: Change) -> Merged {
 
     spec then = self
     spec held_then = held_devices
-    outcome = @make_or_hold(proposal, change.base, held_devices)
+    outcome = @make_or_hold(proposal, change.base, held_devices, edit seen)
     held_devices.note(proposal, outcome)
     proof one_more_step(before, then, self, change, accepted + outcomes, outcome)
     proof one_more_listing(before, then, self, change, accepted + outcomes, outcome)
@@ -171,7 +195,13 @@ fn changed_names<V: Equal + Copy>(before: Map<Name, V>, after: Map<Name, V>) -> 
     + after.keys().filter(name => before.get(name) != after.get(name))
 }
 
-fn Plan.make_or_hold(edit self, proposal: Edit, base: Size, held_devices: HeldDevices) -> Outcome {
+fn Plan.make_or_hold(
+  edit self,
+  proposal: Edit,
+  base: Size,
+  held_devices: HeldDevices,
+  edit seen: Sight,
+) -> Outcome {
   claim is_same_merge(old self, self) and keeps_unseen(old self, self, base)
   claim keeps_alternatives(old self, self)
   claim is_made(result) or (result is :held(held) and @holds(held.alternative, proposal))
@@ -180,15 +210,26 @@ fn Plan.make_or_hold(edit self, proposal: Edit, base: Size, held_devices: HeldDe
   claim follows_ports(old self, self, proposal, result)
   claim avoids(held_devices, proposal, result)
 
-  if @already_has(proposal) { return :unchanged }
-  if held_devices.reason_to_hold(proposal) is some(reason) {
-    return :held(Held { alternative: @hold(proposal, reason), reason })
+  places = seen.places_for(proposal, @wiring)
+    else return @hold_edit(proposal, :changed_since_base, Places {})
+  meant = sight.as_meant(proposal, places, @wiring)
+  outcome: Outcome = if @already_has(meant) {
+    :unchanged
+  } else if held_devices.reason_to_hold(proposal) is some(reason) {
+    return @hold_edit(proposal, reason, places)
+  } else {
+    match @make(meant, base) {
+      :made(applied) => :applied(applied)
+      :refused(reason) => return @hold_edit(proposal, reason, places)
+    }
   }
 
-  match @make(proposal, base) {
-    :made(applied) => :applied(applied)
-    :refused(reason) => :held(Held { alternative: @hold(proposal, reason), reason })
-  }
+  seen.follow(proposal, places, @wiring, is_accepted: false)
+  outcome
+}
+
+fn Plan.hold_edit(edit self, proposal: Edit, reason: Reason, places: Places) -> Outcome {
+  :held(Held { alternative: @hold(proposal, reason, places), reason })
 }
 
 // Makes an alternative part of the plan. If that can't be done, it stays an alternative.
@@ -216,12 +257,13 @@ fn Plan.accept(edit self, id: Int, base: Size, held_devices: HeldDevices) -> Out
   alternative = @alternatives.get(id) else return :no_such_alternative
   if alternative.revision > base { return :no_such_alternative }
 
-  outcome: Outcome = if @already_has(alternative.proposal) {
+  meant = sight.as_meant(alternative.proposal, alternative.places, @wiring)
+  outcome: Outcome = if @already_has(meant) {
     :unchanged
   } else if held_devices.reason_to_hold(alternative.proposal) is some(reason) {
     return :held(Held { alternative: id, reason })
   } else {
-    match @make_over_rivals(alternative.proposal, base) {
+    match @make_over_rivals(meant, base) {
       :made(applied) => :applied(applied)
       :refused(reason) => return :held(Held { alternative: id, reason })
     }
@@ -400,8 +442,8 @@ fn Plan.hold_cables(edit self, cables: Map<Name, Cable>, reason: Reason) -> List
   unplugged
 }
 
-fn Plan.hold(edit self, proposal: Edit, reason: Reason) -> Int {
+fn Plan.hold(edit self, proposal: Edit, reason: Reason, places: Places = Places {}) -> Int {
   @last_alternative += 1
-  @alternatives[@last_alternative] = Alternative { proposal, reason, revision: @revision }
+  @alternatives[@last_alternative] = Alternative { proposal, reason, revision: @revision, places }
   @last_alternative
 }

@@ -125,17 +125,79 @@ test "ports that would move a cable are held if someone has since put in the ver
   expect plan.send(1, proposal) is :unchanged
 }
 
-test "two people who swap the same cables don't swap them back, unless someone chooses that" {
+// The amp has `short` in "in1" and `games` in "in2" at revision 2.
+fn plan_with_games() -> Plan {
   var plan = theater_plan()
   _ = plan.send(1, connect("games", "console.out", "amp.in2"))
-  crossed = replace_device("amp", plan.wiring.devices["amp"], listed("in1:in2 in2:in1"))
-  expect plan.send(2, crossed) is :applied(_)
-  expect plan.send(2, crossed).reason() == :changed_since_base
-  expect plan.wiring.cables["games"].to.port == "in1"
+  plan
+}
 
-  choice = plan.merge(Change { id: "choice", base: 4, accept: [1] })
-  expect choice.accepted[0] is :applied(applied) and applied.displaced == 2
+fn inputs_swapped(model: Str = "") -> Edit {
+  amp = Device { ..samples.theater().devices["amp"], model }
+  replace_device("amp", amp, listed("in1:in2 in2:in1"))
+}
+
+test "two people who swap the same cables don't swap them back, even by accepting" {
+  var plan = plan_with_games()
+  expect plan.send(2, inputs_swapped("Mark I")) is :applied(_)
+  expect plan.send(2, inputs_swapped("Mark I")) is :unchanged
+  expect plan.send(2, inputs_swapped("Mark II")).reason() == :changed_since_base
+  expect plan.choose(5, 1) == :applied(Applied { displaced: 2 })
+  expect plan.wiring.cables["games"].to.port == "in1"
+}
+
+test "an entry whose cable has left doesn't take a cable that another entry means" {
+  var plan = plan_with_games()
+  _ = plan.send_all(2, [disconnect("short"), connect("games", "console.out", "amp.in1")])
+  _ = plan.send(2, replace_device("amp", receiver("a b c"), listed("in1:b in2:c")))
+  expect plan.choose(4, 1) is :applied(_) and plan.wiring.cables["games"].to.port == "c"
+}
+
+// Changes a bulky device until the plan no longer knows how it was wired at revision 2.
+fn Plan.forget_revision_2(edit self) {
+  long = samples.formats(List.filled_by(64, number => number.zero_pad(64)).join(" "))
+  while @past.wiring_at(2, @wiring) is not none {
+    _ = @send(@revision, add_device("bulky", Device { sends: long, accepts: long, passes: long }))
+    _ = @send(@revision, remove_device("bulky"))
+  }
+}
+
+test "ports from a base that's too old are held, and accepting them goes by where the cables are" {
+  var plan = plan_with_games()
+  _ = plan.send(2, inputs_swapped())
+  plan.forget_revision_2()
+
+  // By where the cables are, the second would be unchanged.
+  in_place = replace_device("amp", plan.wiring.devices["amp"], listed("in1:in1"))
+  expect plan.send(2, inputs_swapped()).reason() == :changed_since_base
+  expect plan.send(2, in_place).reason() == :changed_since_base
+  expect plan.choose(plan.revision, 1) is :applied(_)
   expect plan.wiring.cables["games"].to.port == "in2"
+}
+
+test "no base is too old for ports if the device's cables haven't moved since" {
+  var plan = plan_with_games()
+  _ = plan.send_all(2, [add_device("vcr", receiver("in")), connect("tape", "vcr.out", "tv.in2")])
+  plan.forget_revision_2()
+  outcomes = plan.send_all(2, [inputs_swapped(), inputs_swapped()])
+  expect outcomes[0] is :applied(_) and plan.wiring.cables["games"].to.port == "in1"
+
+  // For all that the plan knows, `tape` was in the amp, and changed what the first swap did.
+  expect outcomes[1].reason() == :changed_since_base
+}
+
+test "a base is never too old if no cable has changed since" {
+  var plan = plan_with_games()
+  plan.forget_revision_2()
+  expect plan.send_all(2, [inputs_swapped(), inputs_swapped()]) is [:applied(_), :applied(_)]
+}
+
+test "a held replacement still means the same cables once its base is too old" {
+  var plan = plan_with_games()
+  _ = plan.send(2, inputs_swapped("Mark I"))
+  _ = plan.send(2, inputs_swapped("Mark II"))
+  plan.forget_revision_2()
+  expect plan.choose(plan.revision, 1) == :applied(Applied { displaced: 2 })
 }
 
 test "ports don't move a cable to another zone, but a connection in the same change can" {

@@ -76,3 +76,21 @@ test "no merge loses an edit, or overwrites what its author hadn't seen" (seed: 
     snapshots.push(plan)
   }
 }
+
+test "a change that missed no rewiring is merged as if it had missed nothing" (seed: u64) {
+  var rng = random.new(seed), plan = Plan.empty()
+  _ = plan.merge(Change { id: "first", base: 0, edits: random_edits.wired_receiver() })
+  for _ in 0..15 {
+    change = Change {
+      id: "next",
+      base: plan.revision,
+      accept: plan.alternatives.keys().filter(_ => rng.below(4) == 0),
+      edits: List.filled_by(rng.below(8), _ => random_edits.draw_rewiring(edit rng)),
+    }
+
+    _ = plan.merge(Change { id: "missed", base: plan.revision })
+    var online = copy plan
+    expect plan.merge(change) == online.merge(Change { ..change, base: change.base + 1 })
+    expect plan.wiring == online.wiring and plan.alternatives == online.alternatives
+  }
+}

@@ -73,18 +73,22 @@ pub fn draw(edit rng: random.Rng) -> Edit {
 
 // The receiver "a" has two cables from "b" and two to "c", and a free port on each side.
 pub fn wired_receiver() -> List<Edit> {
-  ["a", "b", "c"].map(name => samples.add_device(name, samples.receiver("1 2 3", "1 2 3")))
-    + [
-      samples.connect("red", "b.1", "a.1"),
-      samples.connect("green", "b.2", "a.2"),
-      samples.connect("blue", "a.1", "c.1"),
-      samples.connect("white", "a.2", "c.2"),
-    ]
+  ["a", "b", "c"].map(name => samples.add_device(name, samples.receiver("1 2 3", "1 2 3"))) + [
+    samples.connect("red", "b.1", "a.1"),
+    samples.connect("green", "b.2", "a.2"),
+    samples.connect("blue", "a.1", "c.1"),
+    samples.connect("white", "a.2", "c.2"),
+  ]
 }
 
 pub fn draw_rewiring(edit rng: random.Rng) -> Edit {
   ports = any_of(edit rng, ["1 2 3", "1 2 3", "1 2 3", "5 4 3", "5 4 3", "1:optical 4 2"])
-  device = if rng.below(6) == 0 { any_receiver(edit rng, ports) } else { samples.receiver(ports, ports) }
+  device = if rng.below(6) == 0 {
+    any_receiver(edit rng, ports)
+  } else {
+    samples.receiver(ports, ports)
+  }
+
   (inputs, outputs) = (any_entries(edit rng, device.inputs), any_entries(edit rng, device.outputs))
   (near, far) = (1 + rng.below(4), 1 + rng.below(3))
   cable = any_of(edit rng, ["red", "green", "blue", "white"])

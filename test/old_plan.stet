@@ -53,14 +53,14 @@ fn check_old_plan<E>(files: [(Str, [u8])], author: Str, check_more: fn(web.Clien
 }
 
 // Sends the receiver that `before_seen_cables` has as an alternative, with every port listed.
-fn send_receiver(api: web.Client, plan: Str, base: Size) -> Outcome {
+fn send_receiver(api: web.Client, plan: Str, id: Str, base: Size) -> Outcome {
   replacement = `
     {"op": "replace_device", "name": "avr",
      "device": {"inputs": {"CD": "rca", "PHONO": "rca", "AUX": "rca", "OPT": "optical"},
                 "outputs": {"R": "spk", "L": "spk"}, "passes": ["stereo"]},
      "ports": {"inputs": {"phono": "PHONO", "cd": "CD"}, "outputs": {"fl": "L", "fr": "R"}}}
     `
-  change = Change { id: "from {base}", base, edits: [json.decode<Edit>(replacement)] }
+  change = Change { id, base, edits: [json.decode<Edit>(replacement)] }
   api.post_json<Receipt>("/plans/{plan}/changes", json.encode(change)).edits[0]
 }
 
@@ -91,8 +91,12 @@ fn main() {
       panic("accepting the displaced device would place the cables differently")
     }
 
-    :applied(applied) = send_receiver(api, plan, 4) else panic("the receiver isn't put in")
+    :applied(applied) = send_receiver(api, plan, "back", 4) else panic("the receiver isn't put in")
     ports = applied.moved.map((_, it) => "{it.from.port}>{it.to.port}").join(" ")
     if ports != "out>PHONO out>CD L>in R>in" { panic("a cable is misplaced") }
+
+    // The plan knows how it was wired from the revision that this build found it at.
+    if send_receiver(api, plan, "again", 4) is not :unchanged { panic("the same ports differ") }
+    if send_receiver(api, plan, "old", 1) is not :held(_) { panic("an old base is guessed at") }
   })
 }
