@@ -835,6 +835,32 @@ test "an entry whose cable has left means the one that's now in its port" with s
   })
 }
 
+test "a displaced receiver comes back with its cables where they were" with scenarios {
+  with_stereo((ann, bob, plan) => {
+    _ = send(ann, plan, "new", 1, [fully_listed()])
+    _ = send(bob, plan, "rival", 1, [
+      replace_device("avr", Device { ..old_avr(), model: "Mark II" }),
+    ])
+    expect at_avr(choose(ann, plan, 3, [1]), "accepted.0.moved") == "c1:phono c2:cd c3:fl c4:fr"
+    expect_displaced(ann.get(plan), 2, add_device("avr", new_avr()))
+
+    kill()
+    start([])
+    expect at_avr(choose(ann, plan, 4, [2]), "accepted.0.moved") == "c1:PHONO c2:CD c3:L c4:R"
+  })
+}
+
+test "accepting the device that a swap displaced undoes the swap" with scenarios {
+  with_stereo((ann, bob, plan) => {
+    _ = send(ann, plan, "better", 1, [connect("c3", "avr.fl", "left.in", "stereo surround")])
+    expect send(bob, plan, "swap", 1, [speakers_swapped()]).text_at("edits.0.result") == "held"
+    expect at_avr(choose(ann, plan, 3, [1]), "accepted.0.moved") == "c3:fr c4:fl"
+    undone = choose(ann, plan, 4, [2])
+    expect undone.text_at("accepted.0.result") == "applied"
+    expect at_avr(undone, "accepted.0.moved") == "c3:fl c4:fr"
+  })
+}
+
 test "a repeat has the same ports, in any order" with scenarios {
   with_stereo((ann, _, plan) => {
     first = send(ann, plan, "new", 1, [fully_listed()])
