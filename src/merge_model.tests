@@ -20,7 +20,7 @@ data Model {
   cables: Cables = Map(),
   activities: Map<Name, Activity> = Map(),
   alternatives: Map<Int, Edit> = Map(),
-  cables_seen: Map<Int, Cables> = Map(),  // by the author of each edit that was held
+  cables_seen: Map<Int, Cables> = Map(),  // by a held edit's author, or a displaced device
   last_id: Int = 0,
 }
 
@@ -105,12 +105,29 @@ fn meant_on_side(
 
 // The port that an edit names for each cable, if its author saw the cables `seen`.
 fn Model.meant_by(self, proposal: Edit, seen: Cables) -> Map<Name, Name> {
-  :replace_device(it) = proposal else return Map()
-  ports = it.ports else return Map()
+  (name, ports) = match proposal {
+    :replace_device(it) => (it.name, it.ports else ListedPorts {})
+    :add_device(it) => return @ports_had(it.name, seen)
+    else => return Map()
+  }
+
   Map.of_pairs(
-    meant_on_side(it.name, ports.inputs, seen, @cables, cable => cable.to)
-      + meant_on_side(it.name, ports.outputs, seen, @cables, cable => cable.from)
+    meant_on_side(name, ports.inputs, seen, @cables, cable => cable.to)
+      + meant_on_side(name, ports.outputs, seen, @cables, cable => cable.from)
   )
+}
+
+// The port that each cable had in a device, if it's still on that side of it.
+fn Model.ports_had(self, device: Name, then: Cables) -> Map<Name, Name> {
+  var had = Map<Name, Name>()
+  for name, cable in @cables {
+    was = then.get(name) else continue
+    for (end, now) in [(was.from, cable.from), (was.to, cable.to)] {
+      if end.device == device and now.device == device { had[name] = end.port }
+    }
+  }
+
+  had
 }
 
 // Cables take their ports in these rounds.
@@ -157,6 +174,7 @@ fn Model.force(edit self, proposal: Edit, seen: Cables, is_accepted: Bool) -> Ap
   meant = @meant_by(proposal, seen)
   if is_accepted and @devices.get(named) is some(device) {
     applied.displaced = @set_aside(samples.add_device(named, device))
+    @cables_seen[@last_id] = @cables
   }
 
   if is_accepted and @activities.get(named) is some(activity) {

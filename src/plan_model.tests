@@ -2,7 +2,7 @@
 // snapshots of the plan. It knows nothing of the stamps by which the plan tells what was seen.
 import random
 import ./activity { Activity }
-import ./edits { Change, Edit, NamedCable, Outcome }
+import ./edits { Applied, Change, Edit, NamedCable, Outcome }
 import ./plan { Plan }
 import ./random_edits
 import ./samples
@@ -92,5 +92,23 @@ test "a change that missed no rewiring is merged as if it had missed nothing" (s
     var online = copy plan
     expect plan.merge(change) == online.merge(Change { ..change, base: change.base + 1 })
     expect plan.wiring == online.wiring and plan.alternatives == online.alternatives
+  }
+}
+
+test "accepting a rival and then what it displaced leaves each cable where it began" (seed: u64) {
+  var rng = random.new(seed), plan = Plan.empty()
+  _ = plan.merge(Change { id: "first", base: 0, edits: random_edits.wired_receiver() })
+  for _ in 0..6 {
+    proposals = List.filled_by(3, _ => random_edits.draw_rewiring(edit rng))
+    _ = plan.merge(Change { id: "next", base: 1 + rng.below(plan.revision), edits: proposals })
+  }
+
+  for id, _ in plan.alternatives {
+    var tried = copy plan
+    rival = tried.merge(Change { id: "rival", base: tried.revision, accept: [id] })
+    :applied(Applied { displaced: some(mine), .. }) = rival.accepted[0] else continue
+    stayed = plan.wiring.cables.filter((name, _) => tried.wiring.cables.has(name))
+    _ = tried.merge(Change { id: "mine", base: tried.revision, accept: [mine] })
+    expect tried.wiring.cables == stayed and tried.wiring.devices == plan.wiring.devices
   }
 }
