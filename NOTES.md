@@ -19,7 +19,9 @@ None.
 11. Apart from the limit on signals, a plan with no zones gets the same answers as before there were any.
 12. When my replacement is made or `unchanged`, a cable that I saw in a listed port, and that was still on
     that side of the device, is in the port that I named or is listed as unmatched.
-13. A replacement without `ports` gets the same answers as before there were any.
+13. Apart from rule 14, a replacement without `ports` gets the same answers as before there were any.
+14. Accepting a rival device, and then the one that it displaced, leaves every cable that stayed plugged in
+    where it began.
 
 ## Other rules
 Merging:
@@ -45,6 +47,9 @@ Merging:
   connection's way, or the device or activity that it overwrites or removes. That one is kept as an
   `add_device` or a `save_activity`, and is numbered before any cables that are unplugged with it.
   Ordinary edits keep no such alternative, and nor does an accepted `disconnect`.
+- Accepting a `displaced` device puts each cable that's still on that side of it back in the port that it
+  had, as if `ports` listed it. Unplugged cables stay alternatives, and newer ones count as unlisted. It's
+  shown without those ports, and one that was saved without them is accepted like any `add_device`.
 - A change's id is its author's own, and lasts as long as the plan. Using it for a different change
   gets 409. Every new change makes a revision, even if all of it is held.
 - Only its id marks a change as a repeat. An `idempotency-key` header on it is ignored.

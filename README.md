@@ -139,9 +139,9 @@ cables. Accepting it then goes by where the cables are.
 
 **A receipt** says whether each edit was `applied` (with any other cables that it `moved` or
 `unplugged`), left the plan `unchanged`, or is `held` as an alternative, and why. An acceptance that
-overwrites or removes a device or an activity keeps it as an alternative, whose id is `displaced`. The
-receipt names the activities that the change `breaks` and `fixes`, and has the `traces` that are new or
-different.
+overwrites or removes a device or an activity keeps it as an alternative, whose id is `displaced`. Accepting
+such a device puts the cables that are still plugged into it back in the ports that they had. The receipt names
+the activities that the change `breaks` and `fixes`, and has the `traces` that are new or different.
 
 **A trace** is `working`, with each signal's route, the `inputs` for the devices' main selections and,
 if it uses any, the inputs for their `zones`. Or it's `blocked`, with `faults`: `not_carried` names a
@@ -251,8 +251,7 @@ base that the plan hasn't reached, or passes a quota. That merging refuses no ot
 - Proved: after a change, each device and activity that the plan had or the change put there is still in
   the plan, or is kept in an alternative that the receipt names as `displaced`, unless one of the
   change's ordinary edits was applied to it.
-- Cables are under rule 3, which promises less. An accepted `disconnect` keeps no alternative. Nor does a
-  `displaced` device remember which ports its cables were in, so accepting it may put them in others.
+- Cables are under rule 3, which promises less. An accepted `disconnect` keeps no alternative.
 - Only tested: how those alternatives are numbered, and that nothing else is kept as `displaced`.
 
 **10. A moved cable stays in its zone.**

@@ -1,10 +1,8 @@
 // Compares whole changes, with their discards, acceptances and edits, with a slow model of the
 // rules in NOTES.md. The model keeps every revision, tries each edit on a copy, and then looks at
 // whether anything that the author hadn't seen is named or is different.
-import codec
 import json
 import random
-import sha256
 import ./activity { Activity }
 import ./edits { Applied, Change, Edit, NamedCable, NamedDevice, Outcome, Unplugged }
 import ./plan { Plan }
@@ -20,7 +18,7 @@ data Model {
   cables: Cables = Map(),
   activities: Map<Name, Activity> = Map(),
   alternatives: Map<Int, Edit> = Map(),
-  cables_seen: Map<Int, Cables> = Map(),  // by a held edit's author, or a displaced device
+  cables_seen: Map<Int, Cables> = Map(),  // by a held replacement, or a displaced device
   last_id: Int = 0,
 }
 
@@ -295,12 +293,13 @@ fn merged(missed: [Model], change: Change) -> (Model, List<Verdict>) {
   }
 
   for proposal in change.edits {
-    verdict = model.attempt(proposal, view.cables, unseen, steps, is_accepted: false)
+    cables = if proposal is :replace_device(_) { copy view.cables } else { Cables() }
+    verdict = model.attempt(proposal, cables, unseen, steps, is_accepted: false)
     verdicts.push(verdict else :held(model.set_aside(proposal)))
     if verdict is none {
-      model.cables_seen[model.last_id] = view.cables
+      model.cables_seen[model.last_id] = cables
     } else {
-      view.witness(proposal, view.cables, is_accepted: false)
+      view.witness(proposal, cables, is_accepted: false)
     }
 
     steps.push(Step { proposal, is_held: verdict is none })
@@ -401,35 +400,4 @@ test "a full device is replaced as the model says, whatever the order of entries
   }
 
   expect answers.size == 1
-}
-
-// The model ignores reasons and the order of cables, and changes along with the rules. This pins
-// whole receipts and plans, by a hash of what the last build without `ports` answered.
-test "replacements that list no ports are answered exactly as they were before they could" {
-  var rng = random.new(1), answers = ""
-  for _ in 0..100 {
-    var plan = Plan.empty()
-    _ = plan.merge(Change { id: "first", base: 0, edits: random_edits.four_devices() })
-    for _ in 0..12 {
-      change = Change {
-        id: "next",
-        base: max(plan.revision - rng.below(2), 1),
-        accept: plan.alternatives.keys().filter(_ => rng.below(4) == 0),
-        edits: List.filled_by(rng.below(6), _ => random_edits.draw_without_ports(edit rng)),
-      }
-
-      (after, given) = receipt.work_out(plan, change)
-      answers.add(json.encode(change) + json.encode(given))
-      plan = after
-    }
-
-    answers.add(json.encode(receipt.contents_of(plan)))
-  }
-
-  for kind in [`"moved":{"`, "unmatched", "unchanged", "changed_since_base", "displaced"] {
-    expect answers.count(kind) > 20
-  }
-
-  expect codec.hex(sha256.sha256(answers))
-    == "543f1ecc2602f9a8d3719bb3d1293e5aaf3ae88b337182c7f2cdb5d49c5da78e"
 }

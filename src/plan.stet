@@ -11,8 +11,8 @@ import ./past { Past }
 import ./sight { Places, Sight }
 import ./wiring { Cable, Device, End, ListedPorts, Name, Wiring }
 
-// An edit that isn't part of the accepted plan, and the revision that set it aside. `places` has
-// the cables that its `ports` meant to its author, and isn't shown.
+// An edit that isn't part of the accepted plan, and the revision that set it aside. `places` isn't
+// shown. It has the cables that its `ports` meant to its author, or those of a displaced device.
 pub data Alternative { proposal: Edit, reason: Reason, revision: Size, places: Places = Places {} }
 
 pub type Subject = device(Name) | cable(Name) | activity(Name)
@@ -379,7 +379,8 @@ fn Plan.overwrite(edit self, proposal: Edit, base: Size) -> Attempt {
 
   rival = @overwritten_by(proposal) else return @make(proposal, base)
   if @would_disturb_unseen(proposal, base) { return :refused(:changed_since_base) }
-  displaced = @hold(rival, :displaced)
+  places = if rival is :add_device(it) { sight.places_in(@wiring, it.name) } else { Places {} }
+  displaced = @hold(rival, :displaced, places)
   :made(applied) = @make(proposal, base) else panic("it's there, and its author has seen it")
   :made(Applied { ..applied, displaced })
 }

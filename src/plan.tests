@@ -1,3 +1,9 @@
+import codec
+import json
+import random
+import sha256
+import ./random_edits
+import ./receipt
 import ./samples {
   add_device, cable, connect, disconnect, listed, receiver, remove_device, replace_device,
   theater_plan,
@@ -355,4 +361,38 @@ test "of two boxes that one change accepts under a name, the first is kept as we
   expect plan.wiring.devices["amp"] == receiver("in1 in2")
   expect plan.alternatives.values().map(it => it.proposal)
     == [add_device("amp", samples.theater().devices["amp"]), boxes[0]]
+}
+
+// The slow model ignores reasons and the order of cables, and changes along with the rules. This
+// pins whole receipts and plans, by a hash of what the last build without `ports` answered.
+test "replacements that list no ports are answered exactly as they were before they could" {
+  var rng = random.new(1), answers = ""
+  for _ in 0..100 {
+    var plan = Plan.empty()
+    _ = plan.merge(Change { id: "first", base: 0, edits: random_edits.four_devices() })
+    for _ in 0..12 {
+      change = Change {
+        id: "next",
+        base: max(plan.revision - rng.below(2), 1),
+        accept: plan.alternatives.keys().filter(_ => rng.below(4) == 0),
+        edits: List.filled_by(rng.below(6), _ => random_edits.draw_without_ports(edit rng)),
+      }
+
+      (after, given) = receipt.work_out(plan, change)
+      answers.add(json.encode(change) + json.encode(given))
+      plan = after
+
+      // A displaced device is accepted as it was then if it was saved then, without its cables.
+      for id in plan.alternatives.keys() { plan.alternatives[id].places = Places {} }
+    }
+
+    answers.add(json.encode(receipt.contents_of(plan)))
+  }
+
+  for kind in [`"moved":{"`, "unmatched", "unchanged", "changed_since_base", "displaced"] {
+    expect answers.count(kind) > 20
+  }
+
+  expect codec.hex(sha256.sha256(answers))
+    == "543f1ecc2602f9a8d3719bb3d1293e5aaf3ae88b337182c7f2cdb5d49c5da78e"
 }

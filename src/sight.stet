@@ -15,16 +15,29 @@ fn places_named(proposal: Edit, seen: Wiring) -> Places {
   }
 }
 
+// The places that a device's cables have now.
+pub fn places_in(wiring: Wiring, device: Name) -> Places {
+  Places {
+    inputs: plugged_into(wiring, device, :input),
+    outputs: plugged_into(wiring, device, :output),
+  }
+}
+
 // The edit with the `ports` that take the cables to their places from where they are `now`.
 pub fn as_meant(proposal: Edit, places: Places, now: Wiring) -> Edit {
-  :replace_device(it) = proposal else return proposal
-  listed = it.ports else return proposal
-  ports = ListedPorts {
-    inputs: by_port(places.inputs, listed.inputs, plugged_into(now, it.name, :input)),
-    outputs: by_port(places.outputs, listed.outputs, plugged_into(now, it.name, :output)),
+  (name, device, listed) = match proposal {
+    :replace_device(it) if it.ports is not none => (it.name, it.device, it.listed())
+    :add_device(it) if places != (Places {}) and now.devices.has(it.name) =>
+      (it.name, it.device, ListedPorts {})
+    else => return proposal
   }
 
-  :replace_device(Replacement { name: it.name, device: it.device, ports })
+  ports = ListedPorts {
+    inputs: by_port(places.inputs, listed.inputs, plugged_into(now, name, :input)),
+    outputs: by_port(places.outputs, listed.outputs, plugged_into(now, name, :output)),
+  }
+
+  :replace_device(Replacement { name, device, ports })
 }
 
 type Side = input | output
