@@ -1,4 +1,4 @@
-import ./activity { AtDevice, FormatAtDevice, InputAtZone }
+import ./activity { AtDevice, ConversionAtDevice, FormatAtDevice, InputAtZone }
 import ./edits { Change }
 import ./samples {
   cable, converter, formats, matrix, movie, ports, receiver, signal, theater, watching, zone, zoned,
@@ -140,6 +140,32 @@ test "three cables that don't carry the picture are blamed, and not the devices 
 
   expect trace_in(wiring, only(signal("player", "tv", "vista")))
     == blocked_by(["0", "1", "2"].map(it => Fault.not_carried(Link { cable: it, format: "vista" })))
+}
+
+// The cables "a", "b" and "c" join a player, two boxes and a TV. These are the picture's faults.
+fn faults_through(first: Device, second: Device, b: Str) -> List<Fault> {
+  var wiring = Wiring.empty()
+  expect wiring.add_device("player", Device { outputs: ports("out"), sends: formats("vista") })
+  expect wiring.add_device("first", first) and wiring.add_device("second", second)
+  expect wiring.add_device("tv", Device { inputs: ports("in"), accepts: formats("flat vista") })
+  expect wiring.plug("a", cable("player.out", "first.in", "flat vista")) is none
+  expect wiring.plug("b", cable("first.out", "second.in", b)) is none
+  expect wiring.plug("c", cable("second.out", "tv.in", "flat vista")) is none
+  :blocked(blocked) = trace_in(wiring, watching("player", "tv")) else return []
+  blocked.faults
+}
+
+test "an old receiver and its cable are blamed, and not the splitter after them" {
+  avr = Device { ..converter("vista", "flat"), passes: formats(each("flat", "")) }
+  expect faults_through(avr, samples.switch("flat vista"), b: "flat") == [
+    :not_passed(FormatAtDevice { device: "first", format: "vista" }),
+    :not_carried(Link { cable: "b", format: "vista" }),
+  ]
+}
+
+test "the wrong one of a pair of extenders is blamed" {
+  expect faults_through(converter("vista", "packets"), converter("packets", "flat"), b: "packets")
+    == [:not_converted(ConversionAtDevice { device: "second", from: "packets", to: "vista" })]
 }
 
 test "a device can play its own signal with no cable" {
