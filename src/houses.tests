@@ -132,20 +132,21 @@ fn some_devices(edit rng: random.Rng) -> List<(Device, Name)> {
   row
 }
 
-test "the cables and devices that are too old are blamed, and nothing else is" (seed: u64) {
-  var rng = random.new(seed), wiring = Wiring.empty(), too_old = List<Fault>()
-  row = some_devices(edit rng)
+// Wires the row to a TV, with an old cable after each device that `has_old_cable`, and checks that
+// the trace blames just what's too old for a "fine" picture.
+fn check_row(row: [(Device, Name)], has_old_cable: [Bool]) {
+  var wiring = Wiring.empty(), too_old = List<Fault>()
   for number, (device, _) in row { expect wiring.add_device("{number}", device) }
   tv = Device { inputs: ports("in"), accepts: formats("fine coarse") }
   expect wiring.add_device("{row.size}", tv)
 
   for number, (device, format) in row {
-    if device.passes == formats("coarse") {
+    if device.passes == formats("coarse") or device == converter("fine", "coarse") {
       too_old.push(:not_passed(FormatAtDevice { device: "{number}", format }))
     }
 
-    is_old = rng.below(2) == 0
-    carries = if is_old { "coarse" } else { "coarse {format}" }
+    is_old = has_old_cable[number]
+    carries = if is_old { "coarse packed" } else { "coarse packed {format}" }
     expect wiring.plug("{number}", cable("{number}.out", "{number + 1}.in", carries)) is none
     if is_old {
       too_old.push(:not_carried(Link { cable: "{number}", format }))
@@ -158,6 +159,39 @@ test "the cables and devices that are too old are blamed, and nothing else is" (
   } else {
     expect found == :blocked(Blocked { faults: too_old })
   }
+}
+
+test "the cables and devices that are too old are blamed, and nothing else is" (seed: u64) {
+  var rng = random.new(seed)
+  row = some_devices(edit rng)
+  check_row(row, row.map(_ => rng.below(2) == 0))
+}
+
+// A pair of extenders that takes either picture through a wall.
+fn extenders_for_both() -> List<(Device, Name)> {
+  var near = converter("fine", "packets"), far = converter("packets", "fine")
+  near.converts.add(Conversion { from: "coarse", to: "packed" })
+  far.converts.add(Conversion { from: "packed", to: "coarse" })
+  [(near, "packets"), (far, "fine")]
+}
+
+test "whatever lowers the picture on its way to a good splitter is blamed" (seed: u64) {
+  var rng = random.new(seed)
+  (splitter, lowering) = (samples.switch("fine coarse"), converter("fine", "coarse"))
+  var row: List<(Device, Name)> = [(Device { ..splitter, sends: formats("fine") }, "fine")]
+  for _ in 0..rng.below(7) {
+    match rng.below(7) {
+      0 => row.push((lowering, "fine"))
+      1 => row.push((scaler("fine", "coarse"), "fine"))
+      2 => row.push((samples.switch("coarse"), "fine"))
+      3 => row += extenders_for_both()
+      4 => row.push((splitter, "fine"))
+      else => row.push((Device { ..lowering, passes: formats("coarse") }, "fine"))
+    }
+  }
+
+  has_old_cable = row[1..].map(_ => rng.below(2) == 0) + [true, false]
+  check_row(row + [(splitter, Name("fine"))], has_old_cable)
 }
 
 // ## Rooms at once

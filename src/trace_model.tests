@@ -403,6 +403,39 @@ test "each blocked signal is blamed on the route that comes closest to working" 
   }
 }
 
+// Whether it blames a device that converts nothing for not making one of these formats, which it
+// passes.
+fn blames_a_relay(wiring: Wiring, fault: Fault, had: [Name]) -> Bool {
+  :not_converted(it) = fault else return false
+  device = wiring.devices[it.device]
+  device.converts.is_empty() and device.passes.has(it.to) and had.has(it.to)
+}
+
+// Few cables, which carry little, and many devices that pass much and convert nothing.
+fn wiring_with_relays(edit rng: random.Rng) -> Wiring {
+  var wiring = random_wiring(edit rng, 35, max_zones: 4)
+  for name in wiring.cables.keys() {
+    if rng.below(3) == 0 { wiring.unplug(name) }
+  }
+
+  for name in device_names.filter(_ => rng.below(2) == 0) {
+    relay = Device { ..wiring.devices[name], passes: some_formats(edit rng, 80), converts: Set() }
+    expect wiring.replace_device(name, relay).is_empty()
+  }
+
+  wiring
+}
+
+test "no device that just passes a signal's format is blamed for not restoring it" (seed: u64) {
+  var rng = random.new(seed)
+  for _ in 0..10 {
+    wiring = wiring_with_relays(edit rng)
+    for signal in List.filled_by(10, _ => random_signal(edit rng)) {
+      expect not faults_in(wiring, [signal]).any(it => blames_a_relay(wiring, it, [signal.format]))
+    }
+  }
+}
+
 test "a working signal is converted no more often than its shortest routes need" (seed: u64) {
   var rng = random.new(seed)
   wiring = random_wiring(edit rng, 80, max_zones: 12)
