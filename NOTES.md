@@ -16,7 +16,8 @@ None.
 8. A cable that I laid to my own box never goes into someone else's unless someone chooses that.
 9. Accepting an alternative never loses what it replaces.
 10. A cable that a replacement moves to another output stays in its zone.
-11. Apart from the limit on signals, a plan with no zones gets the same answers as before there were any.
+11. A plan with no zones gets the same answers as before there were any, apart from the limit on signals,
+    rules 12 and 14, and the rule below on converting back.
 12. When my replacement is made or `unchanged`, a cable that I saw in a listed port, and that was still on
     that side of the device, is in the port that I named or is listed as unmatched.
 13. Apart from rule 14, a replacement without `ports` gets the same answers as before there were any.
@@ -131,6 +132,9 @@ Wiring and tracing:
 - A missing conversion is blamed last. If that route's cables could do without one, the faults that
   prevent that are listed, however many there are. A converter isn't asked to pass along a format
   that it converts or makes, so if one of a pair of extenders is wrong, that one is blamed.
+- A device that converts nothing, and passes a format, is never blamed for not converting a signal back to
+  it. Where it would be, the devices and cables of that route that lost the format are listed instead, even
+  a converter that would have had to pass it. A wrong extender is still blamed for its missing conversion.
 - One clash of inputs is reported at a time. If some selection's clash is all that prevents the activity,
   such a selection is the one named, unless the steps run out first.
 - An activity gets 20,000 steps of search, however many signals it has. One that goes from working to

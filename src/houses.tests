@@ -156,9 +156,15 @@ fn check_row(row: [(Device, Name)], has_old_cable: [Bool]) {
   found = trace_in(wiring, [signal("0", "{row.size}", "fine")])
   if too_old.is_empty() {
     expect found is :working(_)
-  } else {
-    expect found == :blocked(Blocked { faults: too_old })
+    return
   }
+
+  // A box that only lowers the picture is at fault whichever it's handed, so the nearest route may
+  // ask it to raise one instead.
+  :blocked(Blocked { faults }) = found else panic("it isn't blocked")
+  expect faults == too_old or faults.any(fault => {
+    fault is :not_converted(it) and wiring.devices[it.device] == converter("fine", "coarse")
+  })
 }
 
 test "the cables and devices that are too old are blamed, and nothing else is" (seed: u64) {
@@ -192,6 +198,31 @@ test "whatever lowers the picture on its way to a good splitter is blamed" (seed
 
   has_old_cable = row[1..].map(_ => rng.below(2) == 0) + [true, false]
   check_row(row + [(splitter, Name("fine"))], has_old_cable)
+}
+
+test "a wrong extender is blamed, and not the good one or the splitter after an old cable" {
+  var wiring = Wiring.empty()
+  (splitter, also) = (samples.switch("fine coarse"), formats(each("", "infrared")))
+  for number, device in [
+    Device { ..splitter, sends: formats("fine") },
+    Device { ..converter("fine", "packets"), passes: also },
+    Device { ..converter("packets", "coarse"), passes: also },
+    splitter,
+    Device { ..splitter, accepts: formats("fine") },
+  ] {
+    expect wiring.add_device("{number}", device)
+  }
+
+  for number, carries in ["fine", "packets", "coarse", "fine coarse"] {
+    expect wiring.plug("{number}", cable("{number}.out", "{number + 1}.in", carries)) is none
+  }
+
+  expect trace_in(wiring, [signal("0", "4", "fine")]) == :blocked(Blocked {
+    faults: [
+      :not_converted(ConversionAtDevice { device: "2", from: "packets", to: "fine" }),
+      :not_carried(Link { cable: "2", format: "fine" }),
+    ],
+  })
 }
 
 // ## Rooms at once

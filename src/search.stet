@@ -139,12 +139,33 @@ pub fn Network.without_new_conversions(
   route: [Link],
   edit budget: Budget,
 ) -> List<Link>? {
-  inputs = Set.of(route.map(link => @wiring.cables[link.cable].to))
-  @cheapest_route(signal, :no_new_conversions, edit budget, (cable, _) => inputs.has(cable.to))
+  @cheapest_along(route, signal, :no_new_conversions, edit budget)
 }
 
-// The faults that a route may have.
-type Leeway = no_faults | no_new_conversions | any_fault
+// The way along the same cables that asks devices to keep a format, and not to lose it and get it
+// back, however many faults that takes. Only an extender is still asked to restore one.
+pub fn Network.without_restoring(
+  self,
+  signal: Signal,
+  route: [Link],
+  edit budget: Budget,
+) -> List<Link> {
+  @cheapest_along(route, signal, :fewest_doubts, edit budget) else panic("the route is such a way")
+}
+
+fn Network.cheapest_along(
+  self,
+  route: [Link],
+  signal: Signal,
+  leeway: Leeway,
+  edit budget: Budget,
+) -> List<Link>? {
+  inputs = Set.of(route.map(link => @wiring.cables[link.cable].to))
+  @cheapest_route(signal, leeway, edit budget, (cable, _) => inputs.has(cable.to))
+}
+
+// The faults that a route may have. The last allows any, but ranks routes by their `Doubts` first.
+type Leeway = no_faults | no_new_conversions | any_fault | fewest_doubts
 
 // Whether a route may ask a device to pass along a format that it doesn't. To ask that of a device
 // that converts the format, or makes it, is to take away a conversion that the plan was built on.
@@ -152,12 +173,26 @@ fn Leeway.may_ask_to_pass(self, device: Device, format: Name) -> Bool {
   match self {
     :no_faults => false
     :no_new_conversions => not device.converts.any(it => it.from == format or it.to == format)
-    :any_fault => true
+    :any_fault | :fewest_doubts => true
   }
+}
+
+// The faults that are likeliest to name a device that would work, from the most doubtful.
+data Doubts is Ordered {
+  new_converters: u32 = 0,   // A device that isn't an extender lacks a conversion.
+  bypasses: u32 = 0,         // An extender doesn't pass a format that it wasn't made to take.
+  wrong_extenders: u32 = 0,  // An extender lacks a conversion.
+}
+
+// Whether the device is only there to convert: it passes nothing that its conversions are about.
+fn is_extender(device: Device) -> Bool {
+  if device.converts.is_empty() { return device.passes.is_empty() }
+  not device.converts.any(it => device.passes.has(it.from) or device.passes.has(it.to))
 }
 
 // Routes are ranked by these, in order.
 data Cost is Ordered {
+  doubts: Doubts = Doubts {},
   faults: Int = 0,
   missing_conversions: Int = 0,
   links: Int = 0,
@@ -214,8 +249,8 @@ fn Network.cheapest_route(
 
         // Supposing a conversion costs the same from any format, so the cheapest arrival will do.
         var widened = List<Offer>()
-        if leeway is :any_fault and is_first_visit {
-          widened = offers + @supposed_offers(arrival, offers, cable, needed)
+        if leeway is :any_fault | :fewest_doubts and is_first_visit {
+          widened = offers + @supposed_offers(arrival, offers, cable, needed, leeway)
         }
 
         choices = if widened.is_empty() { offers[..] } else { widened[..] }
@@ -267,8 +302,31 @@ fn Cost.with_fault(self) -> Cost { Cost { ..self, faults: @faults + 1 } }
 
 fn Cost.with_conversion(self) -> Cost { Cost { ..self, conversions: @conversions + 1 } }
 
-fn Cost.with_missing_conversion(self) -> Cost {
-  Cost { ..@with_fault().with_conversion(), missing_conversions: @missing_conversions + 1 }
+fn Cost.with_missing_pass(self, device: Device, format: Name, leeway: Leeway) -> Cost {
+  var cost = @with_fault()
+  if leeway is :fewest_doubts
+      and is_extender(device)
+      and not device.converts.any(it => it.from == format) {
+    cost.doubts.bypasses += 1
+  }
+
+  cost
+}
+
+fn Cost.with_missing_conversion(self, device: Device, leeway: Leeway) -> Cost {
+  var cost = Cost {
+    ..@with_fault().with_conversion(),
+    missing_conversions: @missing_conversions + 1,
+  }
+
+  if leeway is not :fewest_doubts { return cost }
+  if is_extender(device) {
+    cost.doubts.wrong_extenders += 1
+  } else {
+    cost.doubts.new_converters += 1
+  }
+
+  cost
 }
 
 // A format that a device could put on its outputs, and the route's cost if it does.
@@ -280,7 +338,10 @@ fn Network.offers(self, arrival: Arrival, leeway: Leeway) -> List<Offer> {
   if arrival.via is none or device.passes.has(arrival.format) {
     offers.push(Offer { format: arrival.format, cost: arrival.cost })
   } else if leeway.may_ask_to_pass(device, arrival.format) {
-    offers.push(Offer { format: arrival.format, cost: arrival.cost.with_fault() })
+    offers.push(Offer {
+      format: arrival.format,
+      cost: arrival.cost.with_missing_pass(device, arrival.format, leeway),
+    })
   }
 
   for conversion in device.converts {
@@ -299,6 +360,7 @@ fn Network.supposed_offers(
   offers: [Offer],
   cable: Cable,
   needed: Name,
+  leeway: Leeway,
 ) -> List<Offer> {
   var formats = cable.carries.keys() + [needed]
 
@@ -309,7 +371,8 @@ fn Network.supposed_offers(
     formats += target.passes.keys() + target.converts.map(conversion => conversion.from)
   }
 
-  formats.map(format => Offer { format, cost: arrival.cost.with_missing_conversion() })
+  cost = arrival.cost.with_missing_conversion(@wiring.devices[arrival.at.device], leeway)
+  formats.map(format => Offer { format, cost })
 }
 
 fn route_to(last: Arrival, settled: [Arrival]) -> List<Link> {

@@ -287,8 +287,29 @@ fn faults_on_the_way(network: Network, signal: Signal, edit budget: Budget) -> L
   nearest = network.nearest_route(signal, edit budget) else panic("there's no gap")
   faults = activity.faults_along(network.wiring, signal, nearest)
   if not faults.any(fault => fault is :not_converted(_)) { return faults }
-  plainer = network.without_new_conversions(signal, nearest, edit budget) else return faults
-  activity.faults_along(network.wiring, signal, plainer)
+  if network.without_new_conversions(signal, nearest, edit budget) is some(plainer) {
+    return activity.faults_along(network.wiring, signal, plainer)
+  }
+
+  if not asks_a_relay_to_restore(network.wiring, signal, nearest) { return faults }
+  activity.faults_along(
+    network.wiring,
+    signal,
+    network.without_restoring(signal, nearest, edit budget),
+  )
+}
+
+// Whether the route has a device that converts nothing turn the signal back into a format that it
+// had, and that the device would have passed.
+fn asks_a_relay_to_restore(wiring: Wiring, signal: Signal, route: [Link]) -> Bool {
+  var had = Set.of([signal.format])
+  for index, link in route {
+    is_restored = not had.add(link.format) and index > 0 and route[index - 1].format != link.format
+    device = wiring.devices[wiring.cables[link.cable].from.device]
+    if is_restored and device.converts.is_empty() and device.passes.has(link.format) { return true }
+  }
+
+  false
 }
 
 // Routes each signal by itself, through the inputs in `chosen`. If the routes want a selection on

@@ -366,6 +366,10 @@ fn check_blame(wiring: Wiring, signal: Signal) {
   plain = along.filter(hop => not hop.faults.any(fault => changes_a_conversion(wiring, fault)))
   if best.1 > 0 and best_score(plain, start_of(signal), goal_of(signal)) is not none {
     check_is_best(plain, signal, on_the_way)
+  } else if blames_a_relay_on(wiring, signal, nearest) {
+    // Then the faults are those of some other way along its cables, however many that has.
+    blamed = along.filter(hop => hop.faults.all(fault => on_the_way.has(fault)))
+    check_is_best(blamed, signal, on_the_way)
   } else {
     check_is_best(along, signal, on_the_way)
   }
@@ -411,6 +415,22 @@ fn blames_a_relay(wiring: Wiring, fault: Fault, had: [Name]) -> Bool {
   device.converts.is_empty() and device.passes.has(it.to) and had.has(it.to)
 }
 
+fn blames_a_relay_on(wiring: Wiring, signal: Signal, route: [Link]) -> Bool {
+  had = [copy signal.format] + route.map(link => copy link.format)
+  any index, link in route {
+    link.format != had[index]
+      and blames_a_relay(
+        wiring,
+        :not_converted(ConversionAtDevice {
+          device: wiring.cables[link.cable].from.device,
+          from: had[index],
+          to: link.format,
+        }),
+        had[..index],
+      )
+  }
+}
+
 // Few cables, which carry little, and many devices that pass much and convert nothing.
 fn wiring_with_relays(edit rng: random.Rng) -> Wiring {
   var wiring = random_wiring(edit rng, 35, max_zones: 4)
@@ -432,6 +452,7 @@ test "no device that just passes a signal's format is blamed for not restoring i
     wiring = wiring_with_relays(edit rng)
     for signal in List.filled_by(10, _ => random_signal(edit rng)) {
       expect not faults_in(wiring, [signal]).any(it => blames_a_relay(wiring, it, [signal.format]))
+      check_blame(wiring, signal)
     }
   }
 }
