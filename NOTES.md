@@ -137,6 +137,9 @@ Wiring and tracing:
   a converter that would have had to pass it. A wrong extender is still blamed for its missing conversion.
 - One clash of inputs is reported at a time. If some selection's clash is all that prevents the activity,
   such a selection is the one named, unless the steps run out first.
+- Where alike cables join two matrices (devices with zones), too few of them is a clash at a zone of the
+  first. With enough, two sources on one TV are a clash where they have to meet, such as the zone that feeds
+  that TV, even if there's another clash too. Up to 16 cables and 16 rooms, neither is `too_complex`.
 - An activity gets 20,000 steps of search, however many signals it has. One that goes from working to
   `too_complex` counts as broken.
 - If the steps run out, a blocked activity may have more faults along its routes than it lists. Those

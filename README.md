@@ -149,9 +149,21 @@ cable, `not_sent`, `not_passed`, `not_converted`, `not_accepted` and `no_such_de
 `not_selectable` names a zone and an input, `needs_two_inputs` names a device and any `zone`, and
 `no_cable` names the devices on each side of a gap.
 
-If a plan is so tangled that the search runs out of steps, the trace is `too_complex`. That can happen in
-place of `blocked` if activities clash in a room that's fed through two matrices, with many cables
-between them.
+Where rooms are fed through two matrices, and the cables between those carry the same formats, too few cables
+is `needs_two_inputs` for a zone of the first matrix. With enough, two sources on one TV is that for the zone
+that feeds the TV. Both are found for up to 16 cables and 16 rooms.
+
+If the search runs out of steps, the trace is `too_complex`. That can still happen:
+- in place of `blocked`, if the cables between two matrices differ, or their zones can't all select the same
+  inputs, or the clash isn't simply more sources than there are zones or cables to take them;
+- in place of `working`, if one activity sends more than about 12 sources across two matrices. Save them as
+  several activities and ask for those together, since each brings its own steps;
+- in place of either, if just finding each signal's own route takes most of the steps, as on very long routes or
+  through devices with dozens of conversions.
+
+A device may send its own signal beside one that it passes, so a receiver's radio and a record can both be
+`working` on one speaker. **Enter a built-in tuner as a device of its own**, with a cable to an input, if it's to
+compete with the inputs.
 
 A plan can't tell a sound cable from a picture cable that's too old. So a pulled cable may be blamed on
 another that joins the same devices, as `not_carried`, where you'd expect `no_cable`.

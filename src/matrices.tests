@@ -67,6 +67,35 @@ test "two sources on one TV are a clash at the zone that feeds it" {
     == Clash { device: "m2", zone: "o1", inputs: ("i1", "i2") }
 }
 
+test "a TV can't show a source of its own and one from the matrices" {
+  var wiring = two_matrices(rooms: 16, ties: 16)
+  _ = wiring.replace_device("t9", Device { ..wiring.devices["t9"], inputs: ports("in side") })
+  expect wiring.add_device("console", wiring.devices["s1"])
+  expect wiring.plug("games", cable("console.out", "t9.side")) is none
+  expect clash_in(together(wiring, own_sources(16) + [watching("console", "t9")]))
+    == Clash { device: "t9", inputs: ("in", "side") }
+}
+
+test "two TVs in one zone can't show two sources" {
+  var wiring = two_matrices(rooms: 16, ties: 16)
+  zones = List.filled_by(14, it => (Name("o{it + 1}"), zone("o{it + 1}")))
+    + [(Name("bar"), zone("o15 o16"))]
+  expect wiring.replace_device("m2", zoned(matrix(), zones)).is_empty()
+  expect clash_in(together(wiring, own_sources(16)))
+    == Clash { device: "m2", zone: "bar", inputs: ("i1", "i2") }
+}
+
+test "the cables between two matrices aren't too few if a source has a way round them" {
+  var wiring = two_matrices(rooms: 6, ties: 5)
+  _ = wiring.replace_device("s6", Device { ..wiring.devices["s6"], outputs: ports("out spare") })
+  for name in ["near", "far"] { expect wiring.add_device(name, samples.switch("vista")) }
+  for (from, to) in [("s6.spare", "near.in"), ("near.out", "far.in"), ("far.out", "m2.i6")] {
+    expect wiring.plug(from, cable(from, to)) is none
+  }
+
+  expect together(wiring, own_sources(6)) is :working(_)
+}
+
 // Some rooms get a receiver, the matrices may be able to lower the picture, and the cables are laid
 // in any order.
 fn varied(edit rng: random.Rng, take wiring: Wiring, rooms: Int) -> Wiring {

@@ -74,6 +74,41 @@ pub fn Network.selection_after(self, route: [Link], index: Int) -> Selection {
   @feeders[next.cable]
 }
 
+// The selections of one device that feed cables to another.
+pub fn Network.selections_between(self, from: Name, to: Name) -> Set<Selection> {
+  cables = @leaving[from].filter(name => @wiring.cables[name].to.device == to)
+  Set.of(cables.map(name => @feeders[name]))
+}
+
+// A tie line joins two devices that have zones. Another selection feeds a cable that's just like
+// it.
+pub fn Network.is_tie_line(self, name: Name) -> Bool {
+  cable = @wiring.cables[name]
+  not @wiring.devices[cable.from.device].zones().is_empty()
+    and not @wiring.devices[cable.to.device].zones().is_empty()
+    and @leaving[cable.from.device].any(other => {
+      twin = @wiring.cables[other]
+      twin.to.device == cable.to.device
+        and @feeders[other] != @feeders[name]
+        and twin.carries == cable.carries
+    })
+}
+
+pub fn Network.feeds_a_tie_line(self, selection: Selection) -> Bool {
+  @feeds.get(selection) is some(cables) and cables.any(name => @is_tie_line(name))
+}
+
+// Whether signals from two sources could reach one input. One would have to come through the
+// other's source.
+pub fn Network.may_run_together(self, a: Name, b: Name) -> Bool {
+  a == b or @may_go_through(a, b) or @may_go_through(b, a)
+}
+
+fn Network.may_go_through(self, source: Name, name: Name) -> Bool {
+  device = @wiring.devices[name]
+  @downstream[source].has(name) and not (device.passes.is_empty() and device.converts.is_empty())
+}
+
 // The inputs that are left to a selection. One that isn't in `Limits` has all that it can select.
 pub type Limit = only(Name) | any_but(List<Name>)
 pub type Limits = Map<Selection, Limit>

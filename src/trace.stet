@@ -2,6 +2,7 @@
 // what prevents that. The search only proposes settings, and `works` decides.
 import json { Json }
 import ./activity { Activity, Clash, Fault, Link, Signal }
+import ./bottleneck
 import ./plan { Plan }
 import ./search { Budget, Limits, Network, OutOfSteps }
 import ./wiring { Conversion, Device, End, Name, Selection, Wiring }
@@ -257,17 +258,40 @@ fn propose(network: Network, signals: [Signal], edit budget: Budget) -> Trace {
   if not faults.is_empty() { return :blocked(Blocked { faults: faults.keys() }) }
   if budget.is_spent() { return :too_complex }
 
+  routes = route_each(network, signals, Map(), edit budget)
+    else panic("a signal with no faults has a route")
+  has_ties = routes.any(route => route.any(link => network.is_tie_line(link.cable)))
+  plain = if has_ties {
+    bottleneck.plain_clash(network, signals, routes, edit budget)
+  } else {
+    none
+  }
+
   var best: Setup? = none
-  clash = choose_inputs(network, signals, Map(), edit best, edit budget) catch OutOfSteps(spent) {
-    // Settings that were found in time work, even if others would have been shorter.
-    return :working(best else fail spent)
+  clash = choose_inputs(
+    network,
+    signals,
+    Map(),
+    routes,
+    edit best,
+    edit budget,
+  ) catch OutOfSteps(spent) {
+    // Settings that were found in time work, even if others would have been better.
+    return if best is some(setup) { :working(setup) } else { clashing(plain else fail spent) }
   }
 
   if best is some(setup) { return :working(setup) }
-  first = clash else panic("a signal with no faults has a route")
-  sole = sole_clash(network, signals, Map(), none, edit budget) catch OutOfSteps(_) { none }
-  :blocked(Blocked { faults: [:needs_two_inputs(sole else first)] })
+  first = clash else panic("routes that don't agree have a clash")
+  sole = sole_clash(network, signals, Map(), none, edit budget) catch OutOfSteps(_) { plain }
+  found = sole else first
+
+  // Two signals down one tie line would get round any clash after it, but that's no fault of the
+  // line.
+  is_spare = network.feeds_a_tie_line(found.selection()) and plain?.device != found.device
+  clashing(if is_spare { plain else found } else { found })
 }
+
+fn clashing(clash: Clash) -> Trace { :blocked(Blocked { faults: [:needs_two_inputs(clash)] }) }
 
 // What would prevent this signal even if it were the only one. If the steps run out, that's just
 // the faults that take no search to find.
@@ -312,19 +336,18 @@ fn asks_a_relay_to_restore(wiring: Wiring, signal: Signal, route: [Link]) -> Boo
   false
 }
 
-// Routes each signal by itself, through the inputs in `chosen`. If the routes want a selection on
-// two inputs, this tries each way to settle that in turn. It leaves in `best` the settings that
-// take the fewest links, and returns the clash to blame if there turn out to be none.
+// `routes` has each signal's best by itself, through the inputs in `chosen`. If they want a
+// selection on two inputs, this tries each way to settle that in turn. It leaves in `best` the
+// settings that take the fewest links, and returns the clash to blame if there turn out to be none.
 // allow(may-not-terminate): each level narrows a selection's limit, and spends some of the budget.
 fn choose_inputs(
   network: Network,
   signals: [Signal],
   chosen: Limits,
+  routes: [List<Link>],
   edit best: Setup?,
   edit budget: Budget,
 ) -> Clash? {
-  routes = try route_each(network, signals, chosen, edit budget)
-
   // Choosing more inputs can only make these routes longer.
   if not is_shorter(routes, best) { return none }
   clash = match inputs_asked_by(network, routes) {
@@ -339,7 +362,8 @@ fn choose_inputs(
   var later: Clash? = none, narrowed = copy chosen
   for limit in network.ways_to_settle(clash, chosen) {
     narrowed[clash.selection()] = limit
-    other = choose_inputs(network, signals, narrowed, edit best, edit budget)
+    rerouted = route_each(network, signals, narrowed, edit budget) else continue
+    other = choose_inputs(network, signals, narrowed, rerouted, edit best, edit budget)
     if not is_shorter(routes, best) { return none }
     if later is none { later = other }
   }

@@ -7,6 +7,7 @@ import sha256
 import ./activity {
   Activity, Clash, ConversionAtDevice, Fault, FormatAtDevice, InputAtZone, Link, Signal,
 }
+import ./bottleneck
 import ./samples
 import ./search { Budget, Network }
 import ./trace { Setup }
@@ -544,7 +545,8 @@ fn check_clash(wiring: Wiring, wanted: Activity, clash: Clash) {
   })
 }
 
-// If one selection alone prevents the activity, the blame doesn't go to another.
+// If one selection alone prevents the activity, the blame doesn't go to another. But a zone with a
+// cable to spare beside its own, between two matrices, may be passed over.
 fn check_culprit(wiring: Wiring, wanted: Activity, clash: Clash) {
   signals = wanted.signals.map(signal => (copy signal, hops_of(wiring, signal)))
   settings = every_setting(wiring)
@@ -554,7 +556,22 @@ fn check_culprit(wiring: Wiring, wanted: Activity, clash: Clash) {
     all_arrive(signals, widened)
   }))
 
-  expect culprits.is_empty() or culprits.has(Selection { device: clash.device, zone: clash.zone })
+  expect culprits.is_empty()
+    or culprits.has(Selection { device: clash.device, zone: clash.zone })
+    or culprits.any(it => it.device != clash.device and feeds_one_of_two_ties(wiring, it))
+}
+
+fn feeds_one_of_two_ties(wiring: Wiring, selection: Selection) -> Bool {
+  ties = wiring.cables.values().filter(cable => {
+    cable.from.device == selection.device
+      and [cable.from, cable.to].all(end => not wiring.devices[end.device].zones().is_empty())
+  })
+
+  ties.any(own => ties.any(other => {
+    selection_of(wiring, own.from) == selection
+      and selection_of(wiring, other.from) != selection
+      and (own.to.device, own.carries) == (other.to.device, other.carries)
+  }))
 }
 
 test "signals that each work alone either agree on short routes, or have a real clash" (seed: u64) {
@@ -566,6 +583,25 @@ test "signals that each work alone either agree on short routes, or have a real 
     .filter(signal => faults_in(wiring, [signal]).is_empty())
   for signals in sound.chunks(4) {
     check_against_model(wiring, Activity { signals: copy signals }, settings)
+  }
+}
+
+test "counting only finds a clash if no setting delivers all the signals" (seed: u64) {
+  var rng = random.new(seed), budget = Budget { steps: 1_000_000 }
+  var wiring = random_wiring(edit rng, 80)
+  for name in wiring.cables.keys() {
+    if rng.below(5) == 0 { wiring.unplug(name) }
+  }
+
+  (network, settings) = (Network(wiring), every_setting(wiring))
+  sound = List
+    .filled_by(20, _ => random_signal(edit rng))
+    .filter(signal => faults_in(wiring, [signal]).is_empty())
+  for signals in sound.chunks(4) {
+    routes = signals.filter_map(signal => network.sound_route(signal, Map(), edit budget))
+    if bottleneck.plain_clash(network, signals, routes, edit budget) is not none {
+      expect not settings.any(inputs => signals.all(signal => flows(wiring, signal, inputs)))
+    }
   }
 }
 
