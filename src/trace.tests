@@ -213,6 +213,34 @@ test "a source that doesn't send the format is named even if the steps run out o
     == blocked_by([:not_sent(FormatAtDevice { device: "amp", format: "vista" })])
 }
 
+test "a picture isn't lowered and raised again if another input is as short" {
+  var wiring = Wiring.empty()
+  player = Device {
+    ..converter("vista", "flat"),
+    outputs: ports("o1 o2"),
+    sends: formats("vista surround"),
+  }
+
+  avr = Device { ..receiver("i1 i2", "out spare"), converts: converter("flat", "vista").converts }
+  expect wiring.add_device("player", player)
+  expect wiring.add_device("avr", each(avr, zoned(avr, [("A", zone("spare"))])))
+  expect wiring.add_device("tv", Device { inputs: ports("in"), accepts: formats("vista") })
+  expect wiring.plug("old", cable("player.o1", "avr.i1", "flat surround")) is none
+  expect wiring.plug("new", cable("player.o2", "avr.i2", "vista surround")) is none
+  expect wiring.plug("screen", cable("avr.out", "tv.in", "vista")) is none
+
+  (picture, sound) = (signal("player", "tv", "vista"), signal("player", "avr", "surround"))
+  signals: List<Signal> = each([picture, sound], [sound, picture])
+  for found in [
+    trace_in(wiring, Activity { signals }),
+    trace_together(Network(wiring), signals.map(only)),
+  ] {
+    expect found is :working(setup)
+      and setup.inputs["avr"] == "i2"
+      and setup.routes.all(route => route[0].cable == "new")
+  }
+}
+
 // ## Zones
 
 fn three_rooms() -> Wiring {
