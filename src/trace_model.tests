@@ -458,16 +458,20 @@ test "no device that just passes a signal's format is blamed for not restoring i
   }
 }
 
+fn conversions_on(signal: Signal, route: [Link]) -> Int {
+  var formats = [copy signal.format] + route.map(link => copy link.format)
+  formats.dedup()
+  formats.size - 1
+}
+
 test "a working signal is converted no more often than its shortest routes need" (seed: u64) {
   var rng = random.new(seed)
   wiring = random_wiring(edit rng, 80, max_zones: 12)
   for signal in List.filled_by(10, _ => random_signal(edit rng)) {
     found = trace.trace_activity(Network(wiring), Activity { signals: [signal] })
     :working(setup) = found else continue
-    var formats = [copy signal.format] + setup.routes[0].map(link => copy link.format)
-    formats.dedup()
     expect best_score(hops_of(wiring, signal), start_of(signal), goal_of(signal))
-      == (0, 0, setup.routes[0].size, formats.size - 1)
+      == (0, 0, setup.routes[0].size, conversions_on(signal, setup.routes[0]))
   }
 }
 
@@ -583,6 +587,62 @@ test "signals that each work alone either agree on short routes, or have a real 
     .filter(signal => faults_in(wiring, [signal]).is_empty())
   for signals in sound.chunks(4) {
     check_against_model(wiring, Activity { signals: copy signals }, settings)
+  }
+}
+
+// Three cables join each device to the next, and each device has many conversions, so routes that
+// are equally short often differ in how much they convert.
+fn row_of_converters(edit rng: random.Rng) -> Wiring {
+  var wiring = random_wiring(edit rng, max_zones: 1)
+  for name in wiring.cables.keys() { wiring.unplug(name) }
+  for index, name in device_names {
+    var device = copy wiring.devices[name]
+    for _ in 0..4 {
+      (from, to) = (any_of(edit rng, format_names), any_of(edit rng, format_names))
+      if from != to { device.converts.add(Conversion { from, to }) }
+    }
+
+    expect wiring.replace_device(name, device).is_empty()
+    next = device_names.get(index + 1) else break
+    for port in port_names {
+      (from, to) = (End { device: name, port }, End { device: next, port })
+      expect wiring.plug("{name}{port}", Cable { from, to, carries: some_formats(edit rng, 60) })
+        is none
+    }
+  }
+
+  wiring
+}
+
+// The links and conversions that the signals take in all under a setting, if they arrive.
+fn totals_under(signals: [(Signal, List<Hop>)], inputs: Setting) -> (Int, Int)? {
+  var links = 0, conversions = 0
+  for (signal, hops) in signals {
+    score = try best_score(open_hops(hops, inputs), start_of(signal), goal_of(signal))
+    links += score.2
+    conversions += score.3
+  }
+
+  (links, conversions)
+}
+
+test "working settings have the fewest links in all, and then the fewest conversions" (seed: u64) {
+  var rng = random.new(seed)
+  wiring = if rng.below(3) == 0 {
+    random_wiring(edit rng, max_zones: 1)
+  } else {
+    row_of_converters(edit rng)
+  }
+
+  settings = every_setting(wiring)
+  for _ in 0..3 {
+    signals = List.filled_by(2 + rng.below(2), _ => random_signal(edit rng))
+    :working(setup) = trace.trace_activity(Network(wiring), Activity { signals }) else continue
+    var conversions = 0
+    for index, route in setup.routes { conversions += conversions_on(signals[index], route) }
+    sound = signals.map(it => (copy it, hops_of(wiring, it).filter(hop => hop.faults.is_empty())))
+    expect settings.filter_map(inputs => totals_under(sound, inputs)).min()
+      == (setup.routes.sum(route => route.size), conversions)
   }
 }
 
