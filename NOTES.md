@@ -17,7 +17,7 @@ None.
 9. Accepting an alternative never loses what it replaces.
 10. A cable that a replacement moves to another output stays in its zone.
 11. A plan with no zones gets the same answers as before there were any, apart from the limit on signals,
-    rules 12 and 14, and the rule below on converting back.
+    rules 12 and 14, and the rules below on converting back and on the fewest conversions.
 12. When my replacement is made or `unchanged`, a cable that I saw in a listed port, and that was still on
     that side of the device, is in the port that I named or is listed as unmatched.
 13. Apart from rule 14, a replacement without `ports` gets the same answers as before there were any.
@@ -121,14 +121,15 @@ Wiring and tracing:
 - A device may send its own signal beside one that it passes, even down one cable in one format.
 - A source's own signal leaves by any output, with no selection, and the source may convert it. A
   destination has to accept the format as it comes off the cable.
-- A working signal takes its shortest route that agrees with the others, as far as the search got
-  within its steps. A route may go through a device again by another selection, but never through its
-  own source or destination.
+- Of the settings that work, a trace has one with the fewest links over all its routes, and then the fewest
+  conversions over all, as far as the search got within its steps.
+- A route may go through a device again by another selection, but never through its own source or
+  destination.
 - A blocked signal is blamed on the route that comes closest to working: the one with the fewest
   faults, then the fewest missing conversions, then the fewest cables. Clashes play no part in that.
 - Asking a zone for an input that it can't select is one fault, `not_selectable`, which is listed before
   any other of that pass through the device.
-- Where routes tie, working or blocked, a signal takes one that converts it least often.
+- Where a blocked signal's routes tie, it takes one that converts it least often.
 - A missing conversion is blamed last. If that route's cables could do without one, the faults that
   prevent that are listed, however many there are. A converter isn't asked to pass along a format
   that it converts or makes, so if one of a pair of extenders is wrong, that one is blamed.

@@ -338,7 +338,8 @@ fn asks_a_relay_to_restore(wiring: Wiring, signal: Signal, route: [Link]) -> Boo
 
 // `routes` has each signal's best by itself, through the inputs in `chosen`. If they want a
 // selection on two inputs, this tries each way to settle that in turn. It leaves in `best` the
-// settings that take the fewest links, and returns the clash to blame if there turn out to be none.
+// settings that take the fewest links, and then conversions. It returns the clash to blame if there
+// turn out to be none.
 // allow(may-not-terminate): each level narrows a selection's limit, and spends some of the budget.
 fn choose_inputs(
   network: Network,
@@ -348,8 +349,8 @@ fn choose_inputs(
   edit best: Setup?,
   edit budget: Budget,
 ) -> Clash? {
-  // Choosing more inputs can only make these routes longer.
-  if not is_shorter(routes, best) { return none }
+  // Choosing more inputs can only make these routes worse.
+  if not is_better(signals, routes, best) { return none }
   clash = match inputs_asked_by(network, routes) {
     :clash(found) => found
     :agreed(setup) => {
@@ -364,15 +365,28 @@ fn choose_inputs(
     narrowed[clash.selection()] = limit
     rerouted = route_each(network, signals, narrowed, edit budget) else continue
     other = choose_inputs(network, signals, narrowed, rerouted, edit best, edit budget)
-    if not is_shorter(routes, best) { return none }
+    if not is_better(signals, routes, best) { return none }
     if later is none { later = other }
   }
 
   later else clash
 }
 
-fn is_shorter(routes: [List<Link>], best: Setup?) -> Bool {
-  best is not some(setup) or routes.sum(it => it.size) < setup.routes.sum(it => it.size)
+fn is_better(signals: [Signal], routes: [List<Link>], best: Setup?) -> Bool {
+  best is not some(setup) or totals_of(signals, routes) < totals_of(signals, setup.routes)
+}
+
+// How many links and conversions the signals' routes have in all.
+fn totals_of(signals: [Signal], routes: [List<Link>]) -> (Int, Int) {
+  var conversions = 0
+  for number, route in routes {
+    for index, link in route {
+      had = if index == 0 { signals[number].format } else { route[index - 1].format }
+      if link.format != had { conversions += 1 }
+    }
+  }
+
+  (routes.sum(it => it.size), conversions)
 }
 
 // Looks for a clash that's all that prevents the activity. It searches as `choose_inputs` does, but
