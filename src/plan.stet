@@ -71,6 +71,8 @@ fn Plan.is_unseen(self, subject: Subject, base: Size) -> Bool { @changed_at.late
 
 // What a change's author sees before its first step.
 fn Plan.sight_for(self, change: Change) -> Sight {
+  claim if change.base == @revision { result is :latest }
+
   // Only `ports` depend on it, so other changes are spared the work.
   has_ports = change.edits.any(it => it is :replace_device(Replacement { ports: some(_), .. }))
   if change.base == @revision or not has_ports { return :latest }
@@ -127,11 +129,13 @@ pub fn Plan.merge(edit self, change: Change) -> Merged {
     invariant loses_no_cable(before, self, change, accepted)
     invariant holds_listed_cables(self, accepted)
     invariant heeds_listed_ports(before, self, change, accepted)
+    invariant sees_base(before, change, accepted, seen)
     invariant heeds_held_devices(before, change, accepted, held_devices)
     invariant loses_no_rival(before, self, change, accepted)
 
     spec then = self
     spec held_then = held_devices
+    spec seen_then = seen
     outcome = @accept(id, change.base, held_devices)
     if before.alternatives.get(id) is some(it) {
       held_devices.note(it.proposal, outcome)
@@ -142,7 +146,8 @@ pub fn Plan.merge(edit self, change: Change) -> Merged {
 
     proof one_more_step(before, then, self, change, accepted, outcome)
     proof one_more_listing(before, then, self, change, accepted, outcome)
-    proof one_more_placing(before, then, self, change, accepted, outcome)
+    proof one_more_placing(before, then, self, change, accepted, outcome, seen_then)
+    proof one_more_sighting(before, change, accepted, outcome, seen_then, seen)
     proof one_more_attempt(before, change, accepted, outcome, held_then, held_devices)
     proof one_more_rival(before, then, self, change, accepted, outcome)
     accepted.push(outcome)
@@ -157,16 +162,19 @@ pub fn Plan.merge(edit self, change: Change) -> Merged {
     invariant loses_no_cable(before, self, change, accepted + outcomes)
     invariant holds_listed_cables(self, accepted + outcomes)
     invariant heeds_listed_ports(before, self, change, accepted + outcomes)
+    invariant sees_base(before, change, accepted + outcomes, seen)
     invariant heeds_held_devices(before, change, accepted + outcomes, held_devices)
     invariant loses_no_rival(before, self, change, accepted + outcomes)
 
     spec then = self
     spec held_then = held_devices
+    spec seen_then = seen
     outcome = @make_or_hold(proposal, change.base, held_devices, edit seen)
     held_devices.note(proposal, outcome)
     proof one_more_step(before, then, self, change, accepted + outcomes, outcome)
     proof one_more_listing(before, then, self, change, accepted + outcomes, outcome)
-    proof one_more_placing(before, then, self, change, accepted + outcomes, outcome)
+    proof one_more_placing(before, then, self, change, accepted + outcomes, outcome, seen_then)
+    proof one_more_sighting(before, change, accepted + outcomes, outcome, seen_then, seen)
     proof one_more_attempt(before, change, accepted + outcomes, outcome, held_then, held_devices)
     proof one_more_rival(before, then, self, change, accepted + outcomes, outcome)
     outcomes.push(outcome)
@@ -207,8 +215,12 @@ fn Plan.make_or_hold(
   claim is_made(result) or (result is :held(held) and @holds(held.alternative, proposal))
   claim is_true_outcome(old self, self, proposal, result)
   claim lists_own_cables(old self, self, proposal, result)
-  claim follows_ports(old self, self, proposal, result)
+  claim follows_sight(old self, self, proposal, old seen, result)
+  claim keeps_sight(old seen, seen, if_made(proposal, result))
   claim avoids(held_devices, proposal, result)
+  claim if result is :held(held) and old seen is :earlier(wiring) {
+    @alternatives.get(held.alternative) is some(it) and are_seen_places(proposal, wiring, it.places)
+  }
 
   places = seen.places_for(proposal, @wiring)
     else return @hold_edit(proposal, :changed_since_base, Places {})
@@ -238,7 +250,10 @@ fn Plan.accept(edit self, id: Int, base: Size, held_devices: HeldDevices) -> Out
   claim is_same_merge(old self, self) and keeps_unseen(old self, self, base)
   claim is_true_outcome(old self, self, (old @alternatives).get(id)?.proposal, result)
   claim lists_own_cables(old self, self, (old @alternatives).get(id)?.proposal, result)
-  claim follows_ports(old self, self, (old @alternatives).get(id)?.proposal, result)
+  claim if (old @alternatives).get(id) is some(it) {
+    follows_places(old self, self, it.proposal, it.places, result)
+  }
+
   claim avoids(held_devices, (old @alternatives).get(id)?.proposal, result)
   claim keeps_rival(old self, self, result)
   claim adds_only_new_ids(old self, self)
