@@ -130,7 +130,7 @@ since moved it to another port on that side. If the connector differs, or NEW is
 zone, it's unplugged and kept as `unmatched`. To swap two cables, replace a device with itself. To move one to
 another zone, use `connect`.
 
-To tell what you saw, a plan remembers **the last 250 KB of devices and cables that were changed**, as JSON.
+To tell what you saw, a plan remembers **the last 100 KB of devices and cables that were changed**, as JSON.
 That's about 1,500 moves of a cable with short names, and always includes the latest rewiring. It has no record
 of changes that were merged by a build without this memory. From an older base, a replacement with `ports` is
 held with `changed_since_base` if a cable that's now in the device was laid or changed after that base. It's

@@ -1,19 +1,21 @@
 // How a plan used to be wired, so that it can tell what the author of an offline change saw.
 import json { Json }
 import server/store
-import ./wiring { Cable, Device, Name, Wiring }
+import ./wiring { Cable, Device, End, Formats, Name, Wiring }
 
 // A plan is saved whole at each change, so this can't be as long as its history.
-const max_past_bytes = 250_000
+const max_past_bytes = 100_000
+
+// A cable's position, since their order settles which gets a free port, then its two devices and
+// ports, and what it carries. As JSON, a Cable would take twice the room.
+type PastCable = (Size, Name, Name, Name, Name, Formats)
 
 // What takes the wiring back to how it was before one revision.
 data Undo {
   added_devices: List<Name> = [],
   added_cables: List<Name> = [],
   devices: Map<Name, Device> = Map(),
-
-  // Each comes with its position, since their order settles which cable gets a free port.
-  cables: Map<Name, (Size, Cable)> = Map(),
+  cables: Map<Name, PastCable> = Map(),
 }
 
 Undo is Json {
@@ -22,13 +24,16 @@ Undo is Json {
 }
 
 fn undo_between(before: Wiring, after: Wiring) -> Undo {
-  var cables = Map<Name, (Size, Cable)>(), in_order = 0
+  var cables = Map<Name, PastCable>(), in_order = 0
   for position in 0..before.cables.size {
     name = before.cables.key_at(position)
     cable = before.cables.value_at(position)
     is_in_order = after.cables.position(name) == in_order
     if is_in_order { in_order += 1 }
-    if not is_in_order or after.cables[name] != cable { cables[name] = (position, cable) }
+    if not is_in_order or after.cables[name] != cable {
+      Cable { from, to, carries } = cable
+      cables[name] = (position, from.device, from.port, to.device, to.port, carries)
+    }
   }
 
   Undo {
@@ -45,7 +50,10 @@ fn Undo.apply(self, edit devices: Map<Name, Device>, edit cables: List<(Name, Ca
 
   added = Set.of(@added_cables)
   cables.retain(((name, _)) => not added.has(name) and not @cables.has(name))
-  for name, (position, cable) in @cables { cables.insert(position, (name, cable)) }
+  for name, (position, source, output, target, input, carries) in @cables {
+    (from, to) = (End { device: source, port: output }, End { device: target, port: input })
+    cables.insert(position, (name, Cable { from, to, carries }))
+  }
 }
 
 // `undo` is JSON, which takes far less memory than its value, and less time to copy and save.
