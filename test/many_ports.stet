@@ -1,5 +1,6 @@
 // Sends the built server a change of nearly 1 MB, each of whose edits lists all 128 ports of a full
-// device, to show that it fits in the CPU time that a change is given.
+// device, to show that it fits in the CPU time that a change is given. Its base is old, so each
+// edit is also made in the wiring that its author saw.
 import exec
 import json { Json }
 import /src/edits { Change, Edit, NamedCable, NamedDevice, Outcome, Replacement }
@@ -40,6 +41,7 @@ fn main() {
 
   first = json.encode(Change { id: "first", base: 0, edits: row })
   _ = api.post_json<Receipt>("/plans/{plan}/changes", first)
+  _ = api.post_json<Receipt>("/plans/{plan}/changes", `{"id":"missed","base":1}`)
 
   next = for_each_port(number => longest_name((number + 1) % 64))
   ports = ListedPorts { inputs: next, outputs: next }
