@@ -193,11 +193,12 @@ base that the plan hasn't reached, or passes a quota. That merging refuses no ot
   `fixes` comes with such a trace. If activities work together, one set of settings delivers every signal
   of each one that was named.
 - Only tested, against slow models on small random plans: that settings are found whenever there are
-  any, that only those in use are listed, that routes are the shortest that agree, that the faults are
-  those that NOTES.md describes, and that a clash is real and names a selection that alone prevents the
-  activity, if there is one.
+  any, that only those in use are listed, that they take the fewest links and then conversions, that the
+  faults are those that NOTES.md describes, and that a clash is real and names a selection that alone prevents
+  the activity, if there is one and it has no cable to spare.
 - Only tested, on random houses of up to 32 rooms and on rows of devices: that the search doesn't run
   out of steps, and that cables and devices that are too old for a format are the ones blamed.
+- Only tested, on random rooms behind two matrices: that too few cables, and two sources on one TV, are named.
 - Only tested, by examples: the order and the steps of activities that are traced together, and that
   large matrices fit in those.
 
@@ -217,7 +218,7 @@ base that the plan hasn't reached, or passes a quota. That merging refuses no ot
 - Proved: each edit is reported as made (`applied` or `unchanged`), or is held and is among the
   alternatives. What's reported as made is in the saved plan, and the rest is as it was, unless another step
   (an edit or an acceptance of the same change) altered that thing, or a cable's device or port.
-- For a replacement, that covers just the device. Its `ports` can be lost, as rule 12 explains.
+- For a replacement, that covers just the device. Its `ports` are under rule 12.
 - Proved: an alternative goes if a change that saw it discards it or has it accepted, and otherwise
   stays exactly as it is.
 - Only tested: that an edit or an acceptance is held only when it has to be, for which whole random
@@ -277,12 +278,16 @@ base that the plan hasn't reached, or passes a quota. That merging refuses no ot
   running out of steps included, and that a plan which that build saved gets the same answers.
 
 **12. Listed ports.**
-- Proved: when a replacement is made, by edit or acceptance, each cable that's then in a listed port ends up
-  in the one that's named for it, or is listed as `unplugged`. A cable from before the change that gets its
-  port is still there in the saved plan, unless another step altered it, or its device or port.
-- That goes by where the cables are when the replacement is made, not where you last saw them. If someone
-  has moved them since, your `ports` may move other cables, or none. If they've already put in the same
-  device, you can be told `unchanged` while the cables aren't in the ports that you named.
+- Proved: when a replacement is made or `unchanged`, a cable that was in a listed port at its base, and is
+  still on that side of the device, is saved in the port that's named for it, or is listed as `unplugged`. That
+  leaves out a cable that another step of the change bears on, by naming it, its device or its port.
+- Proved: accepting an alternative does the same for the cables that are recorded with it, or for those in
+  its listed ports if none are.
+- For a base before the latest revision, the proof takes the plan's word for how it was wired then. Only
+  tested: that this memory is right and is consulted, and what happens once a base is too old.
+- Proved of one step, but only tested for a whole change: that an entry whose cable has left means the one
+  that's now in its port, and that a replacement that's held from an old base records the cables that were
+  seen. What you see after your change's earlier steps is only tested, against the slow model.
 - Proved of the wiring, but only tested up to the receipt: a listed cable gets its port whenever the
   connector and the zone allow, whatever other cable wanted it.
 - Only tested: that the reason is `unmatched`, that a device's replacement with itself is `unchanged` if
@@ -290,7 +295,14 @@ base that the plan hasn't reached, or passes a quota. That merging refuses no ot
 
 **13. Replacements without `ports`.**
 - Only tested: that 1,200 random changes get exactly the receipts that they did in the last build without
-  `ports`, and that a plan which that build saved with a held replacement gets the same answers.
+  `ports`, if each displaced device's cables are forgotten as they were then. And that a plan which that build
+  saved with a held replacement gets the same answers.
+
+**14. Going back to a displaced device.**
+- Proved of the wiring: if a rival replaces a device, which then comes back with the ports that its cables
+  had, every cable that the rival left plugged in is where it began.
+- Only tested, on random plans: that an acceptance records those ports, and the round trip through two
+  changes. By an example: that a device that was displaced in an earlier build is accepted as it was then.
 
 Refusing malformed zones and `ports`, the join code and the quotas on plans, teams and histories are only
 tested, as is that the built server handles the largest plan, 1 MB of listed ports and 800 signals

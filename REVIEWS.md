@@ -1,4 +1,6 @@
 # Reviews
+Both bugs below have since been fixed, as have the faults in questions 1, 2, 7 and 10. The owner settled the
+other questions as built.
 
 ## 2027-01-07, at f8d6a9f
 One bug, and six questions for the owner. All were seen on the built server. The examples start from the
