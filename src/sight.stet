@@ -101,7 +101,8 @@ fn by_cable(listed: NewPorts, plugged: Map<Name, Name>) -> Map<Name, Name> {
   places
 }
 
-// An entry of `listed` that has no cable here is kept, unless its port holds another entry's.
+// One side's entries for the cables that have places. An entry of `listed` that has no cable here
+// is kept, unless its port holds another entry's.
 fn by_port(
   places: Map<Name, Name>,
   listed: NewPorts,
@@ -275,9 +276,8 @@ pub fn displaced_device_gets_its_cables_back(
   var restored = copy displaced
   _ = restored.replace_device(name, began.devices[name], ports)
   proof_only(
-    every each,
-    _ in displaced.cables {
-      identical(restored.cables.get(each), began.cables.get(each))
-    },
+    every each: Name {
+      if displaced.cables.has(each) { identical(restored.cables.get(each), began.cables.get(each)) }
+    }
   )
 }
