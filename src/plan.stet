@@ -236,6 +236,7 @@ fn Plan.make_or_hold(
     }
   }
 
+  prove follows_places(old self, self, proposal, places, outcome)
   seen.follow(proposal, places, @wiring, is_accepted: false)
   outcome
 }
