@@ -14,7 +14,7 @@ import ./samples
 import ./state { database }
 
 // two_worlds tries every word in every input of a read, and a preview has more than it can hold.
-// So this server has all the routes but that one, which main.tests covers.
+// So this server has all the routes but that one, which main.tests and scenes/previews.tests cover.
 fn add_routes(edit router: http.Router<Text>) {
   accounts.add_routes(edit router)
   plan_routes.add_routes(edit router)
@@ -41,7 +41,7 @@ fn with_server(scenario: fn()) { scenarios.run(main, scenario) }
 
 test "neither a stranger nor a former installer can tell that a plan has changed" with scenarios {
   set_time_limit(5m)
-  run_as_written()  // The scenes in main.tests try these routes with damaged input.
+  run_as_written()  // Other scenes try these routes with damaged input.
   two_worlds.run(with_server, worlds => {
     (ann, bo, cy) = (sign_up("ann"), sign_up("bo"), sign_up("cy"))
     (plan, _) = (new_theater(ann), new_theater(cy))
@@ -60,7 +60,7 @@ test "neither a stranger nor a former installer can tell that a plan has changed
 
 test "a stranger can't tell that a plan exists" with scenarios {
   set_time_limit(5m)
-  run_as_written()  // The scenes in main.tests try these routes with damaged input.
+  run_as_written()  // Other scenes try these routes with damaged input.
   two_worlds.run(with_server, worlds => {
     (ann, bo) = (sign_up("ann"), sign_up("bo"))
     _ = new_theater(bo)
