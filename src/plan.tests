@@ -14,9 +14,19 @@ fn Plan.send(edit self, base: Size, proposal: Edit) -> Outcome {
   @merge(Change { id: "change", base, edits: [proposal] }).edits[0]
 }
 
+fn Plan.send_all(edit self, base: Size, proposals: [Edit]) -> List<Outcome> {
+  @merge(Change { id: "change", base, edits: copy proposals }).edits
+}
+
+fn Plan.choose(edit self, base: Size, id: Int) -> Outcome {
+  @merge(Change { id: "choice", base, accept: [id] }).accepted[0]
+}
+
 fn Outcome.reason(self) -> Reason? {
   if self is :held(held) { held.reason } else { none }
 }
+
+// ## Edits
 
 test "rewiring of different ports from the same base is all accepted" {
   var plan = theater_plan()
@@ -63,6 +73,44 @@ test "an edit is held if it would disturb something that its author hadn't seen"
   expect plan.send(3, proposal) is :applied(_)
 }
 
+test "moving a cable doesn't undo its removal by someone else" {
+  var plan = theater_plan()
+  _ = plan.send(1, disconnect("short"))
+  expect plan.send(1, connect("short", "player.out", "amp.in2")).reason() == :changed_since_base
+}
+
+test "a removal still counts once the plan has forgotten its name" {
+  var plan = theater_plan()
+  _ = plan.send(1, disconnect("short"))
+  for round in 0..max_stamps / 500 {
+    names = List.filled_by(500, number => "spare {round} {number}")
+    for batch in [
+      names.map(name => add_device(name, Device {})),
+      names.map(name => remove_device(name)),
+    ] {
+      _ = plan.merge(Change { id: "change", base: plan.revision, edits: batch })
+    }
+  }
+
+  expect plan.changed_at.revisions.size < max_stamps
+  again = connect("short", "player.out", "amp.in2")
+  expect plan.send(1, again).reason() == :changed_since_base
+  expect plan.send(plan.revision, again) is :applied(_)
+}
+
+test "an activity that someone else has changed isn't overwritten or removed unseen" {
+  var plan = theater_plan()
+  silent = Activity { signals: [samples.signal("player", "tv", "vista")] }
+  expect plan.send(1, samples.save_activity("movie", silent)) is :applied(_)
+  proposal = each(
+    samples.save_activity("movie", samples.movie()),
+    Edit.remove_activity(edits.Named { name: "movie" }),
+  )
+  expect plan.send(1, proposal).reason() == :changed_since_base
+    and plan.activities["movie"] == silent
+  expect plan.choose(3, 1) is :applied(_) and plan.activities.get("movie") != silent
+}
+
 test "a replacement is merged with a new cable that it has the same port for" {
   var plan = theater_plan()
   _ = plan.send(1, connect("games", "console.out", "amp.in2"))
@@ -103,6 +151,21 @@ test "a replacement reports the cables that it moved, and keeps the unmatched as
   })
 
   expect plan.alternatives[1].proposal == connect("long", "amp.out", "tv.in1")
+}
+
+// ## A replacement's ports
+
+test "ports don't move a cable to another zone, but a connection in the same change can" {
+  var plan = theater_plan()
+  amp = samples.zoned(receiver("in1", "main z2"), [("patio", samples.zone("z2"))])
+  rewiring = [
+    replace_device("amp", amp, listed(outputs: "out:z2")),
+    connect("long", "amp.z2", "tv.in1"),
+  ]
+  merged = plan.merge(Change { id: "patio", base: 1, edits: copy rewiring })
+  expect merged.edits[0] is :applied(applied) and applied.unplugged.map(it => it.name) == ["long"]
+  expect plan.alternatives[1].reason == :unmatched
+  expect plan.wiring.cables["long"] == cable("amp.z2", "tv.in1")
 }
 
 test "ports can't move a cable that their author hadn't seen, or take its port" {
@@ -159,6 +222,8 @@ test "an entry whose cable has left doesn't take a cable that another entry mean
   expect plan.choose(4, 1) is :applied(_) and plan.wiring.cables["games"].to.port == "c"
 }
 
+// ## Ports from a base that's too old
+
 // Changes a bulky device until the plan no longer knows how it was wired at revision 2.
 fn Plan.forget_revision_2(edit self) {
   long = samples.formats(List.filled_by(64, number => number.zero_pad(64)).join(" "))
@@ -206,47 +271,7 @@ test "a held replacement still means the same cables once its base is too old" {
   expect plan.choose(plan.revision, 1) == :applied(Applied { displaced: 2 })
 }
 
-test "ports don't move a cable to another zone, but a connection in the same change can" {
-  var plan = theater_plan()
-  amp = samples.zoned(receiver("in1", "main z2"), [("patio", samples.zone("z2"))])
-  rewiring = [
-    replace_device("amp", amp, listed(outputs: "out:z2")),
-    connect("long", "amp.z2", "tv.in1"),
-  ]
-  merged = plan.merge(Change { id: "patio", base: 1, edits: copy rewiring })
-  expect merged.edits[0] is :applied(applied) and applied.unplugged.map(it => it.name) == ["long"]
-  expect plan.alternatives[1].reason == :unmatched
-  expect plan.wiring.cables["long"] == cable("amp.z2", "tv.in1")
-}
-
-test "moving a cable doesn't undo its removal by someone else" {
-  var plan = theater_plan()
-  _ = plan.send(1, disconnect("short"))
-  expect plan.send(1, connect("short", "player.out", "amp.in2")).reason() == :changed_since_base
-}
-
-test "a removal still counts once the plan has forgotten its name" {
-  var plan = theater_plan()
-  _ = plan.send(1, disconnect("short"))
-  for round in 0..max_stamps / 500 {
-    names = List.filled_by(500, number => "spare {round} {number}")
-    for batch in [
-      names.map(name => add_device(name, Device {})),
-      names.map(name => remove_device(name)),
-    ] {
-      _ = plan.merge(Change { id: "change", base: plan.revision, edits: batch })
-    }
-  }
-
-  expect plan.changed_at.revisions.size < max_stamps
-  again = connect("short", "player.out", "amp.in2")
-  expect plan.send(1, again).reason() == :changed_since_base
-  expect plan.send(plan.revision, again) is :applied(_)
-}
-
-fn Plan.choose(edit self, base: Size, id: Int) -> Outcome {
-  @merge(Change { id: "choice", base, accept: [id] }).accepted[0]
-}
+// ## Alternatives
 
 test "accepting a connection turns its rivals into alternatives, so the choice can be undone" {
   var plan = theater_plan()
@@ -286,6 +311,16 @@ test "accepting a device whose name is taken replaces the one that has it" {
   expect plan.wiring.devices["amp"] == receiver("in1", "")
 }
 
+test "of two boxes that one change accepts under a name, the first is kept as well" {
+  var plan = theater_plan()
+  boxes = [add_device("amp", receiver("in1")), add_device("amp", receiver("in1 in2"))]
+  _ = plan.send_all(1, boxes)
+  _ = plan.merge(Change { id: "both", base: 2, accept: [1, 2] })
+  expect plan.wiring.devices["amp"] == receiver("in1 in2")
+  expect plan.alternatives.values().map(it => it.proposal)
+    == [add_device("amp", samples.theater().devices["amp"]), boxes[0]]
+}
+
 test "only an alternative that's there, and was seen, can be accepted or discarded" {
   var plan = theater_plan()
   _ = plan.send(1, connect("games", "console.out", "amp.in1"))
@@ -295,22 +330,7 @@ test "only an alternative that's there, and was seen, can be accepted or discard
   expect plan.alternatives.is_empty() and plan.choose(2, 1) is :no_such_alternative
 }
 
-test "an activity that someone else has changed isn't overwritten or removed unseen" {
-  var plan = theater_plan()
-  silent = Activity { signals: [samples.signal("player", "tv", "vista")] }
-  expect plan.send(1, samples.save_activity("movie", silent)) is :applied(_)
-  proposal = each(
-    samples.save_activity("movie", samples.movie()),
-    Edit.remove_activity(edits.Named { name: "movie" }),
-  )
-  expect plan.send(1, proposal).reason() == :changed_since_base
-    and plan.activities["movie"] == silent
-  expect plan.choose(3, 1) is :applied(_) and plan.activities.get("movie") != silent
-}
-
-fn Plan.send_all(edit self, base: Size, proposals: [Edit]) -> List<Outcome> {
-  @merge(Change { id: "change", base, edits: copy proposals }).edits
-}
+// ## Cables to a device that's held
 
 fn held_for(device: Name) -> Reason { :device_held(AtDevice { device }) }
 
@@ -353,15 +373,7 @@ test "a device that isn't accepted holds its change's edits, until it's asked fo
   expect outcomes[0].reason() == held_for("amp") and outcomes[1..] is [:unchanged, :applied(_)]
 }
 
-test "of two boxes that one change accepts under a name, the first is kept as well" {
-  var plan = theater_plan()
-  boxes = [add_device("amp", receiver("in1")), add_device("amp", receiver("in1 in2"))]
-  _ = plan.send_all(1, boxes)
-  _ = plan.merge(Change { id: "both", base: 2, accept: [1, 2] })
-  expect plan.wiring.devices["amp"] == receiver("in1 in2")
-  expect plan.alternatives.values().map(it => it.proposal)
-    == [add_device("amp", samples.theater().devices["amp"]), boxes[0]]
-}
+// ## Pinned answers
 
 // The slow model ignores reasons and the order of cables, and changes along with the rules. This
 // pins whole receipts and plans, by a hash of what the last build without `ports` answered.
