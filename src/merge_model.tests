@@ -314,20 +314,25 @@ fn some_ids(edit rng: random.Rng, model: Model) -> List<Int> {
   List.filled_by(rng.below(4), _ => ids[rng.below(ids.size)])
 }
 
+// Merges a change into the plan and into the model, which has to agree, and adds its new revision.
+fn check_merge(edit plan: Plan, edit revisions: List<Model>, change: Change) {
+  outcomes = plan.merge(change)
+  (model, verdicts) = merged(revisions[change.base..], change)
+  expect outcomes.accepted.map(verdict_of) == verdicts[..change.accept.size]
+  expect outcomes.edits.map(verdict_of) == verdicts[change.accept.size..]
+  expect plan.wiring.devices == model.devices and plan.wiring.cables == model.cables
+  expect plan.activities == model.activities
+  expect Map.of_pairs(plan.alternatives.map((id, it) => (id, copy it.proposal)))
+    == model.alternatives
+  revisions.push(model)
+}
+
 // Merges the edits `first`, and then 29 changes whose edits come from `draw`.
 fn check_merges(seed: u64, first: [Edit], draw: fn(edit random.Rng) -> Edit) {
   var rng = random.new(seed), plan = Plan.empty(), revisions: List<Model> = [Model {}]
-  var change = Change { id: "first", base: 0, edits: copy first }
-  for _ in 0..30 {
-    outcomes = plan.merge(change)
-    (model, verdicts) = merged(revisions[change.base..], change)
-    expect outcomes.accepted.map(verdict_of) == verdicts[..change.accept.size]
-    expect outcomes.edits.map(verdict_of) == verdicts[change.accept.size..]
-    expect plan.wiring.devices == model.devices and plan.wiring.cables == model.cables
-    expect plan.activities == model.activities
-    expect Map.of_pairs(plan.alternatives.map((id, it) => (id, copy it.proposal)))
-      == model.alternatives
-
+  check_merge(edit plan, edit revisions, Change { id: "first", base: 0, edits: copy first })
+  for _ in 0..29 {
+    model = revisions[plan.revision]
     change = Change {
       id: "next",
       base: max(plan.revision - rng.below(4), 0),
@@ -336,7 +341,7 @@ fn check_merges(seed: u64, first: [Edit], draw: fn(edit random.Rng) -> Edit) {
       edits: List.filled_by(rng.below(6), _ => draw(edit rng)),
     }
 
-    revisions.push(model)
+    check_merge(edit plan, edit revisions, change)
   }
 }
 
@@ -349,7 +354,23 @@ test "people who all rewire one receiver are merged as the model says" (seed: u6
 }
 
 test "a cable that's laid again as it is keeps its turn for a free port" {
-  check_merges(16018842054385583291, random_edits.wired_receiver(), random_edits.draw_rewiring)
+  var plan = Plan.empty(), revisions: List<Model> = [Model {}]
+  wired = Change { id: "first", base: 0, edits: random_edits.wired_receiver() }
+  for change in [wired, Change { id: "missed", base: 1 }] {
+    check_merge(edit plan, edit revisions, change)
+  }
+
+  // `red` was laid before `green`, so it takes "5". That makes it the cable that the entry means.
+  renamed = samples.receiver("5 4 3", "1 2")
+  rewiring = [
+    samples.connect("red", "b.1", "a.1"),
+    samples.replace_device("a", renamed),
+    samples.replace_device("a", renamed, samples.listed("5:3")),
+  ]
+
+  change = Change { id: "again", base: each(1, 2), edits: copy rewiring }
+  check_merge(edit plan, edit revisions, change)
+  expect plan.wiring.cables["red"].to.port == "3" and plan.wiring.cables["green"].to.port == "4"
 }
 
 // Up to six of eight names in any order, of which a few are optical.
