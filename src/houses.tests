@@ -2,7 +2,7 @@
 // There's only one run of cables to each room, so the right answer is known without a search.
 import random
 import ./activity { Activity, Clash, ConversionAtDevice, Fault, FormatAtDevice, Link, Signal }
-import ./samples { cable, converter, formats, ports, signal, zone, zoned }
+import ./samples { cable, converter, formats, ports, room_matrix, signal, trace_in, watching }
 import ./search { Network }
 import ./trace { Blocked, Trace }
 import ./wiring { Conversion, Device, Name, Wiring }
@@ -53,22 +53,18 @@ fn house(grades: Int, rooms: Int) -> Wiring {
   wiring
 }
 
-fn trace_in(wiring: Wiring, signals: [Signal]) -> Trace {
-  trace.trace_activity(Network(wiring), Activity { signals: copy signals })
-}
-
 test "the best picture and sound can be sent to all four rooms of a house" {
   party = List
     .filled_by(4, room => ["picture7", "sound7"].map(it => signal("player", "tv{room}", it)))
     .join([])
-  expect trace_in(house(grades: 8, rooms: 4), party) is :working(_)
+  expect trace_in(house(grades: 8, rooms: 4), Activity { signals: party }) is :working(_)
 }
 
 test "an extender that's replaced is blamed for the conversion that it used to make" {
   var wiring = house(grades: 8, rooms: 1)
   _ = wiring.replace_device("far0", Device { inputs: ports("in"), outputs: ports("out") })
   lost = ConversionAtDevice { device: "far0", from: "packed_picture7", to: "picture7" }
-  expect trace_in(wiring, [signal("player", "tv0", "picture7")])
+  expect trace_in(wiring, Activity { signals: [signal("player", "tv0", "picture7")] })
     == :blocked(Blocked { faults: [:not_converted(lost)] })
 }
 
@@ -85,7 +81,7 @@ test "an activity works however many rooms the house has" (seed: u64) {
   var rng = random.new(seed)
   (grades, rooms) = (1 + rng.below(8), 1 + rng.below(32))
   signals = some_signals(edit rng, grades, rooms)
-  expect trace_in(house(grades, rooms), signals) is :working(_)
+  expect trace_in(house(grades, rooms), Activity { signals }) is :working(_)
 }
 
 test "a cable that drops a format is named however many rooms the house has" (seed: u64) {
@@ -93,13 +89,14 @@ test "a cable that drops a format is named however many rooms the house has" (se
   (grades, rooms) = (1 + rng.below(8), 1 + rng.below(32))
   signals = some_signals(edit rng, grades, rooms)
   var wiring = house(grades, rooms)
-  :working(setup) = trace_in(wiring, signals) else panic("the house works")
+  :working(setup) = trace_in(wiring, Activity { signals }) else panic("the house works")
   route = setup.routes[rng.below(signals.size)]
   link = route[rng.below(route.size)]
   var older = copy wiring.cables[link.cable]
   older.carries = Set.of(older.carries.keys().filter(format => format != link.format))
   expect wiring.plug(link.cable, older) is none
-  expect trace_in(wiring, signals) == :blocked(Blocked { faults: [:not_carried(link)] })
+  expect trace_in(wiring, Activity { signals })
+    == :blocked(Blocked { faults: [:not_carried(link)] })
 }
 
 // ## A row of devices, some of them too old for the picture
@@ -153,7 +150,7 @@ fn check_row(row: [(Device, Name)], has_old_cable: [Bool]) {
     }
   }
 
-  found = trace_in(wiring, [signal("0", "{row.size}", "fine")])
+  found = trace_in(wiring, Activity { signals: [signal("0", "{row.size}", "fine")] })
   if too_old.is_empty() {
     expect found is :working(_)
     return
@@ -217,7 +214,7 @@ test "a wrong extender is blamed, and not the good one or the splitter after an 
     expect wiring.plug("{number}", cable("{number}.out", "{number + 1}.in", carries)) is none
   }
 
-  expect trace_in(wiring, [signal("0", "4", "fine")]) == :blocked(Blocked {
+  expect trace_in(wiring, Activity { signals: [signal("0", "4", "fine")] }) == :blocked(Blocked {
     faults: [
       :not_converted(ConversionAtDevice { device: "2", from: "packets", to: "fine" }),
       :not_carried(Link { cable: "2", format: "fine" }),
@@ -227,14 +224,6 @@ test "a wrong extender is blamed, and not the good one or the splitter after an 
 
 // ## Rooms at once
 
-// A matrix with the ports "0", "1" and so on, and a zone of the same name for each output.
-fn zoned_matrix(size: Int) -> Device {
-  names = List.filled_by(size, number => Name("{number}"))
-  all = ports(names.join(" "))
-  plain = Device { inputs: all, outputs: all, passes: formats("vista surround") }
-  zoned(plain, names.map(name => (name, zone(name))))
-}
-
 // Eight sources feed a row of matrices, each joined to the next by eight cables. Each output of the
 // last feeds a room's receiver, which feeds a TV and eight speakers.
 fn eight_rooms(matrices: Int) -> Wiring {
@@ -242,13 +231,13 @@ fn eight_rooms(matrices: Int) -> Wiring {
   both = formats("vista surround")
   source = Device { outputs: ports("out"), sends: both }
   receiver = Device { inputs: ports("in"), outputs: ports("0 1 2 3 4 5 6 7 8"), passes: both }
-  for number in 0..matrices { expect wiring.add_device("mx{number}", zoned_matrix(8)) }
-  for room in 0..8 {
+  for number in 0..matrices { expect wiring.add_device("mx{number}", room_matrix(8)) }
+  for room in 1..=8 {
     expect wiring.add_device("source{room}", source) and wiring.add_device("amp{room}", receiver)
     var from = "source{room}.out"
     for number in 0..matrices {
-      expect wiring.plug("tie{number}{room}", cable(from, "mx{number}.{room}")) is none
-      from = "mx{number}.{room}"
+      expect wiring.plug("tie{number}{room}", cable(from, "mx{number}.i{room}")) is none
+      from = "mx{number}.o{room}"
     }
 
     expect wiring.plug("wall{room}", cable(from, "amp{room}.in")) is none
@@ -270,15 +259,17 @@ fn party_in(room: Int) -> Activity {
   Activity { signals: [signal("source{room}", "tv{room}", "vista")] + sound }
 }
 
+fn eight_parties() -> List<Activity> { List.filled_by(8, number => party_in(number + 1)) }
+
 test "eight rooms can each play a source of their own, but one room can't play two" {
-  (wiring, parties) = (eight_rooms(matrices: 1), List.filled_by(8, party_in))
+  (wiring, parties) = (eight_rooms(matrices: 1), eight_parties())
   expect trace.trace_together(Network(wiring), parties) is :working(setup)
     and setup.routes.size == 72
     and setup.zones["mx0"].size == 8
-    and setup.zones["mx0"].all((room, input) => room == input)
+    and every room in 1..=8 { setup.zones["mx0"]["o{room}"] == "i{room}" }
 
-  clash = Clash { device: "mx0", zone: "1", inputs: ("1", "0") }
-  expect trace.trace_together(Network(wiring), parties + [samples.watching("source0", "tv1")])
+  clash = Clash { device: "mx0", zone: "o2", inputs: ("i2", "i1") }
+  expect trace.trace_together(Network(wiring), parties + [watching("source1", "tv2")])
     == :blocked(Blocked { faults: [:needs_two_inputs(clash)] })
 }
 
@@ -292,7 +283,7 @@ test "activities that are traced together each bring their own steps" {
 }
 
 test "rooms share out the cables between two matrices" (seed: u64) {
-  var rng = random.new(seed), parties = List.filled_by(8, party_in)
+  var rng = random.new(seed), parties = eight_parties()
   rng.shuffle(edit parties)
   asked = parties.first_items(1 + rng.below(8))
   expect trace.trace_together(Network(eight_rooms(matrices: 2)), asked) is :working(_)
@@ -301,16 +292,16 @@ test "rooms share out the cables between two matrices" (seed: u64) {
 test "a clash at a large matrix is found without trying each of its inputs" {
   var wiring = Wiring.empty(), all = List<Activity>()
   vista = formats("vista")
-  expect wiring.add_device("mx", zoned_matrix(49))
-  for room in 0..49 {
+  expect wiring.add_device("mx", room_matrix(49))
+  for room in 1..=49 {
     expect wiring.add_device("source{room}", Device { outputs: ports("out"), sends: vista })
     expect wiring.add_device("tv{room}", Device { inputs: ports("in"), accepts: vista })
-    expect wiring.plug("patch{room}", cable("source{room}.out", "mx.{room}")) is none
-    expect wiring.plug("wall{room}", cable("mx.{room}", "tv{room}.in")) is none
+    expect wiring.plug("patch{room}", cable("source{room}.out", "mx.i{room}")) is none
+    expect wiring.plug("wall{room}", cable("mx.o{room}", "tv{room}.in")) is none
     all.push(Activity { signals: List.filled(16, signal("source{room}", "tv{room}", "vista")) })
   }
 
-  clash = Clash { device: "mx", zone: "48", inputs: ("48", "0") }
-  expect trace.trace_together(Network(wiring), all + [samples.watching("source0", "tv48")])
+  clash = Clash { device: "mx", zone: "o49", inputs: ("i49", "i1") }
+  expect trace.trace_together(Network(wiring), all + [watching("source1", "tv49")])
     == :blocked(Blocked { faults: [:needs_two_inputs(clash)] })
 }

@@ -2,29 +2,17 @@
 // answer is known by counting.
 import random
 import ./activity { Activity, Clash }
-import ./samples { cable, formats, ports, watching, zone, zoned }
+import ./samples { cable, formats, ports, room_matrix, watching, zone, zoned }
 import ./search { Network }
 import ./trace { Trace }
 import ./wiring { Device, Name, Wiring }
-
-// It has the inputs "i1" to "i16", and a zone of the same name for each of "o1" to "o16".
-fn matrix() -> Device {
-  outputs = List.filled_by(16, number => Name("o{number + 1}"))
-  plain = Device {
-    inputs: ports(List.filled_by(16, number => "i{number + 1}").join(" ")),
-    outputs: ports(outputs.join(" ")),
-    passes: formats("vista surround"),
-  }
-
-  zoned(plain, outputs.map(name => (name, zone(name))))
-}
 
 // The sources "s1" and so on feed "m1", `ties` cables join that to "m2", and that feeds a TV in
 // each room, from "t1" on.
 fn two_matrices(rooms: Int, ties: Int) -> Wiring {
   var wiring = Wiring.empty()
   both = formats("vista surround")
-  expect wiring.add_device("m1", matrix()) and wiring.add_device("m2", matrix())
+  expect wiring.add_device("m1", room_matrix(16)) and wiring.add_device("m2", room_matrix(16))
   for room in 1..=rooms {
     expect wiring.add_device("s{room}", Device { outputs: ports("out"), sends: both })
     expect wiring.add_device("t{room}", Device { inputs: ports("in"), accepts: both })
@@ -80,7 +68,7 @@ test "two TVs in one zone can't show two sources" {
   var wiring = two_matrices(rooms: 16, ties: 16)
   zones = List.filled_by(14, it => (Name("o{it + 1}"), zone("o{it + 1}")))
     + [(Name("bar"), zone("o15 o16"))]
-  expect wiring.replace_device("m2", zoned(matrix(), zones)).is_empty()
+  expect wiring.replace_device("m2", zoned(room_matrix(16), zones)).is_empty()
   expect clash_in(together(wiring, own_sources(16)))
     == Clash { device: "m2", zone: "bar", inputs: ("i1", "i2") }
 }
@@ -106,7 +94,7 @@ fn varied(edit rng: random.Rng, take wiring: Wiring, rooms: Int) -> Wiring {
     expect wiring.plug("screen{room}", cable("amp{room}.out", "t{room}.in")) is none
   }
 
-  scaling = Device { ..matrix(), converts: samples.converter("vista", "flat").converts }
+  scaling = Device { ..room_matrix(16), converts: samples.converter("vista", "flat").converts }
   for name in ["m1", "m2"] {
     if rng.below(2) == 0 { expect wiring.replace_device(name, scaling).is_empty() }
   }

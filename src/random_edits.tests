@@ -12,7 +12,7 @@ pub fn four_devices() -> List<Edit> {
   ["a", "b", "c", "d"].map(name => samples.add_device(name, samples.receiver("1 2", "1 2")))
 }
 
-fn any_of(edit rng: random.Rng, pool: [Name]) -> Name { pool[rng.below(pool.size)] }
+pub fn any_of(edit rng: random.Rng, pool: [Name]) -> Name { pool[rng.below(pool.size)] }
 
 fn any_receiver(edit rng: random.Rng, ports: Str) -> Device {
   with_any_zones(edit rng, samples.receiver(ports, ports))

@@ -1,8 +1,10 @@
-// Short ways to write devices and cables in tests.
+// Short ways to write devices, cables and activities in tests.
 import format
 import ./activity { Activity, Signal }
 import ./edits { Change, Edit, Named, NamedActivity, NamedCable, NamedDevice, Replacement }
 import ./plan { Plan }
+import ./search { Network }
+import ./trace { Trace }
 import ./wiring {
   Cable, Conversion, Device, End, Formats, ListedPorts, Name, Ports, Wiring, Zone, Zoning,
 }
@@ -104,6 +106,10 @@ pub fn movie() -> Activity {
   Activity { signals: [signal("player", "tv", "vista"), signal("player", "amp", "surround")] }
 }
 
+pub fn trace_in(wiring: Wiring, wanted: Activity = movie()) -> Trace {
+  trace.trace_activity(Network(wiring), wanted)
+}
+
 // A box with the ports "in" and "out", which passes these formats.
 pub fn switch(passes: Str) -> Device {
   Device { inputs: ports("in"), outputs: ports("out"), passes: formats(passes) }
@@ -124,7 +130,20 @@ pub fn matrix(inputs: Str = "i1 i2", outputs: Str = "o1 o2 o3") -> Device {
   Device { inputs: ports(inputs), outputs: ports(outputs), passes: both, accepts: both }
 }
 
-pub fn zoned_matrix() -> Device { zoned(matrix(), [("A", zone("o1")), ("B", zone("o2"))]) }
+pub fn two_zone_matrix() -> Device { zoned(matrix(), [("A", zone("o1")), ("B", zone("o2"))]) }
+
+// It passes picture and sound from the inputs "i1" and so on, and has a zone of the same name for
+// each of the outputs "o1" and so on.
+pub fn room_matrix(rooms: Int) -> Device {
+  outputs = List.filled_by(rooms, number => Name("o{number + 1}"))
+  plain = Device {
+    inputs: ports(List.filled_by(rooms, number => "i{number + 1}").join(" ")),
+    outputs: ports(outputs.join(" ")),
+    passes: formats("vista surround"),
+  }
+
+  zoned(plain, outputs.map(name => (name, zone(name))))
+}
 
 pub fn watching(from: Str, to: Str) -> Activity {
   Activity { signals: [signal(from, to, "vista")] }
@@ -138,7 +157,7 @@ pub fn three_rooms_edits() -> List<Edit> {
   ["disc", "box"].map(name => add_device(name, source))
     + ["den", "bed", "hall"].map(name => add_device(name, screen))
     + [
-      add_device("mx", zoned_matrix()),
+      add_device("mx", two_zone_matrix()),
       connect("c1", "disc.out", "mx.i1", "vista flat"),
       connect("c2", "box.out", "mx.i2", "vista flat"),
       connect("c3", "mx.o1", "den.in", "vista flat"),

@@ -127,7 +127,8 @@ fn with_full_history(revisions: Int, padded: Int, bytes: Int) -> State {
   state
 }
 
-// What's left of these entries, by the ticket's words.
+// What's left of these entries once the oldest are trimmed, one by one, until the rest fit in 32
+// MB.
 fn as_trimmed(whole: [Entry]) -> List<Entry> {
   var left = copy whole
   for index in 0..left.size - 1 {

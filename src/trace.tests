@@ -1,13 +1,10 @@
 import ./activity { AtDevice, ConversionAtDevice, FormatAtDevice, InputAtZone }
 import ./edits { Change }
 import ./samples {
-  cable, converter, formats, matrix, movie, ports, receiver, signal, theater, watching, zone, zoned,
+  cable, converter, formats, matrix, movie, ports, receiver, signal, theater, trace_in, watching,
+  zone, zoned,
 }
 import ./wiring { Cable }
-
-fn trace_in(wiring: Wiring, wanted: Activity = movie()) -> Trace {
-  trace_activity(Network(wiring), wanted)
-}
 
 fn blocked_by(faults: [Fault]) -> Trace { :blocked(Blocked { faults: copy faults }) }
 fn only(wanted: Signal) -> Activity { Activity { signals: [wanted] } }
@@ -276,7 +273,7 @@ test "several selections can be on one input, and one can't be on two" {
 
 test "a source's own signal leaves by a zone's output with no selection" {
   var wiring = three_rooms()
-  _ = wiring.replace_device("mx", Device { ..samples.zoned_matrix(), sends: formats("vista") })
+  _ = wiring.replace_device("mx", Device { ..samples.two_zone_matrix(), sends: formats("vista") })
   expect settings_in(wiring, watching("mx", "den")) == `{"status":"working","inputs":{"den":"in"}`
 }
 

@@ -8,7 +8,8 @@ import ./activity {
   Activity, Clash, ConversionAtDevice, Fault, FormatAtDevice, InputAtZone, Link, Signal,
 }
 import ./bottleneck
-import ./samples
+import ./random_edits { any_of }
+import ./samples { trace_in }
 import ./search { Budget, Network }
 import ./trace { Setup }
 import ./wiring { Cable, Conversion, Device, End, Formats, Name, Selection, Wiring }
@@ -16,8 +17,6 @@ import ./wiring { Cable, Conversion, Device, End, Formats, Name, Selection, Wiri
 const device_names: List<Name> = ["a", "b", "c", "d", "e"]
 const port_names: List<Name> = ["1", "2", "3"]
 const format_names: List<Name> = ["red", "green", "blue"]
-
-fn any_of(edit rng: random.Rng, names: [Name]) -> Name { names[rng.below(names.size)] }
 
 fn some_formats(edit rng: random.Rng, percent: Int) -> Formats {
   Set.of(format_names.filter(_ => rng.below(100) < percent))
@@ -221,7 +220,7 @@ fn check_shortest(wiring: Wiring, wanted: Activity, setup: Setup, settings: [Set
 }
 
 fn check_against_model(wiring: Wiring, wanted: Activity, settings: [Setting]) {
-  match trace.trace_activity(Network(wiring), wanted) {
+  match trace_in(wiring, wanted) {
     :working(setup) => {
       expect wanted.signals.all(signal => flows(wiring, signal, setting_in(setup)))
       expect setting_in(setup) == setting_for(wiring, setup.routes)
@@ -468,7 +467,7 @@ test "a working signal is converted no more often than its shortest routes need"
   var rng = random.new(seed)
   wiring = random_wiring(edit rng, 80, max_zones: 12)
   for signal in List.filled_by(10, _ => random_signal(edit rng)) {
-    found = trace.trace_activity(Network(wiring), Activity { signals: [signal] })
+    found = trace_in(wiring, Activity { signals: [signal] })
     :working(setup) = found else continue
     expect best_score(hops_of(wiring, signal), start_of(signal), goal_of(signal))
       == (0, 0, setup.routes[0].size, conversions_on(signal, setup.routes[0]))
@@ -637,7 +636,7 @@ test "working settings have the fewest links in all, and then the fewest convers
   settings = every_setting(wiring)
   for _ in 0..3 {
     signals = List.filled_by(2 + rng.below(2), _ => random_signal(edit rng))
-    :working(setup) = trace.trace_activity(Network(wiring), Activity { signals }) else continue
+    :working(setup) = trace_in(wiring, Activity { signals }) else continue
     var conversions = 0
     for index, route in setup.routes { conversions += conversions_on(signals[index], route) }
     sound = signals.map(it => (copy it, hops_of(wiring, it).filter(hop => hop.faults.is_empty())))

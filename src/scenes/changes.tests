@@ -135,20 +135,16 @@ test "whatever fails, one of three racing cables gets the port, and each other i
 
 // ## Two boxes of one name
 
-// Ann owns a plan that Bob installs. Revision 1 has a player, a TV and a movie, but no cables. In
-// revision 2 she adds a switch that passes the picture.
+// Revision 1 has a player, a TV and a movie, but no cables. In revision 2 Ann adds a switch that
+// passes the picture.
 fn with_anns_switch(scene: fn(TestClient, TestClient, Str)) {
-  with_server(() => {
-    (ann, bob) = (sign_up("ann"), sign_up("bob"))
-    plan = "/plans/{ann.post("/plans", `{"title":"Den"}`).text_at("id")}"
-    _ = let_in(ann, plan, "bob")
-    room = [
-      add_device("player", Device { outputs: ports("out"), sends: samples.formats("vista") }),
-      add_device("tv", Device { inputs: ports("in"), accepts: samples.formats("vista") }),
-      save_movie("tv", "vista"),
-    ]
+  room = [
+    add_device("player", Device { outputs: ports("out"), sends: samples.formats("vista") }),
+    add_device("tv", Device { inputs: ports("in"), accepts: samples.formats("vista") }),
+    save_movie("tv", "vista"),
+  ]
 
-    expect send(ann, plan, "room", 0, room).status() == 200
+  with_house(room, (ann, bob, plan) => {
     expect send(ann, plan, "switch", 1, [add_device("switch", switch("vista"))]).status() == 200
     scene(ann, bob, plan)
   })
