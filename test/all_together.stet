@@ -4,48 +4,32 @@ import exec
 import format
 import json { Json }
 import /src/activity { Activity, Link, Signal }
-import /src/edits { Change, Edit, NamedActivity, NamedCable, NamedDevice }
-import /src/wiring { Cable, Device, End, Formats, Name, Zone, Zoning }
+import /src/edits { Change, Edit, NamedActivity }
+import /src/wiring { Device, Name, Zone, Zoning }
 import ./built_server
+import ./rows { Row, long_name }
 
 data Receipt is Json { revision: Int }
 data Traced is Json { trace: Trace }
 data Trace is Json { zones: Map<Text, Map<Text, Text>>, routes: List<List<Link>> }
 
-fn long_name(number: Int) -> Name { number.zero_pad(48) }
-fn vista() -> Formats { Set.of([Name("vista")]) }
-
 // It has a zone for each of its 32 outputs.
 fn matrix() -> Device {
   names = List.filled_by(32, number => Name("{number}"))
   zones = Map.of(names, name => (copy name, Zone { outputs: Set.of([name]), inputs: none }))
-  Device {
-    inputs: Map.of_pairs([(Name("in"), Name("hdmi"))]),
-    outputs: Map.of(names, name => (copy name, Name("hdmi"))),
-    sends: vista(),
-    accepts: vista(),
-    passes: vista(),
-    zoning: format.Flat(Zoning { zones }),
-  }
-}
-
-fn cable_after(number: Int) -> Edit {
-  from = End { device: long_name(number), port: "31" }
-  to = End { device: long_name(number + 1), port: "in" }
-  :connect(NamedCable { name: long_name(number), cable: Cable { from, to, carries: vista() } })
+  Device { ..rows.relay(names), zoning: format.Flat(Zoning { zones }) }
 }
 
 fn main() {
   var server = built_server.start()
   (api, plan) = built_server.new_plan()
 
+  row = Row { device: matrix(), output: "31" }
   signal = Signal { from: long_name(0), to: long_name(99), format: "vista", arrives_as: none }
-  (device, activity) = (matrix(), Activity { signals: List.filled(16, signal) })
+  activity = Activity { signals: List.filled(16, signal) }
   names = List.filled_by(50, long_name)
-  row = List.filled_by(100, it => Edit.add_device(NamedDevice { name: long_name(it), device }))
-    + List.filled_by(99, cable_after)
-    + names.map(name => Edit.save_activity(NamedActivity { name, activity }))
-  first = json.encode(Change { id: "first", base: 0, edits: row })
+  saves = names.map(name => Edit.save_activity(NamedActivity { name, activity }))
+  first = json.encode(Change { id: "first", base: 0, edits: row.edits() + saves })
   _ = api.post_json<Receipt>("/plans/{plan}/changes", first)
 
   asked = json.object().put("activities", names).finish()

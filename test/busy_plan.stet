@@ -3,52 +3,35 @@ import exec
 import json { Json, RawJson }
 import web
 import /src/activity { Activity, Signal }
-import /src/edits { Change, Edit, Named, NamedActivity, NamedCable, NamedDevice }
-import /src/wiring { Cable, Device, End, Formats, Name }
+import /src/edits { Change, Edit, Named, NamedActivity }
 import ./built_server
+import ./rows { Row, long_name }
 
 data History is Json { changes: List<PastChange>, has_more: Bool }
 data PastChange is Json { revision: Int, by: Person, at: Moment, change: RawJson, receipt: RawJson }
 data Person is Json { name: Text }
 data Shown is Json { revision: Int }
 
-fn long_name(number: Int) -> Name { number.zero_pad(63) }
-fn vista() -> Formats { Set.of([Name("vista")]) }
+fn row() -> Row { Row { device: rows.relay(["out"]), output: "out" } }
 
-fn cable_after(number: Int) -> Edit {
-  from = End { device: long_name(number), port: "out" }
-  to = End { device: long_name(number + 1), port: "in" }
-  :connect(NamedCable { name: long_name(number), cable: Cable { from, to, carries: vista() } })
-}
-
-// A row of 100 devices, and 50 activities that each send from the first to the last eight.
-fn long_row() -> List<Edit> {
-  device = Device {
-    inputs: Map.of_pairs([(Name("in"), Name("hdmi"))]),
-    outputs: Map.of_pairs([(Name("out"), Name("hdmi"))]),
-    sends: vista(),
-    accepts: vista(),
-    passes: vista(),
-  }
-
+// 50 activities that each send from the row's first device to its last eight.
+fn activities() -> List<Edit> {
   signals = List.filled_by(8, number => {
     Signal { from: long_name(0), to: long_name(92 + number), format: "vista", arrives_as: none }
   })
 
   activity = Activity { signals }
-  List.filled_by(100, it => Edit.add_device(NamedDevice { name: long_name(it), device }))
-    + List.filled_by(99, cable_after)
-    + List.filled_by(50, it => Edit.save_activity(NamedActivity { name: "{it}", activity }))
+  List.filled_by(50, it => Edit.save_activity(NamedActivity { name: "{it}", activity }))
 }
 
 // After the first, they unplug the first cable and plug it back in, by turns.
 fn change_for(revision: Int) -> Text {
   proposals: List<Edit> = if revision == 1 {
-    long_row()
+    row().edits() + activities()
   } else if revision % 2 == 0 {
     [:disconnect(Named { name: long_name(0) })]
   } else {
-    [cable_after(0)]
+    [row().cable_after(0)]
   }
 
   json.encode(Change { id: "{revision}", base: revision - 1, edits: proposals })

@@ -52,6 +52,17 @@ fn check_old_plan<E>(files: [(Str, [u8])], author: Str, check_more: fn(web.Clien
   for name in io.list_names("data") { io.remove("data/{name}") }
 }
 
+// Checks the plan's history, and the receipt that a choice of alternatives gets from this route.
+fn check_acceptance(files: [(Str, [u8])], api: web.Client, plan: Str, route: Str, choice: Str) {
+  history = api.get_json<RawJson>("/plans/{plan}/changes")
+  if history.text() != old_json(files, "history.json") { panic("the history differs") }
+
+  accepted = api.post_json<RawJson>("/plans/{plan}/{route}", choice)
+  if accepted.text() != old_json(files, "accepted.json") {
+    panic("the acceptance places the cables differently")
+  }
+}
+
 // Sends the receiver that `before_seen_cables` has as an alternative, with every port listed.
 fn send_receiver(api: web.Client, plan: Str, id: Str, base: Size) -> Outcome {
   replacement = `
@@ -69,27 +80,13 @@ fn main() {
 
   // This plan's last change is a held replacement.
   check_old_plan(before_ports, "ann", (api, plan) => {
-    history = api.get_json<RawJson>("/plans/{plan}/changes")
-    if history.text() != old_json(before_ports, "history.json") { panic("the history differs") }
-    choice = `{"id":"accept","base":3,"accept":[1]}`
-    accepted = api.post_json<RawJson>("/plans/{plan}/changes", choice)
-    if accepted.text() != old_json(before_ports, "accepted.json") {
-      panic("accepting the replacement places the cables differently")
-    }
+    check_acceptance(before_ports, api, plan, "changes", `{"id":"accept","base":3,"accept":[1]}`)
   })
 
   // In this one, Ann has accepted Bob's receiver, which displaced hers.
   check_old_plan(before_seen_cables, "bob", (api, plan) => {
-    history = api.get_json<RawJson>("/plans/{plan}/changes")
-    if history.text() != old_json(before_seen_cables, "history.json") {
-      panic("the history differs")
-    }
-
     choice = `{"id":"accept","base":4,"accept":[2]}`
-    accepted = api.post_json<RawJson>("/plans/{plan}/preview", choice)
-    if accepted.text() != old_json(before_seen_cables, "accepted.json") {
-      panic("accepting the displaced device would place the cables differently")
-    }
+    check_acceptance(before_seen_cables, api, plan, "preview", choice)
 
     :applied(applied) = send_receiver(api, plan, "back", 4) else panic("the receiver isn't put in")
     ports = applied.moved.map((_, it) => "{it.from.port}>{it.to.port}").join(" ")
