@@ -2,7 +2,10 @@
 // answer is known by counting.
 import random
 import ./activity { Activity, Clash }
-import ./samples { cable, formats, ports, room_matrix, watching, zone, zoned }
+import ./edits { Change, Edit }
+import ./plan { Plan }
+import ./receipt { Effects }
+import ./samples { add_device, cable, connect, formats, ports, room_matrix, watching, zone, zoned }
 import ./search { Network }
 import ./trace { Trace }
 import ./wiring { Device, Name, Wiring }
@@ -145,4 +148,43 @@ test "too few cables and two sources on one TV are always named, and nothing els
       and contested.any(it => clash.zone == "o{it.1}")
       and clash.inputs.0 != clash.inputs.1
   }
+}
+
+// One activity that sends each of the first rooms the source of its own number.
+fn save_all(rooms: Int) -> Edit {
+  signals = own_sources(rooms).flat_map(it => copy it.signals)
+  samples.save_activity("all", Activity { signals })
+}
+
+fn send(edit plan: Plan, proposals: [Edit]) -> Effects {
+  change = Change { id: "change", base: plan.revision, edits: copy proposals }
+  (after, given) = receipt.work_out(plan, change)
+  plan = after
+  given.effects.value
+}
+
+test "an activity is broken when it becomes too complex, and not again when it's then blocked" {
+  vista = formats("vista")
+  var house =
+    ["m1", "m2"].map(name => add_device(name, Device { ..room_matrix(16), passes: vista }))
+  for it in 1..=16 {
+    house.push(connect("tie{it}", "m1.o{it}", "m2.i{it}", "vista"))
+  }
+
+  for room in 1..=16 {
+    house += [
+      add_device("s{room}", Device { outputs: ports("out"), sends: vista }),
+      add_device("t{room}", Device { inputs: ports("in"), accepts: vista }),
+      connect("patch{room}", "s{room}.out", "m1.i{room}", "vista"),
+      connect("wall{room}", "m2.o{room}", "t{room}.in", "vista"),
+    ]
+  }
+
+  var plan = Plan.empty()
+  expect send(edit plan, house + [save_all(12)]).traces["all"] is :working(_)
+  larger = send(edit plan, [save_all(16)])
+  expect larger.traces["all"] is :too_complex and larger.breaks == ["all"]
+  pulled = send(edit plan, [samples.disconnect("patch1")])
+  expect pulled.traces["all"] is :blocked(it) and it.faults is [:no_cable(_)]
+  expect pulled.breaks.is_empty()
 }

@@ -5,7 +5,7 @@ import server/scenarios { Reply, TestClient, day, kill, start }
 import /src/activity { Activity }
 import /src/clients {
   choose, expect_displaced, let_in, log_in, new_theater, send, sign_up, simply_applied, with_house,
-  with_server,
+  with_server, with_stereo,
 }
 import /src/edits { Change, Edit }
 import /src/samples { add_device, connect, ports, replace_device, switch }
@@ -258,5 +258,22 @@ test "a preview of a repeat gets the first receipt, and one of a used id is refu
 
     other = ann.post("{plan}/preview", json.encode(Change { ..choice, edits: [cable_a()] }))
     expect other.status() == 409 and other.text_at("error") == "id_reused"
+  })
+}
+
+// ## Disconnecting a cable that has changed
+
+test "an accepted disconnection breaks what used the cable, and keeps no alternative"
+    with scenarios {
+  with_stereo((ann, bob, plan) => {
+    _ = send(ann, plan, "mono", 1, [connect("c1", "deck.out", "avr.phono", "stereo mono")])
+    bobs = send(bob, plan, "out", 1, [samples.disconnect("c1")])
+    expect bobs.text_at("edits.0.result") == "held"
+    expect bobs.text_at("edits.0.reason.kind") == "changed_since_base"
+
+    choice = choose(ann, plan, 3, [1])
+    expect choice.json_at("accepted.0") == simply_applied
+    expect choice.json_at("breaks") == `["records"]`
+      and ann.get(plan).json_at("alternatives") == "[]"
   })
 }

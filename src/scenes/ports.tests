@@ -56,7 +56,7 @@ test "a replacement puts each listed cable in the port that's named for it" with
 test "listing no ports is the same as leaving them out" with scenarios {
   with_stereo((ann, _, plan) => {
     plain = replace_device("avr", new_avr())
-    reply = match each("", `{}`, `{"inputs":{},"outputs":{}}`) {
+    reply = match each("", "null", `{}`, `{"inputs":{},"outputs":{}}`) {
       "" => send(ann, plan, "new", 1, [plain])
       entries => send_ports(ann, plan, plain, entries)
     }
@@ -227,6 +227,15 @@ test "an entry whose cable has left means the one that's now in its port" with s
 
 // ## Going back to a displaced receiver
 
+// Each alternative's id, the name that it's about and its reason, as in "3 c2 unmatched".
+fn alternatives_in(shown: Reply) -> List<Text> {
+  List.filled_by(shown.int_at("alternatives.size"), index => {
+    at = "alternatives.{index}"
+    (name, reason) = (shown.text_at("{at}.proposal.name"), shown.text_at("{at}.reason.kind"))
+    "{shown.int_at("{at}.id")} {name} {reason}"
+  })
+}
+
 test "a displaced receiver comes back with its cables where they were" with scenarios {
   with_stereo((ann, bob, plan) => {
     _ = send(ann, plan, "new", 1, [fully_listed()])
@@ -239,6 +248,30 @@ test "a displaced receiver comes back with its cables where they were" with scen
     kill()
     start([])
     expect at_avr(choose(ann, plan, 4, [2]), "accepted.0.moved") == "c1:PHONO c2:CD c3:L c4:R"
+  })
+}
+
+test "a displaced receiver takes a newer cable too, and an unmatched one is accepted apart"
+    with scenarios {
+  with_stereo((ann, bob, plan) => {
+    _ = send(ann, plan, "new", 1, [fully_listed()])
+    with_tape = Device { ..old_avr(), inputs: ports("phono:rca tape:optical") }
+    _ = send(bob, plan, "tape", 1, [replace_device("avr", with_tape)])
+    _ = choose(ann, plan, 3, [1])
+    expect at_avr(ann.get(plan), "cables") == "c1:phono c3:fl c4:fr"
+    expect alternatives_in(ann.get(plan)) == ["2 avr displaced", "3 c2 unmatched"]
+    expect ann.get(plan).json_at("alternatives.0.proposal")
+      == json.encode(add_device("avr", new_avr()))
+
+    tv = add_device("tv", Device { outputs: ports("out:optical") })
+    _ = send(ann, plan, "tv", 4, [tv, connect("c5", "tv.out", "avr.tape", "stereo")])
+    _ = choose(ann, plan, 5, [2])
+    expect at_avr(ann.get(plan), "cables") == "c1:PHONO c3:L c4:R c5:OPT"
+    expect alternatives_in(ann.get(plan)) == ["3 c2 unmatched", "4 avr displaced"]
+
+    _ = choose(ann, plan, 6, [3])
+    expect at_avr(ann.get(plan), "cables") == "c1:PHONO c2:CD c3:L c4:R c5:OPT"
+    expect_displaced(ann.get(plan), 4, add_device("avr", with_tape))
   })
 }
 

@@ -1,7 +1,7 @@
 // Scenes of who works on a plan.
 import json
 import server/scenarios { kill, start, wait }
-import /src/clients { let_in, new_theater, send, sign_up, with_server }
+import /src/clients { let_in, new_theater, send, sign_up, with_server, with_stereo }
 
 test "an installer works on a plan from when they're let in until they're removed" with scenarios {
   with_server(() => {
@@ -21,6 +21,21 @@ test "an installer works on a plan from when they're let in until they're remove
     expect bo.get(plan).status() == 404 and bo.get("/plans").int_at("plans.size") == 0
     expect not send(keyed, plan, "ann's first", 1, []).contains("revision")
     expect ann.delete(plan).status() == 204 and ann.get(plan).status() == 404
+  })
+}
+
+test "an installer can leave and log out, but can't remove another" with scenarios {
+  with_stereo((ann, bob, plan) => {
+    cy = sign_up("cy")
+    cys_place = let_in(ann, plan, "cy")
+    refusal = bob.delete(cys_place)
+    expect refusal.status() == 403 and refusal.text_at("error") == "not_owner"
+    herself = ann.post("{plan}/installers", `{"name":"ann"}`)
+    expect herself.status() == 409 and herself.text_at("error") == "is_owner"
+
+    expect cy.delete(cys_place).status() == 204 and cy.get(plan).status() == 404
+    expect ann.delete(cys_place).status() == 404
+    expect bob.post("/logout", "").status() == 204 and bob.get(plan).status() == 401
   })
 }
 

@@ -1,7 +1,13 @@
 // Scenes of tracing activities, alone and together.
+import json
 import server/scenarios { kill, start }
-import /src/clients { new_theater, send, sign_up, together, with_server, with_three_rooms }
+import /src/activity { Activity }
+import /src/clients {
+  new_theater, old_avr, send, sign_up, together, with_server, with_stereo, with_three_rooms,
+}
+import /src/edits { Edit }
 import /src/samples { connect }
+import /src/wiring { Device }
 
 test "a saved activity is traced through the plan as it now is" with scenarios {
   with_server(() => {
@@ -28,6 +34,21 @@ test "a trace gives the zones that it uses, after a restart too" with scenarios 
   })
 }
 
+fn save_stereo(name: Str, from: Str, to: Str) -> Edit {
+  samples.save_activity(name, Activity { signals: [samples.signal(from, to, "stereo")] })
+}
+
+test "an activity's name can have a slash, and one that no path can hold is traced with the rest"
+    with scenarios {
+  with_stereo((ann, _, plan) => {
+    _ = send(ann, plan, "odd", 1, ["CD/radio", ".."].map(name => save_stereo(name, "deck", "left")))
+    expect ann.get("{plan}/activities/CD%2Fradio").text_at("trace.status") == "working"
+    expect ann.get("{plan}/activities/..").status() == 400
+    all = json.parse(ann.get("{plan}/activities").body)
+    expect all.at("activities").at("..").at("status").text() == "working"
+  })
+}
+
 // ## Activities together
 
 test "activities can run together unless they clash, and asking saves nothing" with scenarios {
@@ -45,6 +66,21 @@ test "activities can run together unless they clash, and asking saves nothing" w
     expect together(ann, plan, ["movie", "sport"]).json_at("trace.faults")
       == `[{"kind":"needs_two_inputs","device":"mx","zone":"A","inputs":["i1","i2"]}]`
     expect ann.get(plan).int_at("revision") == 1
+  })
+}
+
+test "a receiver's own signal can run beside one that it passes, but two inputs can't"
+    with scenarios {
+  with_stereo((ann, _, plan) => {
+    tuner = Device { ..old_avr(), sends: samples.formats("stereo") }
+    radio = [samples.replace_device("avr", tuner), save_stereo("radio", "avr", "left")]
+    _ = send(ann, plan, "tuner", 1, radio)
+    both = together(ann, plan, ["radio", "records"])
+    expect both.text_at("trace.status") == "working" and both.text_at("trace.inputs.avr") == "phono"
+
+    _ = send(ann, plan, "player", 2, [save_stereo("radio", "player", "left")])
+    expect together(ann, plan, ["radio", "records"]).json_at("trace")
+      == `{"status":"blocked","faults":[{"kind":"needs_two_inputs","device":"avr","inputs":["cd","phono"]}]}`
   })
 }
 
