@@ -7,6 +7,7 @@ import ./search { Network }
 import ./state { database, State }
 import ./trace { Trace }
 import ./wiring { Name }
+import ./working
 
 pub fn add_routes(edit router: http.Router<Text>) {
   router.read("GET /plans/:plan_id/activities", trace_all)
@@ -71,7 +72,7 @@ pub fn joint_trace(state: State, caller: SignedIn<Text>, plan_id: Str, names: Na
   claim if succeeds and result.trace is :working(setup) {
     every name in names {
       state.plan(state.reader(caller, plan_id)).activities.get(name) is some(wanted)
-        and trace.all_work(state.plan(state.reader(caller, plan_id)).wiring, [wanted], setup)
+        and working.all_work(state.plan(state.reader(caller, plan_id)).wiring, [wanted], setup)
     }
   }
 

@@ -168,3 +168,14 @@ pub fn three_rooms_edits() -> List<Edit> {
       save_activity("sport", watching("box", "den")),
     ]
 }
+
+pub fn three_rooms() -> Wiring {
+  var plan = Plan.empty()
+  _ = plan.merge(Change { id: "first", base: 0, edits: three_rooms_edits() })
+  copy plan.wiring
+}
+
+// The disc goes to one device, and the box to another.
+pub fn disc_and_box(disc_to: Str, box_to: Str) -> Activity {
+  Activity { signals: [signal("disc", disc_to, "vista"), signal("box", box_to, "vista")] }
+}

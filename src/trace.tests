@@ -1,10 +1,9 @@
 import ./activity { AtDevice, ConversionAtDevice, FormatAtDevice, InputAtZone }
-import ./edits { Change }
 import ./samples {
-  cable, converter, formats, matrix, movie, ports, receiver, signal, theater, trace_in, watching,
-  zone, zoned,
+  cable, converter, disc_and_box, formats, matrix, movie, ports, receiver, signal, theater,
+  three_rooms, trace_in, watching, zone, zoned,
 }
-import ./wiring { Cable }
+import ./wiring { Cable, Device }
 
 fn blocked_by(faults: [Fault]) -> Trace { :blocked(Blocked { faults: copy faults }) }
 fn only(wanted: Signal) -> Activity { Activity { signals: [wanted] } }
@@ -182,23 +181,6 @@ test "the faults that were found before the steps ran out are reported" {
     == blocked_by([:no_such_device(AtDevice { device: "vcr" })])
 }
 
-test "settings that don't work are rejected" {
-  :working(good) = trace_in(theater()) else panic("the sample works")
-  var bad = copy good, wiring = theater()
-  match each(0..8) {
-    0 => bad.inputs["amp"] = "in2"
-    1 => bad.routes[0].truncate(1)
-    2 => bad.routes[0].reverse()
-    3 => bad.routes.truncate(1)
-    4 => bad.routes[1][0].format = "vista"
-    5 => expect wiring.plug("long", cable("amp.out", "tv.in1", "surround")) is none
-    6 => _ = wiring.replace_device("amp", Device { ..receiver("in1"), passes: Set() })
-    else => _ = wiring.replace_device("tv", Device { inputs: ports("in1") })
-  }
-
-  expect works(theater(), movie().signals, good) and not works(wiring, movie().signals, bad)
-}
-
 test "a missing device is named even if the steps run out on an earlier signal" {
   wanted = Activity { signals: [signal("player", "tv", "vista"), signal("vcr", "tv", "vista")] }
   expect trace_activity(Network(theater()), wanted, steps: 1)
@@ -239,17 +221,6 @@ test "a picture isn't lowered and raised again if another input is as short" {
 }
 
 // ## Zones
-
-fn three_rooms() -> Wiring {
-  var plan = Plan.empty()
-  _ = plan.merge(Change { id: "first", base: 0, edits: samples.three_rooms_edits() })
-  copy plan.wiring
-}
-
-// The disc goes to one device, and the box to another.
-fn disc_and_box(disc_to: Str, box_to: Str) -> Activity {
-  Activity { signals: [signal("disc", disc_to, "vista"), signal("box", box_to, "vista")] }
-}
 
 fn settings_in(wiring: Wiring, wanted: Activity) -> Text {
   json.encode(trace_in(wiring, wanted)).cut_text(`,"routes"`).0
@@ -357,20 +328,4 @@ test "a zone takes the one input that suits both signals, after those that suit 
 
   wanted = Activity { signals: ["vista", "surround"].map(it => signal("player", "tv", it)) }
   expect trace_in(wiring, wanted) is :working(setup) and setup.zones["switch"]["A"] == "5"
-}
-
-test "settings of zones that don't work are rejected" {
-  wanted = disc_and_box("den", "bed")
-  :working(good) = trace_in(three_rooms(), wanted) else panic("the sample works")
-  var bad = copy good, wiring = three_rooms()
-  match each(0..5) {
-    0 => bad.zones["mx"]["B"] = "i1"
-    1 => bad.zones["mx"]["C"] = "i1"
-    2 => bad.inputs["mx"] = bad.zones["mx"].swap_remove("B") else panic("it's used")
-    3 => _ = wiring.replace_device("mx", zoned(matrix(), [("A", zone("o1")), ("B", zone("o3"))]))
-    else =>
-      _ = wiring.replace_device("mx", zoned(matrix(), [("A", zone("o1")), ("B", zone("o2", "i1"))]))
-  }
-
-  expect works(three_rooms(), wanted.signals, good) and not works(wiring, wanted.signals, bad)
 }

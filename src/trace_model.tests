@@ -11,8 +11,9 @@ import ./bottleneck
 import ./random_edits { any_of }
 import ./samples { trace_in }
 import ./search { Budget, Network }
-import ./trace { Setup }
+import ./trace
 import ./wiring { Cable, Conversion, Device, End, Formats, Name, Selection, Wiring }
+import ./working { Setup }
 
 const device_names: List<Name> = ["a", "b", "c", "d", "e"]
 const port_names: List<Name> = ["1", "2", "3"]
