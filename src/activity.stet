@@ -1,6 +1,6 @@
 // What an activity needs of the wiring, and the faults that can prevent it.
 import json { Json }
-import ./wiring { Conversion, Device, Name, Selection, Wiring }
+import ./wiring { Name, Selection }
 
 // A picture or a sound, which one device sends in `format` and another has to show or play. It has
 // to arrive in that same format, unless `arrives_as` names another.
@@ -15,6 +15,11 @@ pub data Activity is Json { signals: Signals }
 
 // One cable of a route, and the format that the signal has there.
 pub data Link { cable: Name, format: Name }
+
+// The format that the signal has when it reaches the device where one of a route's links starts.
+pub fn Signal.format_before(self, route: [Link], index: Int) -> read Name {
+  if index == 0 { @format } else { route[index - 1].format }
+}
 
 pub type Fault =
   | no_such_device(AtDevice)
@@ -42,50 +47,3 @@ pub data Gap { from: List<Name>, to: List<Name> }
 pub data Clash { device: Name, zone: Name? = none, inputs: (Name, Name) }
 
 pub fn Clash.selection(self) -> Selection { Selection { device: @device, zone: @zone } }
-
-// The faults of a signal's source and destination, which no choice of route can avoid.
-pub fn faults_at_ends(wiring: Wiring, signal: Signal) -> List<Fault> {
-  var faults = List<Fault>()
-  if not wiring.devices.has(signal.from) {
-    faults.push(:no_such_device(AtDevice { device: signal.from }))
-  } else if not wiring.devices[signal.from].sends.has(signal.format) {
-    faults.push(:not_sent(FormatAtDevice { device: signal.from, format: signal.format }))
-  }
-
-  if not wiring.devices.has(signal.to) {
-    faults.push(:no_such_device(AtDevice { device: signal.to }))
-  } else if not wiring.devices[signal.to].accepts.has(signal.needed()) {
-    faults.push(:not_accepted(FormatAtDevice { device: signal.to, format: signal.needed() }))
-  }
-
-  faults
-}
-
-// The cables and devices along a route that can't do what it asks of them, in order.
-pub fn faults_along(wiring: Wiring, signal: Signal, route: [Link]) -> List<Fault> {
-  var faults = List<Fault>()
-  for index, link in route {
-    cable = wiring.cables[link.cable]
-    name = cable.from.device
-    device = wiring.devices[name]
-    if index > 0 and device.zone_of(cable.from.port) is some(zone) {
-      input = wiring.cables[route[index - 1].cable].to.port
-      if not device.can_select(zone, input) {
-        faults.push(:not_selectable(InputAtZone { device: name, zone, input }))
-      }
-    }
-
-    had = if index == 0 { signal.format } else { route[index - 1].format }
-    if had != link.format {
-      if not device.converts.has(Conversion { from: had, to: link.format }) {
-        faults.push(:not_converted(ConversionAtDevice { device: name, from: had, to: link.format }))
-      }
-    } else if index > 0 and not device.passes.has(had) {
-      faults.push(:not_passed(FormatAtDevice { device: name, format: had }))
-    }
-
-    if not cable.carries.has(link.format) { faults.push(:not_carried(link)) }
-  }
-
-  faults
-}

@@ -1,6 +1,7 @@
 // Finds a route for one signal. A search's places are pairs of a selection and the format that has
 // reached it, since a selection may be worth reaching in one format and not in another.
 import ./activity { Clash, Gap, Link, Signal }
+import ./blame { Doubts, Leeway }
 import ./wiring { Cable, Device, Name, Selection, Wiring }
 
 // The work that's left for an activity, so that a tangled plan can't hold up the server.
@@ -159,72 +160,6 @@ pub fn Network.sound_route(
   })
 }
 
-// The route that comes closest to working, to show what's wrong. It's none if there's a gap.
-pub fn Network.nearest_route(self, signal: Signal, edit budget: Budget) -> List<Link>? {
-  @cheapest_route(signal, :any_fault, edit budget, (_, _) => true)
-}
-
-// The way along the same cables that comes closest to working with the conversions that there are.
-// Two missing conversions could get round any number of bad cables, so the nearest route may blame
-// devices that would work. It's none if no conversion gives the format that's needed, or if a
-// converter has lost the other half of its pair, and then a conversion really is missing.
-pub fn Network.without_new_conversions(
-  self,
-  signal: Signal,
-  route: [Link],
-  edit budget: Budget,
-) -> List<Link>? {
-  @cheapest_along(route, signal, :no_new_conversions, edit budget)
-}
-
-// The way along the same cables that asks devices to keep a format, and not to lose it and get it
-// back, however many faults that takes. Only an extender is still asked to restore one.
-pub fn Network.without_restoring(
-  self,
-  signal: Signal,
-  route: [Link],
-  edit budget: Budget,
-) -> List<Link> {
-  @cheapest_along(route, signal, :fewest_doubts, edit budget) else panic("the route is such a way")
-}
-
-fn Network.cheapest_along(
-  self,
-  route: [Link],
-  signal: Signal,
-  leeway: Leeway,
-  edit budget: Budget,
-) -> List<Link>? {
-  inputs = Set.of(route.map(link => @wiring.cables[link.cable].to))
-  @cheapest_route(signal, leeway, edit budget, (cable, _) => inputs.has(cable.to))
-}
-
-// The faults that a route may have. The last allows any, but ranks routes by their `Doubts` first.
-type Leeway = no_faults | no_new_conversions | any_fault | fewest_doubts
-
-// Whether a route may ask a device to pass along a format that it doesn't. To ask that of a device
-// that converts the format, or makes it, is to take away a conversion that the plan was built on.
-fn Leeway.may_ask_to_pass(self, device: Device, format: Name) -> Bool {
-  match self {
-    :no_faults => false
-    :no_new_conversions => not device.converts.any(it => it.from == format or it.to == format)
-    :any_fault | :fewest_doubts => true
-  }
-}
-
-// The faults that are likeliest to name a device that would work, from the most doubtful.
-data Doubts is Ordered {
-  new_converters: u32 = 0,   // A device that isn't an extender lacks a conversion.
-  bypasses: u32 = 0,         // An extender doesn't pass a format that it wasn't made to take.
-  wrong_extenders: u32 = 0,  // An extender lacks a conversion.
-}
-
-// Whether the device is only there to convert: it passes nothing that its conversions are about.
-fn is_extender(device: Device) -> Bool {
-  if device.converts.is_empty() { return device.passes.is_empty() }
-  not device.converts.any(it => device.passes.has(it.from) or device.passes.has(it.to))
-}
-
 // Routes are ranked by these, in order.
 data Cost is Ordered {
   doubts: Doubts = Doubts {},
@@ -241,9 +176,10 @@ data Via { cable: read Name, before: Int }
 
 fn is_cheaper(a: Arrival, b: Arrival) -> Bool { a.cost < b.cost }
 
-// This is Dijkstra's algorithm. It keeps to the devices and zones that lead to the destination, or
-// the rest of the house would use up its steps.
-fn Network.cheapest_route(
+// The route that costs least, of those that `leeway` allows, by Dijkstra's algorithm. It keeps to
+// the devices and zones that lead to the destination, or the rest of the house would use up its
+// steps.
+pub fn Network.cheapest_route(
   self,
   signal: Signal,
   leeway: Leeway,
@@ -284,7 +220,7 @@ fn Network.cheapest_route(
 
         // Supposing a conversion costs the same from any format, so the cheapest arrival will do.
         var widened = List<Offer>()
-        if leeway is :any_fault | :fewest_doubts and is_first_visit {
+        if leeway.may_lack_conversions() and is_first_visit {
           widened = offers + @supposed_offers(arrival, offers, cable, needed, leeway)
         }
 
@@ -339,12 +275,7 @@ fn Cost.with_conversion(self) -> Cost { Cost { ..self, conversions: @conversions
 
 fn Cost.with_missing_pass(self, device: Device, format: Name, leeway: Leeway) -> Cost {
   var cost = @with_fault()
-  if leeway is :fewest_doubts
-      and is_extender(device)
-      and not device.converts.any(it => it.from == format) {
-    cost.doubts.bypasses += 1
-  }
-
+  if leeway is :fewest_doubts { cost.doubts.note_missing_pass(device, format) }
   cost
 }
 
@@ -354,13 +285,7 @@ fn Cost.with_missing_conversion(self, device: Device, leeway: Leeway) -> Cost {
     missing_conversions: @missing_conversions + 1,
   }
 
-  if leeway is not :fewest_doubts { return cost }
-  if is_extender(device) {
-    cost.doubts.wrong_extenders += 1
-  } else {
-    cost.doubts.new_converters += 1
-  }
-
+  if leeway is :fewest_doubts { cost.doubts.note_missing_conversion(device) }
   cost
 }
 

@@ -1,4 +1,5 @@
 import ./activity { ConversionAtDevice, Fault, FormatAtDevice }
+import ./blame
 import ./samples { cable, converter, receiver, signal, theater }
 import ./wiring { Device }
 
@@ -12,8 +13,8 @@ fn route_in(wiring: Wiring, wanted: Signal, inputs: Limits = Map()) -> List<Link
 fn picture_faults(wiring: Wiring) -> List<Fault> {
   var budget = Budget { steps: 1000 }
   picture = signal("player", "tv", "vista")
-  route = Network(wiring).nearest_route(picture, edit budget) else panic("there's a gap")
-  activity.faults_along(wiring, picture, route)
+  route = blame.nearest_route(Network(wiring), picture, edit budget) else panic("there's a gap")
+  blame.faults_along(wiring, picture, route)
 }
 
 // The picture reaches the TV by way of a pair of extenders, as packets.

@@ -2,6 +2,7 @@
 // what prevents that. The search only proposes settings, and `works` decides.
 import json { Json }
 import ./activity { Activity, Clash, Fault, Link, Signal }
+import ./blame
 import ./bottleneck
 import ./plan { Plan }
 import ./search { Budget, Limits, Network, OutOfSteps }
@@ -73,7 +74,7 @@ fn trace_signals(network: Network, signals: [Signal], steps: Int) -> Trace {
 
 fn propose(network: Network, signals: [Signal], edit budget: Budget) -> Trace {
   var faults = Set<Fault>()
-  for signal in signals { faults.extend(faults_of(network, signal, edit budget)) }
+  for signal in signals { faults.extend(blame.faults_of(network, signal, edit budget)) }
   if not faults.is_empty() { return :blocked(Blocked { faults: faults.keys() }) }
   if budget.is_spent() { return :too_complex }
 
@@ -111,49 +112,6 @@ fn propose(network: Network, signals: [Signal], edit budget: Budget) -> Trace {
 }
 
 fn clashing(clash: Clash) -> Trace { :blocked(Blocked { faults: [:needs_two_inputs(clash)] }) }
-
-// What would prevent this signal even if it were the only one. If the steps run out, that's just
-// the faults that take no search to find.
-fn faults_of(network: Network, signal: Signal, edit budget: Budget) -> List<Fault> {
-  at_ends = activity.faults_at_ends(network.wiring, signal)
-  if at_ends.any(fault => fault is :no_such_device(_)) { return at_ends }
-  if network.gap(signal) is some(gap) { return at_ends + [:no_cable(gap)] }
-  on_the_way = faults_on_the_way(network, signal, edit budget) catch OutOfSteps(_) {
-    return at_ends
-  }
-
-  at_ends + on_the_way
-}
-
-fn faults_on_the_way(network: Network, signal: Signal, edit budget: Budget) -> List<Fault> {
-  if network.sound_route(signal, Map(), edit budget) is not none { return [] }
-  nearest = network.nearest_route(signal, edit budget) else panic("there's no gap")
-  faults = activity.faults_along(network.wiring, signal, nearest)
-  if not faults.any(fault => fault is :not_converted(_)) { return faults }
-  if network.without_new_conversions(signal, nearest, edit budget) is some(plainer) {
-    return activity.faults_along(network.wiring, signal, plainer)
-  }
-
-  if not asks_a_relay_to_restore(network.wiring, signal, nearest) { return faults }
-  activity.faults_along(
-    network.wiring,
-    signal,
-    network.without_restoring(signal, nearest, edit budget),
-  )
-}
-
-// Whether the route has a device that converts nothing turn the signal back into a format that it
-// had, and that the device would have passed.
-fn asks_a_relay_to_restore(wiring: Wiring, signal: Signal, route: [Link]) -> Bool {
-  var had = Set.of([signal.format])
-  for index, link in route {
-    is_restored = not had.add(link.format) and index > 0 and route[index - 1].format != link.format
-    device = wiring.devices[wiring.cables[link.cable].from.device]
-    if is_restored and device.converts.is_empty() and device.passes.has(link.format) { return true }
-  }
-
-  false
-}
 
 // `routes` has each signal's best by itself, through the inputs in `chosen`. If they want a
 // selection on two inputs, this tries each way to settle that in turn. It leaves in `best` the
@@ -200,8 +158,7 @@ fn totals_of(signals: [Signal], routes: [List<Link>]) -> (Int, Int) {
   var conversions = 0
   for number, route in routes {
     for index, link in route {
-      had = if index == 0 { signals[number].format } else { route[index - 1].format }
-      if link.format != had { conversions += 1 }
+      if link.format != signals[number].format_before(route, index) { conversions += 1 }
     }
   }
 

@@ -7,6 +7,7 @@ import sha256
 import ./activity {
   Activity, Clash, ConversionAtDevice, Fault, FormatAtDevice, InputAtZone, Link, Signal,
 }
+import ./blame
 import ./bottleneck
 import ./random_edits { any_of }
 import ./samples { trace_in }
@@ -359,7 +360,7 @@ fn check_blame(wiring: Wiring, signal: Signal) {
 
   // Several routes may tie, so this asks which the search took, and checks that it's one of them.
   var budget = Budget { steps: 20_000 }
-  nearest = Network(wiring).nearest_route(signal, edit budget) else panic("there's no gap")
+  nearest = blame.nearest_route(Network(wiring), signal, edit budget) else panic("there's no gap")
   inputs = nearest.map(link => wiring.cables[link.cable].to)
   along = hops.filter(hop => inputs.has(hop.input))
   expect best_score(along, start_of(signal), goal_of(signal)) == best
