@@ -1,8 +1,46 @@
-// Finds a clash of inputs by counting. Where alike cables join two matrices, the search would try
-// every way to share them out before it found that none will do.
+// All that's special about two matrices, which are devices that have zones. Where alike cables join
+// them, the search would try every way to share those out before it found that none will do. So a
+// clash of inputs is found here by counting.
 import ./activity { Clash, Link, Signal }
 import ./search { Budget, Limit, Network }
 import ./wiring { Name, Selection }
+
+// A trunk is a cable between two matrices, beside which another selection feeds one just like it.
+fn is_trunk(network: Network, name: Name) -> Bool {
+  wiring = network.wiring
+  cable = wiring.cables[name]
+  not wiring.devices[cable.from.device].zones().is_empty()
+    and not wiring.devices[cable.to.device].zones().is_empty()
+    and network.leaving[cable.from.device].any(other => {
+      twin = wiring.cables[other]
+      twin.to.device == cable.to.device
+        and network.feeders[other] != network.feeders[name]
+        and twin.carries == cable.carries
+    })
+}
+
+// Counts only if one of the signals' shortest routes takes a trunk, so that others keep their
+// steps.
+pub fn clash_across_trunks(
+  network: Network,
+  signals: [Signal],
+  routes: [List<Link>],
+  edit budget: Budget,
+) -> Clash? {
+  if not routes.any(route => route.any(link => is_trunk(network, link.cable))) { return none }
+  counted_clash(network, signals, routes, edit budget)
+}
+
+// Whether a counted clash is to be reported in place of one that the search found. Two signals down
+// one trunk would get round any clash after it, so the search may name the selection that feeds the
+// trunk. That isn't at fault if counting finds the clash at another device.
+pub fn overrules(network: Network, counted: Clash, searched: Clash) -> Bool {
+  counted.device != searched.device
+    and network.feeds.get(searched.selection()) is some(cables)
+    and cables.any(name => is_trunk(network, name))
+}
+
+// ## Counting
 
 // The selections of a device that feed the next one on a route, or else its own screen or speakers.
 type Passage = sole(Selection) | several(device: Name, next: Name)
@@ -10,8 +48,14 @@ type Passage = sole(Selection) | several(device: Name, next: Name)
 fn Passage.selections(self, network: Network) -> List<Selection> {
   match self {
     :sole(selection) => [selection]
-    :several(device, next) => network.selections_between(device, next).keys()
+    :several(device, next) => selections_between(network, device, next).keys()
   }
+}
+
+// The selections of one device that feed cables to another.
+fn selections_between(network: Network, from: Name, to: Name) -> Set<Selection> {
+  cables = network.leaving[from].filter(name => network.wiring.cables[name].to.device == to)
+  Set.of(cables.map(name => network.feeders[name]))
 }
 
 // The selection and the input by which a route takes a passage.
@@ -25,7 +69,7 @@ fn entrances_of(network: Network, route: [Link]) -> Map<Passage, Entrance> {
     var passage = Passage.sole(selection)
     if route.get(index + 1) is some(onward) {
       next = network.wiring.cables[onward.cable].to.device
-      if network.selections_between(end.device, next).size > 1 {
+      if selections_between(network, end.device, next).size > 1 {
         passage = :several(end.device, next)
       }
     }
@@ -41,7 +85,7 @@ data Traveler { signal: Signal, entrances: Map<Passage, Entrance> }
 
 // Looks for a passage that has fewer selections than the signals need of it. `routes` has each
 // signal's shortest. If this finds a clash, no settings work, but it doesn't find every one.
-pub fn plain_clash(
+pub fn counted_clash(
   network: Network,
   signals: [Signal],
   routes: [List<Link>],
@@ -63,8 +107,20 @@ pub fn plain_clash(
 data Rival { source: Name, entrance: Entrance, other: Entrance? }
 
 fn can_share(network: Network, a: Rival, b: Rival) -> Bool {
-  network.may_run_together(a.source, b.source)
+  may_run_together(network, a.source, b.source)
     and (a.entrance.input == b.entrance.input or a.other is not none or b.other is not none)
+}
+
+// Whether signals from two sources could reach one input. One would have to come through the
+// other's source.
+fn may_run_together(network: Network, a: Name, b: Name) -> Bool {
+  a == b or may_go_through(network, a, b) or may_go_through(network, b, a)
+}
+
+fn may_go_through(network: Network, source: Name, name: Name) -> Bool {
+  device = network.wiring.devices[name]
+  network.downstream[source].has(name)
+    and not (device.passes.is_empty() and device.converts.is_empty())
 }
 
 // More signals than the passage has selections, of which each needs one to itself.

@@ -236,7 +236,7 @@ fn eight_rooms(matrices: Int) -> Wiring {
     expect wiring.add_device("source{room}", source) and wiring.add_device("amp{room}", receiver)
     var from = "source{room}.out"
     for number in 0..matrices {
-      expect wiring.plug("tie{number}{room}", cable(from, "mx{number}.i{room}")) is none
+      expect wiring.plug("trunk{number}{room}", cable(from, "mx{number}.i{room}")) is none
       from = "mx{number}.o{room}"
     }
 

@@ -10,9 +10,9 @@ import ./search { Network }
 import ./trace { Trace }
 import ./wiring { Device, Name, Wiring }
 
-// The sources "s1" and so on feed "m1", `ties` cables join that to "m2", and that feeds a TV in
+// The sources "s1" and so on feed "m1", `trunks` cables join that to "m2", and that feeds a TV in
 // each room, from "t1" on.
-fn two_matrices(rooms: Int, ties: Int) -> Wiring {
+fn two_matrices(rooms: Int, trunks: Int) -> Wiring {
   var wiring = Wiring.empty()
   both = formats("vista surround")
   expect wiring.add_device("m1", room_matrix(16)) and wiring.add_device("m2", room_matrix(16))
@@ -23,8 +23,8 @@ fn two_matrices(rooms: Int, ties: Int) -> Wiring {
     expect wiring.plug("wall{room}", cable("m2.o{room}", "t{room}.in")) is none
   }
 
-  for tie in 1..=ties {
-    expect wiring.plug("tie{tie}", cable("m1.o{tie}", "m2.i{tie}")) is none
+  for trunk in 1..=trunks {
+    expect wiring.plug("trunk{trunk}", cable("m1.o{trunk}", "m2.i{trunk}")) is none
   }
 
   wiring
@@ -43,7 +43,7 @@ fn clash_in(found: Trace) -> Clash? {
 
 test "one cable too few between two matrices is a clash at the first" {
   rooms = each(6, 16)
-  wiring = two_matrices(rooms, ties: rooms - 1)
+  wiring = two_matrices(rooms, trunks: rooms - 1)
   expect together(wiring, own_sources(rooms - 1)) is :working(_)
   expect clash_in(together(wiring, own_sources(rooms))) is some(clash)
     and clash.device == "m1"
@@ -51,15 +51,15 @@ test "one cable too few between two matrices is a clash at the first" {
 }
 
 test "two sources on one TV are a clash at the zone that feeds it" {
-  (rooms, ties) = each((6, 5), (16, 16))
-  wiring = two_matrices(rooms, ties)
-  expect together(wiring, own_sources(ties)) is :working(_)
+  (rooms, trunks) = each((6, 5), (16, 16))
+  wiring = two_matrices(rooms, trunks)
+  expect together(wiring, own_sources(trunks)) is :working(_)
   expect clash_in(together(wiring, [watching("s1", "t1"), watching("s2", "t1")]))
     == Clash { device: "m2", zone: "o1", inputs: ("i1", "i2") }
 }
 
 test "a TV can't show a source of its own and one from the matrices" {
-  var wiring = two_matrices(rooms: 16, ties: 16)
+  var wiring = two_matrices(rooms: 16, trunks: 16)
   _ = wiring.replace_device("t9", Device { ..wiring.devices["t9"], inputs: ports("in side") })
   expect wiring.add_device("console", wiring.devices["s1"])
   expect wiring.plug("games", cable("console.out", "t9.side")) is none
@@ -68,7 +68,7 @@ test "a TV can't show a source of its own and one from the matrices" {
 }
 
 test "two TVs in one zone can't show two sources" {
-  var wiring = two_matrices(rooms: 16, ties: 16)
+  var wiring = two_matrices(rooms: 16, trunks: 16)
   zones = List.filled_by(14, it => (Name("o{it + 1}"), zone("o{it + 1}")))
     + [(Name("bar"), zone("o15 o16"))]
   expect wiring.replace_device("m2", zoned(room_matrix(16), zones)).is_empty()
@@ -77,7 +77,7 @@ test "two TVs in one zone can't show two sources" {
 }
 
 test "the cables between two matrices aren't too few if a source has a way round them" {
-  var wiring = two_matrices(rooms: 6, ties: 5)
+  var wiring = two_matrices(rooms: 6, trunks: 5)
   _ = wiring.replace_device("s6", Device { ..wiring.devices["s6"], outputs: ports("out spare") })
   for name in ["near", "far"] { expect wiring.add_device(name, samples.switch("vista")) }
   for (from, to) in [("s6.spare", "near.in"), ("near.out", "far.in"), ("far.out", "m2.i6")] {
@@ -120,8 +120,8 @@ test "too few cables and two sources on one TV are always named, and nothing els
   wishes += List.filled_by(rng.below(3), _ => (1 + rng.below(rooms), 1 + rng.below(rooms)))
   rng.shuffle(edit wishes)
   sources = Set.of(wishes.map(it => it.0)).size
-  ties = if rng.below(2) == 0 { max(sources - rng.below(2), 1) } else { 1 + rng.below(16) }
-  wiring = varied(edit rng, two_matrices(rooms, ties), rooms)
+  trunks = if rng.below(2) == 0 { max(sources - rng.below(2), 1) } else { 1 + rng.below(16) }
+  wiring = varied(edit rng, two_matrices(rooms, trunks), rooms)
 
   kinds = ["vista", "surround"].first_items(1 + rng.below(2))
   var all = wishes.map(((source, room)) => {
@@ -134,10 +134,10 @@ test "too few cables and two sources on one TV are always named, and nothing els
 
   found = together(wiring, all)
   contested = wishes.filter(wish => wishes.any(it => it.1 == wish.1 and it.0 != wish.0))
-  if sources > ties {
+  if sources > trunks {
     expect clash_in(found) is some(clash)
       and clash.device == "m1"
-      and (any tie in 1..=ties { clash.zone == "o{tie}" })
+      and (any trunk in 1..=trunks { clash.zone == "o{trunk}" })
       and clash.inputs.0 != clash.inputs.1
       and [clash.inputs.0, clash.inputs.1].all(port => wishes.any(it => port == "i{it.0}"))
   } else if contested.is_empty() {
@@ -168,7 +168,7 @@ test "an activity is broken when it becomes too complex, and not again when it's
   var house =
     ["m1", "m2"].map(name => add_device(name, Device { ..room_matrix(16), passes: vista }))
   for it in 1..=16 {
-    house.push(connect("tie{it}", "m1.o{it}", "m2.i{it}", "vista"))
+    house.push(connect("trunk{it}", "m1.o{it}", "m2.i{it}", "vista"))
   }
 
   for room in 1..=16 {

@@ -18,16 +18,16 @@ fn Budget.spend(edit self, steps: Int) {
 // The wiring, with what every search needs to know about each device.
 pub type Network {
   pub readonly wiring: read Wiring,
-  leaving: Map<Name, List<Name>>,   // the names of the cables that leave it
-  entering: Map<Name, List<Name>>,  // and of those that enter it
+  pub readonly leaving: Map<Name, List<Name>>,   // the names of the cables that leave it
+  pub readonly entering: Map<Name, List<Name>>,  // and of those that enter it
 
-  feeders: Map<Name, Selection>,      // the selection that feeds each cable
-  feeds: Map<Selection, List<Name>>,  // and the cables that each selection feeds, if there are any
+  pub readonly feeders: Map<Name, Selection>,      // the selection that feeds each cable
+  pub readonly feeds: Map<Selection, List<Name>>,  // and the cables of each that feeds any
 
   // The devices that cables lead to from it, and from which they lead to it, whatever they carry.
   // Both include the device itself.
-  downstream: Map<Name, Set<Name>>,
-  upstream: Map<Name, Set<Name>>,
+  pub readonly downstream: Map<Name, Set<Name>>,
+  pub readonly upstream: Map<Name, Set<Name>>,
 }
 
 pub fn Network.new(wiring: Wiring) -> Network {
@@ -75,41 +75,6 @@ pub fn Network.selection_after(self, route: [Link], index: Int) -> Selection {
   @feeders[next.cable]
 }
 
-// The selections of one device that feed cables to another.
-pub fn Network.selections_between(self, from: Name, to: Name) -> Set<Selection> {
-  cables = @leaving[from].filter(name => @wiring.cables[name].to.device == to)
-  Set.of(cables.map(name => @feeders[name]))
-}
-
-// A tie line joins two devices that have zones. Another selection feeds a cable that's just like
-// it.
-pub fn Network.is_tie_line(self, name: Name) -> Bool {
-  cable = @wiring.cables[name]
-  not @wiring.devices[cable.from.device].zones().is_empty()
-    and not @wiring.devices[cable.to.device].zones().is_empty()
-    and @leaving[cable.from.device].any(other => {
-      twin = @wiring.cables[other]
-      twin.to.device == cable.to.device
-        and @feeders[other] != @feeders[name]
-        and twin.carries == cable.carries
-    })
-}
-
-pub fn Network.feeds_a_tie_line(self, selection: Selection) -> Bool {
-  @feeds.get(selection) is some(cables) and cables.any(name => @is_tie_line(name))
-}
-
-// Whether signals from two sources could reach one input. One would have to come through the
-// other's source.
-pub fn Network.may_run_together(self, a: Name, b: Name) -> Bool {
-  a == b or @may_go_through(a, b) or @may_go_through(b, a)
-}
-
-fn Network.may_go_through(self, source: Name, name: Name) -> Bool {
-  device = @wiring.devices[name]
-  @downstream[source].has(name) and not (device.passes.is_empty() and device.converts.is_empty())
-}
-
 // The inputs that are left to a selection. One that isn't in `Limits` has all that it can select.
 pub type Limit = only(Name) | any_but(List<Name>)
 pub type Limits = Map<Selection, Limit>
@@ -127,7 +92,8 @@ pub fn Network.ways_to_settle(self, clash: Clash, limits: Limits) -> List<Limit>
   device = @wiring.devices[clash.device]
   wired = @entering[clash.device].map(name => @wiring.cables[name].to.port)
 
-  // This order settles ties, and has to stay as it was before there were zones.
+  // This order decides between settings that are equally good, and has to stay as it was before
+  // there were zones.
   if device.zones().is_empty() { return wired.map(port => Limit.only(port)) }
 
   // A matrix has many inputs, and one zone often does as well as the next. Trying each input on

@@ -1,9 +1,9 @@
-import ./activity { AtDevice, ConversionAtDevice, FormatAtDevice, InputAtZone }
+import ./activity { AtDevice, Clash, ConversionAtDevice, FormatAtDevice, InputAtZone, Link }
 import ./samples {
   cable, converter, disc_and_box, formats, matrix, movie, ports, receiver, signal, theater,
   three_rooms, trace_in, watching, zone, zoned,
 }
-import ./wiring { Cable, Device }
+import ./wiring { Cable, Device, Wiring }
 
 fn blocked_by(faults: [Fault]) -> Trace { :blocked(Blocked { faults: copy faults }) }
 fn only(wanted: Signal) -> Activity { Activity { signals: [wanted] } }

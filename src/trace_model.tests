@@ -563,16 +563,16 @@ fn check_culprit(wiring: Wiring, wanted: Activity, clash: Clash) {
 
   expect culprits.is_empty()
     or culprits.has(Selection { device: clash.device, zone: clash.zone })
-    or culprits.any(it => it.device != clash.device and feeds_one_of_two_ties(wiring, it))
+    or culprits.any(it => it.device != clash.device and feeds_a_trunk(wiring, it))
 }
 
-fn feeds_one_of_two_ties(wiring: Wiring, selection: Selection) -> Bool {
-  ties = wiring.cables.values().filter(cable => {
+fn feeds_a_trunk(wiring: Wiring, selection: Selection) -> Bool {
+  trunks = wiring.cables.values().filter(cable => {
     cable.from.device == selection.device
       and [cable.from, cable.to].all(end => not wiring.devices[end.device].zones().is_empty())
   })
 
-  ties.any(own => ties.any(other => {
+  trunks.any(own => trunks.any(other => {
     selection_of(wiring, own.from) == selection
       and selection_of(wiring, other.from) != selection
       and (own.to.device, own.carries) == (other.to.device, other.carries)
@@ -660,7 +660,7 @@ test "counting only finds a clash if no setting delivers all the signals" (seed:
     .filter(signal => faults_in(wiring, [signal]).is_empty())
   for signals in sound.chunks(4) {
     routes = signals.filter_map(signal => network.sound_route(signal, Map(), edit budget))
-    if bottleneck.plain_clash(network, signals, routes, edit budget) is not none {
+    if bottleneck.counted_clash(network, signals, routes, edit budget) is not none {
       expect not settings.any(inputs => signals.all(signal => flows(wiring, signal, inputs)))
     }
   }
