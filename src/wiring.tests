@@ -34,6 +34,14 @@ test "an input and an output may share a name" {
   expect wiring.plug("far", cable("extender.hdmi", "tv.in2")) is none
 }
 
+test "removing a device lists its cables" {
+  var wiring = theater()
+  expect wiring.remove_device("tv").keys() == ["long"]
+  expect wiring.cables.keys() == ["short"] and not wiring.devices.has("tv")
+}
+
+// ## Replacing a device
+
 test "a replacement takes cables in other ports with the same connector, and lists the rest" {
   var wiring = theater()
   expect wiring.plug("fiber", cable("console.digital", "amp.in3")) is none
@@ -123,12 +131,6 @@ test "a cable that's listed for an output in another zone is unmatched" {
   expect wiring.replace_device("amp", amp, listed(outputs: "out:a2")).is_empty()
   expect wiring.replace_device("amp", amp, listed(outputs: each("a2:b", "a2:main")))
     == Map.of_pairs([("long", cable("amp.a2", "tv.in1"))])
-}
-
-test "removing a device lists its cables" {
-  var wiring = theater()
-  expect wiring.remove_device("tv").keys() == ["long"]
-  expect wiring.cables.keys() == ["short"] and not wiring.devices.has("tv")
 }
 
 type Connector = hdmi | optical | coax
