@@ -2,10 +2,6 @@
 // of the old ports that the replacement's `ports` name.
 part of wiring
 
-fn Cable.port_at(self, device: Name) -> Name {
-  if @from.device == device { @from.port } else { @to.port }
-}
-
 // The port of a new device that stands for each port of the old one, on one side. No device has
 // more than 64 to give.
 pub type NewPorts = Map<Name, Name>
@@ -14,6 +10,99 @@ pub type NewPorts = Map<Name, Name>
 
 pub data ListedPorts { inputs: NewPorts = Map(), outputs: NewPorts = Map() }
 pub ListedPorts is Json { omits_defaults = true }
+
+// Puts `device` in place of the one that has this name, and returns the cables that it has no port
+// for. A listed cable goes to the port that's named for it, or nowhere. Any other stays in the port
+// of the same name if that's left and suits it, and the rest share what's left then. None moves to
+// another zone.
+pub fn Wiring.replace_device(
+  edit self,
+  name: Name,
+  device: Device,
+  listed: ListedPorts = ListedPorts {},
+) -> Map<Name, Cable> {
+  require @devices.has(name)
+  claim identical(@devices.get(name), some(device))
+  claim every other: Name {
+    other == name or identical(@devices.get(other), (old @devices).get(other))
+  }
+
+  // Every cable is either still plugged in between the same devices, or returned, and never both.
+  claim every cable_name, was in old @cables {
+    if @cables.get(cable_name) is some(now) {
+      is_same_but_at(name, was, now) and not result.has(cable_name)
+    } else {
+      identical(result.get(cable_name), some(was))
+    }
+  }
+
+  // Only its own cables are returned, and no cable appears from nowhere.
+  claim every cable_name, cable in result { (old @cables).has(cable_name) and cable.touches(name) }
+  claim every cable_name, _ in @cables { (old @cables).has(cable_name) }
+
+  // A cable in a listed port is in the port that's named for it, or in none.
+  claim every cable_name, was in old @cables {
+    if listed.port_for(name, was) is some(port) and @cables.get(cable_name) is some(now) {
+      now.port_at(name) == port
+    }
+  }
+
+  // It's there if the connector and the zone allow, whatever other cable wanted that port.
+  claim every cable_name, was in old @cables {
+    if device.moved_as_listed((old @devices)[name], name, listed, was) is some(moved) {
+      identical(@cables.get(cable_name), some(moved))
+    }
+  }
+
+  // Any other that still fits where it was isn't moved, unless one of those is now in its port.
+  claim every cable_name, was in old @cables {
+    if fits(@devices, was) and listed.port_for(name, was) is none {
+      identical(@cables.get(cable_name), some(was)) or any other_name, other in old @cables {
+        listed.port_for(name, other) is not none
+          and @cables.get(other_name) is some(now)
+          and now.shares_a_port(was)
+      }
+    }
+  }
+
+  // A caller can tell beforehand which cables it will disturb.
+  claim every cable_name, was in old @cables {
+    (old self).loosened_by(name, device, listed).has(cable_name)
+      or identical(@cables.get(cable_name), some(was))
+  }
+
+  // A cable that's moved to another output stays in its zone.
+  claim every cable_name, was in old @cables {
+    if @cables.get(cable_name) is some(now) and now.from != was.from {
+      device.zone_of(now.from.port) == (old @devices)[name].zone_of(was.from.port)
+    }
+  }
+
+  // A cable is only returned if the new device is left with no port that it may go in.
+  claim every cable_name, cable in result {
+    every port in device.ports_for((old @devices)[name], name, cable) {
+      (listed.port_for(name, cable) is some(named) and named != port)
+        or not @has_room_for(cable_name, cable.in_port(name, port))
+    }
+  }
+
+  (earlier, loose) = @swap_and_move_listed(name, device, listed)
+  unlisted = loose.filter((_, cable) => listed.port_for(name, cable) is none)
+  @reseat_all(unlisted, name, earlier, device)
+
+  // For the last claim: each unlisted cable that's left out has had its turn at the free ports.
+  prove every each, cable in loose {
+    if listed.port_for(name, cable) is none { identical(unlisted.get(each), some(cable)) }
+  }
+
+  loose.filter((cable_name, _) => not @cables.has(cable_name))
+}
+
+// ## Where one cable can go
+
+fn Cable.port_at(self, device: Name) -> Name {
+  if @from.device == device { @from.port } else { @to.port }
+}
 
 // The new port that's named for a cable, if it's in a listed port of `device`.
 fn ListedPorts.port_for(self, device: Name, cable: Cable) -> Name? {
@@ -48,7 +137,7 @@ fn Device.ports_for(self, earlier: Device, name: Name, cable: Cable) -> List<Nam
 }
 
 // A listed cable of `earlier` in the port that's named for it, unless it can't move there.
-fn Device.listed_place(
+fn Device.moved_as_listed(
   self,
   earlier: Device,
   name: Name,
@@ -73,8 +162,17 @@ fn Device.listed_place(
   if @connector_for(name, moved) == earlier.connector_for(name, cable) { moved } else { none }
 }
 
-// A listed cable that has no place doesn't fit the port that's named, if that's in its zone.
-proof fn unplaced_cable_misfits(
+// Whether `now` is the cable `was`, with nothing changed but its port at `device`.
+spec fn is_same_but_at(device: Name, was: Cable, now: Cable) -> Bool {
+  identical(now.carries, was.carries)
+    and now.from.device == was.from.device
+    and now.to.device == was.to.device
+    and (was.from.device == device or now.from == was.from)
+    and (was.to.device == device or now.to == was.to)
+}
+
+// A listed cable that can't move doesn't fit the port that's named, if that's in its zone.
+proof fn unmoved_cable_misfits(
   was: Map<Name, Device>,
   now: Map<Name, Device>,
   name: Name,
@@ -83,7 +181,7 @@ proof fn unplaced_cable_misfits(
 ) {
   require was.has(name), now.has(name), fits(was, cable)
   require every other: Name { other == name or identical(now.get(other), was.get(other)) }
-  claim if now[name].listed_place(was[name], name, listed, cable) is none
+  claim if now[name].moved_as_listed(was[name], name, listed, cable) is none
       and listed.port_for(name, cable) is some(port)
       and (cable.from.device != name
         or now[name].zone_of(port) == was[name].zone_of(cable.from.port)) {
@@ -91,36 +189,38 @@ proof fn unplaced_cable_misfits(
   }
 }
 
-// Where the listed cables would go if `device` took the place of the one called `name`.
-fn Wiring.listed_places(self, name: Name, device: Device, listed: ListedPorts) -> Map<Name, Cable> {
+// ## First the listed cables are moved
+
+// The listed cables as they would be moved, if `device` replaced the one called `name`.
+fn Wiring.listed_moves(self, name: Name, device: Device, listed: ListedPorts) -> Map<Name, Cable> {
   require @devices.has(name)
   claim every each: Name {
     if @cables.get(each) is some(cable) {
-      identical(result.get(each), device.listed_place(@devices[name], name, listed, cable))
+      identical(result.get(each), device.moved_as_listed(@devices[name], name, listed, cable))
     } else {
       not result.has(each)
     }
   }
 
-  claim every each, place in result {
+  claim every each, moved in result {
     @cables.get(each) is some(was)
       and was.touches(name)
-      and is_same_but_at(name, was, place)
-      and listed.port_for(name, was) == place.port_at(name)
-      and device.connector_for(name, place) == @devices[name].connector_for(name, was)
+      and is_same_but_at(name, was, moved)
+      and listed.port_for(name, was) == moved.port_at(name)
+      and device.connector_for(name, moved) == @devices[name].connector_for(name, was)
   }
 
   claim share_no_port(result)
 
   earlier = @devices[name]
-  var places = Map<Name, Cable>()
+  var moves = Map<Name, Cable>()
   for cable_name, cable in @cables {
-    if device.listed_place(earlier, name, listed, cable) is some(moved) {
-      places[cable_name] = moved
+    if device.moved_as_listed(earlier, name, listed, cable) is some(moved) {
+      moves[cable_name] = moved
     }
   }
 
-  places
+  moves
 }
 
 // The cables that would leave their ports in that replacement.
@@ -135,8 +235,8 @@ pub fn Wiring.loosened_by(self, name: Name, device: Device, listed: ListedPorts)
             port != cable.port_at(name)
           } else {
             any _, other in @cables {
-              device.listed_place(was, name, listed, other) is some(place)
-                and place.shares_a_port(cable)
+              device.moved_as_listed(was, name, listed, other) is some(moved)
+                and moved.shares_a_port(cable)
             }
           }))
   }
@@ -145,27 +245,27 @@ pub fn Wiring.loosened_by(self, name: Name, device: Device, listed: ListedPorts)
   claim if @devices.get(name) is some(was) {
     every each, cable in @cables {
       result.has(each) or every other_name, other in @cables {
-        if device.listed_place(was, name, listed, other) is some(place) {
-          other_name == each or not place.shares_a_port(cable)
+        if device.moved_as_listed(was, name, listed, other) is some(moved) {
+          other_name == each or not moved.shares_a_port(cable)
         }
       }
     }
   }
 
   earlier = @devices.get(name) else return Set()
-  places = @listed_places(name, device, listed)
+  moves = @listed_moves(name, device, listed)
   var loose = Set<Name>()
   for cable_name, cable in @cables {
     if not cable.touches(name) { continue }
     must_leave = if listed.port_for(name, cable) is some(port) {
       port != cable.port_at(name)
     } else {
-      places.any((_, other) => other.shares_a_port(cable))
+      moves.any((_, other) => other.shares_a_port(cable))
     }
 
-    prove places.any((_, other) => other.shares_a_port(cable)) == any _, other in @cables {
-      device.listed_place(earlier, name, listed, other) is some(place)
-        and place.shares_a_port(cable)
+    prove moves.any((_, other) => other.shares_a_port(cable)) == any _, other in @cables {
+      device.moved_as_listed(earlier, name, listed, other) is some(moved)
+        and moved.shares_a_port(cable)
     }
 
     if must_leave or earlier.connector_for(name, cable) != device.connector_for(name, cable) {
@@ -176,21 +276,82 @@ pub fn Wiring.loosened_by(self, name: Name, device: Device, listed: ListedPorts)
   // A cable that's listed for its own port is in no other's way, since no port is given twice.
   prove every each, cable in @cables {
     if listed.port_for(name, cable) == cable.port_at(name) {
-      every other_name, place in places { other_name == each or not place.shares_a_port(cable) }
+      every other_name, moved in moves { other_name == each or not moved.shares_a_port(cable) }
     }
   }
 
   loose
 }
 
-// Whether `now` is the cable `was`, with nothing changed but its port at `device`.
-spec fn is_same_but_at(device: Name, was: Cable, now: Cable) -> Bool {
-  identical(now.carries, was.carries)
-    and now.from.device == was.from.device
-    and now.to.device == was.to.device
-    and (was.from.device == device or now.from == was.from)
-    and (was.to.device == device or now.to == was.to)
+// Changes the device, and plugs in the listed cables that can move. Returns the old device, and
+// every cable that was loosened, as it was.
+fn Wiring.swap_and_move_listed(
+  edit self,
+  name: Name,
+  device: Device,
+  listed: ListedPorts,
+) -> (Device, Map<Name, Cable>) {
+  proved require @devices.has(name)
+  claim identical(some(result.0), (old @devices).get(name))
+  claim identical(@devices.get(name), some(device))
+  claim every other: Name {
+    other == name or identical(@devices.get(other), (old @devices).get(other))
+  }
+
+  claim every each: Name {
+    if (old self).loosened_by(name, device, listed).has(each) {
+      identical(result.1.get(each), (old @cables).get(each))
+    } else {
+      not result.1.has(each)
+    }
+  }
+
+  claim every each: Name {
+    if (old @cables).get(each) is some(was)
+        and device.moved_as_listed(result.0, name, listed, was) is some(moved) {
+      identical(@cables.get(each), some(moved))
+    } else if result.1.has(each) {
+      not @cables.has(each)
+    } else {
+      identical(@cables.get(each), (old @cables).get(each))
+    }
+  }
+
+  // An unlisted cable that fits where it was only leaves to make way for a listed one.
+  claim every each, was in old @cables {
+    if result.1.has(each) and fits(@devices, was) and listed.port_for(name, was) is none {
+      any _, other in old @cables {
+        device.moved_as_listed(result.0, name, listed, other) is some(moved)
+          and moved.shares_a_port(was)
+      }
+    }
+  }
+
+  // A listed cable is only left out if it doesn't fit the port that's named, or may not go there.
+  claim every each, was in result.1 {
+    if not @cables.has(each)
+        and listed.port_for(name, was) is some(port)
+        and device.ports_for(result.0, name, was).has(port) {
+      not fits(@devices, was.in_port(name, port))
+    }
+  } by {
+    unmoved_cable_misfits(old @devices, @devices, name, listed, was)
+  }
+
+  moves = @listed_moves(name, device, listed)
+  loosened = @loosened_by(name, device, listed)
+  (earlier, loose) = @swap_device(name, device, loosened)
+
+  // The cables that are left are as they were, so `loosened_by` has made the room that's needed.
+  prove every each, cable in @cables {
+    not loosened.has(each) and identical((old @cables).get(each), some(cable))
+  }
+
+  @plug_all(moves)
+  (earlier, loose)
 }
+
+// ## Then the others take what's left
 
 // Plugs a loose cable into the first port of `device` that's free and suits it, if there is one.
 fn Wiring.reseat(edit self, name: Name, cable: Cable, device: Name, ports: [Name]) -> Bool {
@@ -270,136 +431,4 @@ fn Wiring.reseat_all(
 
     _ = @reseat(cable_name, cable, name, device.ports_for(earlier, name, cable))
   }
-}
-
-// Puts `device` in place of the one that has this name, and returns the cables that it has no port
-// for. A listed cable goes to the port that's named for it, or nowhere. Any other stays in the port
-// of the same name if that's left and suits it, and the rest share what's left then. None moves to
-// another zone.
-pub fn Wiring.replace_device(
-  edit self,
-  name: Name,
-  device: Device,
-  listed: ListedPorts = ListedPorts {},
-) -> Map<Name, Cable> {
-  require @devices.has(name)
-  claim identical(@devices.get(name), some(device))
-  claim every other: Name {
-    other == name or identical(@devices.get(other), (old @devices).get(other))
-  }
-
-  // Every cable is either still plugged in between the same devices, or returned, and never both.
-  claim every cable_name, was in old @cables {
-    if @cables.get(cable_name) is some(now) {
-      is_same_but_at(name, was, now) and not result.has(cable_name)
-    } else {
-      identical(result.get(cable_name), some(was))
-    }
-  }
-
-  // Only its own cables are returned, and no cable appears from nowhere.
-  claim every cable_name, cable in result { (old @cables).has(cable_name) and cable.touches(name) }
-  claim every cable_name, _ in @cables { (old @cables).has(cable_name) }
-
-  // A cable in a listed port is in the port that's named for it, or in none.
-  claim every cable_name, was in old @cables {
-    if listed.port_for(name, was) is some(port) and @cables.get(cable_name) is some(now) {
-      now.port_at(name) == port
-    }
-  }
-
-  // It's there if the connector and the zone allow, whatever other cable wanted that port.
-  claim every cable_name, was in old @cables {
-    if device.listed_place((old @devices)[name], name, listed, was) is some(place) {
-      identical(@cables.get(cable_name), some(place))
-    }
-  }
-
-  // Any other that still fits where it was isn't moved, unless one of those is now in its port.
-  claim every cable_name, was in old @cables {
-    if fits(@devices, was) and listed.port_for(name, was) is none {
-      identical(@cables.get(cable_name), some(was)) or any other_name, other in old @cables {
-        listed.port_for(name, other) is not none
-          and @cables.get(other_name) is some(now)
-          and now.shares_a_port(was)
-      }
-    }
-  }
-
-  // A caller can tell beforehand which cables it will disturb.
-  claim every cable_name, was in old @cables {
-    (old self).loosened_by(name, device, listed).has(cable_name)
-      or identical(@cables.get(cable_name), some(was))
-  }
-
-  // A cable that's moved to another output stays in its zone.
-  claim every cable_name, was in old @cables {
-    if @cables.get(cable_name) is some(now) and now.from != was.from {
-      device.zone_of(now.from.port) == (old @devices)[name].zone_of(was.from.port)
-    }
-  }
-
-  // A cable is only returned if the new device is left with no port that it may go in.
-  claim every cable_name, cable in result {
-    every port in device.ports_for((old @devices)[name], name, cable) {
-      (listed.port_for(name, cable) is some(named) and named != port)
-        or not @has_room_for(cable_name, cable.in_port(name, port))
-    }
-  }
-
-  places = @listed_places(name, device, listed)
-  loosened = @loosened_by(name, device, listed)
-  (earlier, loose) = @swap_device(name, device, loosened)
-  prove every _, place in places { fits(@devices, place) }
-  prove every each, cable in @cables {
-    not loosened.has(each) and identical((old @cables).get(each), some(cable))
-  }
-
-  prove every each, place in places {
-    (old @cables).get(each) is some(was)
-      and identical(device.listed_place(earlier, name, listed, was), some(place))
-  }
-
-  prove every each, cable in @cables {
-    every other, place in places { other == each or not place.shares_a_port(cable) }
-  }
-
-  @plug_all(places)
-  unlisted = loose.filter((_, cable) => listed.port_for(name, cable) is none)
-  @reseat_all(unlisted, name, earlier, device)
-  prove every each: Name {
-    if (old @cables).get(each) is some(was) {
-      if listed.port_for(name, was) is none and loosened.has(each) {
-        identical(unlisted.get(each), some(was))
-      } else {
-        not unlisted.has(each)
-      }
-    } else {
-      not unlisted.has(each) and not places.has(each) and not loose.has(each)
-    }
-  }
-
-  prove every each: Name {
-    if not unlisted.has(each) {
-      if places.has(each) {
-        identical(@cables.get(each), places.get(each))
-      } else if loosened.has(each) {
-        not @cables.has(each)
-      } else {
-        identical(@cables.get(each), (old @cables).get(each))
-      }
-    }
-  }
-
-  prove every _, cable in old @cables {
-    if device.listed_place(earlier, name, listed, cable) is none
-        and listed.port_for(name, cable) is some(port)
-        and device.ports_for(earlier, name, cable).has(port) {
-      not fits(@devices, cable.in_port(name, port))
-    }
-  } by {
-    unplaced_cable_misfits(old @devices, @devices, name, listed, cable)
-  }
-
-  loose.filter((cable_name, _) => not @cables.has(cable_name))
 }
