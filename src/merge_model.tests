@@ -63,7 +63,7 @@ fn Model.set_aside(edit self, proposal: Edit) -> Int {
   @last_id
 }
 
-fn Model.list(edit self, edit applied: Applied, name: Name, cable: Cable) {
+fn Model.report_unplugged(edit self, edit applied: Applied, name: Name, cable: Cable) {
   alternative = @set_aside(:connect(NamedCable { name, cable }))
   applied.unplugged.push(Unplugged { name, cable, alternative })
 }
@@ -131,7 +131,7 @@ fn Model.ports_had(self, device: Name, then: Cables) -> Map<Name, Name> {
 // Cables take their ports in these rounds.
 type Round = listed | same_name | first_free
 
-// After the device `was` has changed or gone, finds each of its cables a port, or else lists it.
+// After the device `was` has changed or gone, finds each of its cables a port, or else unplugs it.
 fn Model.refit(edit self, edit applied: Applied, name: Name, was: Device, meant: Map<Name, Name>) {
   own = @cables.filter((_, cable) => cable.from.device == name or cable.to.device == name)
   device = @devices.get(name) else Device {}
@@ -160,7 +160,7 @@ fn Model.refit(edit self, edit applied: Applied, name: Name, was: Device, meant:
   @cables.retain((cable_name, cable) => not own.has(cable_name) or placed.get(cable_name) == cable)
   for cable_name, cable in applied.moved { @cables[cable_name] = cable }
   for cable_name, cable in own {
-    if not placed.has(cable_name) { @list(edit applied, cable_name, cable) }
+    if not placed.has(cable_name) { @report_unplugged(edit applied, cable_name, cable) }
   }
 }
 
@@ -198,7 +198,9 @@ fn Model.force(edit self, proposal: Edit, seen: Cables, is_accepted: Bool) -> Ap
       if not @suits(it.cable) { return none }
       if is_accepted {
         for name, cable in copy @cables {
-          if name == it.name or competes(cable, it.cable) { @list(edit applied, name, cable) }
+          if name == it.name or competes(cable, it.cable) {
+            @report_unplugged(edit applied, name, cable)
+          }
         }
 
         @cables.retain((_, cable) => not competes(cable, it.cable))

@@ -1,5 +1,5 @@
 // A plan, and how a change is merged into it.
-part plan_rules
+part plan_rules, ports_rules
 
 import server/store
 import ./activity { Activity, AtDevice }
@@ -127,7 +127,7 @@ pub fn Plan.merge(edit self, change: Change) -> Merged {
     invariant settles_only_chosen(before, self, change, accepted)
     invariant makes_what_it_reports(before, self, change, accepted)
     invariant loses_no_cable(before, self, change, accepted)
-    invariant holds_listed_cables(self, accepted)
+    invariant holds_unplugged_cables(self, accepted)
     invariant heeds_listed_ports(before, self, change, accepted)
     invariant sees_base(before, change, accepted, seen)
     invariant heeds_held_devices(before, change, accepted, held_devices)
@@ -160,7 +160,7 @@ pub fn Plan.merge(edit self, change: Change) -> Merged {
     invariant holds_the_rest(self, change, outcomes)
     invariant makes_what_it_reports(before, self, change, accepted + outcomes)
     invariant loses_no_cable(before, self, change, accepted + outcomes)
-    invariant holds_listed_cables(self, accepted + outcomes)
+    invariant holds_unplugged_cables(self, accepted + outcomes)
     invariant heeds_listed_ports(before, self, change, accepted + outcomes)
     invariant sees_base(before, change, accepted + outcomes, seen)
     invariant heeds_held_devices(before, change, accepted + outcomes, held_devices)
@@ -214,8 +214,13 @@ fn Plan.make_or_hold(
   claim keeps_alternatives(old self, self)
   claim is_made(result) or (result is :held(held) and @holds(held.alternative, proposal))
   claim is_true_outcome(old self, self, proposal, result)
-  claim lists_own_cables(old self, self, proposal, result)
-  claim follows_sight(old self, self, proposal, old seen, result)
+  claim reports_unplugged(old self, self, proposal, result)
+  claim if (old seen).places_for(proposal, old @wiring) is some(places) {
+    follows_places(old self, self, proposal, places, result)
+  } else {
+    not is_made(result)
+  }
+
   claim keeps_sight(old seen, seen, if_made(proposal, result))
   claim avoids(held_devices, proposal, result)
   claim if result is :held(held) and old seen is :earlier(wiring) {
@@ -250,7 +255,7 @@ fn Plan.accept(edit self, id: Int, base: Size, held_devices: HeldDevices) -> Out
   proved require base < @revision
   claim is_same_merge(old self, self) and keeps_unseen(old self, self, base)
   claim is_true_outcome(old self, self, (old @alternatives).get(id)?.proposal, result)
-  claim lists_own_cables(old self, self, (old @alternatives).get(id)?.proposal, result)
+  claim reports_unplugged(old self, self, (old @alternatives).get(id)?.proposal, result)
   claim if (old @alternatives).get(id) is some(it) {
     follows_places(old self, self, it.proposal, it.places, result)
   }
@@ -286,7 +291,7 @@ fn Plan.accept(edit self, id: Int, base: Size, held_devices: HeldDevices) -> Out
   }
 
   prove if outcome is :applied(applied) {
-    every listed in applied.unplugged { listed.alternative != id }
+    every unplugged in applied.unplugged { unplugged.alternative != id }
   }
 
   spec made = self
@@ -332,7 +337,7 @@ type Attempt = made(Applied) | refused(Reason)
 
 spec fn is_true_attempt(was: Plan, now: Plan, proposal: Edit, attempt: Attempt) -> Bool {
   if attempt is :made(applied) {
-    applies(was, now, proposal) and lists_own_cables(was, now, proposal, :applied(applied))
+    applies(was, now, proposal) and reports_unplugged(was, now, proposal, :applied(applied))
   } else {
     has_same_contents(was, now)
   }
@@ -342,7 +347,9 @@ fn Plan.make(edit self, proposal: Edit, base: Size) -> Attempt {
   claim is_same_merge(old self, self) and keeps_unseen(old self, self, base)
   claim keeps_alternatives(old self, self)
   claim is_true_attempt(old self, self, proposal, result)
-  claim if result is :made(applied) { follows_ports(old self, self, proposal, :applied(applied)) }
+  claim if result is :made(applied) {
+    follows_places(old self, self, proposal, Places {}, :applied(applied))
+  }
 
   if @would_disturb_unseen(proposal, base) { return :refused(:changed_since_base) }
   match proposal {
@@ -374,7 +381,10 @@ fn Plan.make_over_rivals(edit self, proposal: Edit, base: Size) -> Attempt {
   claim is_same_merge(old self, self) and keeps_unseen(old self, self, base)
   claim keeps_alternatives(old self, self)
   claim is_true_attempt(old self, self, proposal, result)
-  claim if result is :made(applied) { follows_ports(old self, self, proposal, :applied(applied)) }
+  claim if result is :made(applied) {
+    follows_places(old self, self, proposal, Places {}, :applied(applied))
+  }
+
   claim if result is :made(applied) { keeps_rival(old self, self, :applied(applied)) }
 
   match proposal {
@@ -390,7 +400,10 @@ fn Plan.overwrite(edit self, proposal: Edit, base: Size) -> Attempt {
   claim is_same_merge(old self, self) and keeps_unseen(old self, self, base)
   claim keeps_alternatives(old self, self)
   claim is_true_attempt(old self, self, proposal, result)
-  claim if result is :made(applied) { follows_ports(old self, self, proposal, :applied(applied)) }
+  claim if result is :made(applied) {
+    follows_places(old self, self, proposal, Places {}, :applied(applied))
+  }
+
   claim if result is :made(applied) { keeps_rival(old self, self, :applied(applied)) }
 
   rival = @overwritten_by(proposal) else return @make(proposal, base)
@@ -430,7 +443,13 @@ fn Plan.displace(edit self, name: Name, cable: Cable, base: Size) -> Attempt {
 fn Plan.replace_device(edit self, replacement: Replacement) -> Applied {
   claim accounts_for_cables(old self, self, :device(replacement.name), result)
   claim @holds_cables(result.unplugged)
-  claim follows_ports(old self, self, Edit.replace_device(replacement), :applied(result))
+  claim follows_places(
+    old self,
+    self,
+    Edit.replace_device(replacement),
+    Places {},
+    :applied(result),
+  )
 
   Replacement { name, device, .. } = replacement
   listed = replacement.listed()
@@ -445,7 +464,7 @@ fn Plan.hold_cables(edit self, cables: Map<Name, Cable>, reason: Reason) -> List
   claim is_same_merge(old self, self) and keeps_alternatives(old self, self)
   claim identical(@wiring, old @wiring) and identical(@activities, old @activities)
   claim every name, cable in cables {
-    any listed in result { listed.name == name and identical(listed.cable, cable) }
+    any it in result { it.name == name and identical(it.cable, cable) }
   }
 
   claim @holds_cables(result)

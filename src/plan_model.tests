@@ -46,8 +46,8 @@ fn check_merge(missed: [Plan], after: Plan, proposal: Edit, outcome: Outcome) {
   for name, cable in before.wiring.cables {
     if after.wiring.cables.has(name) or proposal == samples.disconnect(name) { continue }
     expect outcome is :applied(applied)
-      and applied.unplugged.first_where(it => it.name == name) is some(listed)
-      and after.alternatives[listed.alternative].proposal == :connect(NamedCable { name, cable })
+      and applied.unplugged.first_where(it => it.name == name) is some(unplugged)
+      and after.alternatives[unplugged.alternative].proposal == :connect(NamedCable { name, cable })
   }
 }
 

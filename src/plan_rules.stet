@@ -1,7 +1,8 @@
 // The terms in which a merge's claims are stated. None of this runs.
 part of plan
 
-// All that's claimed of a merge and its outcomes. The sections below define each part.
+// All that's claimed of a merge and its outcomes. The sections below define each part, apart
+// from `heeds_listed_ports`, which is in ports_rules.stet.
 pub spec fn is_faithful_merge(
   was: Plan,
   now: Plan,
@@ -18,7 +19,7 @@ pub spec fn is_faithful_merge(
     and settles_only_chosen(was, now, change, accepted)
     and makes_what_it_reports(was, now, change, accepted + edited)
     and loses_no_cable(was, now, change, accepted + edited)
-    and holds_listed_cables(now, accepted + edited)
+    and holds_unplugged_cables(now, accepted + edited)
     and heeds_listed_ports(was, now, change, accepted + edited)
     and lays_none_to_held_devices(was, change, accepted + edited)
     and loses_no_rival(was, now, change, accepted + edited)
@@ -288,35 +289,35 @@ spec fn Plan.still_has(self, name: Name, cable: Cable) -> Bool {
   @wiring.cables.get(name) is some(now) and is_same_run(cable, now)
 }
 
-// Whether each cable of `was` is still plugged in, or else is listed as unplugged, unless the edit
-// is about that very cable.
+// Whether each cable of `was` is still plugged in, or else is reported as unplugged, unless the
+// edit is about that very cable.
 spec fn accounts_for_cables(was: Plan, now: Plan, subject: Subject, applied: Applied) -> Bool {
   every name, cable in was.wiring.cables {
     subject == :cable(name)
       or now.still_has(name, cable)
-      or any listed in applied.unplugged { listed.name == name and identical(listed.cable, cable) }
+      or any it in applied.unplugged { it.name == name and identical(it.cable, cable) }
   }
 }
 
-// Whether each listed cable is an alternative of this revision, so that it can be put back.
+// Whether each unplugged cable is an alternative of this revision, so that it can be put back.
 spec fn Plan.holds_cables(self, unplugged: [Unplugged]) -> Bool {
-  every listed in unplugged {
-    @alternatives.get(listed.alternative) is some(alternative)
+  every it in unplugged {
+    @alternatives.get(it.alternative) is some(alternative)
       and alternative.revision == @revision
       and alternative.proposal is :connect(kept)
-      and kept.name == listed.name
-      and identical(kept.cable, listed.cable)
+      and kept.name == it.name
+      and identical(kept.cable, it.cable)
   }
 }
 
-spec fn holds_listed_cables(now: Plan, outcomes: [Outcome]) -> Bool {
+spec fn holds_unplugged_cables(now: Plan, outcomes: [Outcome]) -> Bool {
   every outcome in outcomes {
     if outcome is :applied(applied) { now.holds_cables(applied.unplugged) }
   }
 }
 
-// Whether one step lists each cable that it takes out, and keeps it as an alternative.
-spec fn lists_own_cables(was: Plan, now: Plan, asked: Edit?, outcome: Outcome) -> Bool {
+// Whether one step reports each cable that it takes out, and keeps it as an alternative.
+spec fn reports_unplugged(was: Plan, now: Plan, asked: Edit?, outcome: Outcome) -> Bool {
   if outcome is :applied(applied) {
     asked is some(proposal)
       and accounts_for_cables(was, now, subject_of(proposal), applied)
@@ -327,7 +328,7 @@ spec fn lists_own_cables(was: Plan, now: Plan, asked: Edit?, outcome: Outcome) -
   }
 }
 
-// Whether the cable is still plugged in, or a step from `first` on named it or lists it.
+// Whether the cable is still plugged in, or a step from `first` on named it or unplugged it.
 spec fn is_accounted_for(
   was: Plan,
   now: Plan,
@@ -341,9 +342,8 @@ spec fn is_accounted_for(
     step >= first
       and outcome is :applied(applied)
       and asked_at(was, change, step) is some(later)
-      and (subject_of(later) == :cable(name) or any listed in applied.unplugged {
-        listed.name == name and is_same_run(cable, listed.cable)
-      })
+      and (subject_of(later) == :cable(name)
+        or any it in applied.unplugged { it.name == name and is_same_run(cable, it.cable) })
   }
 }
 
@@ -367,326 +367,9 @@ proof fn one_more_listing(
   outcomes: [Outcome],
   outcome: Outcome,
 ) {
-  require lists_own_cables(then, now, asked_at(was, change, outcomes.size), outcome)
+  require reports_unplugged(then, now, asked_at(was, change, outcomes.size), outcome)
   require loses_no_cable(was, then, change, outcomes)
   claim loses_no_cable(was, now, change, outcomes + [outcome])
-}
-
-// ## A replacement's ports
-
-// The cable in the port that's named for it, if the replacement lists the one that it's in. This is
-// apart from the wiring's own lookup, which it checks.
-spec fn named_place(replacement: Replacement, cable: Cable) -> Cable? {
-  ports = try replacement.ports
-  if cable.from.device == replacement.name {
-    Cable { ..cable, from: End { ..cable.from, port: try ports.outputs.get(cable.from.port) } }
-  } else if cable.to.device == replacement.name {
-    Cable { ..cable, to: End { ..cable.to, port: try ports.inputs.get(cable.to.port) } }
-  } else {
-    none
-  }
-}
-
-spec fn unplugs(outcome: Outcome, name: Name) -> Bool {
-  outcome is :applied(applied) and any listed in applied.unplugged { listed.name == name }
-}
-
-spec fn places_or_lists(now: Plan, outcome: Outcome, name: Name, place: Cable) -> Bool {
-  if now.wiring.cables.get(name) is some(found) {
-    identical(found, place)
-  } else {
-    unplugs(outcome, name)
-  }
-}
-
-// Whether one step leaves each cable of a listed port in the one that's named, or else takes it out
-// and lists it.
-spec fn follows_ports(was: Plan, now: Plan, asked: Edit?, outcome: Outcome) -> Bool {
-  if is_made(outcome) and asked is some(:replace_device(replacement)) {
-    every name, cable in was.wiring.cables {
-      if named_place(replacement, cable) is some(place) {
-        places_or_lists(now, outcome, name, place)
-      }
-    }
-  }
-}
-
-// The cable in the port that `places` has for it, if it's on that side of the edit's device.
-spec fn own_place(proposal: Edit, places: Places, name: Name, cable: Cable) -> Cable? {
-  if proposal is :replace_device(Replacement { ports: none, .. }) { return none }
-  device = try device_asked_by(proposal)
-  if cable.from.device == device {
-    Cable { ..cable, from: End { device, port: try places.outputs.get(name) } }
-  } else if cable.to.device == device {
-    Cable { ..cable, to: End { device, port: try places.inputs.get(name) } }
-  } else {
-    none
-  }
-}
-
-// The cable in the port that's named for the one that it was seen in, if it's still on that side.
-spec fn seen_place(proposal: Edit, seen: Cable, cable: Cable) -> Cable? {
-  :replace_device(replacement) = proposal else return none
-  place = try named_place(replacement, seen)
-  if seen.from.device == replacement.name and cable.from.device == replacement.name {
-    Cable { ..cable, from: place.from }
-  } else if seen.to.device == replacement.name and cable.to.device == replacement.name {
-    Cable { ..cable, to: place.to }
-  } else {
-    none
-  }
-}
-
-// Whether `places` has that for each cable that was seen, wherever it may go.
-pub spec fn are_seen_places(proposal: Edit, seen: Wiring, places: Places) -> Bool {
-  every name, saw in seen.cables {
-    every cable: Cable {
-      identical(own_place(proposal, places, name, cable), seen_place(proposal, saw, cable))
-    }
-  }
-}
-
-// Where an edit means a cable to go: to its own place, or else as the entry for the port that it's
-// in says, unless that entry has a cable of its own.
-pub spec fn meant_place(
-  wiring: Wiring,
-  proposal: Edit,
-  places: Places,
-  name: Name,
-  cable: Cable,
-) -> Cable? {
-  if own_place(proposal, places, name, cable) is some(own) { return own }
-  :replace_device(replacement) = proposal else return none
-  place = try named_place(replacement, cable)
-  is_taken = any other_name, other in wiring.cables {
-    own_place(proposal, places, other_name, other) is some(it) and it.shares_a_port(place)
-  }
-
-  if is_taken { none } else { place }
-}
-
-// Whether `meant` asks for the same thing, and its `ports` name each of those places.
-pub spec fn is_as_meant(wiring: Wiring, proposal: Edit, places: Places, meant: Edit) -> Bool {
-  asks_the_same(proposal, meant) and every name, cable in wiring.cables {
-    if meant_place(wiring, proposal, places, name, cable) is some(place) {
-      meant is :replace_device(it) and identical(named_place(it, cable), some(place))
-    }
-  }
-}
-
-spec fn asks_the_same(proposal: Edit, meant: Edit) -> Bool {
-  identical(meant, proposal)
-    or (proposal is :add_device(NamedDevice { name, device })
-        | :replace_device(Replacement { name, device, .. })
-      and meant is :replace_device(it)
-      and it.name == name
-      and identical(it.device, device))
-}
-
-// Whether one step leaves each cable where it's meant to go, or else takes it out and lists it.
-spec fn follows_places(
-  was: Plan,
-  now: Plan,
-  proposal: Edit,
-  places: Places,
-  outcome: Outcome,
-) -> Bool {
-  if is_made(outcome) {
-    every name, cable in was.wiring.cables {
-      if meant_place(was.wiring, proposal, places, name, cable) is some(place) {
-        places_or_lists(now, outcome, name, place)
-      }
-    }
-  }
-}
-
-// The same, of the cables that its author saw in listed ports.
-spec fn follows_seen(was: Plan, now: Plan, proposal: Edit, seen: Wiring, outcome: Outcome) -> Bool {
-  if is_made(outcome) {
-    every name, cable in was.wiring.cables {
-      if seen.cables.get(name) is some(saw) and seen_place(proposal, saw, cable) is some(place) {
-        places_or_lists(now, outcome, name, place)
-      }
-    }
-  }
-}
-
-spec fn follows_sight(was: Plan, now: Plan, proposal: Edit, seen: Sight, outcome: Outcome) -> Bool {
-  follows_seen(
-    was,
-    now,
-    proposal,
-    if seen is :earlier(wiring) { wiring } else { was.wiring },
-    outcome,
-  )
-}
-
-// Whether the author still sees each cable as they did, unless a step that bears on it was made.
-pub spec fn keeps_sight(then: Sight, now: Sight, made: Edit?) -> Bool {
-  match then {
-    :latest => now is :latest
-    :earlier(was) => now is :earlier(wiring) and every name, cable in was.cables {
-      identical(wiring.cables.get(name), some(cable))
-        or (made is some(step) and may_undo(step, :connect(NamedCable { name, cable })))
-    }
-    :forgotten(_) => true
-  }
-}
-
-spec fn if_made(asked: Edit?, outcome: Outcome) -> Edit? {
-  if is_made(outcome) { asked } else { none }
-}
-
-// The wiring at a change's base, if that's an earlier revision that the plan remembers.
-spec fn earlier_wiring(was: Plan, change: Change) -> Wiring? {
-  if was.sight_for(change) is :earlier(wiring) { wiring } else { none }
-}
-
-// Whether a step before `own` was made that bears on the cable as it was at such a base.
-spec fn is_seen_anew(was: Plan, change: Change, outcomes: [Outcome], own: Int, name: Name) -> Bool {
-  earlier_wiring(was, change)?.cables.get(name) is some(cable) and any step, outcome in outcomes {
-    step < own
-      and is_made(outcome)
-      and asked_at(was, change, step) is some(other)
-      and may_undo(other, :connect(NamedCable { name, cable }))
-  }
-}
-
-// Whether `seen` has the cables of the change's base, apart from those.
-spec fn sees_base(was: Plan, change: Change, outcomes: [Outcome], seen: Sight) -> Bool {
-  (change.base != was.revision or seen is :latest)
-    and if earlier_wiring(was, change) is some(base) {
-      seen is :earlier(wiring) and every name, cable in base.cables {
-        identical(wiring.cables.get(name), some(cable))
-          or is_seen_anew(was, change, outcomes, outcomes.size, name)
-      }
-    }
-}
-
-proof fn one_more_sighting(
-  was: Plan,
-  change: Change,
-  outcomes: [Outcome],
-  outcome: Outcome,
-  then: Sight,
-  now: Sight,
-) {
-  require keeps_sight(then, now, if_made(asked_at(was, change, outcomes.size), outcome))
-  require sees_base(was, change, outcomes, then)
-  claim sees_base(was, change, outcomes + [outcome], now)
-}
-
-// Where a step means one of the plan's cables to go. An edit goes by where the cable was at its
-// base. An alternative goes by its places, or by where the cable is if it has none.
-spec fn place_at(was: Plan, change: Change, step: Int, name: Name, cable: Cable) -> Cable? {
-  proposal = try asked_at(was, change, step)
-  if change.accept.get(step) is some(id) {
-    places = try was.alternatives.get(id)?.places
-    if places.inputs.is_empty() and places.outputs.is_empty() {
-      return seen_place(proposal, cable, cable)
-    }
-
-    own_place(proposal, places, name, cable)
-  } else if change.base == was.revision {
-    seen_place(proposal, cable, cable)
-  } else {
-    seen_place(proposal, try earlier_wiring(was, change)?.cables.get(name), cable)
-  }
-}
-
-// Whether a step other than `own` was applied that bears on the cable, as it was or in its `place`.
-spec fn is_rewired(
-  was: Plan,
-  change: Change,
-  outcomes: [Outcome],
-  own: Int,
-  name: Name,
-  cable: Cable,
-  place: Cable,
-) -> Bool {
-  any step, outcome in outcomes {
-    step != own
-      and outcome is :applied(_)
-      and asked_at(was, change, step) is some(other)
-      and may_undo(other, :connect(NamedCable {
-        name,
-        cable: if step < own { cable } else { place },
-      }))
-  }
-}
-
-// Whether each cable is where a step meant it to go, or is listed, unless another step has dealt
-// with it.
-spec fn heeds_step(
-  was: Plan,
-  now: Plan,
-  change: Change,
-  outcomes: [Outcome],
-  step: Int,
-  outcome: Outcome,
-) -> Bool {
-  every name, cable in was.wiring.cables {
-    if place_at(was, change, step, name, cable) is some(place) {
-      now.meets(:connect(NamedCable { name, cable: place }))
-        or unplugs(outcome, name)
-        or is_rewired(was, change, outcomes, step, name, cable, place)
-        or is_seen_anew(was, change, outcomes, step, name)
-    }
-  }
-}
-
-spec fn heeds_listed_ports(was: Plan, now: Plan, change: Change, outcomes: [Outcome]) -> Bool {
-  every step, outcome in outcomes {
-    if is_made(outcome) { heeds_step(was, now, change, outcomes, step, outcome) }
-  }
-}
-
-proof fn one_more_placing(
-  was: Plan,
-  then: Plan,
-  now: Plan,
-  change: Change,
-  outcomes: [Outcome],
-  outcome: Outcome,
-  seen: Sight,
-) {
-  require is_true_outcome(then, now, asked_at(was, change, outcomes.size), outcome)
-  require if change.accept.get(outcomes.size) is some(id) {
-    if was.alternatives.get(id) is some(it) {
-      follows_places(then, now, it.proposal, it.places, outcome)
-    }
-  } else {
-    asked_at(was, change, outcomes.size) is some(proposal)
-      and follows_sight(then, now, proposal, seen, outcome)
-  }
-
-  require sees_base(was, change, outcomes, seen)
-  require makes_what_it_reports(was, then, change, outcomes)
-  require heeds_listed_ports(was, then, change, outcomes)
-  claim heeds_listed_ports(was, now, change, outcomes + [outcome])
-
-  prove every step, earlier in outcomes {
-    if is_made(earlier) {
-      heeds_step(was, now, change, outcomes + [outcome], step, earlier)
-    }
-  }
-
-  prove every name, cable in was.wiring.cables {
-    was.meets(:connect(NamedCable { name, cable }))
-      and lasts(was, then, change, outcomes, 0, :connect(NamedCable { name, cable }))
-  }
-
-  prove every name, cable in was.wiring.cables {
-    if is_made(outcome) and place_at(was, change, outcomes.size, name, cable) is some(place) {
-      if then.meets(:connect(NamedCable { name, cable })) {
-        now.meets(:connect(NamedCable { name, cable: place }))
-          or unplugs(outcome, name)
-          or is_seen_anew(was, change, outcomes, outcomes.size, name)
-      } else {
-        is_rewired(was, change, outcomes + [outcome], outcomes.size, name, cable, place)
-      }
-    }
-  }
 }
 
 // ## Cables to a device that's held

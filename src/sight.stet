@@ -44,15 +44,15 @@ pub fn as_meant(proposal: Edit, places: Places, now: Wiring) -> Edit {
 
   prove every each, cable in now.cables {
     if cable.from.device == name
-        and plan.meant_place(now, proposal, places, each, cable) is some(place) {
-      ports.outputs.get(cable.from.port) == place.from.port
+        and plan.moved_as_meant(now, proposal, places, each, cable) is some(moved) {
+      ports.outputs.get(cable.from.port) == moved.from.port
     }
   }
 
   prove every each, cable in now.cables {
     if cable.to.device == name
-        and plan.meant_place(now, proposal, places, each, cable) is some(place) {
-      ports.inputs.get(cable.to.port) == place.to.port
+        and plan.moved_as_meant(now, proposal, places, each, cable) is some(moved) {
+      ports.inputs.get(cable.to.port) == moved.to.port
     }
   }
 
