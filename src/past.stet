@@ -23,6 +23,10 @@ Undo is Json {
   omits_defaults = true
 }
 
+// A cable that's pulled out and laid again goes to the end of the order, so it needs a record even
+// if it's just as it was. Its two positions can't show that, since each removal shifts the cables
+// after it. So `in_order` counts those that have kept their turn, which is where the next such one
+// will be.
 fn undo_between(before: Wiring, after: Wiring) -> Undo {
   var cables = Map<Name, PastCable>(), in_order = 0
   for position in 0..before.cables.size {

@@ -98,6 +98,10 @@ fn HeldDevices.note(edit self, proposal: Edit, outcome: Outcome) {
 }
 
 fn HeldDevices.reason_to_hold(self, proposal: Edit) -> Reason? {
+  claim if result is none and proposal is :connect(laid) {
+    not @names.has(laid.cable.from.device) and not @names.has(laid.cable.to.device)
+  }
+
   :connect(it) = proposal else return none
   for device in [it.cable.from.device, it.cable.to.device] {
     if @names.has(device) { return :device_held(AtDevice { device }) }
@@ -227,27 +231,21 @@ fn Plan.make_or_hold(
     @alternatives.get(held.alternative) is some(it) and are_seen_places(proposal, wiring, it.places)
   }
 
-  places = seen.places_for(proposal, @wiring)
-    else return @hold_edit(proposal, :changed_since_base, Places {})
-  meant = sight.as_meant(proposal, places, @wiring)
-  outcome: Outcome = if @already_has(meant) {
-    :unchanged
-  } else if held_devices.reason_to_hold(proposal) is some(reason) {
-    return @hold_edit(proposal, reason, places)
+  known = seen.places_for(proposal, @wiring)
+  places = known else Places {}
+  attempt: Attempt = if known is none {
+    :refused(:changed_since_base)
   } else {
-    match @make(meant, base) {
-      :made(applied) => :applied(applied)
-      :refused(reason) => return @hold_edit(proposal, reason, places)
-    }
+    @attempt(proposal, places, base, held_devices, is_accepted: false)
   }
 
-  prove follows_places(old self, self, proposal, places, outcome)
-  seen.follow(proposal, places, @wiring, is_accepted: false)
-  outcome
-}
-
-fn Plan.hold_edit(edit self, proposal: Edit, reason: Reason, places: Places) -> Outcome {
-  :held(Held { alternative: @hold(proposal, reason, places), reason })
+  match take attempt {
+    :made(outcome) => {
+      seen.follow(proposal, places, @wiring, is_accepted: false)
+      outcome
+    }
+    :refused(reason) => :held(Held { alternative: @hold(proposal, reason, places), reason })
+  }
 }
 
 // Makes an alternative part of the plan. If that can't be done, it stays an alternative.
@@ -278,29 +276,37 @@ fn Plan.accept(edit self, id: Int, base: Size, held_devices: HeldDevices) -> Out
   alternative = @alternatives.get(id) else return :no_such_alternative
   if alternative.revision > base { return :no_such_alternative }
 
-  meant = sight.as_meant(alternative.proposal, alternative.places, @wiring)
-  outcome: Outcome = if @already_has(meant) {
-    :unchanged
-  } else if held_devices.reason_to_hold(alternative.proposal) is some(reason) {
-    return :held(Held { alternative: id, reason })
-  } else {
-    match @make_over_rivals(meant, base) {
-      :made(applied) => :applied(applied)
-      :refused(reason) => return :held(Held { alternative: id, reason })
+  Alternative { proposal, places, .. } = alternative
+  match take @attempt(proposal, places, base, held_devices, is_accepted: true) {
+    :made(outcome) => {
+      @alternatives.retain((other, _) => other != id)
+      outcome
     }
+    :refused(reason) => :held(Held { alternative: id, reason })
   }
+}
 
-  prove if outcome is :applied(applied) {
-    every unplugged in applied.unplugged { unplugged.alternative != id }
-  }
+// The outcome of a step that's made is `applied` or `unchanged`.
+type Attempt = made(Outcome) | refused(Reason)
 
-  spec made = self
-  @alternatives.retain((other, _) => other != id)
-  prove every other: Int {
-    other == id or identical(@alternatives.get(other), made.alternatives.get(other))
-  }
+// One step of a merge, which is an edit or an acceptance. If it's refused, the caller keeps it as
+// an alternative.
+fn Plan.attempt(
+  edit self,
+  proposal: Edit,
+  places: Places,
+  base: Size,
+  held_devices: HeldDevices,
+  is_accepted: Bool,
+) -> Attempt {
+  claim is_true_attempt(old self, self, proposal, places, base, result)
+  claim if result is :made(outcome) { avoids(held_devices, proposal, outcome) }
+  claim if is_accepted and result is :made(outcome) { keeps_rival(old self, self, outcome) }
 
-  outcome
+  meant = sight.as_meant(proposal, places, @wiring)
+  if @already_has(meant) { return :made(:unchanged) }
+  if held_devices.reason_to_hold(proposal) is some(reason) { return :refused(reason) }
+  if is_accepted { @make_over_rivals(meant, base) } else { @make(meant, base) }
 }
 
 fn Plan.already_has(self, proposal: Edit) -> Bool {
@@ -333,23 +339,8 @@ fn Plan.would_disturb_unseen(self, proposal: Edit, base: Size) -> Bool {
   }
 }
 
-type Attempt = made(Applied) | refused(Reason)
-
-spec fn is_true_attempt(was: Plan, now: Plan, proposal: Edit, attempt: Attempt) -> Bool {
-  if attempt is :made(applied) {
-    applies(was, now, proposal) and reports_unplugged(was, now, proposal, :applied(applied))
-  } else {
-    has_same_contents(was, now)
-  }
-}
-
 fn Plan.make(edit self, proposal: Edit, base: Size) -> Attempt {
-  claim is_same_merge(old self, self) and keeps_unseen(old self, self, base)
-  claim keeps_alternatives(old self, self)
-  claim is_true_attempt(old self, self, proposal, result)
-  claim if result is :made(applied) {
-    follows_places(old self, self, proposal, Places {}, :applied(applied))
-  }
+  claim is_true_attempt(old self, self, proposal, Places {}, base, result)
 
   if @would_disturb_unseen(proposal, base) { return :refused(:changed_since_base) }
   match proposal {
@@ -358,11 +349,11 @@ fn Plan.make(edit self, proposal: Edit, base: Size) -> Attempt {
     }
     :replace_device(it) => {
       if not @wiring.devices.has(it.name) { return :refused(:no_such_device) }
-      return :made(@replace_device(it))
+      return :made(:applied(@replace_device(it)))
     }
     :remove_device(it) => {
       cables = @wiring.remove_device(it.name)
-      return :made(Applied { unplugged: @hold_cables(cables, :device_removed) })
+      return :made(:applied(Applied { unplugged: @hold_cables(cables, :device_removed) }))
     }
     :connect(it) => if @wiring.plug(it.name, it.cable) is some(obstacle) {
       return :refused(edits.reason_for(obstacle))
@@ -372,20 +363,14 @@ fn Plan.make(edit self, proposal: Edit, base: Size) -> Attempt {
     :remove_activity(it) => @activities.retain((name, _) => name != it.name)
   }
 
-  :made(Applied {})
+  :made(:applied(Applied {}))
 }
 
 // Like `make`, but a connection takes its ports, and a new device its name, from whatever has them.
 // What loses its place is kept as an alternative.
 fn Plan.make_over_rivals(edit self, proposal: Edit, base: Size) -> Attempt {
-  claim is_same_merge(old self, self) and keeps_unseen(old self, self, base)
-  claim keeps_alternatives(old self, self)
-  claim is_true_attempt(old self, self, proposal, result)
-  claim if result is :made(applied) {
-    follows_places(old self, self, proposal, Places {}, :applied(applied))
-  }
-
-  claim if result is :made(applied) { keeps_rival(old self, self, :applied(applied)) }
+  claim is_true_attempt(old self, self, proposal, Places {}, base, result)
+  claim if result is :made(outcome) { keeps_rival(old self, self, outcome) }
 
   match proposal {
     :connect(it) => @displace(it.name, it.cable, base)
@@ -397,21 +382,19 @@ fn Plan.make_over_rivals(edit self, proposal: Edit, base: Size) -> Attempt {
 
 // Like `make`, but first keeps the device or the activity that would be lost.
 fn Plan.overwrite(edit self, proposal: Edit, base: Size) -> Attempt {
-  claim is_same_merge(old self, self) and keeps_unseen(old self, self, base)
-  claim keeps_alternatives(old self, self)
-  claim is_true_attempt(old self, self, proposal, result)
-  claim if result is :made(applied) {
-    follows_places(old self, self, proposal, Places {}, :applied(applied))
-  }
-
-  claim if result is :made(applied) { keeps_rival(old self, self, :applied(applied)) }
+  claim is_true_attempt(old self, self, proposal, Places {}, base, result)
+  claim if result is :made(outcome) { keeps_rival(old self, self, outcome) }
 
   rival = @overwritten_by(proposal) else return @make(proposal, base)
+
+  // The rival is held first, so that it's numbered before any cables that `make` unplugs. That
+  // mustn't happen if `make` will refuse, so its check is made here too.
   if @would_disturb_unseen(proposal, base) { return :refused(:changed_since_base) }
   places = if rival is :add_device(it) { sight.places_in(@wiring, it.name) } else { Places {} }
   displaced = @hold(rival, :displaced, places)
-  :made(applied) = @make(proposal, base) else panic("it's there, and its author has seen it")
-  :made(Applied { ..applied, displaced })
+  :made(:applied(applied)) =
+    @make(proposal, base) else panic("it's there, and its author has seen it")
+  :made(:applied(Applied { ..applied, displaced }))
 }
 
 // The device or the activity that an edit would replace or remove, as an edit that puts it back.
@@ -426,9 +409,14 @@ fn Plan.overwritten_by(self, proposal: Edit) -> Edit? {
 }
 
 fn Plan.displace(edit self, name: Name, cable: Cable, base: Size) -> Attempt {
-  claim is_same_merge(old self, self) and keeps_unseen(old self, self, base)
-  claim keeps_alternatives(old self, self)
-  claim is_true_attempt(old self, self, :connect(NamedCable { name, cable }), result)
+  claim is_true_attempt(
+    old self,
+    self,
+    :connect(NamedCable { name, cable }),
+    Places {},
+    base,
+    result,
+  )
 
   rivals = @wiring.in_the_way(name, cable)
   if @is_unseen(:cable(name), base) or rivals.any((rival, _) => @is_unseen(:cable(rival), base)) {
@@ -437,7 +425,7 @@ fn Plan.displace(edit self, name: Name, cable: Cable, base: Size) -> Attempt {
 
   if @wiring.misfit(cable) is some(obstacle) { return :refused(edits.reason_for(obstacle)) }
   @wiring.plug_over(name, cable)
-  :made(Applied { unplugged: @hold_cables(rivals, :displaced) })
+  :made(:applied(Applied { unplugged: @hold_cables(rivals, :displaced) }))
 }
 
 fn Plan.replace_device(edit self, replacement: Replacement) -> Applied {

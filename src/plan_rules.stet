@@ -25,6 +25,30 @@ pub spec fn is_faithful_merge(
     and loses_no_rival(was, now, change, accepted + edited)
 }
 
+// ## One step
+
+// All that's claimed of each way to make an edit, whose cables have these places.
+spec fn is_true_attempt(
+  was: Plan,
+  now: Plan,
+  proposal: Edit,
+  places: Places,
+  base: Size,
+  attempt: Attempt,
+) -> Bool {
+  is_same_merge(was, now)
+    and keeps_unseen(was, now, base)
+    and keeps_alternatives(was, now)
+    and if attempt is :made(outcome) {
+      is_made(outcome)
+        and is_true_outcome(was, now, proposal, outcome)
+        and reports_unplugged(was, now, proposal, outcome)
+        and follows_places(was, now, proposal, places, outcome)
+    } else {
+      has_same_contents(was, now)
+    }
+}
+
 // ## Work that an author hasn't seen
 
 // Whether a thing was added, changed or removed between the two plans.
