@@ -110,6 +110,24 @@ fn HeldDevices.reason_to_hold(self, proposal: Edit) -> Reason? {
   none
 }
 
+// What a merge knows of its change's author, from one step to the next.
+data Author { seen: Sight, held_devices: HeldDevices = HeldDevices {} }
+
+// Follows a step of theirs, which has left the plan wired as it is `now`.
+fn Author.follow(
+  edit self,
+  proposal: Edit,
+  places: Places,
+  outcome: Outcome,
+  now: Wiring,
+  is_accepted: Bool,
+) {
+  claim keeps_up(old self, self, proposal, outcome)
+
+  @held_devices.note(proposal, outcome)
+  if outcome is :applied(_) | :unchanged { @seen.follow(proposal, places, now, is_accepted) }
+}
+
 // What became of each alternative that a change accepted, and of each of its edits.
 pub data Merged { accepted: List<Outcome>, edits: List<Outcome> }
 
@@ -119,75 +137,37 @@ pub fn Plan.merge(edit self, change: Change) -> Merged {
   claim is_faithful_merge(old self, self, change, result.accepted, result.edits)
 
   before = copy self
-  var seen = @sight_for(change)
+  var author = Author { seen: @sight_for(change) }
   @revision += 1
   @alternatives.retain((id, it) => not (it.revision <= change.base and change.discard.has(id)))
 
-  var accepted = List<Outcome>(), outcomes = List<Outcome>(), held_devices = HeldDevices {}
-  spec begun = self
+  var accepted = List<Outcome>(), edited = List<Outcome>()
   for done, id in change.accept {
-    invariant is_same_merge(begun, self) and keeps_unseen(begun, self, change.base)
-    invariant accepted.size == done and adds_only_new_ids(before, self)
-    invariant settles_only_chosen(before, self, change, accepted)
-    invariant makes_what_it_reports(before, self, change, accepted)
-    invariant loses_no_cable(before, self, change, accepted)
-    invariant holds_unplugged_cables(self, accepted)
-    invariant heeds_listed_ports(before, self, change, accepted)
-    invariant sees_base(before, change, accepted, seen)
-    invariant heeds_held_devices(before, change, accepted, held_devices)
-    invariant loses_no_rival(before, self, change, accepted)
+    invariant accepted.size == done and is_under_way(before, self, change, accepted, [], author)
 
     spec then = self
-    spec held_then = held_devices
-    spec seen_then = seen
-    outcome = @accept(id, change.base, held_devices)
-    if before.alternatives.get(id) is some(it) {
-      held_devices.note(it.proposal, outcome)
-      if outcome is :applied(_) | :unchanged {
-        seen.follow(it.proposal, it.places, @wiring, is_accepted: true)
-      }
-    }
-
-    proof one_more_step(before, then, self, change, accepted, outcome)
-    proof one_more_listing(before, then, self, change, accepted, outcome)
-    proof one_more_placing(before, then, self, change, accepted, outcome, seen_then)
-    proof one_more_sighting(before, change, accepted, outcome, seen_then, seen)
-    proof one_more_attempt(before, change, accepted, outcome, held_then, held_devices)
-    proof one_more_rival(before, then, self, change, accepted, outcome)
+    spec author_then = author
+    outcome = @accept(id, change.base, edit author)
+    proof step_keeps_rules(before, then, self, author_then, author, change, accepted, [], outcome)
     accepted.push(outcome)
   }
 
   for done, proposal in change.edits {
-    invariant is_same_merge(begun, self) and keeps_unseen(begun, self, change.base)
-    invariant outcomes.size == done and adds_only_new_ids(before, self)
-    invariant settles_only_chosen(before, self, change, accepted)
-    invariant holds_the_rest(self, change, outcomes)
-    invariant makes_what_it_reports(before, self, change, accepted + outcomes)
-    invariant loses_no_cable(before, self, change, accepted + outcomes)
-    invariant holds_unplugged_cables(self, accepted + outcomes)
-    invariant heeds_listed_ports(before, self, change, accepted + outcomes)
-    invariant sees_base(before, change, accepted + outcomes, seen)
-    invariant heeds_held_devices(before, change, accepted + outcomes, held_devices)
-    invariant loses_no_rival(before, self, change, accepted + outcomes)
+    invariant edited.size == done and is_under_way(before, self, change, accepted, edited, author)
 
     spec then = self
-    spec held_then = held_devices
-    spec seen_then = seen
-    outcome = @make_or_hold(proposal, change.base, held_devices, edit seen)
-    held_devices.note(proposal, outcome)
-    proof one_more_step(before, then, self, change, accepted + outcomes, outcome)
-    proof one_more_listing(before, then, self, change, accepted + outcomes, outcome)
-    proof one_more_placing(before, then, self, change, accepted + outcomes, outcome, seen_then)
-    proof one_more_sighting(before, change, accepted + outcomes, outcome, seen_then, seen)
-    proof one_more_attempt(before, change, accepted + outcomes, outcome, held_then, held_devices)
-    proof one_more_rival(before, then, self, change, accepted + outcomes, outcome)
-    outcomes.push(outcome)
+    spec author_then = author
+    outcome = @make_or_hold(proposal, change.base, edit author)
+    proof step_keeps_rules(
+      before, then, self, author_then, author, change, accepted, edited, outcome,
+    )
+    edited.push(outcome)
   }
 
   // This comes last, so that a change's edits don't conflict with each other.
   @note_changes_since(before)
   @past.note(before.revision, before.wiring, @wiring)
-  Merged { accepted, edits: outcomes }
+  Merged { accepted, edits: edited }
 }
 
 fn Plan.note_changes_since(edit self, before: Plan) {
@@ -207,58 +187,53 @@ fn changed_names<V: Equal + Copy>(before: Map<Name, V>, after: Map<Name, V>) -> 
     + after.keys().filter(name => before.get(name) != after.get(name))
 }
 
-fn Plan.make_or_hold(
-  edit self,
-  proposal: Edit,
-  base: Size,
-  held_devices: HeldDevices,
-  edit seen: Sight,
-) -> Outcome {
-  claim is_same_merge(old self, self) and keeps_unseen(old self, self, base)
+fn Plan.make_or_hold(edit self, proposal: Edit, base: Size, edit author: Author) -> Outcome {
+  claim is_true_step(old self, self, old author, author, proposal, base, result)
   claim keeps_alternatives(old self, self)
   claim is_made(result) or (result is :held(held) and @holds(held.alternative, proposal))
-  claim is_true_outcome(old self, self, proposal, result)
-  claim reports_unplugged(old self, self, proposal, result)
-  claim if (old seen).places_for(proposal, old @wiring) is some(places) {
+  claim if (old author).seen.places_for(proposal, old @wiring) is some(places) {
     follows_places(old self, self, proposal, places, result)
   } else {
     not is_made(result)
   }
 
-  claim keeps_sight(old seen, seen, if_made(proposal, result))
-  claim avoids(held_devices, proposal, result)
-  claim if result is :held(held) and old seen is :earlier(wiring) {
+  claim if result is :held(held) and (old author).seen is :earlier(wiring) {
     @alternatives.get(held.alternative) is some(it) and are_seen_places(proposal, wiring, it.places)
   }
 
-  known = seen.places_for(proposal, @wiring)
+  known = author.seen.places_for(proposal, @wiring)
   places = known else Places {}
   attempt: Attempt = if known is none {
     :refused(:changed_since_base)
   } else {
-    @attempt(proposal, places, base, held_devices, is_accepted: false)
+    @attempt(proposal, places, base, author.held_devices, is_accepted: false)
   }
 
-  match take attempt {
-    :made(outcome) => {
-      seen.follow(proposal, places, @wiring, is_accepted: false)
-      outcome
-    }
+  outcome: Outcome = match take attempt {
+    :made(made) => made
     :refused(reason) => :held(Held { alternative: @hold(proposal, reason, places), reason })
   }
+
+  author.follow(proposal, places, outcome, @wiring, is_accepted: false)
+  outcome
 }
 
 // Makes an alternative part of the plan. If that can't be done, it stays an alternative.
-fn Plan.accept(edit self, id: Int, base: Size, held_devices: HeldDevices) -> Outcome {
+fn Plan.accept(edit self, id: Int, base: Size, edit author: Author) -> Outcome {
   proved require base < @revision
-  claim is_same_merge(old self, self) and keeps_unseen(old self, self, base)
-  claim is_true_outcome(old self, self, (old @alternatives).get(id)?.proposal, result)
-  claim reports_unplugged(old self, self, (old @alternatives).get(id)?.proposal, result)
+  claim is_true_step(
+    old self,
+    self,
+    old author,
+    author,
+    (old @alternatives).get(id)?.proposal,
+    base,
+    result,
+  )
   claim if (old @alternatives).get(id) is some(it) {
     follows_places(old self, self, it.proposal, it.places, result)
   }
 
-  claim avoids(held_devices, (old @alternatives).get(id)?.proposal, result)
   claim keeps_rival(old self, self, result)
   claim adds_only_new_ids(old self, self)
   claim if is_made(result) {
@@ -277,13 +252,17 @@ fn Plan.accept(edit self, id: Int, base: Size, held_devices: HeldDevices) -> Out
   if alternative.revision > base { return :no_such_alternative }
 
   Alternative { proposal, places, .. } = alternative
-  match take @attempt(proposal, places, base, held_devices, is_accepted: true) {
-    :made(outcome) => {
+  attempt = @attempt(proposal, places, base, author.held_devices, is_accepted: true)
+  outcome: Outcome = match take attempt {
+    :made(made) => {
       @alternatives.retain((other, _) => other != id)
-      outcome
+      made
     }
     :refused(reason) => :held(Held { alternative: id, reason })
   }
+
+  author.follow(proposal, places, outcome, @wiring, is_accepted: true)
+  outcome
 }
 
 // The outcome of a step that's made is `applied` or `unchanged`.

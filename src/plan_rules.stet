@@ -1,8 +1,7 @@
 // The terms in which a merge's claims are stated. None of this runs.
 part of plan
 
-// All that's claimed of a merge and its outcomes. The sections below define each part, apart
-// from `heeds_listed_ports`, which is in ports_rules.stet.
+// All that's claimed of a merge and its outcomes.
 pub spec fn is_faithful_merge(
   was: Plan,
   now: Plan,
@@ -10,11 +9,23 @@ pub spec fn is_faithful_merge(
   accepted: [Outcome],
   edited: [Outcome],
 ) -> Bool {
-  now.revision == was.revision + 1
-    and accepted.size == change.accept.size
+  accepted.size == change.accept.size
     and edited.size == change.edits.size
-    and keeps_unseen(was, now, change.base)
     and marks_changes(was, now)
+    and keeps_rules(was, now, change, accepted, edited)
+}
+
+// The parts of that which hold after every step. The sections below define each, apart from
+// `heeds_listed_ports`, which is in ports_rules.stet.
+spec fn keeps_rules(
+  was: Plan,
+  now: Plan,
+  change: Change,
+  accepted: [Outcome],
+  edited: [Outcome],
+) -> Bool {
+  now.revision == was.revision + 1
+    and keeps_unseen(was, now, change.base)
     and holds_the_rest(now, change, edited)
     and settles_only_chosen(was, now, change, accepted)
     and makes_what_it_reports(was, now, change, accepted + edited)
@@ -25,7 +36,49 @@ pub spec fn is_faithful_merge(
     and loses_no_rival(was, now, change, accepted + edited)
 }
 
-// ## One step
+// ## From one step to the next
+// A lemma whose name begins with `step_` shows that one more step keeps the rule that it names.
+// `was` is the plan before the change, and `then` and `now` are from before and after the step.
+
+// What holds between the steps of a merge: the rules, and what the next step needs to keep them.
+spec fn is_under_way(
+  was: Plan,
+  now: Plan,
+  change: Change,
+  accepted: [Outcome],
+  edited: [Outcome],
+  author: Author,
+) -> Bool {
+  keeps_rules(was, now, change, accepted, edited)
+    and identical(now.changed_at, was.changed_at)
+    and adds_only_new_ids(was, now)
+    and sees_base(was, change, accepted + edited, author.seen)
+    and knows_held_devices(was, change, accepted + edited, author.held_devices)
+}
+
+// What's claimed of an edit and an acceptance alike.
+spec fn is_true_step(
+  then: Plan,
+  now: Plan,
+  author_then: Author,
+  author_now: Author,
+  asked: Edit?,
+  base: Size,
+  outcome: Outcome,
+) -> Bool {
+  is_same_merge(then, now)
+    and keeps_unseen(then, now, base)
+    and is_true_outcome(then, now, asked, outcome)
+    and reports_unplugged(then, now, asked, outcome)
+    and avoids(author_then.held_devices, asked, outcome)
+    and keeps_up(author_then, author_now, asked, outcome)
+}
+
+// Whether what's known of the author has kept up with one step.
+spec fn keeps_up(then: Author, now: Author, asked: Edit?, outcome: Outcome) -> Bool {
+  keeps_sight(then.seen, now.seen, if_made(asked, outcome))
+    and notes_attempt(then.held_devices, now.held_devices, asked, outcome)
+}
 
 // All that's claimed of each way to make an edit, whose cables have these places.
 spec fn is_true_attempt(
@@ -47,6 +100,53 @@ spec fn is_true_attempt(
     } else {
       has_same_contents(was, now)
     }
+}
+
+// Both of a merge's loops use this. It claims the rules that need a lemma, and the prover sees for
+// itself that a step keeps the others.
+proof fn step_keeps_rules(
+  was: Plan,
+  then: Plan,
+  now: Plan,
+  author_then: Author,
+  author_now: Author,
+  change: Change,
+  accepted: [Outcome],
+  edited: [Outcome],
+  outcome: Outcome,
+) {
+  spec done = accepted + edited
+
+  require is_under_way(was, then, change, accepted, edited, author_then)
+  require is_true_step(
+    then,
+    now,
+    author_then,
+    author_now,
+    asked_at(was, change, done.size),
+    change.base,
+    outcome,
+  )
+  require follows_places_at(was, then, now, change, done.size, author_then.seen, outcome)
+  require done.size >= change.accept.size or keeps_rival(then, now, outcome)
+  require keeps_new_alternatives(then, now)
+
+  claim makes_what_it_reports(was, now, change, done + [outcome])
+  claim loses_no_cable(was, now, change, done + [outcome])
+  claim heeds_listed_ports(was, now, change, done + [outcome])
+  claim sees_base(was, change, done + [outcome], author_now.seen)
+  claim lays_none_to_held_devices(was, change, done + [outcome])
+  claim knows_held_devices(was, change, done + [outcome], author_now.held_devices)
+  claim loses_no_rival(was, now, change, done + [outcome])
+
+  step_makes_what_it_reports(was, then, now, change, done, outcome)
+  step_loses_no_cable(was, then, now, change, done, outcome)
+  step_heeds_listed_ports(was, then, now, change, done, outcome, author_then.seen)
+  step_sees_base(was, change, done, outcome, author_then.seen, author_now.seen)
+  step_lays_none_to_held_devices(
+    was, change, done, outcome, author_then.held_devices, author_now.held_devices,
+  )
+  step_loses_no_rival(was, then, now, change, done, outcome)
 }
 
 // ## Work that an author hasn't seen
@@ -165,6 +265,13 @@ spec fn was_accepted(change: Change, accepted: [Outcome], id: Int) -> Bool {
 spec fn keeps_alternatives(was: Plan, now: Plan) -> Bool {
   adds_only_new_ids(was, now) and every id, alternative in was.alternatives {
     identical(now.alternatives.get(id), some(alternative))
+  }
+}
+
+// Whether each alternative that this merge has added so far is still there.
+spec fn keeps_new_alternatives(then: Plan, now: Plan) -> Bool {
+  now.revision == then.revision and every id, kept in then.alternatives {
+    if kept.revision == then.revision { identical(now.alternatives.get(id), some(kept)) }
   }
 }
 
@@ -287,7 +394,7 @@ spec fn makes_what_it_reports(was: Plan, now: Plan, change: Change, outcomes: [O
     })
 }
 
-proof fn one_more_step(
+proof fn step_makes_what_it_reports(
   was: Plan,
   then: Plan,
   now: Plan,
@@ -383,7 +490,7 @@ spec fn loses_no_cable(was: Plan, now: Plan, change: Change, outcomes: [Outcome]
     })
 }
 
-proof fn one_more_listing(
+proof fn step_loses_no_cable(
   was: Plan,
   then: Plan,
   now: Plan,
@@ -432,14 +539,14 @@ spec fn lays_none_to_held_devices(was: Plan, change: Change, outcomes: [Outcome]
   }
 }
 
-// Whether that's so of the steps so far, and `held` has each device that now stands held.
-spec fn heeds_held_devices(
+// Whether `held` has each device that stands held after the steps so far.
+spec fn knows_held_devices(
   was: Plan,
   change: Change,
   outcomes: [Outcome],
   held: HeldDevices,
 ) -> Bool {
-  lays_none_to_held_devices(was, change, outcomes) and every name: Name {
+  every name: Name {
     if stands_held(was, change, outcomes, outcomes.size, name) { held.names.has(name) }
   }
 }
@@ -460,7 +567,7 @@ spec fn notes_attempt(then: HeldDevices, now: HeldDevices, asked: Edit?, outcome
   }
 }
 
-proof fn one_more_attempt(
+proof fn step_lays_none_to_held_devices(
   was: Plan,
   change: Change,
   outcomes: [Outcome],
@@ -470,8 +577,10 @@ proof fn one_more_attempt(
 ) {
   require avoids(then, asked_at(was, change, outcomes.size), outcome)
   require notes_attempt(then, now, asked_at(was, change, outcomes.size), outcome)
-  require heeds_held_devices(was, change, outcomes, then)
-  claim heeds_held_devices(was, change, outcomes + [outcome], now)
+  require lays_none_to_held_devices(was, change, outcomes)
+  require knows_held_devices(was, change, outcomes, then)
+  claim lays_none_to_held_devices(was, change, outcomes + [outcome])
+  claim knows_held_devices(was, change, outcomes + [outcome], now)
 }
 
 // One step of my change asks for a box, and a later one plugs a cable into it. Then the box that
@@ -574,7 +683,7 @@ spec fn keeps_rival(was: Plan, now: Plan, outcome: Outcome) -> Bool {
   }
 }
 
-proof fn one_more_rival(
+proof fn step_loses_no_rival(
   was: Plan,
   then: Plan,
   now: Plan,
@@ -584,10 +693,7 @@ proof fn one_more_rival(
 ) {
   require is_true_outcome(then, now, asked_at(was, change, outcomes.size), outcome)
   require outcomes.size >= change.accept.size or keeps_rival(then, now, outcome)
-  require now.revision == then.revision and every id, kept in then.alternatives {
-    if kept.revision == then.revision { identical(now.alternatives.get(id), some(kept)) }
-  }
-
+  require keeps_new_alternatives(then, now)
   require loses_no_rival(was, then, change, outcomes)
   claim loses_no_rival(was, now, change, outcomes + [outcome])
 }

@@ -147,7 +147,7 @@ spec fn if_made(asked: Edit?, outcome: Outcome) -> Edit? {
   if is_made(outcome) { asked } else { none }
 }
 
-proof fn one_more_sighting(
+proof fn step_sees_base(
   was: Plan,
   change: Change,
   outcomes: [Outcome],
@@ -236,7 +236,32 @@ spec fn follows_places(
   }
 }
 
-proof fn one_more_placing(
+// The same, with the places that a step has: an alternative's own, or those that an edit's author
+// sees.
+spec fn follows_places_at(
+  was: Plan,
+  then: Plan,
+  now: Plan,
+  change: Change,
+  step: Int,
+  seen: Sight,
+  outcome: Outcome,
+) -> Bool {
+  if change.accept.get(step) is some(id) {
+    if was.alternatives.get(id) is some(it) {
+      follows_places(then, now, it.proposal, it.places, outcome)
+    }
+  } else {
+    asked_at(was, change, step) is some(proposal)
+      and if seen.places_for(proposal, then.wiring) is some(places) {
+        follows_places(then, now, proposal, places, outcome)
+      } else {
+        not is_made(outcome)
+      }
+  }
+}
+
+proof fn step_heeds_listed_ports(
   was: Plan,
   then: Plan,
   now: Plan,
@@ -246,19 +271,7 @@ proof fn one_more_placing(
   seen: Sight,
 ) {
   require is_true_outcome(then, now, asked_at(was, change, outcomes.size), outcome)
-  require if change.accept.get(outcomes.size) is some(id) {
-    if was.alternatives.get(id) is some(it) {
-      follows_places(then, now, it.proposal, it.places, outcome)
-    }
-  } else {
-    asked_at(was, change, outcomes.size) is some(proposal)
-      and if seen.places_for(proposal, then.wiring) is some(places) {
-        follows_places(then, now, proposal, places, outcome)
-      } else {
-        not is_made(outcome)
-      }
-  }
-
+  require follows_places_at(was, then, now, change, outcomes.size, seen, outcome)
   require sees_base(was, change, outcomes, seen)
   require makes_what_it_reports(was, then, change, outcomes)
   require heeds_listed_ports(was, then, change, outcomes)

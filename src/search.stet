@@ -1,4 +1,4 @@
-// Finds a route for one signal. A search's places are pairs of a selection and the format that has
+// Finds a route for one signal. A search goes through pairs of a selection and the format that has
 // reached it, since a selection may be worth reaching in one format and not in another.
 import ./activity { Clash, Gap, Link, Signal }
 import ./blame { Doubts, Leeway }
