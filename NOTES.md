@@ -7,24 +7,22 @@ None.
 1. A port never holds two cables in the accepted plan.
 2. When I'm told that something works, every link carries the format needed there, and every signal
    arrives under the listed settings. No selection is on two inputs, or on one that it can't select.
-3. Replacing a device lists every cable that couldn't be matched to a new port.
-4. Work that I did with no signal is never lost, and never overwrites work that I hadn't seen. What
+3. Replacing a device lists every cable that couldn't be matched to a new port. When my replacement is made
+   or `unchanged`, a cable that I saw in a port that its `ports` list, and that was still on that side of
+   the device, is in the port that I named or is one of those.
+4. A cable that a replacement moves to another output stays in its zone.
+5. Work that I did with no signal is never lost, and never overwrites work that I hadn't seen. What
    can't be merged is kept as an alternative.
-5. Sending my change again never makes it twice, however old it is.
-6. A preview tells me what the change would break, and changes nothing.
-7. Only the owner and the installers that they let in can see or change a plan.
-8. A cable that I laid to my own box never goes into someone else's unless someone chooses that.
-9. Accepting an alternative never loses what it replaces.
-10. A cable that a replacement moves to another output stays in its zone.
-11. A plan with no zones gets the same answers as before there were any, apart from the limit on signals,
-    rules 12 and 14, and the rules below on converting back and on the fewest conversions.
-12. When my replacement is made or `unchanged`, a cable that I saw in a listed port, and that was still on
-    that side of the device, is in the port that I named or is listed as unmatched.
-13. Apart from rule 14, a replacement without `ports` gets the same answers as before there were any.
-14. Accepting a rival device, and then the one that it displaced, leaves every cable that stayed plugged in
-    where it began.
+6. A cable that I laid to my own box never goes into someone else's unless someone chooses that.
+7. Accepting an alternative never loses what it replaces. Accepting a rival device, and then the one that
+   it displaced, leaves every cable that stayed plugged in where it began.
+8. Sending my change again never makes it twice, however old it is.
+9. A preview tells me what the change would break, and changes nothing.
+10. Only the owner and the installers that they let in can see or change a plan.
 
 ## Other rules
+These add to those in SPEC.md and README.md.
+
 Merging:
 - The first connection to reach the server gets a port. Clocks play no part.
 - An edit is held if what it names was added, changed or removed after its base, unless the plan is
@@ -41,29 +39,21 @@ Merging:
   the cables that are accepted with it go into whichever box has the name.
 - A replacement moves its cables at once, so one may take a port that a later edit of the change wants.
 - An edit that names a missing device or port is held too. A malformed change gets 400 as a whole.
-- An alternative stays until it's accepted or discarded. Its `reason` is why it was set aside then.
+- An alternative's `reason` is why it was set aside at the time.
 - An alternative that's newer than a change's base can't be accepted or discarded by it.
 - Accepting an `add_device` whose name is taken replaces that device.
-- What an acceptance displaces becomes an alternative, with the reason `displaced`: the cables in a
-  connection's way, or the device or activity that it overwrites or removes. That one is kept as an
-  `add_device` or a `save_activity`, and is numbered before any cables that are unplugged with it.
-  Ordinary edits keep no such alternative, and nor does an accepted `disconnect`.
-- Accepting a `displaced` device puts each cable that's still on that side of it back in the port that it
-  had, as if `ports` listed it. Unplugged cables stay alternatives, and newer ones count as unlisted. It's
-  shown without those ports, and one that was saved without them is accepted like any `add_device`.
+- Whatever an acceptance displaces has the reason `displaced`, including the cables in a connection's way.
+  A device or an activity is kept as an `add_device` or a `save_activity`, and is numbered before any cables
+  that are unplugged with it. Ordinary edits keep no such alternative.
 - A change's id is its author's own, and lasts as long as the plan. Using it for a different change
   gets 409. Every new change makes a revision, even if all of it is held.
 - Only its id marks a change as a repeat. An `idempotency-key` header on it is ignored.
 - After 5,000 different names, a plan forgets when each was changed. Edits from before that are held.
 
 History:
-- A change is never refused for the history's size. Past 32 MB of JSON, the oldest entries lose their
-  `change` and `receipt`, which are then shown as null. As few are trimmed as will do, never the newest.
-- A trimmed entry keeps its revision, author and time. Nothing else ever rewrites an entry.
-- When its author sends its id again, whatever the edits, they get 409 `already_merged`, with the
-  revision in the message. Trimming has no effect on how an old base is merged.
-- A preview gets the answer that sending would get: the first receipt for a repeat, and the same 409 for
-  a used id or at 10,000 changes. Only running out of time or memory may differ.
+- As few entries are trimmed as will do, and never the newest. Each keeps its revision, author and time.
+- A trimmed change's id gets `already_merged` whatever the edits, with the revision in the message.
+- Trimming has no effect on how an old base is merged.
 - A receipt has no limit on its size. One of more than about 50 MB can be previewed, but sending it runs
   out of the request's memory and gets 413.
 
@@ -80,19 +70,13 @@ Zones:
   `"zones": {}` is the same as none. A device is shown with `zones` only if it has some.
 
 A replacement's `ports`:
-- An entry means the cable that its author saw in the old port, wherever that now is on that side of the
-  device. If they saw none there, or it has left, the entry means the cable that's now in that port, unless
-  another entry means that one. A cable is known by its name.
+- If its author saw no cable in an entry's old port, or that cable has left that side of the device, the entry
+  means the cable that's now in the port, unless another entry means that one. A cable is known by its name.
 - What they saw is the wiring at their base, after their change's earlier steps that were `applied` or
   `unchanged`, as those would have gone there. A held replacement keeps that meaning until it's accepted.
-- If the plan can't tell what they saw (README.md says when), the replacement is held with
-  `changed_since_base`, even if nothing would move. Accepting it goes by where the cables then are, and so
-  does accepting one that was saved without a record of its cables.
-- A listed cable, which is one that an entry means, goes to the port that's named for it, even if the new
-  device has a port of the old name. It's unmatched if the connector differs, or if that's another output in
-  another zone. A `connect` can then put it there, even in the same change.
-- Listed cables are placed first. The others follow the rules below, among the ports that are left.
-  Unmatched cables are numbered in the plan's order, listed or not.
+- A listed cable, which is one that an entry means, leaves its port even if the new device has one of the old
+  name. The others follow the rules below, among the ports that are left.
+- Unmatched cables are numbered in the plan's order, listed or not.
 - An entry that means no cable does nothing, even if its old port doesn't exist. Its new port is left for the
   others, as is one whose listed cable is unmatched.
 - Replacing a device with itself is `unchanged` only if no cable would move or come out. Otherwise it's
@@ -115,12 +99,9 @@ Wiring and tracing:
 - A cable that has to leave an output only takes one in the zone of the same name, or in no zone if it
   was in none. If there's no such output it's unmatched, even when another zone has room.
 - The cables that a replacement or a removal unplugs become alternatives.
-- An activity that needs one selection on two inputs is blocked by `needs_two_inputs`, which has a `zone`
-  unless that's the main one.
-- A working trace lists just the selections that its routes use.
-- A device may send its own signal beside one that it passes, even down one cable in one format.
-- A source's own signal leaves by any output, with no selection, and the source may convert it. A
-  destination has to accept the format as it comes off the cable.
+- A source's own signal leaves by any output, with no selection, even down a cable that carries a passed
+  signal in the same format. The source may convert it. A destination has to accept the format as it comes
+  off the cable.
 - Of the settings that work, a trace has one with the fewest links over all its routes, and then the fewest
   conversions over all, as far as the search got within its steps.
 - A route may go through a device again by another selection, but never through its own source or
@@ -138,29 +119,24 @@ Wiring and tracing:
   a converter that would have had to pass it. A wrong extender is still blamed for its missing conversion.
 - One clash of inputs is reported at a time. If some selection's clash is all that prevents the activity,
   such a selection is the one named, unless the steps run out first.
-- Where alike cables join two matrices (devices with zones), too few of them is a clash at a zone of the
-  first. With enough, two sources on one TV are a clash where they have to meet, such as the zone that feeds
-  that TV, even if there's another clash too. Up to 16 cables and 16 rooms, neither is `too_complex`.
-- An activity gets 20,000 steps of search, however many signals it has. One that goes from working to
-  `too_complex` counts as broken.
+- An activity gets 20,000 steps of search, however many signals it has.
 - If the steps run out, a blocked activity may have more faults along its routes than it lists. Those
   of its signals' own devices, and gaps, are always listed.
-- Activities that are asked for together are traced as one that has all their signals, however many, in
-  the order named, with 20,000 steps for each name.
+- Activities that are asked for together may have any number of signals in all, which are traced in the
+  order named, with 20,000 steps for each name.
 - That takes 1 to 50 different names. Any other list gets 400, as does a name that's blank or too long
   for any activity to have. In a good list, a name that the plan lacks gets 404.
 
 People:
 - A server holds many plans. Whoever makes one owns it, and lets installers in by name.
-- Installers may choose between alternatives. Only letting people in, removing others and deleting the
-  plan are kept for the owner.
-- If `JOIN_CODE` is set, joining needs exactly that text as `code`. Any other body gets 403 `wrong_code`,
-  whether or not the name is taken, and no account is made. Logging in needs no code.
-- Wrong codes aren't slowed down, and an account has no quota of bytes. Whoever has the code can fill 20
-  plans' histories, which is about 700 MB of memory.
-- An empty `JOIN_CODE` stops the server from starting. Without the setting, anyone can join.
+- Installers may choose between alternatives.
 - An owner can let in any member without asking them. Others get 404 for a plan.
 - Closing an account deletes the plans that it owns. Its changes to other plans stay, without its name.
+
+Older data:
+- A plan that was saved with no memory of its wiring can only tell what was seen from that revision on.
+- An alternative that was saved with no record of its cables is accepted by where they now are. So such a
+  `displaced` device is accepted like any `add_device`.
 
 Quotas, past which the whole request is refused:
 - An account owns 20 plans. A plan has 50 installers, 100 devices, 500 cables, 50 activities, 1,000

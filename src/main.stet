@@ -1,5 +1,5 @@
 // A service where an owner and installers edit a home theater's wiring plan. NOTES.md lists the
-// rules that must always hold, and README.md says what checks each one.
+// rules that must always hold, and README.md says what's proved and what's tested.
 
 import cores
 import settings

@@ -1,6 +1,6 @@
 // Compares whole changes, with their discards, acceptances and edits, with a slow model of the
-// rules in NOTES.md. The model keeps every revision, tries each edit on a copy, and then looks at
-// whether anything that the author hadn't seen is named or is different.
+// rules in README.md and NOTES.md. The model keeps every revision, tries each edit on a copy, and
+// then looks at whether anything that the author hadn't seen is named or is different.
 import json
 import random
 import ./activity { Activity }
