@@ -74,8 +74,8 @@ A replacement's `ports`:
   means the cable that's now in the port, unless another entry means that one. A cable is known by its name.
 - What they saw is the wiring at their base, after their change's earlier steps that were `applied` or
   `unchanged`, as those would have gone there. A held replacement keeps that meaning until it's accepted.
-- A listed cable, which is one that an entry means, leaves its port even if the new device has one of the old
-  name. The others follow the rules below, among the ports that are left.
+- A listed cable, which is one that an entry means, goes by that entry even if the new device has a port of
+  the old name. The others follow the rules below, among the ports that are left.
 - Unmatched cables are numbered in the plan's order, listed or not.
 - An entry that means no cable does nothing, even if its old port doesn't exist. Its new port is left for the
   others, as is one whose listed cable is unmatched.
