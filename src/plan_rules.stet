@@ -102,7 +102,7 @@ spec fn is_true_attempt(
     }
 }
 
-// Both of a merge's loops use this. It claims the rules that need a lemma, and the prover sees for
+// Both of a merge's loops use this. It claims the rules that need help, and the prover sees for
 // itself that a step keeps the others.
 proof fn step_keeps_rules(
   was: Plan,
@@ -142,7 +142,6 @@ proof fn step_keeps_rules(
   step_makes_what_it_reports(was, then, now, change, done, outcome)
   step_loses_no_cable(was, then, now, change, done, outcome)
   step_heeds_listed_ports(was, then, now, change, done, outcome, author_then.seen)
-  step_sees_base(was, change, done, outcome, author_then.seen, author_now.seen)
   step_lays_none_to_held_devices(
     was, change, done, outcome, author_then.held_devices, author_now.held_devices,
   )

@@ -147,19 +147,6 @@ spec fn if_made(asked: Edit?, outcome: Outcome) -> Edit? {
   if is_made(outcome) { asked } else { none }
 }
 
-proof fn step_sees_base(
-  was: Plan,
-  change: Change,
-  outcomes: [Outcome],
-  outcome: Outcome,
-  then: Sight,
-  now: Sight,
-) {
-  require keeps_sight(then, now, if_made(asked_at(was, change, outcomes.size), outcome))
-  require sees_base(was, change, outcomes, then)
-  claim sees_base(was, change, outcomes + [outcome], now)
-}
-
 // ## Second, an edit's `ports` become a place for each cable that its author saw
 
 // Whether `places` has the port that's named for each cable that was seen, wherever that may go.
